@@ -1,0 +1,125 @@
+// Station numbers aren't a ruler. Where a levee has been rebuilt along a new line, its numbering
+// jumps, so that some numbers are used twice and others not at all. This file turns stations into
+// the one scale that everything else uses: feet along the levee, from its upstream end.
+import ./station { Station }
+
+// Each reach is named by a letter.
+pub const max_reaches = 26
+
+// A part of the levee whose numbering doesn't jump.
+pub data Reach { first: Station, last: Station } where first < last
+
+pub fn Reach.length(self) -> Int { @last - @first }
+
+pub fn Reach.has(self, number: Station) -> Bool { @first <= number <= @last }
+
+// The reaches lie end to end, going downstream. The point where two meet has a number in each.
+pub data Survey { reaches: List<Reach> } where 1 <= reaches.size <= max_reaches
+
+pub fn Survey.length(self) -> Int { @reaches.sum(reach => reach.length()) }
+
+pub fn Survey.start_of(self, index: Size) -> Int {
+  require index <= @reaches.size
+
+  @reaches[..index].sum(reach => reach.length())
+}
+
+// What a station means: a stake at this foot would have this number on it.
+pub spec fn Survey.is_staked(self, foot: Int, number: Int) -> Bool {
+  any index, reach in @reaches {
+    reach.first <= number <= reach.last and foot == @start_of(index) + number - reach.first
+  }
+}
+
+// Every foot of the levee that has this station number.
+pub fn Survey.places_of(self, number: Station) -> List<Int> {
+  claim every foot: Int { result.has(foot) == @is_staked(foot, number) }
+  claim result.all_distinct(foot => foot)
+
+  var places = List<Int>()
+  for index, reach in @reaches {
+    foot = @start_of(index) + number - reach.first
+    if reach.has(number) and not places.has(foot) { places.push(foot) }
+  }
+
+  places
+}
+
+// A station as someone gave it. If they were asked which place they meant, `chosen` is its foot.
+pub data Mark { station: Station, chosen: Int? = none }
+
+pub type MarkProblem = no_such_station | unclear(places: List<Int>)
+
+// A choice that no longer fits the survey is asked for again, even if only one place is left, since
+// that may be the place that was turned down.
+pub fn Survey.locate(self, mark: Mark) -> Int {
+  claim if succeeds { @is_staked(result, mark.station) }
+  claim if mark.chosen is some(foot) {
+    succeeds == @is_staked(foot, mark.station) and (fails or result == foot)
+  }
+
+  // With no choice made, a station is placed just when there's one place that it could be.
+  claim if mark.chosen is none {
+    succeeds == any foot: Int { @is_only_place(foot, mark.station) }
+  }
+
+  places = @places_of(mark.station)
+  if places.is_empty() { fail MarkProblem.no_such_station }
+  match mark.chosen {
+    some(foot) if places.has(foot) => foot
+    none if places.size == 1 => places[0]
+    else => fail MarkProblem.unclear(places)
+  }
+}
+
+pub spec fn Survey.is_only_place(self, foot: Int, number: Int) -> Bool {
+  @is_staked(foot, number) and every other: Int { other == foot or not @is_staked(other, number) }
+}
+
+// Surveyors call the two numbers at a jump "back" and "ahead". Something that ends there has the
+// first, and something that starts there has the second.
+pub type Facing = back | ahead
+
+pub fn Survey.reach_at(self, foot: Int, facing: Facing) -> Size {
+  require 0 <= foot <= @length()
+  claim result < @reaches.size
+  claim @start_of(result) <= foot <= @start_of(result) + @reaches[result].length()
+
+  for index in 0..@reaches.size - 1 {
+    end = @start_of(index + 1)
+    if foot < end or (foot == end and facing == :back) { return index }
+  }
+
+  @reaches.size - 1
+}
+
+pub fn Survey.station_at(self, foot: Int, facing: Facing) -> Station {
+  require 0 <= foot <= @length()
+  claim @is_staked(foot, result)
+
+  index = @reach_at(foot, facing)
+  @reaches[index].first + foot - @start_of(index)
+}
+
+// The mark for a foot that was pointed at, which needs no clarifying.
+pub fn Survey.mark_at(self, foot: Int) -> Mark {
+  require 0 <= foot <= @length()
+
+  number = @station_at(foot, :ahead)
+  Mark { station: number, chosen: if @places_of(number).size > 1 { foot } else { none } }
+}
+
+pub fn reach_letter(index: Size) -> Text {
+  require index < max_reaches
+
+  "{Char(u8('A') + u8(index))}"
+}
+
+// A foot's station, with its reach if the number alone could be misread, as in "31+20 (B)".
+pub fn Survey.label(self, foot: Int, facing: Facing = :ahead) -> Text {
+  require 0 <= foot <= @length()
+
+  number = @station_at(foot, facing)
+  if @places_of(number).size == 1 { return station.write(number) }
+  "{station.write(number)} ({reach_letter(@reach_at(foot, facing))})"
+}
