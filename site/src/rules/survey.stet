@@ -48,19 +48,29 @@ pub fn Survey.places_of(self, number: Station) -> List<Int> {
 // A station as someone gave it. If they were asked which place they meant, `chosen` is its foot.
 pub data Mark { station: Station, chosen: Int? = none }
 
+// A mark means a foot that has its number, if that foot was chosen or is the only one.
+pub spec fn Survey.is_meant(self, mark: Mark, foot: Int) -> Bool {
+  is_alone = every other: Int { other == foot or not @is_staked(other, mark.station) }
+  @is_staked(foot, mark.station) and (mark.chosen == foot or (mark.chosen is none and is_alone))
+}
+
 pub type MarkProblem = no_such_station | unclear(places: List<Int>)
 
 // A choice that no longer fits the survey is asked for again, even if only one place is left, since
 // that may be the place that was turned down.
 pub fn Survey.locate(self, mark: Mark) -> Int {
-  claim if succeeds { @is_staked(result, mark.station) }
-  claim if mark.chosen is some(foot) {
-    succeeds == @is_staked(foot, mark.station) and (fails or result == foot)
+  claim if succeeds { @is_meant(mark, result) }
+  claim if fails {
+    every foot: Int { not @is_meant(mark, foot) }
   }
 
-  // With no choice made, a station is placed just when there's one place that it could be.
-  claim if mark.chosen is none {
-    succeeds == any foot: Int { @is_only_place(foot, mark.station) }
+  // A number that's on two stakes is never placed by a guess.
+  claim every one: Int {
+    every other: Int {
+      if one != other and @is_staked(one, mark.station) and @is_staked(other, mark.station) {
+        fails or mark.chosen == result
+      }
+    }
   }
 
   places = @places_of(mark.station)
@@ -70,10 +80,6 @@ pub fn Survey.locate(self, mark: Mark) -> Int {
     none if places.size == 1 => places[0]
     else => fail MarkProblem.unclear(places)
   }
-}
-
-pub spec fn Survey.is_only_place(self, foot: Int, number: Int) -> Bool {
-  @is_staked(foot, number) and every other: Int { other == foot or not @is_staked(other, number) }
 }
 
 // Surveyors call the two numbers at a jump "back" and "ahead". Something that ends there has the

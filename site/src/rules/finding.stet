@@ -1,0 +1,67 @@
+// What an inspector records, and where on the levee that turns out to be.
+import ./levee { Feet, Levee, Position, Problem }
+import ./priority { Priority }
+import ./span { Span }
+
+pub table Side | label: Str {
+  riverside    | "Riverside"
+  landside     | "Landside"
+}
+
+pub table Kind | label: Str {
+  burrow       | "Burrow"
+  crack        | "Crack"
+  slide        | "Slide"
+  wet_ground   | "Wet ground"
+}
+
+// The inspector says what's there, and this table says how much it matters by itself.
+pub table Condition | kind: Kind  | label: Str               | priority: Priority {
+  small_holes       | :burrow     | "Small holes"            | :watch
+  den               | :burrow     | "Large or active den"    | :routine
+  collapsed_den     | :burrow     | "Collapsed den"          | :urgent
+  hairline_crack    | :crack      | "Hairline crack"         | :watch
+  open_crack        | :crack      | "Open crack"             | :routine
+  transverse_crack  | :crack      | "Crack toward the crown" | :urgent
+  slough            | :slide      | "Shallow slough"         | :routine
+  deep_slide        | :slide      | "Deep slide"             | :urgent
+  crown_slide       | :slide      | "Slide into the crown"   | :emergency
+  soft_ground       | :wet_ground | "Soft, damp ground"      | :watch
+  seep              | :wet_ground | "Clear seepage"          | :routine
+  boil              | :wet_ground | "Boil carrying soil"     | :emergency
+}
+
+pub type Length = Feet where it >= 1
+
+// A finding starts at its position and runs downstream. The position is kept as it was given, so
+// that correcting the survey corrects the finding too.
+pub data Finding {
+  key id: Int,
+  condition: Condition,
+  side: Side,
+  position: Position,
+  length: Length,
+  note: Text = "",
+}
+
+pub data Placed { finding: Finding, span: Span }
+
+pub fn Finding.place_on(self, ground: Levee) -> Placed {
+  claim if succeeds {
+    result.finding == self and @lies_at(ground, result.span.from)
+  }
+
+  claim if succeeds { result.span.length() == @length }
+  claim if fails {
+    every foot: Int { not @lies_at(ground, foot) }
+  }
+
+  from = ground.locate(@position)
+  if from + @length > ground.survey.length() { fail Problem.off_the_levee }
+  Placed { finding: self, span: Span { from, to: from + @length } }
+}
+
+// Whether the finding starts at this foot, with all of it on the levee.
+pub spec fn Finding.lies_at(self, ground: Levee, foot: Int) -> Bool {
+  ground.is_at(@position, foot) and 0 <= foot <= ground.survey.length() - @length
+}

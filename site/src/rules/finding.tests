@@ -1,0 +1,22 @@
+import ./survey { Mark, Reach, Survey }
+
+const short_levee = Levee {
+  name: "Test",
+  survey: Survey { reaches: [Reach { first: 0, last: 500 }, Reach { first: 900, last: 1000 }] },
+  landmarks: [],
+}
+
+fn crack_at_490(length: Length) -> Finding {
+  position = Position.station(Mark { station: 490 })
+  Finding { id: 1, condition: :open_crack, side: :landside, position, length }
+}
+
+test "a finding that crosses a jump keeps its real length" {
+  expect crack_at_490(30).place_on(short_levee).span == Span { from: 490, to: 520 }
+  expect short_levee.survey.label(520) == "9+20"
+}
+
+test "a finding may end at the end of the levee, but not past it" {
+  expect crack_at_490(110).place_on(short_levee).span.to == 600
+  expect crack_at_490(111).place_on(short_levee) fails :off_the_levee
+}

@@ -1,0 +1,61 @@
+// A position is given as a station, or as a distance from something that can be seen from the road.
+import ./station { Station }
+import ./survey { Mark, Survey }
+
+// A length or a distance. It can be as long as the longest reach.
+pub type Feet = Int where 0 <= it <= 9_999_999
+
+pub data Landmark { key id: Int, name: Text, mark: Mark }
+
+pub type Direction = upstream | downstream
+
+pub type Position = station(Mark) | landmark(id: Int, feet: Feet, direction: Direction)
+
+// Why something can't be put on the scale.
+pub type Problem =
+  | no_such_station(Station)
+  | unclear(station: Station, places: List<Int>)
+  | lost_landmark
+  | off_the_levee
+
+pub data Levee { name: Text, survey: Survey, landmarks: List<Landmark> }
+
+pub fn Levee.landmark(self, id: Int) -> Landmark? { @landmarks.first_where(it => it.id == id) }
+
+// What a position means. A distance is walked along the ground, so jumps make no difference to it.
+pub spec fn Levee.is_at(self, position: Position, foot: Int) -> Bool {
+  match position {
+    :station(mark) => @survey.is_meant(mark, foot)
+    :landmark(id, feet, direction) => {
+      landmark = @landmark(id) else return false
+      @survey.is_meant(
+        landmark.mark,
+        if direction == :upstream { foot + feet } else { foot - feet },
+      )
+    }
+  }
+}
+
+pub fn Levee.locate(self, position: Position) -> Int {
+  claim if succeeds { @is_at(position, result) and 0 <= result <= @survey.length() }
+  claim if fails {
+    every foot in 0..=@survey.length() { not @is_at(position, foot) }
+  }
+
+  foot = match position {
+    :station(mark) => @survey.locate(mark) catch problem {
+      match problem {
+        :no_such_station => fail Problem.no_such_station(mark.station)
+        :unclear(places) => fail Problem.unclear(mark.station, places)
+      }
+    }
+    :landmark(id, feet, direction) => {
+      landmark = @landmark(id) else fail Problem.lost_landmark
+      origin = @survey.locate(landmark.mark) catch _ { fail Problem.lost_landmark }
+      if direction == :upstream { origin - feet } else { origin + feet }
+    }
+  }
+
+  if foot < 0 or foot > @survey.length() { fail Problem.off_the_levee }
+  foot
+}
