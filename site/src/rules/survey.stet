@@ -45,13 +45,20 @@ pub fn Survey.places_of(self, number: Station) -> List<Int> {
   places
 }
 
-// A station as someone gave it. If they were asked which place they meant, `chosen` is its foot.
-pub data Mark { station: Station, chosen: Int? = none }
+// The answer to "Which place do you mean?". It holds only while the places are the same ones, since
+// a correction to the survey could slide the other place onto the foot that was chosen.
+pub data Choice { foot: Int, among: List<Int> }
+
+// A station as someone gave it.
+pub data Mark { station: Station, chosen: Choice? = none }
 
 // A mark means a foot that has its number, if that foot was chosen or is the only one.
 pub spec fn Survey.is_meant(self, mark: Mark, foot: Int) -> Bool {
-  is_alone = every other: Int { other == foot or not @is_staked(other, mark.station) }
-  @is_staked(foot, mark.station) and (mark.chosen == foot or (mark.chosen is none and is_alone))
+  if not @is_staked(foot, mark.station) { return false }
+  match mark.chosen {
+    some(choice) => choice.foot == foot and choice.among == @places_of(mark.station)
+    none => every other: Int { other == foot or not @is_staked(other, mark.station) }
+  }
 }
 
 pub type MarkProblem = no_such_station | unclear(places: List<Int>)
@@ -68,7 +75,7 @@ pub fn Survey.locate(self, mark: Mark) -> Int {
   claim every one: Int {
     every other: Int {
       if one != other and @is_staked(one, mark.station) and @is_staked(other, mark.station) {
-        fails or mark.chosen == result
+        fails or mark.chosen?.foot == result
       }
     }
   }
@@ -76,7 +83,7 @@ pub fn Survey.locate(self, mark: Mark) -> Int {
   places = @places_of(mark.station)
   if places.is_empty() { fail MarkProblem.no_such_station }
   match mark.chosen {
-    some(foot) if places.has(foot) => foot
+    some(choice) if choice.among == places and places.has(choice.foot) => choice.foot
     none if places.size == 1 => places[0]
     else => fail MarkProblem.unclear(places)
   }
@@ -110,9 +117,11 @@ pub fn Survey.station_at(self, foot: Int, facing: Facing) -> Station {
 // The mark for a foot that was pointed at, which needs no clarifying.
 pub fn Survey.mark_at(self, foot: Int) -> Mark {
   require 0 <= foot <= @length()
+  claim @is_meant(result, foot)
 
   number = @station_at(foot, :ahead)
-  Mark { station: number, chosen: if @places_of(number).size > 1 { foot } else { none } }
+  among = @places_of(number)
+  Mark { station: number, chosen: if among.size > 1 { Choice { foot, among } } else { none } }
 }
 
 pub fn reach_letter(index: Size) -> Text {

@@ -7,6 +7,10 @@ const jumpy = Survey {
   ],
 }
 
+fn clarified(foot: Int) -> Mark {
+  Mark { station: 3120, chosen: Choice { foot, among: [2120, 2520] } }
+}
+
 test "stations are measured from the upstream end, across the jumps" {
   expect jumpy.length() == 6900
   expect jumpy.locate(Mark { station: 1000 }) == 0
@@ -23,13 +27,18 @@ test "a number that's skipped, or past either end, is nowhere" {
 test "a number that's used twice has to be clarified, even at the jump itself" {
   expect jumpy.locate(Mark { station: 3000 }) fails :unclear([2000, 2400])
   expect jumpy.locate(Mark { station: 3400 }) fails :unclear([2400, 2800])
-  expect jumpy.locate(Mark { station: 3120, chosen: 2120 }) == 2120
-  expect jumpy.locate(Mark { station: 3120, chosen: 2520 }) == 2520
+  expect jumpy.locate(clarified(2120)) == 2120
+  expect jumpy.locate(clarified(2520)) == 2520
 }
 
 test "a choice that no longer fits is asked for again" {
   shortened = Survey { reaches: [Reach { first: 1000, last: 3400 }] }
-  expect shortened.locate(Mark { station: 3120, chosen: 2520 }) fails :unclear([2120])
+  expect shortened.locate(clarified(2520)) fails :unclear([2120])
+}
+
+test "a choice doesn't pass to the other place when the levee grows by the size of the jump" {
+  longer = Survey { reaches: [Reach { first: 600, last: 3400 }, Reach { first: 3000, last: 6000 }] }
+  expect longer.locate(clarified(2520)) fails :unclear([2520, 2920])
 }
 
 test "two reaches that meet without a jump share one place" {
