@@ -1,0 +1,112 @@
+// Groups findings into repair stretches, in one walk down the levee.
+import ./coverage { adds_only_new_feet, damaged_feet, none_past }
+import ./crossing { Distance, Rated }
+import ./stretch { Stretch }
+
+// Whether a later finding that starts at `foot` has to be repaired with this one. It does if it's
+// close by, or if it comes no later than something that this one lines up with.
+pub spec fn is_tied(rated: Rated, foot: Int, same_stretch: Distance) -> Bool {
+  foot <= rated.placed.span.to + same_stretch
+    or any it in rated.crossings { foot <= max(it.riverside.span.from, it.landside.span.from) }
+}
+
+fn last_tied_foot(rated: Rated, same_stretch: Distance) -> Int {
+  claim every foot: Int { is_tied(rated, foot, same_stretch) == (foot <= result) }
+
+  var last = rated.placed.span.to + same_stretch
+  for it in rated.crossings {
+    last = max(last, max(it.riverside.span.from, it.landside.span.from))
+  }
+
+  last
+}
+
+// The stretches are in order, share no ground, and don't part findings that are tied.
+pub spec fn are_all_apart(stretches: [Stretch], same_stretch: Distance) -> Bool {
+  every later in 0..stretches.size {
+    every earlier in 0..later {
+      are_apart(stretches[earlier], stretches[later], same_stretch)
+    }
+  }
+}
+
+spec fn are_apart(earlier: Stretch, later: Stretch, same_stretch: Distance) -> Bool {
+  earlier.span.to < later.span.from
+    and every it in earlier.members { not is_tied(it, later.span.from, same_stretch) }
+}
+
+// Groups findings that are in order along a levee that's `end` feet long.
+pub fn group(findings: [Rated], same_stretch: Distance, end: Int) -> List<Stretch> {
+  proved require every later in 0..findings.size {
+    every earlier in 0..later {
+      findings[earlier].placed.span.from <= findings[later].placed.span.from
+    }
+  }
+
+  proved require end >= 0 and every it in findings { it.placed.span.to <= end }
+  claim result.flat_map(it => it.members) == findings
+  claim result.sum(it => it.repair_feet) == damaged_feet(findings, end)
+  claim are_all_apart(result, same_stretch)
+
+  var stretches = List<Stretch>(), tied_up_to = -1
+  proof none_past([], 0, end)
+  for at, next in findings {
+    invariant stretches.flat_map(it => it.members) == findings[..at]
+    invariant stretches.sum(it => it.repair_feet) == damaged_feet(findings[..at], end)
+    invariant are_all_apart(stretches, same_stretch)
+    invariant every it in findings[..at] {
+      every foot: Int { foot <= tied_up_to or not is_tied(it, foot, same_stretch) }
+    }
+
+    invariant at > 0 or tied_up_to == -1
+
+    joins = next.placed.span.from <= tied_up_to
+    extend(edit stretches, next, joins, findings[..at], same_stretch, end)
+    tied_up_to = max(tied_up_to, last_tied_foot(next, same_stretch))
+  }
+
+  stretches
+}
+
+// One step of the walk. `done` and `end` are only here for the proof.
+fn extend(
+  edit stretches: List<Stretch>,
+  next: Rated,
+  joins: Bool,
+  done: [Rated],
+  same_stretch: Distance,
+  end: Int,
+) {
+  proved require stretches.flat_map(it => it.members) == done
+  proved require stretches.sum(it => it.repair_feet) == damaged_feet(done, end)
+  proved require are_all_apart(stretches, same_stretch)
+  proved require every it in done { it.placed.span.from <= next.placed.span.from }
+  proved require next.placed.span.to <= end
+  proved require if joins {
+    done.size > 0
+  } else {
+    every it in done { not is_tied(it, next.placed.span.from, same_stretch) }
+  }
+
+  claim stretches.flat_map(it => it.members) == done + [next]
+  claim stretches.sum(it => it.repair_feet) == damaged_feet(done + [next], end)
+  claim are_all_apart(stretches, same_stretch)
+
+  prove every stretch in stretches {
+    every it in stretch.members { done.has(it) }
+  }
+
+  spec last = if stretches.is_empty() { 0 } else { stretches[stretches.size - 1].span.to }
+  prove every stretch in stretches { stretch.span.to <= last }
+  prove every it in done { it.placed.span.to <= last }
+  prove stretches.is_empty() or any it in done { it.placed.span.to == last }
+  prove joins or last <= next.placed.span.from
+  proof adds_only_new_feet(done, next, last, end)
+  if joins {
+    var open = stretches.pop() else panic("a finding can only join one that came before it")
+    open.add(next)
+    stretches.push(open)
+  } else {
+    stretches.push(Stretch(next))
+  }
+}

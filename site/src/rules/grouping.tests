@@ -1,0 +1,46 @@
+import ./crossing { Distances, rate }
+import ./finding { Placed }
+import ./helpers { placed }
+
+fn grouped(findings: [Placed]) -> List<Stretch> {
+  rated = findings.map(it => rate(it, findings, Distances {})).sorted_by(it => it.placed.span.from)
+  if rated.any(it => it.placed.span.to > 1000) { panic("the levee is 1,000 feet long") }
+  group(rated, 50, 1000)
+}
+
+fn ids(stretches: [Stretch]) -> List<List<Int>> {
+  stretches.map(stretch => stretch.members.map(it => it.placed.finding.id))
+}
+
+test "no findings make no stretches" { expect grouped([]).is_empty() }
+
+test "a foot that's under several findings is counted once, whichever side they're on" {
+  stretches = grouped([
+    placed(1, :slough, :landside, 100, 200),
+    placed(2, :den, :landside, 120, 130),
+    placed(3, :open_crack, :riverside, 150, 220),
+    placed(4, :den, :landside, 240, 245),
+  ])
+  expect stretches.map(it => (it.span.length(), it.logged_feet(), it.repair_feet))
+    == [(145, 185, 125)]
+}
+
+test "findings are repaired together up to the set distance, and no farther" {
+  stretches = grouped([
+    placed(1, :den, :landside, 0, 10),
+    placed(2, :deep_slide, :landside, 60, 70),
+    placed(3, :small_holes, :landside, 121, 130),
+  ])
+  expect ids(stretches) == [[1, 2], [3]]
+  expect stretches.map(it => it.priority.label) == ["Urgent", "Watch"]
+}
+
+test "two findings that line up share a stretch, along with whatever lies between them" {
+  stretches = grouped([
+    placed(1, :small_holes, :riverside, 0, 10),
+    placed(2, :hairline_crack, :landside, 105, 106),
+    placed(3, :soft_ground, :landside, 110, 120),
+  ])
+  expect ids(stretches) == [[1, 2, 3]]
+  expect (stretches[0].priority.label, stretches[0].repair_feet) == ("Urgent", 21)
+}
