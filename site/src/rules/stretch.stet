@@ -19,6 +19,10 @@ pub type Stretch {
   // Its priority is that of its worst finding, after any raise.
   claim every it in @members { @priority.rank() >= it.priority.rank() }
   claim any it in @members { it.priority == @priority }
+  // So a bad finding is never buried among mild ones, whatever the rules for raising say.
+  claim every it in @members {
+    @priority.rank() >= it.placed.finding.condition.priority.rank()
+  }
   // No foot is counted twice, and none is missed.
   claim @repair_feet == damaged_feet(@members, @span.to)
 

@@ -1,0 +1,49 @@
+// All that's saved. The report is worked out from this afresh after each change.
+import json { Json }
+import time
+import ./crossing { Distances }
+import ./finding { Finding }
+import ./levee { Levee }
+
+// What goes at the top of the report.
+pub data Cover { inspector: Text = "", date: time.Date? = none, high_water: Text = "" }
+
+pub data Inspection {
+  cover: Cover = Cover {},
+  levee: Levee,
+  distances: Distances = Distances {},
+  findings: List<Finding> = [],
+  // A number isn't used again after a deletion, since it may already be on a flag in the ground.
+  next_id: Int = 1,
+}
+  where findings.all(it => it.id < next_id)
+    and Set.of(findings.map(it => it.id)).size == findings.size
+
+pub Inspection is Json
+
+pub fn Inspection.finding(self, id: Int) -> Finding? { @findings.first_where(it => it.id == id) }
+
+// Replaces the finding that has this id, or if there's none, adds it under the next number. Returns
+// the number that it ends up with.
+pub fn Inspection.record(edit self, take entry: Finding) -> Int {
+  claim @findings.has(Finding { ..entry, id: result })
+  claim every it in old @findings { it.id == entry.id or @findings.has(it) }
+
+  if @findings.find_where(it => it.id == entry.id) is some(index) {
+    // allow(slow-guard): an inspection has a few hundred findings at most.
+    @findings[index] = entry
+    return entry.id
+  }
+
+  id = @next_id
+  @next_id += 1
+
+  // allow(slow-guard): an inspection has a few hundred findings at most.
+  @findings.push(Finding { ..entry, id })
+  id
+}
+
+pub fn Inspection.delete(edit self, id: Int) {
+  // allow(slow-guard): an inspection has a few hundred findings at most.
+  @findings.retain(it => it.id != id)
+}

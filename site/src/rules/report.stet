@@ -1,0 +1,88 @@
+// The report: every finding is either placed in a repair stretch, or held until it can be placed.
+import ./coverage { damaged_feet }
+import ./crossing { Crossing, Distances, Rated, between, rate }
+import ./finding { Finding, Placed }
+import ./grouping { are_all_apart, group }
+import ./inspection { Inspection }
+import ./levee { Levee, Problem }
+import ./stretch { Stretch }
+
+pub data Held { finding: Finding, problem: Problem }
+
+// The stretches are in order along the levee.
+pub data Report { stretches: List<Stretch>, held: List<Held> }
+
+pub fn Report.members(self) -> List<Rated> { @stretches.flat_map(it => it.members) }
+
+pub fn Report.repair_feet(self) -> Int { @stretches.sum(it => it.repair_feet) }
+
+pub fn Report.logged_feet(self) -> Int { @stretches.sum(it => it.logged_feet()) }
+
+pub fn Report.of(source: Inspection) -> Report {
+  spec members = result.stretches.flat_map(it => it.members)
+
+  // Nothing is lost or listed twice, and a finding is placed just where its position says.
+  claim members.size + result.held.size == source.findings.size
+  claim every entry in source.findings {
+    members.any(it => it.placed.finding == entry) or result.held.any(it => it.finding == entry)
+  }
+
+  claim every it in members { is_true_to(source.levee, it.placed) }
+  claim every it in result.held { is_nowhere(source.levee, it.finding) }
+
+  // The total is the number of feet that have something wrong with them.
+  claim result.repair_feet() == damaged_feet(members, source.levee.survey.length())
+  claim are_all_apart(result.stretches, source.distances.same_stretch)
+
+  // No two findings that line up are overlooked.
+  claim every one in members {
+    every other in members {
+      if between(one.placed, other.placed, source.distances) is some(found) {
+        one.crossings.has(found)
+      }
+    }
+  }
+
+  (placed, held) = place_all(source.findings, source.levee)
+  rated = rate_in_order(placed, source.distances)
+  Report {
+    stretches: group(rated, source.distances.same_stretch, source.levee.survey.length()),
+    held,
+  }
+}
+
+spec fn is_true_to(ground: Levee, placed: Placed) -> Bool {
+  placed.finding.lies_at(ground, placed.span.from)
+    and placed.span.to == placed.span.from + placed.finding.length
+}
+
+spec fn is_nowhere(ground: Levee, entry: Finding) -> Bool {
+  every foot: Int { not entry.lies_at(ground, foot) }
+}
+
+fn place_all(findings: [Finding], ground: Levee) -> (List<Placed>, List<Held>) {
+  claim result.0.size + result.1.size == findings.size
+  claim every entry in findings {
+    result.0.any(it => it.finding == entry) or result.1.any(it => it.finding == entry)
+  }
+
+  claim every it in result.0 { is_true_to(ground, it) }
+  claim every it in result.1 { is_nowhere(ground, it.finding) }
+
+  var placed = List<Placed>(), held = List<Held>()
+  for entry in findings {
+    found = entry.place_on(ground) catch problem {
+      held.push(Held { finding: entry, problem })
+      continue
+    }
+
+    placed.push(found)
+  }
+
+  (placed, held)
+}
+
+fn rate_in_order(placed: [Placed], distances: Distances) -> List<Rated> {
+  in_order = placed.sorted_by(it => it.span.from)
+  in_order.map(it => rate(it, in_order, distances))
+}

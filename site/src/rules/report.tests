@@ -1,0 +1,79 @@
+import ./finding { Condition, Side }
+import ./levee { Position }
+import ./sample
+import ./survey { Mark, Reach, Survey }
+
+fn summary(stretch: Stretch) -> (List<Int>, Text, Int) {
+  (stretch.members.map(it => it.placed.finding.id), stretch.priority.label, stretch.repair_feet)
+}
+
+test "the sample's report is as worked out by hand" {
+  report = Report.of(sample.inspection())
+  expect report.stretches.map(summary) == [
+    ([1, 2], "Urgent", 90),
+    ([3], "Watch", 80),
+    ([4], "Urgent", 20),
+    ([6, 7, 8], "Routine", 215),
+    ([9, 10], "Urgent", 105),
+    ([11], "Watch", 70),
+  ]
+  expect (report.logged_feet(), report.repair_feet()) == (640, 580)
+  expect report.held.map(it => (it.finding.id, it.problem))
+    == [(5, Problem.unclear(3310, [2310, 2710]))]
+}
+
+type SmallFoot = Int where 0 <= it <= 599
+type SmallLength = Int where 1 <= it <= 90
+data Sighting { condition: Condition, side: Side, from: SmallFoot, length: SmallLength }
+
+fn inspection_of(sightings: [Sighting], distances: Distances) -> Inspection {
+  survey = Survey { reaches: [Reach { first: 0, last: 700 }] }
+  var made = Inspection { levee: Levee { name: "", survey, landmarks: [] }, distances }
+  for it in sightings {
+    position = Position.station(Mark { station: it.from })
+    _ = made.record(Finding {
+      id: 0,
+      condition: it.condition,
+      side: it.side,
+      position,
+      length: it.length,
+    })
+  }
+
+  made
+}
+
+// A slow model. It paints the ground between each two findings that belong together, in half feet
+// so that neighbors don't run into each other, and reads the stretches off the paint.
+fn painted_spans(placed: [Placed], distances: Distances) -> List<(Int, Int)> {
+  var paint = List.filled(1402, false)
+  for one in placed {
+    for other in placed {
+      is_near = one.span.gap_to(other.span) <= distances.same_stretch
+      if not is_near and between(one, other, distances) is none { continue }
+      for half in one.span.from * 2..=other.span.to * 2 { paint[half] = true }
+    }
+  }
+
+  var spans = List<(Int, Int)>(), start = 0
+  for half in 0..1401 {
+    if paint[half] and (half == 0 or not paint[half - 1]) { start = half / 2 }
+    if paint[half] and not paint[half + 1] { spans.push((start, half / 2)) }
+  }
+
+  spans
+}
+
+test "the stretches are those of a slow model" (sightings: List<Sighting>, distances: Distances) {
+  source = inspection_of(sightings[..min(sightings.size, 8)], distances)
+  placed = source.findings.map(it => it.place_on(source.levee))
+  spans = Report.of(source).stretches.map(it => (it.span.from, it.span.to))
+  expect spans == painted_spans(placed, distances)
+}
+
+test "the order in which findings were recorded makes no difference" (sightings: List<Sighting>) {
+  forward = Report.of(inspection_of(sightings, Distances {})).stretches
+  backward = Report.of(inspection_of(sightings.reversed(), Distances {})).stretches
+  expect forward.map(it => (it.span, it.priority, it.repair_feet))
+    == backward.map(it => (it.span, it.priority, it.repair_feet))
+}
