@@ -25,12 +25,12 @@ pub fn Inspection.finding(self, id: Int) -> Finding? { @findings.first_where(it 
 
 // Replaces the finding that has this id, or if there's none, adds it under the next number. Returns
 // the number that it ends up with.
+// allow(slow-guard): an inspection has a few hundred findings at most.
 pub fn Inspection.record(edit self, take entry: Finding) -> Int {
   claim @findings.has(Finding { ..entry, id: result })
   claim every it in old @findings { it.id == entry.id or @findings.has(it) }
 
   if @findings.find_where(it => it.id == entry.id) is some(index) {
-    // allow(slow-guard): an inspection has a few hundred findings at most.
     @findings[index] = entry
     return entry.id
   }
@@ -38,12 +38,9 @@ pub fn Inspection.record(edit self, take entry: Finding) -> Int {
   id = @next_id
   @next_id += 1
 
-  // allow(slow-guard): an inspection has a few hundred findings at most.
   @findings.push(Finding { ..entry, id })
   id
 }
 
-pub fn Inspection.delete(edit self, id: Int) {
-  // allow(slow-guard): an inspection has a few hundred findings at most.
-  @findings.retain(it => it.id != id)
-}
+// allow(slow-guard): an inspection has a few hundred findings at most.
+pub fn Inspection.delete(edit self, id: Int) { @findings.retain(it => it.id != id) }
