@@ -14,6 +14,8 @@ pub data Report { stretches: List<Stretch>, held: List<Held> }
 
 pub fn Report.members(self) -> List<Rated> { @stretches.flat_map(it => it.members) }
 
+pub fn Report.crossings(self) -> List<Crossing> { @stretches.flat_map(it => it.crossings()) }
+
 pub fn Report.repair_feet(self) -> Int { @stretches.sum(it => it.repair_feet) }
 
 pub fn Report.logged_feet(self) -> Int { @stretches.sum(it => it.logged_feet()) }

@@ -1,6 +1,6 @@
 // A repair stretch is a run of findings that one crew would mend together.
 import ./coverage { adds_only_new_feet, damaged_feet, none_past }
-import ./crossing { Rated }
+import ./crossing { Crossing, Rated }
 import ./priority { Priority, worse }
 import ./span { Span }
 
@@ -49,3 +49,8 @@ pub fn Stretch.add(edit self, next: Rated) {
 
 // What the findings would come to if each were counted by itself.
 pub fn Stretch.logged_feet(self) -> Int { @members.sum(it => it.placed.span.length()) }
+
+// Both findings of a pair list it, so it's taken from just the riverside one.
+pub fn Stretch.crossings(self) -> List<Crossing> {
+  @members.filter(it => it.placed.finding.side == :riverside).flat_map(it => it.crossings)
+}

@@ -1,0 +1,98 @@
+// Decides what the map draws for a report: a bar and a pin for each finding, and a tag for each
+// stretch.
+import ../rules/finding { Finding, Side }
+import ../rules/levee { Levee }
+import ../rules/priority { Priority }
+import ../rules/report { Report }
+import ../rules/span { Span }
+import ./bands
+import ./layout
+import ./viewport { Scale }
+
+// A finding whose station is unclear has a pin at each place that it could be, with no priority.
+pub data Pin { finding: Finding, span: Span, priority: Priority?, x: F64 = 0.0, bar_y: F64 = 0.0 }
+
+pub fn pins(findings: Report, scale: Scale) -> List<Pin> {
+  var all = findings.members()
+    .map(it => Pin { finding: it.placed.finding, span: it.placed.span, priority: it.priority })
+  for held in findings.held {
+    :unclear(_, places) = held.problem else continue
+    for from in places {
+      all.push(Pin {
+        finding: held.finding,
+        span: Span { from, to: from + held.finding.length },
+        priority: none,
+      })
+    }
+  }
+
+  all.sort_by(it => it.span.from)
+  Side.all.flat_map(side => arranged(all.filter(it => it.finding.side == side), side, scale))
+}
+
+// Lanes are given out along the whole levee, so that a bar stays in its lane as the map moves.
+fn arranged(take all: List<Pin>, side: Side, scale: Scale) -> List<Pin> {
+  for index, lane in layout.lanes(all.map(it => it.span), bands.lane_count) {
+    all[index].bar_y = bands.lane_y(side, lane)
+  }
+
+  all.retain(it => scale.shows(it.span))
+  for index, x in layout.spread(all.map(it => scale.anchor(it.span)), 33.0, scale.width) {
+    all[index].x = x
+  }
+
+  all
+}
+
+pub data Tag {
+  key number: Int,
+  span: Span,
+  priority: Priority,
+  x: F64 = 0.0,
+  has_room: Bool = true,
+}
+
+pub fn tags(findings: Report, scale: Scale) -> List<Tag> {
+  var all = List<Tag>()
+  for index, it in findings.stretches {
+    if scale.shows(it.span) {
+      all.push(Tag { number: index + 1, span: it.span, priority: it.priority })
+    }
+  }
+
+  has_room = F64(all.size) * 130.0 <= scale.width
+  for index, x in layout.spread(
+    all.map(it => scale.anchor(it.span)),
+    if has_room { 96.0 } else { 30.0 },
+    scale.width,
+  ) {
+    all[index] = Tag { ..all[index], x, has_room }
+  }
+
+  all
+}
+
+// A landmark's name is left out where it would run into the one before it.
+pub data Sign { key id: Int, name: Text, x: F64, label_x: F64? }
+
+pub fn signs(ground: Levee, scale: Scale) -> List<Sign> {
+  located =
+    ground.landmarks.filter_map(it => (it, ground.survey.locate(it.mark) catch _ { return none }))
+  var all = List<Sign>(), taken_up_to = 0.0
+  for (landmark, foot) in located.sorted_by(it => it.1) {
+    x = scale.x(foot)
+    if x < 0.0 or x > scale.width { continue }
+    half = F64(landmark.name.char_count()) * 3.1 + 4.0
+    middle = max(half, min(x, scale.width - half))
+    fits = middle - half >= taken_up_to
+    if fits { taken_up_to = middle + half }
+    all.push(Sign {
+      id: landmark.id,
+      name: landmark.name,
+      x,
+      label_x: if fits { middle } else { none },
+    })
+  }
+
+  all
+}

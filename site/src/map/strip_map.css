@@ -1,0 +1,72 @@
+.map {
+  position: relative;
+  overflow: hidden;
+  user-select: none;
+  print-color-adjust: exact;
+}
+
+.map > svg { display: block; max-width: none }
+
+.unclear { --tone: var(--query) }
+.stretch { fill: var(--tone); fill-opacity: 0.16; stroke: var(--tone); stroke-opacity: 0.4 }
+.leader { stroke: var(--tone); stroke-width: 1.25 }
+.finding rect { fill: var(--tone); stroke: var(--sheet) }
+.finding.unclear rect { fill: var(--sheet); stroke: var(--tone) }
+.landmark { fill: var(--ink) }
+.landmark-name { fill: var(--ink); font-size: 12px; font-style: italic; text-anchor: middle }
+
+.link {
+  fill: none;
+  stroke: var(--tone);
+  stroke-width: 3;
+  stroke-dasharray: 6 4;
+}
+
+@media (prefers-reduced-motion: no-preference) {
+  .link { animation: seep 1.2s linear infinite }
+}
+
+@keyframes seep { to { stroke-dashoffset: -10 } }
+
+.tag, .pin {
+  position: absolute;
+  translate: -50% -50%;
+  background: var(--tone);
+  color: var(--on-tone);
+  box-shadow: 0 1px 3px #0004;
+}
+
+.tag {
+  top: 20px;
+  min-width: 24px;
+  padding: 0 8px;
+  border-radius: 5px;
+  font-size: 12px;
+  font-weight: 600;
+  line-height: 24px;
+  white-space: nowrap;
+}
+
+.pin {
+  display: grid;
+  place-items: center;
+  width: 29px;
+  height: 29px;
+  border: 2px solid var(--sheet);
+  border-radius: 50%;
+  font-size: 15px;
+}
+
+.pin.unclear { border: 2px dashed var(--tone); background: var(--sheet); color: var(--tone) }
+
+.pin b {
+  position: absolute;
+  top: -10px;
+  left: 14px;
+  padding: 0 3px;
+  border-radius: 6px;
+  background: var(--sheet);
+  color: var(--ink);
+  font-size: 10px;
+  line-height: 13px;
+}

@@ -1,0 +1,41 @@
+// The figures that sum up a report.
+import ../rules/priority { Priority }
+import ../rules/report { Report }
+import ../wording
+
+pub view Totals(findings: Report) {
+  pressing = findings.stretches.count(it => it.priority.rank() >= Priority.urgent.rank())
+  overlap = findings.logged_feet() - findings.repair_feet()
+  members = findings.members()
+
+  <dl class="totals">
+    <div>
+      <dt>"Repair stretches"</dt>
+      <dd>{findings.stretches.size}</dd>
+      <dd>"{pressing} urgent or worse"</dd>
+    </div>
+    <div>
+      <dt>"Repair length"</dt>
+      <dd>{wording.feet(findings.repair_feet())}</dd>
+      <dd>
+        if overlap > 0 {
+          "{wording.feet(overlap)} of overlap taken out"
+        } else {
+          "No findings overlap"
+        }
+      </dd>
+    </div>
+    <div>
+      <dt>"Pairs that line up"</dt>
+      <dd>{findings.crossings().size}</dd>
+      <dd>"{members.count(it => it.is_raised()).with_noun("finding", "findings")} raised"</dd>
+    </div>
+    <div>
+      <dt>"Findings placed"</dt>
+      <dd>"{members.size} of {members.size + findings.held.size}"</dd>
+      <dd class.pending={not findings.held.is_empty()}>
+        if findings.held.is_empty() { "None to clarify" } else { "{findings.held.size} to clarify" }
+      </dd>
+    </div>
+  </dl>
+}
