@@ -1,7 +1,11 @@
 // How the page puts things into words.
 import ./rules/finding { Finding }
+import ./rules/levee { Levee, Position, Problem }
 import ./rules/span { Span }
+import ./rules/station { Station }
 import ./rules/survey { Survey }
+
+pub const station_format = "Write a station like 58+40, with two digits after the plus."
 
 pub fn feet(count: Int) -> Text { "{count.with_commas()} ft" }
 
@@ -10,3 +14,47 @@ pub fn stations(span: Span, line: Survey) -> Text {
 }
 
 pub fn title(entry: Finding) -> Text { "#{entry.id} {entry.condition.label}" }
+
+// A position as it was given.
+pub fn position(given: Position, ground: Levee) -> Text {
+  match given {
+    :station(mark) => "Station {station.write(mark.station)}"
+    :landmark(id, distance, direction) => {
+      name = ground.landmark(id)?.name else "a landmark that's gone"
+      if distance == 0 { "At {name}" } else { "{feet(distance)} {direction.name} of {name}" }
+    }
+  }
+}
+
+// Where a foot is from the nearest landmark, for someone who has to find it on the ground.
+pub fn bearings(foot: Int, ground: Levee) -> Text? {
+  (landmark, at) = try ground.located_landmarks().min_by(it => (it.1 - foot).abs())
+  distance = try levee.Feet.of((foot - at).abs())
+  position(
+    :landmark(landmark.id, distance, if foot < at { :upstream } else { :downstream }),
+    ground,
+  )
+}
+
+pub fn problem(why: Problem, line: Survey) -> Text {
+  match why {
+    :no_such_station(number) => missing(number, line)
+    :unclear(number, [_]) =>
+      "The survey has changed, so station {station.write(number)} has to be confirmed."
+    :unclear(number, places) => "Station {station.write(number)} occurs in {places.size} places."
+    :lost_landmark => "The landmark has no clear place on the levee. Mend it under Levee & rules."
+    :off_the_levee => "That runs past the end of the levee."
+  }
+}
+
+pub fn missing(number: Station, line: Survey) -> Text {
+  opening = "There's no station {station.write(number)}"
+  for index in 1..line.reaches.size {
+    (back, ahead) = (line.reaches[index - 1].last, line.reaches[index].first)
+    if min(back, ahead) < number < max(back, ahead) {
+      return "{opening}. The numbers jump from {station.write(back)} to {station.write(ahead)}."
+    }
+  }
+
+  "{opening}. The levee runs from {stations(Span { from: 0, to: line.length() }, line)}."
+}

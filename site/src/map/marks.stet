@@ -76,10 +76,8 @@ pub fn tags(findings: Report, scale: Scale) -> List<Tag> {
 pub data Sign { key id: Int, name: Text, x: F64, label_x: F64? }
 
 pub fn signs(ground: Levee, scale: Scale) -> List<Sign> {
-  located =
-    ground.landmarks.filter_map(it => (it, ground.survey.locate(it.mark) catch _ { return none }))
   var all = List<Sign>(), taken_up_to = 0.0
-  for (landmark, foot) in located.sorted_by(it => it.1) {
+  for (landmark, foot) in ground.located_landmarks() {
     x = scale.x(foot)
     if x < 0.0 or x > scale.width { continue }
     half = F64(landmark.name.char_count()) * 3.1 + 4.0

@@ -22,6 +22,12 @@ pub data Levee { name: Text, survey: Survey, landmarks: List<Landmark> }
 
 pub fn Levee.landmark(self, id: Int) -> Landmark? { @landmarks.first_where(it => it.id == id) }
 
+// The landmarks that have a clear place, each with its foot, going downstream.
+pub fn Levee.located_landmarks(self) -> List<(Landmark, Int)> {
+  located = @landmarks.filter_map(it => (it, @survey.locate(it.mark) catch _ { return none }))
+  located.sorted_by(it => it.1)
+}
+
 // What a position means. A distance is walked along the ground, so jumps make no difference to it.
 pub spec fn Levee.is_at(self, position: Position, foot: Int) -> Bool {
   match position {

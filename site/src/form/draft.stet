@@ -1,0 +1,150 @@
+// What has been typed into the finding form, and how it's read.
+import ../rules/finding { Condition, Finding, Kind, Length, Side }
+import ../rules/levee { Direction, Feet, Levee, Position, Problem }
+import ../rules/station
+import ../rules/survey { Choice, Mark, Survey }
+import ../wording
+
+pub type Field = station | landmark | distance | length
+
+// What's merely unfinished isn't pointed out until the form is sent.
+pub data Mistake { field: Field, message: Text, is_unfinished: Bool = false }
+
+// A station field, with the answer to "Which one?" if it had to ask.
+pub data StationDraft { text: Text = "", chosen: Choice? = none }
+
+pub fn StationDraft.of(mark: Mark) -> StationDraft {
+  StationDraft { text: station.write(mark.station), chosen: mark.chosen }
+}
+
+pub fn StationDraft.mark(self) -> Mark {
+  number = station.read(@text)
+    else fail Mistake { field: :station, message: wording.station_format, is_unfinished: true }
+  Mark { station: number, chosen: @chosen }
+}
+
+// The places to choose from, or none at all if there's nothing to ask.
+pub fn StationDraft.options(self, line: Survey) -> List<Int> {
+  places = line.places_of(station.read(@text) else return [])
+  if places.size > 1 or @chosen is not none { places } else { [] }
+}
+
+pub type Method = station | landmark
+
+pub data Draft {
+  // The finding that's being changed. It's 0 for a new one.
+  id: Int = 0,
+  condition: Condition = :small_holes,
+  side: Side = :riverside,
+  method: Method = :station,
+  station: StationDraft = StationDraft {},
+  // The inspector can't yet say which place the station means.
+  is_unsure: Bool = false,
+  landmark: Int? = none,
+  distance: Text = "",
+  direction: Direction = :downstream,
+  length: Text = "",
+  note: Text = "",
+}
+
+pub fn Draft.of(entry: Finding) -> Draft {
+  draft = Draft {
+    id: entry.id,
+    condition: entry.condition,
+    side: entry.side,
+    length: "{entry.length}",
+    note: entry.note,
+  }
+
+  match entry.position {
+    :station(mark) => Draft { ..draft, station: StationDraft.of(mark) }
+    :landmark(id, feet, direction) => Draft {
+      ..draft,
+      method: :landmark,
+      landmark: id,
+      distance: "{feet}",
+      direction,
+    }
+  }
+}
+
+// An inspector walks one side and measures from one landmark for a while, so those carry over.
+pub fn Draft.next(self) -> Draft {
+  Draft { side: @side, method: @method, landmark: @landmark, direction: @direction }
+}
+
+pub fn Draft.choose_kind(edit self, kind: Kind) {
+  @condition =
+    Condition.all.first_where(it => it.kind == kind) else panic("each kind has conditions")
+}
+
+// Reads "1200", "1,200" or "1200 ft". A comma anywhere else may be a decimal mark, so it's refused.
+pub fn read_feet(typed: Str) -> Feet? {
+  number = (typed.trim().strip_suffix("ft") else typed.trim().strip_suffix("'") else typed).trim()
+  feet = try number.replace(",", "").parse_digits(10)
+  if number.has(',') and number != feet.with_commas() { return none }
+  Feet.of(feet)
+}
+
+pub fn Draft.read_length(self) -> Length? { Length.of(try read_feet(@length)) }
+
+fn Draft.position(self, ground: Levee) -> Position {
+  if @method == :station { return :station(@station.mark()) }
+  landmark = ground.landmark(@landmark else 0)
+    else fail Mistake { field: :landmark, message: "Choose a landmark.", is_unfinished: true }
+  feet = read_feet(@distance) else fail Mistake {
+    field: :distance,
+    message: "Give the distance in whole feet.",
+    is_unfinished: true,
+  }
+
+  :landmark(landmark.id, feet, @direction)
+}
+
+// The finding so far. It's a foot long until it has a length, so that it can be shown on the map.
+pub fn Draft.sketch(self, ground: Levee) -> Finding {
+  Finding {
+    id: @id,
+    condition: @condition,
+    side: @side,
+    position: @position(ground),
+    length: @read_length() else 1,
+    note: @note.trim(),
+  }
+}
+
+// The finding to save. It has a place on the levee, unless the inspector has said that they're
+// unsure.
+pub fn Draft.read(self, ground: Levee) -> Finding {
+  entry = @sketch(ground)
+  _ = entry.place_on(ground) catch problem {
+    if not (problem is :unclear(_, _) and @is_unsure) { fail @explain(problem, ground) }
+  }
+
+  if @read_length() is none {
+    fail Mistake {
+      field: :length,
+      message: "Give the length in whole feet, 1 or more.",
+      is_unfinished: true,
+    }
+  }
+
+  entry
+}
+
+fn Draft.explain(self, problem: Problem, ground: Levee) -> Mistake {
+  message = wording.problem(problem, ground.survey)
+  match problem {
+    :no_such_station(_) => Mistake { field: :station, message }
+    :unclear(_, _) => Mistake {
+      field: :station,
+      message: "Choose which place you mean.",
+      is_unfinished: true,
+    }
+    :lost_landmark => Mistake { field: :landmark, message }
+    :off_the_levee => {
+      _ = ground.locate(@position(ground)) catch _ { return Mistake { field: :distance, message } }
+      Mistake { field: :length, message }
+    }
+  }
+}
