@@ -9,7 +9,6 @@
   --sheet: light-dark(#fffefa, #20211c);
   --ink: light-dark(#23281f, #ecebe0);
   --query: light-dark(#6b3fa0, #c3a1ee);
-  --on-tone: light-dark(#fff, #161713);
 
   /* The ground, in the map and in the cross sections. */
   --river: light-dark(#9dbcc0, #27434b);
@@ -25,15 +24,32 @@
 }
 
 /* Whatever is inside one of these can paint itself with --tone. */
+[data-priority] { --on-tone: light-dark(#fff, #161713) }
 [data-priority="watch"] { --tone: light-dark(#4a6a86, #93b4d1) }
-[data-priority="routine"] { --tone: light-dark(#8a6d00, #e0c24a) }
+[data-priority="routine"] { --tone: light-dark(#d9a514, #e0c24a); --on-tone: #231c00 }
 [data-priority="urgent"] { --tone: light-dark(#c94f0c, #ff9552) }
 [data-priority="emergency"] { --tone: light-dark(#a3122e, #ff7088) }
 
-body { background: var(--paper) }
+html, body { background: var(--paper) }
 
 .panel {
   background: var(--sheet);
   border: 1px solid var(--border);
   border-radius: 12px;
 }
+
+.mistake { margin: 0; color: var(--destructive-text, var(--destructive)); font-size: 0.85rem }
+
+.which-place {
+  display: grid;
+  gap: 0.4rem;
+  padding: 0.6rem 0.75rem;
+  border: 1px solid var(--query);
+  border-radius: var(--radius);
+  background: color-mix(in srgb, var(--query) 7%, transparent);
+  accent-color: var(--query);
+}
+
+.which-place legend { float: left; margin: 0; color: var(--query); font-size: 0.85rem; font-weight: 600 }
+.which-place label { margin: 0; font-size: 0.9rem; font-weight: 400 }
+.which-place small { display: block; color: var(--muted-foreground) }

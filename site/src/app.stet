@@ -1,11 +1,14 @@
-import ./map/strip_map { StripMap }
+import widgets/toasts
 import ./state/work
-import ./views/totals { Totals }
+import ./views/inspect { Inspect }
 
 view Page() {
-  <main class="flow">
-    <h1>{work.levee.name}</h1>
-    <Totals findings={work.report}/>
-    <div class="panel"><StripMap ground={work.levee} findings={work.report}/></div>
-  </main>
+  <div class="app">
+    <header>
+      <img src="/icon.svg" alt="" width="40" height="40"/>
+      <hgroup><h1>{work.levee.name}</h1><p>"Levee Inspection Report"</p></hgroup>
+    </header>
+    <main><Inspect/></main>
+    <toasts.ToastList/>
+  </div>
 }

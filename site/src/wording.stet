@@ -1,4 +1,5 @@
 // How the page puts things into words.
+import ./rules/crossing { Crossing }
 import ./rules/finding { Finding }
 import ./rules/levee { Levee, Position, Problem }
 import ./rules/span { Span }
@@ -57,4 +58,8 @@ pub fn missing(number: Station, line: Survey) -> Text {
   }
 
   "{opening}. The levee runs from {stations(Span { from: 0, to: line.length() }, line)}."
+}
+
+pub fn apart(found: Crossing) -> Text {
+  if found.gap() == 0 { "directly opposite" } else { "{feet(found.gap())} apart" }
 }

@@ -132,6 +132,11 @@ pub fn Draft.read(self, ground: Levee) -> Finding {
   entry
 }
 
+pub fn Draft.mistake(self, ground: Levee) -> Mistake? {
+  _ = @read(ground) catch it { return it }
+  none
+}
+
 fn Draft.explain(self, problem: Problem, ground: Levee) -> Mistake {
   message = wording.problem(problem, ground.survey)
   match problem {

@@ -5,8 +5,7 @@ fn at_station(text: Str, length: Str = "20") -> Draft {
 }
 
 fn complaint(draft: Draft) -> (Field, Text)? {
-  _ = draft.read(sample.inspection().levee) catch it { return (it.field, it.message) }
-  none
+  draft.mistake(sample.inspection().levee).map(it => (it.field, it.message))
 }
 
 test "feet are read as people write them, but never rounded" {

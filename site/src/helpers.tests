@@ -1,0 +1,11 @@
+import test_tabs { BrowserTab, css }
+
+// The four large figures: stretches, repair length, pairs and findings placed.
+pub fn totals(tab: BrowserTab) -> List<Text> { tab.texts(css(".totals dt + dd")) }
+
+pub fn preview(tab: BrowserTab) -> List<Text> { tab.texts(css(".preview p")) }
+
+pub fn type_place(tab: BrowserTab, station: Str, length: Str) {
+  tab.type("Starts at station", station)
+  tab.type("Length in feet", length)
+}
