@@ -1,5 +1,5 @@
 import test_tabs { css, open_tab }
-import ./helpers { preview, totals, type_place }
+import ./helpers { cells, preview, totals, type_place }
 
 with test_tabs
 
@@ -84,4 +84,94 @@ test "a half-filled form says what's missing, and a second press doesn't add a f
   tab.type("Length in feet", "5")
   tab.double_click("Add finding")
   expect totals(tab)[3] == "11 of 12"
+}
+
+test "the table gives each finding's place and priority" {
+  tab = open_tab("/")
+  expect tab.texts(css("tbody tr")).size == 11
+  expect cells(tab, 2) == [
+    "#2",
+    "Soft, damp ground Spongy at the toe after six dry days.",
+    "Landside",
+    "17+90 to 18+50 790 ft along · 390 ft downstream of Ferry Road ramp",
+    "60 ft",
+    "Urgent ↑ from Watch",
+    "1",
+  ]
+  expect cells(tab, 5)[3..] == ["To clarify Station 33+10", "40 ft", "Routine", ""]
+  expect cells(tab, 9)[3].starts_with("55+40 to 60+30")
+}
+
+test "clarifying the held seepage one way is routine, and the other way is an emergency" {
+  tab = open_tab("/")
+  tab.click("Clarify #5")
+  tab.click("Reach A")
+  tab.click("Save changes")
+  expect totals(tab) == ["7", "620 ft", "2", "11 of 11"] and cells(tab, 5)[5] == "Routine"
+  expect not tab.is_visible("Clarify #5")
+  tab.click("Open #5")
+  expect tab.is_checked("Reach A")
+  tab.click("Reach B")
+  tab.click("Save changes")
+  expect totals(tab) == ["6", "620 ft", "3", "11 of 11"]
+  expect (cells(tab, 4)[5], cells(tab, 5)[5])
+    == ("Emergency ↑ from Urgent", "Emergency ↑ from Routine")
+}
+
+test "a finding that's moved to the other side doesn't line up with its old self" {
+  tab = open_tab("/")
+  tab.click("Open #3")
+  tab.click("Riverside")
+  expect preview(tab)[2] == "Nothing lines up with it across the levee."
+  tab.click("Cancel")
+  expect cells(tab, 3)[2] == "Landside"
+}
+
+test "deleting one of a pair lowers the other, and Undo and Redo go back and forth" {
+  tab = open_tab("/")
+  tab.click("Open #1")
+  tab.click("Delete")
+  expect cells(tab, 2)[5] == "Watch" and totals(tab) == ["6", "550 ft", "1", "9 of 10"]
+  tab.click("Undo")
+  expect totals(tab) == ["6", "580 ft", "2", "10 of 11"] and tab.is_disabled("Undo")
+  tab.press("ctrl+shift+z")
+  expect totals(tab)[3] == "9 of 10"
+}
+
+test "opening a finding asks before it throws away a half-filled form" {
+  tab = open_tab("/")
+  tab.type("Starts at station", "20+00")
+  tab.click("Open #4")
+  tab.click("Keep it")
+  expect tab.value("Starts at station") == "20+00"
+  tab.click("Open #4")
+  tab.click("Discard")
+  expect tab.value("Starts at station") == "32+60" and tab.is_checked("Reach B")
+}
+
+test "two tabs share the inspection, and neither undoes or overwrites the other's work" {
+  (first, second) = (open_tab("/"), open_tab("/"))
+  type_place(first, "12+00", "5")
+  type_place(second, "13+00", "7")
+  first.click("Add finding")
+  second.click("Add finding")
+  expect totals(first) == ["8", "592 ft", "2", "12 of 13"] and first.is_disabled("Undo")
+
+  // The first tab is in the middle of changing #12 when the second deletes it.
+  first.click("Open #12")
+  first.type("Length in feet", "9")
+  second.click("Open #12")
+  second.click("Delete")
+  first.click("Add finding")
+  expect cells(second, 14)[4] == "9 ft"
+}
+
+test "the form follows an Undo of the finding that's open in it" {
+  tab = open_tab("/")
+  tab.click("Open #3")
+  tab.type("Length in feet", "85")
+  tab.click("Save changes")
+  tab.click("Open #3")
+  tab.click("Undo")
+  expect tab.value("Length in feet") == "80"
 }

@@ -9,3 +9,8 @@ pub fn type_place(tab: BrowserTab, station: Str, length: Str) {
   tab.type("Starts at station", station)
   tab.type("Length in feet", length)
 }
+
+// One finding's row in the table.
+pub fn cells(tab: BrowserTab, id: Int) -> List<Text> {
+  tab.texts(css("tr:has([aria-label='Open #{id}']) > *"))
+}

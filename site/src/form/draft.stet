@@ -73,6 +73,8 @@ pub fn Draft.next(self) -> Draft {
   Draft { side: @side, method: @method, landmark: @landmark, direction: @direction }
 }
 
+pub fn Draft.has_text(self) -> Bool { not "{@station.text}{@distance}{@length}{@note}".is_blank() }
+
 pub fn Draft.choose_kind(edit self, kind: Kind) {
   @condition =
     Condition.all.first_where(it => it.kind == kind) else panic("each kind has conditions")

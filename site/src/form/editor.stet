@@ -1,5 +1,6 @@
 // The form in which a finding is recorded or changed. Its draft lasts while other tabs are looked
 // at.
+import widgets/dialog
 import widgets/toasts
 import ../rules/crossing { Rated, rate }
 import ../rules/finding { Placed }
@@ -9,7 +10,13 @@ import ./fields { Fields }
 import ./preview { Preview }
 
 var entry = Draft {}
+var as_opened = Draft {}
 var was_sent = false
+
+pub live open_id = @entry.id
+
+// On a new finding, a choice of kind or side isn't worth asking about.
+live has_unsaved_work = if @entry.id == 0 { @entry.has_text() } else { @entry != @as_opened }
 
 // What the finding would be if it were saved now.
 pub live preview: Rated? = rate_draft(@entry.sketch(work.levee).place_on(work.levee)) catch _ {
@@ -24,10 +31,50 @@ live mistake: Mistake? = match @entry.mistake(work.levee) {
 fn rate_draft(placed: Placed) -> Rated {
   others =
     work.report.members().map(it => it.placed).filter(it => it.finding.id != placed.finding.id)
-  rate(placed, others, work.inspection.distances)
+  rate(placed, others, work.current.distances)
 }
 
-fn start(next: Draft) { (@entry, @was_sent) = (next, false) }
+fn start(next: Draft) { (@entry, @as_opened, @was_sent) = (next, next, false) }
+
+pub fn close() { start(@entry.next()) }
+
+pub action open(id: Int) {
+  skip if running
+
+  if id != @entry.id and @has_unsaved_work {
+    question = "Discard what you've typed in the form?"
+    if not await dialog.confirm(
+      question,
+      accept: "Discard",
+      decline: "Keep it",
+      is_destructive: true,
+    ) {
+      return
+    }
+  }
+
+  if id != @entry.id { start(Draft.of(work.current.finding(id) else return)) }
+  Window.focus("editor-title")
+}
+
+// The open finding can be changed or deleted by Undo, or from another tab. The form follows it,
+// unless that would lose something typed.
+task follow_saved_finding {
+  run while @entry.id != 0
+  restart on work.current.finding(@entry.id)
+
+  match work.current.finding(@entry.id) {
+    some(saved) => if not @has_unsaved_work { start(Draft.of(saved)) }
+    none => if @has_unsaved_work { @entry.id = 0 } else { close() }
+  }
+}
+
+fn delete() {
+  id = @entry.id
+  close()
+  work.change(it => it.delete(id))
+  toasts.show("Deleted #{id}. Undo brings it back.")
+}
 
 fn save() {
   found = @entry.read(work.levee) catch it {
@@ -36,14 +83,16 @@ fn save() {
     return
   }
 
-  id = work.record(found)
+  id = work.change(it => it.record(found))
   toasts.show("Saved #{id} {found.condition.label}.", kind: :success)
-  start(@entry.next())
+  close()
 }
 
 pub view Editor() {
   <form id="editor" class="panel" aria-labelledby="editor-title" on.submit={save()}>
-    <h2 id="editor-title">"Record a finding"</h2>
+    <h2 id="editor-title" tabindex="-1">
+      if @entry.id == 0 { "Record a finding" } else { "Finding #{@entry.id}" }
+    </h2>
     <Fields entry={edit @entry} ground={work.levee} mistake={@mistake}/>
     <div aria-live="polite">
       if @preview is some(rated) {
@@ -51,8 +100,14 @@ pub view Editor() {
       }
     </div>
     <footer>
-      <button class="primary">"Add finding"</button>
-      <button type="button" class="ghost" on.click={start(@entry.next())}>"Clear"</button>
+      if @entry.id == 0 {
+        <button class="primary">"Add finding"</button>
+        <button type="button" class="ghost" on.click={close()}>"Clear"</button>
+      } else {
+        <button class="primary">"Save changes"</button>
+        <button type="button" class="ghost" on.click={close()}>"Cancel"</button>
+        <button type="button" class="ghost danger" on.click={delete()}>"Delete"</button>
+      }
     </footer>
   </form>
 }

@@ -1,16 +1,37 @@
 // The inspection that's under way, which is kept in the browser, and the report that follows from
 // it.
 import storage
-import ../rules/finding { Finding }
+import extra/undo { History }
+import ../rules/inspection { Inspection }
 import ../rules/report { Report }
 import ../rules/sample
 
-live slot = storage.slot("inspection", sample.inspection())
+var history = History<Inspection>.new(max_steps: 200)
 
-pub live inspection = @slot.value
-pub live levee = @inspection.levee
+// An undo from before another tab's change would erase that change.
+live slot = storage.slot("inspection", sample.inspection(), on.outside_change: @history.clear())
+
+pub live current = @slot.value
+pub live levee = @current.levee
 pub live survey = @levee.survey
-pub live report = Report.of(@inspection)
+pub live report = Report.of(@current)
+pub live can_undo = @history.can_undo()
+pub live can_redo = @history.can_redo()
 
-// Returns the finding's number.
-pub fn record(entry: Finding) -> Int { @slot.change(it => it.record(entry)) }
+// Saves a change as one step that can be undone.
+pub fn change<R: Owned>(make_change: pure fn(edit Inspection) -> R) -> R {
+  before = copy @current
+  outcome = @slot.change(make_change)
+  if @current != before { @history.record(before) }
+  outcome
+}
+
+pub fn undo() {
+  var restored = copy @current
+  if @history.undo(edit restored) { @slot.set(restored) }
+}
+
+pub fn redo() {
+  var restored = copy @current
+  if @history.redo(edit restored) { @slot.set(restored) }
+}

@@ -20,3 +20,6 @@ aside {
   .inspect { grid-template: "overview" "form" "list" / minmax(0, 1fr) }
   aside { position: static; max-height: none }
 }
+
+.listing { grid-area: list }
+.listing h2 { margin: 0.5rem 0; font: 700 1.3rem var(--font-heading) }

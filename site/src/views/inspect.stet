@@ -2,6 +2,8 @@
 import ../form/editor { Editor }
 import ../map/strip_map { StripMap }
 import ../state/work
+import ./finding_table { FindingTable }
+import ./held { HeldNotice }
 import ./totals { Totals }
 
 pub view Inspect() {
@@ -11,7 +13,12 @@ pub view Inspect() {
       <section class="panel" aria-label="Map">
         <StripMap ground={work.levee} findings={work.report}/>
       </section>
+      <HeldNotice held={work.report.held} line={work.survey} on.open={editor.open(value)}/>
     </div>
     <aside><Editor/></aside>
+    <section class="listing" aria-labelledby="findings-title">
+      <h2 id="findings-title">"Findings"</h2>
+      <FindingTable/>
+    </section>
   </div>
 }

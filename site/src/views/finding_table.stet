@@ -1,0 +1,121 @@
+// Every finding, with its position both as it was given and as it was converted.
+import fields
+import extra/data_table { DataTable }
+import ../form/editor
+import ../rules/finding { Finding, Kind }
+import ../rules/levee { Levee }
+import ../rules/priority { Priority }
+import ../rules/report { Report }
+import ../state/work
+import ../wording
+import ./symbols { KindIcon, PriorityBadge }
+
+data Row {
+  id: Int,
+  kind: Kind,
+  condition: Text,
+  note: Text,
+  side: Text,
+  given: Text,
+  is_by_landmark: Bool,
+  length: Int,
+  own_priority: Priority,
+  priority: Priority,
+  // These are empty for a finding that's held.
+  foot: Int? = none,
+  stations: Text = "",
+  stretch: Int? = none,
+}
+
+Row is fields.Fields
+
+fn Row.of(entry: Finding, ground: Levee) -> Row {
+  Row {
+    id: entry.id,
+    kind: entry.condition.kind,
+    condition: entry.condition.label,
+    note: entry.note,
+    side: entry.side.label,
+    given: wording.position(entry.position, ground),
+    is_by_landmark: entry.position is not :station(_),
+    length: entry.length,
+    own_priority: entry.condition.priority,
+    priority: entry.condition.priority,
+  }
+}
+
+fn rows(findings: Report, ground: Levee) -> List<Row> {
+  var all = findings.held.map(it => Row.of(it.finding, ground))
+  for index, stretch in findings.stretches {
+    for it in stretch.members {
+      all.push(Row {
+        ..Row.of(it.placed.finding, ground),
+        priority: it.priority,
+        foot: it.placed.span.from,
+        stations: wording.stations(it.placed.span, ground.survey),
+        stretch: index + 1,
+      })
+    }
+  }
+
+  all
+}
+
+pub view FindingTable() {
+  live columns = [
+    data_table.column("id", "No."),
+    data_table.column("condition", "Finding", also_shows: ["note", "kind"]),
+    data_table.column("side", "Side", filter: true),
+    data_table.column("foot", "Position", also_shows: ["stations", "given"]),
+    data_table.column("length", "Length", numeric: true),
+    data_table.column("priority", "Priority", filter: true),
+    data_table.column("stretch", "Stretch", numeric: true),
+  ]
+  live table =
+    data_table.table(rows(work.report, work.levee), row => "{row.id}", @columns, default_sort: "id")
+
+  <DataTable
+    table={@table}
+    label="Findings"
+    class="in-pane"
+    empty="No findings yet. Record the first one in the form."
+  >
+    view cell(row, field) {
+      match field {
+        "id" => <button
+          class="link row-link"
+          aria-label="Open #{row.id}"
+          aria-current={editor.open_id == row.id}
+          on.click={editor.open(row.id)}
+        >
+          "#{row.id}"
+        </button>
+        "condition" => <div>
+          <span class="what"><KindIcon kind={row.kind}/>{row.condition}</span>
+          <small>{row.note}</small>
+        </div>
+        "foot" => <PositionCell row={row}/>
+        "length" => "{wording.feet(row.length)}"
+        "priority" => <div>
+          <PriorityBadge priority={row.priority}/>
+          if row.priority != row.own_priority { <small>"↑ from {row.own_priority.label}"</small> }
+        </div>
+        else => "{@table.cell_text(row, field)}"
+      }
+    }
+  </DataTable>
+}
+
+view PositionCell(row: Row) {
+  <div>
+    if row.foot is some(foot) {
+      {row.stations}
+      <small>
+        "{wording.feet(foot)} along" if row.is_by_landmark { " · {row.given}" }
+      </small>
+    } else {
+      <b class="pending">"To clarify"</b>
+      <small>{row.given}</small>
+    }
+  </div>
+}
