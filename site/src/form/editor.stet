@@ -3,9 +3,9 @@
 import widgets/dialog
 import widgets/toasts
 import ../rules/crossing { Rated, rate }
-import ../rules/finding { Placed }
+import ../rules/finding { Placed, Side }
 import ../state/work
-import ./draft { Draft, Mistake }
+import ./draft { Draft, Mistake, StationDraft }
 import ./fields { Fields }
 import ./preview { Preview }
 
@@ -55,6 +55,12 @@ pub action open(id: Int) {
 
   if id != @entry.id { start(Draft.of(work.current.finding(id) else return)) }
   Window.focus("editor-title")
+}
+
+// A place on the map needs no clarifying, even if its number is used twice.
+pub fn point_at(side: Side, foot: Int) {
+  station = StationDraft.of(work.survey.mark_at(foot))
+  @entry = Draft { ..@entry, side, method: :station, station, is_unsure: false }
 }
 
 // The open finding can be changed or deleted by Undo, or from another tab. The form follows it,

@@ -22,3 +22,9 @@ pub fn lane_y(side: Side, lane: Int) -> F64 {
   depth = 11.0 + 11.0 * F64(lane)
   if side == :riverside { riverside_toe + depth } else { landside_toe - depth }
 }
+
+// The side that's at a height. The crown is split between the two, and the rulers are on neither.
+pub fn side_at(y: F64) -> Side? {
+  if y >= station_ruler { return none }
+  if y < (crown_top + crown_bottom) / 2.0 { Side.riverside } else { Side.landside }
+}

@@ -5,9 +5,10 @@
   print-color-adjust: exact;
 }
 
-.map > svg { display: block; max-width: none }
+.map > svg { display: block; width: 100% }
 
 .unclear { --tone: var(--query) }
+.ghost { fill: var(--tone); fill-opacity: 0.45; stroke: var(--ink); stroke-width: 2 }
 .stretch { fill: var(--tone); fill-opacity: 0.16; stroke: var(--tone); stroke-opacity: 0.4 }
 .leader { stroke: var(--tone); stroke-width: 1.25 }
 .finding rect { fill: var(--tone); stroke: var(--sheet) }
@@ -37,13 +38,15 @@
 }
 
 .tag {
-  top: 20px;
+  top: 5.4%;
+  width: auto;
   min-width: 24px;
   padding: 0 8px;
   border-radius: 5px;
   font-size: 12px;
   font-weight: 600;
   line-height: 24px;
+  text-align: center;
   white-space: nowrap;
 }
 
@@ -52,12 +55,16 @@
   place-items: center;
   width: 29px;
   height: 29px;
+  padding: 0;
   border: 2px solid var(--sheet);
   border-radius: 50%;
   font-size: 15px;
 }
 
 .pin.unclear { border: 2px dashed var(--tone); background: var(--sheet); color: var(--tone) }
+
+.tag:hover, .pin:hover { z-index: 1; scale: 1.1 }
+.pin[aria-current="true"] { z-index: 1; box-shadow: 0 0 0 3px var(--ink) }
 
 .pin b {
   position: absolute;

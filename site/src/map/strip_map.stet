@@ -1,74 +1,109 @@
 // The levee drawn as a straight strip, with each finding on its own slope.
-import page
-import ../rules/crossing { Crossing }
+import ../rules/crossing { Crossing, Rated }
 import ../rules/levee { Levee }
 import ../rules/report { Report }
+import ../rules/span { Span }
 import ../views/symbols { KindIcon }
+import ../wording
 import ./bands
 import ./ground { Ground, Rulers }
-import ./marks { Pin }
-import ./viewport { Scale, Viewport }
+import ./marks { Pin, Tag }
+import ./viewport { Scale }
 
-pub view StripMap(ground: Levee, findings: Report) {
-  var width = 960.0
-  live length = ground.survey.length()
-  live scale = Scale { shown: Viewport.whole(@length), width: @width }
-  live pins = marks.pins(findings, @scale)
-  live tags = marks.tags(findings, @scale)
+// `preview` is a finding that hasn't been saved yet. Other handlers go to the ground, under the
+// pins.
+pub view StripMap(
+  ground: Levee,
+  findings: Report,
+  scale: Scale,
+  open_id: Int = 0,
+  preview: Rated? = none,
+  on.open: Int,
+  on.zoom_to: Span,
+  children: view(),
+  ...svg,
+) {
+  live pins = marks.pins(findings, scale)
+  live tags = marks.tags(findings, scale)
 
-  task measure {
-    await page.watch_rect("#strip-map", box => if box is some(it) and it.width > 0.0 {
-      @width = it.width
-    })
-  }
-
-  <div id="strip-map" class="map" role="group" aria-label="Map of the levee">
-    <svg width="100%" height={bands.height} aria-hidden="true">
-      <Ground scale={@scale} length={@length}/>
-      for tag in @tags {
-        left = @scale.x(tag.span.from) - 4.0
-        <g data-priority={tag.priority}>
-          <rect
-            class="stretch"
-            x={left}
-            y="42"
-            width={@scale.x(tag.span.to) + 4.0 - left}
-            height={bands.landside_toe - 42.0}
-            rx="3"
-          />
-          <path class="leader" d="M{tag.x} 28L{@scale.anchor(tag.span)} 42"/>
-        </g>
-      }
-      <Rulers line={ground.survey} scale={@scale}/>
-      for sign in marks.signs(ground, @scale) {
-        <path class="landmark" d="M{sign.x} {bands.landmarks - 13.0}l5 9h-10z"/>
-        if sign.label_x is some(x) {
-          <text class="landmark-name" x={x} y={bands.landmarks + 10.0}>{sign.name}</text>
-        }
-      }
-      for i, found in findings.crossings() key i { <Link found={found} scale={@scale}/> }
-      for i, pin in @pins key i { <Bar pin={pin} scale={@scale}/> }
+  <div class="map">
+    <svg viewBox="0 0 {scale.width} {bands.height}" aria-hidden="true" ...>
+      <Ground scale={scale} length={ground.survey.length()}/>
+      for tag in @tags { <Shading tag={tag} scale={scale}/> }
+      <Rulers line={ground.survey} scale={scale}/>
+      <Landmarks ground={ground} scale={scale}/>
+      for i, found in findings.crossings() key i { <Link found={found} scale={scale}/> }
+      for i, pin in @pins key i { <Bar pin={pin} scale={scale}/> }
+      if preview is some(rated) { <Ghost rated={rated} scale={scale}/> }
+      children()
     </svg>
     for tag in @tags {
-      <span class="tag" data-priority={tag.priority} style.left="{tag.x}px">
+      <button
+        class="plain tag"
+        aria-label="Zoom to stretch {tag.number}, {tag.priority.label}"
+        data-tip="Stretch {tag.number}: {wording.stations(tag.span, ground.survey)}"
+        data-priority={tag.priority}
+        style.left="{100.0 * tag.x / scale.width}%"
+        on.click={on.zoom_to(tag.span)}
+      >
         if tag.has_room { "{tag.number} · {tag.priority.label}" } else { "{tag.number}" }
-      </span>
+      </button>
     }
     for pin in @pins key "{pin.finding.id} {pin.span.from}" {
-      <span
-        class="pin"
-        class.unclear={pin.priority is none}
-        data-priority={pin.priority}
-        style.left="{pin.x}px"
-        style.top="{bands.pin_y(pin.finding.side)}px"
-      >
-        <KindIcon kind={pin.finding.condition.kind}/>
-        <b>
-          if pin.priority is none { "{pin.finding.id}?" } else { "{pin.finding.id}" }
-        </b>
-      </span>
+      <PinButton
+        pin={pin}
+        scale={scale}
+        is_open={pin.finding.id == open_id}
+        on.open={on.open(pin.finding.id)}
+      />
     }
   </div>
+}
+
+view Shading(tag: Tag, scale: Scale) {
+  (left, top) = (scale.x(tag.span.from) - 4.0, bands.bank - 8.0)
+
+  <g data-priority={tag.priority}>
+    <rect
+      class="stretch"
+      x={left}
+      y={top}
+      width={scale.x(tag.span.to) + 4.0 - left}
+      height={bands.landside_toe - top}
+      rx="3"
+    />
+    <path class="leader" d="M{tag.x} 28L{scale.anchor(tag.span)} {top}"/>
+  </g>
+}
+
+view Landmarks(ground: Levee, scale: Scale) {
+  for sign in marks.signs(ground, scale) {
+    <path class="landmark" d="M{sign.x} {bands.landmarks - 13.0}l5 9h-10z"/>
+    if sign.label_x is some(x) {
+      <text class="landmark-name" x={x} y={bands.landmarks + 10.0}>{sign.name}</text>
+    }
+  }
+}
+
+view PinButton(pin: Pin, scale: Scale, is_open: Bool, on.open) {
+  name = "{wording.title(pin.finding)}, {pin.priority?.label else "if it's here"}"
+
+  <button
+    class="plain pin"
+    class.unclear={pin.priority is none}
+    aria-label={name}
+    aria-current={is_open}
+    data-tip={name}
+    data-priority={pin.priority}
+    style.left="{100.0 * pin.x / scale.width}%"
+    style.top="{100.0 * bands.pin_y(pin.finding.side) / bands.height}%"
+    on.click={on.open()}
+  >
+    <KindIcon kind={pin.finding.condition.kind}/>
+    <b>
+      if pin.priority is none { "{pin.finding.id}?" } else { "{pin.finding.id}" }
+    </b>
+  </button>
 }
 
 // A finding's true extent, with a line out to its pin. A very short one is widened to be seen.
@@ -93,6 +128,23 @@ view Bar(pin: Pin, scale: Scale) {
       rx="2"
     />
   </g>
+}
+
+view Ghost(rated: Rated, scale: Scale) {
+  span = rated.placed.span
+  width = F64(span.length()) * scale.pixels_per_foot() + 14.0
+  y = bands.lane_y(rated.placed.finding.side, 0)
+
+  for i, found in rated.crossings key i { <Link found={found} scale={scale}/> }
+  <rect
+    class="ghost"
+    data-priority={rated.priority}
+    x={scale.middle(span) - width / 2.0}
+    y={y - 9.0}
+    width={width}
+    height="18"
+    rx="7"
+  />
 }
 
 // The line through the embankment between two findings, from the nearest point of each.

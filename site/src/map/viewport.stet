@@ -28,6 +28,10 @@ pub fn Viewport.zoomed(self, factor: F64, share: F64, length: Int) -> Viewport {
   Viewport { from: @from + (@feet - feet) * share, feet }.within(length)
 }
 
+pub fn Viewport.moved(self, feet: F64, length: Int) -> Viewport {
+  Viewport { ..self, from: @from + feet }.within(length)
+}
+
 pub fn Viewport.can_zoom_in(self) -> Bool { @feet > closest_feet }
 
 // A viewport that's drawn at some width in pixels.
@@ -41,6 +45,12 @@ pub fn Scale.middle(self, span: Span) -> F64 { (@x(span.from) + @x(span.to)) / 2
 
 pub fn Scale.foot_at(self, x: F64, length: Int) -> Int {
   (@shown.from + (x - margin) / @pixels_per_foot()).round().to_int_clamped(0, length)
+}
+
+// The foot that's pointed at, rounded as finely as a pointer can be aimed.
+pub fn Scale.aimed_foot(self, x: F64, length: Int) -> Int {
+  step = @step(1.0)
+  min((@foot_at(x, length) + step / 2) / step * step, length - 1)
 }
 
 pub fn Scale.shows(self, span: Span) -> Bool { @x(span.to) >= 0.0 and @x(span.from) <= @width }

@@ -6,7 +6,6 @@
 }
 
 .overview { grid-area: overview; display: grid; grid-template-columns: minmax(0, 1fr); gap: 1rem }
-.panel { overflow: hidden }
 
 aside {
   grid-area: form;

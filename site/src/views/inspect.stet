@@ -1,6 +1,6 @@
 // The screen that the inspector works in.
 import ../form/editor { Editor }
-import ../map/strip_map { StripMap }
+import ../map/explorer { Explorer }
 import ../state/work
 import ./finding_table { FindingTable }
 import ./held { HeldNotice }
@@ -10,9 +10,7 @@ pub view Inspect() {
   <div class="inspect">
     <div class="overview">
       <Totals findings={work.report}/>
-      <section class="panel" aria-label="Map">
-        <StripMap ground={work.levee} findings={work.report}/>
-      </section>
+      <Explorer/>
       <HeldNotice held={work.report.held} line={work.survey} on.open={editor.open(value)}/>
     </div>
     <aside><Editor/></aside>
