@@ -104,6 +104,9 @@ test "the table gives each finding's place and priority" {
 
 test "clarifying the held seepage one way is routine, and the other way is an emergency" {
   tab = open_tab("/")
+  expect tab.texts(css(".held p")) == [
+    "#5 Clear seepage is held out of the repair lengths. Station 33+10 occurs in 2 places. It could be Emergency",
+  ]
   tab.click("Clarify #5")
   tab.click("Reach A")
   tab.click("Save changes")

@@ -15,15 +15,8 @@ pub data Pin { finding: Finding, span: Span, priority: Priority?, x: F64 = 0.0, 
 pub fn pins(findings: Report, scale: Scale) -> List<Pin> {
   var all = findings.members()
     .map(it => Pin { finding: it.placed.finding, span: it.placed.span, priority: it.priority })
-  for held in findings.held {
-    :unclear(_, places) = held.problem else continue
-    for from in places {
-      all.push(Pin {
-        finding: held.finding,
-        span: Span { from, to: from + held.finding.length },
-        priority: none,
-      })
-    }
+  for it in findings.held.flat_map(held => held.candidates()) {
+    all.push(Pin { finding: it.finding, span: it.span, priority: none })
   }
 
   all.sort_by(it => it.span.from)

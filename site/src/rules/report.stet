@@ -5,9 +5,17 @@ import ./finding { Finding, Placed }
 import ./grouping { are_all_apart, group }
 import ./inspection { Inspection }
 import ./levee { Levee, Problem }
+import ./priority { Priority, worse }
+import ./span { Span }
 import ./stretch { Stretch }
 
 pub data Held { finding: Finding, problem: Problem }
+
+// Each place where a finding with an unclear station might be.
+pub fn Held.candidates(self) -> List<Placed> {
+  :unclear(_, places) = @problem else return []
+  places.map(from => Placed { finding: @finding, span: Span { from, to: from + @finding.length } })
+}
 
 // The stretches are in order along the levee.
 pub data Report { stretches: List<Stretch>, held: List<Held> }
@@ -19,6 +27,20 @@ pub fn Report.crossings(self) -> List<Crossing> { @stretches.flat_map(it => it.c
 pub fn Report.repair_feet(self) -> Int { @stretches.sum(it => it.repair_feet) }
 
 pub fn Report.logged_feet(self) -> Int { @stretches.sum(it => it.logged_feet()) }
+
+// The highest priority that clarifying could give a held finding, so that an emergency can't hide
+// behind an open question.
+pub fn Report.at_worst(self, waiting: Held, distances: Distances) -> Priority {
+  claim result.rank() >= waiting.finding.condition.priority.rank()
+
+  others = @members().map(it => it.placed) + @held.flat_map(it => it.candidates())
+  var highest = waiting.finding.condition.priority
+  for it in waiting.candidates() {
+    highest = worse(highest, rate(it, others, distances).priority)
+  }
+
+  highest
+}
 
 pub fn Report.of(source: Inspection) -> Report {
   spec members = result.stretches.flat_map(it => it.members)

@@ -22,6 +22,26 @@ test "the sample's report is as worked out by hand" {
     == [(5, Problem.unclear(3310, [2310, 2710]))]
 }
 
+test "a held finding is rated at each place that it could be, even against another that's held" {
+  var source = sample.inspection()
+  report = Report.of(source)
+  expect report.at_worst(report.held[0], source.distances) == :emergency
+
+  source.delete(4)
+  alone = Report.of(source)
+  expect alone.at_worst(alone.held[0], source.distances) == :routine
+
+  _ = source.record(Finding {
+    ..alone.held[0].finding,
+    id: 0,
+    condition: :small_holes,
+    side: :riverside,
+  })
+
+  both = Report.of(source)
+  expect both.held.map(it => both.at_worst(it, source.distances).label) == ["Urgent", "Urgent"]
+}
+
 type SmallFoot = Int where 0 <= it <= 599
 type SmallLength = Int where 1 <= it <= 90
 data Sighting { condition: Condition, side: Side, from: SmallFoot, length: SmallLength }

@@ -1,20 +1,21 @@
-// Findings that have no place yet are in none of the figures, so they're kept in plain sight.
+// Findings that have no place yet are in no repair stretch, so they're kept in plain sight.
 import icons { Icon }
-import ../rules/report { Held }
-import ../rules/survey { Survey }
+import ../state/work
 import ../wording
 import ./symbols { PriorityBadge }
 
-pub view HeldNotice(held: [Held], line: Survey, on.open: Int) {
-  if held.is_empty() { return }
+pub view HeldNotice(on.open: Int) {
+  if work.report.held.is_empty() { return }
   <ul class="held" aria-label="Findings to clarify">
-    for it in held key it.finding.id {
+    for it in work.report.held key it.finding.id {
+      worst = work.report.at_worst(it, work.current.distances)
       <li>
         <Icon name={icons.signpost}/>
         <p>
-          <b>"{wording.title(it.finding)} "</b>
-          <PriorityBadge priority={it.finding.condition.priority}/>
-          " is held out of the repair lengths. {wording.problem(it.problem, line)}"
+          <b>{wording.title(it.finding)}</b>
+          " is held out of the repair lengths. {wording.problem(it.problem, work.survey)}"
+          if worst == it.finding.condition.priority { " By itself it's " } else { " It could be " }
+          <PriorityBadge priority={worst}/>
         </p>
         <button class="small" on.click={on.open(it.finding.id)}>"Clarify #{it.finding.id}"</button>
       </li>

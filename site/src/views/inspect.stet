@@ -11,7 +11,7 @@ pub view Inspect() {
     <div class="overview">
       <Totals findings={work.report}/>
       <Explorer/>
-      <HeldNotice held={work.report.held} line={work.survey} on.open={editor.open(value)}/>
+      <HeldNotice on.open={editor.open(value)}/>
     </div>
     <aside><Editor/></aside>
     <section class="listing" aria-labelledby="findings-title">
