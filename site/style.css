@@ -53,3 +53,14 @@ html, body { background: var(--paper) }
 .which-place legend { float: left; margin: 0; color: var(--query); font-size: 0.85rem; font-weight: 600 }
 .which-place label { margin: 0; font-size: 0.9rem; font-weight: 400 }
 .which-place small { display: block; color: var(--muted-foreground) }
+
+@media print {
+  html, body { background: none }
+}
+
+/* The usual corner would put a toast over the form's buttons. */
+.toasts { --toasts-inset: auto auto 1rem 1rem }
+
+@media (max-width: 60rem) {
+  .toasts { --toasts-inset: 0.5rem 0.5rem auto auto }
+}

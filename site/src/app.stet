@@ -1,10 +1,18 @@
 import icons { Icon }
 import widgets/dialog
 import widgets/shortcuts { Command }
+import widgets/tabs
 import widgets/toasts
 import widgets/tooltips
+import ./form/editor
+import ./report/sheet { ReportSheet }
 import ./state/work
 import ./views/inspect { Inspect }
+
+table Screen | label: Str {
+  inspect    | "Inspect"
+  report     | "Report"
+}
 
 type Shortcut = undo | redo
 
@@ -14,7 +22,13 @@ const commands = [
 ]
 
 view Page() {
+  var screen = Screen.inspect
   var listener = shortcuts.Listener()
+
+  fn open_finding(id: Int) {
+    @screen = :inspect
+    editor.open(id)
+  }
 
   fn press(key: KeyEvent) {
     shortcut = @listener.press(key, commands) else return
@@ -28,6 +42,17 @@ view Page() {
     <header>
       <img src="/icon.svg" alt="" width="40" height="40"/>
       <hgroup><h1>{work.levee.name}</h1><p>"Levee Inspection Report"</p></hgroup>
+      <nav>
+        <tabs.Tabs
+          id="screens"
+          aria-label="Screens"
+          items={Screen.all}
+          selected={@screen}
+          on.select={@screen = value}
+        >
+          view label(it) { "{it.label}" }
+        </tabs.Tabs>
+      </nav>
       <button
         class="ghost icon"
         aria-label="Undo"
@@ -47,7 +72,14 @@ view Page() {
         <Icon name={icons.redo_2}/>
       </button>
     </header>
-    <main><Inspect/></main>
+    <main>
+      <tabs.Panel id="screens">
+        match @screen {
+          :inspect => <Inspect/>
+          :report => <ReportSheet on.open={open_finding(value)}/>
+        }
+      </tabs.Panel>
+    </main>
     <toasts.ToastList/>
     <dialog.ConfirmDialog/>
     <tooltips.Tooltips/>

@@ -22,7 +22,7 @@ pub fn position(given: Position, ground: Levee) -> Text {
     :station(mark) => "Station {station.write(mark.station)}"
     :landmark(id, distance, direction) => {
       name = ground.landmark(id)?.name else "a landmark that's gone"
-      if distance == 0 { "At {name}" } else { "{feet(distance)} {direction.name} of {name}" }
+      if distance == 0 { "at {name}" } else { "{feet(distance)} {direction.name} of {name}" }
     }
   }
 }
@@ -48,13 +48,17 @@ pub fn problem(why: Problem, line: Survey) -> Text {
   }
 }
 
+// The jump that a reach starts with.
+pub fn jump(line: Survey, index: Int) -> Text {
+  (back, ahead) = (line.reaches[index - 1].last, line.reaches[index].first)
+  "The numbers jump from {station.write(back)} to {station.write(ahead)}"
+}
+
 pub fn missing(number: Station, line: Survey) -> Text {
   opening = "There's no station {station.write(number)}"
   for index in 1..line.reaches.size {
     (back, ahead) = (line.reaches[index - 1].last, line.reaches[index].first)
-    if min(back, ahead) < number < max(back, ahead) {
-      return "{opening}. The numbers jump from {station.write(back)} to {station.write(ahead)}."
-    }
+    if min(back, ahead) < number < max(back, ahead) { return "{opening}. {jump(line, index)}." }
   }
 
   "{opening}. The levee runs from {stations(Span { from: 0, to: line.length() }, line)}."

@@ -1,7 +1,17 @@
 form { display: flex; flex-direction: column; gap: 0.6rem; max-width: none; padding: 1rem }
-h2 { margin: 0; font-size: 1.25rem }
+h2 { margin: 0; font: 700 1.3rem var(--font-heading); scroll-margin: 2rem }
 [aria-live]:empty { margin-top: -0.6rem }
-footer { display: flex; gap: 0.4rem; margin: 0 }
+
+/* The buttons stay in reach when the form is taller than the window. */
+footer {
+  position: sticky;
+  bottom: 0;
+  display: flex;
+  gap: 0.4rem;
+  margin: 0 0 -0.75rem;
+  padding-block: 0.75rem;
+  background: var(--sheet);
+}
+
 footer .primary { flex: 1 }
 h2:focus { outline: none }
-h2 { scroll-margin: 2rem }

@@ -1,4 +1,5 @@
 // Says where the finding in the form would land, and what it would line up with.
+import ../report/cross_section { CrossSection }
 import ../rules/crossing { Rated }
 import ../rules/levee { Levee }
 import ../views/symbols { PriorityBadge }
@@ -9,6 +10,10 @@ pub view Preview(rated: Rated, ground: Levee, has_length: Bool) {
   own = rated.placed.finding
 
   <div class="preview" data-priority={rated.priority}>
+    <CrossSection
+      findings={[own] + rated.crossings.map(it => it.across_from(own.side))}
+      crossings={rated.crossings}
+    />
     <p>
       <PriorityBadge priority={rated.priority}/>
       if rated.is_raised() { " raised from {own.condition.priority.label}" }
@@ -24,9 +29,9 @@ pub view Preview(rated: Rated, ground: Levee, has_length: Bool) {
       ", {wording.feet(span.from)} along the levee"
     </p>
     for i, found in rated.crossings key i {
-      other = if own.side == :riverside { found.landside } else { found.riverside }
       <p>
-        <b>"{found.rule.label}"</b>" with {wording.title(other.finding)}, {wording.apart(found)}"
+        <b>"{found.rule.label}"</b>
+        " with {wording.title(found.across_from(own.side))}, {wording.apart(found)}"
       </p>
     }
     if rated.crossings.is_empty() {

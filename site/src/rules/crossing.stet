@@ -1,6 +1,6 @@
 // The sample rules for findings that line up across the levee. Two small problems on opposite sides
 // can be the two ends of one large one, which runs through the embankment.
-import ./finding { Kind, Placed }
+import ./finding { Finding, Kind, Placed, Side }
 import ./priority { Priority, one_step_up, worse }
 
 // The rules with the highest floor come first.
@@ -57,8 +57,8 @@ pub data Crossing { riverside: Placed, landside: Placed, rule: Rule }
 
 pub fn Crossing.gap(self) -> Int { @riverside.span.gap_to(@landside.span) }
 
-pub fn Crossing.has(self, id: Int) -> Bool {
-  @riverside.finding.id == id or @landside.finding.id == id
+pub fn Crossing.across_from(self, side: Side) -> Finding {
+  if side == :riverside { @landside.finding } else { @riverside.finding }
 }
 
 // Both findings go one step above the worse of them, and at least to the rule's floor. That starts

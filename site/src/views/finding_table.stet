@@ -61,14 +61,19 @@ fn rows(findings: Report, ground: Levee) -> List<Row> {
   all
 }
 
+const priority_options =
+  Priority.all.map(it => data_table.FilterOption { value: it.name, label: it.label })
+
 pub view FindingTable() {
   live columns = [
     data_table.column("id", "No."),
     data_table.column("condition", "Finding", also_shows: ["note", "kind"]),
     data_table.column("side", "Side", filter: true),
-    data_table.column("foot", "Position", also_shows: ["stations", "given"]),
+    data_table.column("foot", "Position", cell_class: "position", also_shows: [
+      "stations", "given",
+    ]),
     data_table.column("length", "Length", numeric: true),
-    data_table.column("priority", "Priority", filter: true),
+    data_table.column("priority", "Priority", filter: true, options: priority_options),
     data_table.column("stretch", "Stretch", numeric: true),
   ]
   live table =
@@ -98,7 +103,9 @@ pub view FindingTable() {
         "length" => "{wording.feet(row.length)}"
         "priority" => <div>
           <PriorityBadge priority={row.priority}/>
-          if row.priority != row.own_priority { <small>"↑ from {row.own_priority.label}"</small> }
+          if row.priority != row.own_priority {
+            <small class="raised">"↑ from {row.own_priority.label}"</small>
+          }
         </div>
         else => "{@table.cell_text(row, field)}"
       }

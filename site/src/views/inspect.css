@@ -20,5 +20,6 @@ aside {
   aside { position: static; max-height: none }
 }
 
-.listing { grid-area: list }
-.listing h2 { margin: 0.5rem 0; font: 700 1.3rem var(--font-heading) }
+.listing { grid-area: list; padding: 0.9rem 1.1rem; --background: var(--sheet) }
+.listing :global(.position) { text-align: start }
+.listing h2 { margin: 0 0 0.6rem; font: 700 1.3rem var(--font-heading) }

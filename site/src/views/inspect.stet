@@ -14,7 +14,7 @@ pub view Inspect() {
       <HeldNotice on.open={editor.open(value)}/>
     </div>
     <aside><Editor/></aside>
-    <section class="listing" aria-labelledby="findings-title">
+    <section class="listing panel" aria-labelledby="findings-title">
       <h2 id="findings-title">"Findings"</h2>
       <FindingTable/>
     </section>

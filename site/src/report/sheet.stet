@@ -1,0 +1,96 @@
+// The report for the district's engineer, laid out to be printed.
+import icons { Icon }
+import ../map/strip_map { StripMap }
+import ../map/viewport { Scale, Viewport }
+import ../rules/crossing { Rule }
+import ../rules/span { Span }
+import ../state/work
+import ../views/held { HeldNotice }
+import ../views/totals { Totals }
+import ../wording
+import ./stretch_card { StretchCard }
+
+pub view ReportSheet(on.open: Int) {
+  live length = work.survey.length()
+  live stretches = work.report.stretches
+  live worst_first = List
+    .filled_by(@stretches.size, index => index)
+    .sorted_by(index => -@stretches[index].priority.rank())
+
+  <div class="tools">
+    <button class="primary" on.click={Window.print()}><Icon name={icons.printer}/>"Print"</button>
+  </div>
+  <div class="sheet panel">
+    <header>
+      <hgroup>
+        <p class="kicker">"Inspection after high water · For the district engineer"</p>
+        <h2>{work.levee.name}</h2>
+        <p>
+          "Station {wording.stations(Span { from: 0, to: @length }, work.survey)}, {wording.feet(@length)} on the ground"
+        </p>
+      </hgroup>
+      if not work.report.held.is_empty() { <p class="stamp">"Draft"</p> }
+    </header>
+    <CoverFields/>
+    <Totals findings={work.report}/>
+    <HeldNotice on.open={on.open(value)}/>
+    <div class="drawing">
+      <div inert>
+        <StripMap
+          ground={work.levee}
+          findings={work.report}
+          scale={Scale { shown: Viewport.whole(@length), width: 900.0 }}
+        />
+      </div>
+    </div>
+    <h2>"Repair stretches, worst first"</h2>
+    for index in @worst_first {
+      if @stretches.get(index) is some(stretch) {
+        <StretchCard number={index + 1} stretch={stretch} ground={work.levee}/>
+      }
+    }
+    if @stretches.is_empty() {
+      <p class="muted">"No findings have been placed, so there are no stretches."</p>
+    }
+    <Method/>
+  </div>
+}
+
+view CoverFields() {
+  live cover = work.current.cover
+
+  <div class="cover">
+    <label>
+      "Inspector"
+      <input
+        value={@cover.inspector}
+        on.change={work.change(it => it.cover.inspector = copy value)}
+      />
+    </label>
+    <label>
+      "Date"
+      <input type="date" value={@cover.date} on.change={work.change(it => it.cover.date = value)}/>
+    </label>
+    <label>
+      "High water"
+      <input
+        value={@cover.high_water}
+        on.change={work.change(it => it.cover.high_water = copy value)}
+      />
+    </label>
+  </div>
+}
+
+// A printed report has to stand by itself, so it carries the distances that it was made with.
+view Method() {
+  distances = work.current.distances
+  reaches = Rule.all.map(rule => "{rule.label}, {wording.feet(distances.of_rule(rule))}").join("; ")
+
+  <p class="method">
+    "These priorities come from sample rules, and don't replace an engineer's judgment. "
+    "Findings on opposite sides line up within these distances: {reaches}. "
+    "Findings share a stretch if they line up or are within {wording.feet(distances.same_stretch)}. "
+    "A repair length counts each damaged foot once, whichever side it's on. "
+    "A letter after a station names its reach, where the number is used more than once."
+  </p>
+}

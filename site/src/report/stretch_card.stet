@@ -1,0 +1,87 @@
+// One repair stretch, as the engineer reads it: where, how long, how soon and why.
+import ../rules/crossing { Rated }
+import ../rules/levee { Levee }
+import ../rules/span { Span }
+import ../rules/stretch { Stretch }
+import ../views/symbols { KindIcon, PriorityBadge }
+import ../wording
+import ./cross_section { CrossSection }
+
+pub view StretchCard(number: Int, stretch: Stretch, ground: Levee) {
+  span = stretch.span
+
+  <article class="stretch" data-priority={stretch.priority} data-stretch={number}>
+    <header>
+      <h3>"Stretch {number}: {wording.stations(span, ground.survey)}"</h3>
+      <p class="advice"><PriorityBadge priority={stretch.priority}/>" {stretch.priority.advice}"</p>
+    </header>
+    <div class="facts">
+      <p class="length">
+        <b>{wording.feet(stretch.repair_feet)}</b>" to repair{arithmetic(stretch)}"
+      </p>
+      <p class="where">
+        "From {span.from.with_commas()} to {wording.feet(span.to)} along the levee."
+        if wording.bearings(span.from, ground) is some(bearings) { " Start: {bearings}." }
+        for index in 1..ground.survey.reaches.size {
+          if span.from < ground.survey.start_of(index) < span.to {
+            " {wording.jump(ground.survey, index)} here."
+          }
+        }
+      </p>
+      for i, found in stretch.crossings() key i {
+        <p class="reason">
+          <b>"{found.rule.label}: "</b>
+          "#{found.riverside.finding.id} and #{found.landside.finding.id} are {wording.apart(found)}. {found.rule.reason}"
+        </p>
+      }
+    </div>
+    <CrossSection
+      findings={stretch.members.map(it => it.placed.finding)}
+      crossings={stretch.crossings()}
+    />
+    <ul>
+      for it in stretch.members key it.placed.finding.id {
+        <Member rated={it} within={span} ground={ground}/>
+      }
+    </ul>
+  </article>
+}
+
+// Shows how the repair length follows from the findings, wherever it isn't their plain sum.
+fn arithmetic(stretch: Stretch) -> Text {
+  overlap = stretch.logged_feet() - stretch.repair_feet
+  var words = ""
+  if stretch.span.length() > stretch.repair_feet {
+    words.add(", spread over {wording.feet(stretch.span.length())}")
+  }
+
+  if overlap > 0 {
+    words.add(
+      " ({wording.feet(stretch.logged_feet())} recorded, less {wording.feet(overlap)} of overlap)"
+    )
+  }
+
+  words
+}
+
+// The bars of a stretch's findings share a scale, so that their overlaps can be seen.
+view Member(rated: Rated, within: Span, ground: Levee) {
+  (entry, span) = (rated.placed.finding, rated.placed.span)
+  percent_per_foot = 100.0 / F64(within.length())
+
+  <li data-priority={rated.priority}>
+    <KindIcon kind={entry.condition.kind}/>
+    <div>
+      <b>{wording.title(entry)}</b>
+      ", {entry.side.name}, {wording.stations(span, ground.survey)}, {wording.feet(entry.length)}. {rated.priority.label}"
+      if rated.is_raised() { ", raised from {entry.condition.priority.label}." } else { "." }
+      if not entry.note.is_empty() { <small>{entry.note}</small> }
+    </div>
+    <div class="track" aria-hidden="true">
+      <div
+        style.margin-left="{F64(span.from - within.from) * percent_per_foot}%"
+        style.width="{F64(span.length()) * percent_per_foot}%"
+      ></div>
+    </div>
+  </li>
+}
