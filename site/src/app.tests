@@ -1,4 +1,4 @@
-import test_tabs { BrowserTab, css, open_tab }
+import test_tabs { BrowserTab, css, open_tab, wait }
 import ./helpers { cells, preview, totals, type_place }
 
 with test_tabs
@@ -93,13 +93,23 @@ test "the table gives each finding's place and priority" {
     "#2",
     "Soft, damp ground Spongy at the toe after six dry days.",
     "Landside",
-    "17+90 to 18+50 790 ft along · 390 ft downstream of Ferry Road ramp",
+    "17+90 to 18+50 390 ft downstream of Ferry Road ramp",
+    "790 ft",
     "60 ft",
     "Urgent ↑ from Watch",
-    "1",
   ]
-  expect cells(tab, 5)[3..] == ["To clarify Station 33+10", "40 ft", "Routine", ""]
+  expect cells(tab, 5)[3..] == ["To clarify Station 33+10", "", "40 ft", "Routine"]
   expect cells(tab, 9)[3].starts_with("55+40 to 60+30")
+}
+
+test "the table sorts by distance along the levee, and is searched by what it shows" {
+  tab = open_tab("/")
+  tab.click("Along")
+  expect tab.texts(css(".row-link"))[..10]
+    == ["#1", "#2", "#3", "#4", "#6", "#7", "#8", "#9", "#10", "#11"]
+  tab.type(css("input[type=search]"), "beaver")
+  wait(1s)
+  expect tab.texts(css(".row-link")) == ["#4"]
 }
 
 test "clarifying the held seepage one way is routine, and the other way is an emergency" {
@@ -110,14 +120,14 @@ test "clarifying the held seepage one way is routine, and the other way is an em
   tab.click("Clarify #5")
   tab.click("Reach A")
   tab.click("Save changes")
-  expect totals(tab) == ["7", "620 ft", "2", "11 of 11"] and cells(tab, 5)[5] == "Routine"
+  expect totals(tab) == ["7", "620 ft", "2", "11 of 11"] and cells(tab, 5)[6] == "Routine"
   expect not tab.is_visible("Clarify #5")
   tab.click("Open #5")
   expect tab.is_checked("Reach A")
   tab.click("Reach B")
   tab.click("Save changes")
   expect totals(tab) == ["6", "620 ft", "3", "11 of 11"]
-  expect (cells(tab, 4)[5], cells(tab, 5)[5])
+  expect (cells(tab, 4)[6], cells(tab, 5)[6])
     == ("Emergency ↑ from Urgent", "Emergency ↑ from Routine")
 }
 
@@ -134,7 +144,7 @@ test "deleting one of a pair lowers the other, and Undo and Redo go back and for
   tab = open_tab("/")
   tab.click("Open #1")
   tab.click("Delete")
-  expect cells(tab, 2)[5] == "Watch" and totals(tab) == ["6", "550 ft", "1", "9 of 10"]
+  expect cells(tab, 2)[6] == "Watch" and totals(tab) == ["6", "550 ft", "1", "9 of 10"]
   tab.click("Undo")
   expect totals(tab) == ["6", "580 ft", "2", "10 of 11"] and tab.is_disabled("Undo")
   tab.press("ctrl+shift+z")
@@ -166,7 +176,7 @@ test "two tabs share the inspection, and neither undoes or overwrites the other'
   second.click("Open #12")
   second.click("Delete")
   first.click("Add finding")
-  expect cells(second, 14)[4] == "9 ft"
+  expect cells(second, 14)[5] == "9 ft"
 }
 
 test "the form follows an Undo of the finding that's open in it" {

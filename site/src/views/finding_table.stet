@@ -24,7 +24,6 @@ data Row {
   // These are empty for a finding that's held.
   foot: Int? = none,
   stations: Text = "",
-  stretch: Int? = none,
 }
 
 Row is fields.Fields
@@ -45,20 +44,14 @@ fn Row.of(entry: Finding, ground: Levee) -> Row {
 }
 
 fn rows(findings: Report, ground: Levee) -> List<Row> {
-  var all = findings.held.map(it => Row.of(it.finding, ground))
-  for index, stretch in findings.stretches {
-    for it in stretch.members {
-      all.push(Row {
-        ..Row.of(it.placed.finding, ground),
-        priority: it.priority,
-        foot: it.placed.span.from,
-        stations: wording.stations(it.placed.span, ground.survey),
-        stretch: index + 1,
-      })
-    }
-  }
+  placed = findings.members().map(it => Row {
+    ..Row.of(it.placed.finding, ground),
+    priority: it.priority,
+    foot: it.placed.span.from,
+    stations: wording.stations(it.placed.span, ground.survey),
+  })
 
-  all
+  placed + findings.held.map(it => Row.of(it.finding, ground))
 }
 
 const priority_options =
@@ -69,12 +62,10 @@ pub view FindingTable() {
     data_table.column("id", "No."),
     data_table.column("condition", "Finding", also_shows: ["note", "kind"]),
     data_table.column("side", "Side", filter: true),
-    data_table.column("foot", "Position", cell_class: "position", also_shows: [
-      "stations", "given",
-    ]),
+    data_table.column("stations", "Stations", sortable: false, also_shows: ["given"]),
+    data_table.column("foot", "Along", numeric: true),
     data_table.column("length", "Length", numeric: true),
     data_table.column("priority", "Priority", filter: true, options: priority_options),
-    data_table.column("stretch", "Stretch", numeric: true),
   ]
   live table =
     data_table.table(rows(work.report, work.levee), row => "{row.id}", @columns, default_sort: "id")
@@ -99,7 +90,11 @@ pub view FindingTable() {
           <span class="what"><KindIcon kind={row.kind}/>{row.condition}</span>
           <small>{row.note}</small>
         </div>
-        "foot" => <PositionCell row={row}/>
+        "stations" => <div>
+          if row.foot is none { <b class="pending">"To clarify"</b> } else { "{row.stations}" }
+          if row.is_by_landmark or row.foot is none { <small>{row.given}</small> }
+        </div>
+        "foot" => if row.foot is some(foot) { "{wording.feet(foot)}" }
         "length" => "{wording.feet(row.length)}"
         "priority" => <div>
           <PriorityBadge priority={row.priority}/>
@@ -111,18 +106,4 @@ pub view FindingTable() {
       }
     }
   </DataTable>
-}
-
-view PositionCell(row: Row) {
-  <div>
-    if row.foot is some(foot) {
-      {row.stations}
-      <small>
-        "{wording.feet(foot)} along" if row.is_by_landmark { " · {row.given}" }
-      </small>
-    } else {
-      <b class="pending">"To clarify"</b>
-      <small>{row.given}</small>
-    }
-  </div>
 }

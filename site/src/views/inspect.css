@@ -21,5 +21,4 @@ aside {
 }
 
 .listing { grid-area: list; padding: 0.9rem 1.1rem; --background: var(--sheet) }
-.listing :global(.position) { text-align: start }
 .listing h2 { margin: 0 0 0.6rem; font: 700 1.3rem var(--font-heading) }
