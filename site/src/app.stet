@@ -6,12 +6,14 @@ import widgets/toasts
 import widgets/tooltips
 import ./form/editor
 import ./report/sheet { ReportSheet }
+import ./setup/setup { Setup }
 import ./state/work
 import ./views/inspect { Inspect }
 
 table Screen | label: Str {
   inspect    | "Inspect"
   report     | "Report"
+  setup      | "Levee & rules"
 }
 
 type Shortcut = undo | redo
@@ -77,6 +79,7 @@ view Page() {
         match @screen {
           :inspect => <Inspect/>
           :report => <ReportSheet on.open={open_finding(value)}/>
+          :setup => <Setup/>
         }
       </tabs.Panel>
     </main>

@@ -1,0 +1,8 @@
+// The screen for what changes less often than the findings do.
+import ./survey_form { SurveyForm }
+
+pub view Setup() {
+  <div class="setup">
+    <div><SurveyForm/></div>
+  </div>
+}

@@ -1,0 +1,62 @@
+import test_tabs { BrowserTab, css, open_tab }
+import ../helpers { cells, totals }
+
+with test_tabs
+
+fn open_setup() -> BrowserTab {
+  tab = open_tab("/")
+  tab.click("Levee & rules")
+  tab
+}
+
+test "correcting a jump moves the findings that lie past it" {
+  tab = open_setup()
+  expect tab.texts(css("p.jump")) == [
+    "34+00 back = 30+00 ahead: the numbers go back 400 ft",
+    "56+00 back = 60+00 ahead: the numbers skip 400 ft",
+  ]
+  tab.type("Reach C starts at", "59+00")
+  expect tab.texts(css(".outcome")) == ["That's 6,100 ft of levee on the ground."]
+  tab.click("Save survey")
+  tab.click("Inspect")
+
+  // #9 is measured from the church, and so it moves too.
+  expect cells(tab, 9)[3..5] == ["59+40 to 60+30 260 ft upstream of Mt. Zion church", "5,040 ft"]
+  expect cells(tab, 10)[4] == "5,150 ft"
+}
+
+test "a survey that would unsettle findings says so, and they're held and not lost" {
+  tab = open_setup()
+  tab.click("Remove Reach C")
+  expect tab.has_text(css(".outcome"), "Saving leaves #9, #10, #11 to be clarified.")
+  tab.click("Save survey")
+  tab.click("Inspect")
+  expect totals(tab) == ["4", "405 ft", "1", "7 of 11"]
+  tab.click("Undo")
+  expect totals(tab)[3] == "10 of 11"
+}
+
+test "a new jump that repeats a finding's station makes it a question" {
+  tab = open_setup()
+  tab.click("Add a reach")
+  tab.click("Save survey")
+  expect tab.is_visible("Reach D: Write a station like 58+40, with two digits after the plus.")
+  tab.type("Reach D starts at", "66+00")
+  tab.type("Reach D ends at", "75+00")
+  tab.click("Save survey")
+  tab.click("Inspect")
+  expect tab.has_text(css(".held"), "Station 66+80 occurs in 2 places.")
+}
+
+test "an unsaved survey can be put back, and the levee keeps a name" {
+  tab = open_setup()
+  tab.type("Reach A ends at", "3")
+  tab.click("Put back")
+  expect tab.value("Reach A ends at") == "34+00" and tab.is_disabled("Save survey")
+  tab.type("Name of the levee", " ")
+  tab.press("enter")
+  expect tab.value("Name of the levee") == "Cypress Bend Levee"
+  tab.type("Name of the levee", "Yazoo Backwater")
+  tab.press("enter")
+  expect tab.texts(css("h1")) == ["Yazoo Backwater"]
+}

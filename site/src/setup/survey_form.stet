@@ -1,0 +1,123 @@
+// The levee's name and stationing.
+import icons { Icon }
+import widgets/toasts
+import ../rules/inspection { Inspection }
+import ../rules/levee { Levee }
+import ../rules/report { Report }
+import ../rules/station
+import ../rules/survey { Survey, max_reaches, reach_letter }
+import ../state/work
+import ../wording
+import ./survey_draft { ReachDraft, describe_jump, drafts_of }
+
+// The rows while they differ from what's saved. They last while other screens are looked at.
+var edited: List<ReachDraft>? = none
+var problem: Text? = none
+
+live rows = @edited else drafts_of(work.survey)
+live proposed: Survey? = survey_draft.read(@rows) catch _ { none }
+
+fn change_rows(change: fn(edit List<ReachDraft>)) {
+  var changed = copy @rows
+  change(edit changed)
+  (@edited, @problem) = (changed, none)
+}
+
+pub fn discard() { (@edited, @problem) = (none, none) }
+
+fn apply() {
+  line = survey_draft.read(@rows) catch it {
+    @problem = it.message
+    return
+  }
+
+  work.change(it => it.levee.survey = copy line)
+  discard()
+  toasts.show("The survey is saved, and every finding has been placed again.", kind: :success)
+}
+
+fn rename(name: Str) {
+  if not name.is_blank() { work.change(it => it.levee.name = name.trim()) }
+}
+
+pub view SurveyForm() {
+  <section class="panel setting">
+    <h2>"Stationing"</h2>
+    <label>"Name of the levee" <input value={work.levee.name} on.change={rename(value)}/></label>
+    <p>
+      "List the reaches going downstream. Start a new one wherever the numbers jump, as they do where a levee has been rebuilt along a new line."
+    </p>
+    <form on.submit={apply()}>
+      for index, row in @rows key index { <ReachRow index={index} row={row}/> }
+      if @problem is some(message) { <p class="mistake" role="alert">{message}</p> }
+      if @proposed is some(line) { <Outcome line={line}/> }
+      <footer>
+        <button
+          type="button"
+          class="ghost add"
+          disabled={@rows.size >= max_reaches}
+          on.click={change_rows(it => it.push(ReachDraft {}))}
+        >
+          <Icon name={icons.plus}/>"Add a reach"
+        </button>
+        if @edited is not none {
+          <button type="button" class="ghost" on.click={discard()}>"Put back"</button>
+        }
+        <button class="primary" disabled={@edited is none}>"Save survey"</button>
+      </footer>
+    </form>
+  </section>
+}
+
+view ReachRow(index: Size, row: ReachDraft) {
+  name = "Reach {reach_letter(index)}"
+  back = station.read(@rows.get(index - 1)?.last else "")
+
+  if back is some(from) and station.read(row.first) is some(to) {
+    <p class="jump">{describe_jump(from, to)}</p>
+  }
+  <div class="reach">
+    <b>{name}</b>
+    <input
+      aria-label="{name} starts at"
+      inputmode="tel"
+      placeholder="0+00"
+      value={row.first}
+      on.input={change_rows(it => it[index].first = copy value)}
+    />
+    "to"
+    <input
+      aria-label="{name} ends at"
+      inputmode="tel"
+      placeholder="0+00"
+      value={row.last}
+      on.input={change_rows(it => it[index].last = copy value)}
+    />
+    <button
+      type="button"
+      class="ghost icon"
+      aria-label="Remove {name}"
+      disabled={@rows.size == 1}
+      on.click={change_rows(it => _ = it.remove(index))}
+    >
+      <Icon name={icons.x}/>
+    </button>
+  </div>
+}
+
+// Says what saving would do, before it's done.
+view Outcome(line: Survey) {
+  live held =
+    Report.of(Inspection { ..work.current, levee: Levee { ..work.levee, survey: line } }).held
+  live newly_held =
+    @held.filter(it => not work.report.held.any(other => other.finding == it.finding))
+
+  <p class="outcome" role="status">
+    "That's {wording.feet(line.length())} of levee on the ground."
+    if not @newly_held.is_empty() {
+      <b>
+        " Saving leaves {@newly_held.map(it => "#{it.finding.id}").join(", ")} to be clarified."
+      </b>
+    }
+  </p>
+}
