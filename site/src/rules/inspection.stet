@@ -44,3 +44,7 @@ pub fn Inspection.record(edit self, take entry: Finding) -> Int {
 
 // allow(slow-guard): an inspection has a few hundred findings at most.
 pub fn Inspection.delete(edit self, id: Int) { @findings.retain(it => it.id != id) }
+
+pub fn Inspection.measured_from(self, landmark_id: Int) -> List<Finding> {
+  @findings.filter(it => it.position is :landmark(id, _, _) and id == landmark_id)
+}

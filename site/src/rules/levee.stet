@@ -65,3 +65,12 @@ pub fn Levee.locate(self, position: Position) -> Int {
   if foot < 0 or foot > @survey.length() { fail Problem.off_the_levee }
   foot
 }
+
+// Replaces the landmark that has this id, or if there's none, adds it under a new one.
+pub fn Levee.put_landmark(edit self, take landmark: Landmark) {
+  if @landmarks.find_where(it => it.id == landmark.id) is some(index) {
+    @landmarks[index] = landmark
+  } else {
+    @landmarks.push(Landmark { ..landmark, id: (@landmarks.map(it => it.id).max() else 0) + 1 })
+  }
+}

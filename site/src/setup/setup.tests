@@ -1,5 +1,5 @@
 import test_tabs { BrowserTab, css, open_tab }
-import ../helpers { cells, totals }
+import ../helpers { cells, preview, totals }
 
 with test_tabs
 
@@ -59,4 +59,41 @@ test "an unsaved survey can be put back, and the levee keeps a name" {
   tab.type("Name of the levee", "Yazoo Backwater")
   tab.press("enter")
   expect tab.texts(css("h1")) == ["Yazoo Backwater"]
+}
+
+test "a new landmark has to be clarified too, and can then be measured from" {
+  tab = open_setup()
+  tab.click("Add a landmark")
+  tab.type("Name", "pump station")
+  tab.type("Station", "31+00")
+  tab.click("Save landmark")
+  expect tab.is_visible("Another landmark has that name.")
+  tab.type("Name", "Big oak")
+  tab.click("Save landmark")
+  expect tab.is_visible("Choose which place you mean.")
+  tab.click("Reach B")
+  tab.click("Save landmark")
+  expect tab.is_visible("31+00 (B), 2,500 ft along")
+
+  tab.click("Inspect")
+  tab.click("From a landmark")
+  tab.type("Landmark", "Big oak")
+  tab.type("Starts how many feet", "150")
+  tab.type("Direction", "upstream of")
+  expect preview(tab)[1] == "33+50 (A), 2,350 ft along the levee"
+}
+
+test "a landmark takes its findings with it, and can't be removed while it has any" {
+  tab = open_setup()
+  expect tab.is_disabled("Remove Ferry Road ramp")
+  tab.click("Edit Ferry Road ramp")
+  tab.type("Station", "15+00")
+  tab.click("Save landmark")
+  tab.click("Inspect")
+  expect cells(tab, 2)[4..] == ["890 ft", "60 ft", "Watch"]
+  tab.click("Open #2")
+  tab.click("Delete")
+  tab.click("Levee & rules")
+  tab.click("Remove Ferry Road ramp")
+  expect tab.count(css(".list li")) == 3
 }
