@@ -16,13 +16,21 @@ pub view Landmarks() {
 
   <section class="panel setting">
     <h2>"Landmarks"</h2>
-    <p>"A finding can be given as a distance from any of these. If one is moved, its findings move with it."</p>
+    <p>
+      "A finding can be given as a distance from any of these. If one is moved, its findings move with it."
+    </p>
     <ul class="list" tabindex="-1">
       for it in work.levee.landmarks { <LandmarkRow landmark={it} on.edit={@editing = it}/> }
     </ul>
-    <div><button on.click={@is_adding = true}><Icon name={icons.plus}/>"Add a landmark"</button></div>
-    if @is_adding { <LandmarkDialog key={0} landmark={none} on.close={@is_adding = false}/> }
-    if @editing is some(it) { <LandmarkDialog key={it.id} landmark={it} on.close={@editing = none}/> }
+    <div>
+      <button on.click={@is_adding = true}><Icon name={icons.plus}/>"Add a landmark"</button>
+    </div>
+    if @is_adding {
+      <LandmarkDialog key={0} landmark={none} on.close={@is_adding = false}/>
+    }
+    if @editing is some(it) {
+      <LandmarkDialog key={it.id} landmark={it} on.close={@editing = none}/>
+    }
   </section>
 }
 
@@ -39,13 +47,26 @@ view LandmarkRow(landmark: Landmark, on.edit) {
     <div>
       {landmark.name}
       <small>
-        if @foot is some(at) { "{work.survey.label(at)}, {wording.feet(at)} along" } else { <b>"{station.write(landmark.mark.station)} has no clear place"</b> }
+        if @foot is some(at) {
+          "{work.survey.label(at)}, {wording.feet(at)} along"
+        } else {
+          <b>"{station.write(landmark.mark.station)} has no clear place"</b>
+        }
         if not @users.is_empty() { " · used by {@users.map(it => "#{it.id}").join(", ")}" }
       </small>
     </div>
     <span>
-      <button class="ghost icon" aria-label="Edit {landmark.name}" on.click={on.edit()}><Icon name={icons.pencil}/></button>
-      <button class="ghost icon" aria-label="Remove {landmark.name}" disabled={not @users.is_empty()} on.click={remove()}><Icon name={icons.x}/></button>
+      <button class="ghost icon" aria-label="Edit {landmark.name}" on.click={on.edit()}>
+        <Icon name={icons.pencil}/>
+      </button>
+      <button
+        class="ghost icon"
+        aria-label="Remove {landmark.name}"
+        disabled={not @users.is_empty()}
+        on.click={remove()}
+      >
+        <Icon name={icons.x}/>
+      </button>
     </span>
   </li>
 }
@@ -55,7 +76,9 @@ data Refusal { message: Text }
 fn checked_name(typed: Str, id: Int) -> Text {
   name = unicode.trim(typed)
   if name.is_empty() { fail Refusal { message: "Give the landmark a name." } }
-  if work.levee.landmarks.any(it => it.id != id and unicode.name_key(it.name) == unicode.name_key(name)) {
+  if work.levee.landmarks.any(
+    it => it.id != id and unicode.name_key(it.name) == unicode.name_key(name)
+  ) {
     fail Refusal { message: "Another landmark has that name." }
   }
 
@@ -92,7 +115,9 @@ view LandmarkDialog(landmark: Landmark?, on.close) {
 
   <dialog.AlertDialog aria-label="Landmark" on.close={on.close()}>
     <form on.submit={save()} on.input={@problem = none}>
-      <h2>if landmark is none { "Add a landmark" } else { "Edit the landmark" }</h2>
+      <h2>
+        if landmark is none { "Add a landmark" } else { "Edit the landmark" }
+      </h2>
       <label>"Name" <input autofocus value={edit @name}/></label>
       <label>"Station" <StationInput entry={edit @place}/></label>
       <WhichPlace entry={edit @place} ground={work.levee}/>

@@ -97,3 +97,20 @@ test "a landmark takes its findings with it, and can't be removed while it has a
   tab.click("Remove Ferry Road ramp")
   expect tab.count(css(".list li")) == 3
 }
+
+test "a shorter seepage distance parts a pair, and the report says what was used" {
+  tab = open_setup()
+  expect tab.texts(css(".rule b"))
+    == ["1 pair now.", "1 pair now.", "0 pairs now.", "0 pairs now.", "6 stretches now."]
+  tab.type("Seepage path distance", "35")
+  tab.type("Same stretch distance", "25")
+  expect tab.texts(css(".rule b"))
+    == ["0 pairs now.", "1 pair now.", "0 pairs now.", "0 pairs now.", "8 stretches now."]
+  tab.click("Report")
+  expect totals(tab) == ["8", "580 ft", "1", "10 of 11"]
+  expect tab.has_text(css(".method"), "Seepage path, 35 ft; Through opening, 50 ft")
+  tab.click("Levee & rules")
+  tab.click("Use the sample distances")
+  expect tab.texts(css(".slider output"))
+    == ["within 100 ft", "within 50 ft", "within 75 ft", "within 25 ft", "within 50 ft"]
+}
