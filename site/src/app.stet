@@ -8,6 +8,7 @@ import ./form/editor
 import ./report/sheet { ReportSheet }
 import ./setup/setup { Setup }
 import ./state/work
+import ./views/file_menu { FileMenu }
 import ./views/inspect { Inspect }
 
 table Screen | label: Str {
@@ -43,7 +44,16 @@ view Page() {
   <div class="app" on.keydown={press(event)}>
     <header>
       <img src="/icon.svg" alt="" width="40" height="40"/>
-      <hgroup><h1>{work.levee.name}</h1><p>"Levee Inspection Report"</p></hgroup>
+      <hgroup>
+        <h1>{work.levee.name}</h1>
+        <p>
+          if work.is_sample {
+            "Levee Inspection Report · an invented levee to try"
+          } else {
+            "Levee Inspection Report"
+          }
+        </p>
+      </hgroup>
       <nav>
         <tabs.Tabs
           id="screens"
@@ -73,8 +83,14 @@ view Page() {
       >
         <Icon name={icons.redo_2}/>
       </button>
+      <FileMenu on.new_levee={@screen = :setup}/>
     </header>
     <main>
+      if work.is_unreadable {
+        <p class="alert warning" role="alert">
+          "The inspection that was saved in this browser couldn't be read, so this is the sample."
+        </p>
+      }
       <tabs.Panel id="screens">
         match @screen {
           :inspect => <Inspect/>

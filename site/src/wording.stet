@@ -1,7 +1,10 @@
 // How the page puts things into words.
 import ./rules/crossing { Crossing }
 import ./rules/finding { Finding }
+import ./rules/inspection { Inspection }
 import ./rules/levee { Levee, Position, Problem }
+import ./rules/priority { Priority }
+import ./rules/report { Held }
 import ./rules/span { Span }
 import ./rules/station { Station }
 import ./rules/survey { Survey }
@@ -66,4 +69,14 @@ pub fn missing(number: Station, line: Survey) -> Text {
 
 pub fn apart(found: Crossing) -> Text {
   if found.gap() == 0 { "directly opposite" } else { "{feet(found.gap())} apart" }
+}
+
+pub fn file_name(source: Inspection, extension: Str) -> Text {
+  date = source.cover.date.map(it => " {it}") else ""
+  "{source.levee.name}{date}.{extension}"
+}
+
+// Introduces the worst that a held finding is known to be.
+pub fn outlook(waiting: Held, worst: Priority) -> Str {
+  if worst == waiting.finding.condition.priority { "By itself it's" } else { "It could be" }
 }

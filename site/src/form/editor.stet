@@ -36,6 +36,8 @@ fn rate_draft(placed: Placed) -> Rated {
 
 fn start(next: Draft) { (@entry, @as_opened, @was_sent) = (next, next, false) }
 
+pub fn reset() { start(Draft {}) }
+
 pub fn close() { start(@entry.next()) }
 
 pub action open(id: Int) {

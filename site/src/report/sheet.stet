@@ -1,4 +1,5 @@
 // The report for the district's engineer, laid out to be printed.
+import browser
 import icons { Icon }
 import ../map/strip_map { StripMap }
 import ../map/viewport { Scale, Viewport }
@@ -8,6 +9,7 @@ import ../state/work
 import ../views/held { HeldNotice }
 import ../views/totals { Totals }
 import ../wording
+import ./spreadsheet
 import ./stretch_card { StretchCard }
 
 pub view ReportSheet(on.open: Int) {
@@ -18,6 +20,13 @@ pub view ReportSheet(on.open: Int) {
     .sorted_by(index => -@stretches[index].priority.rank())
 
   <div class="tools">
+    <button
+      on.click={Files.download(
+        File([spreadsheet.write(work.current)], wording.file_name(work.current, "csv"))
+      )}
+    >
+      <Icon name={icons.sheet}/>"Download for a spreadsheet"
+    </button>
     <button class="primary" on.click={Window.print()}><Icon name={icons.printer}/>"Print"</button>
   </div>
   <div class="sheet panel">

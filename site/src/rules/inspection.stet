@@ -16,10 +16,20 @@ pub data Inspection {
   // A number isn't used again after a deletion, since it may already be on a flag in the ground.
   next_id: Int = 1,
 }
-  where findings.all(it => it.id < next_id)
+  where next_id >= 1
+    and findings.all(it => 1 <= it.id < next_id)
     and Set.of(findings.map(it => it.id)).size == findings.size
 
 pub Inspection is Json
+
+// The next inspection of the same levee.
+pub fn Inspection.start_over(self, today: time.Date?) -> Inspection {
+  Inspection {
+    cover: Cover { inspector: @cover.inspector, date: today },
+    levee: @levee,
+    distances: @distances,
+  }
+}
 
 pub fn Inspection.finding(self, id: Int) -> Finding? { @findings.first_where(it => it.id == id) }
 

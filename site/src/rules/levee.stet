@@ -19,6 +19,7 @@ pub type Problem =
   | off_the_levee
 
 pub data Levee { name: Text, survey: Survey, landmarks: List<Landmark> }
+  where Set.of(landmarks.map(it => it.id)).size == landmarks.size
 
 pub fn Levee.landmark(self, id: Int) -> Landmark? { @landmarks.first_where(it => it.id == id) }
 
@@ -67,6 +68,7 @@ pub fn Levee.locate(self, position: Position) -> Int {
 }
 
 // Replaces the landmark that has this id, or if there's none, adds it under a new one.
+// allow(slow-guard): a levee has a few dozen landmarks at most.
 pub fn Levee.put_landmark(edit self, take landmark: Landmark) {
   if @landmarks.find_where(it => it.id == landmark.id) is some(index) {
     @landmarks[index] = landmark
@@ -74,3 +76,6 @@ pub fn Levee.put_landmark(edit self, take landmark: Landmark) {
     @landmarks.push(Landmark { ..landmark, id: (@landmarks.map(it => it.id).max() else 0) + 1 })
   }
 }
+
+// allow(slow-guard): a levee has a few dozen landmarks at most.
+pub fn Levee.remove_landmark(edit self, id: Int) { @landmarks.retain(it => it.id != id) }

@@ -40,7 +40,7 @@ view LandmarkRow(landmark: Landmark, on.edit) {
 
   fn remove() {
     id = landmark.id
-    work.change(it => it.levee.landmarks.retain(other => other.id != id))
+    work.change(it => it.levee.remove_landmark(id))
   }
 
   <li>

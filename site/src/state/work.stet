@@ -15,6 +15,8 @@ pub live current = @slot.value
 pub live levee = @current.levee
 pub live survey = @levee.survey
 pub live report = Report.of(@current)
+pub live is_sample = @levee == sample.inspection().levee
+pub live is_unreadable = @slot.is_unreadable
 pub live can_undo = @history.can_undo()
 pub live can_redo = @history.can_redo()
 

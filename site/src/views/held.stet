@@ -14,7 +14,7 @@ pub view HeldNotice(on.open: Int) {
         <p>
           <b>{wording.title(it.finding)}</b>
           " is held out of the repair lengths. {wording.problem(it.problem, work.survey)}"
-          if worst == it.finding.condition.priority { " By itself it's " } else { " It could be " }
+          " {wording.outlook(it, worst)} "
           <PriorityBadge priority={worst}/>
         </p>
         <button class="small" on.click={on.open(it.finding.id)}>"Clarify #{it.finding.id}"</button>

@@ -1,0 +1,75 @@
+import test_tabs { BrowserTab, css, open_blank_tab, open_tab }
+import ../helpers { cells, totals, type_place }
+
+with test_tabs
+
+fn choose(tab: BrowserTab, command: Str) {
+  tab.click("File")
+  tab.click(command)
+}
+
+fn open_text(tab: BrowserTab, text: Str) {
+  tab.add_file("levee.json", "application/json", text.bytes)
+  tab.click("File")
+  tab.type(css("input[type=file]"), "levee.json")
+}
+
+test "a new inspection keeps the levee, and each screen copes with no findings" {
+  tab = open_tab("/")
+  choose(tab, "New inspection of this levee")
+  expect totals(tab) == ["0", "0 ft", "0", "0 of 0"]
+  expect tab.is_visible("No findings yet. Record the first one in the form.")
+  tab.click("Report")
+  expect tab.is_visible("No findings have been placed, so there are no stretches.")
+  tab.click("Inspect")
+  type_place(tab, "60+00", "5")
+  tab.click("Add finding")
+  expect cells(tab, 1)[4] == "5,000 ft"
+}
+
+test "work isn't replaced without asking, and Undo brings it back" {
+  tab = open_tab("/")
+  type_place(tab, "12+00", "5")
+  tab.click("Add finding")
+  choose(tab, "Set up another levee")
+  tab.click("Cancel")
+  expect totals(tab)[3] == "11 of 12"
+  choose(tab, "Set up another levee")
+  tab.click("Replace")
+  expect tab.value("Reach A ends at") == "50+00"
+  tab.click("Inspect")
+  expect tab.is_disabled("From a landmark")
+  tab.click("Undo")
+  expect totals(tab)[3] == "11 of 12"
+}
+
+test "a saved file opens on another device, and a damaged one changes nothing" {
+  tab = open_tab("/")
+  type_place(tab, "12+00", "5")
+  tab.click("Add finding")
+  choose(tab, "Save to a file")
+  saved = tab.downloads()[0]
+  expect saved.name == "Cypress Bend Levee 2026-05-19.json"
+  text = saved.text()
+
+  office = open_tab("/", browser: "office")
+  open_text(office, text.replace(`"length":5`, `"length":-5`))
+  expect office.has_text(css(".toast"), "Nothing was changed.") and totals(office)[3] == "10 of 11"
+  office.reload()
+  open_text(office, text)
+  expect totals(office) == ["7", "585 ft", "2", "11 of 12"]
+}
+
+test "the report downloads as a spreadsheet" {
+  tab = open_tab("/")
+  tab.click("Report")
+  tab.click("Download for a spreadsheet")
+  expect tab.downloads()[0].text().lines()[2].starts_with(`"2","Watch","23+50","24+30"`)
+}
+
+test "saved work that can't be read is owned up to" {
+  tab = open_blank_tab()
+  tab.store(:local, "inspection", "damaged")
+  tab.visit("/")
+  expect tab.has_text(css(".alert"), "couldn't be read")
+}
