@@ -7,6 +7,7 @@
   --radius: 8px;
   --paper: light-dark(#f6f3ea, #161713);
   --sheet: light-dark(#fffefa, #20211c);
+  --background: var(--sheet);
   --ink: light-dark(#23281f, #ecebe0);
   --query: light-dark(#6b3fa0, #c3a1ee);
 

@@ -47,11 +47,7 @@ view Page() {
       <hgroup>
         <h1>{work.levee.name}</h1>
         <p>
-          if work.is_sample {
-            "Levee Inspection Report · an invented levee to try"
-          } else {
-            "Levee Inspection Report"
-          }
+          if work.is_sample { "Inspection report · a sample" } else { "Inspection report" }
         </p>
       </hgroup>
       <nav>

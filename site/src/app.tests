@@ -35,7 +35,7 @@ test "a distance from a landmark is converted across a jump" {
   tab = open_tab("/")
   tab.click("Landside")
   tab.click("From a landmark")
-  tab.type("Starts how many feet", "1,200")
+  tab.type("Distance in feet", "1,200")
   tab.type("Landmark", "Pump station")
   tab.type("Length in feet", "25")
   expect preview(tab)[1..]
@@ -238,6 +238,18 @@ test "a click on a slope fills in the side and the station, already clarified" {
   expect tab.value("Starts at station") == "24+00" and tab.count(css("path.link")) == 3
 }
 
+test "a click that missed a pin isn't in the way, but a half-filled form is still guarded" {
+  tab = open_tab("/")
+  click_ground(tab, 1400, 120.0)
+  tab.click("#3 Hairline crack, Watch")
+  expect tab.is_visible("Finding #3")
+  tab.click("Cancel")
+  tab.type("Note", "Fresh tracks")
+  click_ground(tab, 1400, 120.0)
+  tab.click("#3 Hairline crack, Watch")
+  expect tab.is_visible("Discard what you've typed in the form?")
+}
+
 test "a pin opens its finding, and the map follows a finding that's out of sight" {
   tab = open_tab("/")
   tab.click("Zoom to stretch 4, Routine")
@@ -327,4 +339,20 @@ test "the cover is saved, and a half-filled form outlasts a look at the report" 
   tab.reload()
   tab.click("Report")
   expect (tab.value("Inspector"), tab.value("Date")) == ("A. Boudreaux", "2027-01-08")
+}
+
+test "every screen fits a phone" {
+  tab = open_tab("/")
+  tab.resize(360, 740)
+  for screen in ["Report", "Levee & rules", "Inspect"] {
+    tab.click(screen)
+    expect not tab.overflows_horizontally(css("html"))
+  }
+}
+
+test "clicking and typing at random breaks nothing" {
+  set_time_limit(180s)
+  tab = open_tab("/")
+  tab.click(each("Inspect", "Levee & rules"))
+  tab.run_random_steps(40)
 }

@@ -16,7 +16,7 @@ var was_sent = false
 pub live open_id = @entry.id
 
 // On a new finding, a choice of kind or side isn't worth asking about.
-live has_unsaved_work = if @entry.id == 0 { @entry.has_text() } else { @entry != @as_opened }
+live has_unsaved_work = @entry != @as_opened and (@entry.id != 0 or @entry.has_text())
 
 // What the finding would be if it were saved now.
 pub live preview: Rated? = rate_draft(@entry.sketch(work.levee).place_on(work.levee)) catch _ {
@@ -62,7 +62,10 @@ pub action open(id: Int) {
 // A place on the map needs no clarifying, even if its number is used twice.
 pub fn point_at(side: Side, foot: Int) {
   station = StationDraft.of(work.survey.mark_at(foot))
-  @entry = Draft { ..@entry, side, method: :station, station, is_unsure: false }
+  pointed = Draft { ..@entry, side, method: :station, station, is_unsure: false }
+
+  // A click that only just missed a pin shouldn't be guarded as if it were work.
+  if @entry.id == 0 and not @has_unsaved_work { start(pointed) } else { @entry = pointed }
 }
 
 // The open finding can be changed or deleted by Undo, or from another tab. The form follows it,

@@ -101,7 +101,7 @@ pub view Fields(edit entry: Draft, ground: Levee, mistake: Mistake?) {
 view FromLandmark(edit entry: Draft, ground: Levee, mistake: Mistake?) {
   <div class="pair">
     <label>
-      "Starts how many feet"
+      "Distance in feet"
       <input
         id="field-distance"
         inputmode="numeric"

@@ -14,7 +14,7 @@ pub view Ground(scale: Scale, length: Int) {
   <path class="river" d={river_outline(scale)}/>
   <Band class="field" from={bands.landside_toe} to={bands.station_ruler}/>
   for foot in layout.round_feet(length, scale, 26.0) {
-    (x, jitter) = (scale.x(foot), F64(foot * 7919 % 101) / 100.0)
+    (x, jitter) = (scale.x(foot), F64((foot % 1009).pow(3) % 101) / 100.0)
     <circle class="tree" cx={x + jitter * 12.0} cy={70.0 + jitter * 22.0} r={5.0 + F64(foot % 7)}/>
     <path class="ripple" d="M{x} {8.0 + jitter * 28.0}q4 -3 8 0t8 0"/>
   }

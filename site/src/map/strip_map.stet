@@ -32,7 +32,11 @@ pub view StripMap(
       for tag in @tags { <Shading tag={tag} scale={scale}/> }
       <Rulers line={ground.survey} scale={scale}/>
       <Landmarks ground={ground} scale={scale}/>
-      for i, found in findings.crossings() key i { <Link found={found} scale={scale}/> }
+      for i, found in findings.crossings() key i {
+        is_previewed = preview is not none
+          and [found.riverside, found.landside].any(it => it.finding.id == open_id)
+        if not is_previewed { <Link found={found} scale={scale}/> }
+      }
       for i, pin in @pins key i { <Bar pin={pin} scale={scale}/> }
       if preview is some(rated) { <Ghost rated={rated} scale={scale}/> }
       children()

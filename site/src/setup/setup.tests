@@ -78,7 +78,7 @@ test "a new landmark has to be clarified too, and can then be measured from" {
   tab.click("Inspect")
   tab.click("From a landmark")
   tab.type("Landmark", "Big oak")
-  tab.type("Starts how many feet", "150")
+  tab.type("Distance in feet", "150")
   tab.type("Direction", "upstream of")
   expect preview(tab)[1] == "33+50 (A), 2,350 ft along the levee"
 }

@@ -20,5 +20,5 @@ aside {
   aside { position: static; max-height: none }
 }
 
-.listing { grid-area: list; padding: 0.9rem 1.1rem; --background: var(--sheet) }
+.listing { grid-area: list; padding: 0.9rem 1.1rem }
 .listing h2 { margin: 0 0 0.6rem; font: 700 1.3rem var(--font-heading) }
