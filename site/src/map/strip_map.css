@@ -24,7 +24,7 @@
 }
 
 @media (prefers-reduced-motion: no-preference) {
-  .link { animation: seep 1.2s linear infinite }
+  .link { animation: seep 0.6s linear 3 }
 }
 
 @keyframes seep { to { stroke-dashoffset: -10 } }

@@ -1,0 +1,133 @@
+import test_tabs { css, open_tab }
+import ../helpers { cells, preview, totals, type_place }
+
+with test_tabs
+
+test "a small burrow is raised by wet ground across from it, and is still there after a reload" {
+  tab = open_tab("/")
+  type_place(tab, "66+00", "10")
+  expect preview(tab) == [
+    "Urgent raised from Watch",
+    "66+00 to 66+10, 5,600 ft along the levee",
+    "Seepage path with #11 Soft, damp ground, 70 ft apart",
+  ]
+  tab.click("Add finding")
+  expect tab.is_visible("Saved #12 Small holes.")
+  tab.reload()
+  expect totals(tab) == ["6", "590 ft", "3", "11 of 12"]
+}
+
+test "a distance from a landmark is converted across a jump" {
+  tab = open_tab("/")
+  tab.click("Landside")
+  tab.click("From a landmark")
+  tab.type("Distance in feet", "1,200")
+  tab.type("Landmark", "Pump station")
+  tab.type("Length in feet", "25")
+  expect preview(tab)[1..]
+    == ["35+00 to 35+25, 2,900 ft along the levee", "Nothing lines up with it across the levee."]
+  tab.type("Direction", "upstream of")
+  expect preview(tab)[1] == "15+00 to 15+25, 500 ft along the levee"
+}
+
+test "a finding that overlaps others adds only its new feet" {
+  tab = open_tab("/")
+  tab.click("Landside")
+  type_place(tab, "45+50", "70")
+  tab.click("Add finding")
+  expect totals(tab)[1] == "600 ft"
+  expect tab.is_visible("110 ft of overlap taken out")
+}
+
+test "a station that occurs twice isn't saved until it's clarified" {
+  tab = open_tab("/")
+  type_place(tab, "31+00", "10")
+  expect tab.texts(css(".which-place small"))[..2]
+    == ["400 ft downstream of Pump station", "800 ft downstream of Pump station"]
+  tab.click("Add finding")
+  expect tab.is_visible("Choose which place you mean.") and totals(tab)[3] == "10 of 11"
+  tab.click("Reach B")
+  expect preview(tab)[1] == "31+00 (B) to 31+10 (B), 2,500 ft along the levee"
+
+  // The answer was about the old number.
+  tab.type("Starts at station", "31+50")
+  expect preview(tab).is_empty() and not tab.is_checked("Reach B")
+  tab.click("Not sure yet")
+  tab.click("Add finding")
+  expect totals(tab) == ["6", "580 ft", "2", "10 of 12"]
+}
+
+test "a half-filled form says what's missing, and a second press doesn't add a finding twice" {
+  tab = open_tab("/")
+  tab.type("Starts at station", "20+0")
+  expect tab.count(css(".mistake")) == 0
+  tab.click("Add finding")
+  expect tab.is_visible("Write a station like 58+40, with two digits after the plus.")
+  tab.type("Starts at station", "20+00")
+  tab.click("Add finding")
+  expect tab.is_visible("Give the length in whole feet, 1 or more.")
+    and tab.is_focused("Length in feet")
+  tab.type("Length in feet", "5")
+  tab.double_click("Add finding")
+  expect totals(tab)[3] == "11 of 12"
+}
+
+test "clarifying the held seepage one way is routine, and the other way is an emergency" {
+  tab = open_tab("/")
+  expect tab.texts(css(".held p")) == [
+    "#5 Clear seepage is held out of the repair lengths. Station 33+10 occurs in 2 places. It could be Emergency",
+  ]
+  tab.click("Clarify #5")
+  tab.click("Reach A")
+  tab.click("Save changes")
+  expect totals(tab) == ["7", "620 ft", "2", "11 of 11"] and cells(tab, 5)[6] == "Routine"
+  expect not tab.is_visible("Clarify #5")
+  tab.click("Open #5")
+  expect tab.is_checked("Reach A")
+  tab.click("Reach B")
+  tab.click("Save changes")
+  expect totals(tab) == ["6", "620 ft", "3", "11 of 11"]
+  expect (cells(tab, 4)[6], cells(tab, 5)[6])
+    == ("Emergency ↑ from Urgent", "Emergency ↑ from Routine")
+}
+
+test "a finding that's moved to the other side doesn't line up with its old self" {
+  tab = open_tab("/")
+  tab.click("Open #3")
+  tab.click("Riverside")
+  expect preview(tab)[2] == "Nothing lines up with it across the levee."
+  tab.click("Cancel")
+  expect cells(tab, 3)[2] == "Landside"
+}
+
+test "deleting one of a pair lowers the other, and Undo and Redo go back and forth" {
+  tab = open_tab("/")
+  tab.click("Open #1")
+  tab.click("Delete")
+  expect cells(tab, 2)[6] == "Watch" and totals(tab) == ["6", "550 ft", "1", "9 of 10"]
+  tab.click("Undo")
+  expect totals(tab) == ["6", "580 ft", "2", "10 of 11"] and tab.is_disabled("Undo")
+  tab.press("ctrl+shift+z")
+  expect totals(tab)[3] == "9 of 10"
+}
+
+test "opening a finding asks before it throws away a half-filled form" {
+  tab = open_tab("/")
+  tab.type("Starts at station", "20+00")
+  tab.click("Open #4")
+  tab.click("Keep it")
+  expect tab.value("Starts at station") == "20+00"
+  tab.click("Open #4")
+  tab.click("Discard")
+  expect tab.value("Starts at station") == "32+60" and tab.is_checked("Reach B")
+}
+
+test "the form follows an Undo of the finding that's open in it" {
+  tab = open_tab("/")
+  tab.click("Open #3")
+  tab.type("Length in feet", "85")
+  tab.click("Save changes")
+  tab.click("Open #3")
+  tab.click("Undo")
+  expect tab.value("Length in feet") == "80"
+}

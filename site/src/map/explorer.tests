@@ -1,0 +1,90 @@
+import test_tabs { BrowserTab, css, open_tab }
+
+with test_tabs
+
+fn number_in(tab: BrowserTab, selector: Str, name: Str) -> F64 {
+  tab.attribute(css(selector), name)?.to_float() else panic("{selector} has no {name}")
+}
+
+// Where a foot is drawn, going by the labels on the map's own ruler.
+fn x_of(tab: BrowserTab, foot: Int) -> F64 {
+  (from, to) = (ruler_x(tab, "1,000 ft"), ruler_x(tab, "2,000 ft"))
+  from + (to - from) * F64(foot - 1000) / 1000.0
+}
+
+fn ruler_x(tab: BrowserTab, label: Str) -> F64 {
+  tab.attribute(css("text.distance", text: label), "x")?.to_float()
+    else panic("{label} isn't in sight")
+}
+
+fn click_ground(tab: BrowserTab, foot: Int, y: F64) {
+  tab.point_at(css(".map > svg"), x_of(tab, foot), y)
+  tab.pointer_down()
+  tab.pointer_up()
+}
+
+test "the map draws each finding at its feet, on its side" {
+  tab = open_tab("/")
+  for (id, from, to, is_riverside) in [
+    (2, 790, 850, false), (6, 3800, 3940, false), (9, 4940, 5030, true),
+  ] {
+    bar = "[data-finding='{id}'] rect"
+    left = number_in(tab, bar, "x")
+    expect (left - x_of(tab, from)).abs() < 0.01
+    expect (left + number_in(tab, bar, "width") - x_of(tab, to)).abs() < 0.01
+    expect (number_in(tab, bar, "y") < 150.0) == is_riverside
+  }
+
+  expect tab.count(css("path.link")) == 2 and tab.count(css("[data-finding='5']")) == 2
+  expect tab.texts(css(".equation")) == ["34+00", "30+00", "56+00", "60+00"]
+  expect tab.texts(css(".tag")).map(it => it.first_bytes(1)) == ["1", "2", "3", "4", "5", "6"]
+  expect tab.is_visible("#1 Small holes, Urgent") and tab.is_visible("Zoom to stretch 4, Routine")
+}
+
+test "a click on a slope fills in the side and the station, already clarified" {
+  tab = open_tab("/")
+  click_ground(tab, 2600, 190.0)
+  expect tab.value("Starts at station") == "32+00" and tab.is_checked("Reach B")
+  expect tab.attribute("Landside", "aria-pressed") == "true"
+  expect tab.count(css("rect.ghost")) == 1
+  click_ground(tab, 1400, 120.0)
+  expect tab.value("Starts at station") == "24+00" and tab.count(css("path.link")) == 3
+}
+
+test "a click that missed a pin isn't in the way, but a half-filled form is still guarded" {
+  tab = open_tab("/")
+  click_ground(tab, 1400, 120.0)
+  tab.click("#3 Hairline crack, Watch")
+  expect tab.is_visible("Finding #3")
+  tab.click("Cancel")
+  tab.type("Note", "Fresh tracks")
+  click_ground(tab, 1400, 120.0)
+  tab.click("#3 Hairline crack, Watch")
+  expect tab.is_visible("Discard what you've typed in the form?")
+}
+
+test "a pin opens its finding, and the map follows a finding that's out of sight" {
+  tab = open_tab("/")
+  tab.click("Zoom to stretch 4, Routine")
+  expect tab.texts(css(".pin")) == ["6", "7", "8"]
+  tab.click("#7 Open crack, Routine")
+  expect tab.value("Starts at station") == "44+80"
+  tab.click("Open #11")
+  expect tab.texts(css(".pin")) == ["11"]
+  tab.click("Whole levee")
+  expect tab.count(css(".pin")) == 12
+}
+
+test "a drag moves the map, and neither it nor a touch that's called off picks a place" {
+  tab = open_tab("/")
+  tab.click("Zoom in")
+  before = ruler_x(tab, "3,000 ft")
+  tab.point_at(css(".map > svg"), 300.0, 158.0)
+  tab.pointer_down()
+  tab.point_at(css(".map > svg"), 400.0, 158.0)
+  tab.pointer_up()
+  expect (ruler_x(tab, "3,000 ft") - before - 100.0).abs() < 0.5
+  tab.finger_down(css(".map > svg"), 200.0, 158.0)
+  tab.cancel_touch()
+  expect tab.value("Starts at station") == ""
+}

@@ -1,0 +1,68 @@
+import test_tabs { css, open_tab }
+
+with test_tabs
+
+test "the report lists the stretches worst first, with their lengths and reasons" {
+  tab = open_tab("/")
+  tab.click("Report")
+  expect tab.texts(css("article h3")) == [
+    "Stretch 1: 17+20 to 18+50",
+    "Stretch 3: 32+60 (B) to 32+80 (B)",
+    "Stretch 5: 55+40 to 60+65",
+    "Stretch 4: 44+00 to 46+45",
+    "Stretch 2: 23+50 to 24+30",
+    "Stretch 6: 66+80 to 67+50",
+  ]
+  expect tab.texts(css("article .priority"))
+    == ["Urgent", "Urgent", "Urgent", "Routine", "Watch", "Watch"]
+  expect tab.texts(css("[data-stretch='4'] .facts p")) == [
+    "215 ft to repair, spread over 245 ft (275 ft recorded, less 60 ft of overlap)",
+    "From 3,800 to 4,045 ft along the levee. Start: 100 ft downstream of Cattle gate.",
+  ]
+  expect tab.has_text(
+    css("[data-stretch='5'] .where"),
+    "The numbers jump from 56+00 to 60+00 here.",
+  )
+  expect tab.texts(css(".reason")) == [
+    "Seepage path: #1 and #2 are 40 ft apart. Water has a way in, and is coming out behind the levee.",
+    "Through opening: #9 and #10 are 20 ft apart. The two openings may meet inside the embankment.",
+  ]
+  expect tab.texts(css("[data-stretch='5'] li"))[1]
+    == "#10 Large or active den, landside, 60+50 to 60+65, 15 ft. Urgent, raised from Routine. Fresh soil at the mouth."
+}
+
+test "a stretch's cross section has each finding on its own slope" {
+  tab = open_tab("/")
+  tab.click("Report")
+  expect tab.attribute(css("[data-stretch='1'] .damage:not(.landside)"), "data-kind") == "burrow"
+  expect tab.attribute(css("[data-stretch='1'] .damage.landside"), "data-kind") == "wet_ground"
+  expect tab.count(css("[data-stretch='1'] .through")) == 1
+  expect tab.count(css("[data-stretch='4'] .damage.landside")) == 3
+  expect tab.count(css("[data-stretch='4'] .through")) == 0
+}
+
+test "the report is a draft until the last finding is clarified" {
+  tab = open_tab("/")
+  tab.click("Report")
+  expect tab.count(css(".stamp")) == 1
+  tab.click("Clarify #5")
+  tab.click("Reach B")
+  tab.click("Save changes")
+  tab.click("Report")
+  expect tab.count(css(".stamp")) == 0
+  expect tab.texts(css("article h3"))[0] == "Stretch 3: 32+60 (B) to 33+50 (B)"
+  expect tab.texts(css(".advice"))[0] == "Emergency Call the district engineer today."
+}
+
+test "the cover is saved, and a half-filled form outlasts a look at the report" {
+  tab = open_tab("/")
+  tab.type("Starts at station", "20+00")
+  tab.click("Report")
+  tab.type("Date", "2027-01-08")
+  tab.type("Inspector", "A. Boudreaux")
+  tab.click("Inspect")
+  expect tab.value("Starts at station") == "20+00"
+  tab.reload()
+  tab.click("Report")
+  expect (tab.value("Inspector"), tab.value("Date")) == ("A. Boudreaux", "2027-01-08")
+}

@@ -1,0 +1,30 @@
+import test_tabs { css, open_tab, wait }
+import ../helpers { cells }
+
+with test_tabs
+
+test "the table gives each finding's place and priority" {
+  tab = open_tab("/")
+  expect tab.texts(css("tbody tr")).size == 11
+  expect cells(tab, 2) == [
+    "#2",
+    "Soft, damp ground Spongy at the toe after six dry days.",
+    "Landside",
+    "17+90 to 18+50 390 ft downstream of Ferry Road ramp",
+    "790 ft",
+    "60 ft",
+    "Urgent ↑ from Watch",
+  ]
+  expect cells(tab, 5)[3..] == ["To clarify Station 33+10", "", "40 ft", "Routine"]
+  expect cells(tab, 9)[3].starts_with("55+40 to 60+30")
+}
+
+test "the table sorts by distance along the levee, and is searched by what it shows" {
+  tab = open_tab("/")
+  tab.click("Along")
+  expect tab.texts(css(".row-link"))[..10]
+    == ["#1", "#2", "#3", "#4", "#6", "#7", "#8", "#9", "#10", "#11"]
+  tab.type(css("input[type=search]"), "beaver")
+  wait(1s)
+  expect tab.texts(css(".row-link")) == ["#4"]
+}
