@@ -89,13 +89,22 @@ view ReachLabel(line: Survey, index: Size, scale: Scale) {
       "REACH {reach_letter(index)}"
     </text>
   }
-  if index > 0 {
-    <path class="jump" d="M{left} {bands.riverside_toe}V{bands.feet_ruler}"/>
-    <text class="equation back" x={left - 5.0} y={bands.station_ruler + 19.0}>
+  if index == 0 { return }
+  <path class="jump" d="M{left} {bands.riverside_toe}V{bands.feet_ruler}"/>
+
+  y = bands.station_ruler + 19.0
+
+  // A short reach has no room for the numbers at its ends.
+  if left - scale.x(line.start_of(index - 1)) > room_for_ends(line, index - 1) {
+    <text class="equation back" x={left - 5.0} y={y}>
       {station.write(line.reaches[index - 1].last)}
     </text>
-    <text class="equation" x={left + 5.0} y={bands.station_ruler + 19.0}>
-      {station.write(reach.first)}
-    </text>
   }
+  if right - left > room_for_ends(line, index) {
+    <text class="equation" x={left + 5.0} y={y}>{station.write(reach.first)}</text>
+  }
+}
+
+fn room_for_ends(line: Survey, index: Int) -> F64 {
+  if index == 0 or index == line.reaches.size - 1 { 20.0 } else { 104.0 }
 }

@@ -50,6 +50,15 @@ pub fn repeated_spans(line: Survey) -> List<Span> {
   spans
 }
 
+// Which of some labels to draw, by their indexes. If they don't all fit, the highest ranks get half
+// the width, which leaves them room to stay near what they point at.
+pub fn most_important(ranks: [Int], room: F64, width: F64) -> List<Int> {
+  indexes = List.filled_by(ranks.size, index => index)
+  if ranks.is_empty() or F64(ranks.size) * room <= width { return indexes }
+  count = (width / room / 2.0).to_int_clamped(1, ranks.size)
+  indexes.sorted_by(index => -ranks[index])[..count].sorted()
+}
+
 data Cluster { count: Int, wanted_sum: F64 }
 
 // Moves labels apart until each has `room`, or an equal share of the width if there are too many.

@@ -9,8 +9,11 @@ import ./bands
 import ./layout
 import ./viewport { Scale }
 
+const pin_room = 33.0
+
 // A finding whose station is unclear has a pin at each place that it could be, with no priority.
-pub data Pin { finding: Finding, span: Span, priority: Priority?, x: F64 = 0.0, bar_y: F64 = 0.0 }
+// On a crowded map, a mild finding has its bar but no `x` for a pin.
+pub data Pin { finding: Finding, span: Span, priority: Priority?, x: F64? = none, bar_y: F64 = 0.0 }
 
 pub fn pins(findings: Report, scale: Scale) -> List<Pin> {
   var all = findings.members()
@@ -30,8 +33,16 @@ fn arranged(take all: List<Pin>, side: Side, scale: Scale) -> List<Pin> {
   }
 
   all.retain(it => scale.shows(it.span))
-  for index, x in layout.spread(all.map(it => scale.anchor(it.span)), 33.0, scale.width) {
-    all[index].x = x
+
+  // An open question is the last to be left out.
+  ranks = all.map(it => it.priority?.rank() else Priority.all.size)
+  labeled = layout.most_important(ranks, pin_room, scale.width)
+  for place, x in layout.spread(
+    labeled.map(index => scale.anchor(all[index].span)),
+    pin_room,
+    scale.width,
+  ) {
+    all[labeled[place]].x = x
   }
 
   all
@@ -46,23 +57,19 @@ pub data Tag {
 }
 
 pub fn tags(findings: Report, scale: Scale) -> List<Tag> {
-  var all = List<Tag>()
+  var seen = List<Tag>()
   for index, it in findings.stretches {
     if scale.shows(it.span) {
-      all.push(Tag { number: index + 1, span: it.span, priority: it.priority })
+      seen.push(Tag { number: index + 1, span: it.span, priority: it.priority })
     }
   }
 
-  has_room = F64(all.size) * 130.0 <= scale.width
-  for index, x in layout.spread(
-    all.map(it => scale.anchor(it.span)),
-    if has_room { 96.0 } else { 30.0 },
-    scale.width,
-  ) {
-    all[index] = Tag { ..all[index], x, has_room }
-  }
-
-  all
+  has_room = F64(seen.size) * 130.0 <= scale.width
+  room = if has_room { 112.0 } else { 40.0 }
+  labeled = layout.most_important(seen.map(it => it.priority.rank()), room, scale.width)
+    .map(index => seen[index])
+  positions = layout.spread(labeled.map(it => scale.anchor(it.span)), room, scale.width)
+  List.filled_by(labeled.size, index => Tag { ..labeled[index], x: positions[index], has_room })
 }
 
 // A landmark's name is left out where it would run into the one before it.

@@ -77,3 +77,15 @@
   font-size: 10px;
   line-height: 13px;
 }
+
+.crowded {
+  position: absolute;
+  right: 6px;
+  top: 39.8%;
+  margin: 0;
+  padding: 0 6px;
+  border-radius: 4px;
+  background: var(--sheet);
+  font-size: 11px;
+  pointer-events: none;
+}

@@ -25,6 +25,7 @@ pub view StripMap(
 ) {
   live pins = marks.pins(findings, scale)
   live tags = marks.tags(findings, scale)
+  live is_crowded = @pins.any(it => it.x is none) or @tags.size < findings.stretches.count(it => scale.shows(it.span))
 
   <div class="map">
     <svg viewBox="0 0 {scale.width} {bands.height}" aria-hidden="true" ...>
@@ -52,6 +53,9 @@ pub view StripMap(
       >
         if tag.has_room { "{tag.number} · {tag.priority.label}" } else { "{tag.number}" }
       </button>
+    }
+    if @is_crowded {
+      <p class="crowded">"Only the worst are labeled at this scale."</p>
     }
     for pin in @pins key "{pin.finding.id} {pin.span.from}" {
       <PinButton
@@ -90,6 +94,7 @@ view Landmarks(ground: Levee, scale: Scale) {
 }
 
 view PinButton(pin: Pin, scale: Scale, is_open: Bool, on.open) {
+  x = pin.x else return
   name = "{wording.title(pin.finding)}, {pin.priority?.label else "if it's here"}"
 
   <button
@@ -99,7 +104,7 @@ view PinButton(pin: Pin, scale: Scale, is_open: Bool, on.open) {
     aria-current={is_open}
     data-tip={name}
     data-priority={pin.priority}
-    style.left="{100.0 * pin.x / scale.width}%"
+    style.left="{100.0 * x / scale.width}%"
     style.top="{100.0 * bands.pin_y(pin.finding.side) / bands.height}%"
     on.click={on.open()}
   >
@@ -120,10 +125,12 @@ view Bar(pin: Pin, scale: Scale) {
     data-priority={pin.priority}
     data-finding={pin.finding.id}
   >
-    <path
-      class="leader"
-      d="M{pin.x} {bands.pin_y(pin.finding.side)}L{scale.anchor(pin.span)} {pin.bar_y}"
-    />
+    if pin.x is some(x) {
+      <path
+        class="leader"
+        d="M{x} {bands.pin_y(pin.finding.side)}L{scale.anchor(pin.span)} {pin.bar_y}"
+      />
+    }
     <rect
       x={scale.middle(pin.span) - width / 2.0}
       y={pin.bar_y - 4.5}

@@ -12,6 +12,7 @@
 li { display: flex; align-items: center; gap: 0.7rem; margin: 0 }
 li > :global(svg) { flex: none; color: var(--query); font-size: 1.25rem }
 p { flex: 1; margin: 0 }
+small { display: block; color: var(--muted-foreground); overflow-wrap: anywhere }
 button { background: var(--query); color: var(--sheet) }
 
 @media print { button { display: none } }
