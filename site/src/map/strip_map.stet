@@ -25,7 +25,8 @@ pub view StripMap(
 ) {
   live pins = marks.pins(findings, scale)
   live tags = marks.tags(findings, scale)
-  live is_crowded = @pins.any(it => it.x is none) or @tags.size < findings.stretches.count(it => scale.shows(it.span))
+  live is_crowded = @pins.any(it => it.x is none)
+    or @tags.size < findings.stretches.count(it => scale.shows(it.span))
 
   <div class="map">
     <svg viewBox="0 0 {scale.width} {bands.height}" aria-hidden="true" ...>

@@ -67,6 +67,13 @@ pub fn Report.of(source: Inspection) -> Report {
     }
   }
 
+  // Nothing is raised by a finding that isn't there.
+  claim every one in members {
+    every found in one.crossings {
+      any other in members { between(one.placed, other.placed, source.distances) == found }
+    }
+  }
+
   (placed, held) = place_all(source.findings, source.levee)
   rated = rate_in_order(placed, source.distances)
   Report {
@@ -109,4 +116,19 @@ fn place_all(findings: [Finding], ground: Levee) -> (List<Placed>, List<Held>) {
 fn rate_in_order(placed: [Placed], distances: Distances) -> List<Rated> {
   in_order = placed.sorted_by(it => it.span.from)
   in_order.map(it => rate(it, in_order, distances))
+}
+
+// The two ends of one leak are never sent to different crews, and nor are two close neighbors.
+pub proof fn keeps_pairs_together(
+  source: Inspection,
+  earlier: Size,
+  later: Size,
+  one: Rated,
+  other: Rated,
+) {
+  require earlier < later < Report.of(source).stretches.size
+  require Report.of(source).stretches[earlier].members.has(one)
+  require Report.of(source).stretches[later].members.has(other)
+  claim between(one.placed, other.placed, source.distances) is none
+  claim one.placed.span.gap_to(other.placed.span) > source.distances.same_stretch
 }
