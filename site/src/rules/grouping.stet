@@ -49,16 +49,13 @@ pub fn group(findings: [Rated], same_stretch: Distance, end: Int) -> List<Stretc
   claim are_all_apart(result, same_stretch)
 
   var stretches = List<Stretch>(), tied_up_to = -1
-  proof none_past([], 0, end)
   for at, next in findings {
+    // The stretches so far hold just the findings so far, and count each of their feet once.
     invariant stretches.flat_map(it => it.members) == findings[..at]
-    invariant stretches.sum(it => it.repair_feet) == damaged_feet(findings[..at], end)
-    invariant are_all_apart(stretches, same_stretch)
+      and stretches.sum(it => it.repair_feet) == damaged_feet(findings[..at], end)
     invariant every it in findings[..at] {
       every foot: Int { foot <= tied_up_to or not is_tied(it, foot, same_stretch) }
     }
-
-    invariant at > 0 or tied_up_to == -1
 
     joins = next.placed.span.from <= tied_up_to
     extend(edit stretches, next, joins, findings[..at], same_stretch, end)
@@ -100,7 +97,6 @@ fn extend(
   prove every stretch in stretches { stretch.span.to <= last }
   prove every it in done { it.placed.span.to <= last }
   prove stretches.is_empty() or any it in done { it.placed.span.to == last }
-  prove joins or last <= next.placed.span.from
   proof adds_only_new_feet(done, next, last, end)
   if joins {
     var open = stretches.pop() else panic("a finding can only join one that came before it")

@@ -2,7 +2,7 @@
 import ./coverage { damaged_feet }
 import ./crossing { Crossing, Distances, Rated, between, rate }
 import ./finding { Finding, Placed }
-import ./grouping { are_all_apart, group }
+import ./grouping { are_all_apart, group, is_tied }
 import ./inspection { Inspection }
 import ./levee { Levee, Problem }
 import ./priority { Priority, worse }
@@ -58,21 +58,9 @@ pub fn Report.of(source: Inspection) -> Report {
   claim result.repair_feet() == damaged_feet(members, source.levee.survey.length())
   claim are_all_apart(result.stretches, source.distances.same_stretch)
 
-  // No two findings that line up are overlooked.
-  claim every one in members {
-    every other in members {
-      if between(one.placed, other.placed, source.distances) is some(found) {
-        one.crossings.has(found)
-      }
-    }
-  }
-
-  // Nothing is raised by a finding that isn't there.
-  claim every one in members {
-    every found in one.crossings {
-      any other in members { between(one.placed, other.placed, source.distances) == found }
-    }
-  }
+  // No two findings that line up are overlooked, and nothing is raised by one that isn't there.
+  claim has_every_crossing(members, source.distances)
+  claim has_only_real_crossings(members, source.distances)
 
   (placed, held) = place_all(source.findings, source.levee)
   rated = rate_in_order(placed, source.distances)
@@ -89,6 +77,22 @@ spec fn is_true_to(ground: Levee, placed: Placed) -> Bool {
 
 spec fn is_nowhere(ground: Levee, entry: Finding) -> Bool {
   every foot: Int { not entry.lies_at(ground, foot) }
+}
+
+spec fn has_every_crossing(all: [Rated], distances: Distances) -> Bool {
+  every one in all {
+    every other in all {
+      if between(one.placed, other.placed, distances) is some(found) { one.crossings.has(found) }
+    }
+  }
+}
+
+spec fn has_only_real_crossings(all: [Rated], distances: Distances) -> Bool {
+  every one in all {
+    every found in one.crossings {
+      any other in all { between(one.placed, other.placed, distances) == found }
+    }
+  }
 }
 
 fn place_all(findings: [Finding], ground: Levee) -> (List<Placed>, List<Held>) {
@@ -114,6 +118,17 @@ fn place_all(findings: [Finding], ground: Levee) -> (List<Placed>, List<Held>) {
 }
 
 fn rate_in_order(placed: [Placed], distances: Distances) -> List<Rated> {
+  claim result.size == placed.size
+  claim every it in placed { result.any(rated => rated.placed == it) }
+  claim every it in result { placed.has(it.placed) }
+  claim every later in 0..result.size {
+    every earlier in 0..later {
+      result[earlier].placed.span.from <= result[later].placed.span.from
+    }
+  }
+
+  claim has_every_crossing(result, distances) and has_only_real_crossings(result, distances)
+
   in_order = placed.sorted_by(it => it.span.from)
   in_order.map(it => rate(it, in_order, distances))
 }
@@ -131,4 +146,12 @@ pub proof fn keeps_pairs_together(
   require Report.of(source).stretches[later].members.has(other)
   claim between(one.placed, other.placed, source.distances) is none
   claim one.placed.span.gap_to(other.placed.span) > source.distances.same_stretch
+
+  lining_up_ties(one, other, Report.of(source).members(), source.distances)
+}
+
+proof fn lining_up_ties(one: Rated, other: Rated, all: [Rated], distances: Distances) {
+  require all.has(one) and all.has(other) and has_every_crossing(all, distances)
+  claim between(one.placed, other.placed, distances) is none
+    or is_tied(one, other.placed.span.from, distances.same_stretch)
 }

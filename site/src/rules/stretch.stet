@@ -29,7 +29,6 @@ pub type Stretch {
 pub fn Stretch.new(first: Rated) -> Stretch {
   span = first.placed.span
   proof adds_only_new_feet([], first, 0, span.to)
-  proof none_past([], 0, span.to)
   Stretch { members: [first], span, priority: first.priority, repair_feet: span.length() }
 }
 
