@@ -88,3 +88,32 @@ test "a drag moves the map, and neither it nor a touch that's called off picks a
   tab.cancel_touch()
   expect tab.value("Starts at station") == ""
 }
+
+// The numbers in a path's outline, such as [3.0, 4.0, 9.0] for "M3 4V9".
+fn path_numbers(tab: BrowserTab, selector: Str) -> List<F64> {
+  outline = tab.attribute(css(selector), "d") else panic("{selector} has no outline")
+  outline.replace("M", "").replace("C", " ").words().list().filter_map(it => it.to_float())
+}
+
+test "stations, landmarks and the dashes between a pair are drawn at their feet" {
+  tab = open_tab("/")
+  for (label, foot) in [("20+00", 1000), ("45+00", 3900), ("Cattle gate", 3700)] {
+    x = tab.attribute(css("text", text: label), "x")?.to_float() else panic("{label} isn't drawn")
+    expect (x - x_of(tab, foot)).abs() < 0.01
+  }
+
+  // The dashes run from the end of #1, on the riverside, to the start of #2.
+  tab.click("Open #9")
+  tab.click("Delete")
+  dashes = path_numbers(tab, "path.link")
+  expect (dashes[0] - x_of(tab, 750)).abs() < 0.01 and (dashes[6] - x_of(tab, 790)).abs() < 0.01
+  expect dashes[1] < dashes[7]
+}
+
+test "pointing at the map settles a station that the inspector was unsure of" {
+  tab = open_tab("/")
+  tab.type("Starts at station", "31+00")
+  tab.click("Not sure yet")
+  click_ground(tab, 2100, 190.0)
+  expect tab.is_checked("Reach A") and not tab.is_checked("Not sure yet")
+}

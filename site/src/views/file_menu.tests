@@ -73,3 +73,14 @@ test "saved work that can't be read is owned up to" {
   tab.visit("/")
   expect tab.has_text(css(".alert"), "couldn't be read")
 }
+
+test "nothing that was being typed about the old levee is carried over to a new one" {
+  tab = open_tab("/")
+  type_place(tab, "12+00", "5")
+  tab.click("Levee & rules")
+  tab.type("Reach A ends at", "35+00")
+  choose(tab, "Set up another levee")
+  expect tab.value("Reach A ends at") == "50+00"
+  tab.click("Inspect")
+  expect tab.value("Starts at station") == ""
+}
