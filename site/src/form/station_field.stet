@@ -19,7 +19,8 @@ pub view StationInput(edit entry: StationDraft, on.retype, ...input) {
   />
 }
 
-// Nothing is chosen to begin with, since a default would be a guess. `children` are more options.
+// Nothing is chosen to begin with, since a default would be a guess. `children` are more options,
+// which don't suit a place that's only being confirmed: with no answer, it would be taken as meant.
 pub view WhichPlace(edit entry: StationDraft, ground: Levee, on.choose, children: view()) {
   live places = @entry.options(ground.survey)
 
@@ -55,6 +56,6 @@ pub view WhichPlace(edit entry: StationDraft, ground: Levee, on.choose, children
         </span>
       </label>
     }
-    children()
+    if @places.size > 1 { children() }
   </fieldset>
 }

@@ -52,7 +52,7 @@
 
 .pin {
   display: grid;
-  place-items: center;
+  place-content: center;
   width: 29px;
   height: 29px;
   padding: 0;

@@ -114,3 +114,18 @@ test "a shorter seepage distance parts a pair, and the report says what was used
   expect tab.texts(css(".slider output"))
     == ["within 100 ft", "within 50 ft", "within 75 ft", "within 25 ft", "within 50 ft"]
 }
+
+test "a clarified finding whose other place has gone stays held until it's confirmed" {
+  tab = open_setup()
+  tab.type("Reach A ends at", "32+00")
+  tab.click("Save survey")
+  tab.click("Inspect")
+  expect tab.has_text(css(".held"), "The survey has changed, so station 32+60 has to be confirmed.")
+  tab.click("Clarify #4")
+  expect tab.texts(css(".which-place b")) == ["Reach B"]
+  tab.click("Save changes")
+  expect tab.is_visible("Choose which place you mean.")
+  tab.click("Reach B")
+  tab.click("Save changes")
+  expect cells(tab, 4)[3..5] == ["32+60 to 32+80", "2,460 ft"]
+}
