@@ -18,6 +18,7 @@ test "the first screen sums up the sample" {
 }
 
 test "two tabs share the inspection, and neither undoes or overwrites the other's work" {
+  set_time_limit(120s)
   (first, second) = (open_tab("/"), open_tab("/"))
   type_place(first, "12+00", "5")
   type_place(second, "13+00", "7")

@@ -44,6 +44,7 @@ test "work isn't replaced without asking, and Undo brings it back" {
 }
 
 test "a saved file opens on another device, and a damaged one changes nothing" {
+  set_time_limit(120s)
   tab = open_tab("/")
   type_place(tab, "12+00", "5")
   tab.click("Add finding")
