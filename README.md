@@ -21,6 +21,22 @@ with is invented.
 - **Levee & rules** has the stationing and its jumps, the landmarks, and each rule's distance.
 - **File** starts afresh, and saves or opens an inspection. Undo lasts until the page is reloaded.
 
+## The sample rules
+
+| By itself | Watch | Routine | Urgent | Emergency |
+|-|-|-|-|-|
+| Burrow | Small holes | Large or active den | Collapsed den | |
+| Crack | Hairline crack | Open crack | Crack toward the crown | |
+| Slide | | Shallow slough | Deep slide | Slide into the crown |
+| Wet ground | Soft, damp ground | Clear seepage | | Boil carrying soil |
+
+| Rule | What it covers | Within, until it's changed | At least |
+|-|-|-|-|
+| Seepage path | A riverside burrow or crack, and landside wet ground | 100 ft | Urgent |
+| Through opening | A burrow or crack on each side | 50 ft | Urgent |
+| Thinned section | A slide, and anything on the other side | 75 ft | Urgent |
+| Both faces | Any two findings on opposite sides | 25 ft | Routine |
+
 ## Choices that the brief left open
 
 - The one scale is whole feet from the upstream end. A finding starts at its position and runs

@@ -45,7 +45,32 @@ pub fn Distances.of_rule(self, rule: Rule) -> edit Distance {
   }
 }
 
+// The rules as README.md gives them. This shares nothing with the code, so that a slip in one
+// shows.
+spec fn Rule.reaches(self, river: Kind, land: Kind, gap: Int, distances: Distances) -> Bool {
+  match self {
+    :seepage_path =>
+      (river is :burrow | :crack) and land == :wet_ground and gap <= distances.seepage_path
+    :through_opening => (river is :burrow | :crack)
+      and (land is :burrow | :crack)
+      and gap <= distances.through_opening
+    :thinned_section => (river == :slide or land == :slide) and gap <= distances.thinned_section
+    :both_faces => gap <= distances.both_faces
+  }
+}
+
+claim every rule: Rule {
+  rule.floor == if rule == :both_faces { Priority.routine } else { :urgent }
+}
+
 pub fn Rule.applies(self, riverside: Placed, landside: Placed, distances: Distances) -> Bool {
+  spec gap = riverside.span.gap_to(landside.span)
+  claim result
+    == ((riverside.finding.side, landside.finding.side) == (Side.riverside, Side.landside)
+      and @reaches(
+        riverside.finding.condition.kind, landside.finding.condition.kind, gap, distances,
+      ))
+
   riverside.finding.side == :riverside
     and landside.finding.side == :landside
     and @covers(riverside.finding.condition.kind, landside.finding.condition.kind)
@@ -88,6 +113,11 @@ pub fn between(one: Placed, other: Placed, distances: Distances) -> Crossing? {
   }
 
   claim if one.finding.side == other.finding.side { result is none }
+
+  // However the distances are set, damage on both faces of the same ground is never just watched.
+  claim if one.finding.side != other.finding.side and one.span.gap_to(other.span) == 0 {
+    result is some(found) and found.priority() != :watch
+  }
 
   (riverside, landside) = if one.finding.side == :riverside { (one, other) } else { (other, one) }
   rule = try Rule.all.first_where(it => it.applies(riverside, landside, distances))

@@ -20,6 +20,41 @@ test "each rule reaches exactly as far as its distance" {
   expect line_up(:soft_ground, :small_holes, 26) is none
 }
 
+// How far apart two findings can be and still line up, and the rule that they come under there.
+fn farthest(riverside: Condition, landside: Condition) -> Text {
+  gap = List
+      .filled_by(max_distance, it => it)
+      .last_where(it => line_up(riverside, landside, it) is not none)
+    else return "never"
+  (rule, _) = line_up(riverside, landside, gap) else panic("they line up at this gap")
+  "{rule.label} {gap}"
+}
+
+test "every riverside kind lines up with every landside kind by its own rule" {
+  // The columns are a landside burrow, crack, slide and wet ground.
+  for (kind, expected) in [
+    (
+      Kind.burrow,
+      ["Through opening 50", "Through opening 50", "Thinned section 75", "Seepage path 100"],
+    ),
+    (
+      Kind.crack,
+      ["Through opening 50", "Through opening 50", "Thinned section 75", "Seepage path 100"],
+    ),
+    (
+      Kind.slide,
+      ["Thinned section 75", "Thinned section 75", "Thinned section 75", "Thinned section 75"],
+    ),
+    (Kind.wet_ground, ["Both faces 25", "Both faces 25", "Thinned section 75", "Both faces 25"]),
+  ] {
+    for riverside in Condition.all.filter(it => it.kind == kind) {
+      for landside in Condition.all {
+        expect farthest(riverside, landside) == expected[Int(landside.kind)]
+      }
+    }
+  }
+}
+
 test "a pair goes one step above the worse of the two, as far as Emergency" {
   expect line_up(:collapsed_den, :soft_ground, 0) == (Rule.seepage_path, Priority.emergency)
   expect line_up(:small_holes, :boil, 0) == (Rule.seepage_path, Priority.emergency)

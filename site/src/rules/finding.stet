@@ -31,6 +31,20 @@ pub table Condition | kind: Kind  | label: Str               | priority: Priorit
   boil              | :wet_ground | "Boil carrying soil"     | :emergency
 }
 
+// Soil that's being carried away, or a crown that's going, can't wait. Nothing else is an emergency
+// by itself.
+claim every it: Condition { (it.priority == :emergency) == (it is :boil | :crown_slide) }
+
+// What reaches into the embankment is mended before the next high water.
+claim every it: Condition {
+  (it.priority == :urgent) == (it is :collapsed_den | :transverse_crack | :deep_slide)
+}
+
+// Only the mildest burrow, crack and wet ground are left unrepaired. A slide never is.
+claim every it: Condition {
+  (it.priority == :watch) == (it is :small_holes | :hairline_crack | :soft_ground)
+}
+
 pub type Length = Feet where it >= 1
 
 // A finding starts at its position and runs downstream. The position is kept as it was given, so

@@ -20,3 +20,20 @@ test "a finding may end at the end of the levee, but not past it" {
   expect crack_at_490(110).place_on(short_levee).span.to == 600
   expect crack_at_490(111).place_on(short_levee) fails :off_the_levee
 }
+
+test "each condition has the kind and the priority that README.md gives it" {
+  expect Condition.all.map(it => "{it.kind.label}: {it.label}, {it.priority.label}") == [
+    "Burrow: Small holes, Watch",
+    "Burrow: Large or active den, Routine",
+    "Burrow: Collapsed den, Urgent",
+    "Crack: Hairline crack, Watch",
+    "Crack: Open crack, Routine",
+    "Crack: Crack toward the crown, Urgent",
+    "Slide: Shallow slough, Routine",
+    "Slide: Deep slide, Urgent",
+    "Slide: Slide into the crown, Emergency",
+    "Wet ground: Soft, damp ground, Watch",
+    "Wet ground: Clear seepage, Routine",
+    "Wet ground: Boil carrying soil, Emergency",
+  ]
+}

@@ -7,6 +7,12 @@ pub table Priority | label: Str  | advice: Str {
 
 pub fn Priority.rank(self) -> Int { Int(self) }
 
+// Every claim about "worse" rests on this order.
+claim Priority.watch.rank()
+  < Priority.routine.rank()
+  < Priority.urgent.rank()
+  < Priority.emergency.rank()
+
 pub fn worse(one: Priority, other: Priority) -> Priority {
   claim result.rank() == max(one.rank(), other.rank())
 
