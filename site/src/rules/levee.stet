@@ -21,7 +21,15 @@ pub type Problem =
 pub data Levee { name: Text, survey: Survey, landmarks: List<Landmark> }
   where Set.of(landmarks.map(it => it.id)).size == landmarks.size
 
-pub fn Levee.landmark(self, id: Int) -> Landmark? { @landmarks.first_where(it => it.id == id) }
+pub fn Levee.landmark(self, id: Int) -> Landmark? {
+  claim if result is some(found) {
+    found.id == id and @landmarks.has(found)
+  } else {
+    every it in @landmarks { it.id != id }
+  }
+
+  @landmarks.first_where(it => it.id == id)
+}
 
 // The landmarks that have a clear place, each with its foot, going downstream.
 pub fn Levee.located_landmarks(self) -> List<(Landmark, Int)> {

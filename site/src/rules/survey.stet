@@ -24,6 +24,15 @@ pub fn Survey.start_of(self, index: Size) -> Int {
   @reaches[..index].sum(reach => reach.length())
 }
 
+// The claims about stations rest on these: the scale starts at the upstream end, and a jump in the
+// numbers takes up no ground.
+pub proof fn reaches_lie_end_to_end(line: Survey, index: Size) {
+  require index < line.reaches.size
+  claim line.start_of(0) == 0 and line.start_of(line.reaches.size) == line.length()
+  claim line.start_of(index + 1) - line.start_of(index)
+    == line.reaches[index].last - line.reaches[index].first
+}
+
 // What a station means: a stake at this foot would have this number on it.
 pub spec fn Survey.is_staked(self, foot: Int, number: Int) -> Bool {
   any index, reach in @reaches {
@@ -130,9 +139,21 @@ pub fn reach_letter(index: Size) -> Text {
   "{Char(u8('A') + u8(index))}"
 }
 
+// Whether these words for a station would send someone to this foot, and to no other.
+pub spec fn Survey.leads_to(self, words: [u8], number: Station, foot: Int) -> Bool {
+  is_only_place = every other: Int { @is_staked(other, number) == (other == foot) }
+  if is_only_place { return words == station.write(number).bytes }
+  any index, reach in @reaches {
+    reach.first <= number <= reach.last
+      and foot == @start_of(index) + number - reach.first
+      and words == "{station.write(number)} ({reach_letter(index)})".bytes
+  }
+}
+
 // A foot's station, with its reach if the number alone could be misread, as in "31+20 (B)".
 pub fn Survey.label(self, foot: Int, facing: Facing = :ahead) -> Text {
   require 0 <= foot <= @length()
+  claim @leads_to(result.bytes, @station_at(foot, facing), foot)
 
   number = @station_at(foot, facing)
   if @places_of(number).size == 1 { return station.write(number) }

@@ -54,3 +54,25 @@ test "a label names the reach only where the number is used twice" {
 test "every foot has a mark that leads back to it" {
   for foot in 0..=jumpy.length() { expect jumpy.locate(jumpy.mark_at(foot)) == foot }
 }
+
+test "no two feet share a label, even where three reaches use the same numbers" {
+  folded = Survey {
+    reaches: [
+      Reach { first: 0, last: 30 },
+      Reach { first: 10, last: 40 },
+      Reach { first: 5, last: 10 },
+      Reach { first: 40, last: 50 },
+    ],
+  }
+
+  var feet = Map<Text, Int>()
+  for foot in 0..=folded.length() {
+    for facing in Facing.all {
+      expect feet.get_or_insert(folded.label(foot, facing: facing), foot) == foot
+    }
+  }
+
+  expect folded.places_of(10)
+      .map(foot => folded.label(foot, facing: if foot == 65 { :back } else { :ahead }))
+    == ["0+10 (A)", "0+10 (B)", "0+10 (C)"]
+}
