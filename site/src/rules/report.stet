@@ -5,7 +5,7 @@ import ./finding { Finding, Placed }
 import ./grouping { are_all_apart, group, is_tied }
 import ./inspection { Inspection }
 import ./levee { Levee, Problem }
-import ./priority { Priority, worse }
+import ./priority { Priority }
 import ./span { Span }
 import ./stretch { Stretch }
 
@@ -28,18 +28,39 @@ pub fn Report.repair_feet(self) -> Int { @stretches.sum(it => it.repair_feet) }
 
 pub fn Report.logged_feet(self) -> Int { @stretches.sum(it => it.logged_feet()) }
 
+// Every finding, at its place, or at each place that it could be if it's held.
+fn Report.possible_places(self) -> List<Placed> {
+  claim every it in @members() { result.has(it.placed) }
+  claim every it in @held {
+    every there in it.candidates() { result.has(there) }
+  }
+
+  claim every there in result {
+    @members().any(it => it.placed == there) or @held.any(it => it.candidates().has(there))
+  }
+
+  @members().map(it => it.placed) + @held.flat_map(it => it.candidates())
+}
+
 // The highest priority that clarifying could give a held finding, so that an emergency can't hide
 // behind an open question.
 pub fn Report.at_worst(self, waiting: Held, distances: Distances) -> Priority {
   claim result.rank() >= waiting.finding.condition.priority.rank()
-
-  others = @members().map(it => it.placed) + @held.flat_map(it => it.candidates())
-  var highest = waiting.finding.condition.priority
-  for it in waiting.candidates() {
-    highest = worse(highest, rate(it, others, distances).priority)
+  claim every here in waiting.candidates() {
+    every there in @possible_places() {
+      if between(here, there, distances) is some(pair) { result.rank() >= pair.priority().rank() }
+    }
   }
 
-  highest
+  // It raises no false alarm.
+  claim result == waiting.finding.condition.priority or any here in waiting.candidates() {
+    any there in @possible_places() { between(here, there, distances)?.priority() == result }
+  }
+
+  others = @possible_places()
+  worst =
+    waiting.candidates().map(it => rate(it, others, distances).priority).max_by(it => it.rank())
+  worst else waiting.finding.condition.priority
 }
 
 pub fn Report.of(source: Inspection) -> Report {

@@ -42,6 +42,27 @@ test "a held finding is rated at each place that it could be, even against anoth
   expect both.held.map(it => both.at_worst(it, source.distances).label) == ["Urgent", "Urgent"]
 }
 
+// 0+00 to 5+00 are used three times: from foot 0, from foot 500 and from foot 1,000.
+const thrice = Survey { reaches: List.filled(3, Reach { first: 0, last: 500 }) }
+
+fn record_at(edit source: Inspection, condition: Condition, side: Side, position: Position) {
+  _ = source.record(Finding { id: 0, condition, side, position, length: 10 })
+}
+
+test "an emergency shows, whichever of a held finding's places it's at" {
+  var source = Inspection { levee: Levee { name: "", survey: thrice, landmarks: [] } }
+  record_at(edit source, :soft_ground, :landside, :station(Mark { station: 200 }))
+  emergency_at = each(200, 700, 1200)
+  for foot in [200, 700, 1200] {
+    condition = if foot == emergency_at { Condition.collapsed_den } else { :small_holes }
+    record_at(edit source, condition, :riverside, :station(thrice.mark_at(foot + 60)))
+  }
+
+  report = Report.of(source)
+  expect report.at_worst(report.held[0], source.distances) == :emergency
+  expect report.at_worst(report.held[0], Distances { seepage_path: 49 }) == :watch
+}
+
 type SmallFoot = Int where 0 <= it <= 599
 type SmallLength = Int where 1 <= it <= 90
 data Sighting { condition: Condition, side: Side, from: SmallFoot, length: SmallLength }
