@@ -11,14 +11,14 @@ import ./viewport { Scale }
 
 const pin_room = 33.0
 
-// A finding whose station is unclear has a pin at each place that it could be, with no priority.
+// A finding that's held has a pin at each place that it could be, with no priority.
 // On a crowded map, a mild finding has its bar but no `x` for a pin.
 pub data Pin { finding: Finding, span: Span, priority: Priority?, x: F64? = none, bar_y: F64 = 0.0 }
 
 pub fn pins(findings: Report, scale: Scale) -> List<Pin> {
   var all = findings.members()
     .map(it => Pin { finding: it.placed.finding, span: it.placed.span, priority: it.priority })
-  for it in findings.held.flat_map(held => held.candidates()) {
+  for it in findings.held.flat_map(held => held.candidates) {
     all.push(Pin { finding: it.finding, span: it.span, priority: none })
   }
 

@@ -79,3 +79,19 @@ pub fn Finding.place_on(self, ground: Levee) -> Placed {
 pub spec fn Finding.lies_at(self, ground: Levee, foot: Int) -> Bool {
   ground.is_at(@position, foot) and 0 <= foot <= ground.survey.length() - @length
 }
+
+// Each place where the finding might start. One that would run past the end of the levee is kept,
+// since it may be the length that's wrong.
+pub fn Finding.candidates_on(self, ground: Levee) -> List<Placed> {
+  claim @are_candidates(result, ground)
+
+  ground.possible_feet(@position)
+    .map(from => Placed { finding: self, span: Span { from, to: from + @length } })
+}
+
+pub spec fn Finding.are_candidates(self, places: [Placed], ground: Levee) -> Bool {
+  are_whole = every it in places { it.finding == self and it.span.to == it.span.from + @length }
+  are_whole and every foot: Int {
+    places.any(it => it.span.from == foot) == ground.might_be_at(@position, foot)
+  }
+}

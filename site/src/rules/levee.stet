@@ -75,6 +75,36 @@ pub fn Levee.locate(self, position: Position) -> Int {
   foot
 }
 
+// What a position might mean, once its station or its landmark's has been clarified.
+pub spec fn Levee.might_be_at(self, position: Position, foot: Int) -> Bool {
+  if foot < 0 or foot > @survey.length() { return false }
+  match position {
+    :station(mark) => @survey.might_mean(mark, foot)
+    :landmark(id, feet, direction) => {
+      landmark = @landmark(id) else return false
+      @survey.might_mean(
+        landmark.mark,
+        if direction == :upstream { foot + feet } else { foot - feet },
+      )
+    }
+  }
+}
+
+pub fn Levee.possible_feet(self, position: Position) -> List<Int> {
+  claim every foot: Int { result.has(foot) == @might_be_at(position, foot) }
+
+  feet = match position {
+    :station(mark) => @survey.possible_feet(mark)
+    :landmark(id, distance, direction) => {
+      landmark = @landmark(id) else return []
+      offset = if direction == :upstream { -distance } else { distance }
+      @survey.possible_feet(landmark.mark).map(origin => origin + offset)
+    }
+  }
+
+  feet.filter(foot => 0 <= foot <= @survey.length())
+}
+
 // Replaces the landmark that has this id, or if there's none, adds it under a new one.
 // allow(slow-guard): a levee has a few dozen landmarks at most.
 pub fn Levee.put_landmark(edit self, take landmark: Landmark) {

@@ -6,16 +6,15 @@ import ./grouping { are_all_apart, group, is_tied }
 import ./inspection { Inspection }
 import ./levee { Levee, Problem }
 import ./priority { Priority }
-import ./span { Span }
 import ./stretch { Stretch }
 
-pub data Held { finding: Finding, problem: Problem }
-
-// Each place where a finding with an unclear station might be.
-pub fn Held.candidates(self) -> List<Placed> {
-  :unclear(_, places) = @problem else return []
-  places.map(from => Placed { finding: @finding, span: Span { from, to: from + @finding.length } })
+// `candidates` are the places where the finding might turn out to be.
+pub type Held {
+  pub readonly finding: Finding,
+  pub readonly problem: Problem,
+  pub readonly candidates: List<Placed>,
 }
+  claim every it in @candidates { it.finding == @finding }
 
 // The stretches are in order along the levee.
 pub data Report { stretches: List<Stretch>, held: List<Held> }
@@ -32,34 +31,33 @@ pub fn Report.logged_feet(self) -> Int { @stretches.sum(it => it.logged_feet()) 
 fn Report.possible_places(self) -> List<Placed> {
   claim every it in @members() { result.has(it.placed) }
   claim every it in @held {
-    every there in it.candidates() { result.has(there) }
+    every there in it.candidates { result.has(there) }
   }
 
   claim every there in result {
-    @members().any(it => it.placed == there) or @held.any(it => it.candidates().has(there))
+    @members().any(it => it.placed == there) or @held.any(it => it.candidates.has(there))
   }
 
-  @members().map(it => it.placed) + @held.flat_map(it => it.candidates())
+  @members().map(it => it.placed) + @held.flat_map(it => it.candidates)
 }
 
 // The highest priority that clarifying could give a held finding, so that an emergency can't hide
 // behind an open question.
 pub fn Report.at_worst(self, waiting: Held, distances: Distances) -> Priority {
   claim result.rank() >= waiting.finding.condition.priority.rank()
-  claim every here in waiting.candidates() {
+  claim every here in waiting.candidates {
     every there in @possible_places() {
       if between(here, there, distances) is some(pair) { result.rank() >= pair.priority().rank() }
     }
   }
 
   // It raises no false alarm.
-  claim result == waiting.finding.condition.priority or any here in waiting.candidates() {
+  claim result == waiting.finding.condition.priority or any here in waiting.candidates {
     any there in @possible_places() { between(here, there, distances)?.priority() == result }
   }
 
   others = @possible_places()
-  worst =
-    waiting.candidates().map(it => rate(it, others, distances).priority).max_by(it => it.rank())
+  worst = waiting.candidates.map(it => rate(it, others, distances).priority).max_by(it => it.rank())
   worst else waiting.finding.condition.priority
 }
 
@@ -74,6 +72,7 @@ pub fn Report.of(source: Inspection) -> Report {
 
   claim every it in members { is_true_to(source.levee, it.placed) }
   claim every it in result.held { is_nowhere(source.levee, it.finding) }
+  claim every it in result.held { it.finding.are_candidates(it.candidates, source.levee) }
 
   // The total is the number of feet that have something wrong with them.
   claim result.repair_feet() == damaged_feet(members, source.levee.survey.length())
@@ -124,11 +123,12 @@ fn place_all(findings: [Finding], ground: Levee) -> (List<Placed>, List<Held>) {
 
   claim every it in result.0 { is_true_to(ground, it) }
   claim every it in result.1 { is_nowhere(ground, it.finding) }
+  claim every it in result.1 { it.finding.are_candidates(it.candidates, ground) }
 
   var placed = List<Placed>(), held = List<Held>()
   for entry in findings {
     found = entry.place_on(ground) catch problem {
-      held.push(Held { finding: entry, problem })
+      held.push(Held { finding: entry, problem, candidates: entry.candidates_on(ground) })
       continue
     }
 

@@ -1,5 +1,5 @@
 import ./finding { Condition, Side }
-import ./levee { Position }
+import ./levee { Landmark, Position }
 import ./sample
 import ./survey { Mark, Reach, Survey }
 
@@ -61,6 +61,27 @@ test "an emergency shows, whichever of a held finding's places it's at" {
   report = Report.of(source)
   expect report.at_worst(report.held[0], source.distances) == :emergency
   expect report.at_worst(report.held[0], Distances { seepage_path: 49 }) == :watch
+}
+
+test "an emergency shows when it's the finding's landmark that has to be clarified" {
+  gate = Landmark { id: 1, name: "Gate", mark: Mark { station: 200 } }
+  var source = Inspection { levee: Levee { name: "", survey: thrice, landmarks: [gate] } }
+  record_at(edit source, :soft_ground, :landside, :landmark(1, 250, :upstream))
+  record_at(edit source, :collapsed_den, :riverside, :station(thrice.mark_at(450)))
+  report = Report.of(source)
+  expect report.at_worst(report.held[0], source.distances) == :emergency
+
+  // From the first of the gate's three places, it would be off the levee.
+  expect report.held[0].candidates.map(it => it.span.from) == [450, 950]
+}
+
+test "an emergency shows when a finding is held for running past the end of the levee" {
+  var source = Inspection { levee: Levee { name: "", survey: thrice, landmarks: [] } }
+  record_at(edit source, :soft_ground, :landside, :station(thrice.mark_at(1495)))
+  record_at(edit source, :collapsed_den, :riverside, :station(thrice.mark_at(1480)))
+  report = Report.of(source)
+  expect report.at_worst(report.held[0], source.distances) == :emergency
+  expect report.held[0].candidates.map(it => it.span.from) == [1495]
 }
 
 type SmallFoot = Int where 0 <= it <= 599

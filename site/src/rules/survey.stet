@@ -98,6 +98,18 @@ pub fn Survey.locate(self, mark: Mark) -> Int {
   }
 }
 
+// Until a mark means one foot, it might mean any that has its number.
+pub spec fn Survey.might_mean(self, mark: Mark, foot: Int) -> Bool {
+  is_open = every other: Int { not @is_meant(mark, other) }
+  if is_open { @is_staked(foot, mark.station) } else { @is_meant(mark, foot) }
+}
+
+pub fn Survey.possible_feet(self, mark: Mark) -> List<Int> {
+  claim every foot: Int { result.has(foot) == @might_mean(mark, foot) }
+
+  [@locate(mark) catch _ { return @places_of(mark.station) }]
+}
+
 // Surveyors call the two numbers at a jump "back" and "ahead". Something that ends there has the
 // first, and something that starts there has the second.
 pub type Facing = back | ahead

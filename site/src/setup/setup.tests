@@ -48,6 +48,18 @@ test "a new jump that repeats a finding's station makes it a question" {
   expect tab.has_text(css(".held"), "Station 66+80 occurs in 2 places.")
 }
 
+test "a jump that repeats a landmark's station shows how bad its findings could be" {
+  tab = open_setup()
+  tab.click("Add a reach")
+  tab.type("Reach D starts at", "13+00")
+  tab.type("Reach D ends at", "15+00")
+  tab.click("Save survey")
+  tab.click("Inspect")
+  expect tab.texts(css(".held p"))[0]
+    == "#2 Soft, damp ground is held out of the repair lengths. The landmark has no clear place on the levee. Mend it under Levee & rules. It could be Urgent Landside, 60 ft long. Spongy at the toe after six dry days."
+  expect tab.is_visible("#2 Soft, damp ground, if it's here")
+}
+
 test "an unsaved survey can be put back, and the levee keeps a name" {
   tab = open_setup()
   tab.type("Reach A ends at", "3")
