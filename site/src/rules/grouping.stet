@@ -35,6 +35,15 @@ spec fn are_apart(earlier: Stretch, later: Stretch, same_stretch: Distance) -> B
     and every it in earlier.members { not is_tied(it, later.span.from, same_stretch) }
 }
 
+// A stretch is no larger than it has to be: each finding but the first is tied to one before it.
+pub spec fn holds_together(stretch: Stretch, same_stretch: Distance) -> Bool {
+  every later in 1..stretch.members.size {
+    any earlier in 0..later {
+      is_tied(stretch.members[earlier], stretch.members[later].placed.span.from, same_stretch)
+    }
+  }
+}
+
 // Groups findings that are in order along a levee that's `end` feet long.
 pub fn group(findings: [Rated], same_stretch: Distance, end: Int) -> List<Stretch> {
   proved require every later in 0..findings.size {
@@ -47,6 +56,7 @@ pub fn group(findings: [Rated], same_stretch: Distance, end: Int) -> List<Stretc
   claim result.flat_map(it => it.members) == findings
   claim result.sum(it => it.repair_feet) == damaged_feet(findings, end)
   claim are_all_apart(result, same_stretch)
+  claim every it in result { holds_together(it, same_stretch) }
 
   var stretches = List<Stretch>(), tied_up_to = -1
   for at, next in findings {
@@ -56,6 +66,8 @@ pub fn group(findings: [Rated], same_stretch: Distance, end: Int) -> List<Stretc
     invariant every it in findings[..at] {
       every foot: Int { foot <= tied_up_to or not is_tied(it, foot, same_stretch) }
     }
+
+    invariant tied_up_to == -1 or any it in findings[..at] { is_tied(it, tied_up_to, same_stretch) }
 
     joins = next.placed.span.from <= tied_up_to
     extend(edit stretches, next, joins, findings[..at], same_stretch, end)
@@ -77,17 +89,15 @@ fn extend(
   proved require stretches.flat_map(it => it.members) == done
   proved require stretches.sum(it => it.repair_feet) == damaged_feet(done, end)
   proved require are_all_apart(stretches, same_stretch)
+  proved require every it in stretches { holds_together(it, same_stretch) }
   proved require every it in done { it.placed.span.from <= next.placed.span.from }
   proved require next.placed.span.to <= end
-  proved require if joins {
-    done.size > 0
-  } else {
-    every it in done { not is_tied(it, next.placed.span.from, same_stretch) }
-  }
+  proved require joins == any it in done { is_tied(it, next.placed.span.from, same_stretch) }
 
   claim stretches.flat_map(it => it.members) == done + [next]
   claim stretches.sum(it => it.repair_feet) == damaged_feet(done + [next], end)
   claim are_all_apart(stretches, same_stretch)
+  claim every it in stretches { holds_together(it, same_stretch) }
 
   prove every stretch in stretches {
     every it in stretch.members { done.has(it) }
@@ -100,7 +110,15 @@ fn extend(
   proof adds_only_new_feet(done, next, last, end)
   if joins {
     var open = stretches.pop() else panic("a finding can only join one that came before it")
+
+    // Nothing in an earlier stretch reaches this far, so the tie is in the open one.
+    prove every stretch in stretches {
+      every it in stretch.members { not is_tied(it, next.placed.span.from, same_stretch) }
+    }
+
+    prove any it in open.members { is_tied(it, next.placed.span.from, same_stretch) }
     open.add(next)
+    prove holds_together(open, same_stretch)
     stretches.push(open)
   } else {
     stretches.push(Stretch(next))

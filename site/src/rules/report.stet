@@ -2,7 +2,7 @@
 import ./coverage { damaged_feet }
 import ./crossing { Crossing, Distances, Rated, between, rate }
 import ./finding { Finding, Placed }
-import ./grouping { are_all_apart, group, is_tied }
+import ./grouping { are_all_apart, group, holds_together, is_tied }
 import ./inspection { Inspection }
 import ./levee { Levee, Problem }
 import ./priority { Priority }
@@ -77,6 +77,7 @@ pub fn Report.of(source: Inspection) -> Report {
   // The total is the number of feet that have something wrong with them.
   claim result.repair_feet() == damaged_feet(members, source.levee.survey.length())
   claim are_all_apart(result.stretches, source.distances.same_stretch)
+  claim every it in result.stretches { holds_together(it, source.distances.same_stretch) }
 
   // No two findings that line up are overlooked, and nothing is raised by one that isn't there.
   claim has_every_crossing(members, source.distances)
