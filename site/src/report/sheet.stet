@@ -15,9 +15,7 @@ import ./stretch_card { StretchCard }
 pub view ReportSheet(on.open: Int) {
   live length = work.survey.length()
   live stretches = work.report.stretches
-  live worst_first = List
-    .filled_by(@stretches.size, index => index)
-    .sorted_by(index => -@stretches[index].priority.rank())
+  live worst_first = work.report.worst_first()
 
   <div class="tools">
     <button

@@ -25,7 +25,45 @@ pub fn Report.crossings(self) -> List<Crossing> { @stretches.flat_map(it => it.c
 
 pub fn Report.repair_feet(self) -> Int { @stretches.sum(it => it.repair_feet) }
 
-pub fn Report.logged_feet(self) -> Int { @stretches.sum(it => it.logged_feet()) }
+pub fn Report.logged_feet(self) -> Int { @members().sum(it => it.placed.span.length()) }
+
+// The feet that would be counted again if each finding were counted by itself.
+pub fn Report.overlap_feet(self) -> Int {
+  claim result >= 0
+  claim result + @repair_feet() == @members().sum(it => it.placed.span.to - it.placed.span.from)
+
+  proof never_more_than_logged(@stretches)
+  @logged_feet() - @repair_feet()
+}
+
+proof fn never_more_than_logged(stretches: [Stretch]) {
+  claim stretches.sum(it => it.repair_feet)
+    <= stretches.flat_map(it => it.members).sum(it => it.placed.span.length())
+
+  if not stretches.is_empty() { never_more_than_logged(stretches[..stretches.size - 1]) }
+}
+
+// How many stretches can't wait for the next high water.
+pub fn Report.pressing_count(self) -> Int {
+  claim result
+    == @stretches.count(stretch => stretch.members.any(it => it.priority is :urgent | :emergency))
+
+  @stretches.count(it => it.priority.rank() >= Priority.urgent.rank())
+}
+
+// The indexes of the stretches, in the order that the engineer reads them.
+pub fn Report.worst_first(self) -> List<Int> {
+  claim is_permutation(result, range_list(0, @stretches.size))
+  claim every later in 0..result.size {
+    every earlier in 0..later {
+      @stretches[result[earlier]].priority.rank() >= @stretches[result[later]].priority.rank()
+    }
+  }
+
+  List
+    .filled_by(@stretches.size, index => index)
+    .sorted_by(index => -@stretches[index].priority.rank())
+}
 
 // Every finding, at its place, or at each place that it could be if it's held.
 fn Report.possible_places(self) -> List<Placed> {

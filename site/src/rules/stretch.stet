@@ -25,6 +25,9 @@ pub type Stretch {
   }
   // No foot is counted twice, and none is missed.
   claim @repair_feet == damaged_feet(@members, @span.to)
+  // So a crew is never sent to mend more than was recorded, or more ground than there is.
+  claim @repair_feet <= @members.sum(it => it.placed.span.length())
+  claim 0 < @repair_feet <= @span.to - @span.from
 
 pub fn Stretch.new(first: Rated) -> Stretch {
   span = first.placed.span

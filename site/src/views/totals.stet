@@ -1,18 +1,16 @@
 // The figures that sum up a report.
-import ../rules/priority { Priority }
 import ../rules/report { Report }
 import ../wording
 
 pub view Totals(findings: Report) {
-  pressing = findings.stretches.count(it => it.priority.rank() >= Priority.urgent.rank())
-  overlap = findings.logged_feet() - findings.repair_feet()
+  overlap = findings.overlap_feet()
   members = findings.members()
 
   <dl class="totals">
     <div>
       <dt>"Repair stretches"</dt>
       <dd>{findings.stretches.size}</dd>
-      <dd>"{pressing} urgent or worse"</dd>
+      <dd>"{findings.pressing_count()} urgent or worse"</dd>
     </div>
     <div>
       <dt>"Repair length"</dt>
