@@ -1,7 +1,11 @@
+import random
+import ./crossing { Rule }
 import ./finding { Condition, Side }
+import ./invented
 import ./levee { Landmark, Position }
+import ./model { Model, levels }
 import ./sample
-import ./survey { Mark, Reach, Survey }
+import ./survey { Choice, Mark, Reach, Survey }
 
 fn summary(stretch: Stretch) -> (List<Int>, Text, Int) {
   (stretch.members.map(it => it.placed.finding.id), stretch.priority.label, stretch.repair_feet)
@@ -138,4 +142,87 @@ test "the order in which findings were recorded makes no difference" (sightings:
   backward = Report.of(inspection_of(sightings.reversed(), Distances {})).stretches
   expect forward.map(it => (it.span, it.priority, it.repair_feet))
     == backward.map(it => (it.span, it.priority, it.repair_feet))
+}
+
+test "the whole report is that of a slow model, on a levee with jumps" (seed: u64) {
+  source = invented.inspection(seed)
+  (report, expected) = (Report.of(source), Model.of(source))
+  expect report.stretches.map(it => (it.span.from, it.span.to, it.priority.label, it.repair_feet))
+    == expected.groups.map(it => (it.from, it.to, levels[it.level][..], it.feet))
+  expect report.members().map(it => (it.placed.finding, it.placed.span.from, it.priority.label))
+    == expected.spots().map(it => (it.finding, it.from, levels[it.level][..]))
+  expect report.crossings()
+      .map(it => (it.rule.label, it.riverside.finding.id, it.landside.finding.id))
+    == expected.groups.flat_map(it => it.pairs).map(it => (it.rule[..], it.riverside, it.landside))
+  expect report.held.map(it => (it.finding, report.at_worst(it, source.distances).label))
+    == expected.waiting.map(it => (it.finding, levels[it.worst][..]))
+}
+
+// The page tests use these same few, so they'd be of little use if they were all tame.
+test "the first invented inspections have every awkward case between them" {
+  var seen = Set<Text>()
+  for seed in 0..invented.few {
+    source = invented.inspection(u64(seed))
+    report = Report.of(source)
+    for it in report.stretches {
+      seen.add(it.priority.label)
+      if it.logged_feet() > it.repair_feet { seen.add("overlap") }
+      if it.crossings().size > 1 { seen.add("several pairs") }
+      if it.members[0].priority != it.priority { seen.add("worst isn't first") }
+      if it.members[it.members.size - 1].priority != it.priority { seen.add("worst isn't last") }
+      if source.levee.survey.label(it.span.to)
+          != source.levee.survey.label(it.span.to, facing: :back) {
+        seen.add("ends at a jump")
+      }
+    }
+
+    for it in report.crossings() { seen.add(it.rule.label) }
+    for it in report.held {
+      worst = report.at_worst(it, source.distances)
+      if worst != report.at_worst(it, Distances {}) { seen.add("distances matter") }
+      if it.problem == :lost_landmark and worst != it.finding.condition.priority {
+        seen.add("raised by a landmark")
+      }
+
+      if it.problem is :no_such_station(_) { seen.add("nowhere") }
+    }
+  }
+
+  cases: List<Text> = [
+    "overlap",
+    "several pairs",
+    "worst isn't first",
+    "worst isn't last",
+    "ends at a jump",
+    "distances matter",
+    "raised by a landmark",
+    "nowhere",
+  ]
+  expect (cases + levels + Rule.all.map(it => "{it.label}")).filter(it => not seen.has(it)) == []
+}
+
+// Answers the question about a station, if there is one, by the luck of the draw.
+fn answer(edit mark: Mark, line: Survey, edit dice: random.Rng) {
+  _ = line.locate(mark) catch problem {
+    :unclear(among) = problem else return
+    mark.chosen = Choice { foot: among[dice.below(among.size)], among }
+  }
+}
+
+test "however the questions are answered, no held finding is worse than was said" (
+  seed: u64,
+  luck: u64,
+) {
+  source = invented.inspection(seed)
+  var (answered, dice) = (copy source, random.new(luck))
+  for edit it in answered.levee.landmarks { answer(edit it.mark, source.levee.survey, edit dice) }
+  for edit it in answered.findings {
+    if edit it.position is :station(mark) { answer(edit mark, source.levee.survey, edit dice) }
+  }
+
+  draft = Report.of(source)
+  for rated in Report.of(answered).members() {
+    waiting = draft.held.first_where(it => it.finding.id == rated.placed.finding.id) else continue
+    expect rated.priority.rank() <= draft.at_worst(waiting, source.distances).rank()
+  }
 }
