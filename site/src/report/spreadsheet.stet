@@ -1,7 +1,11 @@
 // The report as CSV: a row for each stretch, and then one for each finding that's held.
 import csv
+import ../rules/coverage { damaged_feet }
 import ../rules/inspection { Inspection }
-import ../rules/report { Report }
+import ../rules/priority { Priority }
+import ../rules/report { Held, Report }
+import ../rules/stretch { Stretch }
+import ../rules/survey { Survey }
 import ../wording
 
 const headings: List<Text> = [
@@ -10,42 +14,84 @@ const headings: List<Text> = [
 ]
 
 pub fn write(source: Inspection) -> Text {
-  (findings, line) = (Report.of(source), source.levee.survey)
   var out = csv.Writer.for_people(',')
   out.write_row(headings)
-  for index, it in findings.stretches {
-    out.write_row([
-      "{index + 1}",
-      it.priority.label,
-      line.label(it.span.from),
-      line.label(it.span.to, facing: :back),
-      "{it.span.from}",
-      "{it.span.to}",
-      "{it.repair_feet}",
-      it.members.map(member => wording.title(member.placed.finding)).join("; "),
-      it.crossings()
-        .map(
-          found => "{found.rule.label}: #{found.riverside.finding.id} and #{found.landside.finding.id}"
-        )
-        .join("; "),
-    ])
-  }
-
-  for it in findings.held {
-    worst = findings.at_worst(it, source.distances)
-    remark = "{wording.problem(it.problem, line)} {wording.outlook(it, worst)} {worst.label}."
-    out.write_row([
-      "Held",
-      it.finding.condition.priority.label,
-      "",
-      "",
-      "",
-      "",
-      "",
-      wording.title(it.finding),
-      remark,
-    ])
-  }
-
+  for row in rows(Report.of(source), source) { out.write_row(row) }
   out.take_text()
+}
+
+// What's under a heading in a row.
+spec fn cell(row: [Text], heading: Str) -> Str {
+  row.get(headings.find_where(it => it == heading) else -1) else ""
+}
+
+spec fn repair_length(row: [Text]) -> Int { parsed_int(cell(row, "Repair length (ft)")) else 0 }
+
+spec fn shows_stretch(row: [Text], stretch: Stretch, line: Survey) -> Bool {
+  (from, to) = (stretch.span.from, stretch.span.to)
+  cell(row, "Priority") == stretch.priority.label
+    and cell(row, "From station") == line.label(from)
+    and cell(row, "To station") == line.label(to, facing: :back)
+    and parsed_int(cell(row, "From (ft along)")) == from
+    and parsed_int(cell(row, "To (ft along)")) == to
+    and repair_length(row) == damaged_feet(stretch.members, to)
+}
+
+// A held finding is named with its worst case, and gets no place and no length.
+spec fn shows_held(row: [Text], waiting: Held, worst: Priority) -> Bool {
+  cell(row, "Stretch") == "Held"
+    and cell(row, "Findings") == wording.title(waiting.finding)
+    and cell(row, "Remarks").ends_with(" {worst.label}.")
+    and cell(row, "From station") == ""
+    and cell(row, "To station") == ""
+    and cell(row, "Repair length (ft)") == ""
+}
+
+fn rows(findings: Report, source: Inspection) -> List<List<Text>> {
+  claim result.size == findings.stretches.size + findings.held.size
+  claim every index, it in findings.stretches {
+    shows_stretch(result[index], it, source.levee.survey)
+  }
+
+  claim every index, it in findings.held {
+    shows_held(result[findings.stretches.size + index], it, findings.at_worst(it, source.distances))
+  }
+
+  // Someone who adds up the column gets the report's total.
+  claim result.sum(row => repair_length(row)) == findings.repair_feet()
+
+  line = source.levee.survey
+  stretches = findings.stretches
+  placed = List.filled_by(stretches.size, index => stretch_row(index + 1, stretches[index], line))
+  held = findings.held.map(it => held_row(it, findings.at_worst(it, source.distances), line))
+  prove placed.map(row => repair_length(row)) == stretches.map(it => it.repair_feet)
+  prove held.sum(row => repair_length(row)) == 0
+  placed + held
+}
+
+fn stretch_row(number: Int, stretch: Stretch, line: Survey) -> List<Text> {
+  claim shows_stretch(result, stretch, line)
+
+  pairs = stretch.crossings()
+    .map(it => "{it.rule.label}: #{it.riverside.finding.id} and #{it.landside.finding.id}")
+  [
+    "{number}",
+    stretch.priority.label,
+    line.label(stretch.span.from),
+    line.label(stretch.span.to, facing: :back),
+    "{stretch.span.from}",
+    "{stretch.span.to}",
+    "{stretch.repair_feet}",
+    stretch.members.map(it => wording.title(it.placed.finding)).join("; "),
+    pairs.join("; "),
+  ]
+}
+
+fn held_row(waiting: Held, worst: Priority, line: Survey) -> List<Text> {
+  claim shows_held(result, waiting, worst)
+
+  remark =
+    "{wording.problem(waiting.problem, line)} {wording.outlook(waiting, worst)} {worst.label}."
+  own = waiting.finding.condition.priority
+  ["Held", own.label, "", "", "", "", "", wording.title(waiting.finding), remark]
 }

@@ -1,3 +1,5 @@
+import ../rules/invented
+import ../rules/model { Model, end_labels, levels, own_level }
 import ../rules/sample
 
 test "the spreadsheet has each stretch, and what's still held" {
@@ -9,4 +11,32 @@ test "the spreadsheet has each stretch, and what's still held" {
     == "5,Urgent,55+40,60+65,4940,5065,105,#9 Open crack; #10 Large or active den,Through opening: #9 and #10"
   expect rows[7]
     == "Held,Routine,,,,,,#5 Clear seepage,Station 33+10 occurs in 2 places. It could be Emergency."
+}
+
+test "an inspection with no findings has just the headings" {
+  expect csv.rows(write(sample.inspection().start_over(none)), ',').map(row => row.join("|")) == [
+    "Stretch|Priority|From station|To station|From (ft along)|To (ft along)|Repair length (ft)|Findings|Remarks",
+  ]
+}
+
+test "the file reads back as the slow model's report" (seed: u64) {
+  source = invented.inspection(seed)
+  expected = Model.of(source)
+  lines = csv.rows(write(source), ',')
+  expect lines.size == 1 + expected.groups.size + expected.waiting.size
+  for index, group in expected.groups {
+    ends = end_labels(source.levee, group.from, group.to)
+    names = group.spots.map(it => "#{it.finding.id} {it.finding.condition.label}").join("; ")
+    pairs = group.pairs.map(it => "{it.rule}: #{it.riverside} and #{it.landside}").join("; ")
+    expect lines[1 + index].join("|")
+      == "{index + 1}|{levels[group.level]}|{ends[0]}|{ends[1]}|{group.from}|{group.to}|{group.feet}|{names}|{pairs}"
+  }
+
+  for index, it in expected.waiting {
+    (row, own) = (lines[1 + expected.groups.size + index], own_level(it.finding))
+    expect row[..8].join("|")
+      == "Held|{levels[own]}||||||#{it.finding.id} {it.finding.condition.label}"
+    opening = if it.worst > own { "It could be" } else { "By itself it's" }
+    expect row[8].ends_with(". {opening} {levels[it.worst]}.")
+  }
 }

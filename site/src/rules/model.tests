@@ -4,7 +4,6 @@ import ./crossing { Distances }
 import ./finding { Finding }
 import ./inspection { Inspection }
 import ./levee { Levee }
-import ./survey { Mark }
 
 // A level is an index into this.
 pub const levels: List<Text> = ["Watch", "Routine", "Urgent", "Emergency"]
