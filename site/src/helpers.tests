@@ -1,4 +1,14 @@
-import test_tabs { BrowserTab, css }
+import json
+import test_tabs { BrowserTab, css, open_blank_tab }
+import ./rules/inspection { Inspection }
+
+// Opens the page in a browser that has this inspection saved.
+pub fn open_with(source: Inspection) -> BrowserTab {
+  tab = open_blank_tab()
+  tab.store(:local, "inspection", json.encode(source))
+  tab.visit("/")
+  tab
+}
 
 // The four large figures: stretches, repair length, pairs and findings placed.
 pub fn totals(tab: BrowserTab) -> List<Text> { tab.texts(css(".totals dt + dd")) }

@@ -127,6 +127,17 @@ test "a shorter seepage distance parts a pair, and the report says what was used
     == ["within 100 ft", "within 50 ft", "within 75 ft", "within 25 ft", "within 50 ft"]
 }
 
+test "the rulebook shows each rule's level, and each condition's own priority" {
+  tab = open_setup()
+  expect tab.texts(css(".rule .priority")) == ["Urgent", "Urgent", "Urgent", "Routine"]
+  expect tab.texts(css(".setting .kinds .priority")).chunks(3).map(it => it.join(" ")) == [
+    "Watch Routine Urgent",
+    "Watch Routine Urgent",
+    "Routine Urgent Emergency",
+    "Watch Routine Emergency",
+  ]
+}
+
 test "a clarified finding whose other place has gone stays held until it's confirmed" {
   tab = open_setup()
   tab.type("Reach A ends at", "32+00")

@@ -1,0 +1,132 @@
+// Reads back what the screens say about invented inspections, and compares it with the slow model.
+import test_tabs { BrowserTab, css }
+import ./helpers { cells, open_with }
+import ./report/spreadsheet
+import ./rules/invented
+import ./rules/levee { Levee }
+import ./rules/model { Group, Model, Spot, end_labels, levels, own_level }
+
+with test_tabs
+
+const advice: List<Text> = [
+  "Look again at the next inspection.",
+  "Repair in this season's maintenance.",
+  "Repair before the next high water.",
+  "Call the district engineer today.",
+]
+
+fn feet(count: Int) -> Text { "{count.with_commas()} ft" }
+
+fn recorded_feet(spots: [Spot]) -> Int { spots.sum(it => it.finding.length) }
+
+fn stations(ground: Levee, from: Int, to: Int) -> Text { end_labels(ground, from, to).join(" to ") }
+
+fn expect_totals(tab: BrowserTab, expected: Model) {
+  (groups, spots, held) = (expected.groups, expected.spots(), expected.waiting.size)
+  repair = groups.sum(it => it.feet)
+  overlap = recorded_feet(spots) - repair
+  raised = spots.count(it => it.level > own_level(it.finding))
+  expect tab.texts(css(".totals dd")) == [
+    "{groups.size}",
+    "{groups.count(it => it.level >= 2)} urgent or worse",
+    feet(repair),
+    if overlap > 0 { "{feet(overlap)} of overlap taken out" } else { "No findings overlap" },
+    "{groups.sum(it => it.pairs.size)}",
+    "{raised.with_noun("finding", "findings")} raised",
+    "{spots.size} of {spots.size + held}",
+    if held > 0 { "{held} to clarify" } else { "None to clarify" },
+  ]
+}
+
+fn expect_held(tab: BrowserTab, expected: Model) {
+  expect tab.texts(css(".held b"))
+    == expected.waiting.map(it => "#{it.finding.id} {it.finding.condition.label}")
+  expect tab.texts(css(".held .priority")) == expected.waiting.map(it => levels[it.worst])
+}
+
+fn expect_card(tab: BrowserTab, number: Int, group: Group, ground: Levee) {
+  card = "[data-stretch='{number}']"
+  expect tab.texts(css("{card} .advice")) == ["{levels[group.level]} {advice[group.level]}"]
+
+  var length = "{feet(group.feet)} to repair"
+  (spread, recorded) = (group.to - group.from, recorded_feet(group.spots))
+  if spread != group.feet { length.add(", spread over {feet(spread)}") }
+  if recorded != group.feet {
+    length.add(" ({feet(recorded)} recorded, less {feet(recorded - group.feet)} of overlap)")
+  }
+
+  expect tab.texts(css("{card} .length")) == [length]
+  expect tab.texts(css("{card} .where"))[0]
+    .starts_with("From {group.from.with_commas()} to {feet(group.to)} along the levee.")
+  expect tab.texts(css("{card} .reason")).map(it => "{it.cut('.').0}") == group.pairs.map(it => {
+    apart = if it.gap == 0 { "directly opposite" } else { "{feet(it.gap)} apart" }
+    "{it.rule}: #{it.riverside} and #{it.landside} are {apart}"
+  })
+
+  expect tab.texts(css("{card} li")) == group.spots.map(it => {
+    (entry, own) = (it.finding, own_level(it.finding))
+    raise = if it.level > own { ", raised from {levels[own]}" } else { "" }
+    "#{entry.id} {entry.condition.label}, {entry.side.name}, {stations(ground, it.from, it.to)}, {feet(entry.length)}. {levels[it.level]}{raise}."
+  })
+}
+
+test "the engineer's report says what the slow model does" {
+  set_time_limit(180s)
+  source = invented.inspection(u64(each(0..invented.few)))
+  expected = Model.of(source)
+  tab = open_with(source)
+  tab.click("Report")
+  expect_totals(tab, expected)
+  expect_held(tab, expected)
+  expect tab.count(css(".stamp")) == min(expected.waiting.size, 1)
+
+  var headings = List<Text>()
+  for level in reverse 0..levels.size {
+    for index, group in expected.groups {
+      if group.level != level { continue }
+      headings.push("Stretch {index + 1}: {stations(source.levee, group.from, group.to)}")
+      expect_card(tab, index + 1, group, source.levee)
+    }
+  }
+
+  expect tab.texts(css("article h3")) == headings
+
+  within = source.distances
+  expect tab.has_text(
+    css(".method"),
+    "Seepage path, {within.seepage_path} ft; Through opening, {within.through_opening} ft; Thinned section, {within.thinned_section} ft; Both faces, {within.both_faces} ft. Findings share a stretch if they line up or are within {within.same_stretch} ft.",
+  )
+
+  // spreadsheet.tests compares this with the model.
+  tab.click("Download for a spreadsheet")
+  expect tab.downloads()[0].text() == spreadsheet.write(source)
+}
+
+test "the inspector's table and map say what the slow model does" {
+  set_time_limit(180s)
+  source = invented.inspection(u64(each(0..invented.few)))
+  expected = Model.of(source)
+  tab = open_with(source)
+  tab.resize(1900, 1000)
+  expect_totals(tab, expected)
+  expect_held(tab, expected)
+  expect tab.count(css("tbody tr")) == source.findings.size
+  for it in expected.spots() {
+    (entry, own, level) = (it.finding, own_level(it.finding), levels[it.level])
+    row = cells(tab, entry.id)
+    expect row[2] == entry.side.label and row[3].starts_with(stations(source.levee, it.from, it.to))
+    raise = if it.level > own { " ↑ from {levels[own]}" } else { "" }
+    expect row[4..] == [feet(it.from), feet(entry.length), "{level}{raise}"]
+    expect tab.is_visible("#{entry.id} {entry.condition.label}, {level}")
+  }
+
+  for it in expected.waiting {
+    expect cells(tab, it.finding.id)[3].starts_with("To clarify")
+  }
+
+  for index, it in expected.groups {
+    expect tab.is_visible("Zoom to stretch {index + 1}, {levels[it.level]}")
+  }
+
+  expect tab.count(css("path.link")) == expected.groups.sum(it => it.pairs.size)
+}
