@@ -130,3 +130,18 @@ test "the inspector's table and map say what the slow model does" {
 
   expect tab.count(css("path.link")) == expected.groups.sum(it => it.pairs.size)
 }
+
+test "the form's preview of a finding agrees with the report" {
+  set_time_limit(180s)
+  source = invented.inspection(u64(each(0..4)))
+  expected = Model.of(source)
+  pairs = expected.groups.flat_map(it => it.pairs)
+  tab = open_with(source)
+  for it in expected.spots() {
+    id = it.finding.id
+    tab.click("Open #{id}")
+    expect tab.texts(css(".preview .priority")) == [levels[it.level]]
+    rules = pairs.filter(pair => pair.riverside == id or pair.landside == id).map(pair => pair.rule)
+    expect tab.texts(css(".preview b")) == [stations(source.levee, it.from, it.to)] + rules
+  }
+}

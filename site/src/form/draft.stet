@@ -92,7 +92,7 @@ pub fn Draft.read_length(self) -> Length? { Length.of(try read_feet(@length)) }
 
 fn Draft.position(self, ground: Levee) -> Position {
   if @method == :station { return :station(@station.mark()) }
-  landmark = ground.landmark(@landmark else 0)
+  landmark = ground.landmarks.first_where(it => it.id == @landmark)
     else fail Mistake { field: :landmark, message: "Choose a landmark.", is_unfinished: true }
   feet = read_feet(@distance) else fail Mistake {
     field: :distance,
@@ -115,9 +115,38 @@ pub fn Draft.sketch(self, ground: Levee) -> Finding {
   }
 }
 
+// Whether a finding is just what was entered. So the form makes no choice of place by itself.
+spec fn Draft.describes(self, entry: Finding) -> Bool {
+  is_as_given = match entry.position {
+    :station(mark) => @method == :station
+      and station.read(@station.text) == mark.station
+      and mark.chosen == @station.chosen
+    :landmark(id, feet, direction) => @method == :landmark
+      and @landmark == id
+      and read_feet(@distance) == feet
+      and @direction == direction
+  }
+
+  is_as_given
+    and (entry.id, entry.condition, entry.side) == (@id, @condition, @side)
+    and read_feet(@length) == entry.length
+}
+
 // The finding to save. It has a place on the levee, unless the inspector has said that they're
 // unsure.
 pub fn Draft.read(self, ground: Levee) -> Finding {
+  claim if succeeds { @describes(result) }
+  claim if succeeds and not @is_unsure {
+    any foot: Int { result.lies_at(ground, foot) }
+  }
+
+  // The form takes any finding that has a place.
+  claim every entry: Finding {
+    every foot: Int {
+      if @describes(entry) and entry.lies_at(ground, foot) { succeeds }
+    }
+  }
+
   entry = @sketch(ground)
   _ = entry.place_on(ground) catch problem {
     if not (problem is :unclear(_, _) and @is_unsure) { fail @explain(problem, ground) }

@@ -37,3 +37,11 @@ test "opening a finding and saving it changes nothing" {
     expect Draft { ..Draft.of(entry), is_unsure: true }.read(source.levee) == entry
   }
 }
+
+// The page numbers landmarks from 1, but a file that's opened may not.
+test "with no landmark chosen, nothing is measured from one whose id is 0" {
+  var ground = sample.inspection().levee
+  ground.landmarks[0].id = 0
+  expect Draft { method: :landmark, distance: "40", length: "5" }.mistake(ground)?.field
+    == :landmark
+}

@@ -57,6 +57,34 @@ test "a station that occurs twice isn't saved until it's clarified" {
   expect totals(tab) == ["6", "580 ft", "2", "10 of 12"]
 }
 
+test "a number at the very jump is offered in both of its reaches" {
+  tab = open_tab("/")
+  (number, feet) = each(("30+00", ["2,000", "2,400"]), ("34+00", ["2,400", "2,800"]))
+  type_place(tab, number, "10")
+  expect tab.texts(css(".which-place b")) == ["Reach A", "Reach B", "Not sure yet"]
+  for index, reach in ["Reach A", "Reach B"] {
+    tab.click(reach)
+    expect preview(tab)[1].ends_with(", {feet[index]} ft along the levee")
+  }
+}
+
+test "the gravest conditions are saved as they were chosen, with their own priorities" {
+  set_time_limit(120s)
+  tab = open_tab("/")
+  for index, (kind, condition, priority) in [
+    ("Wet ground", "Boil carrying soil", "Emergency"),
+    ("Slide", "Slide into the crown", "Emergency"),
+    ("Crack", "Crack toward the crown", "Urgent"),
+  ] {
+    tab.click(kind)
+    tab.type("Condition", "{condition} ({priority})")
+    type_place(tab, "12+00", "5")
+    tab.click("Add finding")
+    row = cells(tab, 12 + index)
+    expect (row[1][..], row[6][..]) == (condition, priority)
+  }
+}
+
 test "a half-filled form says what's missing, and a second press doesn't add a finding twice" {
   tab = open_tab("/")
   tab.type("Starts at station", "20+0")

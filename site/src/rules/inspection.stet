@@ -39,6 +39,13 @@ pub fn Inspection.finding(self, id: Int) -> Finding? { @findings.first_where(it 
 pub fn Inspection.record(edit self, take entry: Finding) -> Int {
   claim @findings.has(Finding { ..entry, id: result })
   claim every it in old @findings { it.id == entry.id or @findings.has(it) }
+  claim if (old @findings).any(it => it.id == entry.id) {
+    result == entry.id and @findings.size == old @findings.size and @next_id == old @next_id
+  } else {
+    result == old @next_id and @findings.size == old @findings.size + 1 and @next_id == result + 1
+  }
+
+  claim identical(self, Inspection { ..old self, findings: @findings, next_id: @next_id })
 
   if @findings.find_where(it => it.id == entry.id) is some(index) {
     @findings[index] = entry
@@ -53,7 +60,12 @@ pub fn Inspection.record(edit self, take entry: Finding) -> Int {
 }
 
 // allow(slow-guard): an inspection has a few hundred findings at most.
-pub fn Inspection.delete(edit self, id: Int) { @findings.retain(it => it.id != id) }
+pub fn Inspection.delete(edit self, id: Int) {
+  claim @findings == (old @findings).filter(it => it.id != id)
+  claim identical(self, Inspection { ..old self, findings: @findings })
+
+  @findings.retain(it => it.id != id)
+}
 
 pub fn Inspection.measured_from(self, landmark_id: Int) -> List<Finding> {
   @findings.filter(it => it.position is :landmark(id, _, _) and id == landmark_id)
