@@ -3,7 +3,8 @@ import json { Json }
 import time
 import ./crossing { Distances }
 import ./finding { Finding }
-import ./levee { Levee }
+import ./levee { Landmark, Levee }
+import ./survey { Mark }
 
 // What goes at the top of the report.
 pub data Cover { inspector: Text = "", date: time.Date? = none, high_water: Text = "" }
@@ -69,4 +70,40 @@ pub fn Inspection.delete(edit self, id: Int) {
 
 pub fn Inspection.measured_from(self, landmark_id: Int) -> List<Finding> {
   @findings.filter(it => it.position is :landmark(id, _, _) and id == landmark_id)
+}
+
+// Changes the landmark that has this id, or if there's none, adds one. A file that was opened may
+// have findings whose landmark is missing, and a new one mustn't be taken for it.
+// allow(slow-guard): a levee has a few dozen landmarks at most.
+pub fn Inspection.put_landmark(edit self, id: Int?, name: Str, mark: Mark) {
+  claim @levee.landmarks.any(it => it.name == name and it.mark == mark)
+  claim @findings == old @findings and @levee.survey == old @levee.survey
+
+  // No other landmark's findings move.
+  claim every it in @findings {
+    if it.position is :landmark(other, _, _) and other != id {
+      @levee.landmark(other) == (old @levee).landmark(other)
+    }
+  }
+
+  if @levee.landmarks.find_where(it => it.id == id) is some(index) {
+    @levee.landmarks[index] = Landmark { id: @levee.landmarks[index].id, name, mark }
+    return
+  }
+
+  @levee.landmarks.push(Landmark { id: @unused_landmark_id(), name, mark })
+}
+
+fn Inspection.unused_landmark_id(self) -> Int {
+  claim every it in @levee.landmarks { it.id < result }
+  claim every it in @findings {
+    if it.position is :landmark(id, _, _) { id < result }
+  }
+
+  var highest = max(@levee.landmarks.map(it => it.id).max() else 0, 0)
+  for it in @findings {
+    if it.position is :landmark(id, _, _) { highest = max(highest, id) }
+  }
+
+  highest + 1
 }

@@ -14,3 +14,12 @@ test "an inspection reads back from JSON, unless two findings share a number" {
   expect json.try_decode<Inspection>(text) == sample.inspection()
   expect json.try_decode<Inspection>(text.replace(`"id":11`, `"id":10`)) is none
 }
+
+test "a new landmark isn't taken for one that an opened file lacks, or numbers 0" {
+  var opened = sample.inspection()
+  opened.levee.remove_landmark(4)
+  opened.levee.landmarks[0].id = 0
+  opened.put_landmark(none, "Big oak", Mark { station: 2000 })
+  expect opened.levee.landmarks.map(it => "{it.id} {it.name}")
+    == ["0 Ferry Road ramp", "2 Pump station", "3 Cattle gate", "5 Big oak"]
+}

@@ -105,15 +105,5 @@ pub fn Levee.possible_feet(self, position: Position) -> List<Int> {
   feet.filter(foot => 0 <= foot <= @survey.length())
 }
 
-// Replaces the landmark that has this id, or if there's none, adds it under a new one.
-// allow(slow-guard): a levee has a few dozen landmarks at most.
-pub fn Levee.put_landmark(edit self, take landmark: Landmark) {
-  if @landmarks.find_where(it => it.id == landmark.id) is some(index) {
-    @landmarks[index] = landmark
-  } else {
-    @landmarks.push(Landmark { ..landmark, id: (@landmarks.map(it => it.id).max() else 0) + 1 })
-  }
-}
-
 // allow(slow-guard): a levee has a few dozen landmarks at most.
 pub fn Levee.remove_landmark(edit self, id: Int) { @landmarks.retain(it => it.id != id) }

@@ -73,7 +73,7 @@ view LandmarkRow(landmark: Landmark, on.edit) {
 
 data Refusal { message: Text }
 
-fn checked_name(typed: Str, id: Int) -> Text {
+fn checked_name(typed: Str, id: Int?) -> Text {
   name = unicode.trim(typed)
   if name.is_empty() { fail Refusal { message: "Give the landmark a name." } }
   if work.levee.landmarks.any(
@@ -103,13 +103,13 @@ view LandmarkDialog(landmark: Landmark?, on.close) {
   var problem: Text? = none
 
   fn save() {
-    id = landmark?.id else 0
-    saved = (Landmark { id, name: checked_name(@name, id), mark: checked_mark(@place) }) catch it {
+    id = landmark?.id
+    (checked, mark) = (checked_name(@name, id), checked_mark(@place)) catch it {
       @problem = it.message
       return
     }
 
-    work.change(it => it.levee.put_landmark(saved))
+    work.change(it => it.put_landmark(id, checked, mark))
     on.close()
   }
 
