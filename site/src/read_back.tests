@@ -63,6 +63,14 @@ fn expect_card(tab: BrowserTab, number: Int, group: Group, ground: Levee) {
     "{it.rule}: #{it.riverside} and #{it.landside} are {apart}"
   })
 
+  for (side, drawn) in [("riverside", ".damage:not(.landside)"), ("landside", ".damage.landside")] {
+    kinds = Set.of(
+      group.spots.filter(it => it.finding.side.name == side).map(it => it.finding.condition.kind)
+    )
+    expect tab.count(css("{card} {drawn}")) == kinds.size
+  }
+
+  expect tab.count(css("{card} .through")) == group.pairs.size
   expect tab.texts(css("{card} li")) == group.spots.map(it => {
     (entry, own) = (it.finding, own_level(it.finding))
     raise = if it.level > own { ", raised from {levels[own]}" } else { "" }

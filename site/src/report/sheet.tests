@@ -41,6 +41,19 @@ test "a stretch's cross section has each finding on its own slope" {
   expect tab.count(css("[data-stretch='4'] .through")) == 0
 }
 
+test "a stretch's bars show how its findings overlap" {
+  tab = open_tab("/")
+  tab.click("Report")
+  track = tab.bounding_box(css("[data-stretch='4'] li:first-child .track"))
+
+  // The stretch is 245 ft long, and #6, #7 and #8 start 0, 80 and 230 ft into it.
+  for index, (from, length) in [(0.0, 140.0), (80.0, 120.0), (230.0, 15.0)] {
+    bar = tab.bounding_box(css("[data-stretch='4'] li:nth-child({index + 1}) .track > div"))
+    expect (bar.x - track.x - track.width * from / 245.0).abs() < 1.0
+    expect (bar.width - track.width * length / 245.0).abs() < 1.0
+  }
+}
+
 test "the report is a draft until the last finding is clarified" {
   tab = open_tab("/")
   tab.click("Report")
