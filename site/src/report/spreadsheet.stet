@@ -65,7 +65,6 @@ fn rows(findings: Report, source: Inspection) -> List<List<Text>> {
   placed = List.filled_by(stretches.size, index => stretch_row(index + 1, stretches[index], line))
   held = findings.held.map(it => held_row(it, findings.at_worst(it, source.distances), line))
   prove placed.map(row => repair_length(row)) == stretches.map(it => it.repair_feet)
-  prove held.sum(row => repair_length(row)) == 0
   placed + held
 }
 

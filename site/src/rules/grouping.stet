@@ -67,6 +67,7 @@ pub fn group(findings: [Rated], same_stretch: Distance, end: Int) -> List<Stretc
       every foot: Int { foot <= tied_up_to or not is_tied(it, foot, same_stretch) }
     }
 
+    // Some finding really reaches that far, so nothing joins a stretch without a cause.
     invariant tied_up_to == -1 or any it in findings[..at] { is_tied(it, tied_up_to, same_stretch) }
 
     joins = next.placed.span.from <= tied_up_to
