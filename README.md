@@ -51,29 +51,73 @@ with is invented.
   it's in no stretch, it's shown with the worst that it could turn out to be, and the report is
   stamped Draft. The same happens to a finding that a change to the survey leaves without a place.
   An answer is asked for again if the survey moves the places that it chose between.
+- A held finding's worst case is taken over every place where its station, or its landmark's, would
+  have it start, even if it would then run past the end. If there's no such place, it's shown as
+  what it is by itself. The worst case is in the notice of held findings and the spreadsheet's
+  Remarks. The Priority columns give a held finding's own priority.
 
 ## What's proved
 
-These are claims in site/src/rules, and hold for every inspection from which a report is made.
+These claims hold for every inspection from which a report is made. They say nothing of a call that
+panics, and none says what a screen draws.
+
+The brief's three rules, in site/src/rules:
 
 - **No foot is counted twice.** Each stretch's repair length, and the total, is exactly the number
   of feet that have a placed finding on them. No two stretches share any ground.
 - **A station that occurs in two places has to be clarified.** A finding is placed only at the one
   foot that has its station, or at the foot that was chosen, or at its distance from a landmark
   that's placed in that way. It's held only if there's no such foot at which it fits on the levee.
+  A station's label has a reach's letter wherever the number is used twice, and that reach has the
+  number at that foot. Spelling the number and the letter is only tested.
 - **A stretch's priority is that of its worst finding,** after any raise, and a raise never lowers
   a finding.
+
+The rest of the report:
+
 - Every finding is in the report, either in one stretch or held.
+- Each condition has the priority in the table above. Each rule covers just the kinds there, within
+  the distance that's set for it, and has the level there. Findings that are directly opposite
+  always go above Watch, however the distances are set.
 - Every pair of placed findings that a rule applies to is found, raised as described above, and put
   in one stretch. Close neighbors share a stretch too. Nothing is raised without such a pair.
+- A stretch is no larger than it has to be. Each finding after its first is close to an earlier one,
+  or starts no later than something that an earlier one lines up with.
+- A held finding has just the places at which it might start. Its worst case is the worst pair that
+  it would make at any of them, with a placed finding or another held one, or else its own priority.
+- Worst first lists each stretch once, and none below a milder one. The count of urgent stretches is
+  exact, and the overlap is the placed findings' lengths less the repair length.
+
+What goes in and comes out:
+
+- The spreadsheet has a row for each stretch and each held finding of the report that it's given.
+  A stretch's priority, stations, feet and repair length are under their own headings, and the
+  lengths add up to the report's total. A held finding's row has no stations or length, and ends
+  with its worst case. The proof stops at the cells, and writing them to the file is only tested.
+- The finding that the form gives has the condition, side, position and length that were entered,
+  and no choice of place but the inspector's. It has a place on the levee unless they said "Not sure
+  yet", and one that has a place is never refused. Reading the typed numbers is only tested, and so
+  is tying the controls to the form.
+- Recording or deleting a finding leaves the others alone, and saving a landmark changes no other
+  that a finding is measured from.
+
+## What's checked as it runs
+
+No two findings or landmarks share a number, and each length, station and distance is in its range.
+A file or saved inspection that breaks this is refused.
 
 ## What's only tested
 
-- Which kinds of finding each rule covers, at what distance, and each condition's own priority.
-- That stretches are no larger than they have to be, which is compared with a slow model.
-- The worst that a held finding could be, the count of pairs, and the figure for overlap.
-- Reading what's typed, the wording, the map, the cross sections, the CSV, saving and Undo. Page
-  tests read the figures, lists and bars back, and compare them with answers worked out by hand.
+- **What the screens show.** The report's cards, totals, held findings and Draft stamp, the table,
+  the map's labels and the downloaded file are read back for 12 invented inspections, and the form's
+  preview for 4. They're compared with a slow model, rules/model.tests, which is written from this
+  page. Other tests compare the sample's screens with answers that were worked out by hand.
+- The report's values and the CSV's text are compared with that model on many more inspections.
+  No proof covers the counts of pairs and of raised findings, which of two equally grave rules a
+  pair is named after, or the spreadsheet's lists of a stretch's findings and pairs.
+- That answering the open questions never makes a held finding worse than was said.
+- Each condition's kind, the rules' first distances, the wording, the map's drawing, the cross
+  sections, editing the survey, saving and Undo.
 
 `stet prove --thorough` and `stet test --thorough --scripts` check it all. The page tests need
 Chromium. Pinching and the wheel on the map have no tests, and printing has only been looked at.
