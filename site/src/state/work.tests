@@ -1,0 +1,17 @@
+// The ways in which an inspector's work could be lost.
+import json
+import test_tabs { open_tab }
+import ../helpers { totals, type_place }
+
+with test_tabs
+
+// A test can't kill its browser. `:unsent` is the one area whose texts outlast that.
+test "a saved finding is kept where a crash can't take it" {
+  tab = open_tab("/")
+  type_place(tab, "12+00", "5")
+  tab.click("Add finding")
+  kept = json.try_decode<Inspection>(tab.stored(:unsent, "inspection") else "")
+  expect kept?.findings.size == 12
+  tab.reload()
+  expect totals(tab)[3] == "11 of 12"
+}
