@@ -84,7 +84,7 @@ view Page() {
     <main>
       if work.is_unreadable {
         <p class="alert warning" role="alert">
-          "The inspection that was saved in this browser couldn't be read, so this is the sample."
+          "The inspection that was last saved in this browser couldn't be read, so this is another."
         </p>
       }
       <tabs.Panel id="screens">

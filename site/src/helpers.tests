@@ -1,12 +1,11 @@
 import json
-import test_tabs { BrowserTab, css, open_blank_tab }
+import test_tabs { BrowserTab, css, open_tab }
 import ./rules/inspection { Inspection }
 
-// Opens the page in a browser that has this inspection saved.
+// Opens the page, and hands it this inspection as another tab would.
 pub fn open_with(source: Inspection) -> BrowserTab {
-  tab = open_blank_tab()
-  tab.store(:local, "inspection", json.encode(source))
-  tab.visit("/")
+  tab = open_tab("/")
+  tab.store(:unsent, "inspection", json.encode(source))
   tab
 }
 

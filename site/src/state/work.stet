@@ -8,15 +8,27 @@ import ../rules/sample
 
 var history = History<Inspection>.new(max_steps: 200)
 
-// An undo from before another tab's change would erase that change.
-live slot = storage.slot("inspection", sample.inspection(), on.outside_change: @history.clear())
+// Earlier versions of the page saved here. It's only read, and only until the first change.
+live earlier_slot = storage.slot("inspection", sample.inspection())
+
+// Only `:unsent` outlasts a browser that's killed. An undo from before another tab's change would
+// erase that change.
+live slot = storage.slot(
+  "inspection",
+  @earlier_slot.value,
+  area: :unsent,
+  on.outside_change: @history.clear(),
+)
 
 pub live current = @slot.value
 pub live levee = @current.levee
 pub live survey = @levee.survey
 pub live report = Report.of(@current)
 pub live is_sample = @levee == sample.inspection().levee
-pub live is_unreadable = @slot.is_unreadable
+
+pub live is_unreadable =
+  @slot.is_unreadable or (@slot.found is none and @earlier_slot.is_unreadable)
+
 pub live can_undo = @history.can_undo()
 pub live can_redo = @history.can_redo()
 

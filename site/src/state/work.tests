@@ -1,6 +1,6 @@
 // The ways in which an inspector's work could be lost.
 import json
-import test_tabs { open_tab }
+import test_tabs { open_blank_tab, open_tab }
 import ../helpers { totals, type_place }
 
 with test_tabs
@@ -14,4 +14,17 @@ test "a saved finding is kept where a crash can't take it" {
   expect kept?.findings.size == 12
   tab.reload()
   expect totals(tab)[3] == "11 of 12"
+}
+
+test "an inspection that an earlier version of the page saved is carried on" {
+  var earlier = sample.inspection()
+  earlier.delete(1)
+  tab = open_blank_tab()
+  tab.store(:local, "inspection", json.encode(earlier))
+  tab.visit("/")
+  expect totals(tab)[3] == "9 of 10"
+  type_place(tab, "12+00", "5")
+  tab.click("Add finding")
+  tab.reload()
+  expect totals(tab) == ["7", "555 ft", "1", "10 of 11"]
 }

@@ -1,4 +1,4 @@
-import test_tabs { BrowserTab, css, open_blank_tab, open_tab }
+import test_tabs { BrowserTab, css, open_tab }
 import ../helpers { cells, totals, type_place }
 
 with test_tabs
@@ -69,9 +69,9 @@ test "the report downloads as a spreadsheet" {
 }
 
 test "saved work that can't be read is owned up to" {
-  tab = open_blank_tab()
-  tab.store(:local, "inspection", "damaged")
-  tab.visit("/")
+  tab = open_tab("/")
+  tab.store(each(:unsent, :local), "inspection", "damaged")
+  tab.reload()
   expect tab.has_text(css(".alert"), "couldn't be read")
 }
 
