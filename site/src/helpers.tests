@@ -1,6 +1,7 @@
 import json
 import test_tabs { BrowserTab, css, open_tab }
 import ./rules/inspection { Inspection }
+import ./rules/sample
 
 // Opens the page, and hands it this inspection as another tab would.
 pub fn open_with(source: Inspection) -> BrowserTab {
@@ -22,4 +23,15 @@ pub fn type_place(tab: BrowserTab, station: Str, length: Str) {
 // One finding's row in the table.
 pub fn cells(tab: BrowserTab, id: Int) -> List<Text> {
   tab.texts(css("tr:has([aria-label='Open #{id}']) > *"))
+}
+
+pub fn stored(tab: BrowserTab) -> Inspection {
+  json.try_decode<Inspection>(tab.stored(:unsent, "inspection") else "") else sample.inspection()
+}
+
+// Saves as another tab would. A tab that's frozen, or is in the back/forward cache, doesn't hear.
+pub fn change_elsewhere(tab: BrowserTab, is_heard: Bool, make_change: fn(edit Inspection)) {
+  var changed = stored(tab)
+  make_change(edit changed)
+  tab.store(:unsent, "inspection", json.encode(changed), is_heard: is_heard)
 }
