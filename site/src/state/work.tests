@@ -1,5 +1,6 @@
 // The ways in which an inspector's work could be lost.
 import json
+import random
 import test_tabs { open_blank_tab, open_tab }
 import ../helpers { change_elsewhere, stored, totals, type_place }
 
@@ -35,4 +36,29 @@ test "Undo in a tab that was asleep doesn't erase what another tab saved meanwhi
   tab.click("Add finding")
   tab.click("Undo")
   expect stored(tab).findings.size == 11 and stored(tab).findings[10].condition == :boil
+}
+
+test "no run of changes, Undos and Redos takes back another tab's work" {
+  set_time_limit(120s)
+  var dice = random.new(u64(each(0..3)))
+  var theirs = sample.inspection().levee.name
+  tab = open_tab("/")
+  tab.click("Report")
+  for step in 0..30 {
+    match dice.below(7) {
+      0 | 1 => {
+        tab.type("Inspector", "Inspector {step}")
+        tab.press("enter")
+        expect stored(tab).cover.inspector == "Inspector {step}"
+      }
+      2 | 3 => if tab.is_enabled("Undo") { tab.click("Undo") }
+      4 => if tab.is_enabled("Redo") { tab.click("Redo") }
+      else => {
+        theirs = "Levee {step}"
+        change_elsewhere(tab, dice.below(3) == 0, it => it.levee.name = copy theirs)
+      }
+    }
+
+    expect stored(tab).levee.name == theirs
+  }
 }
