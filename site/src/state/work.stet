@@ -32,20 +32,26 @@ pub live is_unreadable =
 pub live can_undo = @history.can_undo()
 pub live can_redo = @history.can_redo()
 
+// What's saved now. `current` may be older, since a frozen tab misses what other tabs save.
+pub fn latest() -> Inspection {
+  @slot.read_again()
+  @current
+}
+
 // Saves a change as one step that can be undone.
 pub fn change<R: Owned>(make_change: pure fn(edit Inspection) -> R) -> R {
-  before = copy @current
+  before = latest()
   outcome = @slot.change(make_change)
   if @current != before { @history.record(before) }
   outcome
 }
 
 pub fn undo() {
-  var restored = copy @current
+  var restored = latest()
   if @history.undo(edit restored) { @slot.set(restored) }
 }
 
 pub fn redo() {
-  var restored = copy @current
+  var restored = latest()
   if @history.redo(edit restored) { @slot.set(restored) }
 }

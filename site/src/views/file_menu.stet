@@ -25,7 +25,7 @@ const blank_levee = Levee {
 // Returns false if the person would rather keep what's there.
 fn replace_with(next: Inspection) -> Bool {
   menus.close_popover()
-  if work.current != sample.inspection() {
+  if work.latest() != sample.inspection() {
     detail = "Undo can bring it back until you leave this page. To keep it for good, save it to a file first."
     if not await dialog.confirm("Replace this inspection?", detail: detail, accept: "Replace") {
       return false
@@ -38,7 +38,7 @@ fn replace_with(next: Inspection) -> Bool {
   true
 }
 
-fn next_inspection() -> Inspection { work.current.start_over(locale.local_date(Clock.now())) }
+fn next_inspection() -> Inspection { work.latest().start_over(locale.local_date(Clock.now())) }
 
 action start(next: Inspection) {
   skip if running
@@ -60,7 +60,8 @@ action open_file(file: File) {
 }
 
 fn save_file() {
-  Files.download(File([json.encode(work.current)], wording.file_name(work.current, "json")))
+  saved = work.latest()
+  Files.download(File([json.encode(saved)], wording.file_name(saved, "json")))
   menus.close_popover()
 }
 
