@@ -2,7 +2,7 @@
 import json
 import random
 import test_tabs { open_blank_tab, open_tab }
-import ../helpers { change_elsewhere, stored, totals, type_place }
+import ../helpers { cells, change_elsewhere, stored, totals, type_place }
 
 with test_tabs
 
@@ -61,4 +61,16 @@ test "no run of changes, Undos and Redos takes back another tab's work" {
 
     expect stored(tab).levee.name == theirs
   }
+}
+
+test "adding a note in one tab doesn't turn another tab's boil back into damp ground" {
+  set_time_limit(120s)
+  (first, second) = (open_tab("/"), open_tab("/"))
+  first.click("Open #11")
+  first.type("Note", "Flagged")
+  second.click("Open #11")
+  second.type("Condition", "Boil carrying soil (Emergency)")
+  second.click("Save changes")
+  first.click("Save changes")
+  expect cells(second, 11)[6] == "Emergency"
 }
