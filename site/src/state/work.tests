@@ -1,7 +1,7 @@
 // The ways in which an inspector's work could be lost.
 import json
 import random
-import test_tabs { open_blank_tab, open_tab }
+import test_tabs { BrowserTab, open_blank_tab, open_tab }
 import ../helpers { cells, change_elsewhere, stored, totals, type_place }
 
 with test_tabs
@@ -73,4 +73,76 @@ test "adding a note in one tab doesn't turn another tab's boil back into damp gr
   second.click("Save changes")
   first.click("Save changes")
   expect cells(second, 11)[6] == "Emergency"
+}
+
+// The forms that keep what's typed until a button saves it.
+table Form | save_label: Str {
+  finding  | "Save changes"
+  survey   | "Save survey"
+  landmark | "Save landmark"
+}
+
+fn Form.fill_in(self, tab: BrowserTab) {
+  match self {
+    :finding => {
+      tab.click("Open #11")
+      tab.type("Note", "Flagged")
+    }
+    :survey => {
+      tab.click("Levee & rules")
+      tab.type("Reach C ends at", "71+00")
+    }
+    :landmark => {
+      tab.click("Levee & rules")
+      tab.click("Edit Cattle gate")
+      tab.type("Name", "Steel gate")
+    }
+  }
+}
+
+fn Form.is_saved_in(self, source: Inspection) -> Bool {
+  match self {
+    :finding => source.findings[10].note == "Flagged"
+    :survey => source.levee.survey.reaches[2].last == 7100
+    :landmark => source.levee.landmarks[2].name == "Steel gate"
+  }
+}
+
+// Changes another part of what the form saves.
+fn Form.change_record(self, edit source: Inspection) {
+  match self {
+    :finding => source.findings[10].condition = :boil
+    :survey => source.levee.survey.reaches[1].last = 5700
+    :landmark => source.levee.landmarks[2].mark.station = 4400
+  }
+}
+
+test "a form asks before it replaces a change that was made after it was opened" {
+  set_time_limit(120s)
+  (form, is_heard) = (each(Form.all), each(true, false))
+  tab = open_tab("/")
+  form.fill_in(tab)
+  change_elsewhere(tab, is_heard, it => form.change_record(edit it))
+  theirs = stored(tab)
+  tab.click(form.save_label)
+  expect stored(tab) == theirs
+  tab.click("Don't save")
+  expect stored(tab) == theirs
+
+  // What was typed is still there, and their change can still be had back.
+  tab.click(form.save_label)
+  tab.click("Save mine")
+  expect form.is_saved_in(stored(tab))
+  tab.click("Undo")
+  expect stored(tab) == theirs
+}
+
+test "a form saves without a question if only something else has changed, and keeps that" {
+  set_time_limit(120s)
+  form = each(Form.all)
+  tab = open_tab("/")
+  form.fill_in(tab)
+  change_elsewhere(tab, false, it => it.findings[0].length = 31)
+  tab.click(form.save_label)
+  expect form.is_saved_in(stored(tab)) and stored(tab).findings[0].length == 31
 }
