@@ -30,6 +30,11 @@ pub fn position(given: Position, ground: Levee) -> Text {
   }
 }
 
+// A finding's side, position and length, as they were given.
+pub fn as_given(entry: Finding, ground: Levee) -> Text {
+  "{entry.side.label}, {position(entry.position, ground)}, {feet(entry.length)} long"
+}
+
 // Where a foot is from the nearest landmark, for someone who has to find it on the ground.
 pub fn bearings(foot: Int, ground: Levee) -> Text? {
   (landmark, at) = try ground.located_landmarks().min_by(it => (it.1 - foot).abs())

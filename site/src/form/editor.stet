@@ -4,7 +4,9 @@ import widgets/dialog
 import widgets/toasts
 import ../rules/crossing { Rated, rate }
 import ../rules/finding { Placed, Side }
+import ../state/safeguards { confirm_overwrite }
 import ../state/work
+import ../wording
 import ./draft { Draft, Mistake, StationDraft }
 import ./fields { Fields }
 import ./preview { Preview }
@@ -87,11 +89,19 @@ fn delete() {
   toasts.show("Deleted #{id}. Undo brings it back.")
 }
 
-fn save() {
-  found = @entry.read(work.levee) catch it {
+action save() {
+  skip if running
+
+  source = work.latest()
+  found = @entry.read(source.levee) catch it {
     @was_sent = true
     Window.focus("field-{it.field.name}")
     return
+  }
+
+  if source.finding(found.id) is some(saved) and Draft.of(saved) != @as_opened {
+    now = "{saved.condition.label}. {wording.as_given(saved, source.levee)}"
+    if not await confirm_overwrite("#{saved.id}", now) { return }
   }
 
   id = work.change(it => it.record(found))

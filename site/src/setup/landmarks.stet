@@ -7,6 +7,7 @@ import ../form/station_field { StationInput, WhichPlace }
 import ../rules/levee { Landmark }
 import ../rules/station
 import ../rules/survey { Mark }
+import ../state/safeguards { confirm_overwrite }
 import ../state/work
 import ../wording
 
@@ -102,15 +103,23 @@ view LandmarkDialog(landmark: Landmark?, on.close) {
   var place = landmark.map(it => StationDraft.of(it.mark)) else StationDraft {}
   var problem: Text? = none
 
-  fn save() {
+  action save() {
+    skip if running
+
     id = landmark?.id
+    saved = work.latest().levee.landmarks.first_where(it => it.id == id)
     (checked, mark) = (checked_name(@name, id), checked_mark(@place)) catch it {
       @problem = it.message
       return
     }
 
+    if saved is some(newer) and newer != landmark {
+      now = "{newer.name}, at {station.write(newer.mark.station)}"
+      if not await confirm_overwrite("This landmark", now) { return }
+    }
+
     work.change(it => it.put_landmark(id, checked, mark))
-    on.close()
+    await on.close()
   }
 
   <dialog.AlertDialog aria-label="Landmark" on.close={on.close()}>

@@ -6,29 +6,40 @@ import ../rules/levee { Levee }
 import ../rules/report { Report }
 import ../rules/station
 import ../rules/survey { Survey, max_reaches, reach_letter }
+import ../state/safeguards { confirm_overwrite }
 import ../state/work
 import ../wording
 import ./survey_draft { ReachDraft, describe_jump, drafts_of }
 
-// The rows while they differ from what's saved. They last while other screens are looked at.
-var edited: List<ReachDraft>? = none
+data Edit { rows: List<ReachDraft>, began_as: Survey }
+
+// What's been typed and not saved. It lasts while other screens are looked at.
+var edited: Edit? = none
 var problem: Text? = none
 
-live rows = @edited else drafts_of(work.survey)
+live rows = @edited?.rows else drafts_of(work.survey)
 live proposed: Survey? = survey_draft.read(@rows) catch _ { none }
 
 fn change_rows(change: fn(edit List<ReachDraft>)) {
   var changed = copy @rows
   change(edit changed)
-  (@edited, @problem) = (changed, none)
+  (@edited, @problem) = (Edit { rows: changed, began_as: @edited?.began_as else work.survey }, none)
 }
 
 pub fn discard() { (@edited, @problem) = (none, none) }
 
-fn apply() {
+action apply() {
+  skip if running
+
   line = survey_draft.read(@rows) catch it {
     @problem = it.message
     return
+  }
+
+  saved = work.latest().levee.survey
+  if saved != @edited?.began_as {
+    now = drafts_of(saved).map(it => "{it.first} to {it.last}").join(", ")
+    if not await confirm_overwrite("The survey", now) { return }
   }
 
   work.change(it => it.levee.survey = copy line)

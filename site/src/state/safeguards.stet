@@ -1,0 +1,13 @@
+// The questions that stand between a person and losing work.
+import widgets/dialog
+
+// A form saves its whole record, so it asks this if Undo or another tab has changed that meanwhile.
+pub fn confirm_overwrite(what: Str, as_it_is_now: Str) -> Bool {
+  await dialog.confirm(
+    "{what} has changed since you began",
+    detail: "It's now: {as_it_is_now}. Saving yours replaces that.",
+    accept: "Save mine",
+    decline: "Don't save",
+    is_destructive: true,
+  )
+}
