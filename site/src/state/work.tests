@@ -146,3 +146,10 @@ test "a form saves without a question if only something else has changed, and ke
   tab.click(form.save_label)
   expect form.is_saved_in(stored(tab)) and stored(tab).findings[0].length == 31
 }
+
+test "the browser asks before a reload throws away a half-typed finding" {
+  tab = open_tab("/")
+  type_place(tab, "12+00", "5")
+  tab.reload()
+  expect tab.browser_messages() == ["Leave site?"]
+}

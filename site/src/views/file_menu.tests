@@ -85,3 +85,14 @@ test "nothing that was being typed about the old levee is carried over to a new 
   tab.click("Inspect")
   expect tab.value("Starts at station") == ""
 }
+
+test "what's being typed isn't thrown away without asking, even over the untouched sample" {
+  tab = open_tab("/")
+  (screen, field) = each(("Inspect", "Starts at station"), ("Levee & rules", "Reach A ends at"))
+  tab.click(screen)
+  tab.type(field, "35+00")
+  choose(tab, "New inspection of this levee")
+  expect tab.has_text(css("dialog"), "What you've typed and not saved will be lost.")
+  tab.click("Cancel")
+  expect tab.value(field) == "35+00"
+}
