@@ -1,7 +1,7 @@
 // The ways in which an inspector's work could be lost.
 import json
 import random
-import test_tabs { BrowserTab, open_blank_tab, open_tab }
+import test_tabs { BrowserTab, css, open_blank_tab, open_tab }
 import ../helpers { cells, change_elsewhere, stored, totals, type_place }
 
 with test_tabs
@@ -152,4 +152,54 @@ test "the browser asks before a reload throws away a half-typed finding" {
   type_place(tab, "12+00", "5")
   tab.reload()
   expect tab.browser_messages() == ["Leave site?"]
+}
+
+data Place { buttons: List<Text>, fields: List<Text> }
+
+// Everywhere that text is typed, with the buttons that lead there. The test counts the fields that
+// it finds, so that a new one has to be listed.
+const places = [
+  Place { buttons: [], fields: ["Starts at station", "Length in feet", "Note"] },
+  Place { buttons: ["From a landmark"], fields: ["Distance in feet", "Length in feet", "Note"] },
+  Place { buttons: ["Report"], fields: ["Inspector", "High water"] },
+  Place {
+    buttons: ["Levee & rules"],
+    fields: [
+      "Name of the levee", "Reach A starts at", "Reach A ends at", "Reach B starts at",
+      "Reach B ends at", "Reach C starts at", "Reach C ends at",
+    ],
+  },
+  Place { buttons: ["Levee & rules", "Add a landmark"], fields: ["Name", "Station"] },
+  Place { buttons: ["Levee & rules", "Edit Cattle gate"], fields: ["Name", "Station"] },
+]
+
+test "the browser asks before leaving if anything has been typed, and only then" {
+  set_time_limit(180s)
+  place = each(places)
+  tab = open_tab("/")
+  for button in place.buttons { tab.click(button) }
+  within = if tab.count(css("dialog[open]")) > 0 { "dialog" } else { "main" }
+  expect tab.count(css("{within} :is(input:not([type]), textarea)")) == place.fields.size
+  tab.reload()
+  for asked, field in place.fields {
+    expect tab.browser_messages().size == asked
+    for button in place.buttons { tab.click(button) }
+    tab.type(field, "12")
+    tab.reload()
+  }
+
+  expect tab.browser_messages() == List.filled(place.fields.size, "Leave site?")
+}
+
+test "the browser doesn't ask once what was typed is saved" {
+  set_time_limit(120s)
+  form = each(Form.all)
+  tab = open_tab("/")
+  form.fill_in(tab)
+  tab.click(form.save_label)
+  tab.click("Report")
+  tab.type("Inspector", "A. Boudreaux")
+  tab.press("enter")
+  tab.reload()
+  expect tab.browser_messages().is_empty()
 }
