@@ -4,7 +4,7 @@ import widgets/dialog
 import widgets/toasts
 import ../rules/crossing { Rated, rate }
 import ../rules/finding { Placed, Side }
-import ../state/safeguards { confirm_overwrite }
+import ../state/safeguards { ask_before_leaving, confirm_overwrite }
 import ../state/work
 import ../wording
 import ./draft { Draft, Mistake, StationDraft }
@@ -18,7 +18,7 @@ var was_sent = false
 pub live open_id = @entry.id
 
 // On a new finding, a choice of kind or side isn't worth asking about.
-live has_unsaved_work = @entry != @as_opened and (@entry.id != 0 or @entry.has_text())
+pub live has_unsaved_work = @entry != @as_opened and (@entry.id != 0 or @entry.has_text())
 
 // What the finding would be if it were saved now.
 pub live preview: Rated? = rate_draft(@entry.sketch(work.levee).place_on(work.levee)) catch _ {
@@ -80,6 +80,12 @@ task follow_saved_finding {
     some(saved) => if not @has_unsaved_work { start(Draft.of(saved)) }
     none => if @has_unsaved_work { @entry.id = 0 } else { close() }
   }
+}
+
+task guard_typing {
+  run while @has_unsaved_work
+
+  await ask_before_leaving()
 }
 
 fn delete() {

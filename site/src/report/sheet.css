@@ -28,7 +28,7 @@ p { margin: 0 }
 
 .cover { display: grid; grid-template-columns: 1fr 10rem 1.5fr; gap: 0.75rem 1.25rem }
 .cover label { gap: 0; margin: 0; color: var(--muted-foreground); font-size: 0.8rem }
-.cover input { width: 100%; padding-inline: 0; border-width: 0 0 1px; border-radius: 0; background: none; box-shadow: none; color: var(--ink); font-size: 1rem }
+.cover :global(input) { width: 100%; padding-inline: 0; border-width: 0 0 1px; border-radius: 0; background: none; box-shadow: none; color: var(--ink); font-size: 1rem }
 
 .drawing { overflow-x: auto; border: 1px solid var(--border); border-radius: 8px; break-inside: avoid }
 .method { color: var(--muted-foreground); font-size: 0.8rem }

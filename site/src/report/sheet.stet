@@ -7,6 +7,7 @@ import ../rules/crossing { Rule }
 import ../rules/span { Span }
 import ../state/work
 import ../views/held { HeldNotice }
+import ../views/text_setting { TextSetting }
 import ../views/totals { Totals }
 import ../wording
 import ./spreadsheet
@@ -69,9 +70,9 @@ view CoverFields() {
   <div class="cover">
     <label>
       "Inspector"
-      <input
-        value={@cover.inspector}
-        on.change={work.change(it => it.cover.inspector = copy value)}
+      <TextSetting
+        text={@cover.inspector}
+        on.set={work.change(it => it.cover.inspector = copy value)}
       />
     </label>
     <label>
@@ -80,9 +81,9 @@ view CoverFields() {
     </label>
     <label>
       "High water"
-      <input
-        value={@cover.high_water}
-        on.change={work.change(it => it.cover.high_water = copy value)}
+      <TextSetting
+        text={@cover.high_water}
+        on.set={work.change(it => it.cover.high_water = copy value)}
       />
     </label>
   </div>

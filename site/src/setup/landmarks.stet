@@ -7,7 +7,7 @@ import ../form/station_field { StationInput, WhichPlace }
 import ../rules/levee { Landmark }
 import ../rules/station
 import ../rules/survey { Mark }
-import ../state/safeguards { confirm_overwrite }
+import ../state/safeguards { ask_before_leaving, confirm_overwrite }
 import ../state/work
 import ../wording
 
@@ -102,6 +102,13 @@ view LandmarkDialog(landmark: Landmark?, on.close) {
   var name: Text = landmark?.name else ""
   var place = landmark.map(it => StationDraft.of(it.mark)) else StationDraft {}
   var problem: Text? = none
+  var is_touched = false
+
+  task guard_typing {
+    run while @is_touched
+
+    await ask_before_leaving()
+  }
 
   action save() {
     skip if running
@@ -123,7 +130,7 @@ view LandmarkDialog(landmark: Landmark?, on.close) {
   }
 
   <dialog.AlertDialog aria-label="Landmark" on.close={on.close()}>
-    <form on.submit={save()} on.input={@problem = none}>
+    <form on.submit={save()} on.input={(@problem, @is_touched) = (none, true)}>
       <h2>
         if landmark is none { "Add a landmark" } else { "Edit the landmark" }
       </h2>

@@ -6,8 +6,9 @@ import ../rules/levee { Levee }
 import ../rules/report { Report }
 import ../rules/station
 import ../rules/survey { Survey, max_reaches, reach_letter }
-import ../state/safeguards { confirm_overwrite }
+import ../state/safeguards { ask_before_leaving, confirm_overwrite }
 import ../state/work
+import ../views/text_setting { TextSetting }
 import ../wording
 import ./survey_draft { ReachDraft, describe_jump, drafts_of }
 
@@ -18,7 +19,14 @@ var edited: Edit? = none
 var problem: Text? = none
 
 live rows = @edited?.rows else drafts_of(work.survey)
+pub live has_unsaved_work = @rows != drafts_of(work.survey)
 live proposed: Survey? = survey_draft.read(@rows) catch _ { none }
+
+task guard_typing {
+  run while @has_unsaved_work
+
+  await ask_before_leaving()
+}
 
 fn change_rows(change: fn(edit List<ReachDraft>)) {
   var changed = copy @rows
@@ -54,7 +62,7 @@ fn rename(name: Str) {
 pub view SurveyForm() {
   <section class="panel setting">
     <h2>"Stationing"</h2>
-    <label>"Name of the levee" <input value={work.levee.name} on.change={rename(value)}/></label>
+    <label>"Name of the levee" <TextSetting text={work.levee.name} on.set={rename(value)}/></label>
     <p>
       "List the reaches going downstream. Start a new one wherever the numbers jump, as they do where a levee has been rebuilt along a new line."
     </p>

@@ -25,8 +25,10 @@ const blank_levee = Levee {
 // Returns false if the person would rather keep what's there.
 fn replace_with(next: Inspection) -> Bool {
   menus.close_popover()
-  if work.latest() != sample.inspection() {
-    detail = "Undo can bring it back until you leave this page. To keep it for good, save it to a file first."
+  is_typing = editor.has_unsaved_work or survey_form.has_unsaved_work
+  if work.latest() != sample.inspection() or is_typing {
+    var detail = "Undo can bring it back until you leave this page. To keep it for good, save it to a file first."
+    if is_typing { detail.add(" What you've typed and not saved will be lost.") }
     if not await dialog.confirm("Replace this inspection?", detail: detail, accept: "Replace") {
       return false
     }

@@ -81,6 +81,7 @@ test "nothing that was being typed about the old levee is carried over to a new 
   tab.click("Levee & rules")
   tab.type("Reach A ends at", "35+00")
   choose(tab, "Set up another levee")
+  tab.click("Replace")
   expect tab.value("Reach A ends at") == "50+00"
   tab.click("Inspect")
   expect tab.value("Starts at station") == ""
