@@ -203,3 +203,19 @@ test "the browser doesn't ask once what was typed is saved" {
   tab.reload()
   expect tab.browser_messages().is_empty()
 }
+
+test "a finding that the browser has no room for isn't called saved, and can still be rescued" {
+  tab = open_tab("/")
+  tab.set_storage_full(true)
+  for station in ["12+00", "13+00"] {
+    type_place(tab, station, "5")
+    tab.click("Add finding")
+  }
+
+  expect not tab.is_visible("Saved #13 Small holes.")
+  tab.click("File")
+  tab.click("Save to a file")
+  expect json.decode<Inspection>(tab.downloads()[0].text()).findings.size == 13
+  tab.reload()
+  expect tab.browser_messages() == ["Leave site?"]
+}
