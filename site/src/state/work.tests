@@ -219,3 +219,22 @@ test "a finding that the browser has no room for isn't called saved, and can sti
   tab.reload()
   expect tab.browser_messages() == ["Leave site?"]
 }
+
+test "whichever form's save fails, the page warns until a later one has stored it all" {
+  set_time_limit(120s)
+  form = each(Form.all)
+  tab = open_tab("/")
+  tab.set_storage_full(true)
+  form.fill_in(tab)
+  tab.click(form.save_label)
+  expect tab.count(css(".toast")) == 0 and not form.is_saved_in(stored(tab))
+  tab.click("Report")
+  expect tab.has_text(css(".alert"), "aren't saved")
+
+  tab.set_storage_full(false)
+  tab.type("Inspector", "A. Boudreaux")
+  tab.press("enter")
+  expect form.is_saved_in(stored(tab)) and tab.count(css(".alert")) == 0
+  tab.reload()
+  expect tab.browser_messages().is_empty()
+}
