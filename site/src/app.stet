@@ -87,6 +87,11 @@ view Page() {
           "The inspection that was last saved in this browser couldn't be read, so this is another."
         </p>
       }
+      if work.has_failed_to_save {
+        <p class="alert warning" role="alert">
+          "Your latest changes aren't saved, since this browser won't store them. Use File, Save to a file before you leave this page."
+        </p>
+      }
       <tabs.Panel id="screens">
         match @screen {
           :inspect => <Inspect/>

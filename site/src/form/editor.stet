@@ -111,7 +111,7 @@ action save() {
   }
 
   id = work.change(it => it.record(found))
-  toasts.show("Saved #{id} {found.condition.label}.", kind: :success)
+  work.announce_saved("Saved #{id} {found.condition.label}.")
   close()
 }
 

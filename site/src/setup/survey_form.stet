@@ -1,6 +1,5 @@
 // The levee's name and stationing.
 import icons { Icon }
-import widgets/toasts
 import ../rules/inspection { Inspection }
 import ../rules/levee { Levee }
 import ../rules/report { Report }
@@ -52,7 +51,7 @@ action apply() {
 
   work.change(it => it.levee.survey = copy line)
   discard()
-  toasts.show("The survey is saved, and every finding has been placed again.", kind: :success)
+  work.announce_saved("The survey is saved, and every finding has been placed again.")
 }
 
 fn rename(name: Str) {

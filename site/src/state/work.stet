@@ -2,9 +2,11 @@
 // it.
 import storage
 import extra/undo { History }
+import widgets/toasts
 import ../rules/inspection { Inspection }
 import ../rules/report { Report }
 import ../rules/sample
+import ./safeguards { ask_before_leaving }
 
 var history = History<Inspection>.new(max_steps: 200)
 
@@ -29,8 +31,15 @@ pub live is_sample = @levee == sample.inspection().levee
 pub live is_unreadable =
   @slot.is_unreadable or (@slot.found is none and @earlier_slot.is_unreadable)
 
+pub live has_failed_to_save = @slot.has_failed
 pub live can_undo = @history.can_undo()
 pub live can_redo = @history.can_redo()
+
+task guard_failed_save {
+  run while @has_failed_to_save
+
+  await ask_before_leaving()
+}
 
 // What's saved now. `current` may be older, since a frozen tab misses what other tabs save.
 pub fn latest() -> Inspection {
@@ -44,6 +53,11 @@ pub fn change<R: Owned>(make_change: pure fn(edit Inspection) -> R) -> R {
   outcome = @slot.change(make_change)
   if @current != before { @history.record(before) }
   outcome
+}
+
+// Says that the last change was saved, if it was.
+pub fn announce_saved(message: Str) {
+  if not @has_failed_to_save { toasts.show(message, kind: :success) }
 }
 
 pub fn undo() {
