@@ -13,6 +13,11 @@ test "the spreadsheet has each stretch, and what's still held" {
     == "Held,Routine,,,,,,#5 Clear seepage,Station 33+10 occurs in 2 places. It could be Emergency."
 }
 
+test "filtering the spreadsheet for emergencies finds a held finding that could be one" {
+  rows = csv.rows(write(sample.inspection()), ',')
+  expect rows.filter(row => row[1] == "Emergency").map(row => "{row[7]}") == ["#5 Clear seepage"]
+}
+
 test "an inspection with no findings has just the headings" {
   expect csv.rows(write(sample.inspection().start_over(none)), ',').map(row => row.join("|")) == [
     "Stretch|Priority|From station|To station|From (ft along)|To (ft along)|Repair length (ft)|Findings|Remarks",

@@ -28,3 +28,10 @@ test "the table sorts by distance along the levee, and is searched by what it sh
   wait(1s)
   expect tab.texts(css(".row-link")) == ["#4"]
 }
+
+test "looking for emergencies finds a held finding that could be one" {
+  tab = open_tab("/")
+  tab.type(css("input[type=search]"), "emergency")
+  wait(1s)
+  expect tab.texts(css(".row-link")) == ["#5"]
+}
