@@ -129,7 +129,10 @@ test "the inspector's table and map say what the slow model does" {
   }
 
   for it in expected.waiting {
-    expect cells(tab, it.finding.id)[3].starts_with("To clarify")
+    (row, own) = (cells(tab, it.finding.id), own_level(it.finding))
+    expect row[3].starts_with("To clarify")
+    doubt = if it.worst > own { " at worst, or {levels[own]} by itself" } else { "" }
+    expect row[6] == "{levels[it.worst]}{doubt}"
   }
 
   for index, it in expected.groups {

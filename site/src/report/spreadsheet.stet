@@ -37,9 +37,11 @@ spec fn shows_stretch(row: [Text], stretch: Stretch, line: Survey) -> Bool {
     and repair_length(row) == damaged_feet(stretch.members, to)
 }
 
-// A held finding is named with its worst case, and gets no place and no length.
+// A held finding is listed at its worst case, so that no sort or filter buries it. It gets no place
+// and no length.
 spec fn shows_held(row: [Text], waiting: Held, worst: Priority) -> Bool {
   cell(row, "Stretch") == "Held"
+    and cell(row, "Priority") == worst.label
     and cell(row, "Findings") == wording.title(waiting.finding)
     and cell(row, "Remarks").ends_with(" {worst.label}.")
     and cell(row, "From station") == ""
