@@ -93,6 +93,5 @@ fn held_row(waiting: Held, worst: Priority, line: Survey) -> List<Text> {
 
   remark =
     "{wording.problem(waiting.problem, line)} {wording.outlook(waiting, worst)} {worst.label}."
-  own = waiting.finding.condition.priority
-  ["Held", own.label, "", "", "", "", "", wording.title(waiting.finding), remark]
+  ["Held", worst.label, "", "", "", "", "", wording.title(waiting.finding), remark]
 }

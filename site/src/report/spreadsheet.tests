@@ -10,7 +10,7 @@ test "the spreadsheet has each stretch, and what's still held" {
   expect rows[5]
     == "5,Urgent,55+40,60+65,4940,5065,105,#9 Open crack; #10 Large or active den,Through opening: #9 and #10"
   expect rows[7]
-    == "Held,Routine,,,,,,#5 Clear seepage,Station 33+10 occurs in 2 places. It could be Emergency."
+    == "Held,Emergency,,,,,,#5 Clear seepage,Station 33+10 occurs in 2 places. It could be Emergency."
 }
 
 test "filtering the spreadsheet for emergencies finds a held finding that could be one" {
@@ -40,7 +40,7 @@ test "the file reads back as the slow model's report" (seed: u64) {
   for index, it in expected.waiting {
     (row, own) = (lines[1 + expected.groups.size + index], own_level(it.finding))
     expect row[..8].join("|")
-      == "Held|{levels[own]}||||||#{it.finding.id} {it.finding.condition.label}"
+      == "Held|{levels[it.worst]}||||||#{it.finding.id} {it.finding.condition.label}"
     opening = if it.worst > own { "It could be" } else { "By itself it's" }
     expect row[8].ends_with(". {opening} {levels[it.worst]}.")
   }

@@ -2,6 +2,7 @@
 import fields
 import extra/data_table { DataTable }
 import ../form/editor
+import ../rules/crossing { Distances }
 import ../rules/finding { Finding, Kind }
 import ../rules/levee { Levee }
 import ../rules/priority { Priority }
@@ -43,7 +44,8 @@ fn Row.of(entry: Finding, ground: Levee) -> Row {
   }
 }
 
-fn rows(findings: Report, ground: Levee) -> List<Row> {
+// A held finding is listed at its worst case, so that no sort or filter buries it.
+fn rows(findings: Report, ground: Levee, distances: Distances) -> List<Row> {
   placed = findings.members().map(it => Row {
     ..Row.of(it.placed.finding, ground),
     priority: it.priority,
@@ -51,7 +53,10 @@ fn rows(findings: Report, ground: Levee) -> List<Row> {
     stations: wording.stations(it.placed.span, ground.survey),
   })
 
-  placed + findings.held.map(it => Row.of(it.finding, ground))
+  placed + findings.held.map(it => Row {
+    ..Row.of(it.finding, ground),
+    priority: findings.at_worst(it, distances),
+  })
 }
 
 const priority_options =
@@ -67,8 +72,12 @@ pub view FindingTable() {
     data_table.column("length", "Length", numeric: true),
     data_table.column("priority", "Priority", filter: true, options: priority_options),
   ]
-  live table =
-    data_table.table(rows(work.report, work.levee), row => "{row.id}", @columns, default_sort: "id")
+  live table = data_table.table(
+    rows(work.report, work.levee, work.current.distances),
+    row => "{row.id}",
+    @columns,
+    default_sort: "id",
+  )
 
   <DataTable
     table={@table}
@@ -99,7 +108,11 @@ pub view FindingTable() {
         "priority" => <div>
           <PriorityBadge priority={row.priority}/>
           if row.priority != row.own_priority {
-            <small class="raised">"↑ from {row.own_priority.label}"</small>
+            if row.foot is none {
+              <small>"at worst, or {row.own_priority.label} by itself"</small>
+            } else {
+              <small class="raised">"↑ from {row.own_priority.label}"</small>
+            }
           }
         </div>
         else => "{@table.cell_text(row, field)}"

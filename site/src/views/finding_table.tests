@@ -15,7 +15,8 @@ test "the table gives each finding's place and priority" {
     "60 ft",
     "Urgent ↑ from Watch",
   ]
-  expect cells(tab, 5)[3..] == ["To clarify Station 33+10", "", "40 ft", "Routine"]
+  expect cells(tab, 5)[3..]
+    == ["To clarify Station 33+10", "", "40 ft", "Emergency at worst, or Routine by itself"]
   expect cells(tab, 9)[3].starts_with("55+40 to 60+30")
 }
 
