@@ -1,4 +1,6 @@
 import test_tabs { css, open_tab }
+import ../helpers { open_with }
+import ../rules/sample
 
 with test_tabs
 
@@ -78,4 +80,16 @@ test "the cover is saved, and a half-filled form outlasts a look at the report" 
   tab.reload()
   tab.click("Report")
   expect (tab.value("Inspector"), tab.value("Date")) == ("A. Boudreaux", "2027-01-08")
+}
+
+test "the engineer is told where a held boil was seen, on paper and in the spreadsheet" {
+  var source = sample.inspection()
+  source.findings[1].condition = :boil
+  source.levee.landmarks[0].mark.station = 3100
+  tab = open_with(source)
+  tab.click("Report")
+  given = "Landside, 390 ft downstream of Ferry Road ramp, 60 ft long."
+  expect tab.texts(css(".held small"))[0] == "{given} Spongy at the toe after six dry days."
+  tab.click("Download for a spreadsheet")
+  expect tab.downloads()[0].text().contains(given)
 }
