@@ -4,7 +4,7 @@ import ./helpers { cells, open_with }
 import ./report/spreadsheet
 import ./rules/invented
 import ./rules/levee { Levee }
-import ./rules/model { Group, Model, Spot, end_labels, levels, own_level }
+import ./rules/model { Group, Model, Spot, as_entered, end_labels, levels, own_level }
 
 with test_tabs
 
@@ -38,10 +38,11 @@ fn expect_totals(tab: BrowserTab, expected: Model) {
   ]
 }
 
-fn expect_held(tab: BrowserTab, expected: Model) {
+fn expect_held(tab: BrowserTab, expected: Model, ground: Levee) {
   expect tab.texts(css(".held b"))
     == expected.waiting.map(it => "#{it.finding.id} {it.finding.condition.label}")
   expect tab.texts(css(".held .priority")) == expected.waiting.map(it => levels[it.worst])
+  expect tab.texts(css(".held small")) == expected.waiting.map(it => as_entered(it.finding, ground))
 }
 
 fn expect_card(tab: BrowserTab, number: Int, group: Group, ground: Levee) {
@@ -85,7 +86,7 @@ test "the engineer's report says what the slow model does" {
   tab = open_with(source)
   tab.click("Report")
   expect_totals(tab, expected)
-  expect_held(tab, expected)
+  expect_held(tab, expected, source.levee)
   expect tab.count(css(".stamp")) == min(expected.waiting.size, 1)
 
   var headings = List<Text>()
@@ -117,7 +118,7 @@ test "the inspector's table and map say what the slow model does" {
   tab = open_with(source)
   tab.resize(1900, 1000)
   expect_totals(tab, expected)
-  expect_held(tab, expected)
+  expect_held(tab, expected, source.levee)
   expect tab.count(css("tbody tr")) == source.findings.size
   for it in expected.spots() {
     (entry, own, level) = (it.finding, own_level(it.finding), levels[it.level])

@@ -1,5 +1,5 @@
 import ../rules/invented
-import ../rules/model { Model, end_labels, levels, own_level }
+import ../rules/model { Model, as_entered, end_labels, levels, own_level }
 import ../rules/sample
 
 test "the spreadsheet has each stretch, and what's still held" {
@@ -41,6 +41,7 @@ test "the file reads back as the slow model's report" (seed: u64) {
     (row, own) = (lines[1 + expected.groups.size + index], own_level(it.finding))
     expect row[..8].join("|")
       == "Held|{levels[it.worst]}||||||#{it.finding.id} {it.finding.condition.label}"
+    expect row[8].starts_with("{as_entered(it.finding, source.levee)} ")
     opening = if it.worst > own { "It could be" } else { "By itself it's" }
     expect row[8].ends_with(". {opening} {levels[it.worst]}.")
   }

@@ -55,6 +55,20 @@ pub fn end_labels(ground: Levee, from: Int, to: Int) -> List<Text> {
   })
 }
 
+// All that the inspector said of where a finding is.
+pub fn as_entered(entry: Finding, ground: Levee) -> Text {
+  place = match entry.position {
+    :station(mark) => "Station {mark.station / 100}+{mark.station / 10 % 10}{mark.station % 10}"
+    :landmark(id, feet, direction) => {
+      landmark = ground.landmarks.first_where(it => it.id == id) else panic("that's no landmark")
+      way = if feet == 0 { "at" } else { "{feet.with_commas()} ft {direction.name} of" }
+      "{way} {landmark.name}"
+    }
+  }
+
+  "{entry.side.label}, {place}, {entry.length.with_commas()} ft long."
+}
+
 // Where a finding might start, and whether that's settled.
 fn starts(entry: Finding, ground: Levee, stakes: [Stake]) -> (List<Int>, Bool) {
   (mark, offset) = match entry.position {
