@@ -103,7 +103,7 @@ test "a half-filled form says what's missing, and a second press doesn't add a f
 test "clarifying the held seepage one way is routine, and the other way is an emergency" {
   tab = open_tab("/")
   expect tab.texts(css(".held p")) == [
-    "#5 Clear seepage is held out of the repair lengths. Station 33+10 occurs in 2 places. It could be Emergency Landside, 40 ft long. Radioed in by the night patrol.",
+    "#5 Clear seepage is held out of the repair lengths. Station 33+10 occurs in 2 places. It could be Emergency Landside, Station 33+10, 40 ft long. Radioed in by the night patrol.",
   ]
   tab.click("Clarify #5")
   tab.click("Reach A")

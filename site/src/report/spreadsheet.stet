@@ -2,6 +2,7 @@
 import csv
 import ../rules/coverage { damaged_feet }
 import ../rules/inspection { Inspection }
+import ../rules/levee { Levee }
 import ../rules/priority { Priority }
 import ../rules/report { Held, Report }
 import ../rules/stretch { Stretch }
@@ -65,7 +66,8 @@ fn rows(findings: Report, source: Inspection) -> List<List<Text>> {
   line = source.levee.survey
   stretches = findings.stretches
   placed = List.filled_by(stretches.size, index => stretch_row(index + 1, stretches[index], line))
-  held = findings.held.map(it => held_row(it, findings.at_worst(it, source.distances), line))
+  held =
+    findings.held.map(it => held_row(it, findings.at_worst(it, source.distances), source.levee))
   prove placed.map(row => repair_length(row)) == stretches.map(it => it.repair_feet)
   placed + held
 }
@@ -88,10 +90,11 @@ fn stretch_row(number: Int, stretch: Stretch, line: Survey) -> List<Text> {
   ]
 }
 
-fn held_row(waiting: Held, worst: Priority, line: Survey) -> List<Text> {
+fn held_row(waiting: Held, worst: Priority, ground: Levee) -> List<Text> {
   claim shows_held(result, waiting, worst)
 
-  remark =
-    "{wording.problem(waiting.problem, line)} {wording.outlook(waiting, worst)} {worst.label}."
+  why =
+    "{wording.as_given(waiting.finding, ground)}. {wording.problem(waiting.problem, ground.survey)}"
+  remark = "{why} {wording.outlook(waiting, worst)} {worst.label}."
   ["Held", worst.label, "", "", "", "", "", wording.title(waiting.finding), remark]
 }

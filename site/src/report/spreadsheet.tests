@@ -10,7 +10,7 @@ test "the spreadsheet has each stretch, and what's still held" {
   expect rows[5]
     == "5,Urgent,55+40,60+65,4940,5065,105,#9 Open crack; #10 Large or active den,Through opening: #9 and #10"
   expect rows[7]
-    == "Held,Emergency,,,,,,#5 Clear seepage,Station 33+10 occurs in 2 places. It could be Emergency."
+    == "Held,Emergency,,,,,,#5 Clear seepage,Landside, Station 33+10, 40 ft long. Station 33+10 occurs in 2 places. It could be Emergency."
 }
 
 test "filtering the spreadsheet for emergencies finds a held finding that could be one" {

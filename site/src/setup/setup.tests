@@ -56,7 +56,7 @@ test "a jump that repeats a landmark's station shows how bad its findings could 
   tab.click("Save survey")
   tab.click("Inspect")
   expect tab.texts(css(".held p"))[0]
-    == "#2 Soft, damp ground is held out of the repair lengths. The landmark has no clear place on the levee. Mend it under Levee & rules. It could be Urgent Landside, 60 ft long. Spongy at the toe after six dry days."
+    == "#2 Soft, damp ground is held out of the repair lengths. The landmark has no clear place on the levee. Mend it under Levee & rules. It could be Urgent Landside, 390 ft downstream of Ferry Road ramp, 60 ft long. Spongy at the toe after six dry days."
   expect tab.is_visible("#2 Soft, damp ground, if it's here")
 }
 

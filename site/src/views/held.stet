@@ -16,9 +16,7 @@ pub view HeldNotice(on.open: Int) {
           " is held out of the repair lengths. {wording.problem(it.problem, work.survey)}"
           " {wording.outlook(it, worst)} "
           <PriorityBadge priority={worst}/>
-          <small>
-            "{it.finding.side.label}, {wording.feet(it.finding.length)} long. {it.finding.note}"
-          </small>
+          <small>"{wording.as_given(it.finding, work.levee)}. {it.finding.note}"</small>
         </p>
         <button class="small" on.click={on.open(it.finding.id)}>"Clarify #{it.finding.id}"</button>
       </li>
