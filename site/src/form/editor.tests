@@ -159,3 +159,10 @@ test "the form follows an Undo of the finding that's open in it" {
   tab.click("Undo")
   expect tab.value("Length in feet") == "80"
 }
+
+test "the form doesn't say that nothing lines up, when a held finding may" {
+  tab = open_tab("/")
+  type_place(tab, "33+10", "10")
+  tab.click("Reach A")
+  expect preview(tab)[2..] == ["It may line up with #5 Clear seepage, which is held."]
+}
