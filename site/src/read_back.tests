@@ -155,5 +155,11 @@ test "the form's preview of a finding agrees with the report" {
     expect tab.texts(css(".preview .priority")) == [levels[it.level]]
     rules = pairs.filter(pair => pair.riverside == id or pair.landside == id).map(pair => pair.rule)
     expect tab.texts(css(".preview b")) == [stations(source.levee, it.from, it.to)] + rules
+    held = expected.waiting.filter(other => other.may_pair_with(it, source.distances))
+    expect tab.texts(css(".preview .pending")) == held.map(
+      other => "It may line up with #{other.finding.id} {other.finding.condition.label}, which is held."
+    )
+    expect tab.is_visible("Nothing lines up with it across the levee.")
+      == (rules.is_empty() and held.is_empty())
   }
 }

@@ -11,7 +11,7 @@ pub const levels: List<Text> = ["Watch", "Routine", "Urgent", "Emergency"]
 pub data Spot { finding: Finding, from: Int, to: Int, level: Int }
 pub data Pair { rule: Text, riverside: Int, landside: Int, gap: Int, level: Int }
 pub data Group { from: Int, to: Int, level: Int, feet: Int, spots: List<Spot>, pairs: List<Pair> }
-pub data Waiting { finding: Finding, worst: Int }
+pub data Waiting { finding: Finding, worst: Int, spots: List<Spot> }
 pub data Model { groups: List<Group>, waiting: List<Waiting> }
 
 pub fn Model.spots(self) -> List<Spot> { @groups.flat_map(it => it.spots) }
@@ -114,6 +114,10 @@ fn either_pair(one: Spot, other: Spot, within: Distances) -> Pair? {
   if pair_of(one, other, within) is some(pair) { pair } else { pair_of(other, one, within) }
 }
 
+pub fn Waiting.may_pair_with(self, spot: Spot, within: Distances) -> Bool {
+  @spots.any(it => either_pair(it, spot, within) is not none)
+}
+
 fn level_among(spot: Spot, others: [Spot], within: Distances) -> Int {
   others.filter_map(it => either_pair(spot, it, within)?.level).max() else spot.level
 }
@@ -168,7 +172,7 @@ pub fn Model.of(source: Inspection) -> Model {
   waiting = held.map(finding => {
     own = possible.filter(it => it.finding.id == finding.id)
     worst = own.map(it => level_among(it, possible, source.distances)).max() else own_level(finding)
-    Waiting { finding, worst }
+    Waiting { finding, worst, spots: own }
   })
 
   Model { groups: groups_of(raised.sorted_by(it => it.from), source.distances), waiting }
