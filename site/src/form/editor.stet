@@ -123,7 +123,12 @@ pub view Editor() {
     <Fields entry={edit @entry} ground={work.levee} mistake={@mistake}/>
     <div aria-live="polite">
       if @preview is some(rated) {
-        <Preview rated={rated} ground={work.levee} has_length={@entry.read_length() is not none}/>
+        <Preview
+          rated={rated}
+          held_across={work.report.held_across_from(rated.placed, work.current.distances)}
+          ground={work.levee}
+          has_length={@entry.read_length() is not none}
+        />
       }
     </div>
     <footer>

@@ -165,4 +165,11 @@ test "the form doesn't say that nothing lines up, when a held finding may" {
   type_place(tab, "33+10", "10")
   tab.click("Reach A")
   expect preview(tab)[2..] == ["It may line up with #5 Clear seepage, which is held."]
+
+  // A held finding that's moved to the other side doesn't line up with its old self.
+  tab.click("Clear")
+  tab.click("Clarify #5")
+  tab.click("Riverside")
+  tab.click("Reach A")
+  expect preview(tab)[2..] == ["Nothing lines up with it across the levee."]
 }

@@ -8,3 +8,4 @@
 }
 
 p { margin: 0 }
+.pending { color: var(--query) }

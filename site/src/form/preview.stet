@@ -2,10 +2,11 @@
 import ../report/cross_section { CrossSection }
 import ../rules/crossing { Rated }
 import ../rules/levee { Levee }
+import ../rules/report { Held }
 import ../views/symbols { PriorityBadge }
 import ../wording
 
-pub view Preview(rated: Rated, ground: Levee, has_length: Bool) {
+pub view Preview(rated: Rated, held_across: [Held], ground: Levee, has_length: Bool) {
   span = rated.placed.span
   own = rated.placed.finding
 
@@ -34,7 +35,10 @@ pub view Preview(rated: Rated, ground: Levee, has_length: Bool) {
         " with {wording.title(found.across_from(own.side))}, {wording.apart(found)}"
       </p>
     }
-    if rated.crossings.is_empty() {
+    for it in held_across key it.finding.id {
+      <p class="pending">"It may line up with {wording.title(it.finding)}, which is held."</p>
+    }
+    if rated.crossings.is_empty() and held_across.is_empty() {
       <p class="muted">"Nothing lines up with it across the levee."</p>
     }
   </div>

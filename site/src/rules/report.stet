@@ -99,6 +99,14 @@ pub fn Report.at_worst(self, waiting: Held, distances: Distances) -> Priority {
   worst else waiting.finding.condition.priority
 }
 
+// The held findings that would line up with this one, at any place where they could be.
+pub fn Report.held_across_from(self, placed: Placed, distances: Distances) -> List<Held> {
+  @held.filter(
+    it => it.finding.id != placed.finding.id
+      and it.candidates.any(there => between(placed, there, distances) is not none)
+  )
+}
+
 pub fn Report.of(source: Inspection) -> Report {
   spec members = result.stretches.flat_map(it => it.members)
 
