@@ -93,3 +93,16 @@ test "the engineer is told where a held boil was seen, on paper and in the sprea
   tab.click("Download for a spreadsheet")
   expect tab.downloads()[0].text().contains(given)
 }
+
+test "a printout has all of the cover's text, even what's still being typed" {
+  tab = open_tab("/")
+  tab.click("Report")
+  inspectors = "R. Tolliver, A. Boudreaux and C. Washington-Pruitt"
+  crest = "Crested at 48.6 ft on May 11 at the Greenville gage, with a second crest due on June 2"
+  tab.type("Inspector", inspectors)
+  tab.type("High water", crest)
+  tab.resize(720, 1000)
+  tab.set_printing(true)
+  expect tab.is_visible(inspectors) and tab.is_visible(crest)
+  expect not tab.overflows_horizontally(css(".cover"))
+}
