@@ -106,3 +106,24 @@ test "a printout has all of the cover's text, even what's still being typed" {
   expect tab.is_visible(inspectors) and tab.is_visible(crest)
   expect not tab.overflows_horizontally(css(".cover"))
 }
+
+// Paper can't be scrolled, so a box that would need it loses text.
+test "a printout keeps the whole report, and has no box to scroll or button to press" {
+  set_time_limit(120s)
+  words = "Long words about the levee ".repeat(8)
+  var source = sample.inspection()
+  (source.levee.name, source.cover.inspector, source.cover.high_water) = (words, words, words)
+  for edit it in source.levee.landmarks { it.name = "{it.id} {words}" }
+  for edit it in source.findings { it.note = copy words }
+  tab = open_with(source)
+  tab.click("Report")
+  parts = css(".stamp, .totals, .held p, article, .method")
+  controls = css("input:not([type=date]), textarea, select, button:not([inert] *)")
+  on_screen = tab.texts(parts)
+  expect tab.is_visible(controls)
+  tab.resize(720, 1000)
+  tab.set_printing(true)
+  expect on_screen.size == 10 and tab.texts(parts) == on_screen
+  expect not tab.is_visible(controls)
+  expect not tab.overflows_horizontally(css("html"))
+}
