@@ -44,5 +44,7 @@ p { margin: 0 }
 
 @media print {
   .tools { display: none }
+  .cover label { display: block }
+  .stamp { margin-inline-end: 0.5rem }
   .sheet { padding: 0; border: 0; box-shadow: none; background: none }
 }

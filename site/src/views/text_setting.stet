@@ -19,4 +19,5 @@ pub view TextSetting(text: Str, on.set: Text) {
     }
     on.blur={@typed = none}
   />
+  <span>{@typed else text}</span>
 }
