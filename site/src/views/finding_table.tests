@@ -36,3 +36,10 @@ test "looking for emergencies finds a held finding that could be one" {
   wait(1s)
   expect tab.texts(css(".row-link")) == ["#5"]
 }
+
+test "a finding is found by its number, as the page writes it" {
+  tab = open_tab("/")
+  tab.type(css("input[type=search]"), "#4")
+  wait(1s)
+  expect tab.texts(css(".row-link")) == ["#4"]
+}
