@@ -13,6 +13,7 @@ import ./symbols { KindIcon, PriorityBadge }
 
 data Row {
   id: Int,
+  tag: Text,
   kind: Kind,
   condition: Text,
   note: Text,
@@ -32,6 +33,7 @@ Row is fields.Fields
 fn Row.of(entry: Finding, ground: Levee) -> Row {
   Row {
     id: entry.id,
+    tag: "#{entry.id}",
     kind: entry.condition.kind,
     condition: entry.condition.label,
     note: entry.note,
@@ -64,7 +66,7 @@ const priority_options =
 
 pub view FindingTable() {
   live columns = [
-    data_table.column("id", "No."),
+    data_table.column("id", "No.", also_shows: ["tag"]),
     data_table.column("condition", "Finding", also_shows: ["note", "kind"]),
     data_table.column("side", "Side", filter: true),
     data_table.column("stations", "Stations", sortable: false, also_shows: ["given"]),
@@ -93,7 +95,7 @@ pub view FindingTable() {
           aria-current={editor.open_id == row.id}
           on.click={editor.open(row.id)}
         >
-          "#{row.id}"
+          {row.tag}
         </button>
         "condition" => <div>
           <span class="what"><KindIcon kind={row.kind}/>{row.condition}</span>
