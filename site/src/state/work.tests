@@ -238,3 +238,12 @@ test "whichever form's save fails, the page warns until a later one has stored i
   tab.reload()
   expect tab.browser_messages().is_empty()
 }
+
+test "a tab that was asleep can't remove a landmark that another tab has since measured from" {
+  tab = open_tab("/")
+  change_elsewhere(tab, true, it => it.delete(2))
+  tab.click("Levee & rules")
+  change_elsewhere(tab, false, it => it.findings[0].position = :landmark(1, 320, :downstream))
+  tab.click("Remove Ferry Road ramp")
+  expect stored(tab).levee.landmarks.size == 4 and tab.is_disabled("Remove Ferry Road ramp")
+}
