@@ -94,6 +94,19 @@ pub fn Inspection.put_landmark(edit self, id: Int?, name: Str, mark: Mark) {
   @levee.landmarks.push(Landmark { id: @unused_landmark_id(), name, mark })
 }
 
+// allow(slow-guard): a levee has a few dozen landmarks at most.
+pub fn Inspection.remove_landmark(edit self, id: Int) {
+  claim @findings == old @findings and @levee.survey == old @levee.survey
+  claim if @measured_from(id).is_empty() { @levee.landmark(id) is none }
+
+  // No finding loses its place.
+  claim every it in @findings {
+    if it.position is :landmark(used, _, _) { @levee.landmark(used) == (old @levee).landmark(used) }
+  }
+
+  @levee.landmarks.retain(it => it.id != id)
+}
+
 fn Inspection.unused_landmark_id(self) -> Int {
   claim every it in @levee.landmarks { it.id < result }
   claim every it in @findings {

@@ -17,7 +17,7 @@ test "an inspection reads back from JSON, unless two findings share a number" {
 
 test "a new landmark isn't taken for one that an opened file lacks, or numbers 0" {
   var opened = sample.inspection()
-  opened.levee.remove_landmark(4)
+  opened.levee.landmarks.truncate(3)
   opened.levee.landmarks[0].id = 0
   opened.put_landmark(none, "Big oak", Mark { station: 2000 })
   expect opened.levee.landmarks.map(it => "{it.id} {it.name}")

@@ -104,6 +104,3 @@ pub fn Levee.possible_feet(self, position: Position) -> List<Int> {
 
   feet.filter(foot => 0 <= foot <= @survey.length())
 }
-
-// allow(slow-guard): a levee has a few dozen landmarks at most.
-pub fn Levee.remove_landmark(edit self, id: Int) { @landmarks.retain(it => it.id != id) }

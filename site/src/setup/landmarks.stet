@@ -41,7 +41,7 @@ view LandmarkRow(landmark: Landmark, on.edit) {
 
   fn remove() {
     id = landmark.id
-    work.change(it => it.levee.remove_landmark(id))
+    work.change(it => it.remove_landmark(id))
   }
 
   <li>
@@ -114,13 +114,13 @@ view LandmarkDialog(landmark: Landmark?, on.close) {
     skip if running
 
     id = landmark?.id
-    saved = work.latest().levee.landmarks.first_where(it => it.id == id)
+    ground = work.latest().levee
     (checked, mark) = (checked_name(@name, id), checked_mark(@place)) catch it {
       @problem = it.message
       return
     }
 
-    if saved is some(newer) and newer != landmark {
+    if ground.landmarks.first_where(it => it.id == id) is some(newer) and newer != landmark {
       now = "{newer.name}, at {station.write(newer.mark.station)}"
       if not await confirm_overwrite("This landmark", now) { return }
     }
