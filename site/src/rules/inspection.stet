@@ -94,6 +94,7 @@ pub fn Inspection.put_landmark(edit self, id: Int?, name: Str, mark: Mark) {
   @levee.landmarks.push(Landmark { id: @unused_landmark_id(), name, mark })
 }
 
+// Does nothing while a finding is measured from the landmark.
 // allow(slow-guard): a levee has a few dozen landmarks at most.
 pub fn Inspection.remove_landmark(edit self, id: Int) {
   claim @findings == old @findings and @levee.survey == old @levee.survey
@@ -104,7 +105,7 @@ pub fn Inspection.remove_landmark(edit self, id: Int) {
     if it.position is :landmark(used, _, _) { @levee.landmark(used) == (old @levee).landmark(used) }
   }
 
-  @levee.landmarks.retain(it => it.id != id)
+  if @measured_from(id).is_empty() { @levee.landmarks.retain(it => it.id != id) }
 }
 
 fn Inspection.unused_landmark_id(self) -> Int {
