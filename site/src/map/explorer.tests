@@ -117,3 +117,38 @@ test "pointing at the map settles a station that the inspector was unsure of" {
   click_ground(tab, 2100, 190.0)
   expect tab.is_checked("Reach A") and not tab.is_checked("Not sure yet")
 }
+
+test "a pinch zooms about the ground between the fingers, and picks no place" {
+  tab = open_tab("/")
+  (map, middle) = (css(".map > svg"), x_of(tab, 3000))
+  before = ruler_x(tab, "4,000 ft") - middle
+  tab.finger_down(map, middle - 50.0, 158.0)
+  tab.finger_down(map, middle + 50.0, 158.0, finger: 2)
+  tab.finger_move(map, middle - 100.0, 158.0)
+  tab.finger_move(map, middle + 100.0, 158.0, finger: 2)
+  tab.finger_up()
+  tab.finger_up(finger: 2)
+  expect (ruler_x(tab, "3,000 ft") - middle).abs() < 2.0
+  expect (ruler_x(tab, "4,000 ft") - middle - 2.0 * before).abs() < 2.0
+  expect tab.value("Starts at station") == ""
+}
+
+test "the wheel moves the map only when it's turned sideways" {
+  tab = open_tab("/")
+  tab.click("Zoom in")
+  before = ruler_x(tab, "3,000 ft")
+  tab.scroll_by(css(".map > svg"), 10.0, 40.0)
+  expect ruler_x(tab, "3,000 ft") == before
+  tab.scroll_by(css(".map > svg"), 80.0, 0.0)
+  expect (ruler_x(tab, "3,000 ft") - before + 80.0).abs() < 0.5
+}
+
+test "the keyboard zooms and moves the map, and opens a pin" {
+  tab = open_tab("/")
+  tab.press_in("Map of the levee", "+")
+  before = ruler_x(tab, "3,000 ft")
+  tab.press("right")
+  expect ruler_x(tab, "3,000 ft") < before
+  tab.press_in("#7 Open crack, Routine", "enter")
+  expect tab.is_visible("Finding #7")
+}
