@@ -38,10 +38,11 @@ pub view Explorer() {
     }
   }
 
+  // The zoom comes first, since it may make the room for the move.
   fn follow(motion: Motion) {
-    share = (motion.x - margin) / (@width - 2.0 * margin)
-    moved = @shown.moved(-motion.dx / @scale.pixels_per_foot(), @length)
-    @chosen = moved.zoomed(motion.scale, share, @length)
+    share = (motion.x - motion.dx - margin) / (@width - 2.0 * margin)
+    zoomed = Scale { shown: @shown.zoomed(motion.scale, share, @length), width: @width }
+    @chosen = zoomed.shown.moved(-motion.dx / zoomed.pixels_per_foot(), @length)
   }
 
   fn lift(pointer: PointerEvent) {
