@@ -9,6 +9,15 @@ It's written in Stet, whose pages are experimental. It has only been tried in Ch
 priorities come from sample rules, which are no agency's standard,** and the levee that it opens
 with is invented.
 
+## Questions for the owner
+
+- **Should Watch findings count as repair length?** They do now, though their advice is only to look
+  again. Stretches that are just watched make up 150 of the sample's 580 ft.
+- **Should a foot that's damaged on both slopes count once?** It does, which is the brief's rule read
+  strictly, though a crew would have two slopes to mend there.
+- **Do any of the district's levees have stations that fall going downstream?** Those can't be
+  entered, since each reach's numbers have to rise.
+
 ## Using it
 
     stet run --watch    # serves it at http://127.0.0.1:8080
@@ -20,6 +29,17 @@ with is invented.
 - **Report** has the stretches, worst first, to print or to download as CSV.
 - **Levee & rules** has the stationing and its jumps, the landmarks, and each rule's distance.
 - **File** starts afresh, and saves or opens an inspection. Undo lasts until the page is reloaded.
+
+## Keeping work
+
+- Each change is stored at once, where it outlasts a browser that's killed. If the browser won't
+  store it, the page says so until a later save works, and Save to a file still has everything.
+- Text that's still in a form isn't stored. The page asks before a reload, a closed tab or the File
+  menu would lose it, but a phone may discard a tab without asking.
+- Tabs share one inspection. A change in one ends the Undo history of the others. A form asks before
+  it replaces a finding, survey or landmark that has changed since it was opened.
+- If what was stored can't be read, the page says so, and the next change sets that text aside in
+  the browser's storage. The page has no way to get it back.
 
 ## The sample rules
 
@@ -53,8 +73,9 @@ with is invented.
   An answer is asked for again if the survey moves the places that it chose between.
 - A held finding's worst case is taken over every place where its station, or its landmark's, would
   have it start, even if it would then run past the end. If there's no such place, it's shown as
-  what it is by itself. The worst case is in the notice of held findings and the spreadsheet's
-  Remarks. The Priority columns give a held finding's own priority.
+  what it is by itself. The notice of held findings, the table and the spreadsheet all list it at
+  its worst case, with its position as it was given. It raises no other finding until it's placed,
+  but the form says when a finding may line up with it.
 
 ## What's proved
 
@@ -92,14 +113,15 @@ What goes in and comes out:
 
 - The spreadsheet has a row for each stretch and each held finding of the report that it's given.
   A stretch's priority, stations, feet and repair length are under their own headings, and the
-  lengths add up to the report's total. A held finding's row has no stations or length, and ends
-  with its worst case. The proof stops at the cells, and writing them to the file is only tested.
+  lengths add up to the report's total. A held finding's row has no stations or repair length,
+  and its Priority is its worst case. The proof stops at the cells, and writing them to the file is
+  only tested.
 - The finding that the form gives has the condition, side, position and length that were entered,
   and no choice of place but the inspector's. It has a place on the levee unless they said "Not sure
   yet", and one that has a place is never refused. Reading the typed numbers is only tested, and so
   is tying the controls to the form.
 - Recording or deleting a finding leaves the others alone, and saving a landmark changes no other
-  that a finding is measured from.
+  that a finding is measured from. A landmark is removed only if no finding is measured from it.
 
 ## What's checked as it runs
 
@@ -114,20 +136,22 @@ A file or saved inspection that breaks this is refused.
   page. Other tests compare the sample's screens with answers that were worked out by hand.
 - The report's values and the CSV's text are compared with that model on many more inspections.
   No proof covers the counts of pairs and of raised findings, which of two equally grave rules a
-  pair is named after, or the spreadsheet's lists of a stretch's findings and pairs.
+  pair is named after, the spreadsheet's lists of a stretch's findings and pairs, or the position
+  that's shown for a held finding.
 - That answering the open questions never makes a held finding worse than was said.
-- Each condition's kind, the rules' first distances, the wording, the map's drawing, the cross
-  sections, editing the survey, saving and Undo.
+- Each condition's kind, the rules' first distances, the wording, the map's drawing and gestures,
+  the cross sections, the printout's text, editing the survey, Undo, and keeping work.
 
 `stet prove --thorough` and `stet test --thorough --scripts` check it all. The page tests need
-Chromium. Pinching and the wheel on the map have no tests, and printing has only been looked at.
+Chromium. Killing the browser, and zooming the map with Ctrl and the wheel, have only been tried by
+hand. How a printout breaks into pages isn't tested.
 
 ## The code
 
 | In site/src | |
 |-|-|
 | rules | Stations, placing, lining up, grouping and the report. It has no vars or views. |
-| state | The saved inspection, and Undo. |
+| state | The saved inspection, Undo, and the questions that are asked before work is lost. |
 | form, map, report, setup | The finding form, the strip map, the engineer's report, and the levee's settings. |
 | views | The Inspect screen, its table, the File menu, and what the screens share. |
 
