@@ -9,14 +9,15 @@ It's written in Stet, whose pages are experimental. It has only been tried in Ch
 priorities come from sample rules, which are no agency's standard,** and the levee that it opens
 with is invented.
 
-## Questions for the owner
+## What the owner has decided
 
-- **Should Watch findings count as repair length?** They do now, though their advice is only to look
-  again. Stretches that are just watched make up 150 of the sample's 580 ft.
-- **Should a foot that's damaged on both slopes count once?** It does, which is the brief's rule read
-  strictly, though a crew would have two slopes to mend there.
-- **Do any of the district's levees have stations that fall going downstream?** Those can't be
-  entered, since each reach's numbers have to rise.
+- **Watch findings don't count as repair length.** A foot is *to repair* if a placed finding that's
+  Routine or worse, after any raise, lies on it, on either side. It's *to watch* if only Watch
+  findings lie on it, whatever its stretch's priority. "Repair length" always means the feet to
+  repair. The totals, the cards and the spreadsheet give the feet to watch beside it.
+- **A foot that's damaged on both slopes counts once.**
+- **Stations have to rise going downstream.** That's a limit: a levee whose stations fall can't be
+  entered.
 
 ## Using it
 
@@ -65,8 +66,8 @@ with is invented.
   distance. Both go one step above the worse of the two, and at least to the rule's level. A raise
   doesn't pass on down a chain.
 - Findings share a stretch if they line up or are within 50 ft, which can be changed.
-- A repair length is the feet that have a finding on either side. A foot that's damaged on both
-  sides counts once, and sound ground inside a stretch doesn't count.
+- Sound ground inside a stretch is neither to repair nor to watch. The overlap is what the findings'
+  own lengths come to, less both the feet to repair and the feet to watch.
 - An inspector who can't tell which place a station means can say so. The finding is then *held*:
   it's in no stretch, it's shown with the worst that it could turn out to be, and the report is
   stamped Draft. The same happens to a finding that a change to the survey leaves without a place.
