@@ -85,8 +85,10 @@ panics, and none says what a screen draws.
 
 The brief's three rules, in site/src/rules:
 
-- **No foot is counted twice.** Each stretch's repair length, and the total, is exactly the number
-  of feet that have a placed finding on them. No two stretches share any ground.
+- **No foot is counted twice.** In each stretch and in the totals, the feet to repair and the feet
+  to watch are exactly those defined above, and together they're the number of feet that have a
+  placed finding on them. A stretch has nothing to repair just when its priority is Watch. No two
+  stretches share any ground.
 - **A station that occurs in two places has to be clarified.** A finding is placed only at the one
   foot that has its station, or at the foot that was chosen, or at its distance from a landmark
   that's placed in that way. It's held only if there's no such foot at which it fits on the levee.
@@ -108,15 +110,15 @@ The rest of the report:
 - A held finding has just the places at which it might start. Its worst case is the worst pair that
   it would make at any of them, with a placed finding or another held one, or else its own priority.
 - Worst first lists each stretch once, and none below a milder one. The count of urgent stretches is
-  exact, and the overlap is the placed findings' lengths less the repair length.
+  exact, and the overlap is the placed findings' lengths less the feet to repair and to watch.
 
 What goes in and comes out:
 
 - The spreadsheet has a row for each stretch and each held finding of the report that it's given.
-  A stretch's priority, stations, feet and repair length are under their own headings, and the
-  lengths add up to the report's total. A held finding's row has no stations or repair length,
-  and its Priority is its worst case. The proof stops at the cells, and writing them to the file is
-  only tested.
+  A stretch's priority, stations, feet, repair length and watch length are under their own headings.
+  Both lengths are numbers, even 0, and each column adds up to the report's total. A held finding's
+  row has no stations and neither length, and its Priority is its worst case. The proof stops at the
+  cells, and writing them to the file is only tested.
 - The finding that the form gives has the condition, side, position and length that were entered,
   and no choice of place but the inspector's. It has a place on the levee unless they said "Not sure
   yet", and one that has a place is never refused. Reading the typed numbers is only tested, and so

@@ -8,7 +8,8 @@ test "the first screen sums up the sample" {
   expect tab.texts(css(".totals dd")) == [
     "6",
     "3 urgent or worse",
-    "580 ft",
+    "415 ft",
+    "165 ft to watch",
     "60 ft of overlap taken out",
     "2",
     "4 findings raised",
@@ -24,7 +25,8 @@ test "two tabs share the inspection, and neither undoes or overwrites the other'
   type_place(second, "13+00", "7")
   first.click("Add finding")
   second.click("Add finding")
-  expect totals(first) == ["8", "592 ft", "2", "12 of 13"] and first.is_disabled("Undo")
+  expect totals(first) == ["8", "415 ft", "2", "12 of 13", "177 ft to watch"]
+    and first.is_disabled("Undo")
 
   // The first tab is in the middle of changing #12 when the second deletes it.
   first.click("Open #12")

@@ -10,8 +10,11 @@ pub fn open_with(source: Inspection) -> BrowserTab {
   tab
 }
 
-// The four large figures: stretches, repair length, pairs and findings placed.
-pub fn totals(tab: BrowserTab) -> List<Text> { tab.texts(css(".totals dt + dd")) }
+// The four large figures: stretches, repair length, pairs and findings placed. Then the feet to
+// watch.
+pub fn totals(tab: BrowserTab) -> List<Text> {
+  tab.texts(css(".totals dt + dd")) + tab.texts(css(".totals .watched"))
+}
 
 pub fn preview(tab: BrowserTab) -> List<Text> { tab.texts(css(".preview p")) }
 

@@ -23,13 +23,14 @@ fn stations(ground: Levee, from: Int, to: Int) -> Text { end_labels(ground, from
 
 fn expect_totals(tab: BrowserTab, expected: Model) {
   (groups, spots, held) = (expected.groups, expected.spots(), expected.waiting.size)
-  repair = groups.sum(it => it.feet)
-  overlap = recorded_feet(spots) - repair
+  (repair, watch) = (groups.sum(it => it.repair), groups.sum(it => it.watch))
+  overlap = recorded_feet(spots) - repair - watch
   raised = spots.count(it => it.level > own_level(it.finding))
   expect tab.texts(css(".totals dd")) == [
     "{groups.size}",
     "{groups.count(it => it.level >= 2)} urgent or worse",
     feet(repair),
+    "{feet(watch)} to watch",
     if overlap > 0 { "{feet(overlap)} of overlap taken out" } else { "No findings overlap" },
     "{groups.sum(it => it.pairs.size)}",
     "{raised.with_noun("finding", "findings")} raised",
@@ -49,11 +50,17 @@ fn expect_card(tab: BrowserTab, number: Int, group: Group, ground: Levee) {
   card = "[data-stretch='{number}']"
   expect tab.texts(css("{card} .advice")) == ["{levels[group.level]} {advice[group.level]}"]
 
-  var length = "{feet(group.feet)} to repair"
+  var length = match (group.repair, group.watch) {
+    (repair, 0) => "{feet(repair)} to repair"
+    (0, watch) => "{feet(watch)} to watch"
+    (repair, watch) => "{feet(repair)} to repair and {feet(watch)} to watch"
+  }
+
+  counted = group.repair + group.watch
   (spread, recorded) = (group.to - group.from, recorded_feet(group.spots))
-  if spread != group.feet { length.add(", spread over {feet(spread)}") }
-  if recorded != group.feet {
-    length.add(" ({feet(recorded)} recorded, less {feet(recorded - group.feet)} of overlap)")
+  if spread != counted { length.add(", spread over {feet(spread)}") }
+  if recorded != counted {
+    length.add(" ({feet(recorded)} recorded, less {feet(recorded - counted)} of overlap)")
   }
 
   expect tab.texts(css("{card} .length")) == [length]

@@ -14,7 +14,7 @@ test "a small burrow is raised by wet ground across from it, and is still there 
   tab.click("Add finding")
   expect tab.is_visible("Saved #12 Small holes.")
   tab.reload()
-  expect totals(tab) == ["6", "590 ft", "3", "11 of 12"]
+  expect totals(tab) == ["6", "495 ft", "3", "11 of 12", "95 ft to watch"]
 }
 
 test "a distance from a landmark is converted across a jump" {
@@ -35,7 +35,7 @@ test "a finding that overlaps others adds only its new feet" {
   tab.click("Landside")
   type_place(tab, "45+50", "70")
   tab.click("Add finding")
-  expect totals(tab)[1] == "600 ft"
+  expect totals(tab)[1] == "415 ft" and totals(tab)[4] == "185 ft to watch"
   expect tab.is_visible("110 ft of overlap taken out")
 }
 
@@ -54,7 +54,7 @@ test "a station that occurs twice isn't saved until it's clarified" {
   expect preview(tab).is_empty() and not tab.is_checked("Reach B")
   tab.click("Not sure yet")
   tab.click("Add finding")
-  expect totals(tab) == ["6", "580 ft", "2", "10 of 12"]
+  expect totals(tab) == ["6", "415 ft", "2", "10 of 12", "165 ft to watch"]
 }
 
 test "a number at the very jump is offered in both of its reaches" {
@@ -108,13 +108,14 @@ test "clarifying the held seepage one way is routine, and the other way is an em
   tab.click("Clarify #5")
   tab.click("Reach A")
   tab.click("Save changes")
-  expect totals(tab) == ["7", "620 ft", "2", "11 of 11"] and cells(tab, 5)[6] == "Routine"
+  expect totals(tab) == ["7", "455 ft", "2", "11 of 11", "165 ft to watch"]
+    and cells(tab, 5)[6] == "Routine"
   expect not tab.is_visible("Clarify #5")
   tab.click("Open #5")
   expect tab.is_checked("Reach A")
   tab.click("Reach B")
   tab.click("Save changes")
-  expect totals(tab) == ["6", "620 ft", "3", "11 of 11"]
+  expect totals(tab) == ["6", "455 ft", "3", "11 of 11", "165 ft to watch"]
   expect (cells(tab, 4)[6], cells(tab, 5)[6])
     == ("Emergency ↑ from Urgent", "Emergency ↑ from Routine")
 }
@@ -132,9 +133,11 @@ test "deleting one of a pair lowers the other, and Undo and Redo go back and for
   tab = open_tab("/")
   tab.click("Open #1")
   tab.click("Delete")
-  expect cells(tab, 2)[6] == "Watch" and totals(tab) == ["6", "550 ft", "1", "9 of 10"]
+  expect cells(tab, 2)[6] == "Watch"
+    and totals(tab) == ["6", "325 ft", "1", "9 of 10", "225 ft to watch"]
   tab.click("Undo")
-  expect totals(tab) == ["6", "580 ft", "2", "10 of 11"] and tab.is_disabled("Undo")
+  expect totals(tab) == ["6", "415 ft", "2", "10 of 11", "165 ft to watch"]
+    and tab.is_disabled("Undo")
   tab.press("ctrl+shift+z")
   expect totals(tab)[3] == "9 of 10"
 }

@@ -98,7 +98,9 @@ view Method() {
     "These priorities come from sample rules, and don't replace an engineer's judgment. "
     "Findings on opposite sides line up within these distances: {reaches}. "
     "Findings share a stretch if they line up or are within {wording.feet(distances.same_stretch)}. "
-    "A repair length counts each damaged foot once, whichever side it's on. "
+    "Each damaged foot is counted once, whichever side it's on. "
+    "It's to repair if a finding that's Routine or worse, after any raise, lies on it, and to watch if only Watch findings do. "
+    "A repair length is the feet to repair, and leaves out the feet to watch. "
     "A letter after a station names its reach, where the number is used more than once."
   </p>
 }

@@ -1,5 +1,5 @@
-import test_tabs { css, open_tab }
-import ../helpers { open_with }
+import test_tabs { BrowserTab, css, open_tab }
+import ../helpers { open_with, type_place }
 import ../rules/sample
 
 with test_tabs
@@ -18,7 +18,7 @@ test "the report lists the stretches worst first, with their lengths and reasons
   expect tab.texts(css("article .priority"))
     == ["Urgent", "Urgent", "Urgent", "Routine", "Watch", "Watch"]
   expect tab.texts(css("[data-stretch='4'] .facts p")) == [
-    "215 ft to repair, spread over 245 ft (275 ft recorded, less 60 ft of overlap)",
+    "200 ft to repair and 15 ft to watch, spread over 245 ft (275 ft recorded, less 60 ft of overlap)",
     "From 3,800 to 4,045 ft along the levee. Start: 100 ft downstream of Cattle gate.",
   ]
   expect tab.has_text(
@@ -31,6 +31,60 @@ test "the report lists the stretches worst first, with their lengths and reasons
   ]
   expect tab.texts(css("[data-stretch='5'] li"))[1]
     == "#10 Large or active den, landside, 60+50 to 60+65, 15 ft. Urgent, raised from Routine. Fresh soil at the mouth."
+}
+
+// The totals' lengths: to repair, to watch and of overlap.
+fn lengths(tab: BrowserTab) -> List<Text> { tab.texts(css(".totals > :nth-child(2) dd")) }
+
+// A card's heading, priority and lengths.
+fn card(tab: BrowserTab, number: Int) -> List<Text> {
+  tab.texts(css("[data-stretch='{number}'] :is(h3, .priority, .length)"))
+}
+
+// The report, after a finding has been added to the sample through the form.
+fn report_with(buttons: [Str], condition: Str, station: Str, length: Str) -> BrowserTab {
+  tab = open_tab("/")
+  for button in buttons { tab.click(button) }
+  tab.type("Condition", condition)
+  type_place(tab, station, length)
+  tab.click("Add finding")
+  tab.click("Report")
+  tab
+}
+
+test "ground that's only watched isn't given as a repair, and the method says so" {
+  tab = open_tab("/")
+  tab.click("Report")
+  expect lengths(tab) == ["415 ft", "165 ft to watch", "60 ft of overlap taken out"]
+  expect card(tab, 2) == ["Stretch 2: 23+50 to 24+30", "Watch", "80 ft to watch"]
+  expect card(tab, 3)[2] == "20 ft to repair"
+  expect tab.has_text(
+    css(".method"),
+    "It's to repair if a finding that's Routine or worse, after any raise, lies on it, and to watch if only Watch findings do.",
+  )
+}
+
+test "a Watch finding that runs on from a repair adds only feet to watch" {
+  tab = report_with(["Wet ground", "Landside"], "Soft, damp ground (Watch)", "45+50", "100")
+  expect card(tab, 4) == [
+    "Stretch 4: 44+00 to 46+50",
+    "Routine",
+    "200 ft to repair and 50 ft to watch (375 ft recorded, less 125 ft of overlap)",
+  ]
+  expect lengths(tab) == ["415 ft", "200 ft to watch", "125 ft of overlap taken out"]
+}
+
+test "a Watch finding that's raised is to repair from end to end" {
+  tab = report_with(["Burrow", "Riverside"], "Small holes (Watch)", "23+60", "5")
+  expect card(tab, 2)[1..] == ["Urgent", "80 ft to repair (85 ft recorded, less 5 ft of overlap)"]
+  expect lengths(tab)[..2] == ["495 ft", "85 ft to watch"]
+}
+
+test "a boil makes its stretch an emergency, but the damp ground around it is still to watch" {
+  tab = report_with(["Wet ground", "Landside"], "Boil carrying soil (Emergency)", "67+00", "5")
+  expect card(tab, 6)[1..]
+    == ["Emergency", "5 ft to repair and 65 ft to watch (75 ft recorded, less 5 ft of overlap)"]
+  expect lengths(tab)[..2] == ["420 ft", "160 ft to watch"]
 }
 
 test "a stretch's cross section has each finding on its own slope" {

@@ -1,6 +1,6 @@
 // The report as CSV: a row for each stretch, and then one for each finding that's held.
 import csv
-import ../rules/coverage { damaged_feet }
+import ../rules/coverage { feet_to_repair, feet_to_watch }
 import ../rules/inspection { Inspection }
 import ../rules/levee { Levee }
 import ../rules/priority { Priority }
@@ -11,7 +11,7 @@ import ../wording
 
 const headings: List<Text> = [
   "Stretch", "Priority", "From station", "To station", "From (ft along)", "To (ft along)",
-  "Repair length (ft)", "Findings", "Remarks",
+  "Repair length (ft)", "Watch length (ft)", "Findings", "Remarks",
 ]
 
 pub fn write(source: Inspection) -> Text {
@@ -28,6 +28,8 @@ spec fn cell(row: [Text], heading: Str) -> Str {
 
 spec fn repair_length(row: [Text]) -> Int { parsed_int(cell(row, "Repair length (ft)")) else 0 }
 
+spec fn watch_length(row: [Text]) -> Int { parsed_int(cell(row, "Watch length (ft)")) else 0 }
+
 spec fn shows_stretch(row: [Text], stretch: Stretch, line: Survey) -> Bool {
   (from, to) = (stretch.span.from, stretch.span.to)
   cell(row, "Priority") == stretch.priority.label
@@ -35,7 +37,8 @@ spec fn shows_stretch(row: [Text], stretch: Stretch, line: Survey) -> Bool {
     and cell(row, "To station") == line.label(to, facing: :back)
     and parsed_int(cell(row, "From (ft along)")) == from
     and parsed_int(cell(row, "To (ft along)")) == to
-    and repair_length(row) == damaged_feet(stretch.members, to)
+    and parsed_int(cell(row, "Repair length (ft)")) == feet_to_repair(stretch.members, to)
+    and parsed_int(cell(row, "Watch length (ft)")) == feet_to_watch(stretch.members, to)
 }
 
 // A held finding is listed at its worst case, so that no sort or filter buries it. It gets no place
@@ -48,6 +51,7 @@ spec fn shows_held(row: [Text], waiting: Held, worst: Priority) -> Bool {
     and cell(row, "From station") == ""
     and cell(row, "To station") == ""
     and cell(row, "Repair length (ft)") == ""
+    and cell(row, "Watch length (ft)") == ""
 }
 
 fn rows(findings: Report, source: Inspection) -> List<List<Text>> {
@@ -60,8 +64,9 @@ fn rows(findings: Report, source: Inspection) -> List<List<Text>> {
     shows_held(result[findings.stretches.size + index], it, findings.at_worst(it, source.distances))
   }
 
-  // Someone who adds up the column gets the report's total.
+  // Someone who adds up either column gets the report's total.
   claim result.sum(row => repair_length(row)) == findings.repair_feet()
+  claim result.sum(row => watch_length(row)) == findings.watch_feet()
 
   line = source.levee.survey
   stretches = findings.stretches
@@ -69,6 +74,7 @@ fn rows(findings: Report, source: Inspection) -> List<List<Text>> {
   held =
     findings.held.map(it => held_row(it, findings.at_worst(it, source.distances), source.levee))
   prove placed.map(row => repair_length(row)) == stretches.map(it => it.repair_feet)
+  prove placed.map(row => watch_length(row)) == stretches.map(it => it.watch_feet)
   placed + held
 }
 
@@ -85,6 +91,7 @@ fn stretch_row(number: Int, stretch: Stretch, line: Survey) -> List<Text> {
     "{stretch.span.from}",
     "{stretch.span.to}",
     "{stretch.repair_feet}",
+    "{stretch.watch_feet}",
     stretch.members.map(it => wording.title(it.placed.finding)).join("; "),
     pairs.join("; "),
   ]
@@ -96,5 +103,5 @@ fn held_row(waiting: Held, worst: Priority, ground: Levee) -> List<Text> {
   why =
     "{wording.as_given(waiting.finding, ground)}. {wording.problem(waiting.problem, ground.survey)}"
   remark = "{why} {wording.outlook(waiting, worst)} {worst.label}."
-  ["Held", worst.label, "", "", "", "", "", wording.title(waiting.finding), remark]
+  ["Held", worst.label, "", "", "", "", "", "", wording.title(waiting.finding), remark]
 }

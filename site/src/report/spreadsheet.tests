@@ -6,21 +6,28 @@ test "the spreadsheet has each stretch, and what's still held" {
   rows = csv.rows(write(sample.inspection()), ',').map(row => row.join(","))
   expect rows.size == 8
   expect rows[4]
-    == "4,Routine,44+00,46+45,3800,4045,215,#6 Shallow slough; #7 Open crack; #8 Small holes,"
+    == "4,Routine,44+00,46+45,3800,4045,200,15,#6 Shallow slough; #7 Open crack; #8 Small holes,"
   expect rows[5]
-    == "5,Urgent,55+40,60+65,4940,5065,105,#9 Open crack; #10 Large or active den,Through opening: #9 and #10"
+    == "5,Urgent,55+40,60+65,4940,5065,105,0,#9 Open crack; #10 Large or active den,Through opening: #9 and #10"
   expect rows[7]
-    == "Held,Emergency,,,,,,#5 Clear seepage,Landside, Station 33+10, 40 ft long. Station 33+10 occurs in 2 places. It could be Emergency."
+    == "Held,Emergency,,,,,,,#5 Clear seepage,Landside, Station 33+10, 40 ft long. Station 33+10 occurs in 2 places. It could be Emergency."
+}
+
+test "each stretch has both lengths, even 0, and a held finding has neither" {
+  rows = csv.rows(write(sample.inspection()), ',')
+  expect rows.map(row => "{row[6]}")
+    == ["Repair length (ft)", "90", "0", "20", "200", "105", "0", ""]
+  expect rows.map(row => "{row[7]}") == ["Watch length (ft)", "0", "80", "0", "15", "0", "70", ""]
 }
 
 test "filtering the spreadsheet for emergencies finds a held finding that could be one" {
   rows = csv.rows(write(sample.inspection()), ',')
-  expect rows.filter(row => row[1] == "Emergency").map(row => "{row[7]}") == ["#5 Clear seepage"]
+  expect rows.filter(row => row[1] == "Emergency").map(row => "{row[8]}") == ["#5 Clear seepage"]
 }
 
 test "an inspection with no findings has just the headings" {
   expect csv.rows(write(sample.inspection().start_over(none)), ',').map(row => row.join("|")) == [
-    "Stretch|Priority|From station|To station|From (ft along)|To (ft along)|Repair length (ft)|Findings|Remarks",
+    "Stretch|Priority|From station|To station|From (ft along)|To (ft along)|Repair length (ft)|Watch length (ft)|Findings|Remarks",
   ]
 }
 
@@ -34,15 +41,15 @@ test "the file reads back as the slow model's report" (seed: u64) {
     names = group.spots.map(it => "#{it.finding.id} {it.finding.condition.label}").join("; ")
     pairs = group.pairs.map(it => "{it.rule}: #{it.riverside} and #{it.landside}").join("; ")
     expect lines[1 + index].join("|")
-      == "{index + 1}|{levels[group.level]}|{ends[0]}|{ends[1]}|{group.from}|{group.to}|{group.feet}|{names}|{pairs}"
+      == "{index + 1}|{levels[group.level]}|{ends[0]}|{ends[1]}|{group.from}|{group.to}|{group.repair}|{group.watch}|{names}|{pairs}"
   }
 
   for index, it in expected.waiting {
     (row, own) = (lines[1 + expected.groups.size + index], own_level(it.finding))
-    expect row[..8].join("|")
-      == "Held|{levels[it.worst]}||||||#{it.finding.id} {it.finding.condition.label}"
-    expect row[8].starts_with("{as_entered(it.finding, source.levee)} ")
+    expect row[..9].join("|")
+      == "Held|{levels[it.worst]}|||||||#{it.finding.id} {it.finding.condition.label}"
+    expect row[9].starts_with("{as_entered(it.finding, source.levee)} ")
     opening = if it.worst > own { "It could be" } else { "By itself it's" }
-    expect row[8].ends_with(". {opening} {levels[it.worst]}.")
+    expect row[9].ends_with(". {opening} {levels[it.worst]}.")
   }
 }

@@ -17,7 +17,10 @@ pub view StretchCard(number: Int, stretch: Stretch, ground: Levee) {
     </header>
     <div class="facts">
       <p class="length">
-        <b>{wording.feet(stretch.repair_feet)}</b>" to repair{arithmetic(stretch)}"
+        if stretch.repair_feet > 0 { <b>{wording.feet(stretch.repair_feet)}</b>" to repair" }
+        if stretch.repair_feet > 0 and stretch.watch_feet > 0 { " and " }
+        if stretch.watch_feet > 0 { <b>{wording.feet(stretch.watch_feet)}</b>" to watch" }
+        {arithmetic(stretch)}
       </p>
       <p class="where">
         "From {span.from.with_commas()} to {wording.feet(span.to)} along the levee."
@@ -47,11 +50,12 @@ pub view StretchCard(number: Int, stretch: Stretch, ground: Levee) {
   </article>
 }
 
-// Shows how the repair length follows from the findings, wherever it isn't their plain sum.
+// Shows how the two lengths follow from the findings, wherever they don't make their plain sum.
 fn arithmetic(stretch: Stretch) -> Text {
-  overlap = stretch.logged_feet() - stretch.repair_feet
+  damaged = stretch.repair_feet + stretch.watch_feet
+  overlap = stretch.logged_feet() - damaged
   var words = ""
-  if stretch.span.length() > stretch.repair_feet {
+  if stretch.span.length() > damaged {
     words.add(", spread over {wording.feet(stretch.span.length())}")
   }
 

@@ -1,15 +1,41 @@
-// The definition that repair lengths are proved against, and two facts about it. None of this runs.
+// The definitions that the lengths are proved against, and facts about them. None of this runs.
 import ./crossing { Rated }
 
-// What a repair length means: walk the levee up to `end`, and count each foot that has a finding.
+// Walk the levee up to `end`, and count each foot that has a finding.
 pub spec fn damaged_feet(findings: [Rated], end: Int) -> Int {
   range_list(0, end).count(foot => findings.any(it => it.placed.span.has(foot)))
+}
+
+// A foot is to repair if a finding that's Routine or worse, after any raise, lies on it.
+pub spec fn feet_to_repair(findings: [Rated], end: Int) -> Int {
+  range_list(0, end).count(
+    foot => findings.any(
+      it => it.placed.span.has(foot) and it.priority is :routine | :urgent | :emergency
+    )
+  )
+}
+
+// It's to watch if only Watch findings lie on it.
+pub spec fn feet_to_watch(findings: [Rated], end: Int) -> Int {
+  range_list(0, end).count(
+    foot => findings.any(it => it.placed.span.has(foot))
+      and findings.all(it => not it.placed.span.has(foot) or it.priority == :watch)
+  )
+}
+
+// Every damaged foot is one or the other, and none is both.
+pub proof fn each_foot_once(findings: [Rated], end: Int) {
+  require end >= 0
+  claim feet_to_repair(findings, end) + feet_to_watch(findings, end) == damaged_feet(findings, end)
+
+  if end > 0 { each_foot_once(findings, end - 1) }
 }
 
 // Walking on past the last finding adds nothing.
 pub proof fn none_past(findings: [Rated], last: Int, end: Int) {
   require 0 <= last <= end and every it in findings { it.placed.span.to <= last }
   claim damaged_feet(findings, end) == damaged_feet(findings, last)
+  claim feet_to_repair(findings, end) == feet_to_repair(findings, last)
 
   if last < end { none_past(findings, last, end - 1) }
 }
@@ -28,4 +54,32 @@ pub proof fn adds_only_new_feet(findings: [Rated], next: Rated, last: Int, end: 
       + max(0, min(end, next.placed.span.to) - max(last, next.placed.span.from))
 
   if end > 0 { adds_only_new_feet(findings, next, last, end - 1) }
+}
+
+// Whether `last` is where the feet to repair end. If there are none, it's any foot up to `start`.
+pub spec fn repairs_end_at(findings: [Rated], last: Int, start: Int) -> Bool {
+  findings.all(it => it.priority == :watch or it.placed.span.to <= last)
+    and (last <= start or findings.any(it => it.priority != :watch and it.placed.span.to == last))
+}
+
+// The same goes for the feet to repair, to which a Watch finding adds nothing.
+pub proof fn adds_only_new_repairs(findings: [Rated], next: Rated, last: Int, end: Int) {
+  require end >= 0 and every it in findings { it.placed.span.from <= next.placed.span.from }
+  require repairs_end_at(findings, last, next.placed.span.from)
+
+  spec new_feet = max(0, min(end, next.placed.span.to) - max(last, next.placed.span.from))
+  claim feet_to_repair(findings + [next], end)
+    == feet_to_repair(findings, end) + if next.priority == :watch { 0 } else { new_feet }
+
+  if end > 0 { adds_only_new_repairs(findings, next, last, end - 1) }
+}
+
+// Findings on either side of `cut` have no foot in common.
+pub proof fn repairs_add_up(upstream: [Rated], downstream: [Rated], cut: Int, end: Int) {
+  require end >= 0 and every it in upstream { it.placed.span.to <= cut }
+  require every it in downstream { cut <= it.placed.span.from }
+  claim feet_to_repair(upstream + downstream, end)
+    == feet_to_repair(upstream, end) + feet_to_repair(downstream, end)
+
+  if end > 0 { repairs_add_up(upstream, downstream, cut, end - 1) }
 }

@@ -1,5 +1,5 @@
 // Groups findings into repair stretches, in one walk down the levee.
-import ./coverage { adds_only_new_feet, damaged_feet, none_past }
+import ./coverage { adds_only_new_feet, damaged_feet, feet_to_repair, none_past, repairs_add_up }
 import ./crossing { Distance, Rated }
 import ./stretch { Stretch }
 
@@ -54,7 +54,8 @@ pub fn group(findings: [Rated], same_stretch: Distance, end: Int) -> List<Stretc
 
   proved require end >= 0 and every it in findings { it.placed.span.to <= end }
   claim result.flat_map(it => it.members) == findings
-  claim result.sum(it => it.repair_feet) == damaged_feet(findings, end)
+  claim result.sum(it => it.repair_feet + it.watch_feet) == damaged_feet(findings, end)
+  claim result.sum(it => it.repair_feet) == feet_to_repair(findings, end)
   claim are_all_apart(result, same_stretch)
   claim every it in result { holds_together(it, same_stretch) }
 
@@ -62,7 +63,7 @@ pub fn group(findings: [Rated], same_stretch: Distance, end: Int) -> List<Stretc
   for at, next in findings {
     // The stretches so far hold just the findings so far, and count each of their feet once.
     invariant stretches.flat_map(it => it.members) == findings[..at]
-      and stretches.sum(it => it.repair_feet) == damaged_feet(findings[..at], end)
+      and stretches.sum(it => it.repair_feet + it.watch_feet) == damaged_feet(findings[..at], end)
     invariant every it in findings[..at] {
       every foot: Int { foot <= tied_up_to or not is_tied(it, foot, same_stretch) }
     }
@@ -75,7 +76,22 @@ pub fn group(findings: [Rated], same_stretch: Distance, end: Int) -> List<Stretc
     tied_up_to = max(tied_up_to, last_tied_foot(next, same_stretch))
   }
 
+  proof total_repairs(stretches, same_stretch, end)
   stretches
+}
+
+// Stretches share no ground, so their feet to repair come to those of the whole levee.
+proof fn total_repairs(stretches: [Stretch], same_stretch: Distance, end: Int) {
+  require are_all_apart(stretches, same_stretch)
+  require end >= 0 and every it in stretches { it.span.to <= end }
+  claim stretches.sum(it => it.repair_feet)
+    == feet_to_repair(stretches.flat_map(it => it.members), end)
+
+  last = stretches.last() else return
+  earlier = stretches[..stretches.size - 1]
+  total_repairs(earlier, same_stretch, end)
+  none_past(last.members, last.span.to, end)
+  repairs_add_up(earlier.flat_map(it => it.members), last.members, last.span.from, end)
 }
 
 // One step of the walk. `done` and `end` are only here for the proof.
@@ -88,7 +104,7 @@ fn extend(
   end: Int,
 ) {
   proved require stretches.flat_map(it => it.members) == done
-  proved require stretches.sum(it => it.repair_feet) == damaged_feet(done, end)
+  proved require stretches.sum(it => it.repair_feet + it.watch_feet) == damaged_feet(done, end)
   proved require are_all_apart(stretches, same_stretch)
   proved require every it in stretches { holds_together(it, same_stretch) }
   proved require every it in done { it.placed.span.from <= next.placed.span.from }
@@ -96,7 +112,7 @@ fn extend(
   proved require joins == any it in done { is_tied(it, next.placed.span.from, same_stretch) }
 
   claim stretches.flat_map(it => it.members) == done + [next]
-  claim stretches.sum(it => it.repair_feet) == damaged_feet(done + [next], end)
+  claim stretches.sum(it => it.repair_feet + it.watch_feet) == damaged_feet(done + [next], end)
   claim are_all_apart(stretches, same_stretch)
   claim every it in stretches { holds_together(it, same_stretch) }
 

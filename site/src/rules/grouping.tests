@@ -42,5 +42,18 @@ test "two findings that line up share a stretch, along with whatever lies betwee
     placed(3, :soft_ground, :landside, 110, 120),
   ])
   expect ids(stretches) == [[1, 2, 3]]
-  expect (stretches[0].priority.label, stretches[0].repair_feet) == ("Urgent", 21)
+  expect (stretches[0].priority.label, stretches[0].repair_feet, stretches[0].watch_feet)
+    == ("Urgent", 20, 1)
+}
+
+test "repairs inside a long Watch finding take just their own feet from it, each once" {
+  stretches = grouped([
+    placed(1, :soft_ground, :landside, 0, 200),
+    placed(2, :den, :landside, 20, 50),
+    placed(3, :open_crack, :landside, 30, 40),
+    placed(4, :den, :landside, 45, 60),
+    placed(5, :slough, :landside, 190, 210),
+    placed(6, :small_holes, :landside, 205, 215),
+  ])
+  expect stretches.map(it => (it.repair_feet, it.watch_feet)) == [(60, 155)]
 }

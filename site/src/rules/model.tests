@@ -10,7 +10,17 @@ pub const levels: List<Text> = ["Watch", "Routine", "Urgent", "Emergency"]
 
 pub data Spot { finding: Finding, from: Int, to: Int, level: Int }
 pub data Pair { rule: Text, riverside: Int, landside: Int, gap: Int, level: Int }
-pub data Group { from: Int, to: Int, level: Int, feet: Int, spots: List<Spot>, pairs: List<Pair> }
+
+pub data Group {
+  from: Int,
+  to: Int,
+  level: Int,
+  repair: Int,
+  watch: Int,
+  spots: List<Spot>,
+  pairs: List<Pair>,
+}
+
 pub data Waiting { finding: Finding, worst: Int, spots: List<Spot> }
 pub data Model { groups: List<Group>, waiting: List<Waiting> }
 
@@ -140,13 +150,23 @@ fn groups_of(spots: [Spot], within: Distances) -> List<Group> {
   groups
 }
 
+fn feet_under(spots: [Spot]) -> Set<Int> {
+  Set.of(spots.flat_map(it => List.filled_by(it.to - it.from, step => it.from + step)))
+}
+
 fn group_of(spots: [Spot], within: Distances) -> Group {
-  damaged = Set.of(spots.flat_map(it => List.filled_by(it.to - it.from, step => it.from + step)))
+  to_repair = feet_under(spots.filter(it => it.level >= 1))
+  var to_watch = 0
+  for foot in feet_under(spots.filter(it => it.level == 0)) {
+    if not to_repair.has(foot) { to_watch += 1 }
+  }
+
   Group {
     from: spots[0].from,
     to: spots.map(it => it.to).max() else 0,
     level: spots.map(it => it.level).max() else 0,
-    feet: damaged.size,
+    repair: to_repair.size,
+    watch: to_watch,
     spots,
     pairs: spots.flat_map(river => spots.filter_map(land => pair_of(river, land, within))),
   }

@@ -1,5 +1,5 @@
 // The report: every finding is either placed in a repair stretch, or held until it can be placed.
-import ./coverage { damaged_feet }
+import ./coverage { damaged_feet, each_foot_once, feet_to_repair, feet_to_watch }
 import ./crossing { Crossing, Distances, Rated, between, rate }
 import ./finding { Finding, Placed }
 import ./grouping { are_all_apart, group, holds_together, is_tied }
@@ -25,19 +25,22 @@ pub fn Report.crossings(self) -> List<Crossing> { @stretches.flat_map(it => it.c
 
 pub fn Report.repair_feet(self) -> Int { @stretches.sum(it => it.repair_feet) }
 
+pub fn Report.watch_feet(self) -> Int { @stretches.sum(it => it.watch_feet) }
+
 pub fn Report.logged_feet(self) -> Int { @members().sum(it => it.placed.span.length()) }
 
 // The feet that would be counted again if each finding were counted by itself.
 pub fn Report.overlap_feet(self) -> Int {
   claim result >= 0
-  claim result + @repair_feet() == @members().sum(it => it.placed.span.to - it.placed.span.from)
+  claim result + @repair_feet() + @watch_feet()
+    == @members().sum(it => it.placed.span.to - it.placed.span.from)
 
   proof never_more_than_logged(@stretches)
-  @logged_feet() - @repair_feet()
+  @logged_feet() - @repair_feet() - @watch_feet()
 }
 
 proof fn never_more_than_logged(stretches: [Stretch]) {
-  claim stretches.sum(it => it.repair_feet)
+  claim stretches.sum(it => it.repair_feet) + stretches.sum(it => it.watch_feet)
     <= stretches.flat_map(it => it.members).sum(it => it.placed.span.length())
 
   if not stretches.is_empty() { never_more_than_logged(stretches[..stretches.size - 1]) }
@@ -120,8 +123,11 @@ pub fn Report.of(source: Inspection) -> Report {
   claim every it in result.held { is_nowhere(source.levee, it.finding) }
   claim every it in result.held { it.finding.are_candidates(it.candidates, source.levee) }
 
-  // The total is the number of feet that have something wrong with them.
-  claim result.repair_feet() == damaged_feet(members, source.levee.survey.length())
+  // Each foot that has something wrong with it is in just one of the two totals.
+  claim result.repair_feet() == feet_to_repair(members, source.levee.survey.length())
+  claim result.watch_feet() == feet_to_watch(members, source.levee.survey.length())
+  claim result.repair_feet() + result.watch_feet()
+    == damaged_feet(members, source.levee.survey.length())
   claim are_all_apart(result.stretches, source.distances.same_stretch)
   claim every it in result.stretches { holds_together(it, source.distances.same_stretch) }
 
@@ -131,6 +137,7 @@ pub fn Report.of(source: Inspection) -> Report {
 
   (placed, held) = place_all(source.findings, source.levee)
   rated = rate_in_order(placed, source.distances)
+  proof each_foot_once(rated, source.levee.survey.length())
   Report {
     stretches: group(rated, source.distances.same_stretch, source.levee.survey.length()),
     held,

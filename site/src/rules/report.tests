@@ -7,21 +7,26 @@ import ./model { Model, levels }
 import ./sample
 import ./survey { Choice, Mark, Reach, Survey }
 
-fn summary(stretch: Stretch) -> (List<Int>, Text, Int) {
-  (stretch.members.map(it => it.placed.finding.id), stretch.priority.label, stretch.repair_feet)
+fn summary(stretch: Stretch) -> (List<Int>, Text, Int, Int) {
+  (
+    stretch.members.map(it => it.placed.finding.id),
+    stretch.priority.label,
+    stretch.repair_feet,
+    stretch.watch_feet,
+  )
 }
 
 test "the sample's report is as worked out by hand" {
   report = Report.of(sample.inspection())
   expect report.stretches.map(summary) == [
-    ([1, 2], "Urgent", 90),
-    ([3], "Watch", 80),
-    ([4], "Urgent", 20),
-    ([6, 7, 8], "Routine", 215),
-    ([9, 10], "Urgent", 105),
-    ([11], "Watch", 70),
+    ([1, 2], "Urgent", 90, 0),
+    ([3], "Watch", 0, 80),
+    ([4], "Urgent", 20, 0),
+    ([6, 7, 8], "Routine", 200, 15),
+    ([9, 10], "Urgent", 105, 0),
+    ([11], "Watch", 0, 70),
   ]
-  expect (report.logged_feet(), report.repair_feet()) == (640, 580)
+  expect (report.logged_feet(), report.repair_feet(), report.watch_feet()) == (640, 415, 165)
   expect report.held.map(it => (it.finding.id, it.problem))
     == [(5, Problem.unclear(3310, [2310, 2710]))]
 }
@@ -140,15 +145,16 @@ test "the stretches are those of a slow model" (sightings: List<Sighting>, dista
 test "the order in which findings were recorded makes no difference" (sightings: List<Sighting>) {
   forward = Report.of(inspection_of(sightings, Distances {})).stretches
   backward = Report.of(inspection_of(sightings.reversed(), Distances {})).stretches
-  expect forward.map(it => (it.span, it.priority, it.repair_feet))
-    == backward.map(it => (it.span, it.priority, it.repair_feet))
+  expect forward.map(it => (it.span, it.priority, it.repair_feet, it.watch_feet))
+    == backward.map(it => (it.span, it.priority, it.repair_feet, it.watch_feet))
 }
 
 test "the whole report is that of a slow model, on a levee with jumps" (seed: u64) {
   source = invented.inspection(seed)
   (report, expected) = (Report.of(source), Model.of(source))
-  expect report.stretches.map(it => (it.span.from, it.span.to, it.priority.label, it.repair_feet))
-    == expected.groups.map(it => (it.from, it.to, levels[it.level][..], it.feet))
+  expect report.stretches.map(
+    it => (it.span.from, it.span.to, it.priority.label, it.repair_feet, it.watch_feet)
+  ) == expected.groups.map(it => (it.from, it.to, levels[it.level][..], it.repair, it.watch))
   expect report.members().map(it => (it.placed.finding, it.placed.span.from, it.priority.label))
     == expected.spots().map(it => (it.finding, it.from, levels[it.level][..]))
   expect report.crossings()
@@ -166,7 +172,8 @@ test "the first invented inspections have every awkward case between them" {
     report = Report.of(source)
     for it in report.stretches {
       seen.add(it.priority.label)
-      if it.logged_feet() > it.repair_feet { seen.add("overlap") }
+      if it.logged_feet() > it.repair_feet + it.watch_feet { seen.add("overlap") }
+      if it.repair_feet > 0 and it.watch_feet > 0 { seen.add("both lengths") }
       if it.crossings().size > 1 { seen.add("several pairs") }
       if it.members[0].priority != it.priority { seen.add("worst isn't first") }
       if it.members[it.members.size - 1].priority != it.priority { seen.add("worst isn't last") }
@@ -190,6 +197,7 @@ test "the first invented inspections have every awkward case between them" {
 
   cases: List<Text> = [
     "overlap",
+    "both lengths",
     "several pairs",
     "worst isn't first",
     "worst isn't last",

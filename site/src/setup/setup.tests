@@ -31,7 +31,7 @@ test "a survey that would unsettle findings says so, and they're held and not lo
   expect tab.has_text(css(".outcome"), "Saving leaves #9, #10, #11 to be clarified.")
   tab.click("Save survey")
   tab.click("Inspect")
-  expect totals(tab) == ["4", "405 ft", "1", "7 of 11"]
+  expect totals(tab) == ["4", "310 ft", "1", "7 of 11", "95 ft to watch"]
   tab.click("Undo")
   expect totals(tab)[3] == "10 of 11"
 }
@@ -119,7 +119,7 @@ test "a shorter seepage distance parts a pair, and the report says what was used
   expect tab.texts(css(".rule b"))
     == ["0 pairs now.", "1 pair now.", "0 pairs now.", "0 pairs now.", "8 stretches now."]
   tab.click("Report")
-  expect totals(tab) == ["8", "580 ft", "1", "10 of 11"]
+  expect totals(tab) == ["8", "325 ft", "1", "10 of 11", "255 ft to watch"]
   expect tab.has_text(css(".method"), "Seepage path, 35 ft; Through opening, 50 ft")
   tab.click("Levee & rules")
   tab.click("Use the sample distances")

@@ -26,7 +26,7 @@ test "an inspection that an earlier version of the page saved is carried on" {
   type_place(tab, "12+00", "5")
   tab.click("Add finding")
   tab.reload()
-  expect totals(tab) == ["7", "555 ft", "1", "10 of 11"]
+  expect totals(tab) == ["7", "325 ft", "1", "10 of 11", "230 ft to watch"]
 }
 
 test "Undo in a tab that was asleep doesn't erase what another tab saved meanwhile" {

@@ -17,7 +17,7 @@ fn open_text(tab: BrowserTab, text: Str) {
 test "a new inspection keeps the levee, and each screen copes with no findings" {
   tab = open_tab("/")
   choose(tab, "New inspection of this levee")
-  expect totals(tab) == ["0", "0 ft", "0", "0 of 0"]
+  expect totals(tab) == ["0", "0 ft", "0", "0 of 0", "0 ft to watch"]
   expect tab.is_visible("No findings yet. Record the first one in the form.")
   tab.click("Report")
   expect tab.is_visible("No findings have been placed, so there are no stretches.")
@@ -58,7 +58,7 @@ test "a saved file opens on another device, and a damaged one changes nothing" {
   expect office.has_text(css(".toast"), "Nothing was changed.") and totals(office)[3] == "10 of 11"
   office.reload()
   open_text(office, text)
-  expect totals(office) == ["7", "585 ft", "2", "11 of 12"]
+  expect totals(office) == ["7", "415 ft", "2", "11 of 12", "170 ft to watch"]
 }
 
 test "the report downloads as a spreadsheet" {

@@ -15,6 +15,7 @@ pub view Totals(findings: Report) {
     <div>
       <dt>"Repair length"</dt>
       <dd>{wording.feet(findings.repair_feet())}</dd>
+      <dd class="watched">"{wording.feet(findings.watch_feet())} to watch"</dd>
       <dd>
         if overlap > 0 {
           "{wording.feet(overlap)} of overlap taken out"
