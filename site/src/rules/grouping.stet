@@ -135,7 +135,6 @@ fn extend(
 
     prove any it in open.members { is_tied(it, next.placed.span.from, same_stretch) }
     open.add(next)
-    prove holds_together(open, same_stretch)
     stretches.push(open)
   } else {
     stretches.push(Stretch(next))

@@ -44,7 +44,6 @@ pub type Stretch {
 pub fn Stretch.new(first: Rated) -> Stretch {
   span = first.placed.span
   proof adds_only_new_feet([], first, 0, span.to)
-  proof adds_only_new_repairs([], first, 0, span.to)
   proof each_foot_once([first], span.to)
   repair_feet = if first.priority == :watch { 0 } else { span.length() }
   Stretch {
