@@ -2,6 +2,7 @@
 import test_tabs { BrowserTab, css }
 import ./helpers { cells, open_with }
 import ./report/spreadsheet
+import ./rules/crossing { Rule }
 import ./rules/invented
 import ./rules/levee { Levee }
 import ./rules/model { Group, Model, Spot, as_entered, end_labels, levels, own_level }
@@ -46,6 +47,17 @@ fn expect_held(tab: BrowserTab, expected: Model, ground: Levee) {
   expect tab.texts(css(".held small")) == expected.waiting.map(it => as_entered(it.finding, ground))
 }
 
+// Every pair that a rule has in the group, and then its explanation, once.
+fn reason(rule: Rule, group: Group) -> Text? {
+  pairs = group.pairs.filter(it => it.rule == rule.label).map(it => {
+    apart = if it.gap == 0 { "directly opposite" } else { "{feet(it.gap)} apart" }
+    "#{it.riverside} and #{it.landside} are {apart}."
+  })
+
+  if pairs.is_empty() { return none }
+  "{rule.label}: {pairs.join(" ")} {rule.reason}"
+}
+
 fn expect_card(tab: BrowserTab, number: Int, group: Group, ground: Levee) {
   card = "[data-stretch='{number}']"
   expect tab.texts(css("{card} .advice")) == ["{levels[group.level]} {advice[group.level]}"]
@@ -66,10 +78,7 @@ fn expect_card(tab: BrowserTab, number: Int, group: Group, ground: Levee) {
   expect tab.texts(css("{card} .length")) == [length]
   expect tab.texts(css("{card} .where"))[0]
     .starts_with("From {group.from.with_commas()} to {feet(group.to)} along the levee.")
-  expect tab.texts(css("{card} .reason")).map(it => "{it.cut('.').0}") == group.pairs.map(it => {
-    apart = if it.gap == 0 { "directly opposite" } else { "{feet(it.gap)} apart" }
-    "{it.rule}: #{it.riverside} and #{it.landside} are {apart}"
-  })
+  expect tab.texts(css("{card} .reason")) == Rule.all.filter_map(rule => reason(rule, group))
 
   for (side, drawn) in [("riverside", ".damage:not(.landside)"), ("landside", ".damage.landside")] {
     kinds = Set.of(

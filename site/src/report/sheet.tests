@@ -87,6 +87,13 @@ test "a boil makes its stretch an emergency, but the damp ground around it is st
   expect lengths(tab)[..2] == ["420 ft", "160 ft to watch"]
 }
 
+test "a card names every pair with its distance, and explains their rule once" {
+  tab = report_with(["Burrow", "Riverside"], "Small holes (Watch)", "18+00", "5")
+  expect tab.texts(css("[data-stretch='1'] .reason")) == [
+    "Seepage path: #1 and #2 are 40 ft apart. #12 and #2 are directly opposite. Water has a way in, and is coming out behind the levee.",
+  ]
+}
+
 test "a stretch's cross section has each finding on its own slope" {
   tab = open_tab("/")
   tab.click("Report")

@@ -1,5 +1,5 @@
 // One repair stretch, as the engineer reads it: where, how long, how soon and why.
-import ../rules/crossing { Rated }
+import ../rules/crossing { Crossing, Rated, Rule }
 import ../rules/levee { Levee }
 import ../rules/span { Span }
 import ../rules/stretch { Stretch }
@@ -31,11 +31,8 @@ pub view StretchCard(number: Int, stretch: Stretch, ground: Levee) {
           }
         }
       </p>
-      for i, found in stretch.crossings() key i {
-        <p class="reason">
-          <b>"{found.rule.label}: "</b>
-          "#{found.riverside.finding.id} and #{found.landside.finding.id} are {wording.apart(found)}. {found.rule.reason}"
-        </p>
+      for rule in Rule.all {
+        <Reason rule={rule} pairs={stretch.crossings().filter(it => it.rule == rule)}/>
       }
     </div>
     <CrossSection
@@ -48,6 +45,18 @@ pub view StretchCard(number: Int, stretch: Stretch, ground: Levee) {
       }
     </ul>
   </article>
+}
+
+// Names each pair that a rule applies to, and explains the rule once.
+view Reason(rule: Rule, pairs: [Crossing]) {
+  if pairs.is_empty() { return }
+  <p class="reason">
+    <b>"{rule.label}: "</b>
+    for i, found in pairs key i {
+      "#{found.riverside.finding.id} and #{found.landside.finding.id} are {wording.apart(found)}. "
+    }
+    {rule.reason}
+  </p>
 }
 
 // Shows how the two lengths follow from the findings, wherever they don't make their plain sum.
