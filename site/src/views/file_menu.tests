@@ -1,5 +1,5 @@
 import test_tabs { BrowserTab, css, open_tab }
-import ../helpers { cells, totals, type_place }
+import ../helpers { cells, stored, totals, type_place }
 
 with test_tabs
 
@@ -59,6 +59,34 @@ test "a saved file opens on another device, and a damaged one changes nothing" {
   office.reload()
   open_text(office, text)
   expect totals(office) == ["7", "415 ft", "2", "11 of 12", "170 ft to watch"]
+}
+
+fn saved_text(tab: BrowserTab) -> Text {
+  choose(tab, "Save to a file")
+  downloads = tab.downloads()
+  downloads[downloads.size - 1].text()
+}
+
+// Opens a file in a browser that has the untouched sample, where nothing is asked first.
+fn expect_refused(tab: BrowserTab, text: Str) {
+  open_text(tab, text)
+  expect tab.stored(:unsent, "inspection") is none and totals(tab)[3] == "10 of 11"
+  expect tab.has_text(css(".toast"), "or it's damaged. Nothing was changed.")
+  tab.reload()
+}
+
+test "a file whose findings or seepage path are misspelled is refused" {
+  (name, slip) = each((`"findings"`, `"finding"`), (`"seepage_path"`, `"seepage_pth"`))
+  tab = open_tab("/")
+  expect_refused(tab, saved_text(tab).replace(name, slip))
+}
+
+test "a file that's saved straight after a new inspection opens, with no findings" {
+  tab = open_tab("/")
+  choose(tab, "New inspection of this levee")
+  office = open_tab("/", browser: "office")
+  open_text(office, saved_text(tab))
+  expect totals(office)[3] == "0 of 0" and stored(office) == stored(tab)
 }
 
 test "the report downloads as a spreadsheet" {
