@@ -1,3 +1,4 @@
+import json
 import test_tabs { BrowserTab, css, open_tab }
 import ../helpers { cells, stored, totals, type_place }
 
@@ -79,6 +80,39 @@ test "a file whose findings or seepage path are misspelled is refused" {
   (name, slip) = each((`"findings"`, `"finding"`), (`"seepage_path"`, `"seepage_pth"`))
   tab = open_tab("/")
   expect_refused(tab, saved_text(tab).replace(name, slip))
+}
+
+test "no misspelled name makes a file open with less than was in it" {
+  set_time_limit(180s)
+  var source = sample.inspection()
+  source.levee.landmarks.truncate(1)
+  source.findings.retain(it => it.id == 4)
+  text = json.encode(source)
+  tab = open_tab("/")
+  for end in 0..text.size {
+    if text.bytes[end..].starts_with(`":`) { expect_refused(tab, "{text[..end]}x{text[end..]}") }
+  }
+}
+
+// What a report depends on, and would otherwise be made up.
+const essentials: List<Text> = [
+  "findings", "distances", "distances.seepage_path", "distances.through_opening",
+  "distances.thinned_section", "distances.both_faces", "distances.same_stretch",
+]
+
+test "an inspection that lacks its findings or a distance is damaged, in a file or in the browser" {
+  set_time_limit(180s)
+  (path, is_null) = (each(essentials).split('.').list(), each(false, true))
+  var damaged = json.parse(json.encode(sample.inspection())).tree()
+  expect damaged.remove_at(path) is not none
+  if is_null { expect damaged.put_at(path, :null) }
+  tab = open_tab("/")
+  expect_refused(tab, damaged.json())
+  for area in [test_tabs.TabStorageArea.local, :unsent] {
+    office = open_tab("/", browser: area.name)
+    office.store(area, "inspection", damaged.json())
+    expect office.has_text(css(".alert"), "couldn't be read")
+  }
 }
 
 test "a file that's saved straight after a new inspection opens, with no findings" {
