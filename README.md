@@ -129,7 +129,9 @@ What goes in and comes out:
 ## What's checked as it runs
 
 No two findings or landmarks share a number, and each length, station and distance is in its range.
-A file or saved inspection that breaks this is refused.
+A file or saved inspection that breaks this is refused, and so is one that lacks its list of findings
+or any of its five distances. A file is also refused if it has a name that the page doesn't write,
+such as a misspelled "note", since what that holds would be lost.
 
 ## What's only tested
 

@@ -4,6 +4,7 @@ import storage
 import extra/undo { History }
 import widgets/toasts
 import ../rules/inspection { Inspection }
+import ../rules/reading
 import ../rules/report { Report }
 import ../rules/sample
 import ./safeguards { ask_before_leaving }
@@ -11,13 +12,14 @@ import ./safeguards { ask_before_leaving }
 var history = History<Inspection>.new(max_steps: 200)
 
 // Earlier versions of the page saved here. It's only read, and only until the first change.
-live earlier_slot = storage.slot("inspection", sample.inspection())
+live earlier_slot = storage.slot("inspection", sample.inspection(), from_text: reading.from_storage)
 
 // Only `:unsent` outlasts a browser that's killed. An undo from before another tab's change would
 // erase that change.
 live slot = storage.slot(
   "inspection",
   @earlier_slot.value,
+  from_text: reading.from_storage,
   area: :unsent,
   on.outside_change: @history.clear(),
 )

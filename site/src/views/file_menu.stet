@@ -10,6 +10,7 @@ import widgets/toasts
 import ../form/editor
 import ../rules/inspection { Cover, Inspection }
 import ../rules/levee { Levee }
+import ../rules/reading
 import ../rules/sample
 import ../rules/survey { Reach, Survey }
 import ../setup/survey_form
@@ -51,7 +52,7 @@ action start(next: Inspection) {
 action open_file(file: File) {
   skip if running
 
-  if json.try_decode<Inspection>(await Files.read_text(file) else "") is some(opened) {
+  if reading.from_file(await Files.read_text(file) else "") is some(opened) {
     _ = await replace_with(opened)
   } else {
     toasts.show(
