@@ -1,0 +1,1 @@
+// The saved inspections that this browser has and the page can't read.
