@@ -39,8 +39,10 @@ with is invented.
   menu would lose it, but a phone may discard a tab without asking.
 - Tabs share one inspection. A change in one ends the Undo history of the others. A form asks before
   it replaces a finding, survey or landmark that has changed since it was opened.
-- If what was stored can't be read, the page says so, and the next change sets that text aside in
-  the browser's storage. The page has no way to get it back.
+- If what was stored can't be read, the page says so, and offers that text as a download, exactly as
+  it was stored. The offer stays through changes and reloads until it's discarded, which asks first.
+  Each different text has its own offer, including any that an earlier version set aside. The offers
+  aren't printed.
 
 ## The sample rules
 
@@ -125,6 +127,8 @@ What goes in and comes out:
   is tying the controls to the form.
 - Recording or deleting a finding leaves the others alone, and saving a landmark changes no other
   that a finding is measured from. A landmark is removed only if no finding is measured from it.
+- The step that discards an unreadable text is taken only after a question has been answered yes.
+  That it removes just that text, and that nothing else loses one, is only tested.
 
 ## What's checked as it runs
 

@@ -7,9 +7,14 @@ import widgets/tooltips
 import ./form/editor
 import ./report/sheet { ReportSheet }
 import ./setup/setup { Setup }
+import ./state/unreadable
 import ./state/work
 import ./views/file_menu { FileMenu }
 import ./views/inspect { Inspect }
+import ./views/unreadable_notice { UnreadableNotice }
+
+// A text that couldn't be read is discarded only after a yes.
+claim before unreadable.discard(_) { dialog.confirm returned true }
 
 table Screen | label: Str {
   inspect    | "Inspect"
@@ -82,11 +87,7 @@ view Page() {
       <FileMenu on.new_levee={@screen = :setup}/>
     </header>
     <main>
-      if work.is_unreadable {
-        <p class="alert warning" role="alert">
-          "The inspection that was last saved in this browser couldn't be read, so this is another."
-        </p>
-      }
+      <UnreadableNotice/>
       if work.has_failed_to_save {
         <p class="alert warning" role="alert">
           "Your latest changes aren't saved, since this browser won't store them. Use File, Save to a file before you leave this page."

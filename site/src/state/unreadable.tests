@@ -1,6 +1,6 @@
 // A saved inspection that can't be read may be a day's work.
 import random
-import test_tabs { BrowserTab, css, open_tab }
+import test_tabs { BrowserTab, css, open_tab, wait }
 import ../helpers { stored, totals, type_place }
 
 with test_tabs
@@ -13,11 +13,17 @@ fn add_finding(tab: BrowserTab) {
 // Downloads each text that the page offers.
 fn offered(tab: BrowserTab) -> List<Text> {
   before = tab.downloads().size
-  for number in 1..=tab.count(css(".unreadable li")) { tab.click("Download text {number}") }
+  for number in 1..=tab.count(css(".unreadable li")) {
+    tab.click("Download text {number}")
+
+    // Chromium drops downloads that come in a burst of more than ten.
+    wait(1s)
+  }
+
   tab.downloads()[before..].map(it => it.text())
 }
 
-fn discard(tab: BrowserTab, number: Int) {
+fn confirm_discard(tab: BrowserTab, number: Int) {
   tab.click("Discard text {number}")
   tab.click("Discard it")
 }
@@ -34,7 +40,7 @@ test "an unreadable inspection is offered through changes and reloads, until it'
   tab.click("Cancel")
   tab.reload()
   expect offered(tab) == ["damaged"]
-  discard(tab, 1)
+  confirm_discard(tab, 1)
   tab.reload()
   expect tab.count(css(".alert")) == 0 and totals(tab)[3] == "11 of 12"
 }
@@ -72,7 +78,7 @@ test "in any run of damage, changes and reloads in two tabs, just what's discard
       else => if not kept.is_empty() {
         index = dice.below(kept.size)
         unwanted = offered(tab)[index]
-        discard(tab, index + 1)
+        confirm_discard(tab, index + 1)
         kept.retain(it => it != unwanted)
       }
     }
@@ -96,7 +102,7 @@ test "a tab that was asleep offers the damage that it missed, and discards only 
   add_finding(tab)
   expect offered(tab) == ["first"] and tab.is_enabled("Undo")
   tab.store(:unsent, "inspection", "second", is_heard: false)
-  discard(tab, 1)
+  confirm_discard(tab, 1)
   expect offered(tab) == ["second"]
 }
 
@@ -108,8 +114,10 @@ test "with no room for a copy, a change doesn't replace the text, and discarding
   add_finding(tab)
   expect offered(tab) == ["damaged"] and tab.stored(:unsent, "inspection") == "damaged"
   tab.set_storage_full(false)
-  discard(tab, 1)
+  confirm_discard(tab, 1)
   expect offered(tab).is_empty() and totals(tab)[3] == "11 of 12"
   add_finding(tab)
   expect stored(tab).findings.size == 13
+  tab.reload()
+  expect tab.count(css(".alert")) == 0
 }

@@ -8,16 +8,17 @@ import ../rules/reading
 import ../rules/report { Report }
 import ../rules/sample
 import ./safeguards { ask_before_leaving }
+import ./unreadable { slot_key }
 
 var history = History<Inspection>.new(max_steps: 200)
 
-// Earlier versions of the page saved here. It's only read, and only until the first change.
-live earlier_slot = storage.slot("inspection", sample.inspection(), from_text: reading.from_storage)
+// Earlier versions of the page saved here. It's used only until the first change.
+live earlier_slot = storage.slot(slot_key, sample.inspection(), from_text: reading.from_storage)
 
 // Only `:unsent` outlasts a browser that's killed. An undo from before another tab's change would
 // erase that change.
 live slot = storage.slot(
-  "inspection",
+  slot_key,
   @earlier_slot.value,
   from_text: reading.from_storage,
   area: :unsent,
@@ -29,10 +30,6 @@ pub live levee = @current.levee
 pub live survey = @levee.survey
 pub live report = Report.of(@current)
 pub live is_sample = @levee == sample.inspection().levee
-
-pub live is_unreadable =
-  @slot.is_unreadable or (@slot.found is none and @earlier_slot.is_unreadable)
-
 pub live has_failed_to_save = @slot.has_failed
 pub live can_undo = @history.can_undo()
 pub live can_redo = @history.can_redo()
@@ -43,8 +40,10 @@ task guard_failed_save {
   await ask_before_leaving()
 }
 
-// What's saved now. `current` may be older, since a frozen tab misses what other tabs save.
+// What's saved now. `current` may be older, since a frozen tab misses what other tabs save, and any
+// damage too.
 pub fn latest() -> Inspection {
+  unreadable.gather()
   @slot.read_again()
   @current
 }
@@ -52,6 +51,10 @@ pub fn latest() -> Inspection {
 // Saves a change as one step that can be undone.
 pub fn change<R: Owned>(make_change: pure fn(edit Inspection) -> R) -> R {
   before = latest()
+
+  // After a failed save, `change` saves only over the text that was there then. That may have been
+  // an unreadable one, which has since been discarded to make room.
+  if @has_failed_to_save and Storage.get(:unsent, slot_key) is none { @slot.set(before) }
   outcome = @slot.change(make_change)
   if @current != before { @history.record(before) }
   outcome
