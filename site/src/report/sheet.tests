@@ -168,6 +168,17 @@ test "a printout has all of the cover's text, even what's still being typed" {
   expect not tab.overflows_horizontally(css(".cover"))
 }
 
+test "a printout has the date as plain text, or nothing if there's none" {
+  (typed, printed) = each(("", ""), ("2027-01-08", "Jan 8, 2027"))
+  tab = open_tab("/")
+  tab.click("Report")
+  tab.type("Date", typed)
+  expect tab.is_visible(css("input[type=date]")) and not tab.is_visible(css(".cover .date"))
+  tab.set_printing(true)
+  expect not tab.is_visible(css("input[type=date]"))
+  expect tab.texts(css(".cover .date")).join("") == printed
+}
+
 // Paper can't be scrolled, so a box that would need it loses text.
 test "a printout keeps the whole report, and has no box to scroll or button to press" {
   set_time_limit(120s)
@@ -179,7 +190,7 @@ test "a printout keeps the whole report, and has no box to scroll or button to p
   tab = open_with(source)
   tab.click("Report")
   parts = css(".stamp, .totals, .held p, article, .method")
-  controls = css("input:not([type=date]), textarea, select, button:not([inert] *)")
+  controls = css("input, textarea, select, button:not([inert] *)")
   on_screen = tab.texts(parts)
   expect tab.is_visible(controls)
   tab.resize(720, 1000)
