@@ -29,6 +29,7 @@ p { margin: 0 }
 .cover { display: grid; grid-template-columns: 1fr 10rem 1.5fr; gap: 0.75rem 1.25rem }
 .cover label { gap: 0; margin: 0; color: var(--muted-foreground); font-size: 0.8rem }
 .cover :global(input) { width: 100%; padding-inline: 0; border-width: 0 0 1px; border-radius: 0; background: none; box-shadow: none; color: var(--ink); font-size: 1rem }
+.date { display: none }
 
 .drawing { overflow-x: auto; border: 1px solid var(--border); border-radius: 8px; break-inside: avoid }
 .method { color: var(--muted-foreground); font-size: 0.8rem }
@@ -45,6 +46,8 @@ p { margin: 0 }
 @media print {
   .tools { display: none }
   .cover label { display: block }
+  .cover input { display: none }
+  .date { display: block; padding-block: 0.4rem; color: var(--ink); font-size: 1rem }
   .stamp { margin-inline-end: 0.5rem }
   .sheet { padding: 0; border: 0; box-shadow: none; background: none }
 }

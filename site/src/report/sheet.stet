@@ -1,6 +1,7 @@
 // The report for the district's engineer, laid out to be printed.
 import browser
 import icons { Icon }
+import locale
 import ../map/strip_map { StripMap }
 import ../map/viewport { Scale, Viewport }
 import ../rules/crossing { Rule }
@@ -78,6 +79,7 @@ view CoverFields() {
     <label>
       "Date"
       <input type="date" value={@cover.date} on.change={work.change(it => it.cover.date = value)}/>
+      if @cover.date is some(date) { <span class="date">{locale.date(date)}</span> }
     </label>
     <label>
       "High water"
