@@ -1,0 +1,57 @@
+import test_tabs { BrowserTab, css }
+import ../helpers { open_with }
+import ../rules/finding { Condition, Finding, Side }
+import ../rules/inspection { Inspection }
+import ../rules/survey { Mark, Reach, Survey }
+
+with test_tabs
+
+// 120 findings on 20 miles, in pairs that line up, starting at the very first foot.
+fn crowded() -> Inspection {
+  survey = Survey { reaches: [Reach { first: 0, last: 105_600 }] }
+  var made = Inspection { levee: Levee { name: "Long levee", survey, landmarks: [] } }
+  for index in 0..120 {
+    _ = made.record(Finding {
+      id: 0,
+      condition: Condition.all[index * 5 % Condition.all.size],
+      side: Side.all[index % 2],
+      position: :station(Mark { station: index / 2 * 1760 }),
+      length: 40 + index * 37 % 900,
+    })
+  }
+
+  made
+}
+
+// No word shares any room with what's drawn for the findings, so neither hides the other.
+fn expect_clear_words(tab: BrowserTab) {
+  expect tab.texts(css(".caption")) == ["RIVERSIDE", "CROWN", "LANDSIDE"]
+  map = tab.bounding_box(css(".map"))
+  drawn = tab.bounding_boxes(css(".map :is(.finding rect, .link, .leader, .stretch, .pin, .tag)"))
+  words = tab.bounding_boxes(css(".caption"))
+  for word in words {
+    expect words.count(it => it.overlaps(word)) == 1
+
+    // The map cuts off whatever runs past its edge.
+    expect not map.overlaps(word) or drawn.count(it => it.overlaps(word)) == 0
+  }
+}
+
+test "the map's words stay clear of the findings, wherever the map is and however it's moved" {
+  set_time_limit(180s)
+  tab = open_with(crowded())
+  tab.resize(each(1280, 360), 900)
+  expect tab.count(css(".finding rect")) == 120
+  expect_clear_words(tab)
+  for key in ["+", "+", "left"] {
+    tab.press_in("Map of the levee", key)
+    expect_clear_words(tab)
+  }
+
+  tab.click("Report")
+  expect_clear_words(tab)
+  tab.resize(720, 1000)
+  tab.set_printing(true)
+  expect tab.count(css(".finding rect")) == 120
+  expect_clear_words(tab)
+}
