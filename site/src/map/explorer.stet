@@ -6,6 +6,7 @@ import ../form/editor
 import ../state/work
 import ../wording
 import ./bands
+import ./captions { Captioned }
 import ./strip_map { StripMap }
 import ./viewport { Scale, Viewport, margin }
 
@@ -65,36 +66,38 @@ pub view Explorer() {
   }
 
   <section class="panel" aria-label="Map">
-    <div
-      id="explorer"
-      tabindex="0"
-      role="group"
-      aria-label="Map of the levee"
-      on.wheel={turn_wheel(event)}
-      on.keydown={press(event)}
-    >
-      <StripMap
-        ground={work.levee}
-        findings={work.report}
-        scale={@scale}
-        open_id={editor.open_id}
-        preview={editor.preview}
-        on.open={editor.open(value)}
-        on.zoom_to={@chosen = Viewport.around(value, @length)}
-        on.pointerdown={@pointers.press(event)}
-        on.pointermove={
-          @hover_x = if event.touch { none } else { event.x }
-          if @pointers.move(event) is some(motion) { follow(motion) }
-        }
-        on.pointerup={lift(event)}
-        on.pointercancel={@pointers.cancel(event)}
-        on.pointerleave={@hover_x = none}
+    <Captioned>
+      <div
+        id="explorer"
+        tabindex="0"
+        role="group"
+        aria-label="Map of the levee"
+        on.wheel={turn_wheel(event)}
+        on.keydown={press(event)}
       >
-        if @hover_foot is some(foot) {
-          <path class="cursor" d="M{@scale.x(foot)} {bands.bank}V{bands.height}"/>
-        }
-      </StripMap>
-    </div>
+        <StripMap
+          ground={work.levee}
+          findings={work.report}
+          scale={@scale}
+          open_id={editor.open_id}
+          preview={editor.preview}
+          on.open={editor.open(value)}
+          on.zoom_to={@chosen = Viewport.around(value, @length)}
+          on.pointerdown={@pointers.press(event)}
+          on.pointermove={
+            @hover_x = if event.touch { none } else { event.x }
+            if @pointers.move(event) is some(motion) { follow(motion) }
+          }
+          on.pointerup={lift(event)}
+          on.pointercancel={@pointers.cancel(event)}
+          on.pointerleave={@hover_x = none}
+        >
+          if @hover_foot is some(foot) {
+            <path class="cursor" d="M{@scale.x(foot)} {bands.bank}V{bands.height}"/>
+          }
+        </StripMap>
+      </div>
+    </Captioned>
     <footer>
       <Hint foot={@hover_foot}/>
       <button class="ghost small" disabled={@is_whole} on.click={@chosen = none}>

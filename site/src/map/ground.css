@@ -17,6 +17,6 @@
 text { font-size: 11.5px; font-variant-numeric: tabular-nums; fill: var(--ink) }
 .station, .distance, .reach { text-anchor: middle }
 .distance { fill: var(--muted-foreground) }
-.caption, .reach { font-size: 9.5px; font-weight: 600; letter-spacing: 0.1em; opacity: 0.7 }
+.reach { font-size: 9.5px; font-weight: 600; letter-spacing: 0.1em; opacity: 0.7 }
 .equation { fill: var(--query); font-weight: 700 }
 .back { text-anchor: end }

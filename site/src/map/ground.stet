@@ -23,9 +23,6 @@ pub view Ground(scale: Scale, length: Int) {
   <path class="furrow" d={strokes(scale, bands.landside_toe + 8.0, bands.station_ruler, 14.0)}/>
   <path class="hachure" d={strokes(scale, bands.crown_top, bands.crown_top - 30.0, 16.0)}/>
   <path class="hachure" d={strokes(scale, bands.crown_bottom, bands.crown_bottom + 30.0, 16.0)}/>
-  <text class="caption" x="8" y={bands.riverside_toe + 14.0}>"RIVERSIDE"</text>
-  <text class="caption" x="8" y={bands.crown_bottom - 6.0}>"CROWN"</text>
-  <text class="caption" x="8" y={bands.landside_toe - 6.0}>"LANDSIDE"</text>
 }
 
 fn river_outline(scale: Scale) -> Text {

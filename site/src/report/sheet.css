@@ -35,7 +35,7 @@ p { margin: 0 }
 .method { color: var(--muted-foreground); font-size: 0.8rem }
 
 @media screen {
-  .drawing > div { min-width: 50rem }
+  .drawing > :global(div) { min-width: 50rem }
 }
 
 @media screen and (max-width: 44rem) {

@@ -2,6 +2,7 @@
 import browser
 import icons { Icon }
 import locale
+import ../map/captions { Captioned }
 import ../map/strip_map { StripMap }
 import ../map/viewport { Scale, Viewport }
 import ../rules/crossing { Rule }
@@ -44,13 +45,15 @@ pub view ReportSheet(on.open: Int) {
     <Totals findings={work.report}/>
     <HeldNotice on.open={on.open(value)}/>
     <div class="drawing">
-      <div inert>
-        <StripMap
-          ground={work.levee}
-          findings={work.report}
-          scale={Scale { shown: Viewport.whole(@length), width: 900.0 }}
-        />
-      </div>
+      <Captioned>
+        <div inert>
+          <StripMap
+            ground={work.levee}
+            findings={work.report}
+            scale={Scale { shown: Viewport.whole(@length), width: 900.0 }}
+          />
+        </div>
+      </Captioned>
     </div>
     <h2>"Repair stretches, worst first"</h2>
     for index in @worst_first {
