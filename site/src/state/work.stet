@@ -43,8 +43,10 @@ task guard_failed_save {
 // What's saved now. `current` may be older, since a frozen tab misses what other tabs save, and any
 // damage too.
 pub fn latest() -> Inspection {
-  unreadable.gather()
   @slot.read_again()
+
+  // While a save has failed, the slot keeps its own value and doesn't say what's stored.
+  if @slot.is_unreadable or @has_failed_to_save { unreadable.gather() }
   @current
 }
 
