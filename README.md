@@ -133,9 +133,9 @@ What goes in and comes out:
 ## What's checked as it runs
 
 No two findings or landmarks share a number, and each length, station and distance is in its range.
-A file or saved inspection that breaks this is refused, and so is one that lacks its list of findings
-or any of its five distances. A file is also refused if it has a name that the page doesn't write,
-such as a misspelled "note", since what that holds would be lost.
+A file or saved inspection that breaks this is refused, and so is one that lacks its list of
+findings or any of its five distances. A file is also refused if it has a name that the page doesn't
+write, such as a misspelled "note", since what that holds would be lost.
 
 ## What's only tested
 
@@ -147,6 +147,8 @@ such as a misspelled "note", since what that holds would be lost.
   No proof covers the counts of pairs and of raised findings, which of two equally grave rules a
   pair is named after, the spreadsheet's lists of a stretch's findings and pairs, or the position
   that's shown for a held finding.
+- That every file that the page saves opens again, with all that was in it. That's tried on many
+  invented inspections, and on a file from the version before files were checked so closely.
 - That answering the open questions never makes a held finding worse than was said.
 - Each condition's kind, the rules' first distances, the wording, the map's drawing and gestures,
   the cross sections, the printout's text, editing the survey, Undo, and keeping work.
@@ -159,8 +161,8 @@ hand. How a printout breaks into pages isn't tested.
 
 | In site/src | |
 |-|-|
-| rules | Stations, placing, lining up, grouping and the report. It has no vars or views. |
-| state | The saved inspection, Undo, and the questions that are asked before work is lost. |
+| rules | Stations, placing, lining up, grouping, the report, and reading saved text. It has no vars or views. |
+| state | The saved inspection, those that can't be read, Undo, and the questions that are asked before work is lost. |
 | form, map, report, setup | The finding form, the strip map, the engineer's report, and the levee's settings. |
 | views | The Inspect screen, its table, the File menu, and what the screens share. |
 
