@@ -27,10 +27,19 @@ pub view UnreadableNotice() {
       for index, text in unreadable.texts key text {
         number = index + 1
         <li>
-          <button class="small" on.click={Files.download(File([text], "Unreadable inspection {number}.json"))}>
+          <button
+            class="small"
+            on.click={Files.download(File([text], "Unreadable inspection {number}.json"))}
+          >
             <Icon name={icons.download}/>"Download text {number}"
           </button>
-          <button class="ghost small" aria-label="Discard text {number}" on.click={ask_to_discard(text)}>"Discard"</button>
+          <button
+            class="ghost small"
+            aria-label="Discard text {number}"
+            on.click={ask_to_discard(text)}
+          >
+            "Discard"
+          </button>
           <small>{text.char_count().with_noun("character", "characters")}</small>
         </li>
       }
