@@ -29,7 +29,47 @@ with is invented.
   it. Try *Clarify #5*, which is routine in one place and an emergency in the other.
 - **Report** has the stretches, worst first, to print or to download as CSV.
 - **Levee & rules** has the stationing and its jumps, the landmarks, and each rule's distance.
-- **File** starts afresh, and saves or opens an inspection. Undo lasts until the page is reloaded.
+- **File** starts afresh or follows up, and saves or opens an inspection. Undo lasts until the page
+  is reloaded.
+
+## Following up
+
+*Follow up this inspection* starts the next one, and *carries* every finding that isn't closed, with
+its number and all that was recorded. Each remembers last time's condition and length, and the date
+of the inspection where it was last seen, if that had one. Only a follow-up shows statuses.
+
+| Status | A finding that's |
+|-|-|
+| New | recorded in this inspection. It can be deleted, and can't be closed. |
+| Not revisited | carried, with no answer yet. It counts in full, and doesn't make the report a Draft. |
+| Same | revisited, with last time's condition and length. |
+| Better | revisited, and its own priority or its length has fallen, and neither has risen. |
+| Worse | revisited, and changed in any other way. Raises play no part in either. |
+| Closed | Repaired, or No longer found. It's in no stretch, pair, length or worst case, or on the map. |
+
+- A finding is revisited by confirming it, or by changing its condition or length. Its position,
+  side and note are no answer. Taking an answer back restores last time's condition and length.
+- **No finding drops out unseen.** A carried one can't be deleted, and is in a stretch or held until
+  it's closed. A held one can't be closed. A closed one stays closed if the survey changes, and its
+  landmark can't be removed.
+- **A follow-up's stretches, priorities and lengths are those of an ordinary inspection** with the
+  same findings, less the closed ones.
+- The report's *Since the last inspection* has that inspection's date, its repair length as it stood
+  when the follow-up began, today's, and the count of each status. It lists the Worse, the Not
+  revisited and the Closed. The spreadsheet ends with a row for each closed finding.
+
+The ticket left these open:
+
+- *Next downstream* opens the Not revisited findings in turn, from the carried finding that was last
+  opened, and then goes round to any that were passed over. A held one comes at the first place where
+  it could be, or last if it has none. An answer doesn't open the next by itself, so that a double
+  tap can't confirm a finding that nobody has looked at.
+- An answer also saves what's been typed in the form, such as a note, in the same step of Undo.
+- A held finding can be confirmed. A closed one can't be edited until its answer is taken back.
+- The form names each Not revisited finding of the same kind and side that shares a foot with one
+  that's being added. If either is held, any place where it could be counts.
+- A closed finding's station has the letter of the reach that was chosen, for as long as that choice
+  fits the survey.
 
 ## Keeping work
 
