@@ -1,4 +1,5 @@
 // What an inspector records, and where on the levee that turns out to be.
+import time
 import ./levee { Feet, Levee, Position, Problem }
 import ./priority { Priority }
 import ./span { Span }
@@ -47,6 +48,16 @@ claim every it: Condition {
 
 pub type Length = Feet where it >= 1
 
+pub table Closure | label: Str {
+  repaired        | "Repaired"
+  no_longer_found | "No longer found"
+}
+
+pub type Answer = not_yet | revisited | closed(Closure)
+
+// What a finding was in the last inspection, and the inspector's answer in this one.
+pub data Carried { condition: Condition, length: Length, last_seen: time.Date?, answer: Answer }
+
 // A finding starts at its position and runs downstream. The position is kept as it was given, so
 // that correcting the survey corrects the finding too.
 pub data Finding {
@@ -56,7 +67,49 @@ pub data Finding {
   position: Position,
   length: Length,
   note: Text = "",
+  carried: Carried? = none,
 }
+  where carried is not some(last)
+    or last.answer != :not_yet
+    or (condition == last.condition and length == last.length)
+
+pub table Status | label: Str {
+  new            | "New"
+  not_revisited  | "Not revisited"
+  same           | "Same"
+  better         | "Better"
+  worse          | "Worse"
+  closed         | "Closed"
+}
+
+// Every finding of an ordinary inspection is New, though only a follow-up says so.
+pub fn Finding.status(self) -> Status {
+  claim (result == :new) == (@carried is none)
+  claim (result == :not_revisited) == (@carried?.answer == :not_yet)
+  claim (result == :closed) == @is_closed()
+  claim if @carried is some(last) and last.answer == :revisited {
+    (was, now) = (last.condition.priority.rank(), @condition.priority.rank())
+    has_fallen = now < was or @length < last.length
+    has_risen = now > was or @length > last.length
+    (result == :same) == (@condition == last.condition and @length == last.length)
+      and (result == :better) == (has_fallen and not has_risen)
+  }
+
+  // Nothing that's open and has grown is passed off as anything else.
+  claim if @carried is some(last) and result is not :worse | :closed {
+    @length <= last.length and @condition.priority.rank() <= last.condition.priority.rank()
+  }
+
+  last = @carried else return :new
+  if last.answer == :not_yet { return :not_revisited }
+  if last.answer is :closed(_) { return :closed }
+  if @condition == last.condition and @length == last.length { return :same }
+  rise = @condition.priority.rank() - last.condition.priority.rank()
+  growth = @length - last.length
+  if min(rise, growth) < 0 and max(rise, growth) <= 0 { :better } else { :worse }
+}
+
+pub fn Finding.is_closed(self) -> Bool { @carried?.answer is some(:closed(_)) }
 
 pub data Placed { finding: Finding, span: Span }
 

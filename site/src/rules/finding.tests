@@ -37,3 +37,20 @@ test "each condition has the kind and the priority that README.md gives it" {
     "Wet ground: Boil carrying soil, Emergency",
   ]
 }
+
+// The status of what was an open crack, 50 ft long.
+fn revisited_as(condition: Condition, length: Length) -> Status {
+  carried = Carried { condition: :open_crack, length: 50, last_seen: none, answer: :revisited }
+  Finding { ..crack_at_490(length), condition, carried }.status()
+}
+
+test revisited_as {
+  :open_crack, 50      => :same
+  :open_crack, 49      => :better
+  :open_crack, 51      => :worse
+  :hairline_crack, 50  => :better
+  :hairline_crack, 51  => :worse
+  :transverse_crack, 1 => :worse
+  :den, 50             => :worse
+  :den, 49             => :better
+}

@@ -9,6 +9,9 @@ import ./survey { Mark }
 // What goes at the top of the report.
 pub data Cover { inspector: Text = "", date: time.Date? = none, high_water: Text = "" }
 
+// The inspection that was followed up, as it stood then.
+pub data Previous { date: time.Date?, repair_feet: Int } where repair_feet >= 0
+
 pub data Inspection {
   cover: Cover = Cover {},
   levee: Levee,
@@ -16,10 +19,12 @@ pub data Inspection {
   findings: List<Finding> = [],
   // A number isn't used again after a deletion, since it may already be on a flag in the ground.
   next_id: Int = 1,
+  previous: Previous? = none,
 }
   where next_id >= 1
     and findings.all(it => 1 <= it.id < next_id)
     and Set.of(findings.map(it => it.id)).size == findings.size
+    and (previous is not none or findings.all(it => it.carried is none))
 
 pub Inspection is Json
 
@@ -29,8 +34,11 @@ pub fn Inspection.start_over(self, today: time.Date?) -> Inspection {
     cover: Cover { inspector: @cover.inspector, date: today },
     levee: @levee,
     distances: @distances,
+    previous: none,
   }
 }
+
+pub fn Inspection.is_follow_up(self) -> Bool { @previous is not none }
 
 pub fn Inspection.finding(self, id: Int) -> Finding? { @findings.first_where(it => it.id == id) }
 

@@ -1,0 +1,49 @@
+// A follow-up is an inspection that starts with the last one's findings, each to be answered.
+import time
+import ./finding { Carried, Finding }
+import ./inspection { Inspection, Previous }
+import ./report { Report }
+
+pub fn begin(last: Inspection, today: time.Date?) -> Inspection {
+  spec open = last.findings.filter(it => not it.is_closed())
+  claim result.findings.size == open.size
+  claim every index, it in open { is_carried_as(it, result.findings[index], last.cover.date) }
+  claim result.previous is some(then)
+    and then.date == last.cover.date
+    and then.repair_feet == Report.of(last).repair_feet()
+  claim result.next_id == last.next_id
+  claim result.levee == last.levee and result.distances == last.distances
+
+  Inspection {
+    ..last.start_over(today),
+    findings: last.findings.filter(it => not it.is_closed()).map(it => carry(it, last.cover.date)),
+    next_id: last.next_id,
+    previous: Previous { date: last.cover.date, repair_feet: Report.of(last).repair_feet() },
+  }
+}
+
+// `date` is that of the inspection that's followed up, which didn't see what it didn't revisit.
+spec fn is_carried_as(before: Finding, after: Finding, date: time.Date?) -> Bool {
+  last = after.carried else return false
+  Finding { ..after, carried: none } == Finding { ..before, carried: none }
+    and after.status() == :not_revisited
+    and (last.condition, last.length) == (before.condition, before.length)
+    and last.last_seen
+      == if before.status() == :not_revisited { before.carried?.last_seen } else { date }
+}
+
+fn carry(entry: Finding, date: time.Date?) -> Finding {
+  last_seen = match entry.carried {
+    some(last) if last.answer == :not_yet => last.last_seen
+    else => date
+  }
+
+  carried = Carried {
+    condition: entry.condition,
+    length: entry.length,
+    last_seen,
+    answer: :not_yet,
+  }
+
+  Finding { ..entry, carried }
+}
