@@ -111,6 +111,39 @@ pub fn Finding.status(self) -> Status {
 
 pub fn Finding.is_closed(self) -> Bool { @carried?.answer is some(:closed(_)) }
 
+// The finding once the form has been saved over it. A new condition or length is a revisit.
+pub fn Finding.amended(self, entry: Finding) -> Finding {
+  claim Finding { ..result, carried: none } == Finding { ..entry, carried: none }
+  claim result.remembers_as(self)
+  claim if entry.condition == @condition and entry.length == @length {
+    result.carried == @carried
+  } else {
+    result.status() is :new | :same | :better | :worse
+  }
+
+  is_changed = entry.condition != @condition or entry.length != @length
+  carried = if is_changed {
+    @carried.map(it => Carried { ..it, answer: :revisited })
+  } else {
+    @carried
+  }
+
+  Finding { ..entry, carried }
+}
+
+// It's none for a New finding, which has no last time to be compared with.
+pub fn Finding.answered(self, answer: Answer) -> Finding? {
+  carried = Carried { ..try @carried, answer }
+  if answer != :not_yet { return Finding { ..self, carried } }
+  Finding { ..self, condition: carried.condition, length: carried.length, carried }
+}
+
+// Whether two findings remember the same of last time. A New one remembers nothing.
+pub spec fn Finding.remembers_as(self, other: Finding) -> Bool {
+  @carried.map(it => (it.condition, it.length, it.last_seen))
+    == other.carried.map(it => (it.condition, it.length, it.last_seen))
+}
+
 pub data Placed { finding: Finding, span: Span }
 
 pub fn Finding.place_on(self, ground: Levee) -> Placed {
@@ -126,6 +159,13 @@ pub fn Finding.place_on(self, ground: Levee) -> Placed {
   from = ground.locate(@position)
   if from + @length > ground.survey.length() { fail Problem.off_the_levee }
   Placed { finding: self, span: Span { from, to: from + @length } }
+}
+
+pub fn Finding.has_place_on(self, ground: Levee) -> Bool {
+  claim result == any foot: Int { @lies_at(ground, foot) }
+
+  _ = @place_on(ground) catch _ { return false }
+  true
 }
 
 // Whether the finding starts at this foot, with all of it on the levee.

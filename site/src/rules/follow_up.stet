@@ -1,6 +1,6 @@
 // A follow-up is an inspection that starts with the last one's findings, each to be answered.
 import time
-import ./finding { Carried, Finding }
+import ./finding { Carried, Finding, Status }
 import ./inspection { Inspection, Previous }
 import ./report { Report }
 
@@ -46,4 +46,17 @@ fn carry(entry: Finding, date: time.Date?) -> Finding {
   }
 
   Finding { ..entry, carried }
+}
+
+// Whatever a report has in a stretch or held is in a stretch or held in the next, under its number.
+pub proof fn nothing_drops_out(last: Inspection, today: time.Date?, entry: Finding) {
+  require last.findings.has(entry) and not entry.is_closed()
+
+  spec next = Report.of(begin(last, today))
+  claim next.members().any(it => it.placed.finding.id == entry.id)
+    or next.held.any(it => it.finding.id == entry.id)
+}
+
+pub proof fn counts_add_up(source: Inspection) {
+  claim Status.all.sum(it => source.with_status(it).size) == source.findings.size
 }

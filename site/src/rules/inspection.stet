@@ -2,7 +2,7 @@
 import json { Json }
 import time
 import ./crossing { Distances }
-import ./finding { Finding }
+import ./finding { Answer, Finding, Status }
 import ./levee { Landmark, Levee }
 import ./survey { Mark }
 
@@ -42,11 +42,20 @@ pub fn Inspection.is_follow_up(self) -> Bool { @previous is not none }
 
 pub fn Inspection.finding(self, id: Int) -> Finding? { @findings.first_where(it => it.id == id) }
 
-// Replaces the finding that has this id, or if there's none, adds it under the next number. Returns
-// the number that it ends up with.
+// The findings that have a status, in order of number.
+pub fn Inspection.with_status(self, status: Status) -> List<Finding> {
+  claim is_permutation(result, @findings.filter(it => it.status() == status))
+  claim every index in 1..result.size { result[index - 1].id <= result[index].id }
+
+  @findings.filter(it => it.status() == status).sorted_by(it => it.id)
+}
+
+// Amends the finding that has this id, or if there's none, adds a New one under the next number.
+// Returns the number that it ends up with.
 // allow(slow-guard): an inspection has a few hundred findings at most.
 pub fn Inspection.record(edit self, take entry: Finding) -> Int {
-  claim @findings.has(Finding { ..entry, id: result })
+  claim @findings.has((old self).finding(entry.id)?.amended(entry)
+    else Finding { ..entry, id: result, carried: none })
   claim every it in old @findings { it.id == entry.id or @findings.has(it) }
   claim if (old @findings).any(it => it.id == entry.id) {
     result == entry.id and @findings.size == old @findings.size and @next_id == old @next_id
@@ -57,23 +66,62 @@ pub fn Inspection.record(edit self, take entry: Finding) -> Int {
   claim identical(self, Inspection { ..old self, findings: @findings, next_id: @next_id })
 
   if @findings.find_where(it => it.id == entry.id) is some(index) {
-    @findings[index] = entry
+    @findings[index] = @findings[index].amended(entry)
     return entry.id
   }
 
   id = @next_id
   @next_id += 1
 
-  @findings.push(Finding { ..entry, id })
+  @findings.push(Finding { ..entry, id, carried: none })
   id
 }
 
+// Does nothing to a finding that was carried.
 // allow(slow-guard): an inspection has a few hundred findings at most.
 pub fn Inspection.delete(edit self, id: Int) {
-  claim @findings == (old @findings).filter(it => it.id != id)
+  claim @findings == (old @findings).filter(it => it.id != id or it.carried is not none)
   claim identical(self, Inspection { ..old self, findings: @findings })
 
-  @findings.retain(it => it.id != id)
+  @findings.retain(it => it.id != id or it.carried is not none)
+}
+
+// Answers a carried finding, or with `:not_yet` takes its answer back. Returns false if it can't. A
+// held finding can't be closed, since nobody knows which place was looked at.
+// allow(slow-guard): an inspection has a few hundred findings at most.
+pub fn Inspection.answer(edit self, id: Int, answer: Answer) -> Bool {
+  claim result
+    == ((old self).finding(id) is some(it)
+      and it.status() != :new
+      and (answer is not :closed(_) or it.has_place_on(@levee)))
+  claim identical(self, Inspection { ..old self, findings: @findings })
+  claim @findings.size == old @findings.size
+  claim every index, it in old @findings {
+    if result and it.id == id {
+      is_answered_as(it, @findings[index], answer)
+    } else {
+      @findings[index] == it
+    }
+  }
+
+  index = @findings.find_where(it => it.id == id) else return false
+  if answer is :closed(_) and not @findings[index].has_place_on(@levee) { return false }
+  @findings[index] = @findings[index].answered(answer) else return false
+  true
+}
+
+spec fn is_answered_as(before: Finding, after: Finding, answer: Answer) -> Bool {
+  last = after.carried else return false
+  last.answer == answer
+    and after.remembers_as(before)
+    and (after.id, after.side, after.position, after.note)
+      == (before.id, before.side, before.position, before.note)
+    and (after.condition, after.length)
+      == if answer == :not_yet {
+        (last.condition, last.length)
+      } else {
+        (before.condition, before.length)
+      }
 }
 
 pub fn Inspection.measured_from(self, landmark_id: Int) -> List<Finding> {

@@ -1,4 +1,4 @@
-// The report: every finding is either placed in a repair stretch, or held until it can be placed.
+// The report: every finding is placed in a repair stretch, held until it can be placed, or closed.
 import ./coverage { damaged_feet, each_foot_once, feet_to_repair, feet_to_watch }
 import ./crossing { Crossing, Distances, Rated, between, rate }
 import ./finding { Finding, Placed }
@@ -16,8 +16,8 @@ pub type Held {
 }
   claim every it in @candidates { it.finding == @finding }
 
-// The stretches are in order along the levee.
-pub data Report { stretches: List<Stretch>, held: List<Held> }
+// The stretches are in order along the levee, and the closed findings in order of number.
+pub data Report { stretches: List<Stretch>, held: List<Held>, closed: List<Finding> }
 
 pub fn Report.members(self) -> List<Rated> { @stretches.flat_map(it => it.members) }
 
@@ -114,14 +114,23 @@ pub fn Report.of(source: Inspection) -> Report {
   spec members = result.stretches.flat_map(it => it.members)
 
   // Nothing is lost or listed twice, and a finding is placed just where its position says.
-  claim members.size + result.held.size == source.findings.size
+  claim members.size + result.held.size + result.closed.size == source.findings.size
   claim every entry in source.findings {
-    members.any(it => it.placed.finding == entry) or result.held.any(it => it.finding == entry)
+    if entry.is_closed() {
+      result.closed.has(entry)
+    } else {
+      members.any(it => it.placed.finding == entry) or result.held.any(it => it.finding == entry)
+    }
   }
 
   claim every it in members { is_true_to(source.levee, it.placed) }
   claim every it in result.held { is_nowhere(source.levee, it.finding) }
   claim every it in result.held { it.finding.are_candidates(it.candidates, source.levee) }
+
+  // A closed finding is in no stretch and isn't held, so it's in no pair, length or worst case.
+  claim every it in members { not it.placed.finding.is_closed() }
+  claim every it in result.held { not it.finding.is_closed() }
+  claim result.closed == source.with_status(:closed)
 
   // Each foot that has something wrong with it is in just one of the two totals.
   claim result.repair_feet() == feet_to_repair(members, source.levee.survey.length())
@@ -135,12 +144,13 @@ pub fn Report.of(source: Inspection) -> Report {
   claim has_every_crossing(members, source.distances)
   claim has_only_real_crossings(members, source.distances)
 
-  (placed, held) = place_all(source.findings, source.levee)
+  (placed, held) = place_all(source.findings.filter(it => not it.is_closed()), source.levee)
   rated = rate_in_order(placed, source.distances)
   proof each_foot_once(rated, source.levee.survey.length())
   Report {
     stretches: group(rated, source.distances.same_stretch, source.levee.survey.length()),
     held,
+    closed: source.with_status(:closed),
   }
 }
 
@@ -175,8 +185,8 @@ fn place_all(findings: [Finding], ground: Levee) -> (List<Placed>, List<Held>) {
     result.0.any(it => it.finding == entry) or result.1.any(it => it.finding == entry)
   }
 
-  claim every it in result.0 { is_true_to(ground, it) }
-  claim every it in result.1 { is_nowhere(ground, it.finding) }
+  claim every it in result.0 { findings.has(it.finding) and is_true_to(ground, it) }
+  claim every it in result.1 { findings.has(it.finding) and is_nowhere(ground, it.finding) }
   claim every it in result.1 { it.finding.are_candidates(it.candidates, ground) }
 
   var placed = List<Placed>(), held = List<Held>()
