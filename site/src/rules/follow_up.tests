@@ -1,4 +1,7 @@
+import random
 import ./inspection { Cover }
+import ./invented
+import ./model { Model, status_of }
 import ./sample
 
 test "a follow-up of the sample starts with all of its findings, and a fresh cover" {
@@ -48,4 +51,74 @@ test "a closed finding raises nothing, and comes back as it was last time" {
   expect report.closed.map(it => it.id) == [1, 4]
   expect report.at_worst(report.held[0], next.distances) == :routine
   expect next.answer(1, :not_yet) and next.answer(4, :not_yet) and next == start
+}
+
+// All that a report says of the ground, and of each finding by its number.
+fn figures(source: Inspection) -> List<Text> {
+  report = Report.of(source)
+  stretches = report.stretches.map(
+    it => "{it.span.from} {it.span.to} {it.priority.name} {it.repair_feet} {it.watch_feet}"
+  )
+  placed =
+    report.members().map(it => "{it.placed.finding.id} {it.priority.name} {it.crossings.size}")
+  held = report.held.map(it => "{it.finding.id} {report.at_worst(it, source.distances).name}")
+  stretches + placed + held
+}
+
+test "a follow-up's figures are those of an ordinary inspection with its open findings" (
+  seed: u64,
+) {
+  source = invented.followed_up(seed, each(1, 3))
+  open = source.findings
+    .filter(it => status_of(it) != "Closed")
+    .map(it => Finding { ..it, carried: none })
+  expect figures(source) == figures(Inspection { ..source, findings: open, previous: none })
+}
+
+test "through any run of work and follow-ups, only closing takes a carried finding away" (
+  seed: u64,
+) {
+  set_time_limit(120s)
+  var source = invented.inspection(seed), dice = random.new(seed)
+
+  // The inspector's own tally, by number. Those below `first_new` were carried.
+  var open = Set.of(source.findings.map(it => it.id)), closed = Set<Int>(), first_new = 1
+  for _ in 0..40 {
+    id = 1 + dice.below(source.next_id)
+    is_carried = id < first_new and (open.has(id) or closed.has(id))
+    match dice.below(8) {
+      0 => (source, closed, first_new) = (begin(source, none), Set(), source.next_id)
+      1 => {
+        source.delete(id)
+        if not is_carried { open.swap_remove(id) }
+      }
+      2 | 3 => {
+        was_held = Report.of(source).held.any(it => it.finding.id == id)
+        _ = source.answer(id, :closed(:repaired))
+        if is_carried and not was_held {
+          open.swap_remove(id)
+          closed.add(id)
+        }
+      }
+      4 => {
+        expect source.answer(id, if dice.below(2) == 0 { :not_yet } else { :revisited })
+          == is_carried
+        if closed.swap_remove(id) { open.add(id) }
+      }
+      5 => source.levee.survey = invented.inspection(u64(dice.below(100))).levee.survey
+      else => if not closed.has(id) {
+        open.add(source.record(Finding {
+          ..invented.finding_on(source.levee.survey, edit dice),
+          id,
+        }))
+      }
+    }
+
+    report = Report.of(source)
+    listed = report.members().map(it => it.placed.finding.id) + report.held.map(it => it.finding.id)
+    expect listed.sorted() == open.keys().sorted()
+    expect report.closed.map(it => it.id) == closed.keys().sorted()
+    expect source.findings.all(it => it.status().label == status_of(it))
+    expect source.findings.all(it => (it.status() == :new) == (it.id >= first_new))
+  }
 }

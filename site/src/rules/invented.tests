@@ -1,8 +1,10 @@
 // Invents inspections that are much more awkward than the sample. Their short levees have numbers
 // that repeat and skip, and their findings are crowded, unclear, lost or off the end.
 import random
+import time
 import ./crossing { Distances }
-import ./finding { Condition, Finding, Side }
+import ./finding { Closure, Condition, Finding, Side }
+import ./follow_up
 import ./inspection { Inspection }
 import ./levee { Direction, Landmark, Levee, Position }
 import ./survey { Choice, Mark, Reach, Survey }
@@ -37,7 +39,30 @@ pub fn inspection(seed: u64) -> Inspection {
   made
 }
 
-fn finding_on(line: Survey, edit dice: random.Rng) -> Finding {
+// The same inspection, followed up some number of times, with answers of every sort. The second
+// follow-up has no date. A follow-up's findings are out of order, as a file's may be.
+pub fn followed_up(seed: u64, times: Int) -> Inspection {
+  var made = inspection(seed), dice = random.new(seed)
+  for round in 0..times {
+    made = follow_up.begin(made, if round == 1 { none } else { time.Date.of(2026, 6, 1 + round) })
+    made.findings.reverse()
+    for it in copy made.findings {
+      other = finding_on(made.levee.survey, edit dice)
+      match dice.below(9) {
+        0 => _ = made.answer(it.id, :revisited)
+        1 | 2 => _ = made.answer(it.id, :closed(Closure.all[dice.below(2)]))
+        3 => _ = made.record(Finding { ..it, condition: other.condition, carried: none })
+        4 => _ = made.record(Finding { ..it, length: other.length, carried: none })
+        5 => _ = made.record(other)
+        else => {}
+      }
+    }
+  }
+
+  made
+}
+
+pub fn finding_on(line: Survey, edit dice: random.Rng) -> Finding {
   // Half are drawn from the mild ones, or nearly every pair would be an emergency.
   conditions = if dice.below(2) == 0 {
     Condition.all.filter(it => it.priority == :watch)

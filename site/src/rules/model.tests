@@ -22,12 +22,26 @@ pub data Group {
 }
 
 pub data Waiting { finding: Finding, worst: Int, spots: List<Spot> }
-pub data Model { groups: List<Group>, waiting: List<Waiting> }
+pub data Model { groups: List<Group>, waiting: List<Waiting>, closed: List<Finding> }
 
 pub fn Model.spots(self) -> List<Spot> { @groups.flat_map(it => it.spots) }
 
 pub fn own_level(entry: Finding) -> Int {
   levels.find_where(it => it == entry.condition.priority.label) else panic("that's no priority")
+}
+
+pub fn status_of(entry: Finding) -> Text {
+  last = entry.carried else return "New"
+  was = Finding { ..entry, condition: last.condition, length: last.length }
+  has_fallen = own_level(entry) < own_level(was) or entry.length < was.length
+  has_risen = own_level(entry) > own_level(was) or entry.length > was.length
+  match last.answer {
+    :not_yet => "Not revisited"
+    :closed(_) => "Closed"
+    :revisited if entry == was => "Same"
+    :revisited if has_fallen and not has_risen => "Better"
+    :revisited => "Worse"
+  }
 }
 
 data Stake { foot: Int, number: Int, reach: Int }
@@ -176,7 +190,9 @@ pub fn Model.of(source: Inspection) -> Model {
   stakes = stakes_of(source.levee)
   end = stakes[stakes.size - 1].foot
   var placed = List<Spot>(), possible = List<Spot>(), held = List<Finding>()
+  closed = source.findings.filter(it => status_of(it) == "Closed").sorted_by(it => it.id)
   for finding in source.findings {
+    if closed.has(finding) { continue }
     (feet, is_settled) = starts(finding, source.levee, stakes)
     spots =
       feet.map(from => Spot { finding, from, to: from + finding.length, level: own_level(finding) })
@@ -195,5 +211,5 @@ pub fn Model.of(source: Inspection) -> Model {
     Waiting { finding, worst, spots: own }
   })
 
-  Model { groups: groups_of(raised.sorted_by(it => it.from), source.distances), waiting }
+  Model { groups: groups_of(raised.sorted_by(it => it.from), source.distances), waiting, closed }
 }

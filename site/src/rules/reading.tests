@@ -1,4 +1,5 @@
 import ./crossing { Distances }
+import ./follow_up
 import ./inspection { Cover }
 import ./invented
 import ./sample
@@ -37,7 +38,7 @@ test "whatever the page saves reads back whole" (
   words: Text,
   kept: u8,
 ) {
-  var source = Inspection { ..invented.inspection(seed), cover, distances }
+  var source = Inspection { ..invented.followed_up(seed, each(0, 1, 3)), cover, distances }
   source.findings.truncate(min(Int(kept), source.findings.size))
   source.levee.name = copy words
   for edit it in source.findings { it.note = copy words }
@@ -48,4 +49,22 @@ test "whatever the page saves reads back whole" (
 test "what a newer version stored in the browser still reads" {
   newer = json.encode(sample.inspection()).replace(`"next_id"`, `"gage":"Greenville","next_id"`)
   expect from_storage(newer) == sample.inspection()
+}
+
+test "a follow-up that has lost a part, or that contradicts itself, is damaged" {
+  text = json.encode(follow_up.begin(sample.inspection(), none))
+  (part, slip) = each(
+    (`,"previous":{"date":"2026-05-19","repair_feet":415}`, ""),
+    (`,"repair_feet":415`, ""),
+    (`"repair_feet":415`, `"repair_feet":-1`),
+    (`,"answer":"not_yet"`, ""),
+    (`"length":140,"note"`, `"length":260,"note"`),
+  )
+  damaged = text.replace(part, slip)
+  expect from_file(text) is not none
+  expect from_file(damaged) is none and from_storage(damaged) is none
+}
+
+test "an ordinary inspection is written as it was before there were follow-ups" {
+  expect from_file(earlier_file).map(it => json.encode(it)) == earlier_file
 }

@@ -150,7 +150,7 @@ test "the order in which findings were recorded makes no difference" (sightings:
 }
 
 test "the whole report is that of a slow model, on a levee with jumps" (seed: u64) {
-  source = invented.inspection(seed)
+  source = invented.followed_up(seed, each(0, 1, 3))
   (report, expected) = (Report.of(source), Model.of(source))
   expect report.stretches.map(
     it => (it.span.from, it.span.to, it.priority.label, it.repair_feet, it.watch_feet)
@@ -162,6 +162,7 @@ test "the whole report is that of a slow model, on a levee with jumps" (seed: u6
     == expected.groups.flat_map(it => it.pairs).map(it => (it.rule[..], it.riverside, it.landside))
   expect report.held.map(it => (it.finding, report.at_worst(it, source.distances).label))
     == expected.waiting.map(it => (it.finding, levels[it.worst][..]))
+  expect report.closed == expected.closed
 }
 
 // The page tests use these same few, so they'd be of little use if they were all tame.
