@@ -38,3 +38,30 @@ pub fn change_elsewhere(tab: BrowserTab, is_heard: Bool, make_change: fn(edit In
   make_change(edit changed)
   tab.store(:unsent, "inspection", json.encode(changed), is_heard: is_heard)
 }
+
+pub fn choose(tab: BrowserTab, command: Str) {
+  tab.click("File")
+  tab.click(command)
+}
+
+pub fn open_text(tab: BrowserTab, text: Str) {
+  tab.add_file("levee.json", "application/json", text.bytes)
+  tab.click("File")
+  tab.type(css("input[type=file]"), "levee.json")
+}
+
+pub fn saved_text(tab: BrowserTab) -> Text {
+  choose(tab, "Save to a file")
+  downloads = tab.downloads()
+  downloads[downloads.size - 1].text()
+}
+
+// Opens the page, and follows up the sample.
+pub fn open_follow_up() -> BrowserTab {
+  tab = open_tab("/")
+  choose(tab, "Follow up this inspection")
+  tab
+}
+
+// The table's statuses, in order of number.
+pub fn statuses(tab: BrowserTab) -> List<Text> { tab.texts(css("tbody [data-status]")) }

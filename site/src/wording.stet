@@ -1,4 +1,5 @@
 // How the page puts things into words.
+import locale
 import ./rules/crossing { Crossing }
 import ./rules/finding { Finding }
 import ./rules/inspection { Inspection }
@@ -19,6 +20,18 @@ pub fn stations(span: Span, line: Survey) -> Text {
 
 pub fn title(entry: Finding) -> Text { "#{entry.id} {entry.condition.label}" }
 
+// What goes after a finding's status, if anything does.
+pub fn status_detail(entry: Finding) -> Text? {
+  last = try entry.carried
+  match last.answer {
+    :not_yet =>
+      "last seen {last.last_seen.map(it => locale.date(it)) else "in an undated inspection"}"
+    :revisited if entry.status() == :same => none
+    :revisited => "was {last.condition.label}, {feet(last.length)}"
+    :closed(reason) => "as {reason.label}"
+  }
+}
+
 // A position as it was given.
 pub fn position(given: Position, ground: Levee) -> Text {
   match given {
@@ -28,6 +41,14 @@ pub fn position(given: Position, ground: Levee) -> Text {
       if distance == 0 { "at {name}" } else { "{feet(distance)} {direction.name} of {name}" }
     }
   }
+}
+
+// A closed finding has no stations in the report, so its position names the reach that was chosen.
+pub fn closed_position(given: Position, ground: Levee) -> Text {
+  :station(mark) = given else return position(given, ground)
+  line = ground.survey
+  foot = line.locate(mark) catch _ { return position(given, ground) }
+  "Station {line.label(foot, facing: if line.station_at(foot, :back) == mark.station { :back } else { :ahead })}"
 }
 
 // A finding's side, position and length, as they were given.

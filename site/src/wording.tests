@@ -24,3 +24,15 @@ test "ground that only touches a jump has the numbers of its own reach" {
   expect stations(Span { from: 5000, to: 5010 }, line) == "60+00 to 60+10"
   expect stations(Span { from: 2390, to: 2410 }, line) == "33+90 (A) to 30+10 (B)"
 }
+
+test "a closed finding's station keeps its number, and has its reach while the choice holds" {
+  ground = sample.inspection().levee
+  for (number, among, expected) in [
+    (3000, [2000, 2400], "Station 30+00 (B)"),
+    (3400, [2400, 2800], "Station 34+00 (A)"),
+    (3400, [2400, 2900], "Station 34+00"),
+  ] {
+    mark = survey.Mark { station: number, chosen: survey.Choice { foot: 2400, among } }
+    expect closed_position(:station(mark), ground) == expected
+  }
+}

@@ -1,5 +1,5 @@
 import test_tabs { BrowserTab, css, open_tab }
-import ../helpers { open_with, type_place }
+import ../helpers { open_follow_up, open_with, type_place }
 import ../rules/sample
 
 with test_tabs
@@ -198,4 +198,13 @@ test "a printout keeps the whole report, and has no box to scroll or button to p
   expect on_screen.size == 10 and tab.texts(parts) == on_screen
   expect not tab.is_visible(controls)
   expect not tab.overflows_horizontally(css("html"))
+}
+
+test "a follow-up's cards and held findings have their statuses, and an ordinary report has none" {
+  tab = open_follow_up()
+  tab.click("Report")
+  expect tab.texts(css(":is(article, .held) .status-note"))
+    == List.filled(11, "Not revisited last seen May 19, 2026")
+  tab.click("Undo")
+  expect tab.count(css(".status-note")) == 0
 }

@@ -3,6 +3,7 @@ import ../rules/crossing { Crossing, Rated, Rule }
 import ../rules/levee { Levee }
 import ../rules/span { Span }
 import ../rules/stretch { Stretch }
+import ../views/status_note { StatusNote }
 import ../views/symbols { KindIcon, PriorityBadge }
 import ../wording
 import ./cross_section { CrossSection }
@@ -88,6 +89,7 @@ view Member(rated: Rated, within: Span, ground: Levee) {
       <b>{wording.title(entry)}</b>
       ", {entry.side.name}, {wording.stations(span, ground.survey)}, {wording.feet(entry.length)}. {rated.priority.label}"
       if rated.is_raised() { ", raised from {entry.condition.priority.label}." } else { "." }
+      <StatusNote entry={entry}/>
       if not entry.note.is_empty() { <small>{entry.note}</small> }
     </div>
     <div class="track" aria-hidden="true">

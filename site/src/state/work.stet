@@ -29,6 +29,7 @@ pub live current = @slot.value
 pub live levee = @current.levee
 pub live survey = @levee.survey
 pub live report = Report.of(@current)
+pub live is_follow_up = @current.is_follow_up()
 pub live is_sample = @levee == sample.inspection().levee
 pub live has_failed_to_save = @slot.has_failed
 pub live can_undo = @history.can_undo()

@@ -8,6 +8,7 @@ import widgets/dialog
 import widgets/menus
 import widgets/toasts
 import ../form/editor
+import ../rules/follow_up
 import ../rules/inspection { Cover, Inspection }
 import ../rules/levee { Levee }
 import ../rules/reading
@@ -23,8 +24,9 @@ const blank_levee = Levee {
   landmarks: [],
 }
 
-// Returns false if the person would rather keep what's there.
-fn replace_with(next: Inspection) -> Bool {
+// Clears the forms for another inspection, or returns false if the person would rather keep this
+// one.
+fn make_way() -> Bool {
   menus.close_popover()
   is_typing = editor.has_unsaved_work or survey_form.has_unsaved_work
   if work.latest() != sample.inspection() or is_typing {
@@ -37,6 +39,11 @@ fn replace_with(next: Inspection) -> Bool {
 
   editor.reset()
   survey_form.discard()
+  true
+}
+
+fn replace_with(next: Inspection) -> Bool {
+  if not await make_way() { return false }
   work.change(it => { it = copy next })
   true
 }
@@ -47,6 +54,15 @@ action start(next: Inspection) {
   skip if running
 
   _ = await replace_with(next)
+}
+
+// The findings are taken after the question, since another tab may add one while it's being asked.
+action start_follow_up() {
+  skip if running
+
+  if not await make_way() { return }
+  today = locale.local_date(Clock.now())
+  work.change(it => { it = follow_up.begin(it, today) })
 }
 
 action open_file(file: File) {
@@ -81,6 +97,9 @@ pub view FileMenu(on.new_levee) {
     <div class="choices">
       <button class="ghost" on.click={start(next_inspection())}>
         <Icon name={icons.file_plus}/>"New inspection of this levee"
+      </button>
+      <button class="ghost" on.click={start_follow_up()}>
+        <Icon name={icons.list_checks}/>"Follow up this inspection"
       </button>
       <button class="ghost" on.click={start_levee()}>
         <Icon name={icons.map}/>"Set up another levee"

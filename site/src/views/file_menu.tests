@@ -1,19 +1,10 @@
 import json
 import test_tabs { BrowserTab, css, open_tab }
-import ../helpers { cells, stored, totals, type_place }
+import ../helpers {
+  cells, change_elsewhere, choose, open_text, saved_text, stored, totals, type_place,
+}
 
 with test_tabs
-
-fn choose(tab: BrowserTab, command: Str) {
-  tab.click("File")
-  tab.click(command)
-}
-
-fn open_text(tab: BrowserTab, text: Str) {
-  tab.add_file("levee.json", "application/json", text.bytes)
-  tab.click("File")
-  tab.type(css("input[type=file]"), "levee.json")
-}
 
 test "a new inspection keeps the levee, and each screen copes with no findings" {
   tab = open_tab("/")
@@ -60,12 +51,6 @@ test "a saved file opens on another device, and a damaged one changes nothing" {
   office.reload()
   open_text(office, text)
   expect totals(office) == ["7", "415 ft", "2", "11 of 12", "170 ft to watch"]
-}
-
-fn saved_text(tab: BrowserTab) -> Text {
-  choose(tab, "Save to a file")
-  downloads = tab.downloads()
-  downloads[downloads.size - 1].text()
 }
 
 // Opens a file in a browser that has the untouched sample, where nothing is asked first.
@@ -158,4 +143,22 @@ test "what's being typed isn't thrown away without asking, even over the untouch
   expect tab.has_text(css("dialog"), "What you've typed and not saved will be lost.")
   tab.click("Cancel")
   expect tab.value(field) == "35+00"
+}
+
+test "a follow-up carries what another tab adds while it asks, and is one step of Undo" {
+  set_time_limit(120s)
+  tab = open_tab("/")
+  change_elsewhere(tab, true, it => it.cover.date = none)
+  choose(tab, "Follow up this inspection")
+  tab.click("Cancel")
+  expect not stored(tab).is_follow_up()
+  choose(tab, "Follow up this inspection")
+  var added = sample.inspection().findings[0]
+  added.id = 0
+  change_elsewhere(tab, each(true, false), it => _ = it.record(added))
+  before = stored(tab)
+  tab.click("Replace")
+  expect cells(tab, 12)[7] == "Not revisited last seen in an undated inspection"
+  tab.click("Undo")
+  expect stored(tab) == before
 }

@@ -3,12 +3,13 @@ import fields
 import extra/data_table { DataTable }
 import ../form/editor
 import ../rules/crossing { Distances }
-import ../rules/finding { Finding, Kind }
+import ../rules/finding { Finding, Kind, Status }
 import ../rules/levee { Levee }
 import ../rules/priority { Priority }
 import ../rules/report { Report }
 import ../state/work
 import ../wording
+import ./status_note { StatusNote }
 import ./symbols { KindIcon, PriorityBadge }
 
 data Row {
@@ -22,8 +23,10 @@ data Row {
   is_by_landmark: Bool,
   length: Int,
   own_priority: Priority,
-  priority: Priority,
-  // These are empty for a finding that's held.
+  // A closed finding has none.
+  priority: Priority?,
+  status: Status,
+  // These are empty for a finding that's held or closed.
   foot: Int? = none,
   stations: Text = "",
 }
@@ -42,7 +45,8 @@ fn Row.of(entry: Finding, ground: Levee) -> Row {
     is_by_landmark: entry.position is not :station(_),
     length: entry.length,
     own_priority: entry.condition.priority,
-    priority: entry.condition.priority,
+    priority: none,
+    status: entry.status(),
   }
 }
 
@@ -55,14 +59,24 @@ fn rows(findings: Report, ground: Levee, distances: Distances) -> List<Row> {
     stations: wording.stations(it.placed.span, ground.survey),
   })
 
-  placed + findings.held.map(it => Row {
+  held = findings.held.map(it => Row {
     ..Row.of(it.finding, ground),
     priority: findings.at_worst(it, distances),
   })
+
+  closed = findings.closed.map(it => Row {
+    ..Row.of(it, ground),
+    given: wording.closed_position(it.position, ground),
+  })
+
+  placed + held + closed
 }
 
 const priority_options =
   Priority.all.map(it => data_table.FilterOption { value: it.name, label: it.label })
+
+const status_options =
+  Status.all.map(it => data_table.FilterOption { value: it.name, label: it.label })
 
 pub view FindingTable() {
   live columns = [
@@ -73,7 +87,8 @@ pub view FindingTable() {
     data_table.column("foot", "Along", numeric: true),
     data_table.column("length", "Length", numeric: true),
     data_table.column("priority", "Priority", filter: true, options: priority_options),
-  ]
+    data_table.column("status", "Status", filter: true, options: status_options),
+  ].filter(it => it.field != "status" or work.is_follow_up)
   live table = data_table.table(
     rows(work.report, work.levee, work.current.distances),
     row => "{row.id}",
@@ -101,22 +116,26 @@ pub view FindingTable() {
           <span class="what"><KindIcon kind={row.kind}/>{row.condition}</span>
           <small>{row.note}</small>
         </div>
+        "stations" if row.status == :closed => <small>{row.given}</small>
         "stations" => <div>
           if row.foot is none { <b class="pending">"To clarify"</b> } else { "{row.stations}" }
           if row.is_by_landmark or row.foot is none { <small>{row.given}</small> }
         </div>
         "foot" => if row.foot is some(foot) { "{wording.feet(foot)}" }
         "length" => "{wording.feet(row.length)}"
-        "priority" => <div>
-          <PriorityBadge priority={row.priority}/>
-          if row.priority != row.own_priority {
-            if row.foot is none {
-              <small>"at worst, or {row.own_priority.label} by itself"</small>
-            } else {
-              <small class="raised">"↑ from {row.own_priority.label}"</small>
+        "priority" => if row.priority is some(priority) {
+          <div>
+            <PriorityBadge priority={priority}/>
+            if priority != row.own_priority {
+              if row.foot is none {
+                <small>"at worst, or {row.own_priority.label} by itself"</small>
+              } else {
+                <small class="raised">"↑ from {row.own_priority.label}"</small>
+              }
             }
-          }
-        </div>
+          </div>
+        }
+        "status" => if work.current.finding(row.id) is some(entry) { <StatusNote entry={entry}/> }
         else => "{@table.cell_text(row, field)}"
       }
     }

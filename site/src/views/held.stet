@@ -2,6 +2,7 @@
 import icons { Icon }
 import ../state/work
 import ../wording
+import ./status_note { StatusNote }
 import ./symbols { PriorityBadge }
 
 pub view HeldNotice(on.open: Int) {
@@ -16,6 +17,7 @@ pub view HeldNotice(on.open: Int) {
           " is held out of the repair lengths. {wording.problem(it.problem, work.survey)}"
           " {wording.outlook(it, worst)} "
           <PriorityBadge priority={worst}/>
+          <StatusNote entry={it.finding}/>
           <small>"{wording.as_given(it.finding, work.levee)}. {it.finding.note}"</small>
         </p>
         <button class="small" on.click={on.open(it.finding.id)}>"Clarify #{it.finding.id}"</button>
