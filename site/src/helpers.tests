@@ -65,3 +65,15 @@ pub fn open_follow_up() -> BrowserTab {
 
 // The table's statuses, in order of number.
 pub fn statuses(tab: BrowserTab) -> List<Text> { tab.texts(css("tbody [data-status]")) }
+
+// Opens a finding, and presses one of the form's buttons.
+pub fn answer(tab: BrowserTab, id: Int, button: Str) {
+  tab.click("Open #{id}")
+  tab.click(button)
+}
+
+pub fn change_field(tab: BrowserTab, id: Int, field: Str, text: Str) {
+  tab.click("Open #{id}")
+  tab.type(field, text)
+  tab.click("Save changes")
+}

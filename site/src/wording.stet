@@ -20,6 +20,10 @@ pub fn stations(span: Span, line: Survey) -> Text {
 
 pub fn title(entry: Finding) -> Text { "#{entry.id} {entry.condition.label}" }
 
+pub fn title_with_status(entry: Finding, source: Inspection) -> Text {
+  if source.is_follow_up() { "{title(entry)} ({entry.status().label})" } else { title(entry) }
+}
+
 // What goes after a finding's status, if anything does.
 pub fn status_detail(entry: Finding) -> Text? {
   last = try entry.carried

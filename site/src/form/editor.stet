@@ -3,10 +3,11 @@
 import widgets/dialog
 import widgets/toasts
 import ../rules/crossing { Rated, rate }
-import ../rules/finding { Placed, Side }
+import ../rules/finding { Answer, Finding, Placed, Side }
 import ../state/safeguards { ask_before_leaving, confirm_overwrite }
 import ../state/work
 import ../wording
+import ./answers { Answers }
 import ./draft { Draft, Mistake, StationDraft }
 import ./fields { Fields }
 import ./preview { Preview }
@@ -16,13 +17,20 @@ var as_opened = Draft {}
 var was_sent = false
 
 pub live open_id = @entry.id
+live shown = work.current.finding(@entry.id)
+live is_closed = @shown?.status() == :closed
 
 // On a new finding, a choice of kind or side isn't worth asking about.
 pub live has_unsaved_work = @entry != @as_opened and (@entry.id != 0 or @entry.has_text())
 
+// A closed finding isn't edited. If it's closed from elsewhere, what was typed stays in sight.
+pub live is_locked = @is_closed and not @has_unsaved_work
+
 // What the finding would be if it were saved now.
-pub live preview: Rated? = rate_draft(@entry.sketch(work.levee).place_on(work.levee)) catch _ {
+pub live preview: Rated? = if @is_closed {
   none
+} else {
+  rate_draft(@entry.sketch(work.levee).place_on(work.levee)) catch _ { none }
 }
 
 live mistake: Mistake? = match @entry.mistake(work.levee) {
@@ -63,6 +71,8 @@ pub action open(id: Int) {
 
 // A place on the map needs no clarifying, even if its number is used twice.
 pub fn point_at(side: Side, foot: Int) {
+  // A closed finding can't be moved, so the click is for a new one.
+  if @is_locked { close() }
   station = StationDraft.of(work.survey.mark_at(foot))
   pointed = Draft { ..@entry, side, method: :station, station, is_unsure: false }
 
@@ -88,31 +98,66 @@ task guard_typing {
   await ask_before_leaving()
 }
 
+// A tab that was asleep may still offer a button that no longer fits the finding.
+fn refuse(id: Int) {
+  toasts.show("#{id} has changed in another tab. Look at it again.", kind: :error)
+}
+
 fn delete() {
   id = @entry.id
-  close()
   work.change(it => it.delete(id))
+  if work.current.finding(id) is not none { return refuse(id) }
+  close()
   toasts.show("Deleted #{id}. Undo brings it back.")
+}
+
+// It's none if the form has a mistake, or the person would rather keep a change made elsewhere.
+fn finding_to_save() -> Finding? {
+  source = work.latest()
+  found = @entry.read(source.levee) catch it {
+    @was_sent = true
+    Window.focus("field-{it.field.name}")
+    return none
+  }
+
+  saved = source.finding(found.id) else return found
+  would_reopen = saved.is_closed() and not saved.amended(found).is_closed()
+  if Draft.of(saved) != @as_opened or would_reopen {
+    var now = "{saved.condition.label}. {wording.as_given(saved, source.levee)}"
+    if saved.is_closed() { now.add(". Closed") }
+    if not await confirm_overwrite("#{saved.id}", now) { return none }
+  }
+
+  found
+}
+
+fn finish(id: Int) {
+  saved = work.current.finding(id) else panic("it has just been saved")
+  work.announce_saved("Saved {wording.title_with_status(saved, work.current)}.")
+  close()
 }
 
 action save() {
   skip if running
 
-  source = work.latest()
-  found = @entry.read(source.levee) catch it {
-    @was_sent = true
-    Window.focus("field-{it.field.name}")
-    return
-  }
+  found = await finding_to_save() else return
+  finish(work.change(it => it.record(found)))
+}
 
-  if source.finding(found.id) is some(saved) and Draft.of(saved) != @as_opened {
-    now = "{saved.condition.label}. {wording.as_given(saved, source.levee)}"
-    if not await confirm_overwrite("#{saved.id}", now) { return }
-  }
+// Whatever has been typed, such as a note on the repair, is saved in the same step.
+action give(answer: Answer) {
+  skip if running
 
-  id = work.change(it => it.record(found))
-  work.announce_saved("Saved #{id} {found.condition.label}.")
-  close()
+  (id, as_seen) = (@entry.id, @shown)
+  if work.latest().finding(id) != as_seen { return refuse(id) }
+  var typed: Finding? = none
+  if @has_unsaved_work { typed = await finding_to_save() else return }
+  is_taken = work.change(it => {
+    if typed is some(found) { _ = it.record(found) }
+    it.answer(id, answer)
+  })
+
+  if is_taken { finish(id) } else { refuse(id) }
 }
 
 pub view Editor() {
@@ -120,7 +165,22 @@ pub view Editor() {
     <h2 id="editor-title" tabindex="-1">
       if @entry.id == 0 { "Record a finding" } else { "Finding #{@entry.id}" }
     </h2>
-    <Fields entry={edit @entry} ground={work.levee} mistake={@mistake}/>
+    if @shown is some(saved) {
+      <Answers
+        saved={saved}
+        typed={@entry}
+        has_place={@preview is not none}
+        on.answer={give(value)}
+      />
+    }
+    if @is_locked and @shown is some(saved) {
+      <p class="closed">
+        <b>{saved.condition.label}</b>
+        ". {wording.as_given(saved, work.levee)}. {saved.note}"
+      </p>
+    } else {
+      <Fields entry={edit @entry} ground={work.levee} mistake={@mistake}/>
+    }
     <div aria-live="polite">
       if @preview is some(rated) {
         <Preview
@@ -136,9 +196,11 @@ pub view Editor() {
         <button class="primary">"Add finding"</button>
         <button type="button" class="ghost" on.click={close()}>"Clear"</button>
       } else {
-        <button class="primary">"Save changes"</button>
+        if not @is_locked { <button class="primary">"Save changes"</button> }
         <button type="button" class="ghost" on.click={close()}>"Cancel"</button>
-        <button type="button" class="ghost danger" on.click={delete()}>"Delete"</button>
+        if @shown?.status() == :new {
+          <button type="button" class="ghost danger" on.click={delete()}>"Delete"</button>
+        }
       }
     </footer>
   </form>

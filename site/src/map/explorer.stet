@@ -126,7 +126,7 @@ pub view Explorer() {
 view Hint(foot: Int?) {
   <p class="hint">
     if foot is some(at) { <b>"{work.survey.label(at)}, {wording.feet(at)} along. "</b> }
-    if editor.open_id == 0 {
+    if editor.open_id == 0 or editor.is_locked {
       "Click a slope to record a finding there."
     } else {
       "Click a slope to move #{editor.open_id}."

@@ -1,0 +1,46 @@
+// The answers that an inspector can give about a carried finding.
+import icons { Icon }
+import ../rules/finding { Answer, Closure, Finding }
+import ../views/status_note { StatusNote }
+import ./draft { Draft }
+
+// `typed` is saved along with the answer, and `has_place` is about that.
+pub view Answers(saved: Finding, typed: Draft, has_place: Bool, on.answer: Answer) {
+  status = saved.status()
+
+  if status == :new { return }
+  <div class="answers" role="group" aria-label="Answer">
+    <StatusNote entry={saved}/>
+    if status == :not_revisited {
+      <button
+        type="button"
+        disabled={typed.condition != saved.condition or typed.read_length() != saved.length}
+        on.click={on.answer(:revisited)}
+      >
+        <Icon name={icons.check}/>"Confirm, no change"
+      </button>
+    } else {
+      <button type="button" on.click={on.answer(:not_yet)}>
+        <Icon name={icons.undo_2}/>"Take the answer back"
+      </button>
+    }
+    if status != :closed {
+      <div class="closures">
+        "Close as"
+        for reason in Closure.all {
+          <button
+            type="button"
+            aria-label="Close as {reason.label}"
+            disabled={not has_place}
+            on.click={on.answer(:closed(reason))}
+          >
+            {reason.label}
+          </button>
+        }
+      </div>
+      if not has_place {
+        <small>"It can't be closed until it has a clear place."</small>
+      }
+    }
+  </div>
+}

@@ -1,0 +1,125 @@
+import test_tabs { css, open_tab }
+import ../helpers {
+  answer, cells, change_elsewhere, change_field, open_follow_up, preview, statuses, stored, totals,
+  type_place,
+}
+import ../rules/follow_up
+
+with test_tabs
+
+test "a finding that isn't revisited is raised like any other, and a raise doesn't make it Worse" {
+  set_time_limit(120s)
+  tab = open_follow_up()
+  type_place(tab, "23+60", "5")
+  tab.click("Add finding")
+  expect totals(tab) == ["6", "495 ft", "3", "11 of 12", "85 ft to watch"]
+  expect cells(tab, 12)[6..] == ["Urgent ↑ from Watch", "New"]
+  expect cells(tab, 3)[6..] == ["Urgent ↑ from Watch", "Not revisited last seen May 19, 2026"]
+  answer(tab, 3, "Confirm, no change")
+  expect cells(tab, 3)[6..] == ["Urgent ↑ from Watch", "Same"]
+}
+
+test "a held finding can't be closed until it's clarified, which is no answer" {
+  set_time_limit(120s)
+  tab = open_follow_up()
+  tab.click("Open #5")
+  expect tab.is_disabled("Close as Repaired") and tab.is_disabled("Close as No longer found")
+  answer(tab, 4, "Close as Repaired")
+  expect tab.texts(css(".held .priority")) == ["Routine"]
+  tab.click("Clarify #5")
+  tab.click("Reach B")
+  tab.click("Save changes")
+  expect cells(tab, 5)[6] == "Routine" and statuses(tab)[4] == "Not revisited"
+  tab.click("Report")
+  expect totals(tab)[1] == "435 ft" and tab.count(css(".stamp")) == 0
+  tab.click("Inspect")
+  answer(tab, 5, "Close as No longer found")
+  expect cells(tab, 5)[7] == "Closed as No longer found"
+}
+
+test "a closed finding keeps its landmark, and stays closed when the survey leaves it no place" {
+  set_time_limit(120s)
+  tab = open_follow_up()
+  for id in [11, 2] { answer(tab, id, "Close as No longer found") }
+  tab.click("Levee & rules")
+  expect tab.is_disabled("Remove Ferry Road ramp")
+  tab.type("Reach C ends at", "65+00")
+  tab.click("Save survey")
+  tab.click("Inspect")
+  expect cells(tab, 11)[3] == "Station 66+80" and statuses(tab)[10] == "Closed"
+  expect tab.texts(css(".held b")) == ["#5 Clear seepage"]
+  answer(tab, 11, "Take the answer back")
+  expect tab.texts(css(".held b")) == ["#5 Clear seepage", "#11 Soft, damp ground"]
+}
+
+test "each answer is one step of Undo, along with a note that was typed for it" {
+  set_time_limit(120s)
+  tab = open_follow_up()
+  change_field(tab, 7, "Length in feet", "60")
+  before = stored(tab)
+  for (id, button, status) in [
+    (3, "Confirm, no change", "Same"),
+    (6, "Close as Repaired", "Closed"),
+    (7, "Take the answer back", "Not revisited"),
+  ] {
+    tab.click("Open #{id}")
+    tab.type("Note", "Flagged")
+    tab.click(button)
+    expect statuses(tab)[id - 1] == status and stored(tab).finding(id)?.note == "Flagged"
+    tab.click("Undo")
+    expect stored(tab) == before
+  }
+}
+
+test "a held finding can be confirmed, but not one whose length has been retyped" {
+  tab = open_follow_up()
+  answer(tab, 5, "Confirm, no change")
+  expect tab.texts(css(".held .status-note")) == ["Same"]
+  tab.click("Open #3")
+  tab.type("Length in feet", "81")
+  expect tab.is_disabled("Confirm, no change")
+}
+
+test "a closed finding isn't edited, previewed or drawn" {
+  tab = open_follow_up()
+  drawn = css(".map :is([data-finding='1'], .ghost)")
+  tab.click("Open #1")
+  expect tab.count(drawn) == 2
+  tab.click("Close as Repaired")
+  tab.click("Open #1")
+  expect tab.count(drawn) == 0 and preview(tab).is_empty()
+  expect tab.texts(css("#editor :is(button, input, select)")) == ["Take the answer back", "Cancel"]
+}
+
+test "a tab that was asleep can't close what another tab has since found to be a boil" {
+  tab = open_follow_up()
+  tab.click("Open #11")
+  boil = Finding { ..stored(tab).findings[10], condition: :boil, carried: none }
+  change_elsewhere(tab, false, it => _ = it.record(boil))
+  tab.click("Close as No longer found")
+  expect statuses(tab)[10] == "Worse"
+  expect tab.is_visible("#11 has changed in another tab. Look at it again.")
+}
+
+test "a tab that was asleep can't delete what another tab has since carried" {
+  tab = open_tab("/")
+  tab.click("Open #11")
+  change_elsewhere(tab, false, it => { it = follow_up.begin(it, none) })
+  tab.click("Delete")
+  expect stored(tab).findings.size == 11
+  expect tab.is_visible("#11 has changed in another tab. Look at it again.")
+}
+
+test "the form asks before it reopens a finding that another tab has closed" {
+  set_time_limit(120s)
+  tab = open_follow_up()
+  tab.click("Open #11")
+  tab.type("Length in feet", "90")
+  change_elsewhere(tab, each(true, false), it => _ = it.answer(11, :closed(:repaired)))
+  tab.click("Save changes")
+  tab.click("Don't save")
+  expect statuses(tab)[10] == "Closed"
+  tab.click("Save changes")
+  tab.click("Save mine")
+  expect statuses(tab)[10] == "Worse"
+}
