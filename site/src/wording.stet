@@ -47,8 +47,8 @@ pub fn position(given: Position, ground: Levee) -> Text {
   }
 }
 
-// A closed finding has no stations in the report, so its position names the reach that was chosen.
-pub fn closed_position(given: Position, ground: Levee) -> Text {
+// Where a position is given with no stations beside it, it has to name the reach that was chosen.
+pub fn position_with_reach(given: Position, ground: Levee) -> Text {
   :station(mark) = given else return position(given, ground)
   line = ground.survey
   foot = line.locate(mark) catch _ { return position(given, ground) }

@@ -33,6 +33,6 @@ test "a closed finding's station keeps its number, and has its reach while the c
     (3400, [2400, 2900], "Station 34+00"),
   ] {
     mark = survey.Mark { station: number, chosen: survey.Choice { foot: 2400, among } }
-    expect closed_position(:station(mark), ground) == expected
+    expect position_with_reach(:station(mark), ground) == expected
   }
 }

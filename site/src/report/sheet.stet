@@ -12,6 +12,7 @@ import ../views/held { HeldNotice }
 import ../views/text_setting { TextSetting }
 import ../views/totals { Totals }
 import ../wording
+import ./since { SinceLastInspection }
 import ./spreadsheet
 import ./stretch_card { StretchCard }
 
@@ -55,6 +56,7 @@ pub view ReportSheet(on.open: Int) {
         </div>
       </Captioned>
     </div>
+    <SinceLastInspection/>
     <h2>"Repair stretches, worst first"</h2>
     for index in @worst_first {
       if @stretches.get(index) is some(stretch) {

@@ -66,7 +66,7 @@ fn rows(findings: Report, ground: Levee, distances: Distances) -> List<Row> {
 
   closed = findings.closed.map(it => Row {
     ..Row.of(it, ground),
-    given: wording.closed_position(it.position, ground),
+    given: wording.position_with_reach(it.position, ground),
   })
 
   placed + held + closed

@@ -1,0 +1,142 @@
+import json
+import test_tabs { BrowserTab, css }
+import ../helpers {
+  answer, cells, change_elsewhere, change_field, choose, open_follow_up, open_text, saved_text,
+  statuses, totals, type_place,
+}
+import ../rules/sample
+
+with test_tabs
+
+// New, Not revisited, Same, Better, Worse and Closed.
+fn counts(tab: BrowserTab) -> Text { tab.texts(css(".since dd")).join(" ") }
+
+test "closing one of a pair lowers the repair length against last time, until it's taken back" {
+  set_time_limit(120s)
+  tab = open_follow_up()
+  answer(tab, 1, "Close as Repaired")
+  tab.click("Report")
+  expect tab.texts(css("[data-stretch='1'] :is(h3, .priority)"))
+    == ["Stretch 1: 17+90 to 18+50", "Watch"]
+  expect totals(tab) == ["6", "325 ft", "1", "9 of 10", "225 ft to watch"]
+  expect tab.texts(css(".compared")) == [
+    "The last inspection was on May 19, 2026. The repair length was 415 ft then, and is 325 ft now.",
+  ]
+  expect counts(tab) == "0 10 0 0 0 1"
+  expect tab.texts(css(".since li"))[10]
+    == "#1 Small holes, riverside, Station 17+20, 30 ft. Closed as Repaired"
+  tab.click("Inspect")
+  answer(tab, 1, "Take the answer back")
+  expect totals(tab) == ["6", "415 ft", "2", "10 of 11", "165 ft to watch"]
+}
+
+test "what has changed is Worse or Better, and shows what it was" {
+  set_time_limit(180s)
+  tab = open_follow_up()
+  change_field(tab, 6, "Condition", "Deep slide (Urgent)")
+  change_field(tab, 7, "Length in feet", "60")
+  tab.click("Open #8")
+  tab.click("Crack")
+  tab.click("Save changes")
+  tab.click("Open #4")
+  tab.type("Condition", "Large or active den (Routine)")
+  tab.type("Length in feet", "30")
+  tab.click("Save changes")
+  answer(tab, 11, "Confirm, no change")
+  change_field(tab, 3, "Note", "Under water")
+  expect cells(tab, 7)[7] == "Better was Open crack, 120 ft" and cells(tab, 11)[7] == "Same"
+  expect totals(tab) == ["7", "365 ft", "2", "10 of 11", "165 ft to watch"]
+  tab.click("Report")
+  expect counts(tab) == "0 6 1 1 3 0"
+  expect tab.texts(css(".since li"))[..4] == [
+    "#4 Large or active den, riverside, Station 32+60 (B), 30 ft. Worse was Collapsed den, 20 ft",
+    "#6 Deep slide, landside, 100 ft downstream of Cattle gate, 140 ft. Worse was Shallow slough, 140 ft",
+    "#8 Hairline crack, landside, Station 46+30, 15 ft. Worse was Small holes, 15 ft",
+    "#1 Small holes, riverside, Station 17+20, 30 ft. Not revisited last seen May 19, 2026",
+  ]
+  tab.click("Inspect")
+  answer(tab, 7, "Take the answer back")
+  expect cells(tab, 7)[5] == "120 ft" and totals(tab)[..2] == ["6", "425 ft"]
+}
+
+test "a second follow-up drops what was closed, and knows when each finding was last seen" {
+  set_time_limit(180s)
+  tab = open_follow_up()
+  tab.click("Report")
+  tab.type("Date", "2026-06-02")
+  tab.click("Inspect")
+  answer(tab, 1, "Close as Repaired")
+  answer(tab, 2, "Confirm, no change")
+  change_field(tab, 6, "Length in feet", "260")
+  tab.click("By station")
+  tab.click("Riverside")
+  type_place(tab, "12+00", "5")
+  tab.click("Add finding")
+  choose(tab, "Follow up this inspection")
+  tab.click("Replace")
+  expect tab.count(css(".row-link")) == 11
+  for id in 2..=12 {
+    date = if id is 2 | 6 | 12 { "Jun 2, 2026" } else { "May 19, 2026" }
+    expect cells(tab, id)[7] == "Not revisited last seen {date}"
+  }
+
+  answer(tab, 6, "Confirm, no change")
+  tab.click("By station")
+  type_place(tab, "25+00", "5")
+  tab.click("Add finding")
+  expect (cells(tab, 6)[7], cells(tab, 13)[7]) == ("Same", "New")
+  tab.click("Report")
+  expect tab.texts(css(".compared")) == [
+    "The last inspection was on Jun 2, 2026. The repair length was 385 ft then, and is 385 ft now.",
+  ]
+}
+
+test "a follow-up outlasts a reload and a file, and a new inspection or an older file has no trace of it" {
+  set_time_limit(180s)
+  tab = open_follow_up()
+  answer(tab, 1, "Close as Repaired")
+  change_field(tab, 6, "Condition", "Deep slide (Urgent)")
+  tab.click("Report")
+  report = tab.texts(css(".sheet"))
+  tab.reload()
+  tab.click("Report")
+  expect tab.texts(css(".sheet")) == report
+  file = saved_text(tab)
+  choose(tab, "Load the sample")
+  tab.click("Replace")
+  open_text(tab, file)
+  expect tab.texts(css(".sheet")) == report and tab.is_visible("Since the last inspection")
+
+  choose(tab, "New inspection of this levee")
+  tab.click("Replace")
+  expect totals(tab)[3] == "0 of 0" and not tab.is_visible("Since the last inspection")
+
+  // reading.tests has it that an ordinary inspection is still written as it used to be.
+  open_text(tab, json.encode(sample.inspection()))
+  tab.click("Replace")
+  tab.click("Inspect")
+  expect totals(tab)[3] == "10 of 11" and statuses(tab).is_empty()
+  choose(tab, "Follow up this inspection")
+  expect statuses(tab) == List.filled(11, "Not revisited")
+}
+
+test "last time's repair length stays as it stood when the survey changes" {
+  tab = open_follow_up()
+  change_elsewhere(tab, true, it => it.levee.survey.reaches.truncate(2))
+  tab.click("Report")
+  expect tab.texts(css(".compared b")) == ["415 ft", "310 ft"]
+}
+
+test "the section comes before the stretches, fits a phone, and is printed whole" {
+  set_time_limit(120s)
+  tab = open_follow_up()
+  tab.click("Report")
+  expect tab.texts(css(".sheet h2"))[1..]
+    == ["Since the last inspection", "Repair stretches, worst first"]
+  on_screen = tab.texts(css(".since"))
+  tab.resize(360, 740)
+  expect not tab.overflows_horizontally(css("html"))
+  tab.resize(720, 1000)
+  tab.set_printing(true)
+  expect tab.texts(css(".since")) == on_screen and not tab.overflows_horizontally(css("html"))
+}
