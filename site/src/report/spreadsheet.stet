@@ -1,8 +1,8 @@
-// The report as CSV: a row for each stretch, and then one for each finding that's held.
+// The report as CSV: a row for each stretch, and then one for each finding that's held or closed.
 import csv
 import ../rules/coverage { feet_to_repair, feet_to_watch }
+import ../rules/finding { Finding }
 import ../rules/inspection { Inspection }
-import ../rules/levee { Levee }
 import ../rules/priority { Priority }
 import ../rules/report { Held, Report }
 import ../rules/stretch { Stretch }
@@ -41,12 +41,17 @@ spec fn shows_stretch(row: [Text], stretch: Stretch, line: Survey) -> Bool {
     and parsed_int(cell(row, "Watch length (ft)")) == feet_to_watch(stretch.members, to)
 }
 
+spec fn name(entry: Finding, source: Inspection) -> Text {
+  if source.previous is none { return wording.title(entry) }
+  wording.title_with_status(entry, source)
+}
+
 // A held finding is listed at its worst case, so that no sort or filter buries it. It gets no place
 // and no length.
-spec fn shows_held(row: [Text], waiting: Held, worst: Priority) -> Bool {
+spec fn shows_held(row: [Text], waiting: Held, worst: Priority, source: Inspection) -> Bool {
   cell(row, "Stretch") == "Held"
     and cell(row, "Priority") == worst.label
-    and cell(row, "Findings") == wording.title(waiting.finding)
+    and cell(row, "Findings") == name(waiting.finding, source)
     and cell(row, "Remarks").ends_with(" {worst.label}.")
     and cell(row, "From station") == ""
     and cell(row, "To station") == ""
@@ -54,33 +59,50 @@ spec fn shows_held(row: [Text], waiting: Held, worst: Priority) -> Bool {
     and cell(row, "Watch length (ft)") == ""
 }
 
+// A closed finding has nothing that a filter or a sum would take for work to do.
+spec fn shows_closed(row: [Text], entry: Finding, source: Inspection) -> Bool {
+  cell(row, "Stretch") == "Closed"
+    and cell(row, "Findings") == name(entry, source)
+    and every heading in headings {
+      heading is "Stretch" | "Findings" | "Remarks" or cell(row, heading) == ""
+    }
+}
+
 fn rows(findings: Report, source: Inspection) -> List<List<Text>> {
-  claim result.size == findings.stretches.size + findings.held.size
+  spec open_rows = findings.stretches.size + findings.held.size
+  claim result.size == open_rows + findings.closed.size
   claim every index, it in findings.stretches {
     shows_stretch(result[index], it, source.levee.survey)
   }
 
   claim every index, it in findings.held {
-    shows_held(result[findings.stretches.size + index], it, findings.at_worst(it, source.distances))
+    shows_held(
+      result[findings.stretches.size + index],
+      it,
+      findings.at_worst(it, source.distances),
+      source,
+    )
   }
+
+  claim every index, it in findings.closed { shows_closed(result[open_rows + index], it, source) }
 
   // Someone who adds up either column gets the report's total.
   claim result.sum(row => repair_length(row)) == findings.repair_feet()
   claim result.sum(row => watch_length(row)) == findings.watch_feet()
 
-  line = source.levee.survey
   stretches = findings.stretches
-  placed = List.filled_by(stretches.size, index => stretch_row(index + 1, stretches[index], line))
-  held =
-    findings.held.map(it => held_row(it, findings.at_worst(it, source.distances), source.levee))
+  placed = List.filled_by(stretches.size, index => stretch_row(index + 1, stretches[index], source))
+  held = findings.held.map(it => held_row(it, findings.at_worst(it, source.distances), source))
+  closed = findings.closed.map(it => closed_row(it, source))
   prove placed.map(row => repair_length(row)) == stretches.map(it => it.repair_feet)
   prove placed.map(row => watch_length(row)) == stretches.map(it => it.watch_feet)
-  placed + held
+  placed + held + closed
 }
 
-fn stretch_row(number: Int, stretch: Stretch, line: Survey) -> List<Text> {
-  claim shows_stretch(result, stretch, line)
+fn stretch_row(number: Int, stretch: Stretch, source: Inspection) -> List<Text> {
+  claim shows_stretch(result, stretch, source.levee.survey)
 
+  line = source.levee.survey
   pairs = stretch.crossings()
     .map(it => "{it.rule.label}: #{it.riverside.finding.id} and #{it.landside.finding.id}")
   [
@@ -92,16 +114,25 @@ fn stretch_row(number: Int, stretch: Stretch, line: Survey) -> List<Text> {
     "{stretch.span.to}",
     "{stretch.repair_feet}",
     "{stretch.watch_feet}",
-    stretch.members.map(it => wording.title(it.placed.finding)).join("; "),
+    stretch.members.map(it => wording.title_with_status(it.placed.finding, source)).join("; "),
     pairs.join("; "),
   ]
 }
 
-fn held_row(waiting: Held, worst: Priority, ground: Levee) -> List<Text> {
-  claim shows_held(result, waiting, worst)
+fn held_row(waiting: Held, worst: Priority, source: Inspection) -> List<Text> {
+  claim shows_held(result, waiting, worst, source)
 
+  (ground, title) = (source.levee, wording.title_with_status(waiting.finding, source))
   why =
     "{wording.as_given(waiting.finding, ground)}. {wording.problem(waiting.problem, ground.survey)}"
   remark = "{why} {wording.outlook(waiting, worst)} {worst.label}."
-  ["Held", worst.label, "", "", "", "", "", "", wording.title(waiting.finding), remark]
+  ["Held", worst.label, "", "", "", "", "", "", title, remark]
+}
+
+fn closed_row(entry: Finding, source: Inspection) -> List<Text> {
+  claim shows_closed(result, entry, source)
+
+  some(:closed(reason)) = entry.carried?.answer else panic("the finding isn't closed")
+  remark = "{reason.label}, {wording.position_with_reach(entry.position, source.levee)}."
+  ["Closed", "", "", "", "", "", "", "", wording.title_with_status(entry, source), remark]
 }

@@ -1,5 +1,6 @@
+import ../rules/follow_up
 import ../rules/invented
-import ../rules/model { Model, as_entered, end_labels, levels, own_level }
+import ../rules/model { Model, as_entered, end_labels, levels, own_level, status_of }
 import ../rules/sample
 
 test "the spreadsheet has each stretch, and what's still held" {
@@ -31,14 +32,33 @@ test "an inspection with no findings has just the headings" {
   ]
 }
 
+test "a follow-up's names have statuses, and its closed findings come last, with no lengths" {
+  var source = follow_up.begin(sample.inspection(), none)
+  expect source.answer(1, :closed(:repaired))
+  _ = source.record(Finding { ..source.findings[5], condition: :deep_slide, carried: none })
+  rows = csv.rows(write(source), ',')
+  expect rows[0] == csv.rows(write(sample.inspection()), ',')[0] and rows.size == 9
+  expect rows[4][8]
+    == "#6 Deep slide (Worse); #7 Open crack (Not revisited); #8 Small holes (Not revisited)"
+  expect rows[7][8] == "#5 Clear seepage (Not revisited)"
+  expect rows[8].join("|") == "Closed||||||||#1 Small holes (Closed)|Repaired, Station 17+20."
+  expect rows.filter_map(row => row[6].to_int()).sum() == 325
+}
+
+fn expected_name(entry: Finding, times: Int) -> Text {
+  status = if times > 0 { " ({status_of(entry)})" } else { "" }
+  "#{entry.id} {entry.condition.label}{status}"
+}
+
 test "the file reads back as the slow model's report" (seed: u64) {
-  source = invented.inspection(seed)
+  times = each(0, 2)
+  source = invented.followed_up(seed, times)
   expected = Model.of(source)
   lines = csv.rows(write(source), ',')
-  expect lines.size == 1 + expected.groups.size + expected.waiting.size
+  expect lines.size == 1 + expected.groups.size + expected.waiting.size + expected.closed.size
   for index, group in expected.groups {
     ends = end_labels(source.levee, group.from, group.to)
-    names = group.spots.map(it => "#{it.finding.id} {it.finding.condition.label}").join("; ")
+    names = group.spots.map(it => expected_name(it.finding, times)).join("; ")
     pairs = group.pairs.map(it => "{it.rule}: #{it.riverside} and #{it.landside}").join("; ")
     expect lines[1 + index].join("|")
       == "{index + 1}|{levels[group.level]}|{ends[0]}|{ends[1]}|{group.from}|{group.to}|{group.repair}|{group.watch}|{names}|{pairs}"
@@ -46,10 +66,12 @@ test "the file reads back as the slow model's report" (seed: u64) {
 
   for index, it in expected.waiting {
     (row, own) = (lines[1 + expected.groups.size + index], own_level(it.finding))
-    expect row[..9].join("|")
-      == "Held|{levels[it.worst]}|||||||#{it.finding.id} {it.finding.condition.label}"
+    expect row[..9].join("|") == "Held|{levels[it.worst]}|||||||{expected_name(it.finding, times)}"
     expect row[9].starts_with("{as_entered(it.finding, source.levee)} ")
     opening = if it.worst > own { "It could be" } else { "By itself it's" }
     expect row[9].ends_with(". {opening} {levels[it.worst]}.")
   }
+
+  expect lines[lines.size - expected.closed.size..].map(row => row[..9].join("|"))
+    == expected.closed.map(it => "Closed||||||||{expected_name(it, times)}")
 }
