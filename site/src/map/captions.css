@@ -12,3 +12,11 @@
   letter-spacing: 0.08em;
   line-height: 1;
 }
+
+.key {
+  grid-column: 1 / -1;
+  margin: 0;
+  padding: 0.3rem 0.9rem;
+  border-top: 1px solid var(--border);
+  font-size: 0.8rem;
+}

@@ -1,4 +1,6 @@
 // Names the levee's sides in a margin beside the map, since a finding can be anywhere on the map.
+// A follow-up's map has a key under it.
+import ../state/work
 import ./bands
 
 pub view Captioned(children: view()) {
@@ -9,6 +11,9 @@ pub view Captioned(children: view()) {
       <Caption y={bands.pin_y(:landside)}>"LANDSIDE"</Caption>
     </div>
     children()
+    if work.is_follow_up {
+      <p class="key">"A square pin and an outlined bar mark a finding that's Not revisited."</p>
+    }
   </div>
 }
 

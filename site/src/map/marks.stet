@@ -15,6 +15,8 @@ const pin_room = 33.0
 // On a crowded map, a mild finding has its bar but no `x` for a pin.
 pub data Pin { finding: Finding, span: Span, priority: Priority?, x: F64? = none, bar_y: F64 = 0.0 }
 
+pub fn Pin.is_not_revisited(self) -> Bool { @finding.status() == :not_revisited }
+
 pub fn pins(findings: Report, scale: Scale) -> List<Pin> {
   var all = findings.members()
     .map(it => Pin { finding: it.placed.finding, span: it.placed.span, priority: it.priority })

@@ -13,6 +13,7 @@
 .leader { stroke: var(--tone); stroke-width: 1.25 }
 .finding rect { fill: var(--tone); stroke: var(--sheet) }
 .finding.unclear rect { fill: var(--sheet); stroke: var(--tone) }
+.finding.not-revisited rect { stroke: var(--ink); stroke-width: 1.5; rx: 0 }
 .landmark { fill: var(--ink) }
 .landmark-name { fill: var(--ink); font-size: 12px; font-style: italic; text-anchor: middle }
 
@@ -62,6 +63,7 @@
 }
 
 .pin.unclear { border: 2px dashed var(--tone); background: var(--sheet); color: var(--tone) }
+.pin.not-revisited { border-color: var(--ink); border-radius: 3px }
 
 .tag:hover, .pin:hover { z-index: 1; scale: 1.1 }
 .pin[aria-current="true"] { z-index: 1; box-shadow: 0 0 0 3px var(--ink) }

@@ -96,11 +96,13 @@ view Landmarks(ground: Levee, scale: Scale) {
 
 view PinButton(pin: Pin, scale: Scale, is_open: Bool, on.open) {
   x = pin.x else return
-  name = "{wording.title(pin.finding)}, {pin.priority?.label else "if it's here"}"
+  status = if pin.is_not_revisited() { ", Not revisited" } else { "" }
+  name = "{wording.title(pin.finding)}, {pin.priority?.label else "if it's here"}{status}"
 
   <button
     class="plain pin"
     class.unclear={pin.priority is none}
+    class.not-revisited={pin.is_not_revisited()}
     aria-label={name}
     aria-current={is_open}
     data-tip={name}
@@ -123,6 +125,7 @@ view Bar(pin: Pin, scale: Scale) {
   <g
     class="finding"
     class.unclear={pin.priority is none}
+    class.not-revisited={pin.is_not_revisited()}
     data-priority={pin.priority}
     data-finding={pin.finding.id}
   >

@@ -1,5 +1,5 @@
 import test_tabs { BrowserTab, css }
-import ../helpers { open_with }
+import ../helpers { answer, open_follow_up, open_with }
 import ../rules/finding { Condition, Finding, Side }
 import ../rules/inspection { Inspection }
 import ../rules/survey { Mark, Reach, Survey }
@@ -54,4 +54,20 @@ test "the map's words stay clear of the findings, wherever the map is and howeve
   tab.set_printing(true)
   expect tab.count(css(".finding rect")) == 120
   expect_clear_words(tab)
+}
+
+test "both maps mark just the findings that aren't revisited, and say how" {
+  set_time_limit(120s)
+  tab = open_follow_up()
+  answer(tab, 3, "Confirm, no change")
+  answer(tab, 11, "Close as Repaired")
+  expect tab.is_visible("#1 Small holes, Urgent, Not revisited")
+  for screen in ["Inspect", "Report"] {
+    tab.click(screen)
+    expect tab.texts(css(".pin:not(.not-revisited)")) == ["3"]
+    expect tab.attribute(css(".finding:not(.not-revisited)"), "data-finding") == "3"
+
+    // #5 is held, and is drawn in both of its places.
+    expect tab.count(css(".pin.not-revisited")) == 10 and tab.is_visible(css(".key"))
+  }
 }
