@@ -55,6 +55,10 @@ pub fn position_with_reach(given: Position, ground: Levee) -> Text {
   "Station {line.label(foot, facing: if line.station_at(foot, :back) == mark.station { :back } else { :ahead })}"
 }
 
+pub fn whereabouts(entry: Finding, ground: Levee) -> Text {
+  "{entry.side.name}, {position_with_reach(entry.position, ground)}, {feet(entry.length)}"
+}
+
 // A finding's side, position and length, as they were given.
 pub fn as_given(entry: Finding, ground: Levee) -> Text {
   "{entry.side.label}, {position(entry.position, ground)}, {feet(entry.length)} long"

@@ -2,3 +2,4 @@
 .closures { display: flex; flex-wrap: wrap; align-items: center; gap: 0.4rem; font-size: 0.85rem }
 .closures button { flex: auto; padding-inline: 0.5rem }
 small { color: var(--query) }
+p { margin: 0; font-size: 0.85rem; overflow-wrap: anywhere }

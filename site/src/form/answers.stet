@@ -1,16 +1,22 @@
 // The answers that an inspector can give about a carried finding.
 import icons { Icon }
 import ../rules/finding { Answer, Closure, Finding }
+import ../rules/levee { Levee }
 import ../views/status_note { StatusNote }
+import ../wording
 import ./draft { Draft }
 
 // `typed` is saved along with the answer, and `has_place` is about that.
-pub view Answers(saved: Finding, typed: Draft, has_place: Bool, on.answer: Answer) {
+pub view Answers(saved: Finding, ground: Levee, typed: Draft, has_place: Bool, on.answer: Answer) {
   status = saved.status()
 
   if status == :new { return }
   <div class="answers" role="group" aria-label="Answer">
-    <StatusNote entry={saved}/>
+    <p>
+      <b>{saved.condition.label}</b>
+      ", {wording.whereabouts(saved, ground)}. {saved.note}"
+      <StatusNote entry={saved}/>
+    </p>
     if status == :not_revisited {
       <button
         type="button"

@@ -88,7 +88,11 @@ test "a closed finding isn't edited, previewed or drawn" {
   tab.click("Close as Repaired")
   tab.click("Open #1")
   expect tab.count(drawn) == 0 and preview(tab).is_empty()
-  expect tab.texts(css("#editor :is(button, input, select)")) == ["Take the answer back", "Cancel"]
+  expect tab.texts(css("#editor :is(button, input, select)"))
+    == ["Next downstream: #2", "Take the answer back", "Cancel"]
+  expect tab.texts(css(".answers p")) == [
+    "Small holes, riverside, Station 17+20, 30 ft. Armadillo holes, halfway up the slope. Closed as Repaired",
+  ]
 }
 
 test "a tab that was asleep can't close what another tab has since found to be a boil" {
@@ -122,4 +126,38 @@ test "the form asks before it reopens a finding that another tab has closed" {
   tab.click("Save changes")
   tab.click("Save mine")
   expect statuses(tab)[10] == "Worse"
+}
+
+test "on a phone, the findings are answered in turn without scrolling, and one can be passed over" {
+  set_time_limit(180s)
+  tab = open_follow_up()
+  tab.resize(360, 640)
+
+  // #5 could be in Reach A, which is upstream of #4.
+  for id in [1, 2, 3, 5, 4, 6, 7, 8, 9, 10, 11] {
+    tab.click("Next downstream: #{id}")
+    expect tab.is_visible("Finding #{id}")
+    if id != 3 { tab.click("Confirm, no change") }
+    button = tab.bounding_box(css("#in-turn button"))
+    expect 0.0 <= button.y <= 640.0 - button.height
+  }
+
+  expect tab.is_visible("1 to revisit")
+  tab.click("Next downstream: #3")
+  expect not tab.overflows_horizontally(css("html"))
+  tab.click("Close as No longer found")
+  expect tab.texts(css("#in-turn")) == ["Nothing is left to revisit."]
+}
+
+test "the turn isn't lost by recording a finding on the way, or by moving one" {
+  set_time_limit(120s)
+  tab = open_follow_up()
+  tab.click("Open #5")
+  tab.click("Cancel")
+  type_place(tab, "12+00", "5")
+  tab.click("Add finding")
+  tab.click("Next downstream: #5")
+  tab.click("Reach B")
+  tab.click("Confirm, no change")
+  expect tab.texts(css("#in-turn > *")) == ["10 to revisit", "Next downstream: #4"]
 }

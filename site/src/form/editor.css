@@ -14,4 +14,14 @@ footer {
 }
 
 footer .primary { flex: 1 }
-h2:focus { outline: none }
+h2:focus, #in-turn:focus { outline: none }
+
+#in-turn {
+  display: flex;
+  align-items: center;
+  justify-content: space-between;
+  gap: 0.5rem;
+  padding-bottom: 0.6rem;
+  border-bottom: 1px solid var(--border);
+  font-size: 0.85rem;
+}

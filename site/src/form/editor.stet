@@ -1,9 +1,11 @@
 // The form in which a finding is recorded or changed. Its draft lasts while other tabs are looked
 // at.
+import icons { Icon }
 import widgets/dialog
 import widgets/toasts
 import ../rules/crossing { Rated, rate }
 import ../rules/finding { Answer, Finding, Placed, Side }
+import ../rules/follow_up { Turn, next_in_turn, turn_of }
 import ../state/safeguards { ask_before_leaving, confirm_overwrite }
 import ../state/work
 import ../wording
@@ -15,6 +17,9 @@ import ./preview { Preview }
 var entry = Draft {}
 var as_opened = Draft {}
 var was_sent = false
+
+// How far down the levee the inspector has come: to the carried finding that was last opened.
+var reached: Turn = (0, 0)
 
 pub live open_id = @entry.id
 live shown = work.current.finding(@entry.id)
@@ -46,7 +51,10 @@ fn rate_draft(placed: Placed) -> Rated {
 
 fn start(next: Draft) { (@entry, @as_opened, @was_sent) = (next, next, false) }
 
-pub fn reset() { start(Draft {}) }
+pub fn reset() {
+  start(Draft {})
+  @reached = (0, 0)
+}
 
 pub fn close() { start(@entry.next()) }
 
@@ -66,6 +74,7 @@ pub action open(id: Int) {
   }
 
   if id != @entry.id { start(Draft.of(work.current.finding(id) else return)) }
+  if @shown is some(it) and it.status() != :new { @reached = turn_of(it, work.levee) }
   Window.focus("editor-title")
 }
 
@@ -135,6 +144,7 @@ fn finish(id: Int) {
   saved = work.current.finding(id) else panic("it has just been saved")
   work.announce_saved("Saved {wording.title_with_status(saved, work.current)}.")
   close()
+  if saved.status() != :new { Window.focus("in-turn") }
 }
 
 action save() {
@@ -160,25 +170,36 @@ action give(answer: Answer) {
   if is_taken { finish(id) } else { refuse(id) }
 }
 
+view InTurn() {
+  live left = work.current.findings.count(it => it.status() == :not_revisited)
+  live next = next_in_turn(work.current, @reached, @open_id)
+
+  <div id="in-turn" tabindex="-1">
+    <span>if @left == 0 { "Nothing is left to revisit." } else { "{@left} to revisit" }</span>
+    if @next is some(id) {
+      <button type="button" on.click={open(id)}>
+        "Next downstream: #{id}"<Icon name={icons.arrow_right}/>
+      </button>
+    }
+  </div>
+}
+
 pub view Editor() {
   <form id="editor" class="panel" aria-labelledby="editor-title" on.submit={save()}>
+    if work.is_follow_up { <InTurn/> }
     <h2 id="editor-title" tabindex="-1">
       if @entry.id == 0 { "Record a finding" } else { "Finding #{@entry.id}" }
     </h2>
     if @shown is some(saved) {
       <Answers
         saved={saved}
+        ground={work.levee}
         typed={@entry}
         has_place={@preview is not none}
         on.answer={give(value)}
       />
     }
-    if @is_locked and @shown is some(saved) {
-      <p class="closed">
-        <b>{saved.condition.label}</b>
-        ". {wording.as_given(saved, work.levee)}. {saved.note}"
-      </p>
-    } else {
+    if not @is_locked {
       <Fields entry={edit @entry} ground={work.levee} mistake={@mistake}/>
     }
     <div aria-live="polite">

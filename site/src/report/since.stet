@@ -43,7 +43,7 @@ view Listing(status: Status, findings: [Finding]) {
       <li>
         <div>
           <b>{wording.title(it)}</b>
-          ", {it.side.name}, {wording.position_with_reach(it.position, work.levee)}, {wording.feet(it.length)}."
+          ", {wording.whereabouts(it, work.levee)}."
         </div>
         <StatusNote entry={it}/>
       </li>

@@ -2,6 +2,7 @@
 import time
 import ./finding { Carried, Finding, Status }
 import ./inspection { Inspection, Previous }
+import ./levee { Levee }
 import ./report { Report }
 
 pub fn begin(last: Inspection, today: time.Date?) -> Inspection {
@@ -46,6 +47,27 @@ fn carry(entry: Finding, date: time.Date?) -> Finding {
   }
 
   Finding { ..entry, carried }
+}
+
+// When a finding is met, going downstream: by its foot, and then by its number.
+pub type Turn = (Int, Int)
+
+// One that's held is met at the first place where it could be, or at the end if it has none.
+pub fn turn_of(entry: Finding, ground: Levee) -> Turn {
+  (ground.possible_feet(entry.position).min() else (ground.survey.length() + 1), entry.id)
+}
+
+// The first Not revisited finding from a turn on, other than the one that's open. Past the last, it
+// goes round to those that were passed over.
+pub fn next_in_turn(source: Inspection, from: Turn, open_id: Int) -> Int? {
+  claim (result is none)
+    == source.findings.all(it => it.status() != :not_revisited or it.id == open_id)
+
+  turns = source.findings
+    .filter(it => it.status() == :not_revisited and it.id != open_id)
+    .map(it => turn_of(it, source.levee))
+  (_, id) = turns.filter(it => it >= from).min() else try turns.min()
+  id
 }
 
 // Whatever a report has in a stretch or held is in a stretch or held in the next, under its number.

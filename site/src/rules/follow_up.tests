@@ -122,3 +122,23 @@ test "through any run of work and follow-ups, only closing takes a carried findi
     expect source.findings.all(it => (it.status() == :new) == (it.id >= first_new))
   }
 }
+
+test "the turns go downstream, meet each finding that isn't revisited once, and then go round" (
+  seed: u64,
+) {
+  source = invented.followed_up(seed, 1)
+  slow = Model.of(source)
+  held = slow.waiting.map(it => (it.spots.map(spot => spot.from).min() else 99_999, it.finding))
+  expected = (slow.spots().map(it => (it.from, it.finding)) + held)
+    .filter(it => status_of(it.1) == "Not revisited")
+    .sorted_by(it => (it.0, it.1.id))
+    .map(it => it.1)
+  var reached: Turn = (0, 0)
+  for it in expected {
+    expect next_in_turn(source, reached, reached.1) == it.id
+    reached = turn_of(it, source.levee)
+  }
+
+  expect next_in_turn(source, reached, reached.1)
+    == if expected.size > 1 { expected[0].id } else { none }
+}
