@@ -161,3 +161,19 @@ test "the turn isn't lost by recording a finding on the way, or by moving one" {
   tab.click("Confirm, no change")
   expect tab.texts(css("#in-turn > *")) == ["10 to revisit", "Next downstream: #4"]
 }
+
+test "the form names a finding that mine may repeat, and only mine can be deleted" {
+  set_time_limit(120s)
+  tab = open_follow_up()
+  expect totals(tab) == ["6", "415 ft", "2", "10 of 11", "165 ft to watch"]
+  expect tab.texts(css(".held :is(b, .priority)")) == ["#5 Clear seepage", "Emergency"]
+  type_place(tab, "17+30", "5")
+  expect tab.texts(css(".lookalike"))
+    == ["This may be #1 Small holes, which is Not revisited. If it isn't, add yours."]
+  tab.click("Add finding")
+  expect statuses(tab)[11] == "New"
+  tab.click("Open #1")
+  expect not tab.is_visible("Delete") and tab.count(css(".lookalike")) == 0
+  answer(tab, 12, "Delete")
+  expect statuses(tab) == List.filled(11, "Not revisited")
+}

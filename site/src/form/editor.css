@@ -1,6 +1,7 @@
 form { display: flex; flex-direction: column; gap: 0.6rem; max-width: none; padding: 1rem }
 h2 { margin: 0; font: 700 1.3rem var(--font-heading); scroll-margin: 2rem }
 [aria-live]:empty { margin-top: -0.6rem }
+.lookalike { margin: 0 0 0.6rem; font-size: 0.85rem }
 
 /* The buttons stay in reach when the form is taller than the window. */
 footer {

@@ -5,7 +5,7 @@ import widgets/dialog
 import widgets/toasts
 import ../rules/crossing { Rated, rate }
 import ../rules/finding { Answer, Finding, Placed, Side }
-import ../rules/follow_up { Turn, next_in_turn, turn_of }
+import ../rules/follow_up { Turn, lookalikes, next_in_turn, turn_of }
 import ../state/safeguards { ask_before_leaving, confirm_overwrite }
 import ../state/work
 import ../wording
@@ -36,6 +36,10 @@ pub live preview: Rated? = if @is_closed {
   none
 } else {
   rate_draft(@entry.sketch(work.levee).place_on(work.levee)) catch _ { none }
+}
+
+live repeated: List<Finding> = if @entry.id != 0 { [] } else {
+  lookalikes(work.current, @entry.sketch(work.levee)) catch _ { [] }
 }
 
 live mistake: Mistake? = match @entry.mistake(work.levee) {
@@ -203,6 +207,11 @@ pub view Editor() {
       <Fields entry={edit @entry} ground={work.levee} mistake={@mistake}/>
     }
     <div aria-live="polite">
+      for it in @repeated {
+        <p class="lookalike alert warning">
+          "This may be {wording.title(it)}, which is Not revisited. If it isn't, add yours."
+        </p>
+      }
       if @preview is some(rated) {
         <Preview
           rated={rated}

@@ -70,6 +70,19 @@ pub fn next_in_turn(source: Inspection, from: Turn, open_id: Int) -> Int? {
   id
 }
 
+// The Not revisited findings that a new one may only be repeating. If either is held, each place
+// where it could be counts.
+pub fn lookalikes(source: Inspection, entry: Finding) -> List<Finding> {
+  mine = entry.candidates_on(source.levee)
+  source.findings.filter(
+    it => it.status() == :not_revisited
+      and it.side == entry.side
+      and it.condition.kind == entry.condition.kind
+      and it.candidates_on(source.levee)
+        .any(there => mine.any(here => here.span.overlaps(there.span)))
+  )
+}
+
 // Whatever a report has in a stretch or held is in a stretch or held in the next, under its number.
 pub proof fn nothing_drops_out(last: Inspection, today: time.Date?, entry: Finding) {
   require last.findings.has(entry) and not entry.is_closed()

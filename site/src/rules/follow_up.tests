@@ -1,8 +1,11 @@
 import random
+import ./finding { Condition, Length, Side }
 import ./inspection { Cover }
 import ./invented
 import ./model { Model, status_of }
 import ./sample
+import ./station { Station }
+import ./survey { Mark }
 
 test "a follow-up of the sample starts with all of its findings, and a fresh cover" {
   (may_19, today) = (time.Date.of(2026, 5, 19), time.Date.of(2026, 6, 2))
@@ -141,4 +144,26 @@ test "the turns go downstream, meet each finding that isn't revisited once, and 
 
   expect next_in_turn(source, reached, reached.1)
     == if expected.size > 1 { expected[0].id } else { none }
+}
+
+// #1 is a riverside burrow from 17+20 to 17+50, and #5 is held at 33+10. #3 has been confirmed, and
+// #11 closed.
+fn named_for(condition: Condition, side: Side, station: Station, length: Length) -> List<Int> {
+  var source = begin(sample.inspection(), none)
+  expect source.answer(3, :revisited) and source.answer(11, :closed(:repaired))
+  entry = Finding { id: 0, condition, side, position: :station(Mark { station }), length }
+  lookalikes(source, entry).map(it => it.id)
+}
+
+test named_for {
+  :den, :riverside, 1710, 10       => []
+  :den, :riverside, 1710, 11       => [1]
+  :den, :riverside, 1749, 5        => [1]
+  :den, :riverside, 1750, 5        => []
+  :den, :landside, 1730, 5         => []
+  :open_crack, :riverside, 1730, 5 => []
+  :den, :riverside, 1000, 3000     => [1, 4]
+  :boil, :landside, 3320, 5        => [5]
+  :open_crack, :landside, 2360, 5  => []
+  :boil, :landside, 6690, 5        => []
 }

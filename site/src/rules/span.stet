@@ -5,6 +5,8 @@ pub fn Span.length(self) -> Int { @to - @from }
 
 pub fn Span.has(self, foot: Int) -> Bool { @from <= foot < @to }
 
+pub fn Span.overlaps(self, other: Span) -> Bool { @from < other.to and other.from < @to }
+
 // The clear ground between two spans, which is 0 if they touch or overlap.
 pub fn Span.gap_to(self, other: Span) -> Int {
   claim if @to <= other.from { result == other.from - @to }
