@@ -77,3 +77,8 @@ pub fn change_field(tab: BrowserTab, id: Int, field: Str, text: Str) {
   tab.type(field, text)
   tab.click("Save changes")
 }
+
+// A finding's status in the table, with what's said after it.
+pub fn status_note(tab: BrowserTab, id: Int) -> Text {
+  tab.texts(css("tr:has([aria-label='Open #{id}']) .status-note")).join("")
+}

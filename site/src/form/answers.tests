@@ -1,7 +1,7 @@
 import test_tabs { css, open_tab }
 import ../helpers {
-  answer, cells, change_elsewhere, change_field, open_follow_up, preview, statuses, stored, totals,
-  type_place,
+  answer, cells, change_elsewhere, change_field, open_follow_up, preview, status_note, statuses,
+  stored, totals, type_place,
 }
 import ../rules/follow_up
 
@@ -13,10 +13,11 @@ test "a finding that isn't revisited is raised like any other, and a raise doesn
   type_place(tab, "23+60", "5")
   tab.click("Add finding")
   expect totals(tab) == ["6", "495 ft", "3", "11 of 12", "85 ft to watch"]
-  expect cells(tab, 12)[6..] == ["Urgent ↑ from Watch", "New"]
-  expect cells(tab, 3)[6..] == ["Urgent ↑ from Watch", "Not revisited last seen May 19, 2026"]
+  expect cells(tab, 12)[6] == "Urgent ↑ from Watch" and status_note(tab, 12) == "New"
+  expect cells(tab, 3)[6] == "Urgent ↑ from Watch"
+    and status_note(tab, 3) == "Not revisited last seen May 19, 2026"
   answer(tab, 3, "Confirm, no change")
-  expect cells(tab, 3)[6..] == ["Urgent ↑ from Watch", "Same"]
+  expect cells(tab, 3)[6] == "Urgent ↑ from Watch" and status_note(tab, 3) == "Same"
 }
 
 test "a held finding can't be closed until it's clarified, which is no answer" {
@@ -34,7 +35,7 @@ test "a held finding can't be closed until it's clarified, which is no answer" {
   expect totals(tab)[1] == "435 ft" and tab.count(css(".stamp")) == 0
   tab.click("Inspect")
   answer(tab, 5, "Close as No longer found")
-  expect cells(tab, 5)[7] == "Closed as No longer found"
+  expect status_note(tab, 5) == "Closed as No longer found"
 }
 
 test "a closed finding keeps its landmark, and stays closed when the survey leaves it no place" {

@@ -2,7 +2,7 @@ import json
 import test_tabs { BrowserTab, css }
 import ../helpers {
   answer, cells, change_elsewhere, change_field, choose, open_follow_up, open_text, saved_text,
-  statuses, totals, type_place,
+  status_note, statuses, totals, type_place,
 }
 import ../rules/sample
 
@@ -44,7 +44,7 @@ test "what has changed is Worse or Better, and shows what it was" {
   tab.click("Save changes")
   answer(tab, 11, "Confirm, no change")
   change_field(tab, 3, "Note", "Under water")
-  expect cells(tab, 7)[7] == "Better was Open crack, 120 ft" and cells(tab, 11)[7] == "Same"
+  expect status_note(tab, 7) == "Better was Open crack, 120 ft" and status_note(tab, 11) == "Same"
   expect totals(tab) == ["7", "365 ft", "2", "10 of 11", "165 ft to watch"]
   tab.click("Report")
   expect counts(tab) == "0 6 1 1 3 0"
@@ -77,14 +77,14 @@ test "a second follow-up drops what was closed, and knows when each finding was 
   expect tab.count(css(".row-link")) == 11
   for id in 2..=12 {
     date = if id is 2 | 6 | 12 { "Jun 2, 2026" } else { "May 19, 2026" }
-    expect cells(tab, id)[7] == "Not revisited last seen {date}"
+    expect status_note(tab, id) == "Not revisited last seen {date}"
   }
 
   answer(tab, 6, "Confirm, no change")
   tab.click("By station")
   type_place(tab, "25+00", "5")
   tab.click("Add finding")
-  expect (cells(tab, 6)[7], cells(tab, 13)[7]) == ("Same", "New")
+  expect (status_note(tab, 6), status_note(tab, 13)) == ("Same", "New")
   tab.click("Report")
   expect tab.texts(css(".compared")) == [
     "The last inspection was on Jun 2, 2026. The repair length was 385 ft then, and is 385 ft now.",

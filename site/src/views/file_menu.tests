@@ -1,7 +1,7 @@
 import json
 import test_tabs { BrowserTab, css, open_tab }
 import ../helpers {
-  cells, change_elsewhere, choose, open_text, saved_text, stored, totals, type_place,
+  cells, change_elsewhere, choose, open_text, saved_text, status_note, stored, totals, type_place,
 }
 
 with test_tabs
@@ -158,7 +158,7 @@ test "a follow-up carries what another tab adds while it asks, and is one step o
   change_elsewhere(tab, each(true, false), it => _ = it.record(added))
   before = stored(tab)
   tab.click("Replace")
-  expect cells(tab, 12)[7] == "Not revisited last seen in an undated inspection"
+  expect status_note(tab, 12) == "Not revisited last seen in an undated inspection"
   tab.click("Undo")
   expect stored(tab) == before
 }

@@ -79,6 +79,7 @@ const status_options =
   Status.all.map(it => data_table.FilterOption { value: it.name, label: it.label })
 
 pub view FindingTable() {
+  // There's no room for another column, so a status goes under the finding's name.
   live columns = [
     data_table.column("id", "No.", also_shows: ["tag"]),
     data_table.column("condition", "Finding", also_shows: ["note", "kind"]),
@@ -87,7 +88,7 @@ pub view FindingTable() {
     data_table.column("foot", "Along", numeric: true),
     data_table.column("length", "Length", numeric: true),
     data_table.column("priority", "Priority", filter: true, options: priority_options),
-    data_table.column("status", "Status", filter: true, options: status_options),
+    data_table.column("status", "Status", filter: true, options: status_options, hidden: true),
   ].filter(it => it.field != "status" or work.is_follow_up)
   live table = data_table.table(
     rows(work.report, work.levee, work.current.distances),
@@ -114,6 +115,7 @@ pub view FindingTable() {
         </button>
         "condition" => <div>
           <span class="what"><KindIcon kind={row.kind}/>{row.condition}</span>
+          if work.current.finding(row.id) is some(entry) { <StatusNote entry={entry}/> }
           <small>{row.note}</small>
         </div>
         "stations" if row.status == :closed => <small>{row.given}</small>
@@ -135,7 +137,6 @@ pub view FindingTable() {
             }
           </div>
         }
-        "status" => if work.current.finding(row.id) is some(entry) { <StatusNote entry={entry}/> }
         else => "{@table.cell_text(row, field)}"
       }
     }

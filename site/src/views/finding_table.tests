@@ -1,5 +1,5 @@
 import test_tabs { css, open_tab, wait }
-import ../helpers { cells, change_elsewhere, open_follow_up, statuses }
+import ../helpers { cells, change_elsewhere, open_follow_up, status_note, statuses }
 import ../rules/sample
 
 with test_tabs
@@ -48,18 +48,33 @@ test "a finding is found by its number, as the page writes it" {
 test "a follow-up's table has statuses, and a closed finding has no place or priority" {
   tab = open_follow_up()
   expect statuses(tab) == List.filled(11, "Not revisited")
-  expect cells(tab, 1)[7] == "Not revisited last seen May 19, 2026"
+  expect status_note(tab, 1) == "Not revisited last seen May 19, 2026"
   change_elsewhere(tab, true, it => _ = it.answer(4, :closed(:repaired)))
-  expect cells(tab, 4)[3..] == ["Station 32+60 (B)", "", "20 ft", "", "Closed as Repaired"]
+  expect cells(tab, 4)[3..] == ["Station 32+60 (B)", "", "20 ft", ""]
+  expect status_note(tab, 4) == "Closed as Repaired"
+  tab.resize(1280, 900)
+  expect tab.bounding_box(css("table")).width <= tab.bounding_box(css(".listing")).width
 }
 
 test "the table filters by status, and the filter hides nothing in an ordinary inspection" {
   set_time_limit(120s)
   tab = open_follow_up()
   change_elsewhere(tab, true, it => _ = it.answer(4, :closed(:repaired)))
-  tab.click(css("button:not(th *)", text: "Status"))
+  tab.click("Filter by Status")
   tab.click(css("label", text: "Closed 1"))
   expect tab.texts(css(".row-link")) == ["#4"]
   change_elsewhere(tab, true, it => { it = sample.inspection() })
   expect tab.count(css(".row-link")) == 11 and statuses(tab).is_empty()
+}
+
+test "a follow-up is searched by status, and its Status column can be shown" {
+  set_time_limit(120s)
+  tab = open_follow_up()
+  change_elsewhere(tab, true, it => _ = it.answer(4, :closed(:repaired)))
+  tab.type(css("input[type=search]"), "not revisited")
+  wait(1s)
+  expect statuses(tab) == List.filled(10, "Not revisited")
+  tab.click("Columns")
+  tab.click(css("label", text: "Status"))
+  expect cells(tab, 1)[7] == "Not revisited"
 }
