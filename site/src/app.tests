@@ -1,5 +1,5 @@
 import test_tabs { css, open_tab }
-import ./helpers { cells, totals, type_place }
+import ./helpers { cells, open_follow_up, totals, type_place }
 
 with test_tabs
 
@@ -50,5 +50,12 @@ test "clicking and typing at random breaks nothing" {
   set_time_limit(180s)
   tab = open_tab("/")
   tab.click(each("Inspect", "Levee & rules"))
+  tab.run_random_steps(40)
+}
+
+test "clicking and typing at random in a follow-up breaks nothing" {
+  set_time_limit(180s)
+  tab = open_follow_up()
+  tab.click("Next downstream: #1")
   tab.run_random_steps(40)
 }

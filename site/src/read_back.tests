@@ -1,11 +1,13 @@
 // Reads back what the screens say about invented inspections, and compares it with the slow model.
 import test_tabs { BrowserTab, css }
+import time
 import ./helpers { cells, open_with }
 import ./report/spreadsheet
 import ./rules/crossing { Rule }
+import ./rules/finding { Finding }
 import ./rules/invented
 import ./rules/levee { Levee }
-import ./rules/model { Group, Model, Spot, as_entered, end_labels, levels, own_level }
+import ./rules/model { Group, Model, Spot, as_entered, end_labels, levels, own_level, status_of }
 
 with test_tabs
 
@@ -178,4 +180,54 @@ test "the form's preview of a finding agrees with the report" {
     expect tab.is_visible("Nothing lines up with it across the levee.")
       == (rules.is_empty() and held.is_empty())
   }
+}
+
+const statuses: List<Text> = ["New", "Not revisited", "Same", "Better", "Worse", "Closed"]
+
+// Of the invented inspections that are followed up, only the one on June 1 has a date.
+fn status_note(entry: Finding) -> Text {
+  last = entry.carried else return "New"
+  match status_of(entry)[..] {
+    "Same" => "Same"
+    "Closed" if last.answer == :closed(:repaired) => "Closed as Repaired"
+    "Closed" => "Closed as No longer found"
+    "Not revisited" if last.last_seen == time.Date.of(2026, 6, 1) =>
+      "Not revisited last seen Jun 1, 2026"
+    "Not revisited" => "Not revisited last seen in an undated inspection"
+    else => "{status_of(entry)} was {last.condition.label}, {feet(last.length)}"
+  }
+}
+
+test "a follow-up's screens say what the slow model does" {
+  set_time_limit(180s)
+  var seen = Set<Text>()
+  for seed in 0..6 {
+    source = invented.followed_up(u64(seed), 1 + seed % 3)
+    (expected, by_number) = (Model.of(source), source.findings.sorted_by(it => it.id))
+    for it in by_number { seen.add(status_of(it)) }
+    tab = open_with(source)
+    expect tab.texts(css("tbody .status-note")) == by_number.map(status_note)
+    for it in expected.closed { expect tab.count(css("[data-finding='{it.id}']")) == 0 }
+
+    tab.click("Report")
+    expect_totals(tab, expected)
+    expect_held(tab, expected, source.levee)
+    expect tab.texts(css(".held .status-note"))
+      == expected.waiting.map(it => status_note(it.finding))
+    for index, group in expected.groups {
+      expect tab.texts(css("[data-stretch='{index + 1}'] .status-note"))
+        == group.spots.map(it => status_note(it.finding))
+    }
+
+    expect tab.texts(css(".since dl > div"))
+      == statuses.map(status => "{status} {by_number.count(it => status_of(it) == status)}")
+    listed = ["Worse", "Not revisited", "Closed"].flat_map(
+      status => by_number.filter(it => status_of(it) == status)
+    )
+    expect tab.texts(css(".since li b")) == listed.map(it => "#{it.id} {it.condition.label}")
+    expect tab.texts(css(".since .status-note")) == listed.map(status_note)
+    tab.close()
+  }
+
+  expect seen.size == statuses.size
 }
