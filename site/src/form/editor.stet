@@ -38,7 +38,9 @@ pub live preview: Rated? = if @is_closed {
   rate_draft(@entry.sketch(work.levee).place_on(work.levee)) catch _ { none }
 }
 
-live repeated: List<Finding> = if @entry.id != 0 { [] } else {
+live repeated: List<Finding> = if @entry.id != 0 {
+  []
+} else {
   lookalikes(work.current, @entry.sketch(work.levee)) catch _ { [] }
 }
 
@@ -179,7 +181,9 @@ view InTurn() {
   live next = next_in_turn(work.current, @reached, @open_id)
 
   <div id="in-turn" tabindex="-1">
-    <span>if @left == 0 { "Nothing is left to revisit." } else { "{@left} to revisit" }</span>
+    <span>
+      if @left == 0 { "Nothing is left to revisit." } else { "{@left} to revisit" }
+    </span>
     if @next is some(id) {
       <button type="button" on.click={open(id)}>
         "Next downstream: #{id}"<Icon name={icons.arrow_right}/>

@@ -90,6 +90,11 @@ pub proof fn nothing_drops_out(last: Inspection, today: time.Date?, entry: Findi
   spec next = Report.of(begin(last, today))
   claim next.members().any(it => it.placed.finding.id == entry.id)
     or next.held.any(it => it.finding.id == entry.id)
+
+  spec carried = carry(entry, last.cover.date)
+  prove begin(last, today).findings.has(carried) and not carried.is_closed()
+  prove next.members().any(it => it.placed.finding == carried)
+    or next.held.any(it => it.finding == carried)
 }
 
 pub proof fn counts_add_up(source: Inspection) {

@@ -32,7 +32,7 @@ pub Inspection is Json
 pub fn Inspection.start_over(self, today: time.Date?) -> Inspection {
   Inspection {
     cover: Cover { inspector: @cover.inspector, date: today },
-    levee: @levee,
+    levee: copy @levee,
     distances: @distances,
     previous: none,
   }

@@ -145,6 +145,7 @@ pub fn Report.of(source: Inspection) -> Report {
   claim has_only_real_crossings(members, source.distances)
 
   (placed, held) = place_all(source.findings.filter(it => not it.is_closed()), source.levee)
+  proof open_or_closed(source.findings)
   rated = rate_in_order(placed, source.distances)
   proof each_foot_once(rated, source.levee.survey.length())
   Report {
@@ -152,6 +153,14 @@ pub fn Report.of(source: Inspection) -> Report {
     held,
     closed: source.with_status(:closed),
   }
+}
+
+proof fn open_or_closed(findings: [Finding]) {
+  claim findings.filter(it => not it.is_closed()).size
+      + findings.filter(it => it.status() == :closed).size
+    == findings.size
+
+  if not findings.is_empty() { open_or_closed(findings[..findings.size - 1]) }
 }
 
 spec fn is_true_to(ground: Levee, placed: Placed) -> Bool {
