@@ -224,7 +224,21 @@ fn rate_in_order(placed: [Placed], distances: Distances) -> List<Rated> {
   claim has_every_crossing(result, distances) and has_only_real_crossings(result, distances)
 
   in_order = placed.sorted_by(it => it.span.from)
-  in_order.map(it => rate(it, in_order, distances))
+  rated = in_order.map(it => rate(it, in_order, distances))
+  proof crossings_are_exact(rated, in_order, distances)
+  rated
+}
+
+// Apart from the sort, this is a short search. Inside it, the proof only just fits the prover's
+// limit.
+proof fn crossings_are_exact(all: [Rated], places: [Placed], distances: Distances) {
+  require all.size == places.size
+  require every index, it in all {
+    it.placed == places[index]
+      and it.crossings == places.filter_map(other => between(it.placed, other, distances))
+  }
+
+  claim has_every_crossing(all, distances) and has_only_real_crossings(all, distances)
 }
 
 // The two ends of one leak are never sent to different crews, and nor are two close neighbors.
