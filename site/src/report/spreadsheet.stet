@@ -43,7 +43,7 @@ spec fn shows_stretch(row: [Text], stretch: Stretch, line: Survey) -> Bool {
 
 spec fn name(entry: Finding, source: Inspection) -> Text {
   if source.previous is none { return wording.title(entry) }
-  wording.title_with_status(entry, source)
+  "{wording.title(entry)} ({entry.status().label})"
 }
 
 // A held finding is listed at its worst case, so that no sort or filter buries it. It gets no place
