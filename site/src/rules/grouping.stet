@@ -123,6 +123,8 @@ fn extend(
   spec last = if stretches.is_empty() { 0 } else { stretches[stretches.size - 1].span.to }
   prove every stretch in stretches { stretch.span.to <= last }
   prove every it in done { it.placed.span.to <= last }
+
+  // Some finding ends just there, so the feet before it have already been counted.
   prove stretches.is_empty() or any it in done { it.placed.span.to == last }
   proof adds_only_new_feet(done, next, last, end)
   if joins {
