@@ -78,7 +78,8 @@ The ticket left these open:
 - Text that's still in a form isn't stored. The page asks before a reload, a closed tab or the File
   menu would lose it, but a phone may discard a tab without asking.
 - Tabs share one inspection. A change in one ends the Undo history of the others. A form asks before
-  it replaces a finding, survey or landmark that has changed since it was opened.
+  it replaces a finding, survey or landmark that has changed since it was opened. A tab that was
+  asleep takes no answer about a finding that has changed meanwhile, until it has shown the change.
 - If what was stored can't be read, the page says so, and offers that text as a download, exactly as
   it was stored. The offer stays through changes and reloads until it's discarded, which asks first.
   Each different text has its own offer, including any that an earlier version set aside. The offers
@@ -141,7 +142,7 @@ The brief's three rules, in site/src/rules:
 
 The rest of the report:
 
-- Every finding is in the report, either in one stretch or held.
+- Every finding is in the report once: in one stretch, held, or closed.
 - Each condition has the priority in the table above. Each rule covers just the kinds there, within
   the distance that's set for it, and has the level there. Findings that are directly opposite
   always go above Watch, however the distances are set.
@@ -154,13 +155,30 @@ The rest of the report:
 - Worst first lists each stretch once, and none below a milder one. The count of urgent stretches is
   exact, and the overlap is the placed findings' lengths less the feet to repair and to watch.
 
+Following up:
+
+- A follow-up has just the findings that weren't closed, with all that was recorded, and each is in
+  a stretch or held. Each is Not revisited, and remembers its condition, its length and when it was
+  last seen. The numbering goes on, and last time's date and repair length are those of the
+  inspection that was followed up.
+- Each status is as the table above defines it, and the six counts add up to all the findings. The
+  list of a status has just its findings, in order of number.
+- Deleting never removes a carried finding. Saving one from the form never closes it or changes what
+  it remembers, and is an answer only if its condition or length has changed.
+- An answer is refused only for a New finding, or if it would close one that has no place. It
+  changes nothing else, except that taking it back restores last time's condition and length.
+- A closed finding is in no stretch and isn't held, whatever the survey is. All the claims above
+  hold for the other findings, whatever their statuses. Comparing a follow-up's whole report with an
+  ordinary inspection's is only tested.
+
 What goes in and comes out:
 
-- The spreadsheet has a row for each stretch and each held finding of the report that it's given.
-  A stretch's priority, stations, feet, repair length and watch length are under their own headings.
-  Both lengths are numbers, even 0, and each column adds up to the report's total. A held finding's
-  row has no stations and neither length, and its Priority is its worst case. The proof stops at the
-  cells, and writing them to the file is only tested.
+- The spreadsheet has a row for each stretch, held finding and closed finding of the report that
+  it's given. A stretch's priority, stations, feet, repair length and watch length are under their
+  own headings. Both lengths are numbers, even 0, and each column adds up to the report's total. A
+  held finding's row has no stations and neither length, and its Priority is its worst case. A
+  closed one's has only "Closed", its name and a remark. The remark's words are only tested, and so
+  is writing the cells to the file.
 - The finding that the form gives has the condition, side, position and length that were entered,
   and no choice of place but the inspector's. It has a place on the levee unless they said "Not sure
   yet", and one that has a place is never refused. Reading the typed numbers is only tested, and so
@@ -177,18 +195,25 @@ A file or saved inspection that breaks this is refused, and so is one that lacks
 findings or any of its five distances. A file is also refused if it has a name that the page doesn't
 write, such as a misspelled "note", since what that holds would be lost.
 
+Only a follow-up has carried findings, and one that's Not revisited has last time's condition and
+length. A file or saved inspection that breaks either rule is refused too.
+
 ## What's only tested
 
 - **What the screens show.** The report's cards, totals, held findings and Draft stamp, the table,
   the map's labels and the downloaded file are read back for 12 invented inspections, and the form's
   preview for 4. They're compared with a slow model, rules/model.tests, which is written from this
   page. Other tests compare the sample's screens with answers that were worked out by hand.
+- A follow-up's totals, statuses and *Since the last inspection* lists are read back for 6 invented
+  ones. The order of *Next downstream*, the findings that the form names, and tying each button to
+  its answer are only tested too.
 - The report's values and the CSV's text are compared with that model on many more inspections.
   No proof covers the counts of pairs and of raised findings, which of two equally grave rules a
   pair is named after, the spreadsheet's lists of a stretch's findings and pairs, or the position
   that's shown for a held finding.
 - That every file that the page saves opens again, with all that was in it. That's tried on many
-  invented inspections, and on a file from the version before files were checked so closely.
+  invented inspections and follow-ups, and on a file from the version before files were checked so
+  closely.
 - That answering the open questions never makes a held finding worse than was said.
 - Each condition's kind, the rules' first distances, the wording, the map's drawing and gestures,
   the cross sections, the printout's text, editing the survey, Undo, and keeping work.
@@ -201,7 +226,7 @@ hand. How a printout breaks into pages isn't tested.
 
 | In site/src | |
 |-|-|
-| rules | Stations, placing, lining up, grouping, the report, and reading saved text. It has no vars or views. |
+| rules | Stations, placing, lining up, grouping, the report, following up, and reading saved text. It has no vars or views. |
 | state | The saved inspection, those that can't be read, Undo, and the questions that are asked before work is lost. |
 | form, map, report, setup | The finding form, the strip map, the engineer's report, and the levee's settings. |
 | views | The Inspect screen, its table, the File menu, and what the screens share. |
