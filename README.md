@@ -15,6 +15,10 @@ with is invented.
   Routine or worse, after any raise, lies on it, on either side. It's *to watch* if only Watch
   findings lie on it, whatever its stretch's priority. "Repair length" always means the feet to
   repair. The totals, the cards and the spreadsheet give the feet to watch beside it.
+- **The repair length is also given as the feet at Emergency, Urgent and Routine,** in that order,
+  by each finding's priority after any raise, and not by its stretch's. The totals and the
+  spreadsheet's last three columns give all three, even a 0. A card gives them only if it has feet
+  at more than one, and leaves out a 0. Held and closed findings add nothing.
 - **A foot that's damaged on both slopes counts once.**
 - **Stations have to rise going downstream.** That's a limit: a levee whose stations fall can't be
   entered.
@@ -57,6 +61,9 @@ of the inspection where it was last seen, if that had one. Only a follow-up show
 - The report's *Since the last inspection* has that inspection's date, its repair length as it stood
   when the follow-up began, today's, and the count of each status. It lists the Worse, the Not
   revisited and the Closed. The spreadsheet ends with a row for each closed finding.
+- In those lists, a Worse or Not revisited finding has its priority after any raise, or if it's
+  held, its worst case, marked as that. A closed one has none. Last time's repair length is one
+  figure.
 
 The ticket left these open:
 
@@ -109,6 +116,9 @@ The ticket left these open:
   distance. Both go one step above the worse of the two, and at least to the rule's level. A raise
   doesn't pass on down a chain.
 - Findings share a stretch if they line up or are within 50 ft, which can be changed.
+- Where findings of different priorities overlap, a foot counts once, at the worst of them. So the
+  three figures add up to the repair length, and a 5 ft boil inside 200 ft of Routine damage makes
+  5 ft Emergency and 195 ft Routine.
 - Sound ground inside a stretch is neither to repair nor to watch. The overlap is what the findings'
   own lengths come to, less both the feet to repair and the feet to watch.
 - An inspector who can't tell which place a station means can say so. The finding is then *held*:
