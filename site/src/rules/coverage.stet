@@ -1,5 +1,6 @@
 // The definitions that the lengths are proved against, and facts about them. None of this runs.
 import ./crossing { Rated }
+import ./priority { Priority }
 
 // Walk the levee up to `end`, and count each foot that has a finding.
 pub spec fn damaged_feet(findings: [Rated], end: Int) -> Int {
@@ -20,6 +21,20 @@ pub spec fn feet_to_watch(findings: [Rated], end: Int) -> Int {
   range_list(0, end).count(
     foot => findings.any(it => it.placed.span.has(foot))
       and findings.all(it => not it.placed.span.has(foot) or it.priority == :watch)
+  )
+}
+
+// A foot is at the priority of the worst finding that lies on it, after any raise.
+pub spec fn feet_at(findings: [Rated], priority: Priority, end: Int) -> Int {
+  range_list(0, end).count(
+    foot => findings.any(it => it.placed.span.has(foot) and it.priority == priority)
+      and findings.all(it => not it.placed.span.has(foot) or it.priority.rank() <= priority.rank())
+  )
+}
+
+pub spec fn feet_at_least(findings: [Rated], floor: Priority, end: Int) -> Int {
+  range_list(0, end).count(
+    foot => findings.any(it => it.placed.span.has(foot) and it.priority.rank() >= floor.rank())
   )
 }
 
@@ -56,22 +71,31 @@ pub proof fn adds_only_new_feet(findings: [Rated], next: Rated, last: Int, end: 
   if end > 0 { adds_only_new_feet(findings, next, last, end - 1) }
 }
 
-// Whether `last` is where the feet to repair end. If there are none, it's any foot up to `start`.
-pub spec fn repairs_end_at(findings: [Rated], last: Int, start: Int) -> Bool {
-  findings.all(it => it.priority == :watch or it.placed.span.to <= last)
-    and (last <= start or findings.any(it => it.priority != :watch and it.placed.span.to == last))
+// Whether `last` is where the feet that are `floor` or worse end. If there are none, it's any foot
+// up to `start`.
+pub spec fn ends_at(findings: [Rated], floor: Priority, last: Int, start: Int) -> Bool {
+  findings.all(it => it.priority.rank() < floor.rank() or it.placed.span.to <= last)
+    and (last <= start
+      or findings.any(it => it.priority.rank() >= floor.rank() and it.placed.span.to == last))
 }
 
-// The same goes for the feet to repair, to which a Watch finding adds nothing.
-pub proof fn adds_only_new_repairs(findings: [Rated], next: Rated, last: Int, end: Int) {
+// The same goes for the feet that are `floor` or worse, to which a milder finding adds nothing.
+pub proof fn adds_only_new_repairs(
+  findings: [Rated],
+  next: Rated,
+  floor: Priority,
+  last: Int,
+  end: Int,
+) {
   require end >= 0 and every it in findings { it.placed.span.from <= next.placed.span.from }
-  require repairs_end_at(findings, last, next.placed.span.from)
+  require ends_at(findings, floor, last, next.placed.span.from)
 
   spec new_feet = max(0, min(end, next.placed.span.to) - max(last, next.placed.span.from))
-  claim feet_to_repair(findings + [next], end)
-    == feet_to_repair(findings, end) + if next.priority == :watch { 0 } else { new_feet }
+  claim feet_at_least(findings + [next], floor, end)
+    == feet_at_least(findings, floor, end)
+      + if next.priority.rank() < floor.rank() { 0 } else { new_feet }
 
-  if end > 0 { adds_only_new_repairs(findings, next, last, end - 1) }
+  if end > 0 { adds_only_new_repairs(findings, next, floor, last, end - 1) }
 }
 
 // Findings on either side of `cut` have no foot in common.

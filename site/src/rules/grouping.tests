@@ -1,6 +1,7 @@
 import ./crossing { Distances, rate }
-import ./finding { Placed }
+import ./finding { Condition, Placed }
 import ./helpers { placed }
+import ./priority { repair_priorities }
 
 fn grouped(findings: [Placed]) -> List<Stretch> {
   rated = findings.map(it => rate(it, findings, Distances {})).sorted_by(it => it.placed.span.from)
@@ -56,4 +57,21 @@ test "repairs inside a long Watch finding take just their own feet from it, each
     placed(6, :small_holes, :landside, 205, 215),
   ])
   expect stretches.map(it => (it.repair_feet, it.watch_feet)) == [(60, 155)]
+}
+
+// The feet at Emergency, Urgent and Routine, of findings that are all on the landside.
+fn split(findings: [(Condition, Int, Int)]) -> List<Int> {
+  stretches = grouped(findings.map(it => placed(1, it.0, :landside, it.1, it.2)))
+  repair_priorities.map(priority => stretches.sum(it => it.feet_at(priority)))
+}
+
+test "a foot that's under findings of several priorities counts once, at the worst" {
+  expect split([(:slough, 0, 200), (:boil, 200, 205)]) == [5, 0, 200]
+  expect split([(:slough, 0, 200), (:boil, 100, 105)]) == [5, 0, 195]
+  expect split([(:boil, 0, 50), (:slough, 0, 50)]) == [50, 0, 0]
+  expect split([(:slough, 0, 50), (:boil, 0, 50)]) == [50, 0, 0]
+  expect split([(:boil, 0, 100), (:deep_slide, 10, 20), (:den, 90, 130)]) == [100, 0, 30]
+  expect split([(:slough, 0, 200), (:deep_slide, 50, 150), (:boil, 60, 70), (:boil, 65, 160)])
+    == [100, 10, 90]
+  expect split([(:soft_ground, 0, 200), (:boil, 20, 25)]) == [5, 0, 0]
 }

@@ -17,6 +17,8 @@ pub data Group {
   level: Int,
   repair: Int,
   watch: Int,
+  // The feet at Emergency, Urgent and Routine.
+  split: List<Int>,
   spots: List<Spot>,
   pairs: List<Pair>,
 }
@@ -25,6 +27,10 @@ pub data Waiting { finding: Finding, worst: Int, spots: List<Spot> }
 pub data Model { groups: List<Group>, waiting: List<Waiting>, closed: List<Finding> }
 
 pub fn Model.spots(self) -> List<Spot> { @groups.flat_map(it => it.spots) }
+
+pub fn Model.split(self) -> List<Int> {
+  [0, 1, 2].map(index => @groups.sum(it => it.split[index]))
+}
 
 pub fn own_level(entry: Finding) -> Int {
   levels.find_where(it => it == entry.condition.priority.label) else panic("that's no priority")
@@ -168,6 +174,16 @@ fn feet_under(spots: [Spot]) -> Set<Int> {
   Set.of(spots.flat_map(it => List.filled_by(it.to - it.from, step => it.from + step)))
 }
 
+// Each foot is painted with the levels in turn, mildest first, so the worst ends up on top.
+fn split_of(spots: [Spot]) -> List<Int> {
+  var paint = Map<Int, Int>()
+  for it in spots.sorted_by(it => it.level) {
+    for foot in it.from..it.to { paint[foot] = it.level }
+  }
+
+  [3, 2, 1].map(level => paint.count((_, painted) => painted == level))
+}
+
 fn group_of(spots: [Spot], within: Distances) -> Group {
   to_repair = feet_under(spots.filter(it => it.level >= 1))
   var to_watch = 0
@@ -181,6 +197,7 @@ fn group_of(spots: [Spot], within: Distances) -> Group {
     level: spots.map(it => it.level).max() else 0,
     repair: to_repair.size,
     watch: to_watch,
+    split: split_of(spots),
     spots,
     pairs: spots.flat_map(river => spots.filter_map(land => pair_of(river, land, within))),
   }

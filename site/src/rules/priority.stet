@@ -5,6 +5,9 @@ pub table Priority | label: Str  | advice: Str {
   emergency        | "Emergency" | "Call the district engineer today."
 }
 
+// What's repaired, in the order that its feet are always given.
+pub const repair_priorities: List<Priority> = [:emergency, :urgent, :routine]
+
 pub fn Priority.rank(self) -> Int { Int(self) }
 
 // Every claim about "worse" rests on this order.

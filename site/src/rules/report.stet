@@ -27,6 +27,10 @@ pub fn Report.repair_feet(self) -> Int { @stretches.sum(it => it.repair_feet) }
 
 pub fn Report.watch_feet(self) -> Int { @stretches.sum(it => it.watch_feet) }
 
+pub fn Report.feet_at(self, priority: Priority) -> Int {
+  @stretches.sum(it => it.feet_at(priority))
+}
+
 pub fn Report.logged_feet(self) -> Int { @members().sum(it => it.placed.span.length()) }
 
 // The feet that would be counted again if each finding were counted by itself.

@@ -4,6 +4,7 @@ import ./finding { Condition, Side }
 import ./invented
 import ./levee { Landmark, Position }
 import ./model { Model, levels }
+import ./priority { repair_priorities }
 import ./sample
 import ./survey { Choice, Mark, Reach, Survey }
 
@@ -27,6 +28,7 @@ test "the sample's report is as worked out by hand" {
     ([11], "Watch", 0, 70),
   ]
   expect (report.logged_feet(), report.repair_feet(), report.watch_feet()) == (640, 415, 165)
+  expect repair_priorities.map(it => report.feet_at(it)) == [0, 215, 200]
   expect report.held.map(it => (it.finding.id, it.problem))
     == [(5, Problem.unclear(3310, [2310, 2710]))]
 }
@@ -155,6 +157,9 @@ test "the whole report is that of a slow model, on a levee with jumps" (seed: u6
   expect report.stretches.map(
     it => (it.span.from, it.span.to, it.priority.label, it.repair_feet, it.watch_feet)
   ) == expected.groups.map(it => (it.from, it.to, levels[it.level][..], it.repair, it.watch))
+  expect report.stretches.map(stretch => repair_priorities.map(it => stretch.feet_at(it)))
+    == expected.groups.map(it => it.split)
+  expect repair_priorities.map(it => report.feet_at(it)) == expected.split()
   expect report.members().map(it => (it.placed.finding, it.placed.span.from, it.priority.label))
     == expected.spots().map(it => (it.finding, it.from, levels[it.level][..]))
   expect report.crossings()
@@ -175,6 +180,14 @@ test "the first invented inspections have every awkward case between them" {
       seen.add(it.priority.label)
       if it.logged_feet() > it.repair_feet + it.watch_feet { seen.add("overlap") }
       if it.repair_feet > 0 and it.watch_feet > 0 { seen.add("both lengths") }
+      if repair_priorities.count(priority => it.feet_at(priority) > 0) > 1 { seen.add("mixed") }
+      if it.members.any(
+        rated => rated.priority != :watch
+          and it.feet_at(rated.priority) < rated.placed.span.length()
+      ) {
+        seen.add("a repair under a worse one")
+      }
+
       if it.crossings().size > 1 { seen.add("several pairs") }
       if it.members[0].priority != it.priority { seen.add("worst isn't first") }
       if it.members[it.members.size - 1].priority != it.priority { seen.add("worst isn't last") }
@@ -199,6 +212,8 @@ test "the first invented inspections have every awkward case between them" {
   cases: List<Text> = [
     "overlap",
     "both lengths",
+    "mixed",
+    "a repair under a worse one",
     "several pairs",
     "worst isn't first",
     "worst isn't last",

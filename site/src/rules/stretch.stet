@@ -1,11 +1,26 @@
 // A repair stretch is a run of findings that one crew would mend together.
 import ./coverage {
   adds_only_new_feet, adds_only_new_repairs, damaged_feet, each_foot_once, feet_to_repair,
-  feet_to_watch, none_past, repairs_end_at,
+  feet_to_watch, none_past, ends_at, feet_at, feet_at_least,
 }
 import ./crossing { Crossing, Rated }
 import ./priority { Priority, worse }
 import ./span { Span }
+
+// The feet that are at some priority or worse, and where the last of them ends, or 0 if there are
+// none.
+data Tally { feet: Int = 0, end: Int = 0 }
+
+// The findings come in order, so the only feet that can be new are those past the tally's end.
+fn Tally.adding(self, next: Rated, floor: Priority) -> Tally {
+  added = next.placed.span
+  if next.priority.rank() < floor.rank() or added.to <= @end { return self }
+  Tally { feet: @feet + added.to - max(@end, added.from), end: added.to }
+}
+
+spec fn Tally.counts(self, findings: [Rated], floor: Priority, within: Span) -> Bool {
+  @feet == feet_at_least(findings, floor, within.to) and ends_at(findings, floor, @end, within.from)
+}
 
 pub type Stretch {
   pub readonly members: List<Rated>,
@@ -13,8 +28,9 @@ pub type Stretch {
   pub readonly priority: Priority,
   pub readonly repair_feet: Int,
   pub readonly watch_feet: Int,
-  // Where the last of the feet to repair ends, or the stretch's start if it has none.
-  repairs_end: Int,
+  routine_or_worse: Tally,
+  urgent_or_worse: Tally,
+  emergency: Tally,
 }
   // It runs from the first foot of its findings to the last.
   claim every it in @members {
@@ -33,7 +49,9 @@ pub type Stretch {
   claim @repair_feet == feet_to_repair(@members, @span.to)
   claim @watch_feet == feet_to_watch(@members, @span.to)
   claim @repair_feet + @watch_feet == damaged_feet(@members, @span.to)
-  claim repairs_end_at(@members, @repairs_end, @span.from)
+  claim @routine_or_worse.counts(@members, :routine, @span)
+  claim @urgent_or_worse.counts(@members, :urgent, @span)
+  claim @emergency.counts(@members, :emergency, @span)
   // So a crew is never sent to mend more than was recorded, or more ground than there is.
   claim @repair_feet + @watch_feet <= @members.sum(it => it.placed.span.length())
   claim 0 < @repair_feet + @watch_feet <= @span.to - @span.from
@@ -45,19 +63,20 @@ pub fn Stretch.new(first: Rated) -> Stretch {
   span = first.placed.span
   proof adds_only_new_feet([], first, 0, span.to)
   proof each_foot_once([first], span.to)
-  repair_feet = if first.priority == :watch { 0 } else { span.length() }
+  repairs = Tally {}.adding(first, :routine)
   Stretch {
     members: [first],
     span,
     priority: first.priority,
-    repair_feet,
-    watch_feet: span.length() - repair_feet,
-    repairs_end: span.from + repair_feet,
+    repair_feet: repairs.feet,
+    watch_feet: span.length() - repairs.feet,
+    routine_or_worse: repairs,
+    urgent_or_worse: Tally {}.adding(first, :urgent),
+    emergency: Tally {}.adding(first, :emergency),
   }
 }
 
 // The findings come in order, so the only feet that can be new are those past the stretch's end.
-// Likewise, the only feet that can become ones to repair are those past the end of its repairs.
 pub fn Stretch.add(edit self, next: Rated) {
   proved require every it in @members { it.placed.span.from <= next.placed.span.from }
 
@@ -65,18 +84,31 @@ pub fn Stretch.add(edit self, next: Rated) {
   end = max(@span.to, added.to)
   proof none_past(@members, @span.to, end)
   proof adds_only_new_feet(@members, next, @span.to, end)
-  proof adds_only_new_repairs(@members, next, @repairs_end, end)
+  proof adds_only_new_repairs(@members, next, :routine, @routine_or_worse.end, end)
+  proof adds_only_new_repairs(@members, next, :urgent, @urgent_or_worse.end, end)
+  proof adds_only_new_repairs(@members, next, :emergency, @emergency.end, end)
   proof each_foot_once(@members + [next], end)
   damaged = @repair_feet + @watch_feet + end - max(@span.to, added.from)
-  if next.priority != :watch and added.to > @repairs_end {
-    @repair_feet += added.to - max(@repairs_end, added.from)
-    @repairs_end = added.to
-  }
-
+  @routine_or_worse = @routine_or_worse.adding(next, :routine)
+  @urgent_or_worse = @urgent_or_worse.adding(next, :urgent)
+  @emergency = @emergency.adding(next, :emergency)
+  @repair_feet = @routine_or_worse.feet
   @watch_feet = damaged - @repair_feet
   @span.to = end
   @priority = worse(@priority, next.priority)
   @members.push(next)
+}
+
+// A foot that's under several findings counts once, at the worst of their priorities.
+pub fn Stretch.feet_at(self, priority: Priority) -> Int {
+  claim result == feet_at(@members, priority, @span.to)
+
+  match priority {
+    :emergency => @emergency.feet
+    :urgent => @urgent_or_worse.feet - @emergency.feet
+    :routine => @routine_or_worse.feet - @urgent_or_worse.feet
+    :watch => @watch_feet
+  }
 }
 
 // What the findings would come to if each were counted by itself.
