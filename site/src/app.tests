@@ -15,6 +15,9 @@ test "the first screen sums up the sample" {
     "4 findings raised",
     "10 of 11",
     "1 to clarify",
+    "0 ft Emergency",
+    "215 ft Urgent",
+    "200 ft Routine",
   ]
 }
 

@@ -13,8 +13,11 @@ pub fn open_with(source: Inspection) -> BrowserTab {
 // The four large figures: stretches, repair length, pairs and findings placed. Then the feet to
 // watch.
 pub fn totals(tab: BrowserTab) -> List<Text> {
-  tab.texts(css(".totals dt + dd")) + tab.texts(css(".totals .watched"))
+  tab.texts(css(".totals > :not(.by-priority) dt + dd")) + tab.texts(css(".totals .watched"))
 }
+
+// The totals' feet at each priority.
+pub fn by_priority(tab: BrowserTab) -> Text { tab.texts(css(".totals .by-priority dd")).join(", ") }
 
 pub fn preview(tab: BrowserTab) -> List<Text> { tab.texts(css(".preview p")) }
 

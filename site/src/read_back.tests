@@ -24,22 +24,27 @@ fn recorded_feet(spots: [Spot]) -> Int { spots.sum(it => it.finding.length) }
 
 fn stations(ground: Levee, from: Int, to: Int) -> Text { end_labels(ground, from, to).join(" to ") }
 
+fn by_priority(split: [Int]) -> List<Text> {
+  ["{feet(split[0])} Emergency", "{feet(split[1])} Urgent", "{feet(split[2])} Routine"]
+}
+
 fn expect_totals(tab: BrowserTab, expected: Model) {
   (groups, spots, held) = (expected.groups, expected.spots(), expected.waiting.size)
   (repair, watch) = (groups.sum(it => it.repair), groups.sum(it => it.watch))
   overlap = recorded_feet(spots) - repair - watch
   raised = spots.count(it => it.level > own_level(it.finding))
-  expect tab.texts(css(".totals dd")) == [
-    "{groups.size}",
-    "{groups.count(it => it.level >= 2)} urgent or worse",
-    feet(repair),
-    "{feet(watch)} to watch",
-    if overlap > 0 { "{feet(overlap)} of overlap taken out" } else { "No findings overlap" },
-    "{groups.sum(it => it.pairs.size)}",
-    "{raised.with_noun("finding", "findings")} raised",
-    "{spots.size} of {spots.size + held}",
-    if held > 0 { "{held} to clarify" } else { "None to clarify" },
-  ]
+  expect tab.texts(css(".totals dd"))
+    == [
+      "{groups.size}",
+      "{groups.count(it => it.level >= 2)} urgent or worse",
+      feet(repair),
+      "{feet(watch)} to watch",
+      if overlap > 0 { "{feet(overlap)} of overlap taken out" } else { "No findings overlap" },
+      "{groups.sum(it => it.pairs.size)}",
+      "{raised.with_noun("finding", "findings")} raised",
+      "{spots.size} of {spots.size + held}",
+      if held > 0 { "{held} to clarify" } else { "None to clarify" },
+    ] + by_priority(expected.split())
 }
 
 fn expect_held(tab: BrowserTab, expected: Model, ground: Levee) {
@@ -78,6 +83,9 @@ fn expect_card(tab: BrowserTab, number: Int, group: Group, ground: Levee) {
   }
 
   expect tab.texts(css("{card} .length")) == [length]
+  parts = by_priority(group.split).filter(it => not it.starts_with("0 ft"))
+  expect tab.texts(css("{card} .by-priority"))
+    == if parts.size > 1 { [parts.join(", ")] } else { [] }
   expect tab.texts(css("{card} .where"))[0]
     .starts_with("From {group.from.with_commas()} to {feet(group.to)} along the levee.")
   expect tab.texts(css("{card} .reason")) == Rule.all.filter_map(rule => reason(rule, group))

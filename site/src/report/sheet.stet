@@ -108,6 +108,7 @@ view Method() {
     "Each damaged foot is counted once, whichever side it's on. "
     "It's to repair if a finding that's Routine or worse, after any raise, lies on it, and to watch if only Watch findings do. "
     "A repair length is the feet to repair, and leaves out the feet to watch. "
+    "Each foot to repair is at the priority of the worst finding that lies on it. "
     "A letter after a station names its reach, where the number is used more than once."
   </p>
 }

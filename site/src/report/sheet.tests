@@ -1,6 +1,9 @@
 import test_tabs { BrowserTab, css, open_tab }
-import ../helpers { open_follow_up, open_with, type_place }
+import ../helpers { by_priority, choose, open_follow_up, open_with, type_place }
+import ../rules/finding { Condition, Finding }
+import ../rules/levee { Position }
 import ../rules/sample
+import ../rules/survey { Mark, Reach }
 
 with test_tabs
 
@@ -41,13 +44,17 @@ fn card(tab: BrowserTab, number: Int) -> List<Text> {
   tab.texts(css("[data-stretch='{number}'] :is(h3, .priority, .length)"))
 }
 
-// The report, after a finding has been added to the sample through the form.
-fn report_with(buttons: [Str], condition: Str, station: Str, length: Str) -> BrowserTab {
-  tab = open_tab("/")
+fn add_finding(tab: BrowserTab, buttons: [Str], condition: Str, station: Str, length: Str) {
   for button in buttons { tab.click(button) }
   tab.type("Condition", condition)
   type_place(tab, station, length)
   tab.click("Add finding")
+}
+
+// The report, after a finding has been added to the sample through the form.
+fn report_with(buttons: [Str], condition: Str, station: Str, length: Str) -> BrowserTab {
+  tab = open_tab("/")
+  add_finding(tab, buttons, condition, station, length)
   tab.click("Report")
   tab
 }
@@ -85,6 +92,86 @@ test "a boil makes its stretch an emergency, but the damp ground around it is st
   expect card(tab, 6)[1..]
     == ["Emergency", "5 ft to repair and 65 ft to watch (75 ft recorded, less 5 ft of overlap)"]
   expect lengths(tab)[..2] == ["420 ft", "160 ft to watch"]
+}
+
+// What the cards add about their feet at each priority.
+fn cards_by_priority(tab: BrowserTab) -> List<Text> { tab.texts(css("article .by-priority")) }
+
+test "the totals give all three priorities, even a 0, and a card with just one adds nothing" {
+  tab = open_tab("/")
+  tab.click("Report")
+  expect by_priority(tab) == "0 ft Emergency, 215 ft Urgent, 200 ft Routine"
+  expect cards_by_priority(tab) == []
+  choose(tab, "New inspection of this levee")
+  expect by_priority(tab) == "0 ft Emergency, 0 ft Urgent, 0 ft Routine"
+}
+
+test "a card gives the feet at each of its findings' priorities, worst first" {
+  set_time_limit(120s)
+  tab = report_with(["Wet ground", "Landside"], "Boil carrying soil (Emergency)", "46+60", "5")
+  expect card(tab, 4)[1] == "Emergency"
+  expect card(tab, 4)[2].starts_with("205 ft to repair and 15 ft to watch")
+  expect tab.texts(css("[data-stretch='4'] .by-priority")) == ["5 ft Emergency, 200 ft Routine"]
+  expect by_priority(tab) == "5 ft Emergency, 215 ft Urgent, 200 ft Routine"
+
+  tab.click("Inspect")
+  add_finding(tab, ["Slide", "Landside"], "Deep slide (Urgent)", "47+00", "50")
+  tab.click("Report")
+  expect cards_by_priority(tab) == ["5 ft Emergency, 50 ft Urgent, 200 ft Routine"]
+  expect by_priority(tab) == "5 ft Emergency, 265 ft Urgent, 200 ft Routine"
+}
+
+test "a boil inside Routine damage takes its feet from the Routine, and the method says so" {
+  tab = report_with(["Wet ground", "Landside"], "Boil carrying soil (Emergency)", "45+00", "5")
+  expect cards_by_priority(tab) == ["5 ft Emergency, 195 ft Routine"]
+  expect by_priority(tab) == "5 ft Emergency, 215 ft Urgent, 195 ft Routine"
+  expect lengths(tab)[0] == "415 ft"
+  expect tab.has_text(css(".method"), "at the priority of the worst finding that lies on it.")
+}
+
+test "a held finding's feet count once it's clarified, at the priority that it has there" {
+  set_time_limit(120s)
+  tab = open_tab("/")
+  for (reach, expected) in [
+    ("Reach B", "60 ft Emergency, 195 ft Urgent, 200 ft Routine"),
+    ("Reach A", "0 ft Emergency, 215 ft Urgent, 240 ft Routine"),
+  ] {
+    tab.click("Clarify #5")
+    tab.click(reach)
+    tab.click("Save changes")
+    expect by_priority(tab) == expected
+    tab.click("Undo")
+  }
+}
+
+test "Watch findings that are raised count at the priority that they're raised to" {
+  tab = report_with(["Burrow", "Riverside"], "Small holes (Watch)", "23+40", "5")
+  expect by_priority(tab) == "0 ft Emergency, 300 ft Urgent, 200 ft Routine"
+  expect lengths(tab)[1] == "85 ft to watch"
+}
+
+test "six figures at each priority fit a phone on both screens, and are printed" {
+  set_time_limit(120s)
+  var source = sample.inspection().start_over(none)
+  source.levee.survey.reaches = [Reach { first: 0, last: 900_000 }]
+  for index, condition in [Condition.boil, :deep_slide, :slough] {
+    position = Position.station(Mark { station: index * 288_888 })
+    _ = source.record(Finding { id: 0, condition, side: :landside, position, length: 288_888 })
+  }
+
+  expected = "288,888 ft Emergency, 288,888 ft Urgent, 288,888 ft Routine"
+  tab = open_with(source)
+  tab.resize(320, 740)
+  for screen in ["Inspect", "Report"] {
+    tab.click(screen)
+    expect by_priority(tab) == expected and not tab.overflows_horizontally(css(".totals"))
+    expect not tab.overflows_horizontally(css("html"))
+  }
+
+  tab.resize(720, 1000)
+  tab.set_printing(true)
+  expect by_priority(tab) == expected and cards_by_priority(tab) == [expected]
+  expect not tab.overflows_horizontally(css("html"))
 }
 
 test "a card names every pair with its distance, and explains their rule once" {

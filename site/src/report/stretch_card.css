@@ -17,6 +17,7 @@ h3 { margin: 0; font: 700 1.2rem var(--font-heading) }
 p { margin: 0; font-size: 0.9rem }
 .facts { display: grid; gap: 0.35rem }
 .length b { font: 700 1.4rem var(--font-heading) }
+.by-priority { font-weight: 600 }
 .where { color: var(--muted-foreground) }
 
 ul { margin: 0; padding: 0 }

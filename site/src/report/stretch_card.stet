@@ -1,6 +1,7 @@
 // One repair stretch, as the engineer reads it: where, how long, how soon and why.
 import ../rules/crossing { Crossing, Rated, Rule }
 import ../rules/levee { Levee }
+import ../rules/priority { repair_priorities }
 import ../rules/span { Span }
 import ../rules/stretch { Stretch }
 import ../views/status_note { StatusNote }
@@ -10,6 +11,7 @@ import ./cross_section { CrossSection }
 
 pub view StretchCard(number: Int, stretch: Stretch, ground: Levee) {
   span = stretch.span
+  priorities = repair_priorities.filter(it => stretch.feet_at(it) > 0)
 
   <article class="stretch" data-priority={stretch.priority} data-stretch={number}>
     <header>
@@ -23,6 +25,11 @@ pub view StretchCard(number: Int, stretch: Stretch, ground: Levee) {
         if stretch.watch_feet > 0 { <b>{wording.feet(stretch.watch_feet)}</b>" to watch" }
         {arithmetic(stretch)}
       </p>
+      if priorities.size > 1 {
+        <p class="by-priority">
+          {priorities.map(it => "{wording.feet(stretch.feet_at(it))} {it.label}").join(", ")}
+        </p>
+      }
       <p class="where">
         "From {span.from.with_commas()} to {wording.feet(span.to)} along the levee."
         if wording.bearings(span.from, ground) is some(bearings) { " Start: {bearings}." }

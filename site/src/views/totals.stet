@@ -1,4 +1,5 @@
 // The figures that sum up a report.
+import ../rules/priority { repair_priorities }
 import ../rules/report { Report }
 import ../wording
 
@@ -35,6 +36,15 @@ pub view Totals(findings: Report) {
       <dd class.pending={not findings.held.is_empty()}>
         if findings.held.is_empty() { "None to clarify" } else { "{findings.held.size} to clarify" }
       </dd>
+    </div>
+    <div class="by-priority">
+      <dt>"Repair length by priority"</dt>
+      for priority in repair_priorities {
+        <dd data-priority={priority}>
+          <b>{wording.feet(findings.feet_at(priority))}</b>
+          " {priority.label}"
+        </dd>
+      }
     </div>
   </dl>
 }
