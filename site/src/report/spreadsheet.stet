@@ -1,6 +1,6 @@
 // The report as CSV: a row for each stretch, and then one for each finding that's held or closed.
 import csv
-import ../rules/coverage { feet_to_repair, feet_to_watch }
+import ../rules/coverage { feet_at, feet_to_repair, feet_to_watch }
 import ../rules/finding { Finding }
 import ../rules/inspection { Inspection }
 import ../rules/priority { Priority }
@@ -11,7 +11,8 @@ import ../wording
 
 const headings: List<Text> = [
   "Stretch", "Priority", "From station", "To station", "From (ft along)", "To (ft along)",
-  "Repair length (ft)", "Watch length (ft)", "Findings", "Remarks",
+  "Repair length (ft)", "Watch length (ft)", "Findings", "Remarks", "Emergency (ft)",
+  "Urgent (ft)", "Routine (ft)",
 ]
 
 pub fn write(source: Inspection) -> Text {
@@ -26,9 +27,7 @@ spec fn cell(row: [Text], heading: Str) -> Str {
   row.get(headings.find_where(it => it == heading) else -1) else ""
 }
 
-spec fn repair_length(row: [Text]) -> Int { parsed_int(cell(row, "Repair length (ft)")) else 0 }
-
-spec fn watch_length(row: [Text]) -> Int { parsed_int(cell(row, "Watch length (ft)")) else 0 }
+spec fn feet_under(row: [Text], heading: Str) -> Int { parsed_int(cell(row, heading)) else 0 }
 
 spec fn shows_stretch(row: [Text], stretch: Stretch, line: Survey) -> Bool {
   (from, to) = (stretch.span.from, stretch.span.to)
@@ -39,6 +38,9 @@ spec fn shows_stretch(row: [Text], stretch: Stretch, line: Survey) -> Bool {
     and parsed_int(cell(row, "To (ft along)")) == to
     and parsed_int(cell(row, "Repair length (ft)")) == feet_to_repair(stretch.members, to)
     and parsed_int(cell(row, "Watch length (ft)")) == feet_to_watch(stretch.members, to)
+    and parsed_int(cell(row, "Emergency (ft)")) == feet_at(stretch.members, :emergency, to)
+    and parsed_int(cell(row, "Urgent (ft)")) == feet_at(stretch.members, :urgent, to)
+    and parsed_int(cell(row, "Routine (ft)")) == feet_at(stretch.members, :routine, to)
 }
 
 spec fn name(entry: Finding, source: Inspection) -> Text {
@@ -57,6 +59,9 @@ spec fn shows_held(row: [Text], waiting: Held, worst: Priority, source: Inspecti
     and cell(row, "To station") == ""
     and cell(row, "Repair length (ft)") == ""
     and cell(row, "Watch length (ft)") == ""
+    and cell(row, "Emergency (ft)") == ""
+    and cell(row, "Urgent (ft)") == ""
+    and cell(row, "Routine (ft)") == ""
 }
 
 // A closed finding has nothing that a filter or a sum would take for work to do.
@@ -86,16 +91,21 @@ fn rows(findings: Report, source: Inspection) -> List<List<Text>> {
 
   claim every index, it in findings.closed { shows_closed(result[open_rows + index], it, source) }
 
-  // Someone who adds up either column gets the report's total.
-  claim result.sum(row => repair_length(row)) == findings.repair_feet()
-  claim result.sum(row => watch_length(row)) == findings.watch_feet()
+  // Someone who adds up a column of lengths gets the report's total.
+  claim result.sum(row => feet_under(row, "Repair length (ft)")) == findings.repair_feet()
+  claim result.sum(row => feet_under(row, "Watch length (ft)")) == findings.watch_feet()
+  claim result.sum(row => feet_under(row, "Emergency (ft)")) == findings.feet_at(:emergency)
+  claim result.sum(row => feet_under(row, "Urgent (ft)")) == findings.feet_at(:urgent)
+  claim result.sum(row => feet_under(row, "Routine (ft)")) == findings.feet_at(:routine)
 
   stretches = findings.stretches
   placed = List.filled_by(stretches.size, index => stretch_row(index + 1, stretches[index], source))
   held = findings.held.map(it => held_row(it, findings.at_worst(it, source.distances), source))
   closed = findings.closed.map(it => closed_row(it, source))
-  prove placed.map(row => repair_length(row)) == stretches.map(it => it.repair_feet)
-  prove placed.map(row => watch_length(row)) == stretches.map(it => it.watch_feet)
+  prove placed.map(row => feet_under(row, "Repair length (ft)"))
+    == stretches.map(it => it.repair_feet)
+  prove placed.map(row => feet_under(row, "Watch length (ft)"))
+    == stretches.map(it => it.watch_feet)
   placed + held + closed
 }
 
@@ -116,6 +126,9 @@ fn stretch_row(number: Int, stretch: Stretch, source: Inspection) -> List<Text> 
     "{stretch.watch_feet}",
     stretch.members.map(it => wording.title_with_status(it.placed.finding, source)).join("; "),
     pairs.join("; "),
+    "{stretch.feet_at(:emergency)}",
+    "{stretch.feet_at(:urgent)}",
+    "{stretch.feet_at(:routine)}",
   ]
 }
 
@@ -126,7 +139,7 @@ fn held_row(waiting: Held, worst: Priority, source: Inspection) -> List<Text> {
   why =
     "{wording.as_given(waiting.finding, ground)}. {wording.problem(waiting.problem, ground.survey)}"
   remark = "{why} {wording.outlook(waiting, worst)} {worst.label}."
-  ["Held", worst.label, "", "", "", "", "", "", title, remark]
+  ["Held", worst.label, "", "", "", "", "", "", title, remark, "", "", ""]
 }
 
 fn closed_row(entry: Finding, source: Inspection) -> List<Text> {
@@ -134,5 +147,6 @@ fn closed_row(entry: Finding, source: Inspection) -> List<Text> {
 
   some(:closed(reason)) = entry.carried?.answer else panic("the finding isn't closed")
   remark = "{reason.label}, {wording.position_with_reach(entry.position, source.levee)}."
-  ["Closed", "", "", "", "", "", "", "", wording.title_with_status(entry, source), remark]
+  title = wording.title_with_status(entry, source)
+  ["Closed", "", "", "", "", "", "", "", title, remark, "", "", ""]
 }
