@@ -206,6 +206,15 @@ fn status_note(entry: Finding) -> Text {
   }
 }
 
+fn standing(entry: Finding, expected: Model) -> Text? {
+  if expected.spots().first_where(it => it.finding == entry) is some(spot) {
+    return levels[spot.level]
+  }
+
+  held = try expected.waiting.first_where(it => it.finding == entry)
+  "Held, {if held.worst > own_level(entry) { "could be" } else { "at worst" }} {levels[held.worst]}"
+}
+
 test "a follow-up's screens say what the slow model does" {
   set_time_limit(180s)
   var seen = Set<Text>()
@@ -234,6 +243,7 @@ test "a follow-up's screens say what the slow model does" {
     )
     expect tab.texts(css(".since li b")) == listed.map(it => "#{it.id} {it.condition.label}")
     expect tab.texts(css(".since .status-note")) == listed.map(status_note)
+    expect tab.texts(css(".since .standing")) == listed.filter_map(it => standing(it, expected))
     tab.close()
   }
 

@@ -3,6 +3,7 @@ import locale
 import ../rules/finding { Finding, Status }
 import ../state/work
 import ../views/status_note { StatusNote }
+import ../views/symbols { PriorityBadge }
 import ../wording
 
 pub view SinceLastInspection() {
@@ -45,8 +46,23 @@ view Listing(status: Status, findings: [Finding]) {
           <b>{wording.title(it)}</b>
           ", {wording.whereabouts(it, work.levee)}."
         </div>
+        <Standing entry={it}/>
         <StatusNote entry={it}/>
       </li>
     }
   </ul>
+}
+
+view Standing(entry: Finding) {
+  standing = work.report.standing_of(entry.id, work.current.distances) else return
+
+  <div class="standing">
+    match standing {
+      :placed(priority) => <PriorityBadge priority={priority}/>
+      :held(worst) => {
+        if worst == entry.condition.priority { "Held, at worst " } else { "Held, could be " }
+        <PriorityBadge priority={worst}/>
+      }
+    }
+  </div>
 }

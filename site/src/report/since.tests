@@ -1,8 +1,9 @@
+import csv
 import json
 import test_tabs { BrowserTab, css }
 import ../helpers {
-  answer, cells, change_elsewhere, change_field, choose, open_follow_up, open_text, saved_text,
-  status_note, statuses, totals, type_place,
+  answer, by_priority, cells, change_elsewhere, change_field, choose, open_follow_up, open_text,
+  saved_text, status_note, statuses, totals, type_place,
 }
 import ../rules/sample
 
@@ -49,14 +50,53 @@ test "what has changed is Worse or Better, and shows what it was" {
   tab.click("Report")
   expect counts(tab) == "0 6 1 1 3 0"
   expect tab.texts(css(".since li"))[..4] == [
-    "#4 Large or active den, riverside, Station 32+60 (B), 30 ft. Worse was Collapsed den, 20 ft",
-    "#6 Deep slide, landside, 100 ft downstream of Cattle gate, 140 ft. Worse was Shallow slough, 140 ft",
-    "#8 Hairline crack, landside, Station 46+30, 15 ft. Worse was Small holes, 15 ft",
-    "#1 Small holes, riverside, Station 17+20, 30 ft. Not revisited last seen May 19, 2026",
+    "#4 Large or active den, riverside, Station 32+60 (B), 30 ft. Routine Worse was Collapsed den, 20 ft",
+    "#6 Deep slide, landside, 100 ft downstream of Cattle gate, 140 ft. Urgent Worse was Shallow slough, 140 ft",
+    "#8 Hairline crack, landside, Station 46+30, 15 ft. Watch Worse was Small holes, 15 ft",
+    "#1 Small holes, riverside, Station 17+20, 30 ft. Urgent Not revisited last seen May 19, 2026",
   ]
   tab.click("Inspect")
   answer(tab, 7, "Take the answer back")
   expect cells(tab, 7)[5] == "120 ft" and totals(tab)[..2] == ["6", "425 ft"]
+}
+
+// Each listed finding that has a priority, and then that priority.
+fn standings(tab: BrowserTab) -> List<Text> {
+  names = tab.texts(css(".since li:has(.standing) b"))
+  priorities = tab.texts(css(".since .standing"))
+  List.filled_by(names.size, index => "{names[index]}: {priorities[index]}")
+}
+
+test "a Worse or Not revisited finding is listed with its priority, and a closed one has no feet" {
+  set_time_limit(120s)
+  tab = open_follow_up()
+  answer(tab, 1, "Close as Repaired")
+  change_field(tab, 11, "Condition", "Clear seepage (Routine)")
+  tab.click("Report")
+  expect by_priority(tab) == "0 ft Emergency, 125 ft Urgent, 270 ft Routine"
+  expect tab.texts(css(".compared b")) == ["415 ft", "395 ft"]
+  expect standings(tab) == [
+    "#11 Clear seepage: Routine",
+    "#2 Soft, damp ground: Watch",
+    "#3 Hairline crack: Watch",
+    "#4 Collapsed den: Urgent",
+    "#5 Clear seepage: Held, could be Emergency",
+    "#6 Shallow slough: Routine",
+    "#7 Open crack: Routine",
+    "#8 Small holes: Watch",
+    "#9 Open crack: Urgent",
+    "#10 Large or active den: Urgent",
+  ]
+  tab.click("Download for a spreadsheet")
+  expect csv.rows(tab.downloads()[0].text(), ',').last()?.join("|")
+    == "Closed||||||||#1 Small holes (Closed)|Repaired, Station 17+20.|||"
+}
+
+test "a held finding's worst case is marked as that, even if nothing would raise it" {
+  tab = open_follow_up()
+  answer(tab, 4, "Close as Repaired")
+  tab.click("Report")
+  expect standings(tab)[3] == "#5 Clear seepage: Held, at worst Routine"
 }
 
 test "a second follow-up drops what was closed, and knows when each finding was last seen" {

@@ -106,6 +106,27 @@ pub fn Report.at_worst(self, waiting: Held, distances: Distances) -> Priority {
   worst else waiting.finding.condition.priority
 }
 
+// A placed finding's priority after any raise, or a held one's worst case.
+pub type Standing = placed(Priority) | held(worst: Priority)
+
+// A closed finding has none.
+pub fn Report.standing_of(self, id: Int, distances: Distances) -> Standing? {
+  claim match result {
+    some(:placed(priority)) =>
+      @members().any(it => it.placed.finding.id == id and it.priority == priority)
+    some(:held(worst)) => @held.any(it => it.finding.id == id and @at_worst(it, distances) == worst)
+    none => @members().all(it => it.placed.finding.id != id) and @held.all(it => it.finding.id != id)
+  }
+
+  for stretch in @stretches {
+    for it in stretch.members {
+      if it.placed.finding.id == id { return :placed(it.priority) }
+    }
+  }
+
+  :held(@at_worst(try @held.first_where(it => it.finding.id == id), distances))
+}
+
 // The held findings that would line up with this one, at any place where they could be.
 pub fn Report.held_across_from(self, placed: Placed, distances: Distances) -> List<Held> {
   @held.filter(
