@@ -11,11 +11,11 @@ dd { margin: 0; font: 700 1.4rem/1.15 var(--font-heading) }
 
 ul { margin: 0; padding: 0 }
 
+/* The columns have set widths, so that they line up from one list to the next. */
 li {
-  display: flex;
-  flex-wrap: wrap;
+  display: grid;
+  grid-template-columns: minmax(0, 1fr) 5.75rem 15.5rem;
   align-items: baseline;
-  justify-content: space-between;
   column-gap: 1rem;
   margin: 0;
   padding-block: 0.3rem;
@@ -25,6 +25,10 @@ li {
   break-inside: avoid;
 }
 
+li > :global(.status-note) { grid-column: -2 }
+
 @media screen and (max-width: 44rem) {
   dl { grid-template-columns: repeat(3, 1fr) }
+  li { grid-template-columns: 5.75rem minmax(0, 1fr); gap: 0.15rem 0.5rem }
+  li > :first-child { grid-column: 1 / -1 }
 }

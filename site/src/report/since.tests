@@ -180,3 +180,26 @@ test "the section comes before the stretches, fits a phone, and is printed whole
   tab.set_printing(true)
   expect tab.texts(css(".since")) == on_screen and not tab.overflows_horizontally(css("html"))
 }
+
+test "the status marks line up down all three lists, on a laptop, on a phone and in print" {
+  set_time_limit(120s)
+  tab = open_follow_up()
+  answer(tab, 1, "Close as Repaired")
+  answer(tab, 3, "Close as No longer found")
+  change_field(tab, 11, "Condition", "Clear seepage (Routine)")
+  change_field(tab, 7, "Length in feet", "130")
+  tab.click("Report")
+  for (width, is_printing) in [(1280, false), (720, false), (360, false), (720, true)] {
+    tab.resize(width, 900)
+    tab.set_printing(is_printing)
+    var edges = List<F64>()
+    for list, size in [2, 7, 2] {
+      for row in 1..=size {
+        mark = css(".since ul:nth-of-type({list + 1}) li:nth-child({row}) .mark")
+        edges.push(tab.bounding_box(mark).x)
+      }
+    }
+
+    expect edges.all(it => it == edges[0]) and not tab.overflows_horizontally(css(".since"))
+  }
+}
