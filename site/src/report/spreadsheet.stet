@@ -102,11 +102,24 @@ fn rows(findings: Report, source: Inspection) -> List<List<Text>> {
   placed = List.filled_by(stretches.size, index => stretch_row(index + 1, stretches[index], source))
   held = findings.held.map(it => held_row(it, findings.at_worst(it, source.distances), source))
   closed = findings.closed.map(it => closed_row(it, source))
-  prove placed.map(row => feet_under(row, "Repair length (ft)"))
-    == stretches.map(it => it.repair_feet)
-  prove placed.map(row => feet_under(row, "Watch length (ft)"))
-    == stretches.map(it => it.watch_feet)
-  placed + held + closed
+  all = placed + held + closed
+  proof column_adds_up(all, "Repair length (ft)", stretches.map(it => it.repair_feet))
+  proof column_adds_up(all, "Watch length (ft)", stretches.map(it => it.watch_feet))
+  proof column_adds_up(all, "Emergency (ft)", stretches.map(it => it.feet_at(:emergency)))
+  proof column_adds_up(all, "Urgent (ft)", stretches.map(it => it.feet_at(:urgent)))
+  proof column_adds_up(all, "Routine (ft)", stretches.map(it => it.feet_at(:routine)))
+  all
+}
+
+// The stretches' rows come first, with these feet, and the rest add nothing.
+proof fn column_adds_up(all: [List<Text>], heading: Str, feet: [Int]) {
+  require feet.size <= all.size
+  require every index, row in all { feet_under(row, heading) == (feet.get(index) else 0) }
+  claim all.sum(row => feet_under(row, heading)) == feet.sum()
+
+  if all.is_empty() { return }
+  last = all.size - 1
+  column_adds_up(all[..last], heading, feet[..min(last, feet.size)])
 }
 
 fn stretch_row(number: Int, stretch: Stretch, source: Inspection) -> List<Text> {

@@ -46,11 +46,39 @@ pub proof fn each_foot_once(findings: [Rated], end: Int) {
   if end > 0 { each_foot_once(findings, end - 1) }
 }
 
+// The feet at a priority are those that are at least that, less those that are worse.
+pub proof fn splits_by_priority(findings: [Rated], end: Int) {
+  require end >= 0
+  claim feet_at(findings, :emergency, end) == feet_at_least(findings, :emergency, end)
+  claim feet_at(findings, :urgent, end)
+    == feet_at_least(findings, :urgent, end) - feet_at_least(findings, :emergency, end)
+  claim feet_at(findings, :routine, end)
+    == feet_at_least(findings, :routine, end) - feet_at_least(findings, :urgent, end)
+  claim feet_at(findings, :watch, end) == feet_to_watch(findings, end)
+  claim feet_to_repair(findings, end) == feet_at_least(findings, :routine, end)
+
+  if end > 0 { splits_by_priority(findings, end - 1) }
+}
+
+// Each foot of a finding is at its priority, if no other finding is worse.
+pub proof fn none_hidden(findings: [Rated], one: Rated, end: Int) {
+  require end >= 0 and findings.has(one)
+  require every it in findings { it.priority.rank() <= one.priority.rank() }
+  claim feet_at(findings, one.priority, end) >= min(end, one.placed.span.to) - one.placed.span.from
+
+  if end > 0 { none_hidden(findings, one, end - 1) }
+}
+
 // Walking on past the last finding adds nothing.
 pub proof fn none_past(findings: [Rated], last: Int, end: Int) {
   require 0 <= last <= end and every it in findings { it.placed.span.to <= last }
   claim damaged_feet(findings, end) == damaged_feet(findings, last)
   claim feet_to_repair(findings, end) == feet_to_repair(findings, last)
+  claim every it: Priority {
+    feet_at_least(findings, it, end) == feet_at_least(findings, it, last)
+  }
+
+  claim every it: Priority { feet_at(findings, it, end) == feet_at(findings, it, last) }
 
   if last < end { none_past(findings, last, end - 1) }
 }
@@ -104,6 +132,10 @@ pub proof fn repairs_add_up(upstream: [Rated], downstream: [Rated], cut: Int, en
   require every it in downstream { cut <= it.placed.span.from }
   claim feet_to_repair(upstream + downstream, end)
     == feet_to_repair(upstream, end) + feet_to_repair(downstream, end)
+  claim every it: Priority {
+    feet_at(upstream + downstream, it, end)
+      == feet_at(upstream, it, end) + feet_at(downstream, it, end)
+  }
 
   if end > 0 { repairs_add_up(upstream, downstream, cut, end - 1) }
 }

@@ -1,6 +1,9 @@
 // Groups findings into repair stretches, in one walk down the levee.
-import ./coverage { adds_only_new_feet, damaged_feet, feet_to_repair, none_past, repairs_add_up }
+import ./coverage {
+  adds_only_new_feet, damaged_feet, feet_at, feet_to_repair, none_past, repairs_add_up,
+}
 import ./crossing { Distance, Rated }
+import ./priority { Priority }
 import ./stretch { Stretch }
 
 // Whether a later finding that starts at `foot` has to be repaired with this one. It does if it's
@@ -56,6 +59,10 @@ pub fn group(findings: [Rated], same_stretch: Distance, end: Int) -> List<Stretc
   claim result.flat_map(it => it.members) == findings
   claim result.sum(it => it.repair_feet + it.watch_feet) == damaged_feet(findings, end)
   claim result.sum(it => it.repair_feet) == feet_to_repair(findings, end)
+  claim every priority: Priority {
+    result.sum(it => it.feet_at(priority)) == feet_at(findings, priority, end)
+  }
+
   claim are_all_apart(result, same_stretch)
   claim every it in result { holds_together(it, same_stretch) }
 
@@ -86,6 +93,10 @@ proof fn total_repairs(stretches: [Stretch], same_stretch: Distance, end: Int) {
   require end >= 0 and every it in stretches { it.span.to <= end }
   claim stretches.sum(it => it.repair_feet)
     == feet_to_repair(stretches.flat_map(it => it.members), end)
+  claim every priority: Priority {
+    stretches.sum(it => it.feet_at(priority))
+      == feet_at(stretches.flat_map(it => it.members), priority, end)
+  }
 
   last = stretches.last() else return
   earlier = stretches[..stretches.size - 1]

@@ -28,9 +28,7 @@ pub data Model { groups: List<Group>, waiting: List<Waiting>, closed: List<Findi
 
 pub fn Model.spots(self) -> List<Spot> { @groups.flat_map(it => it.spots) }
 
-pub fn Model.split(self) -> List<Int> {
-  [0, 1, 2].map(index => @groups.sum(it => it.split[index]))
-}
+pub fn Model.split(self) -> List<Int> { [0, 1, 2].map(index => @groups.sum(it => it.split[index])) }
 
 pub fn own_level(entry: Finding) -> Int {
   levels.find_where(it => it == entry.condition.priority.label) else panic("that's no priority")

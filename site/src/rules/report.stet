@@ -1,5 +1,7 @@
 // The report: every finding is placed in a repair stretch, held until it can be placed, or closed.
-import ./coverage { damaged_feet, each_foot_once, feet_to_repair, feet_to_watch }
+import ./coverage {
+  damaged_feet, each_foot_once, feet_at, feet_to_repair, feet_to_watch, splits_by_priority,
+}
 import ./crossing { Crossing, Distances, Rated, between, rate }
 import ./finding { Finding, Placed }
 import ./grouping { are_all_apart, group, holds_together, is_tied }
@@ -111,11 +113,12 @@ pub type Standing = placed(Priority) | held(worst: Priority)
 
 // A closed finding has none.
 pub fn Report.standing_of(self, id: Int, distances: Distances) -> Standing? {
+  spec members = @stretches.flat_map(it => it.members)
   claim match result {
     some(:placed(priority)) =>
-      @members().any(it => it.placed.finding.id == id and it.priority == priority)
+      members.any(it => it.placed.finding.id == id and it.priority == priority)
     some(:held(worst)) => @held.any(it => it.finding.id == id and @at_worst(it, distances) == worst)
-    none => @members().all(it => it.placed.finding.id != id) and @held.all(it => it.finding.id != id)
+    none => members.all(it => it.placed.finding.id != id) and @held.all(it => it.finding.id != id)
   }
 
   for stretch in @stretches {
@@ -162,6 +165,13 @@ pub fn Report.of(source: Inspection) -> Report {
   claim result.watch_feet() == feet_to_watch(members, source.levee.survey.length())
   claim result.repair_feet() + result.watch_feet()
     == damaged_feet(members, source.levee.survey.length())
+  claim every it: Priority {
+    result.feet_at(it) == feet_at(members, it, source.levee.survey.length())
+  }
+
+  // No foot is sent to two crews, and none that's to repair is left out.
+  claim result.feet_at(:emergency) + result.feet_at(:urgent) + result.feet_at(:routine)
+    == result.repair_feet()
   claim are_all_apart(result.stretches, source.distances.same_stretch)
   claim every it in result.stretches { holds_together(it, source.distances.same_stretch) }
 
@@ -173,6 +183,7 @@ pub fn Report.of(source: Inspection) -> Report {
   proof open_or_closed(source.findings)
   rated = rate_in_order(placed, source.distances)
   proof each_foot_once(rated, source.levee.survey.length())
+  proof splits_by_priority(rated, source.levee.survey.length())
   Report {
     stretches: group(rated, source.distances.same_stretch, source.levee.survey.length()),
     held,
@@ -280,7 +291,15 @@ pub proof fn keeps_pairs_together(
   claim between(one.placed, other.placed, source.distances) is none
   claim one.placed.span.gap_to(other.placed.span) > source.distances.same_stretch
 
-  lining_up_ties(one, other, Report.of(source).members(), source.distances)
+  spec stretches = Report.of(source).stretches
+  is_among_members(stretches, earlier, one)
+  is_among_members(stretches, later, other)
+  lining_up_ties(one, other, stretches.flat_map(it => it.members), source.distances)
+}
+
+proof fn is_among_members(stretches: [Stretch], index: Size, rated: Rated) {
+  require index < stretches.size and stretches[index].members.has(rated)
+  claim stretches.flat_map(it => it.members).has(rated)
 }
 
 proof fn lining_up_ties(one: Rated, other: Rated, all: [Rated], distances: Distances) {

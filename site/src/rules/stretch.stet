@@ -1,7 +1,7 @@
 // A repair stretch is a run of findings that one crew would mend together.
 import ./coverage {
   adds_only_new_feet, adds_only_new_repairs, damaged_feet, each_foot_once, feet_to_repair,
-  feet_to_watch, none_past, ends_at, feet_at, feet_at_least,
+  feet_to_watch, none_past, splits_by_priority, none_hidden, ends_at, feet_at, feet_at_least,
 }
 import ./crossing { Crossing, Rated }
 import ./priority { Priority, worse }
@@ -62,7 +62,11 @@ pub type Stretch {
 pub fn Stretch.new(first: Rated) -> Stretch {
   span = first.placed.span
   proof adds_only_new_feet([], first, 0, span.to)
+  proof adds_only_new_repairs([], first, :routine, 0, span.to)
+  proof adds_only_new_repairs([], first, :urgent, 0, span.to)
+  proof adds_only_new_repairs([], first, :emergency, 0, span.to)
   proof each_foot_once([first], span.to)
+  proof splits_by_priority([first], span.to)
   repairs = Tally {}.adding(first, :routine)
   Stretch {
     members: [first],
@@ -88,6 +92,7 @@ pub fn Stretch.add(edit self, next: Rated) {
   proof adds_only_new_repairs(@members, next, :urgent, @urgent_or_worse.end, end)
   proof adds_only_new_repairs(@members, next, :emergency, @emergency.end, end)
   proof each_foot_once(@members + [next], end)
+  proof splits_by_priority(@members + [next], end)
   damaged = @repair_feet + @watch_feet + end - max(@span.to, added.from)
   @routine_or_worse = @routine_or_worse.adding(next, :routine)
   @urgent_or_worse = @urgent_or_worse.adding(next, :urgent)
@@ -103,12 +108,26 @@ pub fn Stretch.add(edit self, next: Rated) {
 pub fn Stretch.feet_at(self, priority: Priority) -> Int {
   claim result == feet_at(@members, priority, @span.to)
 
+  proof splits_by_priority(@members, @span.to)
   match priority {
     :emergency => @emergency.feet
     :urgent => @urgent_or_worse.feet - @emergency.feet
     :routine => @routine_or_worse.feet - @urgent_or_worse.feet
     :watch => @watch_feet
   }
+}
+
+pub proof fn priorities_add_up(stretch: Stretch) {
+  claim stretch.feet_at(:emergency) + stretch.feet_at(:urgent) + stretch.feet_at(:routine)
+    == stretch.repair_feet
+}
+
+// However its findings overlap, milder work never hides a foot of a stretch's worst findings.
+pub proof fn worst_work_shows(stretch: Stretch, one: Rated) {
+  require stretch.members.has(one) and one.priority == stretch.priority
+  claim stretch.feet_at(one.priority) >= one.placed.span.length()
+
+  none_hidden(stretch.members, one, stretch.span.to)
 }
 
 // What the findings would come to if each were counted by itself.
