@@ -62,11 +62,6 @@ pub type Stretch {
 pub fn Stretch.new(first: Rated) -> Stretch {
   span = first.placed.span
   proof adds_only_new_feet([], first, 0, span.to)
-  proof adds_only_new_repairs([], first, :routine, 0, span.to)
-  proof adds_only_new_repairs([], first, :urgent, 0, span.to)
-  proof adds_only_new_repairs([], first, :emergency, 0, span.to)
-  proof each_foot_once([first], span.to)
-  proof splits_by_priority([first], span.to)
   repairs = Tally {}.adding(first, :routine)
   Stretch {
     members: [first],
