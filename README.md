@@ -62,8 +62,8 @@ of the inspection where it was last seen, if that had one. Only a follow-up show
   when the follow-up began, today's, and the count of each status. It lists the Worse, the Not
   revisited and the Closed. The spreadsheet ends with a row for each closed finding.
 - In those lists, a Worse or Not revisited finding has its priority after any raise, or if it's
-  held, its worst case, marked as that. A closed one has none. Last time's repair length is one
-  figure.
+  held, its worst case: "Held, could be Emergency", or "Held, at worst Routine" if nothing would
+  raise it. A closed one has none. Last time's repair length is one figure.
 
 The ticket left these open:
 
@@ -162,6 +162,10 @@ The rest of the report:
   or starts no later than something that an earlier one lines up with.
 - A held finding has just the places at which it might start. Its worst case is the worst pair that
   it would make at any of them, with a placed finding or another held one, or else its own priority.
+- In each stretch and in the totals, the feet at a priority are exactly those whose worst placed
+  finding has it, after any raise. The feet at Emergency, Urgent and Routine add up to the repair
+  length. A stretch has at least as many feet at its own priority as any finding of that priority
+  is long, so milder work never hides a boil.
 - Worst first lists each stretch once, and none below a milder one. The count of urgent stretches is
   exact, and the overlap is the placed findings' lengths less the feet to repair and to watch.
 
@@ -173,6 +177,8 @@ Following up:
   inspection that was followed up.
 - Each status is as the table above defines it, and the six counts add up to all the findings. The
   list of a status has just its findings, in order of number.
+- The priority that's looked up for a listed finding is the one that it has in its stretch, or its
+  worst case if it's held. There's none only if it's in no stretch and isn't held.
 - Deleting never removes a carried finding. Saving one from the form never closes it or changes what
   it remembers, and is an answer only if its condition or length has changed.
 - An answer is refused only for a New finding, or if it would close one that has no place. It
@@ -184,11 +190,11 @@ Following up:
 What goes in and comes out:
 
 - The spreadsheet has a row for each stretch, held finding and closed finding of the report that
-  it's given. A stretch's priority, stations, feet, repair length and watch length are under their
-  own headings. Both lengths are numbers, even 0, and each column adds up to the report's total. A
-  held finding's row has no stations and neither length, and its Priority is its worst case. A
-  closed one's has only "Closed", its name and a remark. The remark's words are only tested, and so
-  is writing the cells to the file.
+  it's given. A stretch's priority, stations, feet, repair length, watch length and feet at each
+  priority are under their own headings. All five lengths are numbers, even 0, and each column adds
+  up to the report's total. A held finding's row has no stations and no lengths, and its Priority is
+  its worst case. A closed one's has only "Closed", its name and a remark. The remark's words are
+  only tested, and so are the order of the columns and writing the cells to the file.
 - The finding that the form gives has the condition, side, position and length that were entered,
   and no choice of place but the inspector's. It has a place on the levee unless they said "Not sure
   yet", and one that has a place is never refused. Reading the typed numbers is only tested, and so
@@ -213,10 +219,11 @@ length. A file or saved inspection that breaks either rule is refused too.
 - **What the screens show.** The report's cards, totals, held findings and Draft stamp, the table,
   the map's labels and the downloaded file are read back for 12 invented inspections, and the form's
   preview for 4. They're compared with a slow model, rules/model.tests, which is written from this
-  page. Other tests compare the sample's screens with answers that were worked out by hand.
+  page. Other tests compare the sample's screens with answers that were worked out by hand. That
+  includes the order of the feet at each priority, and which cards give them.
 - A follow-up's totals, statuses and *Since the last inspection* lists are read back for 6 invented
   ones. The order of *Next downstream*, the findings that the form names, and tying each button to
-  its answer are only tested too.
+  its answer are only tested too, and so is that the lists' status marks line up.
 - The report's values and the CSV's text are compared with that model on many more inspections.
   No proof covers the counts of pairs and of raised findings, which of two equally grave rules a
   pair is named after, the spreadsheet's lists of a stretch's findings and pairs, or the position
