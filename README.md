@@ -133,8 +133,9 @@ The ticket left these open:
 
 ## What's proved
 
-These claims hold for every inspection from which a report is made. They say nothing of a call that
-panics, and none says what a screen draws.
+These rules are proved of the code that works out a report and changes an inspection, whatever the
+inspection is. They say nothing of a call that panics. What a screen draws, what each button is tied
+to, and the words for each priority and status are only tested.
 
 The brief's three rules, in site/src/rules:
 
@@ -154,20 +155,22 @@ The rest of the report:
 
 - Every finding is in the report once: in one stretch, held, or closed.
 - Each condition has the priority in the table above. Each rule covers just the kinds there, within
-  the distance that's set for it, and has the level there. Findings that are directly opposite
-  always go above Watch, however the distances are set.
+  the distance that's set for it, and has the level there. Which kind a condition belongs to is only
+  tested. Findings that are directly opposite always go above Watch, however the distances are set.
 - Every pair of placed findings that a rule applies to is found, raised as described above, and put
   in one stretch. Close neighbors share a stretch too. Nothing is raised without such a pair.
 - A stretch is no larger than it has to be. Each finding after its first is close to an earlier one,
   or starts no later than something that an earlier one lines up with.
-- A held finding has just the places at which it might start. Its worst case is the worst pair that
-  it would make at any of them, with a placed finding or another held one, or else its own priority.
+- A held finding's worst case is the highest priority that it would have at any place where it might
+  start, counting placed findings and other held ones. If the survey leaves it no such place, its
+  worst case is just its own priority, and **it may turn out worse** once it's given one.
 - In each stretch and in the totals, the feet at a priority are exactly those whose worst placed
   finding has it, after any raise. The feet at Emergency, Urgent and Routine add up to the repair
-  length. A stretch has at least as many feet at its own priority as any finding of that priority
-  is long, so milder work never hides a boil.
-- Worst first lists each stretch once, and none below a milder one. The count of urgent stretches is
-  exact, and the overlap is the placed findings' lengths less the feet to repair and to watch.
+  length. Milder work never hides a stretch's worst finding: a 5 ft boil always makes at least 5 ft
+  of Emergency.
+- *Worst first* lists each stretch once, and none below a milder one. The count of stretches that
+  are Urgent or worse is exact. The overlap is the placed findings' lengths, less the feet to repair
+  and to watch.
 
 Following up:
 
@@ -177,32 +180,35 @@ Following up:
   inspection that was followed up.
 - Each status is as the table above defines it, and the six counts add up to all the findings. The
   list of a status has just its findings, in order of number.
-- The priority that's looked up for a listed finding is the one that it has in its stretch, or its
-  worst case if it's held. There's none only if it's in no stretch and isn't held.
+- The priority for a finding in *Since the last inspection* is its priority after any raise, or its
+  worst case if it's held. Only a closed finding has none.
 - Deleting never removes a carried finding. Saving one from the form never closes it or changes what
   it remembers, and is an answer only if its condition or length has changed.
-- An answer is refused only for a New finding, or if it would close one that has no place. It
-  changes nothing else, except that taking it back restores last time's condition and length.
+- Any carried finding can be answered, except that one with no place can't be closed. The answer
+  itself changes nothing else, and taking it back restores last time's condition and length.
+  **The form's answer buttons do more,** which is only tested. They first save whatever is in the
+  form, even a new side or position, and give no answer if that has a mistake.
 - A closed finding is in no stretch and isn't held, whatever the survey is. All the claims above
   hold for the other findings, whatever their statuses. Comparing a follow-up's whole report with an
   ordinary inspection's is only tested.
 
 What goes in and comes out:
 
-- The spreadsheet has a row for each stretch, held finding and closed finding of the report that
-  it's given. A stretch's priority, stations, feet, repair length, watch length and feet at each
-  priority are under their own headings. All five lengths are numbers, even 0, and each column adds
-  up to the report's total. A held finding's row has no stations and no lengths, and its Priority is
-  its worst case. A closed one's has only "Closed", its name and a remark. The remark's words are
-  only tested, and so are the order of the columns and writing the cells to the file.
+- The spreadsheet has a row for each stretch, held finding and closed finding. A stretch's row has
+  its priority, where it starts and ends, and its feet to repair, to watch and at each priority,
+  each under its own heading. Those five lengths are numbers, even 0, and each of their columns adds
+  up to the report's total.
+- A held finding's row has no stations and no lengths, and its Priority is its worst case. A closed
+  one's has only "Closed", its name and a remark. The stretches' numbers, the remarks, the order of
+  the columns and writing the rows to the file are only tested.
 - The finding that the form gives has the condition, side, position and length that were entered,
   and no choice of place but the inspector's. It has a place on the levee unless they said "Not sure
-  yet", and one that has a place is never refused. Reading the typed numbers is only tested, and so
-  is tying the controls to the form.
-- Recording or deleting a finding leaves the others alone, and saving a landmark changes no other
-  that a finding is measured from. A landmark is removed only if no finding is measured from it.
-- The step that discards an unreadable text is taken only after a question has been answered yes.
-  That it removes just that text, and that nothing else loses one, is only tested.
+  yet", and one that has a place is never refused. Reading the typed numbers and keeping the note
+  are only tested.
+- Recording or deleting a finding leaves the others alone. Saving a landmark moves no finding that's
+  measured from another. A landmark is removed only if no finding is measured from it.
+- *Discard* removes an unreadable text only after a question has been answered yes. That it removes
+  just that text, and that nothing else loses one, is only tested.
 
 ## What's checked as it runs
 
@@ -231,9 +237,9 @@ length. A file or saved inspection that breaks either rule is refused too.
 - That every file that the page saves opens again, with all that was in it. That's tried on many
   invented inspections and follow-ups, and on a file from the version before files were checked so
   closely.
-- That answering the open questions never makes a held finding worse than was said.
-- Each condition's kind, the rules' first distances, the wording, the map's drawing and gestures,
-  the cross sections, the printout's text, editing the survey, Undo, and keeping work.
+- That choosing among a station's places never makes a held finding worse than was said.
+- The rules' first distances, the wording, the map's drawing and gestures, the cross sections, the
+  printout's text, editing the survey, Undo, and keeping work.
 
 `stet prove --thorough` and `stet test --thorough --scripts` check it all. The page tests need
 Chromium. Killing the browser, and zooming the map with Ctrl and the wheel, have only been tried by
