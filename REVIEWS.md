@@ -67,3 +67,89 @@ Each of these follows README.md, and could still hurt someone. The worst is firs
 5. **Last time's repair length doesn't say that it left out held findings.** Follow up the sample,
    and confirm #5 as being in Reach A. The report says 415 ft then and 455 ft now, with nothing New
    or Worse. Should it say that the last report was a Draft?
+
+## 2027-01-09, second review, at d40072d
+
+Five bugs. The first lowers priorities in the report without a word, and the last two are slight.
+No code has changed since the review above, so its bugs and questions are still open.
+
+### What was tried
+
+All of it was on the released page, in Chromium, and kept to what the review above left out. Touch
+was Chromium's emulation, and not a real phone.
+
+- Scrolling by touch over the map and the sliders, right clicks, Ctrl and the wheel, and where a
+  click on the map lands at three widths and four zooms.
+- The keyboard: Ctrl+Z in fields and under a question, the form's order, and typing a date key by
+  key. Four time zones and languages.
+- The table's sorts, search and filters, the choice of place as a station is retyped, and moving or
+  removing a landmark that a finding or the form uses.
+- Storage that's full, with one tab and with two, and storage that's refused. Coming back by the
+  Back button after another tab's change. Files and stored work from two earlier builds, 34b402a
+  and 775b013, which opened with all their findings.
+- Printing without backgrounds, and a 20-mile levee with a card that's longer than a page.
+- About 11,000 random clicks and entries in pairs of tabs. Nothing panicked, and the file saved
+  after each of the 24 runs opened again unchanged.
+
+### Bugs
+
+**1. Scrolling Levee & rules with a finger can change a rule, and lower priorities.**
+
+- *Input.* Open the sample on a touch screen 390 px wide, and go to Levee & rules. Scroll down with
+  a straight upward swipe that happens to begin on the Seepage path slider, a tenth of the way
+  along it.
+- *Right answer.* The page scrolls, and nothing is saved. Nobody meant to change a rule.
+- *What it did.* The page scrolled, and the distance was saved as 20 ft in place of 100, with no
+  message. #1 and #2 fell from Urgent to Watch, the repair length from 415 to 325 ft, and the Urgent
+  feet from 215 to 125. The 20 ft outlasts a reload, which ends Undo, and goes on into *New
+  inspection of this levee*. In the report, only the small print at the end gives it. The Through
+  opening and Same stretch sliders did the same, the first at a tablet's width. A bare slider in
+  Chromium also moves under such a swipe.
+
+**2. A crowded map says "Only the worst are labeled", but labels small holes and not a boil.**
+
+- *Input.* On the sample, 390 px wide, add Boil carrying soil, landside, at 50+00. Add Small holes,
+  landside, at 30+50 and at 31+00, each "Not sure yet". All three are 5 ft long.
+- *Right answer.* The boil, #12, has a pin. It's the only Emergency, and the small holes are Watch
+  wherever they turn out to be.
+- *What it did.* Four of the five landside pins go to the small holes. The boil has none, and nor do
+  the Urgent #2 and #10. #5 has its pin in Reach A, where it's Routine, and none in Reach B, where
+  it's Emergency. The report's map, which is printed and can't be zoomed, also left out a boil's pin
+  among 73 findings, for seven held small holes. The stretch's tag and card do still show.
+
+**3. "New inspection of this levee" can throw away another tab's correction to the survey.**
+
+- *Input.* Add a finding to the sample, and open a second tab. In the first, choose File, *New
+  inspection of this levee*, and leave the question open. In the second, end Reach C at 75+00, and
+  save the survey. In the first, choose Replace.
+- *Right answer.* Reach C ends at 75+00. Tabs share one inspection, and a new one keeps the levee.
+- *What it did.* It ends at 70+00 again in both tabs, with no message. Undo in the first tab brings
+  the correction back, but only along with the old inspection.
+
+**4. After Ctrl+Z, a slider can show a distance that isn't the one in use.**
+
+- *Input.* Click the Seepage path slider at 25 ft. Drag it away and back to 25 ft, let go, and press
+  Ctrl+Z.
+- *Right answer.* It reads "within 100 ft", which is what's now saved.
+- *What it did.* It still reads "within 25 ft", so the Undo seems to have failed.
+
+**5. The warning about a bad date is garbled.**
+
+- *Input.* In the sample's report, type 06 15 27 in Date, and click elsewhere.
+- *Right answer.* A message that names the field, as in "Date: Enter the year in full."
+- *What it did.* It says "DateJun 15, 2026: Enter the year in full."
+
+### For the owner to decide
+
+1. **A closed finding's note never reaches the engineer.** In a follow-up, type "Backfilled, but
+   still soft. Recheck." in #4's note, and close it as Repaired. The note is saved, and is in the
+   inspector's table, but not in the report or the spreadsheet, and the next follow-up drops the
+   finding. Should the Closed list give it?
+2. **Moving a landmark gives no warning of what it does.** Move Ferry Road ramp to 69+00, as a slip
+   for 19+00. #2 is held, #1 falls to Watch, and the repair length drops to 325 ft, with nothing
+   said on that screen. The survey's form says first which findings would be held. Should this one?
+3. **A refused date leaves behind one that nobody meant.** Type 06 31 over the sample's date. The
+   field shows 06/31/2026 and warns, but the printout and the saved file have June 3. Should the
+   date go back to what it was?
+4. **A right click on the map moves the open finding,** in the form, as a left click does. That's
+   another way into the first question of the review above. Should it be ignored?
