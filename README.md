@@ -32,7 +32,9 @@ with is invented.
   from a landmark, or a click on the map. The form shows what it would line up with before you save
   it. Try *Clarify #5*, which is routine in one place and an emergency in the other.
 - **Report** has the stretches, worst first, to print or to download as CSV.
-- **Levee & rules** has the stationing and its jumps, the landmarks, and each rule's distance.
+- **Levee & rules** has the stationing and its jumps, the landmarks, and each rule's distance. **No
+  scroll changes a distance.** A finger sets one by a tap, or by a drag that begins sideways. A tap
+  that stops the page from coasting is part of the scroll.
 - **File** starts afresh or follows up, and saves or opens an inspection. Undo lasts until the page
   is reloaded.
 
@@ -238,12 +240,14 @@ length. A file or saved inspection that breaks either rule is refused too.
   invented inspections and follow-ups, and on a file from the version before files were checked so
   closely.
 - That choosing among a station's places never makes a held finding worse than was said.
+- That no swipe or turn of the wheel changes a distance, and that a finger, the mouse and the
+  keyboard can each set one. Touch is Chromium's emulation, and not a real phone.
 - The rules' first distances, the wording, the map's drawing and gestures, the cross sections, the
   printout's text, editing the survey, Undo, and keeping work.
 
 `stet prove --thorough` and `stet test --thorough --scripts` check it all. The page tests need
-Chromium. Killing the browser, and zooming the map with Ctrl and the wheel, have only been tried by
-hand. How a printout breaks into pages isn't tested.
+Chromium. Killing the browser, zooming the map with Ctrl and the wheel, and stopping a coasting page
+on a slider have only been tried by hand. How a printout breaks into pages isn't tested.
 
 ## The code
 

@@ -6,7 +6,7 @@ h3 > span { margin-inline-start: auto; color: var(--muted-foreground); font-size
 .rule b { color: var(--ink); font-weight: 600 }
 
 .slider { display: flex; align-items: center; gap: 0.75rem }
-.slider input { flex: 1; min-width: 0 }
+.slider input { flex: 1; min-width: 0; touch-action: pan-y }
 output { width: 6rem; font-size: 0.9rem; font-variant-numeric: tabular-nums; text-align: end }
 
 .kinds { display: grid; grid-template-columns: repeat(auto-fit, minmax(14rem, 1fr)); gap: 1rem 2rem }
