@@ -81,6 +81,23 @@ test "a held finding can be confirmed, but not one whose length has been retyped
   expect tab.is_disabled("Confirm, no change")
 }
 
+test "Save changes moves a finding, and an answer can settle which place a held one means" {
+  set_time_limit(120s)
+  tab = open_follow_up()
+  tab.click("Open #1")
+  tab.click("Landside")
+  tab.type("Starts at station", "53+30")
+  tab.click("Save changes")
+  expect cells(tab, 1)[2..] == ["Landside", "53+30 to 53+60", "4,730 ft", "30 ft", "Watch"]
+  expect statuses(tab)[0] == "Not revisited" and totals(tab)[1] == "325 ft"
+  tab.click("Undo")
+  tab.click("Open #5")
+  tab.click("Reach A")
+  tab.click("Confirm, no change")
+  expect cells(tab, 5)[3] == "33+10 (A) to 33+50 (A)"
+  expect statuses(tab)[4] == "Same" and totals(tab)[1] == "455 ft"
+}
+
 test "a closed finding isn't edited, previewed or drawn" {
   tab = open_follow_up()
   drawn = css(".map :is([data-finding='1'], .ghost)")

@@ -1,4 +1,5 @@
 import test_tabs { BrowserTab, css, open_tab }
+import ../helpers { cells, open_follow_up, status_note, stored }
 
 with test_tabs
 
@@ -61,6 +62,32 @@ test "a click that missed a pin isn't in the way, but a half-filled form is stil
   click_ground(tab, 1400, 120.0)
   tab.click("#3 Hairline crack, Watch")
   expect tab.is_visible("Discard what you've typed in the form?")
+}
+
+test "a click that missed a pin can't be saved by answering the finding that's open" {
+  set_time_limit(120s)
+  tab = open_follow_up()
+  tab.click("Open #1")
+  click_ground(tab, 4700, 190.0)
+  expect tab.value("Starts at station") == "53+00"
+  for button in ["Confirm, no change", "Close as Repaired", "Close as No longer found"] {
+    expect tab.is_disabled(button)
+  }
+
+  expect tab.texts(css(".answers small")) == [
+    "The form has a new side or position, and an answer can't move a finding. Save changes to move it, or Cancel.",
+  ]
+  tab.click("Cancel")
+  tab.click("Open #1")
+  tab.type("Note", "Still there")
+  tab.click("Confirm, no change")
+  row = cells(tab, 1)
+  expect status_note(tab, 1) == "Same" and stored(tab).finding(1)?.note == "Still there"
+  expect row[2..4] == ["Riverside", "17+20 to 17+50"] and row[6] == "Urgent ↑ from Watch"
+  tab.click("Open #1")
+  expect tab.is_enabled("Take the answer back")
+  tab.click("Landside")
+  expect tab.is_disabled("Take the answer back")
 }
 
 test "a pin opens its finding, and the map follows a finding that's out of sight" {
