@@ -1,4 +1,4 @@
-import test_tabs { css, open_tab }
+import test_tabs { BrowserTab, css, open_tab }
 import ../helpers {
   answer, cells, change_elsewhere, change_field, open_follow_up, preview, status_note, statuses,
   stored, totals, type_place,
@@ -96,6 +96,72 @@ test "Save changes moves a finding, and an answer can settle which place a held 
   tab.click("Confirm, no change")
   expect cells(tab, 5)[3] == "33+10 (A) to 33+50 (A)"
   expect statuses(tab)[4] == "Same" and totals(tab)[1] == "455 ft"
+}
+
+// A field and what to type in it, or a button and "".
+type Edit = (Text, Text)
+
+// #1 is at a station, #2 is measured from a landmark, #4 is in Reach B, and #5 is held.
+const moves: List<(Int, List<Edit>)> = [
+  (1, [("Landside", "")]),
+  (1, [("Starts at station", "17+21")]),
+  (1, [("Starts at station", "17+2")]),
+  (1, [("From a landmark", "")]),
+  (2, [("Distance in feet", "391")]),
+  (2, [("Direction", "upstream of")]),
+  (2, [("Landmark", "Cattle gate")]),
+  (2, [("By station", ""), ("Starts at station", "17+90")]),
+  (4, [("Reach A", "")]),
+  (4, [("Not sure yet", "")]),
+  (5, [("Reach A", ""), ("Riverside", "")]),
+  (5, [("Starts at station", "33+20"), ("Reach A", "")]),
+]
+
+const stays: List<(Int, List<Edit>)> = [
+  (1, [("Landside", ""), ("Riverside", "")]),
+  (1, [("Starts at station", "Sta. 17 + 20")]),
+  (2, [("Distance in feet", "390 ft")]),
+  (2, [("By station", ""), ("From a landmark", "")]),
+  (4, [("Reach A", ""), ("Reach B", "")]),
+  (5, [("Reach B", "")]),
+]
+
+fn open_and_edit(tab: BrowserTab, id: Int, edits: [Edit]) {
+  tab.click("Open #{id}")
+  for (target, text) in edits {
+    if text.is_empty() { tab.click(target) } else { tab.type(target, text) }
+  }
+}
+
+test "every answer is disabled just while the form has a new side or position" {
+  set_time_limit(180s)
+  tab = open_follow_up()
+  if each(false, true) {
+    for id in [1, 2, 4, 5] { answer(tab, id, "Confirm, no change") }
+  }
+
+  for (cases, enabled, reasons) in [(moves, 0, 1), (stays, 3, 0)] {
+    for (id, edits) in cases {
+      open_and_edit(tab, id, edits)
+      expect tab.count(css(".answers button:enabled")) == enabled
+      expect tab.count(css(".answers small"), showing: "an answer can't move a finding") == reasons
+      expect tab.count(css(".answers small")) == reasons
+      tab.click("Cancel")
+    }
+  }
+}
+
+test "an answer doesn't move back a finding that another tab moves while a question is open" {
+  set_time_limit(120s)
+  tab = open_follow_up()
+  open_and_edit(tab, 1, [("Note", "Mine")])
+  change_elsewhere(tab, true, it => it.findings[0].note = "Theirs")
+  tab.click("Confirm, no change")
+  change_elsewhere(tab, each(true, false), it => it.findings[0].side = :landside)
+  before = stored(tab)
+  tab.click("Save mine")
+  expect stored(tab) == before and tab.value("Note") == "Mine"
+  expect tab.is_visible("#1 has changed in another tab. Look at it again.")
 }
 
 test "a closed finding isn't edited, previewed or drawn" {

@@ -160,20 +160,13 @@ action save() {
   finish(work.change(it => it.record(found)))
 }
 
-// Whatever has been typed, such as a note on the repair, is saved in the same step.
 action give(answer: Answer) {
   skip if running
 
   (id, as_seen) = (@entry.id, @shown)
   if work.latest().finding(id) != as_seen { return refuse(id) }
-  var typed: Finding? = none
-  if @has_unsaved_work { typed = await finding_to_save() else return }
-  is_taken = work.change(it => {
-    if typed is some(found) { _ = it.record(found) }
-    it.answer(id, answer)
-  })
-
-  if is_taken { finish(id) } else { refuse(id) }
+  typed = (if @has_unsaved_work { await finding_to_save() } else { as_seen }) else return
+  if work.change(it => it.answer_with(typed, answer)) { finish(id) } else { refuse(id) }
 }
 
 view InTurn() {

@@ -124,6 +124,29 @@ spec fn is_answered_as(before: Finding, after: Finding, answer: Answer) -> Bool 
       }
 }
 
+// What the form's answer buttons do. Whatever has been typed, such as a note on the repair, is saved
+// along with the answer.
+pub fn Inspection.answer_with(edit self, typed: Finding, answer: Answer) -> Bool {
+  claim every index, it in old @findings { has_stayed_put(it, @findings[index], @levee) }
+  claim if result { @finding(typed.id)?.note == typed.note }
+
+  // A carried finding that's left where it is can always be confirmed.
+  claim if answer == :revisited and (old self).finding(typed.id) is some(it) {
+    result or it.status() == :new or not has_stayed_put(it, typed, @levee)
+  }
+
+  _ = @record(typed)
+  @answer(typed.id, answer)
+}
+
+// One that has no place may be told which place its station means.
+spec fn has_stayed_put(before: Finding, after: Finding, ground: Levee) -> Bool {
+  is_same_station =
+    before.position is :station(was) and after.position is :station(now) and was.station == now.station
+  is_nowhere = every foot: Int { not before.lies_at(ground, foot) }
+  after.side == before.side and (after.position == before.position or (is_same_station and is_nowhere))
+}
+
 pub fn Inspection.measured_from(self, landmark_id: Int) -> List<Finding> {
   @findings.filter(it => it.position is :landmark(id, _, _) and id == landmark_id)
 }
