@@ -55,6 +55,9 @@ of the inspection where it was last seen, if that had one. Only a follow-up show
 
 - A finding is revisited by confirming it, or by changing its condition or length. Its position,
   side and note are no answer. Taking an answer back restores last time's condition and length.
+- **No answer moves a finding that has a place.** While the form has a new side or position, all the
+  answer buttons are disabled, and the form says why. *Save changes* moves it. Choosing which place
+  a held finding's station means is no move.
 - **No finding drops out unseen.** A carried one can't be deleted, and is in a stretch or held until
   it's closed. A held one can't be closed. A closed one stays closed if the survey changes, and its
   landmark can't be removed.
@@ -74,6 +77,8 @@ The ticket left these open:
   it could be, or last if it has none. An answer doesn't open the next by itself, so that a double
   tap can't confirm a finding that nobody has looked at.
 - An answer also saves what's been typed in the form, such as a note, in the same step of Undo.
+- A position is new if it's given differently, even for the same foot, or is only half typed. So is
+  another reach, or "Not sure yet", for a finding that has a place.
 - A held finding can be confirmed. A closed one can't be edited until its answer is taken back.
 - The form names each Not revisited finding of the same kind and side that shares a foot with one
   that's being added. If either is held, any place where it could be counts.
@@ -188,8 +193,10 @@ Following up:
   it remembers, and is an answer only if its condition or length has changed.
 - Any carried finding can be answered, except that one with no place can't be closed. The answer
   itself changes nothing else, and taking it back restores last time's condition and length.
-  **The form's answer buttons do more,** which is only tested. They first save whatever is in the
-  form, even a new side or position, and give no answer if that has a mistake.
+- An answer, with all that it saves from the form, changes no finding's side or position, except to
+  say which place is meant by the station of one that has no place. It saves the note, and a carried
+  finding that isn't moved can always be confirmed. Disabling the buttons, and giving no answer if
+  the form has a mistake, are only tested.
 - A closed finding is in no stretch and isn't held, whatever the survey is. All the claims above
   hold for the other findings, whatever their statuses. Comparing a follow-up's whole report with an
   ordinary inspection's is only tested.

@@ -9,6 +9,7 @@ import ./draft { Draft }
 // `typed` is saved along with the answer, and `has_place` is about that.
 pub view Answers(saved: Finding, ground: Levee, typed: Draft, has_place: Bool, on.answer: Answer) {
   status = saved.status()
+  is_moved = typed.moves(saved, ground)
 
   if status == :new { return }
   <div class="answers" role="group" aria-label="Answer">
@@ -20,13 +21,15 @@ pub view Answers(saved: Finding, ground: Levee, typed: Draft, has_place: Bool, o
     if status == :not_revisited {
       <button
         type="button"
-        disabled={typed.condition != saved.condition or typed.read_length() != saved.length}
+        disabled={
+          is_moved or typed.condition != saved.condition or typed.read_length() != saved.length
+        }
         on.click={on.answer(:revisited)}
       >
         <Icon name={icons.check}/>"Confirm, no change"
       </button>
     } else {
-      <button type="button" on.click={on.answer(:not_yet)}>
+      <button type="button" disabled={is_moved} on.click={on.answer(:not_yet)}>
         <Icon name={icons.undo_2}/>"Take the answer back"
       </button>
     }
@@ -37,16 +40,20 @@ pub view Answers(saved: Finding, ground: Levee, typed: Draft, has_place: Bool, o
           <button
             type="button"
             aria-label="Close as {reason.label}"
-            disabled={not has_place}
+            disabled={is_moved or not has_place}
             on.click={on.answer(:closed(reason))}
           >
             {reason.label}
           </button>
         }
       </div>
-      if not has_place {
-        <small>"It can't be closed until it has a clear place."</small>
-      }
+    }
+    if is_moved {
+      <small>
+        "The form has a new side or position, and an answer can't move a finding. Save changes to move it, or Cancel."
+      </small>
+    } else if status != :closed and not has_place {
+      <small>"It can't be closed until it has a clear place."</small>
     }
   </div>
 }

@@ -103,6 +103,18 @@ fn Draft.position(self, ground: Levee) -> Position {
   :landmark(landmark.id, feet, @direction)
 }
 
+// A position that's only half typed is a new one too. The landmark isn't looked up, since a file may
+// have a finding whose landmark is missing.
+pub fn Draft.moves(self, saved: Finding, ground: Levee) -> Bool {
+  position: Position = match @method {
+    :station => :station(@station.mark() catch _ { return true })
+    :landmark =>
+      :landmark(@landmark else return true, read_feet(@distance) else return true, @direction)
+  }
+
+  saved.is_moved_by(@side, position, ground)
+}
+
 // The finding so far. It's a foot long until it has a length, so that it can be shown on the map.
 pub fn Draft.sketch(self, ground: Levee) -> Finding {
   Finding {

@@ -168,6 +168,14 @@ pub fn Finding.has_place_on(self, ground: Levee) -> Bool {
   true
 }
 
+// Choosing which place a held finding's station means is no move.
+pub fn Finding.is_moved_by(self, side: Side, position: Position, ground: Levee) -> Bool {
+  if side != @side { return true }
+  if position == @position { return false }
+  (:station(was), :station(now)) = (@position, position) else return true
+  was.station != now.station or @has_place_on(ground)
+}
+
 // Whether the finding starts at this foot, with all of it on the levee.
 pub spec fn Finding.lies_at(self, ground: Levee, foot: Int) -> Bool {
   ground.is_at(@position, foot) and 0 <= foot <= ground.survey.length() - @length

@@ -125,7 +125,7 @@ spec fn is_answered_as(before: Finding, after: Finding, answer: Answer) -> Bool 
 }
 
 // What the form's answer buttons do. Whatever has been typed, such as a note on the repair, is saved
-// along with the answer.
+// along with the answer, unless it would move the finding. Returns false if there's no answer.
 pub fn Inspection.answer_with(edit self, typed: Finding, answer: Answer) -> Bool {
   claim every index, it in old @findings { has_stayed_put(it, @findings[index], @levee) }
   claim if result { @finding(typed.id)?.note == typed.note }
@@ -135,6 +135,8 @@ pub fn Inspection.answer_with(edit self, typed: Finding, answer: Answer) -> Bool
     result or it.status() == :new or not has_stayed_put(it, typed, @levee)
   }
 
+  saved = @finding(typed.id) else return false
+  if saved.is_moved_by(typed.side, typed.position, @levee) { return false }
   _ = @record(typed)
   @answer(typed.id, answer)
 }
