@@ -1,7 +1,7 @@
 import test_tabs { BrowserTab, css, open_tab }
 import ../helpers {
-  answer, cells, change_elsewhere, change_field, open_follow_up, preview, status_note, statuses,
-  stored, totals, type_place,
+  answer, by_priority, cells, change_elsewhere, change_field, open_follow_up, preview, status_note,
+  statuses, stored, totals, type_place,
 }
 import ../rules/follow_up
 
@@ -70,6 +70,35 @@ test "each answer is one step of Undo, along with a note that was typed for it" 
     tab.click("Undo")
     expect stored(tab) == before
   }
+}
+
+test "taking back a closure brings back today's boil, and taking that back gives last time's" {
+  set_time_limit(120s)
+  tab = open_follow_up()
+  tab.click("Open #11")
+  tab.type("Condition", "Boil carrying soil (Emergency)")
+  tab.click("Save changes")
+  answer(tab, 11, "Close as Repaired")
+  tab.reload()
+  answer(tab, 11, "Take the answer back")
+  expect cells(tab, 11)[1].starts_with("Boil carrying soil") and cells(tab, 11)[6] == "Emergency"
+  expect statuses(tab)[10] == "Worse" and by_priority(tab).starts_with("70 ft Emergency")
+  expect (totals(tab)[1], totals(tab)[4]) == ("485 ft", "95 ft to watch")
+  answer(tab, 11, "Take the answer back")
+  expect cells(tab, 11)[1].starts_with("Soft, damp ground") and statuses(tab)[10] == "Not revisited"
+  expect (totals(tab)[1], totals(tab)[4]) == ("415 ft", "165 ft to watch")
+}
+
+test "taking back a closure keeps today's length, and an unchanged finding is Not revisited" {
+  set_time_limit(120s)
+  tab = open_follow_up()
+  change_field(tab, 7, "Length in feet", "60")
+  answer(tab, 7, "Close as No longer found")
+  answer(tab, 7, "Take the answer back")
+  expect cells(tab, 7)[5] == "60 ft" and statuses(tab)[6] == "Better" and totals(tab)[1] == "355 ft"
+  answer(tab, 3, "Close as Repaired")
+  answer(tab, 3, "Take the answer back")
+  expect status_note(tab, 3) == "Not revisited last seen May 19, 2026"
 }
 
 test "a held finding can be confirmed, but not one whose length has been retyped" {
