@@ -103,8 +103,8 @@ fn Draft.position(self, ground: Levee) -> Position {
   :landmark(landmark.id, feet, @direction)
 }
 
-// A position that's only half typed is a new one too. The landmark isn't looked up, since a file may
-// have a finding whose landmark is missing.
+// A position that's only half typed is a new one too. The landmark isn't looked up, since a file
+// may have a finding whose landmark is missing.
 pub fn Draft.moves(self, saved: Finding, ground: Levee) -> Bool {
   position: Position = match @method {
     :station => :station(@station.mark() catch _ { return true })

@@ -2,7 +2,7 @@
 import json { Json }
 import time
 import ./crossing { Distances }
-import ./finding { Answer, Finding, Status }
+import ./finding { Answer, Closure, Finding, Status }
 import ./levee { Landmark, Levee }
 import ./survey { Mark }
 
@@ -124,11 +124,28 @@ spec fn is_answered_as(before: Finding, after: Finding, answer: Answer) -> Bool 
       }
 }
 
-// What the form's answer buttons do. Whatever has been typed, such as a note on the repair, is saved
-// along with the answer, unless it would move the finding. Returns false if there's no answer.
+// Closing a finding by mistake loses nothing that was seen.
+pub proof fn reopens_as_closed(entry: Finding, reason: Closure) {
+  require entry.carried is not none
+  claim entry.answered(:closed(reason)) is some(closed)
+    and closed.answered(:not_yet) is some(reopened)
+    and Finding { ..reopened, carried: none } == Finding { ..entry, carried: none }
+    and (reopened.status() == :worse) == (entry.answered(:revisited)?.status() == :worse)
+}
+
+// What the form's answer buttons do. Whatever has been typed, such as a note on the repair, is
+// saved along with the answer, unless it would move the finding. Returns false if there's no
+// answer.
 pub fn Inspection.answer_with(edit self, typed: Finding, answer: Answer) -> Bool {
   claim every index, it in old @findings { has_stayed_put(it, @findings[index], @levee) }
   claim if result { @finding(typed.id)?.note == typed.note }
+
+  // Taking back a closure keeps what was closed, whatever a form that was open meanwhile has in it.
+  claim every index, it in old @findings {
+    if it.is_closed() and answer == :not_yet {
+      (@findings[index].condition, @findings[index].length) == (it.condition, it.length)
+    }
+  }
 
   // A carried finding that's left where it is can always be confirmed.
   claim if answer == :revisited and (old self).finding(typed.id) is some(it) {
@@ -143,10 +160,12 @@ pub fn Inspection.answer_with(edit self, typed: Finding, answer: Answer) -> Bool
 
 // One that has no place may be told which place its station means.
 spec fn has_stayed_put(before: Finding, after: Finding, ground: Levee) -> Bool {
-  is_same_station =
-    before.position is :station(was) and after.position is :station(now) and was.station == now.station
+  is_same_station = before.position is :station(was)
+    and after.position is :station(now)
+    and was.station == now.station
   is_nowhere = every foot: Int { not before.lies_at(ground, foot) }
-  after.side == before.side and (after.position == before.position or (is_same_station and is_nowhere))
+  after.side == before.side
+    and (after.position == before.position or (is_same_station and is_nowhere))
 }
 
 pub fn Inspection.measured_from(self, landmark_id: Int) -> List<Finding> {
