@@ -54,7 +54,10 @@ of the inspection where it was last seen, if that had one. Only a follow-up show
 | Closed | Repaired, or No longer found. It's in no stretch, pair, length or worst case, or on the map. |
 
 - A finding is revisited by confirming it, or by changing its condition or length. Its position,
-  side and note are no answer. Taking an answer back restores last time's condition and length.
+  side and note are no answer.
+- **Taking back a closure keeps the condition and length that the finding was closed with.** It's
+  then Not revisited if both are last time's, and otherwise Better or Worse. Taking back any other
+  answer restores last time's condition and length.
 - **No answer moves a finding that has a place.** While the form has a new side or position, all the
   answer buttons are disabled, and the form says why. *Save changes* moves it. Choosing which place
   a held finding's station means is no move.
@@ -77,6 +80,7 @@ The ticket left these open:
   it could be, or last if it has none. An answer doesn't open the next by itself, so that a double
   tap can't confirm a finding that nobody has looked at.
 - An answer also saves what's been typed in the form, such as a note, in the same step of Undo.
+  Taking one back doesn't save a condition or length that was typed.
 - A position is new if it's given differently, even for the same foot, or is only half typed. So is
   another reach, or "Not sure yet", for a finding that has a place.
 - A held finding can be confirmed. A closed one can't be edited until its answer is taken back.
@@ -192,7 +196,9 @@ Following up:
 - Deleting never removes a carried finding. Saving one from the form never closes it or changes what
   it remembers, and is an answer only if its condition or length has changed.
 - Any carried finding can be answered, except that one with no place can't be closed. The answer
-  itself changes nothing else, and taking it back restores last time's condition and length.
+  itself changes nothing else. Taking back a closure never changes the condition or length, whatever
+  is in the form, and leaves the status that's given above. Taking back any other answer restores
+  last time's condition and length.
 - An answer, with all that it saves from the form, changes no finding's side or position, except to
   say which place is meant by the station of one that has no place. It saves the note, and a carried
   finding that isn't moved can always be confirmed. Disabling the buttons, and giving no answer if

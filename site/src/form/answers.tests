@@ -101,6 +101,17 @@ test "taking back a closure keeps today's length, and an unchanged finding is No
   expect status_note(tab, 3) == "Not revisited last seen May 19, 2026"
 }
 
+test "a form that was open before another tab closed a boil doesn't erase it by taking that back" {
+  set_time_limit(120s)
+  tab = open_follow_up()
+  open_and_edit(tab, 11, [("Note", "Mine")])
+  boil = Finding { ..stored(tab).findings[10], condition: :boil, carried: none }
+  change_elsewhere(tab, true, it => _ = it.answer_with(boil, :closed(:repaired)))
+  tab.click("Take the answer back")
+  tab.click("Save mine")
+  expect cells(tab, 11)[6] == "Emergency" and stored(tab).finding(11)?.note == "Mine"
+}
+
 test "a held finding can be confirmed, but not one whose length has been retyped" {
   tab = open_follow_up()
   answer(tab, 5, "Confirm, no change")

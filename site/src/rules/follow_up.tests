@@ -44,16 +44,18 @@ test "a carried finding isn't deleted, and neither a New one nor a held one is c
   expect not next.answer(each(5, 12, 13), :closed(:repaired)) and next == before
 }
 
-test "a closed finding raises nothing, and comes back as it was last time" {
+test "a closed finding raises nothing, and comes back as it was closed" {
   start = begin(sample.inspection(), none)
   var next = copy start
   _ = next.record(Finding { ..start.findings[0], condition: :den, length: 5, carried: none })
+  before_closing = copy next
   expect next.answer(1, :closed(:repaired)) and next.answer(4, :closed(:no_longer_found))
   report = Report.of(next)
   expect (report.repair_feet(), report.watch_feet()) == (305, 225)
   expect report.closed.map(it => it.id) == [1, 4]
   expect report.at_worst(report.held[0], next.distances) == :routine
-  expect next.answer(1, :not_yet) and next.answer(4, :not_yet) and next == start
+  expect next.answer(1, :not_yet) and next.answer(4, :not_yet) and next == before_closing
+  expect next.answer(1, :not_yet) and next == start
 }
 
 // All that a report says of the ground, and of each finding by its number.

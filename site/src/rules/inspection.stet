@@ -112,12 +112,14 @@ pub fn Inspection.answer(edit self, id: Int, answer: Answer) -> Bool {
 
 spec fn is_answered_as(before: Finding, after: Finding, answer: Answer) -> Bool {
   last = after.carried else return false
-  last.answer == answer
+  is_reopened = answer == :not_yet and before.is_closed()
+  has_changed = (before.condition, before.length) != (last.condition, last.length)
+  last.answer == (if is_reopened and has_changed { Answer.revisited } else { answer })
     and after.remembers_as(before)
     and (after.id, after.side, after.position, after.note)
       == (before.id, before.side, before.position, before.note)
     and (after.condition, after.length)
-      == if answer == :not_yet {
+      == if answer == :not_yet and not is_reopened {
         (last.condition, last.length)
       } else {
         (before.condition, before.length)
@@ -154,7 +156,8 @@ pub fn Inspection.answer_with(edit self, typed: Finding, answer: Answer) -> Bool
 
   saved = @finding(typed.id) else return false
   if saved.is_moved_by(typed.side, typed.position, @levee) { return false }
-  _ = @record(typed)
+  kept = if saved.is_closed() and answer == :not_yet { saved } else { typed }
+  _ = @record(Finding { ..typed, condition: kept.condition, length: kept.length })
   @answer(typed.id, answer)
 }
 
