@@ -2,6 +2,8 @@ import test_tabs { BrowserTab, css }
 import ../helpers { answer, open_follow_up, open_with }
 import ../rules/finding { Condition, Finding, Side }
 import ../rules/inspection { Inspection }
+import ../rules/levee { Position }
+import ../rules/sample
 import ../rules/survey { Mark, Reach, Survey }
 
 with test_tabs
@@ -70,4 +72,39 @@ test "both maps mark just the findings that aren't revisited, and say how" {
     // #5 is held, and is drawn in both of its places.
     expect tab.count(css(".pin.not-revisited")) == 10 and tab.is_visible(css(".key"))
   }
+}
+
+// The sample with a landside boil, which is #12, and small holes that are held at these stations.
+fn with_boil_and_holes(stations: [Int]) -> Inspection {
+  var made = sample.inspection()
+  position = Position.station(Mark { station: 5000 })
+  boil = Finding { id: 0, condition: :boil, side: :landside, position, length: 5 }
+  _ = made.record(boil)
+  for station in stations {
+    _ = made.record(Finding {
+      ..boil,
+      condition: :small_holes,
+      position: :station(Mark { station }),
+    })
+  }
+
+  made
+}
+
+// The riverside's #1, #4 and #9 come first.
+fn landside_pins(tab: BrowserTab) -> List<Text> { tab.texts(css(".pin"))[3..] }
+
+test "a phone's crowded map labels a boil, and not small holes that are held" {
+  tab = open_with(with_boil_and_holes([3050, 3100]))
+  tab.resize(390, 800)
+  expect tab.is_visible("Only the worst are labeled at this scale.")
+  expect landside_pins(tab) == ["2", "5?", "5?", "12", "10"]
+}
+
+test "the report's crowded map gives held small holes only the pins that are left over" {
+  tab = open_with(with_boil_and_holes(List.filled_by(9, index => 3010 + 10 * index)))
+  tab.click("Report")
+  expect landside_pins(tab).filter(it => it == "5?" or not it.ends_with("?"))
+    == ["2", "3", "5?", "5?", "6", "7", "8", "12", "10", "11"]
+  expect landside_pins(tab).size == 13
 }
