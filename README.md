@@ -31,6 +31,9 @@ with is invented.
 - **Inspect.** Give a finding a side, a length and a position: a station such as 48+20, a distance
   from a landmark, or a click on the map. The form shows what it would line up with before you save
   it. Try *Clarify #5*, which is routine in one place and an emergency in the other.
+- **A crowded map,** here or in the report, gives each side's pins to the worst findings in sight. A
+  held finding counts at its worst case in each of its places, and comes after a placed one of that
+  priority. So none goes without a pin while a milder one on its side has one.
 - **Report** has the stretches, worst first, to print or to download as CSV.
 - **Levee & rules** has the stationing and its jumps, the landmarks, and each rule's distance. **No
   scroll changes a distance.** A finger sets one by a tap, or by a drag that begins sideways. A tap
@@ -182,6 +185,9 @@ The rest of the report:
 - *Worst first* lists each stretch once, and none below a milder one. The count of stretches that
   are Urgent or worse is exact. The overlap is the placed findings' lengths, less the feet to repair
   and to watch.
+- Of the findings that the map draws on one side, none goes without a pin while a milder one has
+  one. A held one is milder than a placed one of the same priority. Giving the map each finding's
+  priority or worst case is only tested.
 
 Following up:
 
@@ -253,6 +259,8 @@ length. A file or saved inspection that breaks either rule is refused too.
   invented inspections and follow-ups, and on a file from the version before files were checked so
   closely.
 - That choosing among a station's places never makes a held finding worse than was said.
+- That the map's pins carry the right priorities and worst cases, and that every finding in sight is
+  drawn. Crowded maps are compared with that model at many widths.
 - That no swipe or turn of the wheel changes a distance, and that a finger, the mouse and the
   keyboard can each set one. Touch is Chromium's emulation, and not a real phone.
 - The rules' first distances, the wording, the map's drawing and gestures, the cross sections, the

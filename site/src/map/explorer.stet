@@ -78,6 +78,7 @@ pub view Explorer() {
         <StripMap
           ground={work.levee}
           findings={work.report}
+          distances={work.current.distances}
           scale={@scale}
           open_id={editor.open_id}
           preview={editor.preview}

@@ -53,6 +53,13 @@ pub fn repeated_spans(line: Survey) -> List<Span> {
 // Which of some labels to draw, by their indexes. If they don't all fit, the highest ranks get half
 // the width, which leaves them room to stay near what they point at.
 pub fn most_important(ranks: [Int], room: F64, width: F64) -> List<Int> {
+  claim result.is_empty() == ranks.is_empty()
+
+  // None is left out while a lower one is drawn.
+  claim every drawn in result {
+    every other in 0..ranks.size { result.has(other) or ranks[other] <= ranks[drawn] }
+  }
+
   indexes = List.filled_by(ranks.size, index => index)
   if ranks.is_empty() or F64(ranks.size) * room <= width { return indexes }
   count = (width / room / 2.0).to_int_clamped(1, ranks.size)
@@ -64,6 +71,8 @@ data Cluster { count: Int, wanted_sum: F64 }
 // Moves labels apart until each has `room`, or an equal share of the width if there are too many.
 // They keep their order, and labels that collide are centered together on where they wanted to be.
 pub fn spread(wanted: [F64], room: F64, width: F64) -> List<F64> {
+  claim result.size == wanted.size
+
   pitch = min(room, width / F64(max(wanted.size, 1)))
   order = List
     .filled_by(wanted.size, index => index)

@@ -1,5 +1,6 @@
 // Decides what the map draws for a report: a bar and a pin for each finding, and a tag for each
 // stretch.
+import ../rules/crossing { Distances }
 import ../rules/finding { Finding, Side }
 import ../rules/levee { Levee }
 import ../rules/priority { Priority }
@@ -11,43 +12,87 @@ import ./viewport { Scale }
 
 const pin_room = 33.0
 
-// A finding that's held has a pin at each place that it could be, with no priority.
-// On a crowded map, a mild finding has its bar but no `x` for a pin.
-pub data Pin { finding: Finding, span: Span, priority: Priority?, x: F64? = none, bar_y: F64 = 0.0 }
+// A finding that's held has a pin at each place that it could be, with no priority. `worst` is then
+// its worst case. On a crowded map, a mild finding has its bar but no `x` for a pin.
+pub data Pin {
+  finding: Finding,
+  span: Span,
+  priority: Priority?,
+  worst: Priority,
+  x: F64? = none,
+  bar_y: F64 = 0.0,
+}
 
 pub fn Pin.is_not_revisited(self) -> Bool { @finding.status() == :not_revisited }
 
-pub fn pins(findings: Report, scale: Scale) -> List<Pin> {
-  var all = findings.members()
-    .map(it => Pin { finding: it.placed.finding, span: it.placed.span, priority: it.priority })
-  for it in findings.held.flat_map(held => held.candidates) {
-    all.push(Pin { finding: it.finding, span: it.span, priority: none })
+// A held finding comes after a placed one of the same priority.
+fn Pin.rank(self) -> Int {
+  2 * @worst.rank() + if @priority is none { 0 } else { 1 }
+}
+
+// The pins of the whole levee, in order along it. Worst cases are slow to work out, so this part
+// doesn't depend on where the map has been moved to.
+pub fn all_pins(findings: Report, distances: Distances) -> List<Pin> {
+  var all = findings.members().map(it => Pin {
+    finding: it.placed.finding,
+    span: it.placed.span,
+    priority: it.priority,
+    worst: it.priority,
+  })
+
+  for held in findings.held {
+    worst = findings.at_worst(held, distances)
+    for it in held.candidates {
+      all.push(Pin { finding: it.finding, span: it.span, priority: none, worst })
+    }
   }
 
   all.sort_by(it => it.span.from)
+  all
+}
+
+pub fn pins_in_sight(all: [Pin], scale: Scale) -> List<Pin> {
+  require all.all(it => it.x is none)
+
   Side.all.flat_map(side => arranged(all.filter(it => it.finding.side == side), side, scale))
 }
 
 // Lanes are given out along the whole levee, so that a bar stays in its lane as the map moves.
 fn arranged(take all: List<Pin>, side: Side, scale: Scale) -> List<Pin> {
+  proved require every it in all { it.x is none }
+  claim every pinned in result {
+    every other in result {
+      if pinned.x is not none and other.x is none { not is_milder(pinned, other) }
+    }
+  }
+
   for index, lane in layout.lanes(all.map(it => it.span), bands.lane_count) {
     all[index].bar_y = bands.lane_y(side, lane)
   }
 
   all.retain(it => scale.shows(it.span))
 
-  // An open question is the last to be left out.
-  ranks = all.map(it => it.priority?.rank() else Priority.all.size)
-  labeled = layout.most_important(ranks, pin_room, scale.width)
+  labeled = layout.most_important(all.map(it => it.rank()), pin_room, scale.width)
+  spec unpinned = all
   for place, x in layout.spread(
     labeled.map(index => scale.anchor(all[index].span)),
     pin_room,
     scale.width,
   ) {
+    invariant all.size == unpinned.size and every index, it in all {
+      (it.worst, it.priority) == (unpinned[index].worst, unpinned[index].priority)
+        and (it.x is not none) == labeled[..place].has(index)
+    }
+
     all[labeled[place]].x = x
   }
 
   all
+}
+
+spec fn is_milder(one: Pin, other: Pin) -> Bool {
+  one.worst.rank() < other.worst.rank()
+    or (one.worst == other.worst and one.priority is none and other.priority is not none)
 }
 
 pub data Tag {

@@ -1,5 +1,5 @@
 // The levee drawn as a straight strip, with each finding on its own slope.
-import ../rules/crossing { Crossing, Rated }
+import ../rules/crossing { Crossing, Distances, Rated }
 import ../rules/levee { Levee }
 import ../rules/report { Report }
 import ../rules/span { Span }
@@ -15,6 +15,7 @@ import ./viewport { Scale }
 pub view StripMap(
   ground: Levee,
   findings: Report,
+  distances: Distances,
   scale: Scale,
   open_id: Int = 0,
   preview: Rated? = none,
@@ -23,7 +24,8 @@ pub view StripMap(
   children: view(),
   ...svg,
 ) {
-  live pins = marks.pins(findings, scale)
+  live all_pins = marks.all_pins(findings, distances)
+  live pins = marks.pins_in_sight(@all_pins, scale)
   live tags = marks.tags(findings, scale)
   live is_crowded = @pins.any(it => it.x is none)
     or @tags.size < findings.stretches.count(it => scale.shows(it.span))
