@@ -99,6 +99,25 @@ test "a held finding's worst case is marked as that, even if nothing would raise
   expect standings(tab)[3] == "#5 Clear seepage: Held, at worst Routine"
 }
 
+test "a held finding that has no possible place is promised no ceiling" {
+  set_time_limit(120s)
+  tab = open_follow_up()
+  tab.click("Levee & rules")
+  tab.type("Reach A starts at", "15+00")
+  tab.click("Save survey")
+  tab.click("Report")
+  expect standings(tab).filter(it => it.contains("Held")) == [
+    "#2 Soft, damp ground: Held, by itself Watch",
+    "#4 Collapsed den: Held, could be Emergency",
+    "#5 Clear seepage: Held, could be Emergency",
+  ]
+  tab.click("Undo")
+  tab.click("Inspect")
+  answer(tab, 4, "Close as Repaired")
+  tab.click("Report")
+  expect standings(tab)[3] == "#5 Clear seepage: Held, at worst Routine"
+}
+
 test "a second follow-up drops what was closed, and knows when each finding was last seen" {
   set_time_limit(180s)
   tab = open_follow_up()
