@@ -212,6 +212,7 @@ fn standing(entry: Finding, expected: Model) -> Text? {
   }
 
   held = try expected.waiting.first_where(it => it.finding == entry)
+  if held.spots.is_empty() { return "Held, by itself {levels[own_level(entry)]}" }
   "Held, {if held.worst > own_level(entry) { "could be" } else { "at worst" }} {levels[held.worst]}"
 }
 

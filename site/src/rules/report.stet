@@ -121,6 +121,11 @@ pub fn Report.standing_of(self, id: Int, distances: Distances) -> Standing? {
     none => members.all(it => it.placed.finding.id != id) and @held.all(it => it.finding.id != id)
   }
 
+  // A worst case is a promise, and nobody knows what's across from a finding that could be anywhere.
+  claim if result is some(:held(_)) {
+    @held.any(it => it.finding.id == id and not it.candidates.is_empty())
+  }
+
   for stretch in @stretches {
     for it in stretch.members {
       if it.placed.finding.id == id { return :placed(it.priority) }
