@@ -74,7 +74,8 @@ of the inspection where it was last seen, if that had one. Only a follow-up show
   revisited and the Closed. The spreadsheet ends with a row for each closed finding.
 - In those lists, a Worse or Not revisited finding has its priority after any raise, or if it's
   held, its worst case: "Held, could be Emergency", or "Held, at worst Routine" if nothing would
-  raise it. A closed one has none. Last time's repair length is one figure.
+  raise it. One with no possible place is promised no ceiling: "Held, by itself Watch". A closed one
+  has none. Last time's repair length is one figure.
 
 The ticket left these open:
 
@@ -198,7 +199,8 @@ Following up:
 - Each status is as the table above defines it, and the six counts add up to all the findings. The
   list of a status has just its findings, in order of number.
 - The priority for a finding in *Since the last inspection* is its priority after any raise, or its
-  worst case if it's held. Only a closed finding has none.
+  worst case if it's held. Just when it has no possible place, it's given its own priority and no
+  worst case. Only a closed finding has none.
 - Deleting never removes a carried finding. Saving one from the form never closes it or changes what
   it remembers, and is an answer only if its condition or length has changed.
 - Any carried finding can be answered, except that one with no place can't be closed. The answer

@@ -63,6 +63,10 @@ view Standing(entry: Finding) {
         if worst == entry.condition.priority { "Held, at worst " } else { "Held, could be " }
         <PriorityBadge priority={worst}/>
       }
+      :nowhere(own) => {
+        "Held, by itself "
+        <PriorityBadge priority={own}/>
+      }
     }
   </div>
 }

@@ -108,8 +108,9 @@ pub fn Report.at_worst(self, waiting: Held, distances: Distances) -> Priority {
   worst else waiting.finding.condition.priority
 }
 
-// A placed finding's priority after any raise, or a held one's worst case.
-pub type Standing = placed(Priority) | held(worst: Priority)
+// A placed finding's priority after any raise, or a held one's worst case. One that has no possible
+// place has only its own priority, and may turn out worse.
+pub type Standing = placed(Priority) | held(worst: Priority) | nowhere(own: Priority)
 
 // A closed finding has none.
 pub fn Report.standing_of(self, id: Int, distances: Distances) -> Standing? {
@@ -118,6 +119,9 @@ pub fn Report.standing_of(self, id: Int, distances: Distances) -> Standing? {
     some(:placed(priority)) =>
       members.any(it => it.placed.finding.id == id and it.priority == priority)
     some(:held(worst)) => @held.any(it => it.finding.id == id and @at_worst(it, distances) == worst)
+    some(:nowhere(own)) => @held.any(
+      it => it.finding.id == id and it.candidates.is_empty() and it.finding.condition.priority == own
+    )
     none => members.all(it => it.placed.finding.id != id) and @held.all(it => it.finding.id != id)
   }
 
@@ -132,7 +136,9 @@ pub fn Report.standing_of(self, id: Int, distances: Distances) -> Standing? {
     }
   }
 
-  :held(@at_worst(try @held.first_where(it => it.finding.id == id), distances))
+  waiting = try @held.first_where(it => it.finding.id == id)
+  if waiting.candidates.is_empty() { return :nowhere(waiting.finding.condition.priority) }
+  :held(@at_worst(waiting, distances))
 }
 
 // The held findings that would line up with this one, at any place where they could be.
