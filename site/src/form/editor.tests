@@ -1,5 +1,7 @@
+import json
 import test_tabs { css, open_tab }
-import ../helpers { cells, preview, totals, type_place }
+import ../helpers { cells, open_text, preview, totals, type_place }
+import ../rules/sample
 
 with test_tabs
 
@@ -55,6 +57,28 @@ test "a station that occurs twice isn't saved until it's clarified" {
   tab.click("Not sure yet")
   tab.click("Add finding")
   expect totals(tab) == ["6", "415 ft", "2", "10 of 12", "165 ft to watch"]
+}
+
+test "Not sure yet refuses a length that fits in none of the station's places" {
+  tab = open_tab("/")
+  tab.click("Landside")
+  type_place(tab, "33+10", "3,691")
+  tab.click("Not sure yet")
+  tab.click("Add finding")
+  expect tab.texts(css(".mistake")) == ["That runs past the end of the levee."]
+  expect tab.is_focused("Length in feet") and totals(tab)[3] == "10 of 11"
+  tab.type("Length in feet", "3,690")
+  tab.click("Add finding")
+  expect totals(tab)[3] == "10 of 12" and tab.is_visible("Clarify #12")
+}
+
+test "a file whose held finding fits in none of its places still opens" {
+  var source = sample.inspection()
+  _ = source.record(Finding { ..source.findings[4], id: 0, condition: :small_holes, length: 3691 })
+  tab = open_tab("/")
+  open_text(tab, json.encode(source))
+  expect tab.texts(css(".held :is(b, .priority)"))
+    == ["#5 Clear seepage", "Emergency", "#12 Small holes", "Emergency"]
 }
 
 test "a number at the very jump is offered in both of its reaches" {
