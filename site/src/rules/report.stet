@@ -120,12 +120,15 @@ pub fn Report.standing_of(self, id: Int, distances: Distances) -> Standing? {
       members.any(it => it.placed.finding.id == id and it.priority == priority)
     some(:held(worst)) => @held.any(it => it.finding.id == id and @at_worst(it, distances) == worst)
     some(:nowhere(own)) => @held.any(
-      it => it.finding.id == id and it.candidates.is_empty() and it.finding.condition.priority == own
+      it => it.finding.id == id
+        and it.candidates.is_empty()
+        and it.finding.condition.priority == own
     )
     none => members.all(it => it.placed.finding.id != id) and @held.all(it => it.finding.id != id)
   }
 
-  // A worst case is a promise, and nobody knows what's across from a finding that could be anywhere.
+  // A worst case is a promise, and nobody knows what's across from a finding that could be
+  // anywhere.
   claim if result is some(:held(_)) {
     @held.any(it => it.finding.id == id and not it.candidates.is_empty())
   }
