@@ -144,6 +144,12 @@ spec fn Draft.describes(self, entry: Finding) -> Bool {
     and read_feet(@length) == entry.length
 }
 
+spec fn could_fit(entry: Finding, ground: Levee) -> Bool {
+  any foot: Int {
+    ground.might_be_at(entry.position, foot) and foot + entry.length <= ground.survey.length()
+  }
+}
+
 // The finding to save. It has a place on the levee, unless the inspector has said that they're
 // unsure.
 pub fn Draft.read(self, ground: Levee) -> Finding {
@@ -152,10 +158,20 @@ pub fn Draft.read(self, ground: Levee) -> Finding {
     any foot: Int { result.lies_at(ground, foot) }
   }
 
+  // Nothing is saved that could never be on the levee.
+  claim if succeeds { could_fit(result, ground) }
+
   // The form takes any finding that has a place.
   claim every entry: Finding {
     every foot: Int {
       if @describes(entry) and entry.lies_at(ground, foot) { succeeds }
+    }
+  }
+
+  // It also takes one that could have a place, if the inspector is unsure of its station.
+  claim every entry: Finding {
+    if @is_unsure and @method == :station and @describes(entry) and could_fit(entry, ground) {
+      succeeds
     }
   }
 
