@@ -140,6 +140,9 @@ The ticket left these open:
   it's in no stretch, it's shown with the worst that it could turn out to be, and the report is
   stamped Draft. The same happens to a finding that a change to the survey leaves without a place.
   An answer is asked for again if the survey moves the places that it chose between.
+- The form refuses "Not sure yet" for a finding that runs past the end of the levee in all of its
+  places. An inspection that already has one still opens, with it held. It can be confirmed as it
+  is, but the form saves no change to it until it fits.
 - A held finding's worst case is taken over every place where its station, or its landmark's, would
   have it start, even if it would then run past the end. If there's no such place, it's shown as
   what it is by itself. The notice of held findings, the table and the spreadsheet all list it at
@@ -226,8 +229,9 @@ What goes in and comes out:
   the columns and writing the rows to the file are only tested.
 - The finding that the form gives has the condition, side, position and length that were entered,
   and no choice of place but the inspector's. It has a place on the levee unless they said "Not sure
-  yet", and one that has a place is never refused. Reading the typed numbers and keeping the note
-  are only tested.
+  yet", and then it fits in at least one of its station's places. One that has a place is never
+  refused, and nor is a "Not sure yet" that fits somewhere. Reading the typed numbers and keeping
+  the note are only tested.
 - Recording or deleting a finding leaves the others alone. Saving a landmark moves no finding that's
   measured from another. A landmark is removed only if no finding is measured from it.
 - *Discard* removes an unreadable text only after a question has been answered yes. That it removes

@@ -151,7 +151,7 @@ spec fn could_fit(entry: Finding, ground: Levee) -> Bool {
 }
 
 // The finding to save. It has a place on the levee, unless the inspector has said that they're
-// unsure.
+// unsure, and then it fits in one of its station's places.
 pub fn Draft.read(self, ground: Levee) -> Finding {
   claim if succeeds { @describes(result) }
   claim if succeeds and not @is_unsure {
@@ -178,6 +178,9 @@ pub fn Draft.read(self, ground: Levee) -> Finding {
   entry = @sketch(ground)
   _ = entry.place_on(ground) catch problem {
     if not (problem is :unclear(_, _) and @is_unsure) { fail @explain(problem, ground) }
+    if entry.candidates_on(ground).all(it => it.span.to > ground.survey.length()) {
+      fail Mistake { field: :length, message: wording.problem(:off_the_levee, ground.survey) }
+    }
   }
 
   if @read_length() is none {
