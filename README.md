@@ -20,8 +20,6 @@ with is invented.
   spreadsheet's last three columns give all three, even a 0. A card gives them only if it has feet
   at more than one, and leaves out a 0. Held and closed findings add nothing.
 - **A foot that's damaged on both slopes counts once.**
-- **Stations have to rise going downstream.** That's a limit: a levee whose stations fall can't be
-  entered.
 
 ## Using it
 
@@ -39,7 +37,7 @@ with is invented.
   scroll changes a distance.** A finger sets one by a tap, or by a drag that begins sideways. A tap
   that stops the page from coasting is part of the scroll.
 - **File** starts afresh or follows up, and saves or opens an inspection. Undo lasts until the page
-  is reloaded.
+  is reloaded, and goes back 200 steps at most.
 
 ## Following up
 
@@ -275,6 +273,44 @@ length. A file or saved inspection that breaks either rule is refused too.
 `stet prove --thorough` and `stet test --thorough --scripts` check it all. The page tests need
 Chromium. Killing the browser, zooming the map with Ctrl and the wheel, and stopping a coasting page
 on a slider have only been tried by hand. How a printout breaks into pages isn't tested.
+
+## Limits
+
+These are limits of the page as a whole:
+
+- Stations have to rise going downstream, so a levee whose stations fall can't be entered.
+- Undo goes back 200 steps at most, and a reload ends it. The question that's asked before an
+  inspection is replaced mentions only leaving the page.
+- A held finding's worst case takes no account of another finding that has no possible place.
+  Placing that one across from it could still raise it.
+- If a save fails and another tab then saves, the first tab's changes go on failing to save, with a
+  warning.
+
+These are known bugs:
+
+- *New inspection of this levee* throws away a correction to the survey that another tab saves while
+  its question is open.
+- If a slider is dragged away and back to where it was, and Ctrl+Z is pressed next, the slider goes
+  on showing the distance that was undone.
+- The warning about a bad date runs the field's name into the date, as in "DateJun 15, 2026: Enter
+  the year in full."
+
+These are open questions for the owner:
+
+- Nothing on a placed finding says that a held one could raise it. In the sample, #4 reads Urgent,
+  but is Emergency if #5 is in Reach B. Should one name the other?
+- A carried finding on ground that has left the survey can't be closed, deleted or changed until
+  it's given a false place, so every later report is a Draft. Should it be possible to close it?
+- Last time's repair length doesn't say that it left out held findings, so clarifying one looks like
+  new damage. Should the report say that the last one was a Draft?
+- A closed finding's note isn't in the report or the spreadsheet, so it never reaches the engineer.
+  Should the Closed list give it?
+- Moving a landmark can leave its findings held and lower others, with no warning. Should its form
+  say so first, as the survey's does?
+- A date that's refused can leave behind one that nobody meant: typing June 31 saves June 3. Should
+  the date go back to what it was?
+- A right click on the map moves the finding in the form, as a left click does. Should it be
+  ignored?
 
 ## The code
 
