@@ -1,9 +1,11 @@
+import json
 import test_tabs { BrowserTab, css, open_tab }
 import ../helpers {
-  answer, by_priority, cells, change_elsewhere, change_field, open_follow_up, preview, status_note,
-  statuses, stored, totals, type_place,
+  answer, by_priority, cells, change_elsewhere, change_field, choose, open_follow_up, open_text,
+  preview, status_note, statuses, stored, totals, type_place,
 }
 import ../rules/follow_up
+import ../rules/sample
 
 with test_tabs
 
@@ -99,6 +101,60 @@ test "taking back a closure keeps today's length, and an unchanged finding is No
   answer(tab, 3, "Close as Repaired")
   answer(tab, 3, "Take the answer back")
   expect status_note(tab, 3) == "Not revisited last seen May 19, 2026"
+}
+
+test "closing saves a boil that was only typed, and taking that back is one more step of Undo" {
+  set_time_limit(120s)
+  tab = open_follow_up()
+  open_and_edit(tab, 11, [("Condition", "Boil carrying soil (Emergency)")])
+  tab.click("Close as Repaired")
+  expect cells(tab, 11)[1].starts_with("Boil carrying soil") and statuses(tab)[10] == "Closed"
+  expect (totals(tab)[1], totals(tab)[4]) == ("415 ft", "95 ft to watch")
+  answer(tab, 11, "Take the answer back")
+  expect statuses(tab)[10] == "Worse" and cells(tab, 11)[6] == "Emergency"
+  expect totals(tab)[1] == "485 ft"
+  tab.click("Undo")
+  tab.click("Undo")
+  expect cells(tab, 11)[1].starts_with("Soft, damp ground") and statuses(tab)[10] == "Not revisited"
+  expect (totals(tab)[1], totals(tab)[4]) == ("415 ft", "165 ft to watch")
+}
+
+test "taking an answer back saves a note that was typed, but not a length" {
+  set_time_limit(120s)
+  tab = open_follow_up()
+  change_field(tab, 7, "Length in feet", "60")
+  open_and_edit(tab, 7, [("Length in feet", "200"), ("Note", "Taped")])
+  tab.click("Take the answer back")
+  expect cells(tab, 7)[5] == "120 ft" and statuses(tab)[6] == "Not revisited"
+  expect stored(tab).finding(7)?.note == "Taped" and totals(tab)[1] == "415 ft"
+}
+
+test "a held finding that fits in none of its places can be confirmed, but not changed" {
+  set_time_limit(120s)
+  var source = sample.inspection()
+  _ = source.record(Finding { ..source.findings[4], id: 0, condition: :small_holes, length: 3691 })
+  tab = open_tab("/")
+  open_text(tab, json.encode(source))
+  choose(tab, "Follow up this inspection")
+  tab.click("Replace")
+  answer(tab, 12, "Confirm, no change")
+  expect status_note(tab, 12) == "Same" and tab.is_visible("Clarify #12")
+  open_and_edit(tab, 12, [("Not sure yet", ""), ("Note", "Mine")])
+  tab.click("Save changes")
+  expect tab.texts(css(".mistake")) == ["That runs past the end of the levee."]
+  expect stored(tab).finding(12)?.note == source.finding(12)?.note
+}
+
+test "a closure is refused if another tab takes the finding's place away, but its note is saved" {
+  set_time_limit(120s)
+  tab = open_follow_up()
+  open_and_edit(tab, 11, [("Note", "Mine")])
+  change_elsewhere(tab, true, it => it.findings[10].note = "Theirs")
+  tab.click("Close as Repaired")
+  change_elsewhere(tab, true, it => it.levee.survey.reaches.truncate(2))
+  tab.click("Save mine")
+  expect statuses(tab)[10] == "Not revisited" and stored(tab).finding(11)?.note == "Mine"
+  expect tab.is_visible("#11 has changed in another tab. Look at it again.")
 }
 
 test "a form that was open before another tab closed a boil doesn't erase it by taking that back" {

@@ -90,6 +90,23 @@ test "a click that missed a pin can't be saved by answering the finding that's o
   expect tab.is_disabled("Take the answer back")
 }
 
+test "a click on a slope moves the finding that's open, unless there's none or it's closed" {
+  set_time_limit(120s)
+  tab = open_follow_up()
+  tab.type("Starts at station", "66+00")
+  expect tab.texts(css(".preview .number")) == ["new", "#11"]
+  expect tab.has_text(css(".hint"), "Click a slope to record a finding there.")
+  tab.click("Clear")
+  tab.click("Open #3")
+  expect tab.has_text(css(".hint"), "Click a slope to move #3.")
+  tab.click("Close as Repaired")
+  closed = stored(tab).finding(3)
+  tab.click("Open #3")
+  click_ground(tab, 4700, 190.0)
+  expect tab.is_visible("Record a finding") and tab.value("Starts at station") == "53+00"
+  expect status_note(tab, 3) == "Closed as Repaired" and stored(tab).finding(3) == closed
+}
+
 test "a pin opens its finding, and the map follows a finding that's out of sight" {
   tab = open_tab("/")
   tab.click("Zoom to stretch 4, Routine")

@@ -129,6 +129,22 @@ test "a boil inside Routine damage takes its feet from the Routine, and the meth
   expect tab.has_text(css(".method"), "at the priority of the worst finding that lies on it.")
 }
 
+test "a stretch with feet at all four priorities counts each foot once" {
+  set_time_limit(120s)
+  tab = open_tab("/")
+  add_finding(tab, ["Slide", "Landside"], "Deep slide (Urgent)", "45+00", "60")
+  add_finding(tab, ["Wet ground"], "Boil carrying soil (Emergency)", "45+20", "5")
+  add_finding(tab, ["Wet ground"], "Soft, damp ground (Watch)", "45+90", "100")
+  tab.click("Report")
+  expect card(tab, 4) == [
+    "Stretch 4: 44+00 to 46+90",
+    "Emergency",
+    "200 ft to repair and 90 ft to watch (440 ft recorded, less 150 ft of overlap)",
+  ]
+  expect cards_by_priority(tab) == ["5 ft Emergency, 55 ft Urgent, 140 ft Routine"]
+  expect lengths(tab)[..2] == ["415 ft", "240 ft to watch"]
+}
+
 test "a held finding's feet count once it's clarified, at the priority that it has there" {
   set_time_limit(120s)
   tab = open_tab("/")
