@@ -4,9 +4,8 @@ import ./rules/crossing { Crossing }
 import ./rules/finding { Finding }
 import ./rules/inspection { Inspection }
 import ./rules/levee { Levee, Position, Problem }
-import ./rules/priority { Priority }
-import ./rules/report { Held }
 import ./rules/span { Span }
+import ./rules/standing { Standing }
 import ./rules/station { Station }
 import ./rules/survey { Survey }
 
@@ -111,6 +110,6 @@ pub fn file_name(source: Inspection, extension: Str) -> Text {
 }
 
 // Introduces the worst that a held finding is known to be.
-pub fn outlook(waiting: Held, worst: Priority) -> Str {
-  if worst == waiting.finding.condition.priority { "By itself it's" } else { "It could be" }
+pub fn outlook(held: Standing) -> Str {
+  if held.is_above_own_priority() { "It could be" } else { "By itself it's" }
 }

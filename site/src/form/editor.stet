@@ -212,7 +212,7 @@ pub view Editor() {
       if @preview is some(rated) {
         <Preview
           rated={rated}
-          held_across={work.report.held_across_from(rated.placed, work.current.distances)}
+          held_across={work.report.held_across_from(rated.placed)}
           ground={work.levee}
           has_length={@entry.read_length() is not none}
         />

@@ -78,7 +78,7 @@ pub view Explorer() {
         <StripMap
           ground={work.levee}
           findings={work.report}
-          distances={work.current.distances}
+          standings={work.standings}
           scale={@scale}
           open_id={editor.open_id}
           preview={editor.preview}

@@ -1,49 +1,36 @@
 // Decides what the map draws for a report: a bar and a pin for each finding, and a tag for each
 // stretch.
-import ../rules/crossing { Distances }
-import ../rules/finding { Finding, Side }
+import ../rules/finding { Side }
 import ../rules/levee { Levee }
 import ../rules/priority { Priority }
 import ../rules/report { Report }
 import ../rules/span { Span }
+import ../rules/standing { Standing }
 import ./bands
 import ./layout
 import ./viewport { Scale }
 
 const pin_room = 33.0
 
-// A finding that's held has a pin at each place that it could be, with no priority. `worst` is then
-// its worst case. On a crowded map, a mild finding has its bar but no `x` for a pin.
-pub data Pin {
-  finding: Finding,
-  span: Span,
-  priority: Priority?,
-  worst: Priority,
-  x: F64? = none,
-  bar_y: F64 = 0.0,
-}
+// A finding that's held has a pin at each place that it could be. On a crowded map, a mild finding
+// has its bar but no `x` for a pin.
+pub data Pin { standing: Standing, span: Span, x: F64? = none, bar_y: F64 = 0.0 }
 
-pub fn Pin.is_not_revisited(self) -> Bool { @finding.status() == :not_revisited }
+pub fn Pin.is_not_revisited(self) -> Bool { @standing.finding.status() == :not_revisited }
 
 // A held finding comes after a placed one of the same priority.
 fn Pin.rank(self) -> Int {
-  2 * @worst.rank() + if @priority is none { 0 } else { 1 }
+  2 * @standing.priority.rank() + if @standing.is_held() { 0 } else { 1 }
 }
 
-// The pins of the whole levee, in order along it. Worst cases are slow to work out, so this part
-// doesn't depend on where the map has been moved to.
-pub fn all_pins(findings: Report, distances: Distances) -> List<Pin> {
-  var all = findings.members().map(it => Pin {
-    finding: it.placed.finding,
-    span: it.placed.span,
-    priority: it.priority,
-    worst: it.priority,
-  })
-
-  for held in findings.held {
-    worst = findings.at_worst(held, distances)
-    for it in held.candidates {
-      all.push(Pin { finding: it.finding, span: it.span, priority: none, worst })
+// The pins of the whole levee, in order along it, wherever the map has been moved to.
+pub fn all_pins(standings: [Standing]) -> List<Pin> {
+  var all = List<Pin>()
+  for standing in standings {
+    match standing.place {
+      :placed(span) => all.push(Pin { standing, span })
+      :held(_, possible) => for span in possible { all.push(Pin { standing, span }) }
+      :nowhere(_) => {}
     }
   }
 
@@ -54,7 +41,9 @@ pub fn all_pins(findings: Report, distances: Distances) -> List<Pin> {
 pub fn pins_in_sight(all: [Pin], scale: Scale) -> List<Pin> {
   require all.all(it => it.x is none)
 
-  Side.all.flat_map(side => arranged(all.filter(it => it.finding.side == side), side, scale))
+  Side.all.flat_map(
+    side => arranged(all.filter(it => it.standing.finding.side == side), side, scale)
+  )
 }
 
 // Lanes are given out along the whole levee, so that a bar stays in its lane as the map moves.
@@ -62,7 +51,7 @@ fn arranged(take all: List<Pin>, side: Side, scale: Scale) -> List<Pin> {
   proved require every it in all { it.x is none }
   claim every pinned in result {
     every other in result {
-      if pinned.x is not none and other.x is none { not is_milder(pinned, other) }
+      if pinned.x is not none and other.x is none { not is_milder(pinned.standing, other.standing) }
     }
   }
 
@@ -80,8 +69,7 @@ fn arranged(take all: List<Pin>, side: Side, scale: Scale) -> List<Pin> {
     scale.width,
   ) {
     invariant all.size == unpinned.size and every index, it in all {
-      (it.worst, it.priority) == (unpinned[index].worst, unpinned[index].priority)
-        and (it.x is not none) == labeled[..place].has(index)
+      it.standing == unpinned[index].standing and (it.x is not none) == labeled[..place].has(index)
     }
 
     all[labeled[place]].x = x
@@ -90,9 +78,11 @@ fn arranged(take all: List<Pin>, side: Side, scale: Scale) -> List<Pin> {
   all
 }
 
-spec fn is_milder(one: Pin, other: Pin) -> Bool {
-  one.worst.rank() < other.worst.rank()
-    or (one.worst == other.worst and one.priority is none and other.priority is not none)
+spec fn is_milder(one: Standing, other: Standing) -> Bool {
+  one.priority.rank() < other.priority.rank()
+    or (one.priority == other.priority
+      and one.place is not :placed(_)
+      and other.place is :placed(_))
 }
 
 pub data Tag {

@@ -1,14 +1,16 @@
 import ../rules/invented
 import ../rules/model { Model }
 import ../rules/sample
+import ../rules/standing { standings_in }
 import ./viewport { Viewport }
 
 test "a crowded map keeps every bar, and gives its pins to the worst, whether placed or held" {
   findings = Report.of(sample.inspection())
   narrow = Scale { shown: Viewport.whole(6000), width: 280.0 }
-  all = pins_in_sight(all_pins(findings, Distances {}), narrow)
+  all = pins_in_sight(all_pins(standings_in(findings)), narrow)
   expect all.size == 12
-  expect all.filter(it => it.x is not none).map(it => it.finding.id) == [1, 4, 9, 2, 5, 5, 10]
+  expect all.filter(it => it.x is not none).map(it => it.standing.finding.id)
+    == [1, 4, 9, 2, 5, 5, 10]
   expect tags(findings, Scale { ..narrow, width: 239.0 }).map(it => it.number) == [1, 3]
 }
 
@@ -27,13 +29,13 @@ test "no finding in sight goes without a pin while a milder one on its side has 
   for width in [80.0, 140.0, 200.0, 280.0, 900.0] {
     for zoom in [1.0, 2.5] {
       scale = Scale { shown: Viewport.whole(length).zoomed(zoom, 0.4, length), width }
-      drawn = pins_in_sight(all_pins(findings, source.distances), scale)
+      drawn = pins_in_sight(all_pins(standings_in(findings)), scale)
       expect drawn.size == everywhere.count(it => scale.shows(Span { from: it.from, to: it.to }))
       for side in Side.all {
-        mine = drawn.filter(it => it.finding.side == side)
-        pinned = mine.filter(it => it.x is not none).map(it => weight(it.finding.id, slow))
+        mine = drawn.filter(it => it.standing.finding.side == side)
+        pinned = mine.filter(it => it.x is not none).map(it => weight(it.standing.finding.id, slow))
         for it in mine.filter(it => it.x is none) {
-          expect pinned.min() is some(mildest) and weight(it.finding.id, slow) <= mildest
+          expect pinned.min() is some(mildest) and weight(it.standing.finding.id, slow) <= mildest
         }
       }
     }

@@ -1,8 +1,10 @@
 // The levee drawn as a straight strip, with each finding on its own slope.
-import ../rules/crossing { Crossing, Distances, Rated }
+import ../rules/crossing { Crossing, Rated }
 import ../rules/levee { Levee }
+import ../rules/priority { Priority }
 import ../rules/report { Report }
 import ../rules/span { Span }
+import ../rules/standing { Standing }
 import ../views/symbols { KindIcon }
 import ../wording
 import ./bands
@@ -15,7 +17,7 @@ import ./viewport { Scale }
 pub view StripMap(
   ground: Levee,
   findings: Report,
-  distances: Distances,
+  standings: [Standing],
   scale: Scale,
   open_id: Int = 0,
   preview: Rated? = none,
@@ -24,7 +26,7 @@ pub view StripMap(
   children: view(),
   ...svg,
 ) {
-  live all_pins = marks.all_pins(findings, distances)
+  live all_pins = marks.all_pins(standings)
   live pins = marks.pins_in_sight(@all_pins, scale)
   live tags = marks.tags(findings, scale)
   live is_crowded = @pins.any(it => it.x is none)
@@ -60,13 +62,9 @@ pub view StripMap(
     if @is_crowded {
       <p class="crowded">"Only the worst are labeled at this scale."</p>
     }
-    for pin in @pins key "{pin.finding.id} {pin.span.from}" {
-      <PinButton
-        pin={pin}
-        scale={scale}
-        is_open={pin.finding.id == open_id}
-        on.open={on.open(pin.finding.id)}
-      />
+    for pin in @pins key "{pin.standing.finding.id} {pin.span.from}" {
+      id = pin.standing.finding.id
+      <PinButton pin={pin} scale={scale} is_open={id == open_id} on.open={on.open(id)}/>
     }
   </div>
 }
@@ -96,45 +94,52 @@ view Landmarks(ground: Levee, scale: Scale) {
   }
 }
 
+// A held finding's worst case decides whether it gets a pin, but doesn't color or name it.
+fn shown_priority(pin: Pin) -> Priority? {
+  if pin.standing.is_held() { none } else { pin.standing.priority }
+}
+
 view PinButton(pin: Pin, scale: Scale, is_open: Bool, on.open) {
   x = pin.x else return
+  finding = pin.standing.finding
   status = if pin.is_not_revisited() { ", Not revisited" } else { "" }
-  name = "{wording.title(pin.finding)}, {pin.priority?.label else "if it's here"}{status}"
+  name = "{wording.title(finding)}, {shown_priority(pin)?.label else "if it's here"}{status}"
 
   <button
     class="plain pin"
-    class.unclear={pin.priority is none}
+    class.unclear={pin.standing.is_held()}
     class.not-revisited={pin.is_not_revisited()}
     aria-label={name}
     aria-current={is_open}
     data-tip={name}
-    data-priority={pin.priority}
+    data-priority={shown_priority(pin)}
     style.left="{100.0 * x / scale.width}%"
-    style.top="{100.0 * bands.pin_y(pin.finding.side) / bands.height}%"
+    style.top="{100.0 * bands.pin_y(finding.side) / bands.height}%"
     on.click={on.open()}
   >
-    <KindIcon kind={pin.finding.condition.kind}/>
+    <KindIcon kind={finding.condition.kind}/>
     <b>
-      if pin.priority is none { "{pin.finding.id}?" } else { "{pin.finding.id}" }
+      if pin.standing.is_held() { "{finding.id}?" } else { "{finding.id}" }
     </b>
   </button>
 }
 
 // A finding's true extent, with a line out to its pin. A very short one is widened to be seen.
 view Bar(pin: Pin, scale: Scale) {
+  finding = pin.standing.finding
   width = max(F64(pin.span.length()) * scale.pixels_per_foot(), 4.0)
 
   <g
     class="finding"
-    class.unclear={pin.priority is none}
+    class.unclear={pin.standing.is_held()}
     class.not-revisited={pin.is_not_revisited()}
-    data-priority={pin.priority}
-    data-finding={pin.finding.id}
+    data-priority={shown_priority(pin)}
+    data-finding={finding.id}
   >
     if pin.x is some(x) {
       <path
         class="leader"
-        d="M{x} {bands.pin_y(pin.finding.side)}L{scale.anchor(pin.span)} {pin.bar_y}"
+        d="M{x} {bands.pin_y(finding.side)}L{scale.anchor(pin.span)} {pin.bar_y}"
       />
     }
     <rect

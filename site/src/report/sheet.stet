@@ -51,7 +51,7 @@ pub view ReportSheet(on.open: Int) {
           <StripMap
             ground={work.levee}
             findings={work.report}
-            distances={work.current.distances}
+            standings={work.standings}
             scale={Scale { shown: Viewport.whole(@length), width: 900.0 }}
           />
         </div>

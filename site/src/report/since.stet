@@ -1,6 +1,7 @@
 // What has become of the last inspection's findings. An ordinary report has no such section.
 import locale
 import ../rules/finding { Finding, Status }
+import ../rules/standing { Standing, standing_of }
 import ../state/work
 import ../views/status_note { StatusNote }
 import ../views/symbols { PriorityBadge }
@@ -46,27 +47,23 @@ view Listing(status: Status, findings: [Finding]) {
           <b>{wording.title(it)}</b>
           ", {wording.whereabouts(it, work.levee)}."
         </div>
-        <Standing entry={it}/>
+        if standing_of(it.id, work.standings) is some(standing) {
+          <StandingNote standing={standing}/>
+        }
         <StatusNote entry={it}/>
       </li>
     }
   </ul>
 }
 
-view Standing(entry: Finding) {
-  standing = work.report.standing_of(entry.id, work.current.distances) else return
-
+view StandingNote(standing: Standing) {
   <div class="standing">
-    match standing {
-      :placed(priority) => <PriorityBadge priority={priority}/>
-      :held(worst) => {
-        if worst == entry.condition.priority { "Held, at worst " } else { "Held, could be " }
-        <PriorityBadge priority={worst}/>
-      }
-      :nowhere(own) => {
-        "Held, by itself "
-        <PriorityBadge priority={own}/>
-      }
+    match standing.place {
+      :placed(_) => {}
+      :held(_, _) if standing.is_above_own_priority() => "Held, could be "
+      :held(_, _) => "Held, at worst "
+      :nowhere(_) => "Held, by itself "
     }
+    <PriorityBadge priority={standing.priority}/>
   </div>
 }

@@ -3,8 +3,8 @@ import csv
 import ../rules/coverage { feet_at, feet_to_repair, feet_to_watch }
 import ../rules/finding { Finding }
 import ../rules/inspection { Inspection }
-import ../rules/priority { Priority }
-import ../rules/report { Held, Report }
+import ../rules/report { Report }
+import ../rules/standing { Standing }
 import ../rules/stretch { Stretch }
 import ../rules/survey { Survey }
 import ../wording
@@ -50,11 +50,11 @@ spec fn name(entry: Finding, source: Inspection) -> Text {
 
 // A held finding is listed at its worst case, so that no sort or filter buries it. It gets no place
 // and no length.
-spec fn shows_held(row: [Text], waiting: Held, worst: Priority, source: Inspection) -> Bool {
+spec fn shows_held(row: [Text], held: Standing, source: Inspection) -> Bool {
   cell(row, "Stretch") == "Held"
-    and cell(row, "Priority") == worst.label
-    and cell(row, "Findings") == name(waiting.finding, source)
-    and cell(row, "Remarks").ends_with(" {worst.label}.")
+    and cell(row, "Priority") == held.priority.label
+    and cell(row, "Findings") == name(held.finding, source)
+    and cell(row, "Remarks").ends_with(" {held.priority.label}.")
     and cell(row, "From station") == ""
     and cell(row, "To station") == ""
     and cell(row, "Repair length (ft)") == ""
@@ -81,12 +81,7 @@ fn rows(findings: Report, source: Inspection) -> List<List<Text>> {
   }
 
   claim every index, it in findings.held {
-    shows_held(
-      result[findings.stretches.size + index],
-      it,
-      findings.at_worst(it, source.distances),
-      source,
-    )
+    shows_held(result[findings.stretches.size + index], Standing.of_held(it, findings), source)
   }
 
   claim every index, it in findings.closed { shows_closed(result[open_rows + index], it, source) }
@@ -100,7 +95,7 @@ fn rows(findings: Report, source: Inspection) -> List<List<Text>> {
 
   stretches = findings.stretches
   placed = List.filled_by(stretches.size, index => stretch_row(index + 1, stretches[index], source))
-  held = findings.held.map(it => held_row(it, findings.at_worst(it, source.distances), source))
+  held = findings.held.map(it => held_row(Standing.of_held(it, findings), source))
   closed = findings.closed.map(it => closed_row(it, source))
   all = placed + held + closed
   proof column_adds_up(all, "Repair length (ft)", stretches.map(it => it.repair_feet))
@@ -145,14 +140,14 @@ fn stretch_row(number: Int, stretch: Stretch, source: Inspection) -> List<Text> 
   ]
 }
 
-fn held_row(waiting: Held, worst: Priority, source: Inspection) -> List<Text> {
-  claim shows_held(result, waiting, worst, source)
+fn held_row(held: Standing, source: Inspection) -> List<Text> {
+  claim shows_held(result, held, source)
 
-  (ground, title) = (source.levee, wording.title_with_status(waiting.finding, source))
-  why =
-    "{wording.as_given(waiting.finding, ground)}. {wording.problem(waiting.problem, ground.survey)}"
-  remark = "{why} {wording.outlook(waiting, worst)} {worst.label}."
-  ["Held", worst.label, "", "", "", "", "", "", title, remark, "", "", ""]
+  :held(problem, _) | :nowhere(problem) = held.place else panic("the finding isn't held")
+  (ground, title) = (source.levee, wording.title_with_status(held.finding, source))
+  why = "{wording.as_given(held.finding, ground)}. {wording.problem(problem, ground.survey)}"
+  remark = "{why} {wording.outlook(held)} {held.priority.label}."
+  ["Held", held.priority.label, "", "", "", "", "", "", title, remark, "", "", ""]
 }
 
 fn closed_row(entry: Finding, source: Inspection) -> List<Text> {

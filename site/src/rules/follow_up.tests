@@ -4,6 +4,7 @@ import ./inspection { Cover }
 import ./invented
 import ./model { Model, status_of }
 import ./sample
+import ./standing { Standing }
 import ./station { Station }
 import ./survey { Mark }
 
@@ -53,7 +54,7 @@ test "a closed finding raises nothing, and comes back as it was closed" {
   report = Report.of(next)
   expect (report.repair_feet(), report.watch_feet()) == (305, 225)
   expect report.closed.map(it => it.id) == [1, 4]
-  expect report.at_worst(report.held[0], next.distances) == :routine
+  expect Standing.of_held(report.held[0], report).priority == :routine
   expect next.answer(1, :not_yet) and next.answer(4, :not_yet) and next == before_closing
   expect next.answer(1, :not_yet) and next == start
 }
@@ -66,7 +67,7 @@ fn figures(source: Inspection) -> List<Text> {
   )
   placed =
     report.members().map(it => "{it.placed.finding.id} {it.priority.name} {it.crossings.size}")
-  held = report.held.map(it => "{it.finding.id} {report.at_worst(it, source.distances).name}")
+  held = report.held.map(it => "{it.finding.id} {Standing.of_held(it, report).priority.name}")
   stretches + placed + held
 }
 

@@ -18,8 +18,14 @@ pub type Held {
 }
   claim every it in @candidates { it.finding == @finding }
 
-// The stretches are in order along the levee, and the closed findings in order of number.
-pub data Report { stretches: List<Stretch>, held: List<Held>, closed: List<Finding> }
+// The stretches are in order along the levee, and the closed findings in order of number. The
+// distances are those that the report was made with.
+pub data Report {
+  stretches: List<Stretch>,
+  held: List<Held>,
+  closed: List<Finding>,
+  distances: Distances,
+}
 
 pub fn Report.members(self) -> List<Rated> { @stretches.flat_map(it => it.members) }
 
@@ -74,81 +80,11 @@ pub fn Report.worst_first(self) -> List<Int> {
     .sorted_by(index => -@stretches[index].priority.rank())
 }
 
-// Every finding, at its place, or at each place that it could be if it's held.
-fn Report.possible_places(self) -> List<Placed> {
-  claim every it in @members() { result.has(it.placed) }
-  claim every it in @held {
-    every there in it.candidates { result.has(there) }
-  }
-
-  claim every there in result {
-    @members().any(it => it.placed == there) or @held.any(it => it.candidates.has(there))
-  }
-
-  @members().map(it => it.placed) + @held.flat_map(it => it.candidates)
-}
-
-// The highest priority that clarifying could give a held finding, so that an emergency can't hide
-// behind an open question.
-pub fn Report.at_worst(self, waiting: Held, distances: Distances) -> Priority {
-  claim result.rank() >= waiting.finding.condition.priority.rank()
-  claim every here in waiting.candidates {
-    every there in @possible_places() {
-      if between(here, there, distances) is some(pair) { result.rank() >= pair.priority().rank() }
-    }
-  }
-
-  // It raises no false alarm.
-  claim result == waiting.finding.condition.priority or any here in waiting.candidates {
-    any there in @possible_places() { between(here, there, distances)?.priority() == result }
-  }
-
-  others = @possible_places()
-  worst = waiting.candidates.map(it => rate(it, others, distances).priority).max_by(it => it.rank())
-  worst else waiting.finding.condition.priority
-}
-
-// A placed finding's priority after any raise, or a held one's worst case. One that has no possible
-// place has only its own priority, and may turn out worse.
-pub type Standing = placed(Priority) | held(worst: Priority) | nowhere(own: Priority)
-
-// A closed finding has none.
-pub fn Report.standing_of(self, id: Int, distances: Distances) -> Standing? {
-  spec members = @stretches.flat_map(it => it.members)
-  claim match result {
-    some(:placed(priority)) =>
-      members.any(it => it.placed.finding.id == id and it.priority == priority)
-    some(:held(worst)) => @held.any(it => it.finding.id == id and @at_worst(it, distances) == worst)
-    some(:nowhere(own)) => @held.any(
-      it => it.finding.id == id
-        and it.candidates.is_empty()
-        and it.finding.condition.priority == own
-    )
-    none => members.all(it => it.placed.finding.id != id) and @held.all(it => it.finding.id != id)
-  }
-
-  // A worst case is a promise, and nobody knows what's across from a finding that could be
-  // anywhere.
-  claim if result is some(:held(_)) {
-    @held.any(it => it.finding.id == id and not it.candidates.is_empty())
-  }
-
-  for stretch in @stretches {
-    for it in stretch.members {
-      if it.placed.finding.id == id { return :placed(it.priority) }
-    }
-  }
-
-  waiting = try @held.first_where(it => it.finding.id == id)
-  if waiting.candidates.is_empty() { return :nowhere(waiting.finding.condition.priority) }
-  :held(@at_worst(waiting, distances))
-}
-
 // The held findings that would line up with this one, at any place where they could be.
-pub fn Report.held_across_from(self, placed: Placed, distances: Distances) -> List<Held> {
+pub fn Report.held_across_from(self, placed: Placed) -> List<Held> {
   @held.filter(
     it => it.finding.id != placed.finding.id
-      and it.candidates.any(there => between(placed, there, distances) is not none)
+      and it.candidates.any(there => between(placed, there, @distances) is not none)
   )
 }
 
@@ -192,6 +128,7 @@ pub fn Report.of(source: Inspection) -> Report {
   // No two findings that line up are overlooked, and nothing is raised by one that isn't there.
   claim has_every_crossing(members, source.distances)
   claim has_only_real_crossings(members, source.distances)
+  claim result.distances == source.distances
 
   (placed, held) = place_all(source.findings.filter(it => not it.is_closed()), source.levee)
   proof open_or_closed(source.findings)
@@ -202,6 +139,7 @@ pub fn Report.of(source: Inspection) -> Report {
     stretches: group(rated, source.distances.same_stretch, source.levee.survey.length()),
     held,
     closed: source.with_status(:closed),
+    distances: source.distances,
   }
 }
 

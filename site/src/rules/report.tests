@@ -1,12 +1,12 @@
-import random
 import ./crossing { Rule }
 import ./finding { Condition, Side }
 import ./invented
-import ./levee { Landmark, Position }
+import ./levee { Position }
 import ./model { Model, levels }
 import ./priority { repair_priorities }
 import ./sample
-import ./survey { Choice, Mark, Reach, Survey }
+import ./standing { Standing }
+import ./survey { Mark, Reach, Survey }
 
 fn summary(stretch: Stretch) -> (List<Int>, Text, Int, Int) {
   (
@@ -31,68 +31,6 @@ test "the sample's report is as worked out by hand" {
   expect repair_priorities.map(it => report.feet_at(it)) == [0, 215, 200]
   expect report.held.map(it => (it.finding.id, it.problem))
     == [(5, Problem.unclear(3310, [2310, 2710]))]
-}
-
-test "a held finding is rated at each place that it could be, even against another that's held" {
-  var source = sample.inspection()
-  report = Report.of(source)
-  expect report.at_worst(report.held[0], source.distances) == :emergency
-
-  source.delete(4)
-  alone = Report.of(source)
-  expect alone.at_worst(alone.held[0], source.distances) == :routine
-
-  _ = source.record(Finding {
-    ..alone.held[0].finding,
-    id: 0,
-    condition: :small_holes,
-    side: :riverside,
-  })
-
-  both = Report.of(source)
-  expect both.held.map(it => both.at_worst(it, source.distances).label) == ["Urgent", "Urgent"]
-}
-
-// 0+00 to 5+00 are used three times: from foot 0, from foot 500 and from foot 1,000.
-const thrice = Survey { reaches: List.filled(3, Reach { first: 0, last: 500 }) }
-
-fn record_at(edit source: Inspection, condition: Condition, side: Side, position: Position) {
-  _ = source.record(Finding { id: 0, condition, side, position, length: 10 })
-}
-
-test "an emergency shows, whichever of a held finding's places it's at" {
-  var source = Inspection { levee: Levee { name: "", survey: thrice, landmarks: [] } }
-  record_at(edit source, :soft_ground, :landside, :station(Mark { station: 200 }))
-  emergency_at = each(200, 700, 1200)
-  for foot in [200, 700, 1200] {
-    condition = if foot == emergency_at { Condition.collapsed_den } else { :small_holes }
-    record_at(edit source, condition, :riverside, :station(thrice.mark_at(foot + 60)))
-  }
-
-  report = Report.of(source)
-  expect report.at_worst(report.held[0], source.distances) == :emergency
-  expect report.at_worst(report.held[0], Distances { seepage_path: 49 }) == :watch
-}
-
-test "an emergency shows when it's the finding's landmark that has to be clarified" {
-  gate = Landmark { id: 1, name: "Gate", mark: Mark { station: 200 } }
-  var source = Inspection { levee: Levee { name: "", survey: thrice, landmarks: [gate] } }
-  record_at(edit source, :soft_ground, :landside, :landmark(1, 250, :upstream))
-  record_at(edit source, :collapsed_den, :riverside, :station(thrice.mark_at(450)))
-  report = Report.of(source)
-  expect report.at_worst(report.held[0], source.distances) == :emergency
-
-  // From the first of the gate's three places, it would be off the levee.
-  expect report.held[0].candidates.map(it => it.span.from) == [450, 950]
-}
-
-test "an emergency shows when a finding is held for running past the end of the levee" {
-  var source = Inspection { levee: Levee { name: "", survey: thrice, landmarks: [] } }
-  record_at(edit source, :soft_ground, :landside, :station(thrice.mark_at(1495)))
-  record_at(edit source, :collapsed_den, :riverside, :station(thrice.mark_at(1480)))
-  report = Report.of(source)
-  expect report.at_worst(report.held[0], source.distances) == :emergency
-  expect report.held[0].candidates.map(it => it.span.from) == [1495]
 }
 
 type SmallFoot = Int where 0 <= it <= 599
@@ -165,7 +103,7 @@ test "the whole report is that of a slow model, on a levee with jumps" (seed: u6
   expect report.crossings()
       .map(it => (it.rule.label, it.riverside.finding.id, it.landside.finding.id))
     == expected.groups.flat_map(it => it.pairs).map(it => (it.rule[..], it.riverside, it.landside))
-  expect report.held.map(it => (it.finding, report.at_worst(it, source.distances).label))
+  expect report.held.map(it => (it.finding, Standing.of_held(it, report).priority.label))
     == expected.waiting.map(it => (it.finding, levels[it.worst][..]))
   expect report.closed == expected.closed
 }
@@ -199,8 +137,11 @@ test "the first invented inspections have every awkward case between them" {
 
     for it in report.crossings() { seen.add(it.rule.label) }
     for it in report.held {
-      worst = report.at_worst(it, source.distances)
-      if worst != report.at_worst(it, Distances {}) { seen.add("distances matter") }
+      worst = Standing.of_held(it, report).priority
+      if worst != Standing.of_held(it, Report { ..report, distances: Distances {} }).priority {
+        seen.add("distances matter")
+      }
+
       if it.problem == :lost_landmark and worst != it.finding.condition.priority {
         seen.add("raised by a landmark")
       }
@@ -223,30 +164,4 @@ test "the first invented inspections have every awkward case between them" {
     "nowhere",
   ]
   expect (cases + levels + Rule.all.map(it => "{it.label}")).filter(it => not seen.has(it)) == []
-}
-
-// Answers the question about a station, if there is one, by the luck of the draw.
-fn answer(edit mark: Mark, line: Survey, edit dice: random.Rng) {
-  _ = line.locate(mark) catch problem {
-    :unclear(among) = problem else return
-    mark.chosen = Choice { foot: among[dice.below(among.size)], among }
-  }
-}
-
-test "however the questions are answered, no held finding is worse than was said" (
-  seed: u64,
-  luck: u64,
-) {
-  source = invented.inspection(seed)
-  var (answered, dice) = (copy source, random.new(luck))
-  for edit it in answered.levee.landmarks { answer(edit it.mark, source.levee.survey, edit dice) }
-  for edit it in answered.findings {
-    if edit it.position is :station(mark) { answer(edit mark, source.levee.survey, edit dice) }
-  }
-
-  draft = Report.of(source)
-  for rated in Report.of(answered).members() {
-    waiting = draft.held.first_where(it => it.finding.id == rated.placed.finding.id) else continue
-    expect rated.priority.rank() <= draft.at_worst(waiting, source.distances).rank()
-  }
 }

@@ -7,6 +7,7 @@ import ../rules/inspection { Inspection }
 import ../rules/reading
 import ../rules/report { Report }
 import ../rules/sample
+import ../rules/standing { standings_in }
 import ./safeguards { ask_before_leaving }
 import ./unreadable { slot_key }
 
@@ -29,6 +30,7 @@ pub live current = @slot.value
 pub live levee = @current.levee
 pub live survey = @levee.survey
 pub live report = Report.of(@current)
+pub live standings = standings_in(@report)
 pub live is_follow_up = @current.is_follow_up()
 pub live is_sample = @levee == sample.inspection().levee
 pub live has_failed_to_save = @slot.has_failed

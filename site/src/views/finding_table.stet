@@ -2,17 +2,18 @@
 import fields
 import extra/data_table { DataTable }
 import ../form/editor
-import ../rules/crossing { Distances }
 import ../rules/finding { Finding, Kind, Status }
 import ../rules/levee { Levee }
 import ../rules/priority { Priority }
-import ../rules/report { Report }
+import ../rules/standing { Standing }
 import ../state/work
 import ../wording
 import ./status_note { StatusNote }
 import ./symbols { KindIcon, PriorityBadge }
 
+// A closed finding has no standing. The other fields are what the table shows, sorts and searches.
 data Row {
+  standing: Standing? = none,
   id: Int,
   tag: Text,
   kind: Kind,
@@ -22,11 +23,8 @@ data Row {
   given: Text,
   is_by_landmark: Bool,
   length: Int,
-  own_priority: Priority,
-  // A closed finding has none.
-  priority: Priority?,
   status: Status,
-  // These are empty for a finding that's held or closed.
+  priority: Priority? = none,
   foot: Int? = none,
   stations: Text = "",
 }
@@ -44,32 +42,23 @@ fn Row.of(entry: Finding, ground: Levee) -> Row {
     given: wording.position(entry.position, ground),
     is_by_landmark: entry.position is not :station(_),
     length: entry.length,
-    own_priority: entry.condition.priority,
-    priority: none,
     status: entry.status(),
   }
 }
 
 // A held finding is listed at its worst case, so that no sort or filter buries it.
-fn rows(findings: Report, ground: Levee, distances: Distances) -> List<Row> {
-  placed = findings.members().map(it => Row {
-    ..Row.of(it.placed.finding, ground),
-    priority: it.priority,
-    foot: it.placed.span.from,
-    stations: wording.stations(it.placed.span, ground.survey),
-  })
+fn Row.of_open(standing: Standing, ground: Levee) -> Row {
+  row = Row { ..Row.of(standing.finding, ground), standing, priority: standing.priority }
+  :placed(span) = standing.place else return row
+  Row { ..row, foot: span.from, stations: wording.stations(span, ground.survey) }
+}
 
-  held = findings.held.map(it => Row {
-    ..Row.of(it.finding, ground),
-    priority: findings.at_worst(it, distances),
-  })
+fn Row.of_closed(entry: Finding, ground: Levee) -> Row {
+  Row { ..Row.of(entry, ground), given: wording.position_with_reach(entry.position, ground) }
+}
 
-  closed = findings.closed.map(it => Row {
-    ..Row.of(it, ground),
-    given: wording.position_with_reach(it.position, ground),
-  })
-
-  placed + held + closed
+fn rows(standings: [Standing], closed: [Finding], ground: Levee) -> List<Row> {
+  standings.map(it => Row.of_open(it, ground)) + closed.map(it => Row.of_closed(it, ground))
 }
 
 const priority_options =
@@ -91,7 +80,7 @@ pub view FindingTable() {
     data_table.column("status", "Status", filter: true, options: status_options, hidden: true),
   ].filter(it => it.field != "status" or work.is_follow_up)
   live table = data_table.table(
-    rows(work.report, work.levee, work.current.distances),
+    rows(work.standings, work.report.closed, work.levee),
     row => "{row.id}",
     @columns,
     default_sort: "id",
@@ -118,27 +107,33 @@ pub view FindingTable() {
           if work.current.finding(row.id) is some(entry) { <StatusNote entry={entry}/> }
           <small>{row.note}</small>
         </div>
-        "stations" if row.status == :closed => <small>{row.given}</small>
-        "stations" => <div>
-          if row.foot is none { <b class="pending">"To clarify"</b> } else { "{row.stations}" }
-          if row.is_by_landmark or row.foot is none { <small>{row.given}</small> }
-        </div>
+        "stations" => match row.standing {
+          some(standing) => <div>
+            if standing.is_held() { <b class="pending">"To clarify"</b> } else { "{row.stations}" }
+            if row.is_by_landmark or standing.is_held() { <small>{row.given}</small> }
+          </div>
+          none => <small>{row.given}</small>
+        }
         "foot" => if row.foot is some(foot) { "{wording.feet(foot)}" }
         "length" => "{wording.feet(row.length)}"
-        "priority" => if row.priority is some(priority) {
-          <div>
-            <PriorityBadge priority={priority}/>
-            if priority != row.own_priority {
-              if row.foot is none {
-                <small>"at worst, or {row.own_priority.label} by itself"</small>
-              } else {
-                <small class="raised">"↑ from {row.own_priority.label}"</small>
-              }
-            }
-          </div>
-        }
+        "priority" => if row.standing is some(standing) { <PriorityCell standing={standing}/> }
         else => "{@table.cell_text(row, field)}"
       }
     }
   </DataTable>
+}
+
+view PriorityCell(standing: Standing) {
+  own = standing.finding.condition.priority
+
+  <div>
+    <PriorityBadge priority={standing.priority}/>
+    if standing.is_above_own_priority() {
+      if standing.is_held() {
+        <small>"at worst, or {own.label} by itself"</small>
+      } else {
+        <small class="raised">"↑ from {own.label}"</small>
+      }
+    }
+  </div>
 }

@@ -8,15 +8,15 @@ import ./symbols { PriorityBadge }
 pub view HeldNotice(on.open: Int) {
   if work.report.held.is_empty() { return }
   <ul class="held" aria-label="Findings to clarify">
-    for it in work.report.held key it.finding.id {
-      worst = work.report.at_worst(it, work.current.distances)
+    for it in work.standings.filter(it => it.is_held()) key it.finding.id {
+      :held(problem, _) | :nowhere(problem) = it.place else continue
       <li>
         <Icon name={icons.signpost}/>
         <p>
           <b>{wording.title(it.finding)}</b>
-          " is held out of the repair lengths. {wording.problem(it.problem, work.survey)}"
-          " {wording.outlook(it, worst)} "
-          <PriorityBadge priority={worst}/>
+          " is held out of the repair lengths. {wording.problem(problem, work.survey)}"
+          " {wording.outlook(it)} "
+          <PriorityBadge priority={it.priority}/>
           <StatusNote entry={it.finding}/>
           <small>"{wording.as_given(it.finding, work.levee)}. {it.finding.note}"</small>
         </p>
