@@ -1,13 +1,14 @@
 // The answers that an inspector can give about a carried finding.
 import icons { Icon }
-import ../rules/finding { Answer, Closure, Finding }
+import ../rules/answering { Button }
+import ../rules/finding { Closure, Finding }
 import ../rules/levee { Levee }
 import ../views/status_note { StatusNote }
 import ../wording
 import ./draft { Draft }
 
 // `typed` is saved along with the answer, and `has_place` is about that.
-pub view Answers(saved: Finding, ground: Levee, typed: Draft, has_place: Bool, on.answer: Answer) {
+pub view Answers(saved: Finding, ground: Levee, typed: Draft, has_place: Bool, on.answer: Button) {
   status = saved.status()
   is_moved = typed.moves(saved, ground)
 
@@ -24,12 +25,12 @@ pub view Answers(saved: Finding, ground: Levee, typed: Draft, has_place: Bool, o
         disabled={
           is_moved or typed.condition != saved.condition or typed.read_length() != saved.length
         }
-        on.click={on.answer(:revisited)}
+        on.click={on.answer(:confirm)}
       >
         <Icon name={icons.check}/>"Confirm, no change"
       </button>
     } else {
-      <button type="button" disabled={is_moved} on.click={on.answer(:not_yet)}>
+      <button type="button" disabled={is_moved} on.click={on.answer(:take_back)}>
         <Icon name={icons.undo_2}/>"Take the answer back"
       </button>
     }
@@ -41,7 +42,7 @@ pub view Answers(saved: Finding, ground: Levee, typed: Draft, has_place: Bool, o
             type="button"
             aria-label="Close as {reason.label}"
             disabled={is_moved or not has_place}
-            on.click={on.answer(:closed(reason))}
+            on.click={on.answer(:close(reason))}
           >
             {reason.label}
           </button>

@@ -4,6 +4,8 @@ import ../helpers {
   answer, by_priority, cells, change_elsewhere, change_field, choose, open_follow_up, open_text,
   preview, status_note, statuses, stored, totals, type_place,
 }
+import ../rules/answering
+import ../rules/examples { press_on }
 import ../rules/follow_up
 import ../rules/sample
 
@@ -162,7 +164,7 @@ test "a form that was open before another tab closed a boil doesn't erase it by 
   tab = open_follow_up()
   open_and_edit(tab, 11, [("Note", "Mine")])
   boil = Finding { ..stored(tab).findings[10], condition: :boil, carried: none }
-  change_elsewhere(tab, true, it => _ = it.answer_with(boil, :closed(:repaired)))
+  change_elsewhere(tab, true, it => _ = answering.press(edit it, :close(:repaired), boil))
   tab.click("Take the answer back")
   tab.click("Save mine")
   expect cells(tab, 11)[6] == "Emergency" and stored(tab).finding(11)?.note == "Mine"
@@ -299,7 +301,7 @@ test "the form asks before it reopens a finding that another tab has closed" {
   tab = open_follow_up()
   tab.click("Open #11")
   tab.type("Length in feet", "90")
-  change_elsewhere(tab, each(true, false), it => _ = it.answer(11, :closed(:repaired)))
+  change_elsewhere(tab, each(true, false), it => _ = press_on(edit it, 11, :close(:repaired)))
   tab.click("Save changes")
   tab.click("Don't save")
   expect statuses(tab)[10] == "Closed"

@@ -3,8 +3,9 @@
 import icons { Icon }
 import widgets/dialog
 import widgets/toasts
+import ../rules/answering { Button }
 import ../rules/crossing { Rated, rate }
-import ../rules/finding { Answer, Finding, Placed, Side }
+import ../rules/finding { Finding, Placed, Side }
 import ../rules/follow_up { Turn, lookalikes, next_in_turn, turn_of }
 import ../state/safeguards { ask_before_leaving, confirm_overwrite }
 import ../state/work
@@ -160,13 +161,13 @@ action save() {
   finish(work.change(it => it.record(found)))
 }
 
-action give(answer: Answer) {
+action answer(button: Button) {
   skip if running
 
   (id, as_seen) = (@entry.id, @shown)
   if work.latest().finding(id) != as_seen { return refuse(id) }
   typed = (if @has_unsaved_work { await finding_to_save() } else { as_seen }) else return
-  if work.change(it => it.answer_with(typed, answer)) { finish(id) } else { refuse(id) }
+  if work.change(it => answering.press(edit it, button, typed)) { finish(id) } else { refuse(id) }
 }
 
 view InTurn() {
@@ -197,7 +198,7 @@ pub view Editor() {
         ground={work.levee}
         typed={@entry}
         has_place={@preview is not none}
-        on.answer={give(value)}
+        on.answer={answer(value)}
       />
     }
     if not @is_locked {

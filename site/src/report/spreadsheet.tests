@@ -1,3 +1,4 @@
+import ../rules/examples { press_on }
 import ../rules/finding { Condition }
 import ../rules/follow_up
 import ../rules/invented
@@ -52,7 +53,7 @@ test "an inspection with no findings has just the headings" {
 
 test "a follow-up's names have statuses, and its closed findings come last, with no lengths" {
   var source = follow_up.begin(sample.inspection(), none)
-  expect source.answer(1, :closed(:repaired))
+  expect press_on(edit source, 1, :close(:repaired))
   _ = source.record(Finding { ..source.findings[5], condition: :deep_slide, carried: none })
   rows = csv.rows(write(source), ',')
   expect rows[0] == csv.rows(write(sample.inspection()), ',')[0] and rows.size == 9

@@ -1,5 +1,5 @@
 import ./finding { Condition }
-import ./helpers { placed }
+import ./examples { placed }
 
 fn line_up(riverside: Condition, landside: Condition, gap: Int) -> (Rule, Priority)? {
   one = placed(1, riverside, :riverside, 100, 110)

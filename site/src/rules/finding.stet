@@ -131,18 +131,6 @@ pub fn Finding.amended(self, entry: Finding) -> Finding {
   Finding { ..entry, carried }
 }
 
-// It's none for a New finding, which has no last time to be compared with. Taking back the closure
-// of one that has changed leaves it revisited, so that what was seen today isn't lost.
-pub fn Finding.answered(self, answer: Answer) -> Finding? {
-  carried = Carried { ..try @carried, answer }
-  if answer != :not_yet { return Finding { ..self, carried } }
-  if @is_closed() and (@condition, @length) != (carried.condition, carried.length) {
-    return Finding { ..self, carried: Carried { ..carried, answer: :revisited } }
-  }
-
-  Finding { ..self, condition: carried.condition, length: carried.length, carried }
-}
-
 // Whether two findings remember the same of last time. A New one remembers nothing.
 pub spec fn Finding.remembers_as(self, other: Finding) -> Bool {
   @carried.map(it => (it.condition, it.length, it.last_seen))

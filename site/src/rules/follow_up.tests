@@ -1,4 +1,5 @@
 import random
+import ./examples { press_on }
 import ./finding { Condition, Length, Side }
 import ./inspection { Cover }
 import ./invented
@@ -42,7 +43,7 @@ test "a carried finding isn't deleted, and neither a New one nor a held one is c
   expect next.record(Finding { ..next.findings[0], id: 0 }) == 12
   before = copy next
   next.delete(1)
-  expect not next.answer(each(5, 12, 13), :closed(:repaired)) and next == before
+  expect not press_on(edit next, each(5, 12, 13), :close(:repaired)) and next == before
 }
 
 test "a closed finding raises nothing, and comes back as it was closed" {
@@ -50,13 +51,16 @@ test "a closed finding raises nothing, and comes back as it was closed" {
   var next = copy start
   _ = next.record(Finding { ..start.findings[0], condition: :den, length: 5, carried: none })
   before_closing = copy next
-  expect next.answer(1, :closed(:repaired)) and next.answer(4, :closed(:no_longer_found))
+  expect press_on(edit next, 1, :close(:repaired))
+    and press_on(edit next, 4, :close(:no_longer_found))
   report = Report.of(next)
   expect (report.repair_feet(), report.watch_feet()) == (305, 225)
   expect report.closed.map(it => it.id) == [1, 4]
   expect Standing.of_held(report.held[0], report).priority == :routine
-  expect next.answer(1, :not_yet) and next.answer(4, :not_yet) and next == before_closing
-  expect next.answer(1, :not_yet) and next == start
+  expect press_on(edit next, 1, :take_back)
+    and press_on(edit next, 4, :take_back)
+    and next == before_closing
+  expect press_on(edit next, 1, :take_back) and next == start
 }
 
 // All that a report says of the ground, and of each finding by its number.
@@ -100,14 +104,14 @@ test "through any run of work and follow-ups, only closing takes a carried findi
       }
       2 | 3 => {
         was_held = Report.of(source).held.any(it => it.finding.id == id)
-        _ = source.answer(id, :closed(:repaired))
+        _ = press_on(edit source, id, :close(:repaired))
         if is_carried and not was_held {
           open.swap_remove(id)
           closed.add(id)
         }
       }
       4 => {
-        expect source.answer(id, if dice.below(2) == 0 { :not_yet } else { :revisited })
+        expect press_on(edit source, id, if dice.below(2) == 0 { :take_back } else { :confirm })
           == is_carried
         if closed.swap_remove(id) { open.add(id) }
       }
@@ -153,7 +157,7 @@ test "the turns go downstream, meet each finding that isn't revisited once, and 
 // #11 closed.
 fn named_for(condition: Condition, side: Side, station: Station, length: Length) -> List<Int> {
   var source = begin(sample.inspection(), none)
-  expect source.answer(3, :revisited) and source.answer(11, :closed(:repaired))
+  expect press_on(edit source, 3, :confirm) and press_on(edit source, 11, :close(:repaired))
   entry = Finding { id: 0, condition, side, position: :station(Mark { station }), length }
   lookalikes(source, entry).map(it => it.id)
 }

@@ -1,6 +1,6 @@
 import ./crossing { Distances, rate }
 import ./finding { Condition, Placed }
-import ./helpers { placed }
+import ./examples { placed }
 import ./priority { repair_priorities }
 
 fn grouped(findings: [Placed]) -> List<Stretch> {

@@ -2,7 +2,7 @@
 import json { Json }
 import time
 import ./crossing { Distances }
-import ./finding { Answer, Closure, Finding, Status }
+import ./finding { Finding, Status }
 import ./levee { Landmark, Levee }
 import ./survey { Mark }
 
@@ -84,91 +84,6 @@ pub fn Inspection.delete(edit self, id: Int) {
   claim identical(self, Inspection { ..old self, findings: @findings })
 
   @findings.retain(it => it.id != id or it.carried is not none)
-}
-
-// Answers a carried finding, or with `:not_yet` takes its answer back. Returns false if it can't. A
-// held finding can't be closed, since nobody knows which place was looked at.
-// allow(slow-guard): an inspection has a few hundred findings at most.
-pub fn Inspection.answer(edit self, id: Int, answer: Answer) -> Bool {
-  claim result
-    == ((old self).finding(id) is some(it)
-      and it.status() != :new
-      and (answer is not :closed(_) or it.has_place_on(@levee)))
-  claim identical(self, Inspection { ..old self, findings: @findings })
-  claim @findings.size == old @findings.size
-  claim every index, it in old @findings {
-    if result and it.id == id {
-      is_answered_as(it, @findings[index], answer)
-    } else {
-      @findings[index] == it
-    }
-  }
-
-  index = @findings.find_where(it => it.id == id) else return false
-  if answer is :closed(_) and not @findings[index].has_place_on(@levee) { return false }
-  @findings[index] = @findings[index].answered(answer) else return false
-  true
-}
-
-spec fn is_answered_as(before: Finding, after: Finding, answer: Answer) -> Bool {
-  last = after.carried else return false
-  is_reopened = answer == :not_yet and before.is_closed()
-  has_changed = (before.condition, before.length) != (last.condition, last.length)
-  last.answer == (if is_reopened and has_changed { Answer.revisited } else { answer })
-    and after.remembers_as(before)
-    and (after.id, after.side, after.position, after.note)
-      == (before.id, before.side, before.position, before.note)
-    and (after.condition, after.length)
-      == if answer == :not_yet and not is_reopened {
-        (last.condition, last.length)
-      } else {
-        (before.condition, before.length)
-      }
-}
-
-// Closing a finding by mistake loses nothing that was seen.
-pub proof fn reopens_as_closed(entry: Finding, reason: Closure) {
-  require entry.carried is not none
-  claim entry.answered(:closed(reason)) is some(closed)
-    and closed.answered(:not_yet) is some(reopened)
-    and Finding { ..reopened, carried: none } == Finding { ..entry, carried: none }
-    and (reopened.status() == :worse) == (entry.answered(:revisited)?.status() == :worse)
-}
-
-// What the form's answer buttons do. Whatever has been typed, such as a note on the repair, is
-// saved along with the answer, unless it would move the finding. Returns false if there's no
-// answer.
-pub fn Inspection.answer_with(edit self, typed: Finding, answer: Answer) -> Bool {
-  claim every index, it in old @findings { has_stayed_put(it, @findings[index], @levee) }
-  claim if result { @finding(typed.id)?.note == typed.note }
-
-  // Taking back a closure keeps what was closed, whatever a form that was open meanwhile has in it.
-  claim every index, it in old @findings {
-    if it.is_closed() and answer == :not_yet {
-      (@findings[index].condition, @findings[index].length) == (it.condition, it.length)
-    }
-  }
-
-  // A carried finding that's left where it is can always be confirmed.
-  claim if answer == :revisited and (old self).finding(typed.id) is some(it) {
-    result or it.status() == :new or not has_stayed_put(it, typed, @levee)
-  }
-
-  saved = @finding(typed.id) else return false
-  if saved.is_moved_by(typed.side, typed.position, @levee) { return false }
-  kept = if saved.is_closed() and answer == :not_yet { saved } else { typed }
-  _ = @record(Finding { ..typed, condition: kept.condition, length: kept.length })
-  @answer(typed.id, answer)
-}
-
-// One that has no place may be told which place its station means.
-spec fn has_stayed_put(before: Finding, after: Finding, ground: Levee) -> Bool {
-  is_same_station = before.position is :station(was)
-    and after.position is :station(now)
-    and was.station == now.station
-  is_nowhere = every foot: Int { not before.lies_at(ground, foot) }
-  after.side == before.side
-    and (after.position == before.position or (is_same_station and is_nowhere))
 }
 
 pub fn Inspection.measured_from(self, landmark_id: Int) -> List<Finding> {

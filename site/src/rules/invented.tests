@@ -3,6 +3,7 @@
 import random
 import time
 import ./crossing { Distances }
+import ./examples { press_on }
 import ./finding { Closure, Condition, Finding, Side }
 import ./follow_up
 import ./inspection { Inspection }
@@ -49,8 +50,8 @@ pub fn followed_up(seed: u64, times: Int) -> Inspection {
     for it in copy made.findings {
       other = finding_on(made.levee.survey, edit dice)
       match dice.below(9) {
-        0 => _ = made.answer(it.id, :revisited)
-        1 | 2 => _ = made.answer(it.id, :closed(Closure.all[dice.below(2)]))
+        0 => _ = press_on(edit made, it.id, :confirm)
+        1 | 2 => _ = press_on(edit made, it.id, :close(Closure.all[dice.below(2)]))
         3 => _ = made.record(Finding { ..it, condition: other.condition, carried: none })
         4 => _ = made.record(Finding { ..it, length: other.length, carried: none })
         5 => _ = made.record(other)

@@ -1,5 +1,6 @@
 import test_tabs { css, open_tab, wait }
 import ../helpers { cells, change_elsewhere, open_follow_up, status_note, statuses }
+import ../rules/examples { press_on }
 import ../rules/sample
 
 with test_tabs
@@ -49,7 +50,7 @@ test "a follow-up's table has statuses, and a closed finding has no place or pri
   tab = open_follow_up()
   expect statuses(tab) == List.filled(11, "Not revisited")
   expect status_note(tab, 1) == "Not revisited last seen May 19, 2026"
-  change_elsewhere(tab, true, it => _ = it.answer(4, :closed(:repaired)))
+  change_elsewhere(tab, true, it => _ = press_on(edit it, 4, :close(:repaired)))
   expect cells(tab, 4)[3..] == ["Station 32+60 (B)", "", "20 ft", ""]
   expect status_note(tab, 4) == "Closed as Repaired"
   tab.resize(1280, 900)
@@ -59,7 +60,7 @@ test "a follow-up's table has statuses, and a closed finding has no place or pri
 test "the table filters by status, and the filter hides nothing in an ordinary inspection" {
   set_time_limit(120s)
   tab = open_follow_up()
-  change_elsewhere(tab, true, it => _ = it.answer(4, :closed(:repaired)))
+  change_elsewhere(tab, true, it => _ = press_on(edit it, 4, :close(:repaired)))
   tab.click("Filter by Status")
   tab.click(css("label", text: "Closed 1"))
   expect tab.texts(css(".row-link")) == ["#4"]
@@ -70,7 +71,7 @@ test "the table filters by status, and the filter hides nothing in an ordinary i
 test "a follow-up is searched by status, and its Status column can be shown" {
   set_time_limit(120s)
   tab = open_follow_up()
-  change_elsewhere(tab, true, it => _ = it.answer(4, :closed(:repaired)))
+  change_elsewhere(tab, true, it => _ = press_on(edit it, 4, :close(:repaired)))
   tab.type(css("input[type=search]"), "not revisited")
   wait(1s)
   expect statuses(tab) == List.filled(10, "Not revisited")
