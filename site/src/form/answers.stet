@@ -7,10 +7,12 @@ import ../views/status_note { StatusNote }
 import ../wording
 import ./draft { Draft }
 
-// `typed` is saved along with the answer, and `has_place` is about that.
-pub view Answers(saved: Finding, ground: Levee, typed: Draft, has_place: Bool, on.answer: Button) {
+// `typed` is what the form holds. It's saved along with the answer, so a held finding can be closed
+// as soon as its place is chosen there.
+pub view Answers(saved: Finding, ground: Levee, typed: Draft, on.answer: Button) {
   status = saved.status()
   is_moved = typed.moves(saved, ground)
+  has_place = typed.has_place_on(ground)
 
   if status == :new { return }
   <div class="answers" role="group" aria-label="Answer">

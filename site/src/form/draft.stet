@@ -90,38 +90,42 @@ pub fn read_feet(typed: Str) -> Feet? {
 
 pub fn Draft.read_length(self) -> Length? { Length.of(try read_feet(@length)) }
 
-fn Draft.position(self, ground: Levee) -> Position {
+const no_landmark = Mistake { field: :landmark, message: "Choose a landmark.", is_unfinished: true }
+
+// The landmark isn't looked up here, since a file may have a finding whose landmark is missing.
+fn Draft.position(self) -> Position {
   if @method == :station { return :station(@station.mark()) }
-  landmark = ground.landmarks.first_where(it => it.id == @landmark)
-    else fail Mistake { field: :landmark, message: "Choose a landmark.", is_unfinished: true }
+  landmark = @landmark else fail no_landmark
   feet = read_feet(@distance) else fail Mistake {
     field: :distance,
     message: "Give the distance in whole feet.",
     is_unfinished: true,
   }
 
-  :landmark(landmark.id, feet, @direction)
+  :landmark(landmark, feet, @direction)
 }
 
-// A position that's only half typed is a new one too. The landmark isn't looked up, since a file
-// may have a finding whose landmark is missing.
+// A position that's only half typed is a new one too.
 pub fn Draft.moves(self, saved: Finding, ground: Levee) -> Bool {
-  position: Position = match @method {
-    :station => :station(@station.mark() catch _ { return true })
-    :landmark =>
-      :landmark(@landmark else return true, read_feet(@distance) else return true, @direction)
-  }
-
+  position = @position() catch _ { return true }
   saved.is_moved_by(@side, position, ground)
+}
+
+pub fn Draft.has_place_on(self, ground: Levee) -> Bool {
+  @sketch(ground).has_place_on(ground) catch _ { false }
 }
 
 // The finding so far. It's a foot long until it has a length, so that it can be shown on the map.
 pub fn Draft.sketch(self, ground: Levee) -> Finding {
+  if @method == :landmark and not ground.landmarks.any(it => it.id == @landmark) {
+    fail no_landmark
+  }
+
   Finding {
     id: @id,
     condition: @condition,
     side: @side,
-    position: @position(ground),
+    position: @position(),
     length: @read_length() else 1,
     note: @note.trim(),
   }
@@ -210,7 +214,7 @@ fn Draft.explain(self, problem: Problem, ground: Levee) -> Mistake {
     }
     :lost_landmark => Mistake { field: :landmark, message }
     :off_the_levee => {
-      _ = ground.locate(@position(ground)) catch _ { return Mistake { field: :distance, message } }
+      _ = ground.locate(@position()) catch _ { return Mistake { field: :distance, message } }
       Mistake { field: :length, message }
     }
   }

@@ -45,3 +45,12 @@ test "with no landmark chosen, nothing is measured from one whose id is 0" {
   expect Draft { method: :landmark, distance: "40", length: "5" }.mistake(ground)?.field
     == :landmark
 }
+
+test "a finding whose landmark is missing hasn't been moved, but needs another to be saved" {
+  var source = sample.inspection()
+  source.levee.landmarks.retain(it => it.id != 1)
+  saved = source.finding(2) else panic("#2 is measured from the first landmark")
+  typed = Draft.of(saved)
+  expect not typed.moves(saved, source.levee) and not typed.has_place_on(source.levee)
+  expect Draft { ..typed, distance: each("390", "") }.mistake(source.levee)?.field == :landmark
+}

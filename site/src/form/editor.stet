@@ -193,13 +193,7 @@ pub view Editor() {
       if @entry.id == 0 { "Record a finding" } else { "Finding #{@entry.id}" }
     </h2>
     if @shown is some(saved) {
-      <Answers
-        saved={saved}
-        ground={work.levee}
-        typed={@entry}
-        has_place={@preview is not none}
-        on.answer={answer(value)}
-      />
+      <Answers saved={saved} ground={work.levee} typed={@entry} on.answer={answer(value)}/>
     }
     if not @is_locked {
       <Fields entry={edit @entry} ground={work.levee} mistake={@mistake}/>
