@@ -98,8 +98,8 @@ fn rows(findings: Report, source: Inspection) -> List<List<Text>> {
   held = findings.held.map(it => held_row(Standing.of_held(it, findings), source))
   closed = findings.closed.map(it => closed_row(it, source))
   all = placed + held + closed
-  proof column_adds_up(all, "Repair length (ft)", stretches.map(it => it.repair_feet))
-  proof column_adds_up(all, "Watch length (ft)", stretches.map(it => it.watch_feet))
+  proof column_adds_up(all, "Repair length (ft)", stretches.map(it => it.repair_feet()))
+  proof column_adds_up(all, "Watch length (ft)", stretches.map(it => it.watch_feet()))
   proof column_adds_up(all, "Emergency (ft)", stretches.map(it => it.feet_at(:emergency)))
   proof column_adds_up(all, "Urgent (ft)", stretches.map(it => it.feet_at(:urgent)))
   proof column_adds_up(all, "Routine (ft)", stretches.map(it => it.feet_at(:routine)))
@@ -130,8 +130,8 @@ fn stretch_row(number: Int, stretch: Stretch, source: Inspection) -> List<Text> 
     line.label(stretch.span.to, facing: :back),
     "{stretch.span.from}",
     "{stretch.span.to}",
-    "{stretch.repair_feet}",
-    "{stretch.watch_feet}",
+    "{stretch.repair_feet()}",
+    "{stretch.watch_feet()}",
     stretch.members.map(it => wording.title_with_status(it.placed.finding, source)).join("; "),
     pairs.join("; "),
     "{stretch.feet_at(:emergency)}",

@@ -20,9 +20,9 @@ pub view StretchCard(number: Int, stretch: Stretch, ground: Levee) {
     </header>
     <div class="facts">
       <p class="length">
-        if stretch.repair_feet > 0 { <b>{wording.feet(stretch.repair_feet)}</b>" to repair" }
-        if stretch.repair_feet > 0 and stretch.watch_feet > 0 { " and " }
-        if stretch.watch_feet > 0 { <b>{wording.feet(stretch.watch_feet)}</b>" to watch" }
+        if stretch.repair_feet() > 0 { <b>{wording.feet(stretch.repair_feet())}</b>" to repair" }
+        if stretch.repair_feet() > 0 and stretch.watch_feet() > 0 { " and " }
+        if stretch.watch_feet() > 0 { <b>{wording.feet(stretch.watch_feet())}</b>" to watch" }
         {arithmetic(stretch)}
       </p>
       if priorities.size > 1 {
@@ -69,7 +69,7 @@ view Reason(rule: Rule, pairs: [Crossing]) {
 
 // Shows how the two lengths follow from the findings, wherever they don't make their plain sum.
 fn arithmetic(stretch: Stretch) -> Text {
-  damaged = stretch.repair_feet + stretch.watch_feet
+  damaged = stretch.repair_feet() + stretch.watch_feet()
   overlap = stretch.logged_feet() - damaged
   var words = ""
   if stretch.span.length() > damaged {

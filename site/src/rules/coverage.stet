@@ -56,6 +56,7 @@ pub proof fn splits_by_priority(findings: [Rated], end: Int) {
     == feet_at_least(findings, :routine, end) - feet_at_least(findings, :urgent, end)
   claim feet_at(findings, :watch, end) == feet_to_watch(findings, end)
   claim feet_to_repair(findings, end) == feet_at_least(findings, :routine, end)
+  claim damaged_feet(findings, end) == feet_at_least(findings, :watch, end)
 
   if end > 0 { splits_by_priority(findings, end - 1) }
 }
@@ -83,22 +84,6 @@ pub proof fn none_past(findings: [Rated], last: Int, end: Int) {
   if last < end { none_past(findings, last, end - 1) }
 }
 
-// If the findings so far end at `last`, one that starts no earlier than any of them adds just the
-// feet that it has past there.
-pub proof fn adds_only_new_feet(findings: [Rated], next: Rated, last: Int, end: Int) {
-  require end >= 0
-  require every it in findings {
-    it.placed.span.from <= next.placed.span.from and it.placed.span.to <= last
-  }
-
-  require last <= next.placed.span.from or any it in findings { it.placed.span.to == last }
-  claim damaged_feet(findings + [next], end)
-    == damaged_feet(findings, end)
-      + max(0, min(end, next.placed.span.to) - max(last, next.placed.span.from))
-
-  if end > 0 { adds_only_new_feet(findings, next, last, end - 1) }
-}
-
 // Whether `last` is where the feet that are `floor` or worse end. If there are none, it's any foot
 // up to `start`.
 pub spec fn ends_at(findings: [Rated], floor: Priority, last: Int, start: Int) -> Bool {
@@ -107,8 +92,9 @@ pub spec fn ends_at(findings: [Rated], floor: Priority, last: Int, start: Int) -
       or findings.any(it => it.priority.rank() >= floor.rank() and it.placed.span.to == last))
 }
 
-// The same goes for the feet that are `floor` or worse, to which a milder finding adds nothing.
-pub proof fn adds_only_new_repairs(
+// If the feet that are `floor` or worse end at `last`, a finding that starts no earlier than any so
+// far adds just the feet that it has past there. A milder one adds nothing.
+pub proof fn adds_only_new_feet(
   findings: [Rated],
   next: Rated,
   floor: Priority,
@@ -123,11 +109,11 @@ pub proof fn adds_only_new_repairs(
     == feet_at_least(findings, floor, end)
       + if next.priority.rank() < floor.rank() { 0 } else { new_feet }
 
-  if end > 0 { adds_only_new_repairs(findings, next, floor, last, end - 1) }
+  if end > 0 { adds_only_new_feet(findings, next, floor, last, end - 1) }
 }
 
 // Findings on either side of `cut` have no foot in common.
-pub proof fn repairs_add_up(upstream: [Rated], downstream: [Rated], cut: Int, end: Int) {
+pub proof fn feet_add_up(upstream: [Rated], downstream: [Rated], cut: Int, end: Int) {
   require end >= 0 and every it in upstream { it.placed.span.to <= cut }
   require every it in downstream { cut <= it.placed.span.from }
   claim feet_to_repair(upstream + downstream, end)
@@ -137,5 +123,5 @@ pub proof fn repairs_add_up(upstream: [Rated], downstream: [Rated], cut: Int, en
       == feet_at(upstream, it, end) + feet_at(downstream, it, end)
   }
 
-  if end > 0 { repairs_add_up(upstream, downstream, cut, end - 1) }
+  if end > 0 { feet_add_up(upstream, downstream, cut, end - 1) }
 }

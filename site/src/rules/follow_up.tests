@@ -67,7 +67,7 @@ test "a closed finding raises nothing, and comes back as it was closed" {
 fn figures(source: Inspection) -> List<Text> {
   report = Report.of(source)
   stretches = report.stretches.map(
-    it => "{it.span.from} {it.span.to} {it.priority.name} {it.repair_feet} {it.watch_feet}"
+    it => "{it.span.from} {it.span.to} {it.priority.name} {it.repair_feet()} {it.watch_feet()}"
   )
   placed =
     report.members().map(it => "{it.placed.finding.id} {it.priority.name} {it.crossings.size}")

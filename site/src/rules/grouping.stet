@@ -1,6 +1,7 @@
 // Groups findings into repair stretches, in one walk down the levee.
 import ./coverage {
-  adds_only_new_feet, damaged_feet, feet_at, feet_to_repair, none_past, repairs_add_up,
+  adds_only_new_feet, damaged_feet, feet_add_up, feet_at, feet_to_repair, none_past,
+  splits_by_priority,
 }
 import ./crossing { Distance, Rated }
 import ./priority { Priority }
@@ -57,8 +58,8 @@ pub fn group(findings: [Rated], same_stretch: Distance, end: Int) -> List<Stretc
 
   proved require end >= 0 and every it in findings { it.placed.span.to <= end }
   claim result.flat_map(it => it.members) == findings
-  claim result.sum(it => it.repair_feet + it.watch_feet) == damaged_feet(findings, end)
-  claim result.sum(it => it.repair_feet) == feet_to_repair(findings, end)
+  claim result.sum(it => it.repair_feet() + it.watch_feet()) == damaged_feet(findings, end)
+  claim result.sum(it => it.repair_feet()) == feet_to_repair(findings, end)
   claim every priority: Priority {
     result.sum(it => it.feet_at(priority)) == feet_at(findings, priority, end)
   }
@@ -70,7 +71,8 @@ pub fn group(findings: [Rated], same_stretch: Distance, end: Int) -> List<Stretc
   for at, next in findings {
     // The stretches so far hold just the findings so far, and count each of their feet once.
     invariant stretches.flat_map(it => it.members) == findings[..at]
-      and stretches.sum(it => it.repair_feet + it.watch_feet) == damaged_feet(findings[..at], end)
+      and stretches.sum(it => it.repair_feet() + it.watch_feet())
+        == damaged_feet(findings[..at], end)
     invariant every it in findings[..at] {
       every foot: Int { foot <= tied_up_to or not is_tied(it, foot, same_stretch) }
     }
@@ -83,15 +85,16 @@ pub fn group(findings: [Rated], same_stretch: Distance, end: Int) -> List<Stretc
     tied_up_to = max(tied_up_to, last_tied_foot(next, same_stretch))
   }
 
-  proof total_repairs(stretches, same_stretch, end)
+  proof stretches_add_up(stretches, same_stretch, end)
   stretches
 }
 
-// Stretches share no ground, so their feet to repair come to those of the whole levee.
-proof fn total_repairs(stretches: [Stretch], same_stretch: Distance, end: Int) {
+// Stretches share no ground, so their feet to repair, and at each priority, come to those of the
+// whole levee.
+proof fn stretches_add_up(stretches: [Stretch], same_stretch: Distance, end: Int) {
   require are_all_apart(stretches, same_stretch)
   require end >= 0 and every it in stretches { it.span.to <= end }
-  claim stretches.sum(it => it.repair_feet)
+  claim stretches.sum(it => it.repair_feet())
     == feet_to_repair(stretches.flat_map(it => it.members), end)
   claim every priority: Priority {
     stretches.sum(it => it.feet_at(priority))
@@ -100,9 +103,9 @@ proof fn total_repairs(stretches: [Stretch], same_stretch: Distance, end: Int) {
 
   last = stretches.last() else return
   earlier = stretches[..stretches.size - 1]
-  total_repairs(earlier, same_stretch, end)
+  stretches_add_up(earlier, same_stretch, end)
   none_past(last.members, last.span.to, end)
-  repairs_add_up(earlier.flat_map(it => it.members), last.members, last.span.from, end)
+  feet_add_up(earlier.flat_map(it => it.members), last.members, last.span.from, end)
 }
 
 // One step of the walk. `done` and `end` are only here for the proof.
@@ -115,7 +118,7 @@ fn extend(
   end: Int,
 ) {
   proved require stretches.flat_map(it => it.members) == done
-  proved require stretches.sum(it => it.repair_feet + it.watch_feet) == damaged_feet(done, end)
+  proved require stretches.sum(it => it.repair_feet() + it.watch_feet()) == damaged_feet(done, end)
   proved require are_all_apart(stretches, same_stretch)
   proved require every it in stretches { holds_together(it, same_stretch) }
   proved require every it in done { it.placed.span.from <= next.placed.span.from }
@@ -123,7 +126,7 @@ fn extend(
   proved require joins == any it in done { is_tied(it, next.placed.span.from, same_stretch) }
 
   claim stretches.flat_map(it => it.members) == done + [next]
-  claim stretches.sum(it => it.repair_feet + it.watch_feet) == damaged_feet(done + [next], end)
+  claim stretches.sum(it => it.repair_feet() + it.watch_feet()) == damaged_feet(done + [next], end)
   claim are_all_apart(stretches, same_stretch)
   claim every it in stretches { holds_together(it, same_stretch) }
 
@@ -137,7 +140,9 @@ fn extend(
 
   // Some finding ends just there, so the feet before it have already been counted.
   prove stretches.is_empty() or any it in done { it.placed.span.to == last }
-  proof adds_only_new_feet(done, next, last, end)
+  proof adds_only_new_feet(done, next, :watch, last, end)
+  proof splits_by_priority(done, end)
+  proof splits_by_priority(done + [next], end)
   if joins {
     var open = stretches.pop() else panic("a finding can only join one that came before it")
 

@@ -22,7 +22,7 @@ test "a foot that's under several findings is counted once, whichever side they'
     placed(3, :open_crack, :riverside, 150, 220),
     placed(4, :den, :landside, 240, 245),
   ])
-  expect stretches.map(it => (it.span.length(), it.logged_feet(), it.repair_feet))
+  expect stretches.map(it => (it.span.length(), it.logged_feet(), it.repair_feet()))
     == [(145, 185, 125)]
 }
 
@@ -43,7 +43,7 @@ test "two findings that line up share a stretch, along with whatever lies betwee
     placed(3, :soft_ground, :landside, 110, 120),
   ])
   expect ids(stretches) == [[1, 2, 3]]
-  expect (stretches[0].priority.label, stretches[0].repair_feet, stretches[0].watch_feet)
+  expect (stretches[0].priority.label, stretches[0].repair_feet(), stretches[0].watch_feet())
     == ("Urgent", 20, 1)
 }
 
@@ -56,7 +56,7 @@ test "repairs inside a long Watch finding take just their own feet from it, each
     placed(5, :slough, :landside, 190, 210),
     placed(6, :small_holes, :landside, 205, 215),
   ])
-  expect stretches.map(it => (it.repair_feet, it.watch_feet)) == [(60, 155)]
+  expect stretches.map(it => (it.repair_feet(), it.watch_feet())) == [(60, 155)]
 }
 
 // The feet at Emergency, Urgent and Routine, of findings that are all on the landside.

@@ -31,9 +31,9 @@ pub fn Report.members(self) -> List<Rated> { @stretches.flat_map(it => it.member
 
 pub fn Report.crossings(self) -> List<Crossing> { @stretches.flat_map(it => it.crossings()) }
 
-pub fn Report.repair_feet(self) -> Int { @stretches.sum(it => it.repair_feet) }
+pub fn Report.repair_feet(self) -> Int { @stretches.sum(it => it.repair_feet()) }
 
-pub fn Report.watch_feet(self) -> Int { @stretches.sum(it => it.watch_feet) }
+pub fn Report.watch_feet(self) -> Int { @stretches.sum(it => it.watch_feet()) }
 
 pub fn Report.feet_at(self, priority: Priority) -> Int {
   @stretches.sum(it => it.feet_at(priority))
@@ -52,7 +52,7 @@ pub fn Report.overlap_feet(self) -> Int {
 }
 
 proof fn never_more_than_logged(stretches: [Stretch]) {
-  claim stretches.sum(it => it.repair_feet) + stretches.sum(it => it.watch_feet)
+  claim stretches.sum(it => it.repair_feet()) + stretches.sum(it => it.watch_feet())
     <= stretches.flat_map(it => it.members).sum(it => it.placed.span.length())
 
   if not stretches.is_empty() { never_more_than_logged(stretches[..stretches.size - 1]) }

@@ -12,8 +12,8 @@ fn summary(stretch: Stretch) -> (List<Int>, Text, Int, Int) {
   (
     stretch.members.map(it => it.placed.finding.id),
     stretch.priority.label,
-    stretch.repair_feet,
-    stretch.watch_feet,
+    stretch.repair_feet(),
+    stretch.watch_feet(),
   )
 }
 
@@ -85,15 +85,15 @@ test "the stretches are those of a slow model" (sightings: List<Sighting>, dista
 test "the order in which findings were recorded makes no difference" (sightings: List<Sighting>) {
   forward = Report.of(inspection_of(sightings, Distances {})).stretches
   backward = Report.of(inspection_of(sightings.reversed(), Distances {})).stretches
-  expect forward.map(it => (it.span, it.priority, it.repair_feet, it.watch_feet))
-    == backward.map(it => (it.span, it.priority, it.repair_feet, it.watch_feet))
+  expect forward.map(it => (it.span, it.priority, it.repair_feet(), it.watch_feet()))
+    == backward.map(it => (it.span, it.priority, it.repair_feet(), it.watch_feet()))
 }
 
 test "the whole report is that of a slow model, on a levee with jumps" (seed: u64) {
   source = invented.followed_up(seed, each(0, 1, 3))
   (report, expected) = (Report.of(source), Model.of(source))
   expect report.stretches.map(
-    it => (it.span.from, it.span.to, it.priority.label, it.repair_feet, it.watch_feet)
+    it => (it.span.from, it.span.to, it.priority.label, it.repair_feet(), it.watch_feet())
   ) == expected.groups.map(it => (it.from, it.to, levels[it.level][..], it.repair, it.watch))
   expect report.stretches.map(stretch => repair_priorities.map(it => stretch.feet_at(it)))
     == expected.groups.map(it => it.split)
@@ -116,8 +116,8 @@ test "the first invented inspections have every awkward case between them" {
     report = Report.of(source)
     for it in report.stretches {
       seen.add(it.priority.label)
-      if it.logged_feet() > it.repair_feet + it.watch_feet { seen.add("overlap") }
-      if it.repair_feet > 0 and it.watch_feet > 0 { seen.add("both lengths") }
+      if it.logged_feet() > it.repair_feet() + it.watch_feet() { seen.add("overlap") }
+      if it.repair_feet() > 0 and it.watch_feet() > 0 { seen.add("both lengths") }
       if repair_priorities.count(priority => it.feet_at(priority) > 0) > 1 { seen.add("mixed") }
       if it.members.any(
         rated => rated.priority != :watch

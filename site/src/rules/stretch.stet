@@ -1,7 +1,7 @@
 // A repair stretch is a run of findings that one crew would mend together.
 import ./coverage {
-  adds_only_new_feet, adds_only_new_repairs, damaged_feet, each_foot_once, feet_to_repair,
-  feet_to_watch, none_past, splits_by_priority, none_hidden, ends_at, feet_at, feet_at_least,
+  adds_only_new_feet, damaged_feet, each_foot_once, feet_to_repair, feet_to_watch, none_past,
+  splits_by_priority, none_hidden, ends_at, feet_at, feet_at_least,
 }
 import ./crossing { Crossing, Rated }
 import ./priority { Priority, worse }
@@ -22,15 +22,28 @@ spec fn Tally.counts(self, findings: [Rated], floor: Priority, within: Span) -> 
   @feet == feet_at_least(findings, floor, within.to) and ends_at(findings, floor, @end, within.from)
 }
 
+// All of a stretch's lengths are differences between these.
+data Tallies {
+  watch_or_worse: Tally = Tally {},
+  routine_or_worse: Tally = Tally {},
+  urgent_or_worse: Tally = Tally {},
+  emergency: Tally = Tally {},
+}
+
+fn Tallies.adding(self, next: Rated) -> Tallies {
+  Tallies {
+    watch_or_worse: @watch_or_worse.adding(next, :watch),
+    routine_or_worse: @routine_or_worse.adding(next, :routine),
+    urgent_or_worse: @urgent_or_worse.adding(next, :urgent),
+    emergency: @emergency.adding(next, :emergency),
+  }
+}
+
 pub type Stretch {
   pub readonly members: List<Rated>,
   pub readonly span: Span,
   pub readonly priority: Priority,
-  pub readonly repair_feet: Int,
-  pub readonly watch_feet: Int,
-  routine_or_worse: Tally,
-  urgent_or_worse: Tally,
-  emergency: Tally,
+  tallies: Tallies,
 }
   // It runs from the first foot of its findings to the last.
   claim every it in @members {
@@ -46,57 +59,47 @@ pub type Stretch {
     @priority.rank() >= it.placed.finding.condition.priority.rank()
   }
   // No foot is counted twice, and none is missed.
-  claim @repair_feet == feet_to_repair(@members, @span.to)
-  claim @watch_feet == feet_to_watch(@members, @span.to)
-  claim @repair_feet + @watch_feet == damaged_feet(@members, @span.to)
-  claim @routine_or_worse.counts(@members, :routine, @span)
-  claim @urgent_or_worse.counts(@members, :urgent, @span)
-  claim @emergency.counts(@members, :emergency, @span)
+  claim @repair_feet() == feet_to_repair(@members, @span.to)
+  claim @watch_feet() == feet_to_watch(@members, @span.to)
+  claim @repair_feet() + @watch_feet() == damaged_feet(@members, @span.to)
+  claim @tallies.watch_or_worse.counts(@members, :watch, @span)
+  claim @tallies.routine_or_worse.counts(@members, :routine, @span)
+  claim @tallies.urgent_or_worse.counts(@members, :urgent, @span)
+  claim @tallies.emergency.counts(@members, :emergency, @span)
   // So a crew is never sent to mend more than was recorded, or more ground than there is.
-  claim @repair_feet + @watch_feet <= @members.sum(it => it.placed.span.length())
-  claim 0 < @repair_feet + @watch_feet <= @span.to - @span.from
-  claim @repair_feet >= 0 and @watch_feet >= 0
+  claim @repair_feet() + @watch_feet() <= @members.sum(it => it.placed.span.length())
+  claim 0 < @repair_feet() + @watch_feet() <= @span.to - @span.from
+  claim @repair_feet() >= 0 and @watch_feet() >= 0
   // Nothing is budgeted for a stretch that's only to be looked at, and something is for any other.
-  claim (@repair_feet == 0) == (@priority == :watch)
+  claim (@repair_feet() == 0) == (@priority == :watch)
 
 pub fn Stretch.new(first: Rated) -> Stretch {
   span = first.placed.span
-  proof adds_only_new_feet([], first, 0, span.to)
-  repairs = Tally {}.adding(first, :routine)
-  Stretch {
-    members: [first],
-    span,
-    priority: first.priority,
-    repair_feet: repairs.feet,
-    watch_feet: span.length() - repairs.feet,
-    routine_or_worse: repairs,
-    urgent_or_worse: Tally {}.adding(first, :urgent),
-    emergency: Tally {}.adding(first, :emergency),
-  }
+  proof adds_only_new_feet([], first, :watch, 0, span.to)
+  Stretch { members: [first], span, priority: first.priority, tallies: Tallies {}.adding(first) }
 }
 
-// The findings come in order, so the only feet that can be new are those past the stretch's end.
 pub fn Stretch.add(edit self, next: Rated) {
   proved require every it in @members { it.placed.span.from <= next.placed.span.from }
 
-  added = next.placed.span
-  end = max(@span.to, added.to)
+  end = max(@span.to, next.placed.span.to)
   proof none_past(@members, @span.to, end)
-  proof adds_only_new_feet(@members, next, @span.to, end)
-  proof adds_only_new_repairs(@members, next, :routine, @routine_or_worse.end, end)
-  proof adds_only_new_repairs(@members, next, :urgent, @urgent_or_worse.end, end)
-  proof adds_only_new_repairs(@members, next, :emergency, @emergency.end, end)
+  proof adds_only_new_feet(@members, next, :watch, @tallies.watch_or_worse.end, end)
+  proof adds_only_new_feet(@members, next, :routine, @tallies.routine_or_worse.end, end)
+  proof adds_only_new_feet(@members, next, :urgent, @tallies.urgent_or_worse.end, end)
+  proof adds_only_new_feet(@members, next, :emergency, @tallies.emergency.end, end)
   proof each_foot_once(@members + [next], end)
   proof splits_by_priority(@members + [next], end)
-  damaged = @repair_feet + @watch_feet + end - max(@span.to, added.from)
-  @routine_or_worse = @routine_or_worse.adding(next, :routine)
-  @urgent_or_worse = @urgent_or_worse.adding(next, :urgent)
-  @emergency = @emergency.adding(next, :emergency)
-  @repair_feet = @routine_or_worse.feet
-  @watch_feet = damaged - @repair_feet
+  @tallies = @tallies.adding(next)
   @span.to = end
   @priority = worse(@priority, next.priority)
   @members.push(next)
+}
+
+pub fn Stretch.repair_feet(self) -> Int { @tallies.routine_or_worse.feet }
+
+pub fn Stretch.watch_feet(self) -> Int {
+  @tallies.watch_or_worse.feet - @tallies.routine_or_worse.feet
 }
 
 // A foot that's under several findings counts once, at the worst of their priorities.
@@ -105,16 +108,16 @@ pub fn Stretch.feet_at(self, priority: Priority) -> Int {
 
   proof splits_by_priority(@members, @span.to)
   match priority {
-    :emergency => @emergency.feet
-    :urgent => @urgent_or_worse.feet - @emergency.feet
-    :routine => @routine_or_worse.feet - @urgent_or_worse.feet
-    :watch => @watch_feet
+    :emergency => @tallies.emergency.feet
+    :urgent => @tallies.urgent_or_worse.feet - @tallies.emergency.feet
+    :routine => @tallies.routine_or_worse.feet - @tallies.urgent_or_worse.feet
+    :watch => @watch_feet()
   }
 }
 
 pub proof fn priorities_add_up(stretch: Stretch) {
   claim stretch.feet_at(:emergency) + stretch.feet_at(:urgent) + stretch.feet_at(:routine)
-    == stretch.repair_feet
+    == stretch.repair_feet()
 }
 
 // However its findings overlap, milder work never hides a foot of a stretch's worst findings.
