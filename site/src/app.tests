@@ -28,7 +28,8 @@ test "two tabs share the inspection, and neither undoes or overwrites the other'
   type_place(second, "13+00", "7")
   first.click("Add finding")
   second.click("Add finding")
-  expect totals(first) == ["8", "415 ft", "2", "12 of 13", "177 ft to watch"]
+  expect totals(first).summary()
+      == "stretches 8, pairs 2, 12 of 13 placed, 415 ft to repair, 177 ft to watch"
     and first.is_disabled("Undo")
 
   // The first tab is in the middle of changing #12 when the second deletes it.
@@ -37,7 +38,7 @@ test "two tabs share the inspection, and neither undoes or overwrites the other'
   second.click("Open #12")
   second.click("Delete")
   first.click("Add finding")
-  expect cells(second, 14)[5] == "9 ft"
+  expect cells(second, 14).length == "9 ft"
 }
 
 test "every screen fits a phone" {

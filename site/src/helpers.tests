@@ -10,10 +10,24 @@ pub fn open_with(source: Inspection) -> BrowserTab {
   tab
 }
 
-// The four large figures: stretches, repair length, pairs and findings placed. Then the feet to
-// watch.
-pub fn totals(tab: BrowserTab) -> List<Text> {
-  tab.texts(css(".totals > :not(.by-priority) dt + dd")) + tab.texts(css(".totals .watched"))
+// The figures that sum up a report, as they're shown.
+pub data Totals {
+  stretches: Text,
+  repair: Text,
+  watch: Text,
+  overlap: Text,
+  pairs: Text,
+  placed: Text,
+}
+
+pub fn totals(tab: BrowserTab) -> Totals {
+  [stretches, _, repair, watch, overlap, pairs, _, placed, _] =
+    tab.texts(css(".totals > :not(.by-priority) dd")) else panic("the totals aren't all there")
+  Totals { stretches, repair, watch, overlap, pairs, placed }
+}
+
+pub fn Totals.summary(self) -> Text {
+  "stretches {@stretches}, pairs {@pairs}, {@placed} placed, {@repair} to repair, {@watch}"
 }
 
 // The totals' feet at each priority.
@@ -26,9 +40,25 @@ pub fn type_place(tab: BrowserTab, station: Str, length: Str) {
   tab.type("Length in feet", length)
 }
 
-// One finding's row in the table.
-pub fn cells(tab: BrowserTab, id: Int) -> List<Text> {
-  tab.texts(css("tr:has([aria-label='Open #{id}']) > *"))
+// One finding's row in the table, with the columns that show at first.
+pub data Cells {
+  number: Text,
+  finding: Text,
+  side: Text,
+  stations: Text,
+  along: Text,
+  length: Text,
+  priority: Text,
+}
+
+pub fn cells(tab: BrowserTab, id: Int) -> Cells {
+  [number, finding, side, stations, along, length, priority] =
+    tab.texts(in_row_of(id, "> *")) else panic("#{id} has no row of seven cells")
+  Cells { number, finding, side, stations, along, length, priority }
+}
+
+pub fn in_row_of(id: Int, selector: Str) -> Text {
+  css("tr:has([aria-label='Open #{id}']) {selector}")
 }
 
 pub fn stored(tab: BrowserTab) -> Inspection {
@@ -81,7 +111,11 @@ pub fn change_field(tab: BrowserTab, id: Int, field: Str, text: Str) {
   tab.click("Save changes")
 }
 
+pub fn status(tab: BrowserTab, id: Int) -> Text {
+  tab.texts(in_row_of(id, "[data-status]")).join("")
+}
+
 // A finding's status in the table, with what's said after it.
 pub fn status_note(tab: BrowserTab, id: Int) -> Text {
-  tab.texts(css("tr:has([aria-label='Open #{id}']) .status-note")).join("")
+  tab.texts(in_row_of(id, ".status-note")).join("")
 }

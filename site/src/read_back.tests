@@ -149,17 +149,19 @@ test "the inspector's table and map say what the slow model does" {
   for it in expected.spots() {
     (entry, own, level) = (it.finding, own_level(it.finding), levels[it.level])
     row = cells(tab, entry.id)
-    expect row[2] == entry.side.label and row[3].starts_with(stations(source.levee, it.from, it.to))
+    expect row.side == entry.side.label
+      and row.stations.starts_with(stations(source.levee, it.from, it.to))
     raise = if it.level > own { " ↑ from {levels[own]}" } else { "" }
-    expect row[4..] == [feet(it.from), feet(entry.length), "{level}{raise}"]
+    expect row.along == feet(it.from) and row.length == feet(entry.length)
+    expect row.priority == "{level}{raise}"
     expect tab.is_visible("#{entry.id} {entry.condition.label}, {level}")
   }
 
   for it in expected.waiting {
     (row, own) = (cells(tab, it.finding.id), own_level(it.finding))
-    expect row[3].starts_with("To clarify")
+    expect row.stations.starts_with("To clarify")
     doubt = if it.worst > own { " at worst, or {levels[own]} by itself" } else { "" }
-    expect row[6] == "{levels[it.worst]}{doubt}"
+    expect row.priority == "{levels[it.worst]}{doubt}"
   }
 
   for index, it in expected.groups {

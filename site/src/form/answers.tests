@@ -2,7 +2,7 @@ import json
 import test_tabs { BrowserTab, css, open_tab }
 import ../helpers {
   answer, by_priority, cells, change_elsewhere, change_field, choose, open_follow_up, open_text,
-  preview, status_note, statuses, stored, totals, type_place,
+  preview, status, status_note, statuses, stored, totals, type_place,
 }
 import ../rules/answering
 import ../rules/examples { press_on }
@@ -16,12 +16,13 @@ test "a finding that isn't revisited is raised like any other, and a raise doesn
   tab = open_follow_up()
   type_place(tab, "23+60", "5")
   tab.click("Add finding")
-  expect totals(tab) == ["6", "495 ft", "3", "11 of 12", "85 ft to watch"]
-  expect cells(tab, 12)[6] == "Urgent ↑ from Watch" and status_note(tab, 12) == "New"
-  expect cells(tab, 3)[6] == "Urgent ↑ from Watch"
+  expect totals(tab).summary()
+    == "stretches 6, pairs 3, 11 of 12 placed, 495 ft to repair, 85 ft to watch"
+  expect cells(tab, 12).priority == "Urgent ↑ from Watch" and status_note(tab, 12) == "New"
+  expect cells(tab, 3).priority == "Urgent ↑ from Watch"
     and status_note(tab, 3) == "Not revisited last seen May 19, 2026"
   answer(tab, 3, "Confirm, no change")
-  expect cells(tab, 3)[6] == "Urgent ↑ from Watch" and status_note(tab, 3) == "Same"
+  expect cells(tab, 3).priority == "Urgent ↑ from Watch" and status_note(tab, 3) == "Same"
 }
 
 test "a held finding can't be closed until it's clarified, which is no answer" {
@@ -34,9 +35,9 @@ test "a held finding can't be closed until it's clarified, which is no answer" {
   tab.click("Clarify #5")
   tab.click("Reach B")
   tab.click("Save changes")
-  expect cells(tab, 5)[6] == "Routine" and statuses(tab)[4] == "Not revisited"
+  expect cells(tab, 5).priority == "Routine" and status(tab, 5) == "Not revisited"
   tab.click("Report")
-  expect totals(tab)[1] == "435 ft" and tab.count(css(".stamp")) == 0
+  expect totals(tab).repair == "435 ft" and tab.count(css(".stamp")) == 0
   tab.click("Inspect")
   answer(tab, 5, "Close as No longer found")
   expect status_note(tab, 5) == "Closed as No longer found"
@@ -51,7 +52,7 @@ test "a closed finding keeps its landmark, and stays closed when the survey leav
   tab.type("Reach C ends at", "65+00")
   tab.click("Save survey")
   tab.click("Inspect")
-  expect cells(tab, 11)[3] == "Station 66+80" and statuses(tab)[10] == "Closed"
+  expect cells(tab, 11).stations == "Station 66+80" and status(tab, 11) == "Closed"
   expect tab.texts(css(".held b")) == ["#5 Clear seepage"]
   answer(tab, 11, "Take the answer back")
   expect tab.texts(css(".held b")) == ["#5 Clear seepage", "#11 Soft, damp ground"]
@@ -62,7 +63,7 @@ test "each answer is one step of Undo, along with a note that was typed for it" 
   tab = open_follow_up()
   change_field(tab, 7, "Length in feet", "60")
   before = stored(tab)
-  for (id, button, status) in [
+  for (id, button, expected) in [
     (3, "Confirm, no change", "Same"),
     (6, "Close as Repaired", "Closed"),
     (7, "Take the answer back", "Not revisited"),
@@ -70,7 +71,7 @@ test "each answer is one step of Undo, along with a note that was typed for it" 
     tab.click("Open #{id}")
     tab.type("Note", "Flagged")
     tab.click(button)
-    expect statuses(tab)[id - 1] == status and stored(tab).finding(id)?.note == "Flagged"
+    expect status(tab, id) == expected and stored(tab).finding(id)?.note == "Flagged"
     tab.click("Undo")
     expect stored(tab) == before
   }
@@ -85,12 +86,14 @@ test "taking back a closure brings back today's boil, and taking that back gives
   answer(tab, 11, "Close as Repaired")
   tab.reload()
   answer(tab, 11, "Take the answer back")
-  expect cells(tab, 11)[1].starts_with("Boil carrying soil") and cells(tab, 11)[6] == "Emergency"
-  expect statuses(tab)[10] == "Worse" and by_priority(tab).starts_with("70 ft Emergency")
-  expect (totals(tab)[1], totals(tab)[4]) == ("485 ft", "95 ft to watch")
+  expect cells(tab, 11).finding.starts_with("Boil carrying soil")
+    and cells(tab, 11).priority == "Emergency"
+  expect status(tab, 11) == "Worse" and by_priority(tab).starts_with("70 ft Emergency")
+  expect totals(tab).repair == "485 ft" and totals(tab).watch == "95 ft to watch"
   answer(tab, 11, "Take the answer back")
-  expect cells(tab, 11)[1].starts_with("Soft, damp ground") and statuses(tab)[10] == "Not revisited"
-  expect (totals(tab)[1], totals(tab)[4]) == ("415 ft", "165 ft to watch")
+  expect cells(tab, 11).finding.starts_with("Soft, damp ground")
+    and status(tab, 11) == "Not revisited"
+  expect totals(tab).repair == "415 ft" and totals(tab).watch == "165 ft to watch"
 }
 
 test "taking back a closure keeps today's length, and an unchanged finding is Not revisited" {
@@ -99,7 +102,9 @@ test "taking back a closure keeps today's length, and an unchanged finding is No
   change_field(tab, 7, "Length in feet", "60")
   answer(tab, 7, "Close as No longer found")
   answer(tab, 7, "Take the answer back")
-  expect cells(tab, 7)[5] == "60 ft" and statuses(tab)[6] == "Better" and totals(tab)[1] == "355 ft"
+  expect cells(tab, 7).length == "60 ft"
+    and status(tab, 7) == "Better"
+    and totals(tab).repair == "355 ft"
   answer(tab, 3, "Close as Repaired")
   answer(tab, 3, "Take the answer back")
   expect status_note(tab, 3) == "Not revisited last seen May 19, 2026"
@@ -110,15 +115,16 @@ test "closing saves a boil that was only typed, and taking that back is one more
   tab = open_follow_up()
   open_and_edit(tab, 11, [("Condition", "Boil carrying soil (Emergency)")])
   tab.click("Close as Repaired")
-  expect cells(tab, 11)[1].starts_with("Boil carrying soil") and statuses(tab)[10] == "Closed"
-  expect (totals(tab)[1], totals(tab)[4]) == ("415 ft", "95 ft to watch")
+  expect cells(tab, 11).finding.starts_with("Boil carrying soil") and status(tab, 11) == "Closed"
+  expect totals(tab).repair == "415 ft" and totals(tab).watch == "95 ft to watch"
   answer(tab, 11, "Take the answer back")
-  expect statuses(tab)[10] == "Worse" and cells(tab, 11)[6] == "Emergency"
-  expect totals(tab)[1] == "485 ft"
+  expect status(tab, 11) == "Worse" and cells(tab, 11).priority == "Emergency"
+  expect totals(tab).repair == "485 ft"
   tab.click("Undo")
   tab.click("Undo")
-  expect cells(tab, 11)[1].starts_with("Soft, damp ground") and statuses(tab)[10] == "Not revisited"
-  expect (totals(tab)[1], totals(tab)[4]) == ("415 ft", "165 ft to watch")
+  expect cells(tab, 11).finding.starts_with("Soft, damp ground")
+    and status(tab, 11) == "Not revisited"
+  expect totals(tab).repair == "415 ft" and totals(tab).watch == "165 ft to watch"
 }
 
 test "taking an answer back saves a note that was typed, but not a length" {
@@ -127,8 +133,8 @@ test "taking an answer back saves a note that was typed, but not a length" {
   change_field(tab, 7, "Length in feet", "60")
   open_and_edit(tab, 7, [("Length in feet", "200"), ("Note", "Taped")])
   tab.click("Take the answer back")
-  expect cells(tab, 7)[5] == "120 ft" and statuses(tab)[6] == "Not revisited"
-  expect stored(tab).finding(7)?.note == "Taped" and totals(tab)[1] == "415 ft"
+  expect cells(tab, 7).length == "120 ft" and status(tab, 7) == "Not revisited"
+  expect stored(tab).finding(7)?.note == "Taped" and totals(tab).repair == "415 ft"
 }
 
 test "a held finding that fits in none of its places can be confirmed, but not changed" {
@@ -155,7 +161,7 @@ test "a closure is refused if another tab takes the finding's place away, but it
   tab.click("Close as Repaired")
   change_elsewhere(tab, true, it => it.levee.survey.reaches.truncate(2))
   tab.click("Save mine")
-  expect statuses(tab)[10] == "Not revisited" and stored(tab).finding(11)?.note == "Mine"
+  expect status(tab, 11) == "Not revisited" and stored(tab).finding(11)?.note == "Mine"
   expect tab.is_visible("#11 has changed in another tab. Look at it again.")
 }
 
@@ -167,7 +173,7 @@ test "a form that was open before another tab closed a boil doesn't erase it by 
   change_elsewhere(tab, true, it => _ = answering.press(edit it, :close(:repaired), boil))
   tab.click("Take the answer back")
   tab.click("Save mine")
-  expect cells(tab, 11)[6] == "Emergency" and stored(tab).finding(11)?.note == "Mine"
+  expect cells(tab, 11).priority == "Emergency" and stored(tab).finding(11)?.note == "Mine"
 }
 
 test "a held finding can be confirmed, but not one whose length has been retyped" {
@@ -186,14 +192,16 @@ test "Save changes moves a finding, and an answer can settle which place a held 
   tab.click("Landside")
   tab.type("Starts at station", "53+30")
   tab.click("Save changes")
-  expect cells(tab, 1)[2..] == ["Landside", "53+30 to 53+60", "4,730 ft", "30 ft", "Watch"]
-  expect statuses(tab)[0] == "Not revisited" and totals(tab)[1] == "325 ft"
+  row = cells(tab, 1)
+  expect row.side == "Landside" and row.stations == "53+30 to 53+60" and row.along == "4,730 ft"
+  expect row.length == "30 ft" and row.priority == "Watch"
+  expect status(tab, 1) == "Not revisited" and totals(tab).repair == "325 ft"
   tab.click("Undo")
   tab.click("Open #5")
   tab.click("Reach A")
   tab.click("Confirm, no change")
-  expect cells(tab, 5)[3] == "33+10 (A) to 33+50 (A)"
-  expect statuses(tab)[4] == "Same" and totals(tab)[1] == "455 ft"
+  expect cells(tab, 5).stations == "33+10 (A) to 33+50 (A)"
+  expect status(tab, 5) == "Same" and totals(tab).repair == "455 ft"
 }
 
 // A field and what to type in it, or a button and "".
@@ -283,7 +291,7 @@ test "a tab that was asleep can't close what another tab has since found to be a
   boil = Finding { ..stored(tab).findings[10], condition: :boil, carried: none }
   change_elsewhere(tab, false, it => _ = it.record(boil))
   tab.click("Close as No longer found")
-  expect statuses(tab)[10] == "Worse"
+  expect status(tab, 11) == "Worse"
   expect tab.is_visible("#11 has changed in another tab. Look at it again.")
 }
 
@@ -304,10 +312,10 @@ test "the form asks before it reopens a finding that another tab has closed" {
   change_elsewhere(tab, each(true, false), it => _ = press_on(edit it, 11, :close(:repaired)))
   tab.click("Save changes")
   tab.click("Don't save")
-  expect statuses(tab)[10] == "Closed"
+  expect status(tab, 11) == "Closed"
   tab.click("Save changes")
   tab.click("Save mine")
-  expect statuses(tab)[10] == "Worse"
+  expect status(tab, 11) == "Worse"
 }
 
 test "on a phone, the findings are answered in turn without scrolling, and one can be passed over" {
@@ -347,13 +355,14 @@ test "the turn isn't lost by recording a finding on the way, or by moving one" {
 test "the form names a finding that mine may repeat, and only mine can be deleted" {
   set_time_limit(120s)
   tab = open_follow_up()
-  expect totals(tab) == ["6", "415 ft", "2", "10 of 11", "165 ft to watch"]
+  expect totals(tab).summary()
+    == "stretches 6, pairs 2, 10 of 11 placed, 415 ft to repair, 165 ft to watch"
   expect tab.texts(css(".held :is(b, .priority)")) == ["#5 Clear seepage", "Emergency"]
   type_place(tab, "17+30", "5")
   expect tab.texts(css(".lookalike"))
     == ["This may be #1 Small holes, which is Not revisited. If it isn't, add yours."]
   tab.click("Add finding")
-  expect statuses(tab)[11] == "New"
+  expect status(tab, 12) == "New"
   tab.click("Open #1")
   expect not tab.is_visible("Delete") and tab.count(css(".lookalike")) == 0
   answer(tab, 12, "Delete")

@@ -16,7 +16,8 @@ test "a small burrow is raised by wet ground across from it, and is still there 
   tab.click("Add finding")
   expect tab.is_visible("Saved #12 Small holes.")
   tab.reload()
-  expect totals(tab) == ["6", "495 ft", "3", "11 of 12", "95 ft to watch"]
+  expect totals(tab).summary()
+    == "stretches 6, pairs 3, 11 of 12 placed, 495 ft to repair, 95 ft to watch"
 }
 
 test "a distance from a landmark is converted across a jump" {
@@ -37,7 +38,7 @@ test "a finding that overlaps others adds only its new feet" {
   tab.click("Landside")
   type_place(tab, "45+50", "70")
   tab.click("Add finding")
-  expect totals(tab)[1] == "415 ft" and totals(tab)[4] == "185 ft to watch"
+  expect totals(tab).repair == "415 ft" and totals(tab).watch == "185 ft to watch"
   expect tab.is_visible("110 ft of overlap taken out")
 }
 
@@ -47,7 +48,7 @@ test "a station that occurs twice isn't saved until it's clarified" {
   expect tab.texts(css(".which-place small"))[..2]
     == ["400 ft downstream of Pump station", "800 ft downstream of Pump station"]
   tab.click("Add finding")
-  expect tab.is_visible("Choose which place you mean.") and totals(tab)[3] == "10 of 11"
+  expect tab.is_visible("Choose which place you mean.") and totals(tab).placed == "10 of 11"
   tab.click("Reach B")
   expect preview(tab)[1] == "31+00 (B) to 31+10 (B), 2,500 ft along the levee"
 
@@ -56,7 +57,8 @@ test "a station that occurs twice isn't saved until it's clarified" {
   expect preview(tab).is_empty() and not tab.is_checked("Reach B")
   tab.click("Not sure yet")
   tab.click("Add finding")
-  expect totals(tab) == ["6", "415 ft", "2", "10 of 12", "165 ft to watch"]
+  expect totals(tab).summary()
+    == "stretches 6, pairs 2, 10 of 12 placed, 415 ft to repair, 165 ft to watch"
 }
 
 test "Not sure yet refuses a length that fits in none of the station's places" {
@@ -66,10 +68,10 @@ test "Not sure yet refuses a length that fits in none of the station's places" {
   tab.click("Not sure yet")
   tab.click("Add finding")
   expect tab.texts(css(".mistake")) == ["That runs past the end of the levee."]
-  expect tab.is_focused("Length in feet") and totals(tab)[3] == "10 of 11"
+  expect tab.is_focused("Length in feet") and totals(tab).placed == "10 of 11"
   tab.type("Length in feet", "3,690")
   tab.click("Add finding")
-  expect totals(tab)[3] == "10 of 12" and tab.is_visible("Clarify #12")
+  expect totals(tab).placed == "10 of 12" and tab.is_visible("Clarify #12")
 }
 
 test "a file whose held finding fits in none of its places still opens" {
@@ -105,7 +107,7 @@ test "the gravest conditions are saved as they were chosen, with their own prior
     type_place(tab, "12+00", "5")
     tab.click("Add finding")
     row = cells(tab, 12 + index)
-    expect (row[1][..], row[6][..]) == (condition, priority)
+    expect row.finding == condition and row.priority == priority
   }
 }
 
@@ -121,7 +123,7 @@ test "a half-filled form says what's missing, and a second press doesn't add a f
     and tab.is_focused("Length in feet")
   tab.type("Length in feet", "5")
   tab.double_click("Add finding")
-  expect totals(tab)[3] == "11 of 12"
+  expect totals(tab).placed == "11 of 12"
 }
 
 test "clarifying the held seepage one way is routine, and the other way is an emergency" {
@@ -132,15 +134,17 @@ test "clarifying the held seepage one way is routine, and the other way is an em
   tab.click("Clarify #5")
   tab.click("Reach A")
   tab.click("Save changes")
-  expect totals(tab) == ["7", "455 ft", "2", "11 of 11", "165 ft to watch"]
-    and cells(tab, 5)[6] == "Routine"
+  expect totals(tab).summary()
+      == "stretches 7, pairs 2, 11 of 11 placed, 455 ft to repair, 165 ft to watch"
+    and cells(tab, 5).priority == "Routine"
   expect not tab.is_visible("Clarify #5")
   tab.click("Open #5")
   expect tab.is_checked("Reach A")
   tab.click("Reach B")
   tab.click("Save changes")
-  expect totals(tab) == ["6", "455 ft", "3", "11 of 11", "165 ft to watch"]
-  expect (cells(tab, 4)[6], cells(tab, 5)[6])
+  expect totals(tab).summary()
+    == "stretches 6, pairs 3, 11 of 11 placed, 455 ft to repair, 165 ft to watch"
+  expect (cells(tab, 4).priority, cells(tab, 5).priority)
     == ("Emergency ↑ from Urgent", "Emergency ↑ from Routine")
 }
 
@@ -150,20 +154,22 @@ test "a finding that's moved to the other side doesn't line up with its old self
   tab.click("Riverside")
   expect preview(tab)[2] == "Nothing lines up with it across the levee."
   tab.click("Cancel")
-  expect cells(tab, 3)[2] == "Landside"
+  expect cells(tab, 3).side == "Landside"
 }
 
 test "deleting one of a pair lowers the other, and Undo and Redo go back and forth" {
   tab = open_tab("/")
   tab.click("Open #1")
   tab.click("Delete")
-  expect cells(tab, 2)[6] == "Watch"
-    and totals(tab) == ["6", "325 ft", "1", "9 of 10", "225 ft to watch"]
+  expect cells(tab, 2).priority == "Watch"
+    and totals(tab).summary()
+      == "stretches 6, pairs 1, 9 of 10 placed, 325 ft to repair, 225 ft to watch"
   tab.click("Undo")
-  expect totals(tab) == ["6", "415 ft", "2", "10 of 11", "165 ft to watch"]
+  expect totals(tab).summary()
+      == "stretches 6, pairs 2, 10 of 11 placed, 415 ft to repair, 165 ft to watch"
     and tab.is_disabled("Undo")
   tab.press("ctrl+shift+z")
-  expect totals(tab)[3] == "9 of 10"
+  expect totals(tab).placed == "9 of 10"
 }
 
 test "opening a finding asks before it throws away a half-filled form" {

@@ -83,7 +83,9 @@ test "a click that missed a pin can't be saved by answering the finding that's o
   tab.click("Confirm, no change")
   row = cells(tab, 1)
   expect status_note(tab, 1) == "Same" and stored(tab).finding(1)?.note == "Still there"
-  expect row[2..4] == ["Riverside", "17+20 to 17+50"] and row[6] == "Urgent ↑ from Watch"
+  expect row.side == "Riverside"
+    and row.stations == "17+20 to 17+50"
+    and row.priority == "Urgent ↑ from Watch"
   tab.click("Open #1")
   expect tab.is_enabled("Take the answer back")
   tab.click("Landside")

@@ -1,5 +1,5 @@
 import test_tabs { BrowserTab, css, open_tab }
-import ../helpers { by_priority, choose, open_follow_up, open_with, type_place }
+import ../helpers { by_priority, choose, open_follow_up, open_with, totals, type_place }
 import ../rules/finding { Condition, Finding }
 import ../rules/levee { Position }
 import ../rules/sample
@@ -36,12 +36,13 @@ test "the report lists the stretches worst first, with their lengths and reasons
     == "#10 Large or active den, landside, 60+50 to 60+65, 15 ft. Urgent, raised from Routine. Fresh soil at the mouth."
 }
 
-// The totals' lengths: to repair, to watch and of overlap.
-fn lengths(tab: BrowserTab) -> List<Text> { tab.texts(css(".totals > :nth-child(2) dd")) }
+data Card { heading: Text, priority: Text, lengths: Text }
 
-// A card's heading, priority and lengths.
-fn card(tab: BrowserTab, number: Int) -> List<Text> {
-  tab.texts(css("[data-stretch='{number}'] :is(h3, .priority, .length)"))
+fn card(tab: BrowserTab, number: Int) -> Card {
+  [heading, priority, lengths] = tab.texts(
+    css("[data-stretch='{number}'] :is(h3, .priority, .length)")
+  ) else panic("stretch {number} has no card")
+  Card { heading, priority, lengths }
 }
 
 fn add_finding(tab: BrowserTab, buttons: [Str], condition: Str, station: Str, length: Str) {
@@ -62,9 +63,12 @@ fn report_with(buttons: [Str], condition: Str, station: Str, length: Str) -> Bro
 test "ground that's only watched isn't given as a repair, and the method says so" {
   tab = open_tab("/")
   tab.click("Report")
-  expect lengths(tab) == ["415 ft", "165 ft to watch", "60 ft of overlap taken out"]
-  expect card(tab, 2) == ["Stretch 2: 23+50 to 24+30", "Watch", "80 ft to watch"]
-  expect card(tab, 3)[2] == "20 ft to repair"
+  expect totals(tab).repair == "415 ft"
+    and totals(tab).watch == "165 ft to watch"
+    and totals(tab).overlap == "60 ft of overlap taken out"
+  expect card(tab, 2)
+    == Card { heading: "Stretch 2: 23+50 to 24+30", priority: "Watch", lengths: "80 ft to watch" }
+  expect card(tab, 3).lengths == "20 ft to repair"
   expect tab.has_text(
     css(".method"),
     "It's to repair if a finding that's Routine or worse, after any raise, lies on it, and to watch if only Watch findings do.",
@@ -73,25 +77,30 @@ test "ground that's only watched isn't given as a repair, and the method says so
 
 test "a Watch finding that runs on from a repair adds only feet to watch" {
   tab = report_with(["Wet ground", "Landside"], "Soft, damp ground (Watch)", "45+50", "100")
-  expect card(tab, 4) == [
-    "Stretch 4: 44+00 to 46+50",
-    "Routine",
-    "200 ft to repair and 50 ft to watch (375 ft recorded, less 125 ft of overlap)",
-  ]
-  expect lengths(tab) == ["415 ft", "200 ft to watch", "125 ft of overlap taken out"]
+  expect card(tab, 4) == Card {
+    heading: "Stretch 4: 44+00 to 46+50",
+    priority: "Routine",
+    lengths: "200 ft to repair and 50 ft to watch (375 ft recorded, less 125 ft of overlap)",
+  }
+
+  expect totals(tab).repair == "415 ft"
+    and totals(tab).watch == "200 ft to watch"
+    and totals(tab).overlap == "125 ft of overlap taken out"
 }
 
 test "a Watch finding that's raised is to repair from end to end" {
   tab = report_with(["Burrow", "Riverside"], "Small holes (Watch)", "23+60", "5")
-  expect card(tab, 2)[1..] == ["Urgent", "80 ft to repair (85 ft recorded, less 5 ft of overlap)"]
-  expect lengths(tab)[..2] == ["495 ft", "85 ft to watch"]
+  expect card(tab, 2).priority == "Urgent"
+    and card(tab, 2).lengths == "80 ft to repair (85 ft recorded, less 5 ft of overlap)"
+  expect totals(tab).repair == "495 ft" and totals(tab).watch == "85 ft to watch"
 }
 
 test "a boil makes its stretch an emergency, but the damp ground around it is still to watch" {
   tab = report_with(["Wet ground", "Landside"], "Boil carrying soil (Emergency)", "67+00", "5")
-  expect card(tab, 6)[1..]
-    == ["Emergency", "5 ft to repair and 65 ft to watch (75 ft recorded, less 5 ft of overlap)"]
-  expect lengths(tab)[..2] == ["420 ft", "160 ft to watch"]
+  expect card(tab, 6).priority == "Emergency"
+    and card(tab, 6).lengths
+      == "5 ft to repair and 65 ft to watch (75 ft recorded, less 5 ft of overlap)"
+  expect totals(tab).repair == "420 ft" and totals(tab).watch == "160 ft to watch"
 }
 
 // What the cards add about their feet at each priority.
@@ -109,8 +118,8 @@ test "the totals give all three priorities, even a 0, and a card with just one a
 test "a card gives the feet at each of its findings' priorities, worst first" {
   set_time_limit(120s)
   tab = report_with(["Wet ground", "Landside"], "Boil carrying soil (Emergency)", "46+60", "5")
-  expect card(tab, 4)[1] == "Emergency"
-  expect card(tab, 4)[2].starts_with("205 ft to repair and 15 ft to watch")
+  expect card(tab, 4).priority == "Emergency"
+  expect card(tab, 4).lengths.starts_with("205 ft to repair and 15 ft to watch")
   expect tab.texts(css("[data-stretch='4'] .by-priority")) == ["5 ft Emergency, 200 ft Routine"]
   expect by_priority(tab) == "5 ft Emergency, 215 ft Urgent, 200 ft Routine"
 
@@ -125,7 +134,7 @@ test "a boil inside Routine damage takes its feet from the Routine, and the meth
   tab = report_with(["Wet ground", "Landside"], "Boil carrying soil (Emergency)", "45+00", "5")
   expect cards_by_priority(tab) == ["5 ft Emergency, 195 ft Routine"]
   expect by_priority(tab) == "5 ft Emergency, 215 ft Urgent, 195 ft Routine"
-  expect lengths(tab)[0] == "415 ft"
+  expect totals(tab).repair == "415 ft"
   expect tab.has_text(css(".method"), "at the priority of the worst finding that lies on it.")
 }
 
@@ -136,13 +145,14 @@ test "a stretch with feet at all four priorities counts each foot once" {
   add_finding(tab, ["Wet ground"], "Boil carrying soil (Emergency)", "45+20", "5")
   add_finding(tab, ["Wet ground"], "Soft, damp ground (Watch)", "45+90", "100")
   tab.click("Report")
-  expect card(tab, 4) == [
-    "Stretch 4: 44+00 to 46+90",
-    "Emergency",
-    "200 ft to repair and 90 ft to watch (440 ft recorded, less 150 ft of overlap)",
-  ]
+  expect card(tab, 4) == Card {
+    heading: "Stretch 4: 44+00 to 46+90",
+    priority: "Emergency",
+    lengths: "200 ft to repair and 90 ft to watch (440 ft recorded, less 150 ft of overlap)",
+  }
+
   expect cards_by_priority(tab) == ["5 ft Emergency, 55 ft Urgent, 140 ft Routine"]
-  expect lengths(tab)[..2] == ["415 ft", "240 ft to watch"]
+  expect totals(tab).repair == "415 ft" and totals(tab).watch == "240 ft to watch"
 }
 
 test "a held finding's feet count once it's clarified, at the priority that it has there" {
@@ -163,7 +173,7 @@ test "a held finding's feet count once it's clarified, at the priority that it h
 test "Watch findings that are raised count at the priority that they're raised to" {
   tab = report_with(["Burrow", "Riverside"], "Small holes (Watch)", "23+40", "5")
   expect by_priority(tab) == "0 ft Emergency, 300 ft Urgent, 200 ft Routine"
-  expect lengths(tab)[1] == "85 ft to watch"
+  expect totals(tab).watch == "85 ft to watch"
 }
 
 test "six figures at each priority fit a phone on both screens, and are printed" {

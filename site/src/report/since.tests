@@ -19,7 +19,8 @@ test "closing one of a pair lowers the repair length against last time, until it
   tab.click("Report")
   expect tab.texts(css("[data-stretch='1'] :is(h3, .priority)"))
     == ["Stretch 1: 17+90 to 18+50", "Watch"]
-  expect totals(tab) == ["6", "325 ft", "1", "9 of 10", "225 ft to watch"]
+  expect totals(tab).summary()
+    == "stretches 6, pairs 1, 9 of 10 placed, 325 ft to repair, 225 ft to watch"
   expect tab.texts(css(".compared")) == [
     "The last inspection was on May 19, 2026. The repair length was 415 ft then, and is 325 ft now.",
   ]
@@ -28,7 +29,8 @@ test "closing one of a pair lowers the repair length against last time, until it
     == "#1 Small holes, riverside, Station 17+20, 30 ft. Closed as Repaired"
   tab.click("Inspect")
   answer(tab, 1, "Take the answer back")
-  expect totals(tab) == ["6", "415 ft", "2", "10 of 11", "165 ft to watch"]
+  expect totals(tab).summary()
+    == "stretches 6, pairs 2, 10 of 11 placed, 415 ft to repair, 165 ft to watch"
 }
 
 test "what has changed is Worse or Better, and shows what it was" {
@@ -46,7 +48,8 @@ test "what has changed is Worse or Better, and shows what it was" {
   answer(tab, 11, "Confirm, no change")
   change_field(tab, 3, "Note", "Under water")
   expect status_note(tab, 7) == "Better was Open crack, 120 ft" and status_note(tab, 11) == "Same"
-  expect totals(tab) == ["7", "365 ft", "2", "10 of 11", "165 ft to watch"]
+  expect totals(tab).summary()
+    == "stretches 7, pairs 2, 10 of 11 placed, 365 ft to repair, 165 ft to watch"
   tab.click("Report")
   expect counts(tab) == "0 6 1 1 3 0"
   expect tab.texts(css(".since li"))[..4] == [
@@ -57,7 +60,9 @@ test "what has changed is Worse or Better, and shows what it was" {
   ]
   tab.click("Inspect")
   answer(tab, 7, "Take the answer back")
-  expect cells(tab, 7)[5] == "120 ft" and totals(tab)[..2] == ["6", "425 ft"]
+  expect cells(tab, 7).length == "120 ft"
+    and totals(tab).stretches == "6"
+    and totals(tab).repair == "425 ft"
 }
 
 // Each listed finding that has a priority, and then that priority.
@@ -168,13 +173,13 @@ test "a follow-up outlasts a reload and a file, and a new inspection or an older
 
   choose(tab, "New inspection of this levee")
   tab.click("Replace")
-  expect totals(tab)[3] == "0 of 0" and not tab.is_visible("Since the last inspection")
+  expect totals(tab).placed == "0 of 0" and not tab.is_visible("Since the last inspection")
 
   // reading.tests has it that an ordinary inspection is still written as it used to be.
   open_text(tab, json.encode(sample.inspection()))
   tab.click("Replace")
   tab.click("Inspect")
-  expect totals(tab)[3] == "10 of 11" and statuses(tab).is_empty()
+  expect totals(tab).placed == "10 of 11" and statuses(tab).is_empty()
   choose(tab, "Follow up this inspection")
   expect statuses(tab) == List.filled(11, "Not revisited")
 }
@@ -239,7 +244,7 @@ test "a held finding's worst case follows the rules' distances, in each screen's
     tab.click("Levee & rules")
     tab.type("Seepage path distance", distance)
     tab.click("Inspect")
-    expect cells(tab, 5)[6] == in_table and tab.has_text(css(".held p"), in_notice)
+    expect cells(tab, 5).priority == in_table and tab.has_text(css(".held p"), in_notice)
     tab.click("Report")
     expect standings(tab).has("#5 Clear seepage: {in_list}")
     expect downloaded_row(tab, "#5 Clear seepage").starts_with("Held|{worst}|")
@@ -264,7 +269,7 @@ test "a finding with no possible place has no pin, but is listed everywhere as i
   tab.click("Save survey")
   tab.click("Inspect")
   expect tab.count(pin) == 0
-  expect cells(tab, 2)[3].starts_with("To clarify") and cells(tab, 2)[6] == "Watch"
+  expect cells(tab, 2).stations.starts_with("To clarify") and cells(tab, 2).priority == "Watch"
   expect tab.texts(css(".held p"))[0].contains("By itself it's Watch")
   tab.click("Open #11")
   expect tab.is_visible("Next downstream: #2")

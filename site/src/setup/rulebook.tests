@@ -37,7 +37,7 @@ fn expect_distances(tab: BrowserTab, feet: [Int]) {
 
 fn repair_length(tab: BrowserTab) -> Text {
   tab.click("Report")
-  length = totals(tab)[1]
+  length = totals(tab).repair
   tab.click("Levee & rules")
   length
 }

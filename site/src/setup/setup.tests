@@ -21,8 +21,9 @@ test "correcting a jump moves the findings that lie past it" {
   tab.click("Inspect")
 
   // #9 is measured from the church, and so it moves too.
-  expect cells(tab, 9)[3..5] == ["59+40 to 60+30 260 ft upstream of Mt. Zion church", "5,040 ft"]
-  expect cells(tab, 10)[4] == "5,150 ft"
+  expect cells(tab, 9).stations == "59+40 to 60+30 260 ft upstream of Mt. Zion church"
+    and cells(tab, 9).along == "5,040 ft"
+  expect cells(tab, 10).along == "5,150 ft"
 }
 
 test "a survey that would unsettle findings says so, and they're held and not lost" {
@@ -31,9 +32,10 @@ test "a survey that would unsettle findings says so, and they're held and not lo
   expect tab.has_text(css(".outcome"), "Saving leaves #9, #10, #11 to be clarified.")
   tab.click("Save survey")
   tab.click("Inspect")
-  expect totals(tab) == ["4", "310 ft", "1", "7 of 11", "95 ft to watch"]
+  expect totals(tab).summary()
+    == "stretches 4, pairs 1, 7 of 11 placed, 310 ft to repair, 95 ft to watch"
   tab.click("Undo")
-  expect totals(tab)[3] == "10 of 11"
+  expect totals(tab).placed == "10 of 11"
 }
 
 test "a new jump that repeats a finding's station makes it a question" {
@@ -102,7 +104,8 @@ test "a landmark takes its findings with it, and can't be removed while it has a
   tab.type("Station", "15+00")
   tab.click("Save landmark")
   tab.click("Inspect")
-  expect cells(tab, 2)[4..] == ["890 ft", "60 ft", "Watch"]
+  row = cells(tab, 2)
+  expect row.along == "890 ft" and row.length == "60 ft" and row.priority == "Watch"
   tab.click("Open #2")
   tab.click("Delete")
   tab.click("Levee & rules")
@@ -119,7 +122,8 @@ test "a shorter seepage distance parts a pair, and the report says what was used
   expect tab.texts(css(".rule b"))
     == ["0 pairs now.", "1 pair now.", "0 pairs now.", "0 pairs now.", "8 stretches now."]
   tab.click("Report")
-  expect totals(tab) == ["8", "325 ft", "1", "10 of 11", "255 ft to watch"]
+  expect totals(tab).summary()
+    == "stretches 8, pairs 1, 10 of 11 placed, 325 ft to repair, 255 ft to watch"
   expect tab.has_text(css(".method"), "Seepage path, 35 ft; Through opening, 50 ft")
   tab.click("Levee & rules")
   tab.click("Use the sample distances")
@@ -150,5 +154,5 @@ test "a clarified finding whose other place has gone stays held until it's confi
   expect tab.is_visible("Choose which place you mean.")
   tab.click("Reach B")
   tab.click("Save changes")
-  expect cells(tab, 4)[3..5] == ["32+60 to 32+80", "2,460 ft"]
+  expect cells(tab, 4).stations == "32+60 to 32+80" and cells(tab, 4).along == "2,460 ft"
 }

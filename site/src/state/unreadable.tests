@@ -42,7 +42,7 @@ test "an unreadable inspection is offered through changes and reloads, until it'
   expect offered(tab) == ["damaged"]
   confirm_discard(tab, 1)
   tab.reload()
-  expect tab.count(css(".alert")) == 0 and totals(tab)[3] == "11 of 12"
+  expect tab.count(css(".alert")) == 0 and totals(tab).placed == "11 of 12"
 }
 
 // Texts that a careless copy would trim, mend or take for nothing.
@@ -115,7 +115,7 @@ test "with no room for a copy, a change doesn't replace the text, and discarding
   expect offered(tab) == ["damaged"] and tab.stored(:unsent, "inspection") == "damaged"
   tab.set_storage_full(false)
   confirm_discard(tab, 1)
-  expect offered(tab).is_empty() and totals(tab)[3] == "11 of 12"
+  expect offered(tab).is_empty() and totals(tab).placed == "11 of 12"
   add_finding(tab)
   expect stored(tab).findings.size == 13
   tab.reload()

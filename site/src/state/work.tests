@@ -13,7 +13,7 @@ test "a saved finding is kept where a crash can't take it" {
   tab.click("Add finding")
   expect stored(tab).findings.size == 12
   tab.reload()
-  expect totals(tab)[3] == "11 of 12"
+  expect totals(tab).placed == "11 of 12"
 }
 
 test "an inspection that an earlier version of the page saved is carried on" {
@@ -22,11 +22,12 @@ test "an inspection that an earlier version of the page saved is carried on" {
   tab = open_blank_tab()
   tab.store(:local, "inspection", json.encode(earlier))
   tab.visit("/")
-  expect totals(tab)[3] == "9 of 10"
+  expect totals(tab).placed == "9 of 10"
   type_place(tab, "12+00", "5")
   tab.click("Add finding")
   tab.reload()
-  expect totals(tab) == ["7", "325 ft", "1", "10 of 11", "230 ft to watch"]
+  expect totals(tab).summary()
+    == "stretches 7, pairs 1, 10 of 11 placed, 325 ft to repair, 230 ft to watch"
 }
 
 test "Undo in a tab that was asleep doesn't erase what another tab saved meanwhile" {
@@ -72,7 +73,7 @@ test "adding a note in one tab doesn't turn another tab's boil back into damp gr
   second.type("Condition", "Boil carrying soil (Emergency)")
   second.click("Save changes")
   first.click("Save changes")
-  expect cells(second, 11)[6] == "Emergency"
+  expect cells(second, 11).priority == "Emergency"
 }
 
 // The forms that keep what's typed until a button saves it.

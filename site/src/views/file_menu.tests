@@ -9,14 +9,15 @@ with test_tabs
 test "a new inspection keeps the levee, and each screen copes with no findings" {
   tab = open_tab("/")
   choose(tab, "New inspection of this levee")
-  expect totals(tab) == ["0", "0 ft", "0", "0 of 0", "0 ft to watch"]
+  expect totals(tab).summary()
+    == "stretches 0, pairs 0, 0 of 0 placed, 0 ft to repair, 0 ft to watch"
   expect tab.is_visible("No findings yet. Record the first one in the form.")
   tab.click("Report")
   expect tab.is_visible("No findings have been placed, so there are no stretches.")
   tab.click("Inspect")
   type_place(tab, "60+00", "5")
   tab.click("Add finding")
-  expect cells(tab, 1)[4] == "5,000 ft"
+  expect cells(tab, 1).along == "5,000 ft"
 }
 
 test "work isn't replaced without asking, and Undo brings it back" {
@@ -25,14 +26,14 @@ test "work isn't replaced without asking, and Undo brings it back" {
   tab.click("Add finding")
   choose(tab, "Set up another levee")
   tab.click("Cancel")
-  expect totals(tab)[3] == "11 of 12"
+  expect totals(tab).placed == "11 of 12"
   choose(tab, "Set up another levee")
   tab.click("Replace")
   expect tab.value("Reach A ends at") == "50+00"
   tab.click("Inspect")
   expect tab.is_disabled("From a landmark")
   tab.click("Undo")
-  expect totals(tab)[3] == "11 of 12"
+  expect totals(tab).placed == "11 of 12"
 }
 
 test "a saved file opens on another device, and a damaged one changes nothing" {
@@ -47,16 +48,18 @@ test "a saved file opens on another device, and a damaged one changes nothing" {
 
   office = open_tab("/", browser: "office")
   open_text(office, text.replace(`"length":5`, `"length":-5`))
-  expect office.has_text(css(".toast"), "Nothing was changed.") and totals(office)[3] == "10 of 11"
+  expect office.has_text(css(".toast"), "Nothing was changed.")
+    and totals(office).placed == "10 of 11"
   office.reload()
   open_text(office, text)
-  expect totals(office) == ["7", "415 ft", "2", "11 of 12", "170 ft to watch"]
+  expect totals(office).summary()
+    == "stretches 7, pairs 2, 11 of 12 placed, 415 ft to repair, 170 ft to watch"
 }
 
 // Opens a file in a browser that has the untouched sample, where nothing is asked first.
 fn expect_refused(tab: BrowserTab, text: Str) {
   open_text(tab, text)
-  expect tab.stored(:unsent, "inspection") is none and totals(tab)[3] == "10 of 11"
+  expect tab.stored(:unsent, "inspection") is none and totals(tab).placed == "10 of 11"
   expect tab.has_text(css(".toast"), "or it's damaged. Nothing was changed.")
   tab.reload()
 }
@@ -105,7 +108,7 @@ test "a file that's saved straight after a new inspection opens, with no finding
   choose(tab, "New inspection of this levee")
   office = open_tab("/", browser: "office")
   open_text(office, saved_text(tab))
-  expect totals(office)[3] == "0 of 0" and stored(office) == stored(tab)
+  expect totals(office).placed == "0 of 0" and stored(office) == stored(tab)
 }
 
 test "the report downloads as a spreadsheet" {

@@ -1,5 +1,7 @@
 import test_tabs { css, open_tab, wait }
-import ../helpers { cells, change_elsewhere, open_follow_up, status_note, statuses }
+import ../helpers {
+  Cells, cells, change_elsewhere, in_row_of, open_follow_up, status_note, statuses,
+}
 import ../rules/examples { press_on }
 import ../rules/sample
 
@@ -8,18 +10,20 @@ with test_tabs
 test "the table gives each finding's place and priority" {
   tab = open_tab("/")
   expect tab.texts(css("tbody tr")).size == 11
-  expect cells(tab, 2) == [
-    "#2",
-    "Soft, damp ground Spongy at the toe after six dry days.",
-    "Landside",
-    "17+90 to 18+50 390 ft downstream of Ferry Road ramp",
-    "790 ft",
-    "60 ft",
-    "Urgent ↑ from Watch",
-  ]
-  expect cells(tab, 5)[3..]
-    == ["To clarify Station 33+10", "", "40 ft", "Emergency at worst, or Routine by itself"]
-  expect cells(tab, 9)[3].starts_with("55+40 to 60+30")
+  expect cells(tab, 2) == Cells {
+    number: "#2",
+    finding: "Soft, damp ground Spongy at the toe after six dry days.",
+    side: "Landside",
+    stations: "17+90 to 18+50 390 ft downstream of Ferry Road ramp",
+    along: "790 ft",
+    length: "60 ft",
+    priority: "Urgent ↑ from Watch",
+  }
+
+  row = cells(tab, 5)
+  expect row.stations == "To clarify Station 33+10" and row.along == "" and row.length == "40 ft"
+  expect row.priority == "Emergency at worst, or Routine by itself"
+  expect cells(tab, 9).stations.starts_with("55+40 to 60+30")
 }
 
 test "the table sorts by distance along the levee, and is searched by what it shows" {
@@ -51,7 +55,9 @@ test "a follow-up's table has statuses, and a closed finding has no place or pri
   expect statuses(tab) == List.filled(11, "Not revisited")
   expect status_note(tab, 1) == "Not revisited last seen May 19, 2026"
   change_elsewhere(tab, true, it => _ = press_on(edit it, 4, :close(:repaired)))
-  expect cells(tab, 4)[3..] == ["Station 32+60 (B)", "", "20 ft", ""]
+  row = cells(tab, 4)
+  expect row.stations == "Station 32+60 (B)" and row.along == "" and row.length == "20 ft"
+  expect row.priority == ""
   expect status_note(tab, 4) == "Closed as Repaired"
   tab.resize(1280, 900)
   expect tab.bounding_box(css("table")).width <= tab.bounding_box(css(".listing")).width
@@ -77,5 +83,5 @@ test "a follow-up is searched by status, and its Status column can be shown" {
   expect statuses(tab) == List.filled(10, "Not revisited")
   tab.click("Columns")
   tab.click(css("label", text: "Status"))
-  expect cells(tab, 1)[7] == "Not revisited"
+  expect tab.texts(in_row_of(1, "> :nth-child(8)")) == ["Not revisited"]
 }
