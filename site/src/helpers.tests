@@ -40,6 +40,20 @@ pub fn type_place(tab: BrowserTab, station: Str, length: Str) {
   tab.type("Length in feet", length)
 }
 
+// Adds a finding through the form. `buttons` are pressed first, such as its kind and its side.
+pub fn add_finding(
+  tab: BrowserTab,
+  station: Str,
+  length: Str,
+  buttons: [Str] = [],
+  condition: Str? = none,
+) {
+  for button in buttons { tab.click(button) }
+  if condition is some(option) { tab.type("Condition", option) }
+  type_place(tab, station, length)
+  tab.click("Add finding")
+}
+
 // One finding's row in the table, with the columns that show at first.
 pub data Cells {
   number: Text,

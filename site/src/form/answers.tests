@@ -1,11 +1,11 @@
 import json
-import test_tabs { BrowserTab, css, open_tab }
+import test_tabs { css, open_tab }
 import ../helpers {
-  answer, by_priority, cells, change_elsewhere, change_field, choose, open_follow_up, open_text,
-  preview, status, status_note, statuses, stored, totals, type_place,
+  add_finding, answer, by_priority, cells, change_elsewhere, change_field, choose, open_follow_up,
+  open_text, preview, status, status_note, statuses, stored, totals, type_place,
 }
 import ../rules/answering
-import ../rules/examples { press_on }
+import ../rules/examples { finding_at, press_on }
 import ../rules/follow_up
 import ../rules/sample
 
@@ -14,8 +14,7 @@ with test_tabs
 test "a finding that isn't revisited is raised like any other, and a raise doesn't make it Worse" {
   set_time_limit(120s)
   tab = open_follow_up()
-  type_place(tab, "23+60", "5")
-  tab.click("Add finding")
+  add_finding(tab, "23+60", "5")
   expect totals(tab).summary()
     == "stretches 6, pairs 3, 11 of 12 placed, 495 ft to repair, 85 ft to watch"
   expect cells(tab, 12).priority == "Urgent ↑ from Watch" and status_note(tab, 12) == "New"
@@ -80,9 +79,7 @@ test "each answer is one step of Undo, along with a note that was typed for it" 
 test "taking back a closure brings back today's boil, and taking that back gives last time's" {
   set_time_limit(120s)
   tab = open_follow_up()
-  tab.click("Open #11")
-  tab.type("Condition", "Boil carrying soil (Emergency)")
-  tab.click("Save changes")
+  change_field(tab, 11, "Condition", "Boil carrying soil (Emergency)")
   answer(tab, 11, "Close as Repaired")
   tab.reload()
   answer(tab, 11, "Take the answer back")
@@ -113,7 +110,8 @@ test "taking back a closure keeps today's length, and an unchanged finding is No
 test "closing saves a boil that was only typed, and taking that back is one more step of Undo" {
   set_time_limit(120s)
   tab = open_follow_up()
-  open_and_edit(tab, 11, [("Condition", "Boil carrying soil (Emergency)")])
+  tab.click("Open #11")
+  tab.type("Condition", "Boil carrying soil (Emergency)")
   tab.click("Close as Repaired")
   expect cells(tab, 11).finding.starts_with("Boil carrying soil") and status(tab, 11) == "Closed"
   expect totals(tab).repair == "415 ft" and totals(tab).watch == "95 ft to watch"
@@ -131,7 +129,9 @@ test "taking an answer back saves a note that was typed, but not a length" {
   set_time_limit(120s)
   tab = open_follow_up()
   change_field(tab, 7, "Length in feet", "60")
-  open_and_edit(tab, 7, [("Length in feet", "200"), ("Note", "Taped")])
+  tab.click("Open #7")
+  tab.type("Length in feet", "200")
+  tab.type("Note", "Taped")
   tab.click("Take the answer back")
   expect cells(tab, 7).length == "120 ft" and status(tab, 7) == "Not revisited"
   expect stored(tab).finding(7)?.note == "Taped" and totals(tab).repair == "415 ft"
@@ -140,23 +140,26 @@ test "taking an answer back saves a note that was typed, but not a length" {
 test "a held finding that fits in none of its places can be confirmed, but not changed" {
   set_time_limit(120s)
   var source = sample.inspection()
-  _ = source.record(Finding { ..source.findings[4], id: 0, condition: :small_holes, length: 3691 })
+  _ = source.record(finding_at(:small_holes, :landside, 3310, 3691))
   tab = open_tab("/")
   open_text(tab, json.encode(source))
   choose(tab, "Follow up this inspection")
   tab.click("Replace")
   answer(tab, 12, "Confirm, no change")
   expect status_note(tab, 12) == "Same" and tab.is_visible("Clarify #12")
-  open_and_edit(tab, 12, [("Not sure yet", ""), ("Note", "Mine")])
+  tab.click("Open #12")
+  tab.click("Not sure yet")
+  tab.type("Note", "Mine")
   tab.click("Save changes")
   expect tab.texts(css(".mistake")) == ["That runs past the end of the levee."]
-  expect stored(tab).finding(12)?.note == source.finding(12)?.note
+  expect stored(tab).finding(12)?.note == ""
 }
 
 test "a closure is refused if another tab takes the finding's place away, but its note is saved" {
   set_time_limit(120s)
   tab = open_follow_up()
-  open_and_edit(tab, 11, [("Note", "Mine")])
+  tab.click("Open #11")
+  tab.type("Note", "Mine")
   change_elsewhere(tab, true, it => it.findings[10].note = "Theirs")
   tab.click("Close as Repaired")
   change_elsewhere(tab, true, it => it.levee.survey.reaches.truncate(2))
@@ -168,7 +171,8 @@ test "a closure is refused if another tab takes the finding's place away, but it
 test "a form that was open before another tab closed a boil doesn't erase it by taking that back" {
   set_time_limit(120s)
   tab = open_follow_up()
-  open_and_edit(tab, 11, [("Note", "Mine")])
+  tab.click("Open #11")
+  tab.type("Note", "Mine")
   boil = Finding { ..stored(tab).findings[10], condition: :boil, carried: none }
   change_elsewhere(tab, true, it => _ = answering.press(edit it, :close(:repaired), boil))
   tab.click("Take the answer back")
@@ -232,13 +236,6 @@ const stays: List<(Int, List<Edit>)> = [
   (5, [("Reach B", "")]),
 ]
 
-fn open_and_edit(tab: BrowserTab, id: Int, edits: [Edit]) {
-  tab.click("Open #{id}")
-  for (target, text) in edits {
-    if text.is_empty() { tab.click(target) } else { tab.type(target, text) }
-  }
-}
-
 test "every answer is disabled just while the form has a new side or position" {
   set_time_limit(180s)
   tab = open_follow_up()
@@ -248,7 +245,11 @@ test "every answer is disabled just while the form has a new side or position" {
 
   for (cases, enabled, reasons) in [(moves, 0, 1), (stays, 3, 0)] {
     for (id, edits) in cases {
-      open_and_edit(tab, id, edits)
+      tab.click("Open #{id}")
+      for (target, text) in edits {
+        if text.is_empty() { tab.click(target) } else { tab.type(target, text) }
+      }
+
       expect tab.count(css(".answers button:enabled")) == enabled
       expect tab.count(css(".answers small"), showing: "an answer can't move a finding") == reasons
       expect tab.count(css(".answers small")) == reasons
@@ -260,7 +261,8 @@ test "every answer is disabled just while the form has a new side or position" {
 test "an answer doesn't move back a finding that another tab moves while a question is open" {
   set_time_limit(120s)
   tab = open_follow_up()
-  open_and_edit(tab, 1, [("Note", "Mine")])
+  tab.click("Open #1")
+  tab.type("Note", "Mine")
   change_elsewhere(tab, true, it => it.findings[0].note = "Theirs")
   tab.click("Confirm, no change")
   change_elsewhere(tab, each(true, false), it => it.findings[0].side = :landside)
@@ -344,8 +346,7 @@ test "the turn isn't lost by recording a finding on the way, or by moving one" {
   tab = open_follow_up()
   tab.click("Open #5")
   tab.click("Cancel")
-  type_place(tab, "12+00", "5")
-  tab.click("Add finding")
+  add_finding(tab, "12+00", "5")
   tab.click("Next downstream: #5")
   tab.click("Reach B")
   tab.click("Confirm, no change")

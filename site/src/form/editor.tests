@@ -1,6 +1,7 @@
 import json
 import test_tabs { css, open_tab }
-import ../helpers { cells, open_text, preview, totals, type_place }
+import ../helpers { add_finding, cells, change_field, open_text, preview, totals, type_place }
+import ../rules/examples { finding_at }
 import ../rules/sample
 
 with test_tabs
@@ -35,9 +36,7 @@ test "a distance from a landmark is converted across a jump" {
 
 test "a finding that overlaps others adds only its new feet" {
   tab = open_tab("/")
-  tab.click("Landside")
-  type_place(tab, "45+50", "70")
-  tab.click("Add finding")
+  add_finding(tab, "45+50", "70", buttons: ["Landside"])
   expect totals(tab).repair == "415 ft" and totals(tab).watch == "185 ft to watch"
   expect tab.is_visible("110 ft of overlap taken out")
 }
@@ -76,7 +75,7 @@ test "Not sure yet refuses a length that fits in none of the station's places" {
 
 test "a file whose held finding fits in none of its places still opens" {
   var source = sample.inspection()
-  _ = source.record(Finding { ..source.findings[4], id: 0, condition: :small_holes, length: 3691 })
+  _ = source.record(finding_at(:small_holes, :landside, 3310, 3691))
   tab = open_tab("/")
   open_text(tab, json.encode(source))
   expect tab.texts(css(".held :is(b, .priority)"))
@@ -102,10 +101,7 @@ test "the gravest conditions are saved as they were chosen, with their own prior
     ("Slide", "Slide into the crown", "Emergency"),
     ("Crack", "Crack toward the crown", "Urgent"),
   ] {
-    tab.click(kind)
-    tab.type("Condition", "{condition} ({priority})")
-    type_place(tab, "12+00", "5")
-    tab.click("Add finding")
+    add_finding(tab, "12+00", "5", buttons: [kind], condition: "{condition} ({priority})")
     row = cells(tab, 12 + index)
     expect row.finding == condition and row.priority == priority
   }
@@ -185,9 +181,7 @@ test "opening a finding asks before it throws away a half-filled form" {
 
 test "the form follows an Undo of the finding that's open in it" {
   tab = open_tab("/")
-  tab.click("Open #3")
-  tab.type("Length in feet", "85")
-  tab.click("Save changes")
+  change_field(tab, 3, "Length in feet", "85")
   tab.click("Open #3")
   tab.click("Undo")
   expect tab.value("Length in feet") == "80"

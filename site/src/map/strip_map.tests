@@ -1,10 +1,10 @@
 import test_tabs { BrowserTab, css }
 import ../helpers { answer, open_follow_up, open_with }
-import ../rules/finding { Condition, Finding, Side }
+import ../rules/examples { finding_at }
+import ../rules/finding { Condition, Side }
 import ../rules/inspection { Inspection }
-import ../rules/levee { Position }
 import ../rules/sample
-import ../rules/survey { Mark, Reach, Survey }
+import ../rules/survey { Reach, Survey }
 
 with test_tabs
 
@@ -13,13 +13,8 @@ fn crowded() -> Inspection {
   survey = Survey { reaches: [Reach { first: 0, last: 105_600 }] }
   var made = Inspection { levee: Levee { name: "Long levee", survey, landmarks: [] } }
   for index in 0..120 {
-    _ = made.record(Finding {
-      id: 0,
-      condition: Condition.all[index * 5 % Condition.all.size],
-      side: Side.all[index % 2],
-      position: :station(Mark { station: index / 2 * 1760 }),
-      length: 40 + index * 37 % 900,
-    })
+    (condition, side) = (Condition.all[index * 5 % Condition.all.size], Side.all[index % 2])
+    _ = made.record(finding_at(condition, side, index / 2 * 1760, 40 + index * 37 % 900))
   }
 
   made
@@ -77,15 +72,9 @@ test "both maps mark just the findings that aren't revisited, and say how" {
 // The sample with a landside boil, which is #12, and small holes that are held at these stations.
 fn with_boil_and_holes(stations: [Int]) -> Inspection {
   var made = sample.inspection()
-  position = Position.station(Mark { station: 5000 })
-  boil = Finding { id: 0, condition: :boil, side: :landside, position, length: 5 }
-  _ = made.record(boil)
+  _ = made.record(finding_at(:boil, :landside, 5000, 5))
   for station in stations {
-    _ = made.record(Finding {
-      ..boil,
-      condition: :small_holes,
-      position: :station(Mark { station }),
-    })
+    _ = made.record(finding_at(:small_holes, :landside, station, 5))
   }
 
   made

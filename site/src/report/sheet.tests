@@ -1,9 +1,9 @@
 import test_tabs { BrowserTab, css, open_tab }
-import ../helpers { by_priority, choose, open_follow_up, open_with, totals, type_place }
-import ../rules/finding { Condition, Finding }
-import ../rules/levee { Position }
+import ../helpers { add_finding, by_priority, choose, open_follow_up, open_with, totals }
+import ../rules/examples { finding_at }
+import ../rules/finding { Condition }
 import ../rules/sample
-import ../rules/survey { Mark, Reach }
+import ../rules/survey { Reach }
 
 with test_tabs
 
@@ -45,17 +45,10 @@ fn card(tab: BrowserTab, number: Int) -> Card {
   Card { heading, priority, lengths }
 }
 
-fn add_finding(tab: BrowserTab, buttons: [Str], condition: Str, station: Str, length: Str) {
-  for button in buttons { tab.click(button) }
-  tab.type("Condition", condition)
-  type_place(tab, station, length)
-  tab.click("Add finding")
-}
-
 // The report, after a finding has been added to the sample through the form.
 fn report_with(buttons: [Str], condition: Str, station: Str, length: Str) -> BrowserTab {
   tab = open_tab("/")
-  add_finding(tab, buttons, condition, station, length)
+  add_finding(tab, station, length, buttons: buttons, condition: condition)
   tab.click("Report")
   tab
 }
@@ -124,7 +117,7 @@ test "a card gives the feet at each of its findings' priorities, worst first" {
   expect by_priority(tab) == "5 ft Emergency, 215 ft Urgent, 200 ft Routine"
 
   tab.click("Inspect")
-  add_finding(tab, ["Slide", "Landside"], "Deep slide (Urgent)", "47+00", "50")
+  add_finding(tab, "47+00", "50", buttons: ["Slide", "Landside"], condition: "Deep slide (Urgent)")
   tab.click("Report")
   expect cards_by_priority(tab) == ["5 ft Emergency, 50 ft Urgent, 200 ft Routine"]
   expect by_priority(tab) == "5 ft Emergency, 265 ft Urgent, 200 ft Routine"
@@ -141,9 +134,15 @@ test "a boil inside Routine damage takes its feet from the Routine, and the meth
 test "a stretch with feet at all four priorities counts each foot once" {
   set_time_limit(120s)
   tab = open_tab("/")
-  add_finding(tab, ["Slide", "Landside"], "Deep slide (Urgent)", "45+00", "60")
-  add_finding(tab, ["Wet ground"], "Boil carrying soil (Emergency)", "45+20", "5")
-  add_finding(tab, ["Wet ground"], "Soft, damp ground (Watch)", "45+90", "100")
+  add_finding(tab, "45+00", "60", buttons: ["Slide", "Landside"], condition: "Deep slide (Urgent)")
+  add_finding(
+    tab,
+    "45+20",
+    "5",
+    buttons: ["Wet ground"],
+    condition: "Boil carrying soil (Emergency)",
+  )
+  add_finding(tab, "45+90", "100", buttons: ["Wet ground"], condition: "Soft, damp ground (Watch)")
   tab.click("Report")
   expect card(tab, 4) == Card {
     heading: "Stretch 4: 44+00 to 46+90",
@@ -181,8 +180,7 @@ test "six figures at each priority fit a phone on both screens, and are printed"
   var source = sample.inspection().start_over(none)
   source.levee.survey.reaches = [Reach { first: 0, last: 900_000 }]
   for index, condition in [Condition.boil, :deep_slide, :slough] {
-    position = Position.station(Mark { station: index * 288_888 })
-    _ = source.record(Finding { id: 0, condition, side: :landside, position, length: 288_888 })
+    _ = source.record(finding_at(condition, :landside, index * 288_888, 288_888))
   }
 
   expected = "288,888 ft Emergency, 288,888 ft Urgent, 288,888 ft Routine"

@@ -2,8 +2,8 @@ import csv
 import json
 import test_tabs { BrowserTab, css }
 import ../helpers {
-  answer, by_priority, cells, change_elsewhere, change_field, choose, open_follow_up, open_text,
-  saved_text, status_note, statuses, totals, type_place,
+  add_finding, answer, by_priority, cells, change_elsewhere, change_field, choose, open_follow_up,
+  open_text, saved_text, status_note, statuses, totals,
 }
 import ../rules/sample
 
@@ -132,10 +132,7 @@ test "a second follow-up drops what was closed, and knows when each finding was 
   answer(tab, 1, "Close as Repaired")
   answer(tab, 2, "Confirm, no change")
   change_field(tab, 6, "Length in feet", "260")
-  tab.click("By station")
-  tab.click("Riverside")
-  type_place(tab, "12+00", "5")
-  tab.click("Add finding")
+  add_finding(tab, "12+00", "5", buttons: ["By station", "Riverside"])
   choose(tab, "Follow up this inspection")
   tab.click("Replace")
   expect tab.count(css(".row-link")) == 11
@@ -145,9 +142,7 @@ test "a second follow-up drops what was closed, and knows when each finding was 
   }
 
   answer(tab, 6, "Confirm, no change")
-  tab.click("By station")
-  type_place(tab, "25+00", "5")
-  tab.click("Add finding")
+  add_finding(tab, "25+00", "5", buttons: ["By station"])
   expect (status_note(tab, 6), status_note(tab, 13)) == ("Same", "New")
   tab.click("Report")
   expect tab.texts(css(".compared")) == [

@@ -1,11 +1,9 @@
-import ../rules/examples { press_on }
+import ../rules/examples { finding_at, press_on }
 import ../rules/finding { Condition }
 import ../rules/follow_up
 import ../rules/invented
-import ../rules/levee { Position }
 import ../rules/model { Model, as_entered, end_labels, levels, own_level, status_of }
 import ../rules/sample
-import ../rules/survey { Mark }
 
 test "the spreadsheet has each stretch, and what's still held" {
   rows = csv.rows(write(sample.inspection()), ',').map(row => row.join(","))
@@ -33,8 +31,7 @@ test "each stretch ends in its feet at all three priorities, and a held finding 
   var source = sample.inspection()
   expect row_ends(source) == ["0,90,0", "0,0,0", "0,20,0", "0,0,200", "0,105,0", "0,0,0", ",,"]
   for (condition, station, length) in [(Condition.boil, 4660, 5), (:deep_slide, 4700, 50)] {
-    position = Position.station(Mark { station })
-    _ = source.record(Finding { id: 0, condition, side: :landside, position, length })
+    _ = source.record(finding_at(condition, :landside, station, length))
   }
 
   expect row_ends(source)[3] == "5,50,200"

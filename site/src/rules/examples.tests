@@ -1,20 +1,19 @@
 // Findings and answers for tests that need no page.
 import ./answering { Button }
-import ./finding { Condition, Finding, Placed, Side }
+import ./finding { Condition, Finding, Length, Placed, Side }
 import ./inspection { Inspection }
 import ./span { Span }
+import ./station { Station }
 import ./survey { Mark }
+
+// A finding at a station, which hasn't been saved.
+pub fn finding_at(condition: Condition, side: Side, station: Station, length: Length) -> Finding {
+  Finding { id: 0, condition, side, position: :station(Mark { station }), length }
+}
 
 // A finding on a levee whose stations are its feet.
 pub fn placed(id: Int, condition: Condition, side: Side, from: Int, to: Int) -> Placed {
-  finding = Finding {
-    id,
-    condition,
-    side,
-    position: :station(Mark { station: from }),
-    length: to - from,
-  }
-
+  finding = Finding { ..finding_at(condition, side, from, to - from), id }
   Placed { finding, span: Span { from, to } }
 }
 

@@ -1,4 +1,5 @@
-import ./survey { Mark, Reach, Survey }
+import ./examples { finding_at }
+import ./survey { Reach, Survey }
 
 const short_levee = Levee {
   name: "Test",
@@ -6,10 +7,7 @@ const short_levee = Levee {
   landmarks: [],
 }
 
-fn crack_at_490(length: Length) -> Finding {
-  position = Position.station(Mark { station: 490 })
-  Finding { id: 1, condition: :open_crack, side: :landside, position, length }
-}
+fn crack_at_490(length: Length) -> Finding { finding_at(:open_crack, :landside, 490, length) }
 
 test "a finding that crosses a jump keeps its real length" {
   expect crack_at_490(30).place_on(short_levee).span == Span { from: 490, to: 520 }

@@ -1,5 +1,5 @@
 import random
-import ./examples { press_on }
+import ./examples { finding_at, press_on }
 import ./finding { Condition, Length, Side }
 import ./inspection { Cover }
 import ./invented
@@ -7,7 +7,6 @@ import ./model { Model, status_of }
 import ./sample
 import ./standing { Standing }
 import ./station { Station }
-import ./survey { Mark }
 
 test "a follow-up of the sample starts with all of its findings, and a fresh cover" {
   (may_19, today) = (time.Date.of(2026, 5, 19), time.Date.of(2026, 6, 2))
@@ -158,8 +157,7 @@ test "the turns go downstream, meet each finding that isn't revisited once, and 
 fn named_for(condition: Condition, side: Side, station: Station, length: Length) -> List<Int> {
   var source = begin(sample.inspection(), none)
   expect press_on(edit source, 3, :confirm) and press_on(edit source, 11, :close(:repaired))
-  entry = Finding { id: 0, condition, side, position: :station(Mark { station }), length }
-  lookalikes(source, entry).map(it => it.id)
+  lookalikes(source, finding_at(condition, side, station, length)).map(it => it.id)
 }
 
 test named_for {

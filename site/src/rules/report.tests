@@ -1,12 +1,12 @@
 import ./crossing { Rule }
+import ./examples { finding_at }
 import ./finding { Condition, Side }
 import ./invented
-import ./levee { Position }
 import ./model { Model, levels }
 import ./priority { repair_priorities }
 import ./sample
 import ./standing { Standing }
-import ./survey { Mark, Reach, Survey }
+import ./survey { Reach, Survey }
 
 fn summary(stretch: Stretch) -> (List<Int>, Text, Int, Int) {
   (
@@ -41,14 +41,7 @@ fn inspection_of(sightings: [Sighting], distances: Distances) -> Inspection {
   survey = Survey { reaches: [Reach { first: 0, last: 700 }] }
   var made = Inspection { levee: Levee { name: "", survey, landmarks: [] }, distances }
   for it in sightings {
-    position = Position.station(Mark { station: it.from })
-    _ = made.record(Finding {
-      id: 0,
-      condition: it.condition,
-      side: it.side,
-      position,
-      length: it.length,
-    })
+    _ = made.record(finding_at(it.condition, it.side, it.from, it.length))
   }
 
   made

@@ -1,5 +1,6 @@
 import random
 import ./crossing { Distances }
+import ./examples { finding_at }
 import ./finding { Condition, Side }
 import ./inspection { Inspection }
 import ./invented
@@ -17,13 +18,7 @@ test "a held finding is rated at each place that it could be, even against anoth
   alone = Report.of(source)
   expect worst_case(alone.held[0], alone) == :routine
 
-  _ = source.record(Finding {
-    ..alone.held[0].finding,
-    id: 0,
-    condition: :small_holes,
-    side: :riverside,
-  })
-
+  _ = source.record(finding_at(:small_holes, :riverside, 3310, 40))
   both = Report.of(source)
   expect both.held.map(it => worst_case(it, both).label) == ["Urgent", "Urgent"]
 }
@@ -32,7 +27,7 @@ test "a held finding is rated at each place that it could be, even against anoth
 const thrice = Survey { reaches: List.filled(3, Reach { first: 0, last: 500 }) }
 
 fn record_at(edit source: Inspection, condition: Condition, side: Side, position: Position) {
-  _ = source.record(Finding { id: 0, condition, side, position, length: 10 })
+  _ = source.record(Finding { ..finding_at(condition, side, 0, 10), position })
 }
 
 test "an emergency shows, whichever of a held finding's places it's at" {

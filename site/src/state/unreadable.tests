@@ -1,14 +1,9 @@
 // A saved inspection that can't be read may be a day's work.
 import random
 import test_tabs { BrowserTab, css, open_tab, wait }
-import ../helpers { stored, totals, type_place }
+import ../helpers { add_finding, stored, totals }
 
 with test_tabs
-
-fn add_finding(tab: BrowserTab) {
-  type_place(tab, "12+00", "5")
-  tab.click("Add finding")
-}
 
 // Downloads each text that the page offers.
 fn offered(tab: BrowserTab) -> List<Text> {
@@ -33,7 +28,7 @@ test "an unreadable inspection is offered through changes and reloads, until it'
   tab = open_tab("/")
   tab.store(each(:unsent, :local), "inspection", "damaged")
   tab.reload()
-  add_finding(tab)
+  add_finding(tab, "12+00", "5")
   tab.reload()
   expect offered(tab) == ["damaged"]
   tab.click("Discard text 1")
@@ -99,7 +94,7 @@ test "what earlier versions of the page set aside is offered too" {
 test "a tab that was asleep offers the damage that it missed, and discards only what it showed" {
   tab = open_tab("/")
   tab.store(:unsent, "inspection", "first", is_heard: false)
-  add_finding(tab)
+  add_finding(tab, "12+00", "5")
   expect offered(tab) == ["first"] and tab.is_enabled("Undo")
   tab.store(:unsent, "inspection", "second", is_heard: false)
   confirm_discard(tab, 1)
@@ -111,12 +106,12 @@ test "with no room for a copy, a change doesn't replace the text, and discarding
   tab.store(:unsent, "inspection", "damaged", is_heard: false)
   tab.set_storage_full(true)
   tab.reload()
-  add_finding(tab)
+  add_finding(tab, "12+00", "5")
   expect offered(tab) == ["damaged"] and tab.stored(:unsent, "inspection") == "damaged"
   tab.set_storage_full(false)
   confirm_discard(tab, 1)
   expect offered(tab).is_empty() and totals(tab).placed == "11 of 12"
-  add_finding(tab)
+  add_finding(tab, "12+00", "5")
   expect stored(tab).findings.size == 13
   tab.reload()
   expect tab.count(css(".alert")) == 0

@@ -2,15 +2,14 @@
 import json
 import random
 import test_tabs { BrowserTab, css, open_blank_tab, open_tab }
-import ../helpers { cells, change_elsewhere, stored, totals, type_place }
+import ../helpers { add_finding, cells, change_elsewhere, stored, totals, type_place }
 
 with test_tabs
 
 // A test can't kill its browser. `:unsent` is the one area whose texts outlast that.
 test "a saved finding is kept where a crash can't take it" {
   tab = open_tab("/")
-  type_place(tab, "12+00", "5")
-  tab.click("Add finding")
+  add_finding(tab, "12+00", "5")
   expect stored(tab).findings.size == 12
   tab.reload()
   expect totals(tab).placed == "11 of 12"
@@ -23,8 +22,7 @@ test "an inspection that an earlier version of the page saved is carried on" {
   tab.store(:local, "inspection", json.encode(earlier))
   tab.visit("/")
   expect totals(tab).placed == "9 of 10"
-  type_place(tab, "12+00", "5")
-  tab.click("Add finding")
+  add_finding(tab, "12+00", "5")
   tab.reload()
   expect totals(tab).summary()
     == "stretches 7, pairs 1, 10 of 11 placed, 325 ft to repair, 230 ft to watch"
@@ -33,8 +31,7 @@ test "an inspection that an earlier version of the page saved is carried on" {
 test "Undo in a tab that was asleep doesn't erase what another tab saved meanwhile" {
   tab = open_tab("/")
   change_elsewhere(tab, false, it => it.findings[10].condition = :boil)
-  type_place(tab, "12+00", "5")
-  tab.click("Add finding")
+  add_finding(tab, "12+00", "5")
   tab.click("Undo")
   expect stored(tab).findings.size == 11 and stored(tab).findings[10].condition == :boil
 }
@@ -208,10 +205,7 @@ test "the browser doesn't ask once what was typed is saved" {
 test "a finding that the browser has no room for isn't called saved, and can still be rescued" {
   tab = open_tab("/")
   tab.set_storage_full(true)
-  for station in ["12+00", "13+00"] {
-    type_place(tab, station, "5")
-    tab.click("Add finding")
-  }
+  for station in ["12+00", "13+00"] { add_finding(tab, station, "5") }
 
   expect not tab.is_visible("Saved #13 Small holes.")
   tab.click("File")

@@ -1,8 +1,10 @@
 import json
 import test_tabs { BrowserTab, css, open_tab }
 import ../helpers {
-  cells, change_elsewhere, choose, open_text, saved_text, status_note, stored, totals, type_place,
+  add_finding, cells, change_elsewhere, choose, open_text, saved_text, status_note, stored, totals,
+  type_place,
 }
+import ../rules/examples { finding_at }
 
 with test_tabs
 
@@ -15,15 +17,13 @@ test "a new inspection keeps the levee, and each screen copes with no findings" 
   tab.click("Report")
   expect tab.is_visible("No findings have been placed, so there are no stretches.")
   tab.click("Inspect")
-  type_place(tab, "60+00", "5")
-  tab.click("Add finding")
+  add_finding(tab, "60+00", "5")
   expect cells(tab, 1).along == "5,000 ft"
 }
 
 test "work isn't replaced without asking, and Undo brings it back" {
   tab = open_tab("/")
-  type_place(tab, "12+00", "5")
-  tab.click("Add finding")
+  add_finding(tab, "12+00", "5")
   choose(tab, "Set up another levee")
   tab.click("Cancel")
   expect totals(tab).placed == "11 of 12"
@@ -39,8 +39,7 @@ test "work isn't replaced without asking, and Undo brings it back" {
 test "a saved file opens on another device, and a damaged one changes nothing" {
   set_time_limit(120s)
   tab = open_tab("/")
-  type_place(tab, "12+00", "5")
-  tab.click("Add finding")
+  add_finding(tab, "12+00", "5")
   choose(tab, "Save to a file")
   saved = tab.downloads()[0]
   expect saved.name == "Cypress Bend Levee 2026-05-19.json"
@@ -156,8 +155,7 @@ test "a follow-up carries what another tab adds while it asks, and is one step o
   tab.click("Cancel")
   expect not stored(tab).is_follow_up()
   choose(tab, "Follow up this inspection")
-  var added = sample.inspection().findings[0]
-  added.id = 0
+  added = finding_at(:small_holes, :riverside, 1720, 30)
   change_elsewhere(tab, each(true, false), it => _ = it.record(added))
   before = stored(tab)
   tab.click("Replace")
