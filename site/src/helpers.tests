@@ -110,6 +110,12 @@ pub fn open_follow_up() -> BrowserTab {
   tab
 }
 
+pub fn open_setup() -> BrowserTab {
+  tab = open_tab("/")
+  tab.click("Levee & rules")
+  tab
+}
+
 // The table's statuses, in order of number.
 pub fn statuses(tab: BrowserTab) -> List<Text> { tab.texts(css("tbody [data-status]")) }
 

@@ -1,8 +1,9 @@
-import json
 import test_tabs { css, open_tab }
-import ../helpers { add_finding, cells, change_field, open_text, preview, totals, type_place }
-import ../rules/examples { finding_at }
-import ../rules/sample
+import ../helpers {
+  add_finding, answer, cells, change_elsewhere, change_field, open_follow_up, preview, status,
+  statuses, stored, totals, type_place,
+}
+import ../rules/examples { press_on }
 
 with test_tabs
 
@@ -71,15 +72,6 @@ test "Not sure yet refuses a length that fits in none of the station's places" {
   tab.type("Length in feet", "3,690")
   tab.click("Add finding")
   expect totals(tab).placed == "10 of 12" and tab.is_visible("Clarify #12")
-}
-
-test "a file whose held finding fits in none of its places still opens" {
-  var source = sample.inspection()
-  _ = source.record(finding_at(:small_holes, :landside, 3310, 3691))
-  tab = open_tab("/")
-  open_text(tab, json.encode(source))
-  expect tab.texts(css(".held :is(b, .priority)"))
-    == ["#5 Clear seepage", "Emergency", "#12 Small holes", "Emergency"]
 }
 
 test "a number at the very jump is offered in both of its reaches" {
@@ -199,4 +191,77 @@ test "the form doesn't say that nothing lines up, when a held finding may" {
   tab.click("Riverside")
   tab.click("Reach A")
   expect preview(tab)[2..] == ["Nothing lines up with it across the levee."]
+}
+
+test "a tab that was asleep can't delete what another tab has since carried" {
+  tab = open_tab("/")
+  tab.click("Open #11")
+  change_elsewhere(tab, false, it => { it = follow_up.begin(it, none) })
+  tab.click("Delete")
+  expect stored(tab).findings.size == 11
+  expect tab.is_visible("#11 has changed in another tab. Look at it again.")
+}
+
+test "the form asks before it reopens a finding that another tab has closed" {
+  set_time_limit(120s)
+  tab = open_follow_up()
+  tab.click("Open #11")
+  tab.type("Length in feet", "90")
+  change_elsewhere(tab, each(true, false), it => _ = press_on(edit it, 11, :close(:repaired)))
+  tab.click("Save changes")
+  tab.click("Don't save")
+  expect status(tab, 11) == "Closed"
+  tab.click("Save changes")
+  tab.click("Save mine")
+  expect status(tab, 11) == "Worse"
+}
+
+test "on a phone, the findings are answered in turn without scrolling, and one can be passed over" {
+  set_time_limit(180s)
+  tab = open_follow_up()
+  tab.resize(360, 640)
+
+  // #5 could be in Reach A, which is upstream of #4.
+  for id in [1, 2, 3, 5, 4, 6, 7, 8, 9, 10, 11] {
+    tab.click("Next downstream: #{id}")
+    expect tab.is_visible("Finding #{id}")
+    if id != 3 { tab.click("Confirm, no change") }
+    button = tab.bounding_box(css("#in-turn button"))
+    expect 0.0 <= button.y <= 640.0 - button.height
+  }
+
+  expect tab.is_visible("1 to revisit")
+  tab.click("Next downstream: #3")
+  expect not tab.overflows_horizontally(css("html"))
+  tab.click("Close as No longer found")
+  expect tab.texts(css("#in-turn")) == ["Nothing is left to revisit."]
+}
+
+test "the turn isn't lost by recording a finding on the way, or by moving one" {
+  set_time_limit(120s)
+  tab = open_follow_up()
+  tab.click("Open #5")
+  tab.click("Cancel")
+  add_finding(tab, "12+00", "5")
+  tab.click("Next downstream: #5")
+  tab.click("Reach B")
+  tab.click("Confirm, no change")
+  expect tab.texts(css("#in-turn > *")) == ["10 to revisit", "Next downstream: #4"]
+}
+
+test "the form names a finding that mine may repeat, and only mine can be deleted" {
+  set_time_limit(120s)
+  tab = open_follow_up()
+  expect totals(tab).summary()
+    == "stretches 6, pairs 2, 10 of 11 placed, 415 ft to repair, 165 ft to watch"
+  expect tab.texts(css(".held :is(b, .priority)")) == ["#5 Clear seepage", "Emergency"]
+  type_place(tab, "17+30", "5")
+  expect tab.texts(css(".lookalike"))
+    == ["This may be #1 Small holes, which is Not revisited. If it isn't, add yours."]
+  tab.click("Add finding")
+  expect status(tab, 12) == "New"
+  tab.click("Open #1")
+  expect not tab.is_visible("Delete") and tab.count(css(".lookalike")) == 0
+  answer(tab, 12, "Delete")
+  expect statuses(tab) == List.filled(11, "Not revisited")
 }

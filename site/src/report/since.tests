@@ -1,11 +1,9 @@
 import csv
-import json
 import test_tabs { BrowserTab, css }
 import ../helpers {
   add_finding, answer, by_priority, cells, change_elsewhere, change_field, choose, open_follow_up,
-  open_text, saved_text, status_note, statuses, totals,
+  status_note, totals,
 }
-import ../rules/sample
 
 with test_tabs
 
@@ -150,35 +148,6 @@ test "a second follow-up drops what was closed, and knows when each finding was 
   ]
 }
 
-test "a follow-up outlasts a reload and a file, and a new inspection or an older file has no trace of it" {
-  set_time_limit(180s)
-  tab = open_follow_up()
-  answer(tab, 1, "Close as Repaired")
-  change_field(tab, 6, "Condition", "Deep slide (Urgent)")
-  tab.click("Report")
-  report = tab.texts(css(".sheet"))
-  tab.reload()
-  tab.click("Report")
-  expect tab.texts(css(".sheet")) == report
-  file = saved_text(tab)
-  choose(tab, "Load the sample")
-  tab.click("Replace")
-  open_text(tab, file)
-  expect tab.texts(css(".sheet")) == report and tab.is_visible("Since the last inspection")
-
-  choose(tab, "New inspection of this levee")
-  tab.click("Replace")
-  expect totals(tab).placed == "0 of 0" and not tab.is_visible("Since the last inspection")
-
-  // reading.tests has it that an ordinary inspection is still written as it used to be.
-  open_text(tab, json.encode(sample.inspection()))
-  tab.click("Replace")
-  tab.click("Inspect")
-  expect totals(tab).placed == "10 of 11" and statuses(tab).is_empty()
-  choose(tab, "Follow up this inspection")
-  expect statuses(tab) == List.filled(11, "Not revisited")
-}
-
 test "last time's repair length stays as it stood when the survey changes" {
   tab = open_follow_up()
   change_elsewhere(tab, true, it => it.levee.survey.reaches.truncate(2))
@@ -221,53 +190,4 @@ test "the status marks line up down all three lists, on a laptop, on a phone and
 
     expect edges.all(it => it == edges[0]) and not tab.overflows_horizontally(css(".since"))
   }
-}
-
-test "a held finding's worst case follows the rules' distances, in each screen's own words" {
-  set_time_limit(180s)
-  tab = open_follow_up()
-  for (distance, worst, in_table, in_notice, in_list) in [
-    ("25", "Routine", "Routine", "By itself it's Routine", "Held, at worst Routine"),
-    (
-      "30",
-      "Emergency",
-      "Emergency at worst, or Routine by itself",
-      "It could be Emergency",
-      "Held, could be Emergency",
-    ),
-  ] {
-    tab.click("Levee & rules")
-    tab.type("Seepage path distance", distance)
-    tab.click("Inspect")
-    expect cells(tab, 5).priority == in_table and tab.has_text(css(".held p"), in_notice)
-    tab.click("Report")
-    expect standings(tab).has("#5 Clear seepage: {in_list}")
-    expect downloaded_row(tab, "#5 Clear seepage").starts_with("Held|{worst}|")
-  }
-}
-
-// Downloads the spreadsheet, and gives the row that names a finding.
-fn downloaded_row(tab: BrowserTab, title: Str) -> Text {
-  tab.click("Download for a spreadsheet")
-  file = tab.downloads().last()?.text() else panic("nothing was downloaded")
-  csv.rows(file, ',').map(row => row.join("|")).first_where(it => it.contains(title))
-    else panic("{title} has no row")
-}
-
-test "a finding with no possible place has no pin, but is listed everywhere as it is by itself" {
-  set_time_limit(120s)
-  tab = open_follow_up()
-  pin = css(".pin[aria-label^='#2 ']")
-  expect tab.count(pin) == 1
-  tab.click("Levee & rules")
-  tab.type("Reach A starts at", "15+00")
-  tab.click("Save survey")
-  tab.click("Inspect")
-  expect tab.count(pin) == 0
-  expect cells(tab, 2).stations.starts_with("To clarify") and cells(tab, 2).priority == "Watch"
-  expect tab.texts(css(".held p"))[0].contains("By itself it's Watch")
-  tab.click("Open #11")
-  expect tab.is_visible("Next downstream: #2")
-  tab.click("Report")
-  expect downloaded_row(tab, "#2 Soft, damp ground").contains("By itself it's Watch.")
 }

@@ -1,3 +1,4 @@
+import test_tabs { open_tab }
 import ../rules/examples { finding_at, press_on }
 import ../rules/finding { Condition }
 import ../rules/follow_up
@@ -92,4 +93,11 @@ test "the file reads back as the slow model's report" (seed: u64) {
   expect lines[lines.size - expected.closed.size..].map(row => row[..9].join("|"))
     == expected.closed.map(it => "Closed||||||||{expected_name(it, times)}")
   for row in lines[1 + expected.groups.size..] { expect row[10..].join("|") == "||" }
+}
+
+test "the report downloads as a spreadsheet" with test_tabs {
+  tab = open_tab("/")
+  tab.click("Report")
+  tab.click("Download for a spreadsheet")
+  expect tab.downloads()[0].text().lines()[2].starts_with(`"2","Watch","23+50","24+30"`)
 }

@@ -116,3 +116,10 @@ test "with no room for a copy, a change doesn't replace the text, and discarding
   tab.reload()
   expect tab.count(css(".alert")) == 0
 }
+
+test "saved work that can't be read is owned up to" {
+  tab = open_tab("/")
+  tab.store(each(:unsent, :local), "inspection", "damaged")
+  tab.reload()
+  expect tab.has_text(css(".alert"), "couldn't be read")
+}

@@ -242,3 +242,23 @@ test "a tab that was asleep can't remove a landmark that another tab has since m
   tab.click("Remove Ferry Road ramp")
   expect stored(tab).levee.landmarks.size == 4 and tab.is_disabled("Remove Ferry Road ramp")
 }
+
+test "two tabs share the inspection, and neither undoes or overwrites the other's work" {
+  set_time_limit(120s)
+  (first, second) = (open_tab("/"), open_tab("/"))
+  type_place(first, "12+00", "5")
+  type_place(second, "13+00", "7")
+  first.click("Add finding")
+  second.click("Add finding")
+  expect totals(first).summary()
+      == "stretches 8, pairs 2, 12 of 13 placed, 415 ft to repair, 177 ft to watch"
+    and first.is_disabled("Undo")
+
+  // The first tab is in the middle of changing #12 when the second deletes it.
+  first.click("Open #12")
+  first.type("Length in feet", "9")
+  second.click("Open #12")
+  second.click("Delete")
+  first.click("Add finding")
+  expect cells(second, 14).length == "9 ft"
+}

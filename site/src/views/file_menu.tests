@@ -1,8 +1,8 @@
 import json
 import test_tabs { BrowserTab, css, open_tab }
 import ../helpers {
-  add_finding, cells, change_elsewhere, choose, open_text, saved_text, status_note, stored, totals,
-  type_place,
+  add_finding, answer, cells, change_elsewhere, change_field, choose, open_follow_up, open_text,
+  saved_text, status_note, statuses, stored, totals, type_place,
 }
 import ../rules/examples { finding_at }
 
@@ -110,20 +110,6 @@ test "a file that's saved straight after a new inspection opens, with no finding
   expect totals(office).placed == "0 of 0" and stored(office) == stored(tab)
 }
 
-test "the report downloads as a spreadsheet" {
-  tab = open_tab("/")
-  tab.click("Report")
-  tab.click("Download for a spreadsheet")
-  expect tab.downloads()[0].text().lines()[2].starts_with(`"2","Watch","23+50","24+30"`)
-}
-
-test "saved work that can't be read is owned up to" {
-  tab = open_tab("/")
-  tab.store(each(:unsent, :local), "inspection", "damaged")
-  tab.reload()
-  expect tab.has_text(css(".alert"), "couldn't be read")
-}
-
 test "nothing that was being typed about the old levee is carried over to a new one" {
   tab = open_tab("/")
   type_place(tab, "12+00", "5")
@@ -162,4 +148,42 @@ test "a follow-up carries what another tab adds while it asks, and is one step o
   expect status_note(tab, 12) == "Not revisited last seen in an undated inspection"
   tab.click("Undo")
   expect stored(tab) == before
+}
+
+test "a file whose held finding fits in none of its places still opens" {
+  var source = sample.inspection()
+  _ = source.record(finding_at(:small_holes, :landside, 3310, 3691))
+  tab = open_tab("/")
+  open_text(tab, json.encode(source))
+  expect tab.texts(css(".held :is(b, .priority)"))
+    == ["#5 Clear seepage", "Emergency", "#12 Small holes", "Emergency"]
+}
+
+test "a follow-up outlasts a reload and a file, and a new inspection or an older file has no trace of it" {
+  set_time_limit(180s)
+  tab = open_follow_up()
+  answer(tab, 1, "Close as Repaired")
+  change_field(tab, 6, "Condition", "Deep slide (Urgent)")
+  tab.click("Report")
+  report = tab.texts(css(".sheet"))
+  tab.reload()
+  tab.click("Report")
+  expect tab.texts(css(".sheet")) == report
+  file = saved_text(tab)
+  choose(tab, "Load the sample")
+  tab.click("Replace")
+  open_text(tab, file)
+  expect tab.texts(css(".sheet")) == report and tab.is_visible("Since the last inspection")
+
+  choose(tab, "New inspection of this levee")
+  tab.click("Replace")
+  expect totals(tab).placed == "0 of 0" and not tab.is_visible("Since the last inspection")
+
+  // reading.tests has it that an ordinary inspection is still written as it used to be.
+  open_text(tab, json.encode(sample.inspection()))
+  tab.click("Replace")
+  tab.click("Inspect")
+  expect totals(tab).placed == "10 of 11" and statuses(tab).is_empty()
+  choose(tab, "Follow up this inspection")
+  expect statuses(tab) == List.filled(11, "Not revisited")
 }
