@@ -99,9 +99,9 @@ fn expect_card(tab: BrowserTab, number: Int, group: Group, ground: Levee) {
 
   expect tab.count(css("{card} .through")) == group.pairs.size
   expect tab.texts(css("{card} li")) == group.spots.map(it => {
-    (entry, own) = (it.finding, own_level(it.finding))
+    (finding, own) = (it.finding, own_level(it.finding))
     raise = if it.level > own { ", raised from {levels[own]}" } else { "" }
-    "#{entry.id} {entry.condition.label}, {entry.side.name}, {stations(ground, it.from, it.to)}, {feet(entry.length)}. {levels[it.level]}{raise}."
+    "#{finding.id} {finding.condition.label}, {finding.side.name}, {stations(ground, it.from, it.to)}, {feet(finding.length)}. {levels[it.level]}{raise}."
   })
 }
 
@@ -147,14 +147,14 @@ test "the inspector's table and map say what the slow model does" {
   expect_held(tab, expected, source.levee)
   expect tab.count(css("tbody tr")) == source.findings.size
   for it in expected.spots() {
-    (entry, own, level) = (it.finding, own_level(it.finding), levels[it.level])
-    row = cells(tab, entry.id)
-    expect row.side == entry.side.label
+    (finding, own, level) = (it.finding, own_level(it.finding), levels[it.level])
+    row = cells(tab, finding.id)
+    expect row.side == finding.side.label
       and row.stations.starts_with(stations(source.levee, it.from, it.to))
     raise = if it.level > own { " ↑ from {levels[own]}" } else { "" }
-    expect row.along == feet(it.from) and row.length == feet(entry.length)
+    expect row.along == feet(it.from) and row.length == feet(finding.length)
     expect row.priority == "{level}{raise}"
-    expect tab.is_visible("#{entry.id} {entry.condition.label}, {level}")
+    expect tab.is_visible("#{finding.id} {finding.condition.label}, {level}")
   }
 
   for it in expected.waiting {
@@ -195,27 +195,27 @@ test "the form's preview of a finding agrees with the report" {
 const statuses: List<Text> = ["New", "Not revisited", "Same", "Better", "Worse", "Closed"]
 
 // Of the invented inspections that are followed up, only the one on June 1 has a date.
-fn status_note(entry: Finding) -> Text {
-  last = entry.carried else return "New"
-  match status_of(entry)[..] {
+fn status_note(finding: Finding) -> Text {
+  last = finding.carried else return "New"
+  match status_of(finding)[..] {
     "Same" => "Same"
     "Closed" if last.answer == :closed(:repaired) => "Closed as Repaired"
     "Closed" => "Closed as No longer found"
     "Not revisited" if last.last_seen == time.Date.of(2026, 6, 1) =>
       "Not revisited last seen Jun 1, 2026"
     "Not revisited" => "Not revisited last seen in an undated inspection"
-    else => "{status_of(entry)} was {last.condition.label}, {feet(last.length)}"
+    else => "{status_of(finding)} was {last.condition.label}, {feet(last.length)}"
   }
 }
 
-fn standing(entry: Finding, expected: Model) -> Text? {
-  if expected.spots().first_where(it => it.finding == entry) is some(spot) {
+fn standing(finding: Finding, expected: Model) -> Text? {
+  if expected.spots().first_where(it => it.finding == finding) is some(spot) {
     return levels[spot.level]
   }
 
-  held = try expected.waiting.first_where(it => it.finding == entry)
-  if held.spots.is_empty() { return "Held, by itself {levels[own_level(entry)]}" }
-  "Held, {if held.worst > own_level(entry) { "could be" } else { "at worst" }} {levels[held.worst]}"
+  held = try expected.waiting.first_where(it => it.finding == finding)
+  if held.spots.is_empty() { return "Held, by itself {levels[own_level(finding)]}" }
+  "Held, {if held.worst > own_level(finding) { "could be" } else { "at worst" }} {levels[held.worst]}"
 }
 
 test "a follow-up's screens say what the slow model does" {

@@ -17,19 +17,19 @@ pub fn stations(span: Span, line: Survey) -> Text {
   "{line.label(span.from)} to {line.label(span.to, facing: :back)}"
 }
 
-pub fn title(entry: Finding) -> Text { "#{entry.id} {entry.condition.label}" }
+pub fn title(finding: Finding) -> Text { "#{finding.id} {finding.condition.label}" }
 
-pub fn title_with_status(entry: Finding, source: Inspection) -> Text {
-  if source.is_follow_up() { "{title(entry)} ({entry.status().label})" } else { title(entry) }
+pub fn title_with_status(finding: Finding, source: Inspection) -> Text {
+  if source.is_follow_up() { "{title(finding)} ({finding.status().label})" } else { title(finding) }
 }
 
 // What goes after a finding's status, if anything does.
-pub fn status_detail(entry: Finding) -> Text? {
-  last = try entry.carried
+pub fn status_detail(finding: Finding) -> Text? {
+  last = try finding.carried
   match last.answer {
     :not_yet =>
       "last seen {last.last_seen.map(it => locale.date(it)) else "in an undated inspection"}"
-    :revisited if entry.status() == :same => none
+    :revisited if finding.status() == :same => none
     :revisited => "was {last.condition.label}, {feet(last.length)}"
     :closed(reason) => "as {reason.label}"
   }
@@ -54,13 +54,13 @@ pub fn position_with_reach(given: Position, ground: Levee) -> Text {
   "Station {line.label(foot, facing: if line.station_at(foot, :back) == mark.station { :back } else { :ahead })}"
 }
 
-pub fn whereabouts(entry: Finding, ground: Levee) -> Text {
-  "{entry.side.name}, {position_with_reach(entry.position, ground)}, {feet(entry.length)}"
+pub fn whereabouts(finding: Finding, ground: Levee) -> Text {
+  "{finding.side.name}, {position_with_reach(finding.position, ground)}, {feet(finding.length)}"
 }
 
 // A finding's side, position and length, as they were given.
-pub fn as_given(entry: Finding, ground: Levee) -> Text {
-  "{entry.side.label}, {position(entry.position, ground)}, {feet(entry.length)} long"
+pub fn as_given(finding: Finding, ground: Levee) -> Text {
+  "{finding.side.label}, {position(finding.position, ground)}, {feet(finding.length)} long"
 }
 
 // Where a foot is from the nearest landmark, for someone who has to find it on the ground.

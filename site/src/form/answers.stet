@@ -19,7 +19,7 @@ pub view Answers(saved: Finding, ground: Levee, typed: Draft, on.answer: Button)
     <p>
       <b>{saved.condition.label}</b>
       ", {wording.whereabouts(saved, ground)}. {saved.note}"
-      <StatusNote entry={saved}/>
+      <StatusNote finding={saved}/>
     </p>
     if status == :not_revisited {
       <button

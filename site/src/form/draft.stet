@@ -47,16 +47,16 @@ pub data Draft {
   note: Text = "",
 }
 
-pub fn Draft.of(entry: Finding) -> Draft {
+pub fn Draft.of(finding: Finding) -> Draft {
   draft = Draft {
-    id: entry.id,
-    condition: entry.condition,
-    side: entry.side,
-    length: "{entry.length}",
-    note: entry.note,
+    id: finding.id,
+    condition: finding.condition,
+    side: finding.side,
+    length: "{finding.length}",
+    note: finding.note,
   }
 
-  match entry.position {
+  match finding.position {
     :station(mark) => Draft { ..draft, station: StationDraft.of(mark) }
     :landmark(id, feet, direction) => Draft {
       ..draft,
@@ -132,8 +132,8 @@ pub fn Draft.sketch(self, ground: Levee) -> Finding {
 }
 
 // Whether a finding is just what was entered. So the form makes no choice of place by itself.
-spec fn Draft.describes(self, entry: Finding) -> Bool {
-  is_as_given = match entry.position {
+spec fn Draft.describes(self, finding: Finding) -> Bool {
+  is_as_given = match finding.position {
     :station(mark) => @method == :station
       and station.read(@station.text) == mark.station
       and mark.chosen == @station.chosen
@@ -144,13 +144,13 @@ spec fn Draft.describes(self, entry: Finding) -> Bool {
   }
 
   is_as_given
-    and (entry.id, entry.condition, entry.side) == (@id, @condition, @side)
-    and read_feet(@length) == entry.length
+    and (finding.id, finding.condition, finding.side) == (@id, @condition, @side)
+    and read_feet(@length) == finding.length
 }
 
-spec fn could_fit(entry: Finding, ground: Levee) -> Bool {
+spec fn could_fit(finding: Finding, ground: Levee) -> Bool {
   any foot: Int {
-    ground.might_be_at(entry.position, foot) and foot + entry.length <= ground.survey.length()
+    ground.might_be_at(finding.position, foot) and foot + finding.length <= ground.survey.length()
   }
 }
 
@@ -166,23 +166,23 @@ pub fn Draft.read(self, ground: Levee) -> Finding {
   claim if succeeds { could_fit(result, ground) }
 
   // The form takes any finding that has a place.
-  claim every entry: Finding {
+  claim every finding: Finding {
     every foot: Int {
-      if @describes(entry) and entry.lies_at(ground, foot) { succeeds }
+      if @describes(finding) and finding.lies_at(ground, foot) { succeeds }
     }
   }
 
   // It also takes one that could have a place, if the inspector is unsure of its station.
-  claim every entry: Finding {
-    if @is_unsure and @method == :station and @describes(entry) and could_fit(entry, ground) {
+  claim every finding: Finding {
+    if @is_unsure and @method == :station and @describes(finding) and could_fit(finding, ground) {
       succeeds
     }
   }
 
-  entry = @sketch(ground)
-  _ = entry.place_on(ground) catch problem {
+  finding = @sketch(ground)
+  _ = finding.place_on(ground) catch problem {
     if not (problem is :unclear(_, _) and @is_unsure) { fail @explain(problem, ground) }
-    if entry.candidates_on(ground).all(it => it.span.to > ground.survey.length()) {
+    if finding.candidates_on(ground).all(it => it.span.to > ground.survey.length()) {
       fail Mistake { field: :length, message: wording.problem(:off_the_levee, ground.survey) }
     }
   }
@@ -195,7 +195,7 @@ pub fn Draft.read(self, ground: Levee) -> Finding {
     }
   }
 
-  entry
+  finding
 }
 
 pub fn Draft.mistake(self, ground: Levee) -> Mistake? {

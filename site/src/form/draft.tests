@@ -33,8 +33,8 @@ test "an unclear station is refused, unless the inspector says that they're unsu
 
 test "opening a finding and saving it changes nothing" {
   source = sample.inspection()
-  for entry in source.findings {
-    expect Draft { ..Draft.of(entry), is_unsure: true }.read(source.levee) == entry
+  for finding in source.findings {
+    expect Draft { ..Draft.of(finding), is_unsure: true }.read(source.levee) == finding
   }
 }
 

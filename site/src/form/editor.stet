@@ -15,19 +15,19 @@ import ./draft { Draft, Mistake, StationDraft }
 import ./fields { Fields }
 import ./preview { Preview }
 
-var entry = Draft {}
+var draft = Draft {}
 var as_opened = Draft {}
 var was_sent = false
 
 // How far down the levee the inspector has come: to the carried finding that was last opened.
 var reached: Turn = (0, 0)
 
-pub live open_id = @entry.id
-live shown = work.current.finding(@entry.id)
+pub live open_id = @draft.id
+live shown = work.current.finding(@draft.id)
 live is_closed = @shown?.status() == :closed
 
 // On a new finding, a choice of kind or side isn't worth asking about.
-pub live has_unsaved_work = @entry != @as_opened and (@entry.id != 0 or @entry.has_text())
+pub live has_unsaved_work = @draft != @as_opened and (@draft.id != 0 or @draft.has_text())
 
 // A closed finding isn't edited. If it's closed from elsewhere, what was typed stays in sight.
 pub live is_locked = @is_closed and not @has_unsaved_work
@@ -36,16 +36,16 @@ pub live is_locked = @is_closed and not @has_unsaved_work
 pub live preview: Rated? = if @is_closed {
   none
 } else {
-  rate_draft(@entry.sketch(work.levee).place_on(work.levee)) catch _ { none }
+  rate_draft(@draft.sketch(work.levee).place_on(work.levee)) catch _ { none }
 }
 
-live repeated: List<Finding> = if @entry.id != 0 {
+live repeated: List<Finding> = if @draft.id != 0 {
   []
 } else {
-  lookalikes(work.current, @entry.sketch(work.levee)) catch _ { [] }
+  lookalikes(work.current, @draft.sketch(work.levee)) catch _ { [] }
 }
 
-live mistake: Mistake? = match @entry.mistake(work.levee) {
+live mistake: Mistake? = match @draft.mistake(work.levee) {
   some(it) if @was_sent or not it.is_unfinished => it
   else => none
 }
@@ -56,19 +56,19 @@ fn rate_draft(placed: Placed) -> Rated {
   rate(placed, others, work.current.distances)
 }
 
-fn start(next: Draft) { (@entry, @as_opened, @was_sent) = (next, next, false) }
+fn start(next: Draft) { (@draft, @as_opened, @was_sent) = (next, next, false) }
 
 pub fn reset() {
   start(Draft {})
   @reached = (0, 0)
 }
 
-pub fn close() { start(@entry.next()) }
+pub fn close() { start(@draft.next()) }
 
 pub action open(id: Int) {
   skip if running
 
-  if id != @entry.id and @has_unsaved_work {
+  if id != @draft.id and @has_unsaved_work {
     question = "Discard what you've typed in the form?"
     if not await dialog.confirm(
       question,
@@ -80,7 +80,7 @@ pub action open(id: Int) {
     }
   }
 
-  if id != @entry.id { start(Draft.of(work.current.finding(id) else return)) }
+  if id != @draft.id { start(Draft.of(work.current.finding(id) else return)) }
   if @shown is some(it) and it.status() != :new { @reached = turn_of(it, work.levee) }
   Window.focus("editor-title")
 }
@@ -90,21 +90,21 @@ pub fn point_at(side: Side, foot: Int) {
   // A closed finding can't be moved, so the click is for a new one.
   if @is_locked { close() }
   station = StationDraft.of(work.survey.mark_at(foot))
-  pointed = Draft { ..@entry, side, method: :station, station, is_unsure: false }
+  pointed = Draft { ..@draft, side, method: :station, station, is_unsure: false }
 
   // A click that only just missed a pin shouldn't be guarded as if it were work.
-  if @entry.id == 0 and not @has_unsaved_work { start(pointed) } else { @entry = pointed }
+  if @draft.id == 0 and not @has_unsaved_work { start(pointed) } else { @draft = pointed }
 }
 
 // The open finding can be changed or deleted by Undo, or from another tab. The form follows it,
 // unless that would lose something typed.
 task follow_saved_finding {
-  run while @entry.id != 0
-  restart on work.current.finding(@entry.id)
+  run while @draft.id != 0
+  restart on work.current.finding(@draft.id)
 
-  match work.current.finding(@entry.id) {
+  match work.current.finding(@draft.id) {
     some(saved) => if not @has_unsaved_work { start(Draft.of(saved)) }
-    none => if @has_unsaved_work { @entry.id = 0 } else { close() }
+    none => if @has_unsaved_work { @draft.id = 0 } else { close() }
   }
 }
 
@@ -120,7 +120,7 @@ fn refuse(id: Int) {
 }
 
 fn delete() {
-  id = @entry.id
+  id = @draft.id
   work.change(it => it.delete(id))
   if work.current.finding(id) is not none { return refuse(id) }
   close()
@@ -130,7 +130,7 @@ fn delete() {
 // It's none if the form has a mistake, or the person would rather keep a change made elsewhere.
 fn finding_to_save() -> Finding? {
   source = work.latest()
-  found = @entry.read(source.levee) catch it {
+  found = @draft.read(source.levee) catch it {
     @was_sent = true
     Window.focus("field-{it.field.name}")
     return none
@@ -164,7 +164,7 @@ action save() {
 action answer(button: Button) {
   skip if running
 
-  (id, as_seen) = (@entry.id, @shown)
+  (id, as_seen) = (@draft.id, @shown)
   if work.latest().finding(id) != as_seen { return refuse(id) }
   typed = (if @has_unsaved_work { await finding_to_save() } else { as_seen }) else return
   if work.change(it => answering.press(edit it, button, typed)) { finish(id) } else { refuse(id) }
@@ -190,13 +190,13 @@ pub view Editor() {
   <form id="editor" class="panel" aria-labelledby="editor-title" on.submit={save()}>
     if work.is_follow_up { <InTurn/> }
     <h2 id="editor-title" tabindex="-1">
-      if @entry.id == 0 { "Record a finding" } else { "Finding #{@entry.id}" }
+      if @draft.id == 0 { "Record a finding" } else { "Finding #{@draft.id}" }
     </h2>
     if @shown is some(saved) {
-      <Answers saved={saved} ground={work.levee} typed={@entry} on.answer={answer(value)}/>
+      <Answers saved={saved} ground={work.levee} typed={@draft} on.answer={answer(value)}/>
     }
     if not @is_locked {
-      <Fields entry={edit @entry} ground={work.levee} mistake={@mistake}/>
+      <Fields draft={edit @draft} ground={work.levee} mistake={@mistake}/>
     }
     <div aria-live="polite">
       for it in @repeated {
@@ -209,12 +209,12 @@ pub view Editor() {
           rated={rated}
           held_across={work.report.held_across_from(rated.placed)}
           ground={work.levee}
-          has_length={@entry.read_length() is not none}
+          has_length={@draft.read_length() is not none}
         />
       }
     </div>
     <footer>
-      if @entry.id == 0 {
+      if @draft.id == 0 {
         <button class="primary">"Add finding"</button>
         <button type="button" class="ghost" on.click={close()}>"Clear"</button>
       } else {

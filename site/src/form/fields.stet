@@ -5,28 +5,28 @@ import ../views/symbols { KindIcon }
 import ./draft { Draft, Field, Mistake }
 import ./station_field { StationInput, WhichPlace }
 
-pub view Fields(edit entry: Draft, ground: Levee, mistake: Mistake?) {
+pub view Fields(edit draft: Draft, ground: Levee, mistake: Mistake?) {
   <div class="kinds" role="group" aria-label="Kind of finding">
     for kind in Kind.all {
       <button
         type="button"
-        aria-pressed={@entry.condition.kind == kind}
-        on.click={if @entry.condition.kind != kind { @entry.choose_kind(kind) }}
+        aria-pressed={@draft.condition.kind == kind}
+        on.click={if @draft.condition.kind != kind { @draft.choose_kind(kind) }}
       >
         <KindIcon kind={kind}/>{kind.label}
       </button>
     }
   </div>
-  <select aria-label="Condition" value={edit @entry.condition}>
+  <select aria-label="Condition" value={edit @draft.condition}>
     for it in Condition.all {
-      if it.kind == @entry.condition.kind {
+      if it.kind == @draft.condition.kind {
         <option value={it.name}>"{it.label} ({it.priority.label})"</option>
       }
     }
   </select>
   <div class="segmented" role="group" aria-label="Side">
     for side in Side.all {
-      <button type="button" aria-pressed={@entry.side == side} on.click={@entry.side = side}>
+      <button type="button" aria-pressed={@draft.side == side} on.click={@draft.side = side}>
         {side.label}
       </button>
     }
@@ -34,32 +34,32 @@ pub view Fields(edit entry: Draft, ground: Levee, mistake: Mistake?) {
   <div class="segmented" role="group" aria-label="How the position is given">
     <button
       type="button"
-      aria-pressed={@entry.method == :station}
-      on.click={@entry.method = :station}
+      aria-pressed={@draft.method == :station}
+      on.click={@draft.method = :station}
     >
       "By station"
     </button>
     <button
       type="button"
-      aria-pressed={@entry.method == :landmark}
+      aria-pressed={@draft.method == :landmark}
       disabled={ground.landmarks.is_empty()}
-      on.click={@entry.method = :landmark}
+      on.click={@draft.method = :landmark}
     >
       "From a landmark"
     </button>
   </div>
-  if @entry.method == :landmark {
-    <FromLandmark entry={edit @entry} ground={ground} mistake={mistake}/>
+  if @draft.method == :landmark {
+    <FromLandmark draft={edit @draft} ground={ground} mistake={mistake}/>
   }
   <div class="pair">
-    if @entry.method == :station {
+    if @draft.method == :station {
       <label>
         "Starts at station"
         <StationInput
           id="field-station"
-          entry={edit @entry.station}
+          draft={edit @draft.station}
           aria-invalid={is_about(mistake, :station)}
-          on.retype={@entry.is_unsure = false}
+          on.retype={@draft.is_unsure = false}
         />
       </label>
     }
@@ -71,19 +71,19 @@ pub view Fields(edit entry: Draft, ground: Levee, mistake: Mistake?) {
         autocomplete="off"
         placeholder="going downstream"
         aria-invalid={is_about(mistake, :length)}
-        value={edit @entry.length}
+        value={edit @draft.length}
       />
     </label>
   </div>
-  if @entry.method == :station {
-    <WhichPlace entry={edit @entry.station} ground={ground} on.choose={@entry.is_unsure = false}>
+  if @draft.method == :station {
+    <WhichPlace draft={edit @draft.station} ground={ground} on.choose={@draft.is_unsure = false}>
       <label>
         <input
           type="radio"
           name="place"
           aria-label="Not sure yet"
-          checked={@entry.is_unsure}
-          on.change={(@entry.is_unsure, @entry.station.chosen) = (true, none)}
+          checked={@draft.is_unsure}
+          on.change={(@draft.is_unsure, @draft.station.chosen) = (true, none)}
         />
         <span><b>"Not sure yet"</b><small>"Hold it until it's clarified"</small></span>
       </label>
@@ -94,11 +94,11 @@ pub view Fields(edit entry: Draft, ground: Levee, mistake: Mistake?) {
     aria-label="Note"
     rows="1"
     placeholder="Note (optional)"
-    value={edit @entry.note}
+    value={edit @draft.note}
   ></textarea>
 }
 
-view FromLandmark(edit entry: Draft, ground: Levee, mistake: Mistake?) {
+view FromLandmark(edit draft: Draft, ground: Levee, mistake: Mistake?) {
   <div class="pair">
     <label>
       "Distance in feet"
@@ -107,10 +107,10 @@ view FromLandmark(edit entry: Draft, ground: Levee, mistake: Mistake?) {
         inputmode="numeric"
         autocomplete="off"
         aria-invalid={is_about(mistake, :distance)}
-        value={edit @entry.distance}
+        value={edit @draft.distance}
       />
     </label>
-    <select aria-label="Direction" value={edit @entry.direction}>
+    <select aria-label="Direction" value={edit @draft.direction}>
       for it in Direction.all { <option value={it.name}>"{it.name} of"</option> }
     </select>
   </div>
@@ -118,7 +118,7 @@ view FromLandmark(edit entry: Draft, ground: Levee, mistake: Mistake?) {
     id="field-landmark"
     aria-label="Landmark"
     aria-invalid={is_about(mistake, :landmark)}
-    value={edit @entry.landmark}
+    value={edit @draft.landmark}
   >
     <option value="">"Choose a landmark…"</option>
     for it in ground.landmarks { <option value={it.id}>{it.name}</option> }

@@ -5,14 +5,14 @@ import ../rules/survey { Choice, Facing, reach_letter }
 import ../wording
 import ./draft { StationDraft }
 
-pub view StationInput(edit entry: StationDraft, on.retype, ...input) {
+pub view StationInput(edit draft: StationDraft, on.retype, ...input) {
   <input
     inputmode="tel"
     autocomplete="off"
     placeholder="like 48+20"
-    value={edit @entry.text}
+    value={edit @draft.text}
     on.input={
-      @entry.chosen = none
+      @draft.chosen = none
       on.retype()
     }
     ...
@@ -21,10 +21,10 @@ pub view StationInput(edit entry: StationDraft, on.retype, ...input) {
 
 // Nothing is chosen to begin with, since a default would be a guess. `children` are more options,
 // which don't suit a place that's only being confirmed: with no answer, it would be taken as meant.
-pub view WhichPlace(edit entry: StationDraft, ground: Levee, on.choose, children: view()) {
-  live places = @entry.options(ground.survey)
+pub view WhichPlace(edit draft: StationDraft, ground: Levee, on.choose, children: view()) {
+  live places = @draft.options(ground.survey)
 
-  number = station.read(@entry.text) else return
+  number = station.read(@draft.text) else return
 
   if @places.is_empty() { return }
   <fieldset class="which-place">
@@ -44,9 +44,9 @@ pub view WhichPlace(edit entry: StationDraft, ground: Levee, on.choose, children
           type="radio"
           name="place"
           aria-label={reach}
-          checked={@entry.chosen == choice}
+          checked={@draft.chosen == choice}
           on.change={
-            @entry.chosen = copy choice
+            @draft.chosen = copy choice
             on.choose()
           }
         />

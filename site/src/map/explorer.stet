@@ -77,7 +77,7 @@ pub view Explorer() {
       >
         <StripMap
           ground={work.levee}
-          findings={work.report}
+          report={work.report}
           standings={work.standings}
           scale={@scale}
           open_id={editor.open_id}

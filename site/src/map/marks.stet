@@ -93,9 +93,9 @@ pub data Tag {
   has_room: Bool = true,
 }
 
-pub fn tags(findings: Report, scale: Scale) -> List<Tag> {
+pub fn tags(report: Report, scale: Scale) -> List<Tag> {
   var seen = List<Tag>()
-  for index, it in findings.stretches {
+  for index, it in report.stretches {
     if scale.shows(it.span) {
       seen.push(Tag { number: index + 1, span: it.span, priority: it.priority })
     }

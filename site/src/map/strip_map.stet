@@ -16,7 +16,7 @@ import ./viewport { Scale }
 // pins.
 pub view StripMap(
   ground: Levee,
-  findings: Report,
+  report: Report,
   standings: [Standing],
   scale: Scale,
   open_id: Int = 0,
@@ -28,9 +28,9 @@ pub view StripMap(
 ) {
   live all_pins = marks.all_pins(standings)
   live pins = marks.pins_in_sight(@all_pins, scale)
-  live tags = marks.tags(findings, scale)
-  live is_crowded = @pins.any(it => it.x is none)
-    or @tags.size < findings.stretches.count(it => scale.shows(it.span))
+  live tags = marks.tags(report, scale)
+  live is_crowded =
+    @pins.any(it => it.x is none) or @tags.size < report.stretches.count(it => scale.shows(it.span))
 
   <div class="map">
     <svg viewBox="0 0 {scale.width} {bands.height}" aria-hidden="true" ...>
@@ -38,7 +38,7 @@ pub view StripMap(
       for tag in @tags { <Shading tag={tag} scale={scale}/> }
       <Rulers line={ground.survey} scale={scale}/>
       <Landmarks ground={ground} scale={scale}/>
-      for i, found in findings.crossings() key i {
+      for i, found in report.crossings() key i {
         is_previewed = preview is not none
           and [found.riverside, found.landside].any(it => it.finding.id == open_id)
         if not is_previewed { <Link found={found} scale={scale}/> }

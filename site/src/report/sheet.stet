@@ -43,14 +43,14 @@ pub view ReportSheet(on.open: Int) {
       if not work.report.held.is_empty() { <p class="stamp">"Draft"</p> }
     </header>
     <CoverFields/>
-    <Totals findings={work.report}/>
+    <Totals report={work.report}/>
     <HeldNotice on.open={on.open(value)}/>
     <div class="drawing">
       <Captioned>
         <div inert>
           <StripMap
             ground={work.levee}
-            findings={work.report}
+            report={work.report}
             standings={work.standings}
             scale={Scale { shown: Viewport.whole(@length), width: 900.0 }}
           />

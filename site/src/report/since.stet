@@ -50,7 +50,7 @@ view Listing(status: Status, findings: [Finding]) {
         if standing_of(it.id, work.standings) is some(standing) {
           <StandingNote standing={standing}/>
         }
-        <StatusNote entry={it}/>
+        <StatusNote finding={it}/>
       </li>
     }
   </ul>

@@ -43,9 +43,9 @@ spec fn shows_stretch(row: [Text], stretch: Stretch, line: Survey) -> Bool {
     and parsed_int(cell(row, "Routine (ft)")) == feet_at(stretch.members, :routine, to)
 }
 
-spec fn name(entry: Finding, source: Inspection) -> Text {
-  if source.previous is none { return wording.title(entry) }
-  "{wording.title(entry)} ({entry.status().label})"
+spec fn name(finding: Finding, source: Inspection) -> Text {
+  if source.previous is none { return wording.title(finding) }
+  "{wording.title(finding)} ({finding.status().label})"
 }
 
 // A held finding is listed at its worst case, so that no sort or filter buries it. It gets no place
@@ -65,38 +65,38 @@ spec fn shows_held(row: [Text], held: Standing, source: Inspection) -> Bool {
 }
 
 // A closed finding has nothing that a filter or a sum would take for work to do.
-spec fn shows_closed(row: [Text], entry: Finding, source: Inspection) -> Bool {
+spec fn shows_closed(row: [Text], finding: Finding, source: Inspection) -> Bool {
   cell(row, "Stretch") == "Closed"
-    and cell(row, "Findings") == name(entry, source)
+    and cell(row, "Findings") == name(finding, source)
     and every heading in headings {
       heading is "Stretch" | "Findings" | "Remarks" or cell(row, heading) == ""
     }
 }
 
-fn rows(findings: Report, source: Inspection) -> List<List<Text>> {
-  spec open_rows = findings.stretches.size + findings.held.size
-  claim result.size == open_rows + findings.closed.size
-  claim every index, it in findings.stretches {
+fn rows(report: Report, source: Inspection) -> List<List<Text>> {
+  spec open_rows = report.stretches.size + report.held.size
+  claim result.size == open_rows + report.closed.size
+  claim every index, it in report.stretches {
     shows_stretch(result[index], it, source.levee.survey)
   }
 
-  claim every index, it in findings.held {
-    shows_held(result[findings.stretches.size + index], Standing.of_held(it, findings), source)
+  claim every index, it in report.held {
+    shows_held(result[report.stretches.size + index], Standing.of_held(it, report), source)
   }
 
-  claim every index, it in findings.closed { shows_closed(result[open_rows + index], it, source) }
+  claim every index, it in report.closed { shows_closed(result[open_rows + index], it, source) }
 
   // Someone who adds up a column of lengths gets the report's total.
-  claim result.sum(row => feet_under(row, "Repair length (ft)")) == findings.repair_feet()
-  claim result.sum(row => feet_under(row, "Watch length (ft)")) == findings.watch_feet()
-  claim result.sum(row => feet_under(row, "Emergency (ft)")) == findings.feet_at(:emergency)
-  claim result.sum(row => feet_under(row, "Urgent (ft)")) == findings.feet_at(:urgent)
-  claim result.sum(row => feet_under(row, "Routine (ft)")) == findings.feet_at(:routine)
+  claim result.sum(row => feet_under(row, "Repair length (ft)")) == report.repair_feet()
+  claim result.sum(row => feet_under(row, "Watch length (ft)")) == report.watch_feet()
+  claim result.sum(row => feet_under(row, "Emergency (ft)")) == report.feet_at(:emergency)
+  claim result.sum(row => feet_under(row, "Urgent (ft)")) == report.feet_at(:urgent)
+  claim result.sum(row => feet_under(row, "Routine (ft)")) == report.feet_at(:routine)
 
-  stretches = findings.stretches
+  stretches = report.stretches
   placed = List.filled_by(stretches.size, index => stretch_row(index + 1, stretches[index], source))
-  held = findings.held.map(it => held_row(Standing.of_held(it, findings), source))
-  closed = findings.closed.map(it => closed_row(it, source))
+  held = report.held.map(it => held_row(Standing.of_held(it, report), source))
+  closed = report.closed.map(it => closed_row(it, source))
   all = placed + held + closed
   proof column_adds_up(all, "Repair length (ft)", stretches.map(it => it.repair_feet()))
   proof column_adds_up(all, "Watch length (ft)", stretches.map(it => it.watch_feet()))
@@ -150,11 +150,11 @@ fn held_row(held: Standing, source: Inspection) -> List<Text> {
   ["Held", held.priority.label, "", "", "", "", "", "", title, remark, "", "", ""]
 }
 
-fn closed_row(entry: Finding, source: Inspection) -> List<Text> {
-  claim shows_closed(result, entry, source)
+fn closed_row(finding: Finding, source: Inspection) -> List<Text> {
+  claim shows_closed(result, finding, source)
 
-  some(:closed(reason)) = entry.carried?.answer else panic("the finding isn't closed")
-  remark = "{reason.label}, {wording.position_with_reach(entry.position, source.levee)}."
-  title = wording.title_with_status(entry, source)
+  some(:closed(reason)) = finding.carried?.answer else panic("the finding isn't closed")
+  remark = "{reason.label}, {wording.position_with_reach(finding.position, source.levee)}."
+  title = wording.title_with_status(finding, source)
   ["Closed", "", "", "", "", "", "", "", title, remark, "", "", ""]
 }

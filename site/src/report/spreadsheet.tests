@@ -62,9 +62,9 @@ test "a follow-up's names have statuses, and its closed findings come last, with
   expect rows.filter_map(row => row[6].to_int()).sum() == 325
 }
 
-fn expected_name(entry: Finding, times: Int) -> Text {
-  status = if times > 0 { " ({status_of(entry)})" } else { "" }
-  "#{entry.id} {entry.condition.label}{status}"
+fn expected_name(finding: Finding, times: Int) -> Text {
+  status = if times > 0 { " ({status_of(finding)})" } else { "" }
+  "#{finding.id} {finding.condition.label}{status}"
 }
 
 test "the file reads back as the slow model's report" (seed: u64) {

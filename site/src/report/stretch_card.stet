@@ -87,17 +87,17 @@ fn arithmetic(stretch: Stretch) -> Text {
 
 // The bars of a stretch's findings share a scale, so that their overlaps can be seen.
 view Member(rated: Rated, within: Span, ground: Levee) {
-  (entry, span) = (rated.placed.finding, rated.placed.span)
+  (finding, span) = (rated.placed.finding, rated.placed.span)
   percent_per_foot = 100.0 / F64(within.length())
 
   <li data-priority={rated.priority}>
-    <KindIcon kind={entry.condition.kind}/>
+    <KindIcon kind={finding.condition.kind}/>
     <div>
-      <b>{wording.title(entry)}</b>
-      ", {entry.side.name}, {wording.stations(span, ground.survey)}, {wording.feet(entry.length)}. {rated.priority.label}"
-      if rated.is_raised() { ", raised from {entry.condition.priority.label}." } else { "." }
-      <StatusNote entry={entry}/>
-      if not entry.note.is_empty() { <small>{entry.note}</small> }
+      <b>{wording.title(finding)}</b>
+      ", {finding.side.name}, {wording.stations(span, ground.survey)}, {wording.feet(finding.length)}. {rated.priority.label}"
+      if rated.is_raised() { ", raised from {finding.condition.priority.label}." } else { "." }
+      <StatusNote finding={finding}/>
+      if not finding.note.is_empty() { <small>{finding.note}</small> }
     </div>
     <div class="track" aria-hidden="true">
       <div

@@ -100,10 +100,10 @@ spec fn has_stayed_put(before: Finding, after: Finding, ground: Levee) -> Bool {
 }
 
 // Closing a finding by mistake loses nothing that was seen.
-pub proof fn reopens_as_closed(entry: Finding, reason: Closure) {
-  require entry.carried is not none
-  claim answered(entry, :close(reason), entry) is some(closed)
+pub proof fn reopens_as_closed(finding: Finding, reason: Closure) {
+  require finding.carried is not none
+  claim answered(finding, :close(reason), finding) is some(closed)
     and answered(closed, :take_back, closed) is some(reopened)
-    and Finding { ..reopened, carried: none } == Finding { ..entry, carried: none }
-    and (reopened.status() == :worse) == (answered(entry, :confirm, entry)?.status() == :worse)
+    and Finding { ..reopened, carried: none } == Finding { ..finding, carried: none }
+    and (reopened.status() == :worse) == (answered(finding, :confirm, finding)?.status() == :worse)
 }

@@ -112,23 +112,23 @@ pub fn Finding.status(self) -> Status {
 pub fn Finding.is_closed(self) -> Bool { @carried?.answer is some(:closed(_)) }
 
 // The finding once the form has been saved over it. A new condition or length is a revisit.
-pub fn Finding.amended(self, entry: Finding) -> Finding {
-  claim Finding { ..result, carried: none } == Finding { ..entry, carried: none }
+pub fn Finding.amended(self, finding: Finding) -> Finding {
+  claim Finding { ..result, carried: none } == Finding { ..finding, carried: none }
   claim result.remembers_as(self)
-  claim if entry.condition == @condition and entry.length == @length {
+  claim if finding.condition == @condition and finding.length == @length {
     result.carried == @carried
   } else {
     result.status() is :new | :same | :better | :worse
   }
 
-  is_changed = entry.condition != @condition or entry.length != @length
+  is_changed = finding.condition != @condition or finding.length != @length
   carried = if is_changed {
     @carried.map(it => Carried { ..it, answer: :revisited })
   } else {
     @carried
   }
 
-  Finding { ..entry, carried }
+  Finding { ..finding, carried }
 }
 
 // Whether two findings remember the same of last time. A New one remembers nothing.

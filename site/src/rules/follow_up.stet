@@ -33,28 +33,28 @@ spec fn is_carried_as(before: Finding, after: Finding, date: time.Date?) -> Bool
       == if before.status() == :not_revisited { before.carried?.last_seen } else { date }
 }
 
-fn carry(entry: Finding, date: time.Date?) -> Finding {
-  last_seen = match entry.carried {
+fn carry(finding: Finding, date: time.Date?) -> Finding {
+  last_seen = match finding.carried {
     some(last) if last.answer == :not_yet => last.last_seen
     else => date
   }
 
   carried = Carried {
-    condition: entry.condition,
-    length: entry.length,
+    condition: finding.condition,
+    length: finding.length,
     last_seen,
     answer: :not_yet,
   }
 
-  Finding { ..entry, carried }
+  Finding { ..finding, carried }
 }
 
 // When a finding is met, going downstream: by its foot, and then by its number.
 pub type Turn = (Int, Int)
 
 // One that's held is met at the first place where it could be, or at the end if it has none.
-pub fn turn_of(entry: Finding, ground: Levee) -> Turn {
-  (ground.possible_feet(entry.position).min() else (ground.survey.length() + 1), entry.id)
+pub fn turn_of(finding: Finding, ground: Levee) -> Turn {
+  (ground.possible_feet(finding.position).min() else (ground.survey.length() + 1), finding.id)
 }
 
 // The first Not revisited finding from a turn on, other than the one that's open. Past the last, it
@@ -72,26 +72,26 @@ pub fn next_in_turn(source: Inspection, from: Turn, open_id: Int) -> Int? {
 
 // The Not revisited findings that a new one may only be repeating. If either is held, each place
 // where it could be counts.
-pub fn lookalikes(source: Inspection, entry: Finding) -> List<Finding> {
-  mine = entry.candidates_on(source.levee)
+pub fn lookalikes(source: Inspection, finding: Finding) -> List<Finding> {
+  mine = finding.candidates_on(source.levee)
   source.findings.filter(
     it => it.status() == :not_revisited
-      and it.side == entry.side
-      and it.condition.kind == entry.condition.kind
+      and it.side == finding.side
+      and it.condition.kind == finding.condition.kind
       and it.candidates_on(source.levee)
         .any(there => mine.any(here => here.span.overlaps(there.span)))
   )
 }
 
 // Whatever a report has in a stretch or held is in a stretch or held in the next, under its number.
-pub proof fn nothing_drops_out(last: Inspection, today: time.Date?, entry: Finding) {
-  require last.findings.has(entry) and not entry.is_closed()
+pub proof fn nothing_drops_out(last: Inspection, today: time.Date?, finding: Finding) {
+  require last.findings.has(finding) and not finding.is_closed()
 
   spec next = Report.of(begin(last, today))
-  claim next.members().any(it => it.placed.finding.id == entry.id)
-    or next.held.any(it => it.finding.id == entry.id)
+  claim next.members().any(it => it.placed.finding.id == finding.id)
+    or next.held.any(it => it.finding.id == finding.id)
 
-  spec carried = carry(entry, last.cover.date)
+  spec carried = carry(finding, last.cover.date)
   prove begin(last, today).findings.has(carried) and not carried.is_closed()
   prove next.members().any(it => it.placed.finding == carried)
     or next.held.any(it => it.finding == carried)

@@ -53,27 +53,27 @@ pub fn Inspection.with_status(self, status: Status) -> List<Finding> {
 // Amends the finding that has this id, or if there's none, adds a New one under the next number.
 // Returns the number that it ends up with.
 // allow(slow-guard): an inspection has a few hundred findings at most.
-pub fn Inspection.record(edit self, take entry: Finding) -> Int {
-  claim @findings.has((old self).finding(entry.id)?.amended(entry)
-    else Finding { ..entry, id: result, carried: none })
-  claim every it in old @findings { it.id == entry.id or @findings.has(it) }
-  claim if (old @findings).any(it => it.id == entry.id) {
-    result == entry.id and @findings.size == old @findings.size and @next_id == old @next_id
+pub fn Inspection.record(edit self, take finding: Finding) -> Int {
+  claim @findings.has((old self).finding(finding.id)?.amended(finding)
+    else Finding { ..finding, id: result, carried: none })
+  claim every it in old @findings { it.id == finding.id or @findings.has(it) }
+  claim if (old @findings).any(it => it.id == finding.id) {
+    result == finding.id and @findings.size == old @findings.size and @next_id == old @next_id
   } else {
     result == old @next_id and @findings.size == old @findings.size + 1 and @next_id == result + 1
   }
 
   claim identical(self, Inspection { ..old self, findings: @findings, next_id: @next_id })
 
-  if @findings.find_where(it => it.id == entry.id) is some(index) {
-    @findings[index] = @findings[index].amended(entry)
-    return entry.id
+  if @findings.find_where(it => it.id == finding.id) is some(index) {
+    @findings[index] = @findings[index].amended(finding)
+    return finding.id
   }
 
   id = @next_id
   @next_id += 1
 
-  @findings.push(Finding { ..entry, id, carried: none })
+  @findings.push(Finding { ..finding, id, carried: none })
   id
 }
 

@@ -30,19 +30,19 @@ pub fn Model.spots(self) -> List<Spot> { @groups.flat_map(it => it.spots) }
 
 pub fn Model.split(self) -> List<Int> { [0, 1, 2].map(index => @groups.sum(it => it.split[index])) }
 
-pub fn own_level(entry: Finding) -> Int {
-  levels.find_where(it => it == entry.condition.priority.label) else panic("that's no priority")
+pub fn own_level(finding: Finding) -> Int {
+  levels.find_where(it => it == finding.condition.priority.label) else panic("that's no priority")
 }
 
-pub fn status_of(entry: Finding) -> Text {
-  last = entry.carried else return "New"
-  was = Finding { ..entry, condition: last.condition, length: last.length }
-  has_fallen = own_level(entry) < own_level(was) or entry.length < was.length
-  has_risen = own_level(entry) > own_level(was) or entry.length > was.length
+pub fn status_of(finding: Finding) -> Text {
+  last = finding.carried else return "New"
+  was = Finding { ..finding, condition: last.condition, length: last.length }
+  has_fallen = own_level(finding) < own_level(was) or finding.length < was.length
+  has_risen = own_level(finding) > own_level(was) or finding.length > was.length
   match last.answer {
     :not_yet => "Not revisited"
     :closed(_) => "Closed"
-    :revisited if entry == was => "Same"
+    :revisited if finding == was => "Same"
     :revisited if has_fallen and not has_risen => "Better"
     :revisited => "Worse"
   }
@@ -84,8 +84,8 @@ pub fn end_labels(ground: Levee, from: Int, to: Int) -> List<Text> {
 }
 
 // All that the inspector said of where a finding is.
-pub fn as_entered(entry: Finding, ground: Levee) -> Text {
-  place = match entry.position {
+pub fn as_entered(finding: Finding, ground: Levee) -> Text {
+  place = match finding.position {
     :station(mark) => "Station {mark.station / 100}+{mark.station / 10 % 10}{mark.station % 10}"
     :landmark(id, feet, direction) => {
       landmark = ground.landmarks.first_where(it => it.id == id) else panic("that's no landmark")
@@ -94,12 +94,12 @@ pub fn as_entered(entry: Finding, ground: Levee) -> Text {
     }
   }
 
-  "{entry.side.label}, {place}, {entry.length.with_commas()} ft long."
+  "{finding.side.label}, {place}, {finding.length.with_commas()} ft long."
 }
 
 // Where a finding might start, and whether that's settled.
-fn starts(entry: Finding, ground: Levee, stakes: [Stake]) -> (List<Int>, Bool) {
-  (mark, offset) = match entry.position {
+fn starts(finding: Finding, ground: Levee, stakes: [Stake]) -> (List<Int>, Bool) {
+  (mark, offset) = match finding.position {
     :station(given) => (given, 0)
     :landmark(id, feet, direction) => {
       landmark = ground.landmarks.first_where(it => it.id == id) else return ([], false)

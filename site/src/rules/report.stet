@@ -93,11 +93,12 @@ pub fn Report.of(source: Inspection) -> Report {
 
   // Nothing is lost or listed twice, and a finding is placed just where its position says.
   claim members.size + result.held.size + result.closed.size == source.findings.size
-  claim every entry in source.findings {
-    if entry.is_closed() {
-      result.closed.has(entry)
+  claim every finding in source.findings {
+    if finding.is_closed() {
+      result.closed.has(finding)
     } else {
-      members.any(it => it.placed.finding == entry) or result.held.any(it => it.finding == entry)
+      members.any(it => it.placed.finding == finding)
+        or result.held.any(it => it.finding == finding)
     }
   }
 
@@ -156,8 +157,8 @@ spec fn is_true_to(ground: Levee, placed: Placed) -> Bool {
     and placed.span.to == placed.span.from + placed.finding.length
 }
 
-spec fn is_nowhere(ground: Levee, entry: Finding) -> Bool {
-  every foot: Int { not entry.lies_at(ground, foot) }
+spec fn is_nowhere(ground: Levee, finding: Finding) -> Bool {
+  every foot: Int { not finding.lies_at(ground, foot) }
 }
 
 spec fn has_every_crossing(all: [Rated], distances: Distances) -> Bool {
@@ -178,8 +179,8 @@ spec fn has_only_real_crossings(all: [Rated], distances: Distances) -> Bool {
 
 fn place_all(findings: [Finding], ground: Levee) -> (List<Placed>, List<Held>) {
   claim result.0.size + result.1.size == findings.size
-  claim every entry in findings {
-    result.0.any(it => it.finding == entry) or result.1.any(it => it.finding == entry)
+  claim every finding in findings {
+    result.0.any(it => it.finding == finding) or result.1.any(it => it.finding == finding)
   }
 
   claim every it in result.0 { findings.has(it.finding) and is_true_to(ground, it) }
@@ -187,9 +188,9 @@ fn place_all(findings: [Finding], ground: Levee) -> (List<Placed>, List<Held>) {
   claim every it in result.1 { it.finding.are_candidates(it.candidates, ground) }
 
   var placed = List<Placed>(), held = List<Held>()
-  for entry in findings {
-    found = entry.place_on(ground) catch problem {
-      held.push(Held { finding: entry, problem, candidates: entry.candidates_on(ground) })
+  for finding in findings {
+    found = finding.place_on(ground) catch problem {
+      held.push(Held { finding, problem, candidates: finding.candidates_on(ground) })
       continue
     }
 

@@ -34,7 +34,7 @@ pub fn inspection() -> Inspection {
   var sample = Inspection { cover, levee: cypress_bend }
   in_reach_b =
     Position.station(Mark { station: 3260, chosen: Choice { foot: 2660, among: [2260, 2660] } })
-  for entry in [
+  for finding in [
     seen(:small_holes, :riverside, at(1720), 30, "Armadillo holes, halfway up the slope."),
     seen(
       :soft_ground,
@@ -59,7 +59,7 @@ pub fn inspection() -> Inspection {
     seen(:den, :landside, at(6050), 15, "Fresh soil at the mouth."),
     seen(:soft_ground, :landside, at(6680), 70, "Ruts are holding water."),
   ] {
-    _ = sample.record(entry)
+    _ = sample.record(finding)
   }
 
   sample

@@ -135,8 +135,8 @@ view LandmarkDialog(landmark: Landmark?, on.close) {
         if landmark is none { "Add a landmark" } else { "Edit the landmark" }
       </h2>
       <label>"Name" <input autofocus value={edit @name}/></label>
-      <label>"Station" <StationInput entry={edit @place}/></label>
-      <WhichPlace entry={edit @place} ground={work.levee}/>
+      <label>"Station" <StationInput draft={edit @place}/></label>
+      <WhichPlace draft={edit @place} ground={work.levee}/>
       if @problem is some(message) { <p class="mistake" role="alert">{message}</p> }
       <footer>
         <button type="button" class="ghost" on.click={on.close()}>"Cancel"</button>

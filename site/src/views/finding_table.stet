@@ -31,18 +31,18 @@ data Row {
 
 Row is fields.Fields
 
-fn Row.of(entry: Finding, ground: Levee) -> Row {
+fn Row.of(finding: Finding, ground: Levee) -> Row {
   Row {
-    id: entry.id,
-    tag: "#{entry.id}",
-    kind: entry.condition.kind,
-    condition: entry.condition.label,
-    note: entry.note,
-    side: entry.side.label,
-    given: wording.position(entry.position, ground),
-    is_by_landmark: entry.position is not :station(_),
-    length: entry.length,
-    status: entry.status(),
+    id: finding.id,
+    tag: "#{finding.id}",
+    kind: finding.condition.kind,
+    condition: finding.condition.label,
+    note: finding.note,
+    side: finding.side.label,
+    given: wording.position(finding.position, ground),
+    is_by_landmark: finding.position is not :station(_),
+    length: finding.length,
+    status: finding.status(),
   }
 }
 
@@ -53,8 +53,8 @@ fn Row.of_open(standing: Standing, ground: Levee) -> Row {
   Row { ..row, foot: span.from, stations: wording.stations(span, ground.survey) }
 }
 
-fn Row.of_closed(entry: Finding, ground: Levee) -> Row {
-  Row { ..Row.of(entry, ground), given: wording.position_with_reach(entry.position, ground) }
+fn Row.of_closed(finding: Finding, ground: Levee) -> Row {
+  Row { ..Row.of(finding, ground), given: wording.position_with_reach(finding.position, ground) }
 }
 
 fn rows(standings: [Standing], closed: [Finding], ground: Levee) -> List<Row> {
@@ -104,7 +104,7 @@ pub view FindingTable() {
         </button>
         "condition" => <div>
           <span class="what"><KindIcon kind={row.kind}/>{row.condition}</span>
-          if work.current.finding(row.id) is some(entry) { <StatusNote entry={entry}/> }
+          if work.current.finding(row.id) is some(finding) { <StatusNote finding={finding}/> }
           <small>{row.note}</small>
         </div>
         "stations" => match row.standing {

@@ -17,7 +17,7 @@ pub view HeldNotice(on.open: Int) {
           " is held out of the repair lengths. {wording.problem(problem, work.survey)}"
           " {wording.outlook(it)} "
           <PriorityBadge priority={it.priority}/>
-          <StatusNote entry={it.finding}/>
+          <StatusNote finding={it.finding}/>
           <small>"{wording.as_given(it.finding, work.levee)}. {it.finding.note}"</small>
         </p>
         <button class="small" on.click={on.open(it.finding.id)}>"Clarify #{it.finding.id}"</button>

@@ -9,7 +9,7 @@ import ./totals { Totals }
 pub view Inspect() {
   <div class="inspect">
     <div class="overview">
-      <Totals findings={work.report}/>
+      <Totals report={work.report}/>
       <Explorer/>
       <HeldNotice on.open={editor.open(value)}/>
     </div>

@@ -3,10 +3,10 @@ import ../rules/finding { Finding }
 import ../state/work
 import ../wording
 
-pub view StatusNote(entry: Finding) {
+pub view StatusNote(finding: Finding) {
   if not work.is_follow_up { return }
   <span class="status-note">
-    <span class="mark" data-status={entry.status()}>{entry.status().label}</span>
-    if wording.status_detail(entry) is some(detail) { " " <span class="detail">{detail}</span> }
+    <span class="mark" data-status={finding.status()}>{finding.status().label}</span>
+    if wording.status_detail(finding) is some(detail) { " " <span class="detail">{detail}</span> }
   </span>
 }
