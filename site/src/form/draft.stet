@@ -1,5 +1,5 @@
 // What has been typed into the finding form, and how it's read.
-import ../rules/finding { Condition, Finding, Kind, Length, Side }
+import ../rules/finding { Condition, Finding, Kind, Length, Side, unsaved_id }
 import ../rules/levee { Direction, Feet, Levee, Position, Problem }
 import ../rules/station
 import ../rules/survey { Choice, Mark, Survey }
@@ -32,8 +32,8 @@ pub fn StationDraft.options(self, line: Survey) -> List<Int> {
 pub type Method = station | landmark
 
 pub data Draft {
-  // The finding that's being changed. It's 0 for a new one.
-  id: Int = 0,
+  // The finding that's being changed. It's none for a new one.
+  id: Int? = none,
   condition: Condition = :small_holes,
   side: Side = :riverside,
   method: Method = :station,
@@ -72,6 +72,8 @@ pub fn Draft.of(finding: Finding) -> Draft {
 pub fn Draft.next(self) -> Draft {
   Draft { side: @side, method: @method, landmark: @landmark, direction: @direction }
 }
+
+pub fn Draft.is_new(self) -> Bool { @id is none }
 
 pub fn Draft.has_text(self) -> Bool { not "{@station.text}{@distance}{@length}{@note}".is_blank() }
 
@@ -122,7 +124,7 @@ pub fn Draft.sketch(self, ground: Levee) -> Finding {
   }
 
   Finding {
-    id: @id,
+    id: @id else unsaved_id,
     condition: @condition,
     side: @side,
     position: @position(),
@@ -144,7 +146,7 @@ spec fn Draft.describes(self, finding: Finding) -> Bool {
   }
 
   is_as_given
-    and (finding.id, finding.condition, finding.side) == (@id, @condition, @side)
+    and (finding.id, finding.condition, finding.side) == (@id else unsaved_id, @condition, @side)
     and read_feet(@length) == finding.length
 }
 

@@ -23,11 +23,11 @@ var was_sent = false
 var reached: Turn = (0, 0)
 
 pub live open_id = @draft.id
-live shown = work.current.finding(@draft.id)
+live shown: Finding? = if @open_id is some(id) { work.current.finding(id) } else { none }
 live is_closed = @shown?.status() == :closed
 
 // On a new finding, a choice of kind or side isn't worth asking about.
-pub live has_unsaved_work = @draft != @as_opened and (@draft.id != 0 or @draft.has_text())
+pub live has_unsaved_work = @draft != @as_opened and (not @draft.is_new() or @draft.has_text())
 
 // A closed finding isn't edited. If it's closed from elsewhere, what was typed stays in sight.
 pub live is_locked = @is_closed and not @has_unsaved_work
@@ -39,10 +39,10 @@ pub live preview: Rated? = if @is_closed {
   rate_draft(@draft.sketch(work.levee).place_on(work.levee)) catch _ { none }
 }
 
-live repeated: List<Finding> = if @draft.id != 0 {
-  []
-} else {
+live repeated: List<Finding> = if @draft.is_new() {
   lookalikes(work.current, @draft.sketch(work.levee)) catch _ { [] }
+} else {
+  []
 }
 
 live mistake: Mistake? = match @draft.mistake(work.levee) {
@@ -93,18 +93,18 @@ pub fn point_at(side: Side, foot: Int) {
   pointed = Draft { ..@draft, side, method: :station, station, is_unsure: false }
 
   // A click that only just missed a pin shouldn't be guarded as if it were work.
-  if @draft.id == 0 and not @has_unsaved_work { start(pointed) } else { @draft = pointed }
+  if @draft.is_new() and not @has_unsaved_work { start(pointed) } else { @draft = pointed }
 }
 
 // The open finding can be changed or deleted by Undo, or from another tab. The form follows it,
 // unless that would lose something typed.
 task follow_saved_finding {
-  run while @draft.id != 0
-  restart on work.current.finding(@draft.id)
+  run while not @draft.is_new()
+  restart on @shown
 
-  match work.current.finding(@draft.id) {
+  match @shown {
     some(saved) => if not @has_unsaved_work { start(Draft.of(saved)) }
-    none => if @has_unsaved_work { @draft.id = 0 } else { close() }
+    none => if @has_unsaved_work { @draft.id = none } else { close() }
   }
 }
 
@@ -120,7 +120,7 @@ fn refuse(id: Int) {
 }
 
 fn delete() {
-  id = @draft.id
+  id = @open_id else return
   work.change(it => it.delete(id))
   if work.current.finding(id) is not none { return refuse(id) }
   close()
@@ -164,7 +164,8 @@ action save() {
 action answer(button: Button) {
   skip if running
 
-  (id, as_seen) = (@draft.id, @shown)
+  id = @open_id else return
+  as_seen = @shown
   if work.latest().finding(id) != as_seen { return refuse(id) }
   typed = (if @has_unsaved_work { await finding_to_save() } else { as_seen }) else return
   if work.change(it => answering.press(edit it, button, typed)) { finish(id) } else { refuse(id) }
@@ -190,7 +191,7 @@ pub view Editor() {
   <form id="editor" class="panel" aria-labelledby="editor-title" on.submit={save()}>
     if work.is_follow_up { <InTurn/> }
     <h2 id="editor-title" tabindex="-1">
-      if @draft.id == 0 { "Record a finding" } else { "Finding #{@draft.id}" }
+      if @open_id is some(id) { "Finding #{id}" } else { "Record a finding" }
     </h2>
     if @shown is some(saved) {
       <Answers saved={saved} ground={work.levee} typed={@draft} on.answer={answer(value)}/>
@@ -214,7 +215,7 @@ pub view Editor() {
       }
     </div>
     <footer>
-      if @draft.id == 0 {
+      if @draft.is_new() {
         <button class="primary">"Add finding"</button>
         <button type="button" class="ghost" on.click={close()}>"Clear"</button>
       } else {

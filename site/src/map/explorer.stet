@@ -127,10 +127,10 @@ pub view Explorer() {
 view Hint(foot: Int?) {
   <p class="hint">
     if foot is some(at) { <b>"{work.survey.label(at)}, {wording.feet(at)} along. "</b> }
-    if editor.open_id == 0 or editor.is_locked {
-      "Click a slope to record a finding there."
+    if editor.open_id is some(id) and not editor.is_locked {
+      "Click a slope to move #{id}."
     } else {
-      "Click a slope to move #{editor.open_id}."
+      "Click a slope to record a finding there."
     }
     if foot is none {
       <span class="wide-only">" Dashes join findings that line up."</span>

@@ -19,7 +19,7 @@ pub view StripMap(
   report: Report,
   standings: [Standing],
   scale: Scale,
-  open_id: Int = 0,
+  open_id: Int? = none,
   preview: Rated? = none,
   on.open: Int,
   on.zoom_to: Span,

@@ -37,8 +37,8 @@ pub view CrossSection(findings: [Finding], crossings: [Crossing]) {
     <path class="road" d="M140 32H180"/>
     for side in Side.all {
       for kind in Kind.all {
-        ids = findings.filter(it => it.side == side and it.condition.kind == kind).map(it => it.id)
-        if not ids.is_empty() { <Damage kind={kind} side={side} ids={ids}/> }
+        alike = findings.filter(it => it.side == side and it.condition.kind == kind)
+        if not alike.is_empty() { <Damage kind={kind} side={side} findings={alike}/> }
       }
     }
     for i, found in crossings key i {
@@ -55,7 +55,7 @@ pub view CrossSection(findings: [Finding], crossings: [Crossing]) {
   </svg>
 }
 
-view Damage(kind: Kind, side: Side, ids: [Int]) {
+view Damage(kind: Kind, side: Side, findings: [Finding]) {
   (x, y) = on_side(label_point(kind), side)
 
   <g class="damage" class.landside={side == :landside} data-kind={kind}>
@@ -67,9 +67,8 @@ view Damage(kind: Kind, side: Side, ids: [Int]) {
     }
   </g>
 
-  // A finding that hasn't been saved has no number yet.
   <text class="number" x={x} y={y} text-anchor={if side == :riverside { "end" } else { "start" }}>
-    if ids[0] == 0 { "new" } else { "#{ids[0]}" }
-    if ids.size > 1 { " +{ids.size - 1}" }
+    if findings[0].is_unsaved() { "new" } else { "#{findings[0].id}" }
+    if findings.size > 1 { " +{findings.size - 1}" }
   </text>
 }

@@ -1,6 +1,6 @@
 // Findings and answers for tests that need no page.
 import ./answering { Button }
-import ./finding { Condition, Finding, Length, Placed, Side }
+import ./finding { Condition, Finding, Length, Placed, Side, unsaved_id }
 import ./inspection { Inspection }
 import ./span { Span }
 import ./station { Station }
@@ -8,7 +8,7 @@ import ./survey { Mark }
 
 // A finding at a station, which hasn't been saved.
 pub fn finding_at(condition: Condition, side: Side, station: Station, length: Length) -> Finding {
-  Finding { id: 0, condition, side, position: :station(Mark { station }), length }
+  Finding { id: unsaved_id, condition, side, position: :station(Mark { station }), length }
 }
 
 // A finding on a levee whose stations are its feet.

@@ -73,6 +73,11 @@ pub data Finding {
     or last.answer != :not_yet
     or (condition == last.condition and length == last.length)
 
+// The id of a finding that hasn't been saved. An inspection numbers its findings from 1.
+pub const unsaved_id = 0
+
+pub fn Finding.is_unsaved(self) -> Bool { @id == unsaved_id }
+
 pub table Status | label: Str {
   new            | "New"
   not_revisited  | "Not revisited"

@@ -59,7 +59,7 @@ pub fn turn_of(finding: Finding, ground: Levee) -> Turn {
 
 // The first Not revisited finding from a turn on, other than the one that's open. Past the last, it
 // goes round to those that were passed over.
-pub fn next_in_turn(source: Inspection, from: Turn, open_id: Int) -> Int? {
+pub fn next_in_turn(source: Inspection, from: Turn, open_id: Int?) -> Int? {
   claim (result is none)
     == source.findings.all(it => it.status() != :not_revisited or it.id == open_id)
 

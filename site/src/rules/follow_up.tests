@@ -1,6 +1,6 @@
 import random
 import ./examples { finding_at, press_on }
-import ./finding { Condition, Length, Side }
+import ./finding { Condition, Length, Side, unsaved_id }
 import ./inspection { Cover }
 import ./invented
 import ./model { Model, status_of }
@@ -39,7 +39,7 @@ test "only a new condition or length is an answer, and changing it back makes it
 
 test "a carried finding isn't deleted, and neither a New one nor a held one is closed" {
   var next = begin(sample.inspection(), none)
-  expect next.record(Finding { ..next.findings[0], id: 0 }) == 12
+  expect next.record(Finding { ..next.findings[0], id: unsaved_id }) == 12
   before = copy next
   next.delete(1)
   expect not press_on(edit next, each(5, 12, 13), :close(:repaired)) and next == before

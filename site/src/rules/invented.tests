@@ -4,7 +4,7 @@ import random
 import time
 import ./crossing { Distances }
 import ./examples { press_on }
-import ./finding { Closure, Condition, Finding, Side }
+import ./finding { Closure, Condition, Finding, Side, unsaved_id }
 import ./follow_up
 import ./inspection { Inspection }
 import ./levee { Direction, Landmark, Levee, Position }
@@ -80,7 +80,7 @@ pub fn finding_on(line: Survey, edit dice: random.Rng) -> Finding {
   }
 
   Finding {
-    id: 0,
+    id: unsaved_id,
     condition: conditions[dice.below(conditions.size)],
     side: Side.all[dice.below(2)],
     position,

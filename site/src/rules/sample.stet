@@ -1,6 +1,6 @@
 // An invented levee and inspection, for a first visit. It has one of everything that the page does.
 import time
-import ./finding { Condition, Finding, Length, Side }
+import ./finding { Condition, Finding, Length, Side, unsaved_id }
 import ./inspection { Cover, Inspection }
 import ./levee { Landmark, Levee, Position }
 import ./station { Station }
@@ -74,5 +74,5 @@ fn seen(
   length: Length,
   note: Str,
 ) -> Finding {
-  Finding { id: 0, condition, side, position, length, note }
+  Finding { id: unsaved_id, condition, side, position, length, note }
 }
