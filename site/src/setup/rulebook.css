@@ -5,9 +5,5 @@ h3 > span { margin-inline-start: auto; color: var(--muted-foreground); font-size
 .rule p { margin: 0.1rem 0; color: var(--muted-foreground); font-size: 0.85rem }
 .rule b { color: var(--ink); font-weight: 600 }
 
-.slider { display: flex; align-items: center; gap: 0.75rem }
-.slider input { flex: 1; min-width: 0; touch-action: pan-y }
-output { width: 6rem; font-size: 0.9rem; font-variant-numeric: tabular-nums; text-align: end }
-
 .kinds { display: grid; grid-template-columns: repeat(auto-fit, minmax(14rem, 1fr)); gap: 1rem 2rem }
 .kinds p { display: flex; align-items: center; justify-content: space-between; margin: 0.3rem 0 0; font-size: 0.85rem }
