@@ -1,283 +1,245 @@
 # Levee Inspection Report
 
-A form for walking a levee after high water. Record burrows, cracks, slides and wet ground, and the
-page puts them on one scale, raises the small problems that line up across the embankment, and
-groups them into repair stretches for the district's engineer. It has no server, and keeps its work
-in the browser.
+This page is for the inspector who walks a levee after high water. The inspector records each
+burrow, crack, slide and patch of wet ground as a *finding*. The page places the findings along the
+levee, notices where small problems face each other across it, and writes a report that tells the
+district's engineer what to repair first. It has no server, and keeps its work in the browser.
 
-It's written in Stet, whose pages are experimental. It has only been tried in Chromium. **Its
-priorities come from sample rules, which are no agency's standard,** and the levee that it opens
-with is invented.
+**Its priorities come from sample rules, which are no agency's standard,** and the levee that it
+opens with is invented.
 
-## What the owner has decided
+## Running it
 
-- **Watch findings don't count as repair length.** A foot is *to repair* if a placed finding that's
-  Routine or worse, after any raise, lies on it, on either side. It's *to watch* if only Watch
-  findings lie on it, whatever its stretch's priority. "Repair length" always means the feet to
-  repair. The totals, the cards and the spreadsheet give the feet to watch beside it.
-- **The repair length is also given as the feet at Emergency, Urgent and Routine,** in that order,
-  by each finding's priority after any raise, and not by its stretch's. The totals and the
-  spreadsheet's last three columns give all three, even a 0. A card gives them only if it has feet
-  at more than one, and leaves out a 0. Held and closed findings add nothing.
-- **A foot that's damaged on both slopes counts once.**
+The page is written in Stet. Run these commands in this folder:
 
-## Using it
+    stet run --watch                  # serves the page at http://127.0.0.1:8080
+    stet release                      # writes the site to site/dist
+    stet prove --thorough             # proves the claims
+    stet test --thorough --scripts    # runs the tests, which need Chromium
 
-    stet run --watch    # serves it at http://127.0.0.1:8080
-    stet release        # writes the site to site/dist
+It has three screens. **Inspect** has the form, a map and a table of the findings. **Report** is
+what the engineer gets. **Levee & rules** has the survey, the landmarks and the rules' distances.
+The **File** menu starts another inspection, and saves or opens one.
 
-- **Inspect.** Give a finding a side, a length and a position: a station such as 48+20, a distance
-  from a landmark, or a click on the map. The form shows what it would line up with before you save
-  it. Try *Clarify #5*, which is routine in one place and an emergency in the other.
-- **A crowded map,** here or in the report, gives each side's pins to the worst findings in sight. A
-  held finding counts at its worst case in each of its places, and comes after a placed one of that
-  priority. So none goes without a pin while a milder one on its side has one.
-- **Report** has the stretches, worst first, to print or to download as CSV.
-- **Levee & rules** has the stationing and its jumps, the landmarks, and each rule's distance. **No
-  scroll changes a distance.** A finger sets one by a tap, or by a drag that begins sideways. A tap
-  that stops the page from coasting is part of the scroll.
-- **File** starts afresh or follows up, and saves or opens an inspection. Undo lasts until the page
-  is reloaded, and goes back 200 steps at most.
+## From a finding to the report
 
-## Following up
+A few words come first.
 
-*Follow up this inspection* starts the next one, and *carries* every finding that isn't closed, with
-its number and all that was recorded. Each remembers last time's condition and length, and the date
-of the inspection where it was last seen, if that had one. Only a follow-up shows statuses.
+- A *station* is the number on a survey stake, in hundreds of feet, so 66+00 stands for 6,600 ft.
+  The numbers can jump, and each part of the levee between jumps is a *reach*, named by a letter.
+- A finding's *priority* is Watch, Routine, Urgent or Emergency, from mildest to worst.
+- Findings that *line up*, by being close together on opposite slopes, may be the two ends of one
+  leak. The page *raises* both to a higher priority.
+- A *stretch* is a run of findings that one crew would repair together.
+- A finding is *held* while the page can't tell where it is.
 
-| Status | A finding that's |
-|-|-|
-| New | recorded in this inspection. It can be deleted, and can't be closed. |
-| Not revisited | carried, with no answer yet. It counts in full, and doesn't make the report a Draft. |
-| Same | revisited, with last time's condition and length. |
-| Better | revisited, and its own priority or its length has fallen, and neither has risen. |
-| Worse | revisited, and changed in any other way. Raises play no part in either. |
-| Closed | Repaired, or No longer found. It's in no stretch, pair, length or worst case, or on the map. |
+The page opens on a sample, which *Load the sample* in the File menu brings back. It has 11
+findings, and one of them is held. The rest make 6 stretches, with 415 ft to repair and 165 ft to
+watch.
 
-- A finding is revisited by confirming it, or by changing its condition or length. Its position,
-  side and note are no answer.
-- **Taking back a closure keeps the condition and length that the finding was closed with.** It's
-  then Not revisited if both are last time's, and otherwise Better or Worse. Taking back any other
-  answer restores last time's condition and length.
-- **No answer moves a finding that has a place.** While the form has a new side or position, all the
-  answer buttons are disabled, and the form says why. *Save changes* moves it. Choosing which place
-  a held finding's station means is no move.
-- **No finding drops out unseen.** A carried one can't be deleted, and is in a stretch or held until
-  it's closed. A held one can't be closed. A closed one stays closed if the survey changes, and its
-  landmark can't be removed.
-- **A follow-up's stretches, priorities and lengths are those of an ordinary inspection** with the
-  same findings, less the closed ones.
-- The report's *Since the last inspection* has that inspection's date, its repair length as it stood
-  when the follow-up began, today's, and the count of each status. It lists the Worse, the Not
-  revisited and the Closed. The spreadsheet ends with a row for each closed finding.
-- In those lists, a Worse or Not revisited finding has its priority after any raise, or if it's
-  held, its worst case: "Held, could be Emergency", or "Held, at worst Routine" if nothing would
-  raise it. One with no possible place is promised no ceiling: "Held, by itself Watch". A closed one
-  has none. Last time's repair length is one figure.
+1. **Record a finding.** The form starts on Burrow, Small holes and Riverside. Type 66+00 for the
+   station and 10 for the length. The form says "Urgent raised from Watch", because the holes are
+   70 ft from #11, which is damp ground on the landside. Press *Add finding*. It becomes #12, and
+   there are now 495 ft to repair and 95 ft to watch: its own 10 ft, and the 70 ft of #11, have
+   joined the repairs.
+2. **Clarify the held finding.** #5 is seepage at station 33+10, and both Reach A and Reach B have
+   that number. The notice under the map says that it could be an Emergency. Press *Clarify #5*,
+   choose Reach B, and press *Save changes*. There it lines up with #4, a collapsed den, and both
+   become Emergency. Its 40 ft bring the repair length to 535 ft.
+3. **Read the report.** Open *Report*. It has 6 stretches, worst first, and the first is Stretch 3,
+   from 32+60 (B) to 33+50 (B), with 60 ft to repair. The totals give 60 ft Emergency, 275 ft Urgent
+   and 200 ft Routine. Fill in the inspector, the date and the high water, and then press *Print* or
+   *Download for a spreadsheet*.
+4. **Come back after the repairs.** Choose *Follow up this inspection* in the File menu, and press
+   *Replace*. On *Inspect*, open #1 and close it as Repaired. #2 no longer lines up with anything,
+   and falls back to Watch. The report says that the repair length was 535 ft then, and is 445 ft
+   now.
 
-The ticket left these open:
+## The rules
 
-- *Next downstream* opens the Not revisited findings in turn, from the carried finding that was last
-  opened, and then goes round to any that were passed over. A held one comes at the first place where
-  it could be, or last if it has none. An answer doesn't open the next by itself, so that a double
-  tap can't confirm a finding that nobody has looked at.
-- An answer also saves what's been typed in the form, such as a note, in the same step of Undo.
-  Taking one back doesn't save a condition or length that was typed.
-- A position is new if it's given differently, even for the same foot, or is only half typed. So is
-  another reach, or "Not sure yet", for a finding that has a place.
-- A held finding can be confirmed. A closed one can't be edited until its answer is taken back.
-- The form names each Not revisited finding of the same kind and side that shares a foot with one
-  that's being added. If either is held, any place where it could be counts.
-- A closed finding's station has the letter of the reach that was chosen, for as long as that choice
-  fits the survey.
+### Where a finding is
 
-## Keeping work
+A finding has a side, a length and a position. The position is a station, a distance from a
+landmark, or a click on the map. The page converts it to one scale, which is whole feet from the
+upstream end, and the finding runs downstream from there. Positions are kept as they were given, so
+correcting the survey or a landmark moves the findings with it. A landmark can't be removed while
+any finding, even a closed one, is measured from it.
 
-- Each change is stored at once, where it outlasts a browser that's killed. If the browser won't
-  store it, the page says so until a later save works, and Save to a file still has everything.
-- Text that's still in a form isn't stored. The page asks before a reload, a closed tab or the File
-  menu would lose it, but a phone may discard a tab without asking.
-- Tabs share one inspection. A change in one ends the Undo history of the others. A form asks before
-  it replaces a finding, survey or landmark that has changed since it was opened. A tab that was
-  asleep takes no answer about a finding that has changed meanwhile, until it has shown the change.
-- If what was stored can't be read, the page says so, and offers that text as a download, exactly as
-  it was stored. The offer stays through changes and reloads until it's discarded, which asks first.
-  Each different text has its own offer, including any that an earlier version set aside. The offers
-  aren't printed.
+A station that occurs in two places has to be clarified, and the page never guesses. It asks again
+if the survey moves the places that were chosen between. Wherever a number is used twice, its label
+has the reach's letter. A closed finding's has that letter for as long as the choice fits the
+survey. The form refuses a finding that runs past the end of the levee.
 
-## The sample rules
+### Priorities
 
-| By itself | Watch | Routine | Urgent | Emergency |
+Each condition has a priority of its own.
+
+| Kind | Watch | Routine | Urgent | Emergency |
 |-|-|-|-|-|
 | Burrow | Small holes | Large or active den | Collapsed den | |
 | Crack | Hairline crack | Open crack | Crack toward the crown | |
 | Slide | | Shallow slough | Deep slide | Slide into the crown |
 | Wet ground | Soft, damp ground | Clear seepage | | Boil carrying soil |
 
-| Rule | What it covers | Within, until it's changed | At least |
+Two findings on opposite sides line up if one of these rules covers them, and the clear ground
+between them is within its distance. Both then go one step above the worse of their own priorities,
+and at least to the rule's level. So a raise never passes on down a chain. The form shows what a
+finding would line up with before it's saved.
+
+| Rule | What it covers | Distance | Level |
 |-|-|-|-|
 | Seepage path | A riverside burrow or crack, and landside wet ground | 100 ft | Urgent |
 | Through opening | A burrow or crack on each side | 50 ft | Urgent |
 | Thinned section | A slide, and anything on the other side | 75 ft | Urgent |
 | Both faces | Any two findings on opposite sides | 25 ft | Routine |
 
-## Choices that the brief left open
+The distances can be changed with the sliders under *Levee & rules*, and no scroll changes one. A
+finger sets a slider by a tap, or by a drag that begins sideways. A tap that stops the page from
+coasting is part of the scroll.
 
-- The one scale is whole feet from the upstream end. A finding starts at its position and runs
-  downstream. Positions are kept as they were given, so correcting the survey moves the findings.
-- Two findings on opposite sides line up if the clear ground between them is within a rule's
-  distance. Both go one step above the worse of the two, and at least to the rule's level. A raise
-  doesn't pass on down a chain.
-- Findings share a stretch if they line up or are within 50 ft, which can be changed.
-- Where findings of different priorities overlap, a foot counts once, at the worst of them. So the
-  three figures add up to the repair length, and a 5 ft boil inside 200 ft of Routine damage makes
-  5 ft Emergency and 195 ft Routine.
-- Sound ground inside a stretch is neither to repair nor to watch. The overlap is what the findings'
-  own lengths come to, less both the feet to repair and the feet to watch.
-- An inspector who can't tell which place a station means can say so. The finding is then *held*:
-  it's in no stretch, it's shown with the worst that it could turn out to be, and the report is
-  stamped Draft. The same happens to a finding that a change to the survey leaves without a place.
-  An answer is asked for again if the survey moves the places that it chose between.
-- The form refuses "Not sure yet" for a finding that runs past the end of the levee in all of its
-  places. An inspection that already has one still opens, with it held. It can be confirmed as it
-  is, but the form saves no change to it until it fits.
-- A held finding's worst case is taken over every place where its station, or its landmark's, would
-  have it start, even if it would then run past the end. If there's no such place, it's shown as
-  what it is by itself. The notice of held findings, the table and the spreadsheet all list it at
-  its worst case, with its position as it was given. It raises no other finding until it's placed,
-  but the form says when a finding may line up with it.
+### Stretches and lengths
 
-## What's proved
+Findings share a stretch if they line up, or if they're within 50 ft of each other, which can be
+changed too. A stretch has the priority of its worst finding, after any raise.
 
-These rules are proved of the code that works out a report and changes an inspection, whatever the
-inspection is. They say nothing of a call that panics. What a screen draws, what each button is tied
-to, and the words for each priority and status are only tested.
+Each damaged foot counts once, even if it's damaged on both slopes. It counts at the priority of the
+worst finding that lies on it, after any raise, and not at its stretch's. So a 5 ft boil inside
+200 ft of Routine damage makes 5 ft Emergency and 195 ft Routine.
 
-The brief's three rules, in site/src/rules:
+The feet at Emergency, Urgent and Routine are *to repair*, and add up to the *repair length*. The
+feet at Watch are *to watch*, and are given beside it. Sound ground inside a stretch is neither. The
+*overlap* is what the findings' own lengths come to, less the feet to repair and to watch.
 
-- **No foot is counted twice.** In each stretch and in the totals, the feet to repair and the feet
-  to watch are exactly those defined above, and together they're the number of feet that have a
-  placed finding on them. A stretch has nothing to repair just when its priority is Watch. No two
-  stretches share any ground.
-- **A station that occurs in two places has to be clarified.** A finding is placed only at the one
-  foot that has its station, or at the foot that was chosen, or at its distance from a landmark
-  that's placed in that way. It's held only if there's no such foot at which it fits on the levee.
-  A station's label has a reach's letter wherever the number is used twice, and that reach has the
-  number at that foot. Spelling the number and the letter is only tested.
-- **A stretch's priority is that of its worst finding,** after any raise, and a raise never lowers
-  a finding.
+The totals and the spreadsheet's last three columns give the feet at Emergency, Urgent and Routine
+in that order, even a 0. A stretch's card in the report gives them only if it has feet at more than
+one, and leaves out a 0.
 
-The rest of the report:
+### Held findings
 
-- Every finding is in the report once: in one stretch, held, or closed.
-- Each condition has the priority in the table above. Each rule covers just the kinds there, within
-  the distance that's set for it, and has the level there. Which kind a condition belongs to is only
-  tested. Findings that are directly opposite always go above Watch, however the distances are set.
-- Every pair of placed findings that a rule applies to is found, raised as described above, and put
-  in one stretch. Close neighbors share a stretch too. Nothing is raised without such a pair.
-- A stretch is no larger than it has to be. Each finding after its first is close to an earlier one,
-  or starts no later than something that an earlier one lines up with.
-- A held finding's worst case is the highest priority that it would have at any place where it might
-  start, counting placed findings and other held ones. If the survey leaves it no such place, its
-  worst case is just its own priority, and **it may turn out worse** once it's given one.
-- In each stretch and in the totals, the feet at a priority are exactly those whose worst placed
-  finding has it, after any raise. The feet at Emergency, Urgent and Routine add up to the repair
-  length. Milder work never hides a stretch's worst finding: a 5 ft boil always makes at least 5 ft
-  of Emergency.
-- *Worst first* lists each stretch once, and none below a milder one. The count of stretches that
-  are Urgent or worse is exact. The overlap is the placed findings' lengths, less the feet to repair
-  and to watch.
-- Of the findings that the map draws on one side, none goes without a pin while a milder one has
-  one. A held one is milder than a placed one of the same priority. Giving the map each finding's
-  priority or worst case is only tested.
+A finding is held if the inspector answers "Not sure yet" about its station, or if a change to the
+survey or a landmark leaves it without a place. It's then in no stretch or length, and the report is
+stamped Draft. It raises no other finding, but the form says when one may line up with it.
 
-Following up:
+The notice of held findings, the table and the spreadsheet list it with its position as it was
+given, and at its *worst case*. That's the highest priority that it would have at any place where
+its station, or its landmark's, could have it start. Other held findings count toward that, and so
+does a place where it would run past the end. If it has no possible place, it's listed at its own
+priority, and may turn out worse.
 
-- A follow-up has just the findings that weren't closed, with all that was recorded, and each is in
-  a stretch or held. Each is Not revisited, and remembers its condition, its length and when it was
-  last seen. The numbering goes on, and last time's date and repair length are those of the
-  inspection that was followed up.
-- Each status is as the table above defines it, and the six counts add up to all the findings. The
-  list of a status has just its findings, in order of number.
-- The priority for a finding in *Since the last inspection* is its priority after any raise, or its
-  worst case if it's held. Just when it has no possible place, it's given its own priority and no
-  worst case. Only a closed finding has none.
-- Deleting never removes a carried finding. Saving one from the form never closes it or changes what
-  it remembers, and is an answer only if its condition or length has changed.
-- Any carried finding can be answered, except that one with no place can't be closed. The answer
-  itself changes nothing else. Taking back a closure never changes the condition or length, whatever
-  is in the form, and leaves the status that's given above. Taking back any other answer restores
-  last time's condition and length.
-- An answer, with all that it saves from the form, changes no finding's side or position, except to
-  say which place is meant by the station of one that has no place. It saves the note, and a carried
-  finding that isn't moved can always be confirmed. Disabling the buttons, and giving no answer if
-  the form has a mistake, are only tested.
-- A closed finding is in no stretch and isn't held, whatever the survey is. All the claims above
-  hold for the other findings, whatever their statuses. Comparing a follow-up's whole report with an
-  ordinary inspection's is only tested.
+"Not sure yet" is taken only if the finding fits in at least one of its places. An inspection that
+already has one that doesn't fit still opens, with it held. It can be confirmed in a follow-up, but
+the form saves no change to it until it fits.
 
-What goes in and comes out:
+### The map
 
-- The spreadsheet has a row for each stretch, held finding and closed finding. A stretch's row has
-  its priority, where it starts and ends, and its feet to repair, to watch and at each priority,
-  each under its own heading. Those five lengths are numbers, even 0, and each of their columns adds
-  up to the report's total.
-- A held finding's row has no stations and no lengths, and its Priority is its worst case. A closed
-  one's has only "Closed", its name and a remark. The stretches' numbers, the remarks, the order of
-  the columns and writing the rows to the file are only tested.
-- The finding that the form gives has the condition, side, position and length that were entered,
-  and no choice of place but the inspector's. It has a place on the levee unless they said "Not sure
-  yet", and then it fits in at least one of its station's places. One that has a place is never
-  refused, and nor is a "Not sure yet" that fits somewhere. Reading the typed numbers and keeping
-  the note are only tested.
-- Recording or deleting a finding leaves the others alone. Saving a landmark moves no finding that's
-  measured from another. A landmark is removed only if no finding is measured from it.
-- *Discard* removes an unreadable text only after a question has been answered yes. That it removes
-  just that text, and that nothing else loses one, is only tested.
+A held finding is drawn in each of its possible places. When the map is crowded, on *Inspect* or in
+the report, each side's pins go to the worst findings in sight. A held finding counts at its worst
+case, and comes after a placed one of that priority.
 
-## What's checked as it runs
+### Following up
 
-No two findings or landmarks share a number, and each length, station and distance is in its range.
-A file or saved inspection that breaks this is refused, and so is one that lacks its list of
-findings or any of its five distances. A file is also refused if it has a name that the page doesn't
-write, such as a misspelled "note", since what that holds would be lost.
+*Follow up this inspection* starts the next one, and *carries* every finding that isn't closed, with
+its number and all that was recorded. Each remembers last time's condition and length, and the date
+of the inspection where it was last seen, if that had one. Only a follow-up shows these statuses.
 
-Only a follow-up has carried findings, and one that's Not revisited has last time's condition and
-length. A file or saved inspection that breaks either rule is refused too.
+| Status | What it means |
+|-|-|
+| New | It was recorded in this inspection. It can be deleted, and can't be closed. |
+| Not revisited | It was carried, and has no answer yet. It counts in full, and doesn't make the report a Draft. |
+| Same | It was revisited, and has last time's condition and length. |
+| Better | It was revisited, its own priority or its length has fallen, and neither has risen. |
+| Worse | It was revisited, and has changed in any other way. Raises play no part in Better or Worse. |
+| Closed | It was Repaired, or is No longer found. It's in no stretch, pair, length or worst case, and isn't on the map. |
 
-## What's only tested
+The inspector *answers* a carried finding by confirming it, by changing its condition or length, or
+by closing it. A new position, side or note is no answer.
 
-- **What the screens show.** The report's cards, totals, held findings and Draft stamp, the table,
-  the map's labels and the downloaded file are read back for 12 invented inspections, and the form's
-  preview for 4. They're compared with a slow model, rules/model.tests, which is written from this
-  page. Other tests compare the sample's screens with answers that were worked out by hand. That
-  includes the order of the feet at each priority, and which cards give them.
-- A follow-up's totals, statuses and *Since the last inspection* lists are read back for 6 invented
-  ones. The order of *Next downstream*, the findings that the form names, and tying each button to
-  its answer are only tested too, and so is that the lists' status marks line up.
-- The report's values and the CSV's text are compared with that model on many more inspections.
-  No proof covers the counts of pairs and of raised findings, which of two equally grave rules a
-  pair is named after, the spreadsheet's lists of a stretch's findings and pairs, or the position
-  that's shown for a held finding.
-- That every file that the page saves opens again, with all that was in it. That's tried on many
-  invented inspections and follow-ups, and on a file from the version before files were checked so
-  closely.
-- That choosing among a station's places never makes a held finding worse than was said.
-- That the map's pins carry the right priorities and worst cases, and that every finding in sight is
-  drawn. Crowded maps are compared with that model at many widths.
-- That no swipe or turn of the wheel changes a distance, and that a finger, the mouse and the
-  keyboard can each set one. Touch is Chromium's emulation, and not a real phone.
-- The rules' first distances, the wording, the map's drawing and gestures, the cross sections, the
-  printout's text, editing the survey, Undo, and keeping work.
+- A carried finding can't be deleted, so it stays in a stretch or held until it's closed. A held one
+  can be confirmed, but not closed. A closed one stays closed if the survey changes, and can't be
+  edited until its answer is taken back.
+- An answer button also saves what's been typed in the form, such as a note, in the same step of
+  Undo.
+- No answer moves a finding. While the form has a new side or position, the answer buttons are
+  disabled, the form says why, and only *Save changes* moves it. A position is new if it's given
+  differently, even for the same foot, or is only half typed. So is another reach, or "Not sure
+  yet", for a finding that has a place. Choosing which place a held finding's station means is no
+  move.
+- Taking back a closure keeps the condition and length that the finding was closed with. It's then
+  Not revisited if both are last time's, and otherwise Better or Worse. Taking back any other answer
+  restores last time's condition and length. Neither saves a condition or length that was only
+  typed.
 
-`stet prove --thorough` and `stet test --thorough --scripts` check it all. The page tests need
-Chromium. Killing the browser, zooming the map with Ctrl and the wheel, and stopping a coasting page
-on a slider have only been tried by hand. How a printout breaks into pages isn't tested.
+*Next downstream* opens the Not revisited findings in turn, from the carried finding that was last
+opened, and then goes round to any that were passed over. A held one comes at the first place where
+it could be, or last if it has none. An answer doesn't open the next finding by itself, so a double
+tap can't confirm one that nobody has looked at.
+
+While a finding is being added, the form names each Not revisited one of the same kind and side that
+shares a foot with it. If either is held, any place where it could be counts.
+
+A follow-up's stretches, priorities and lengths are those of an ordinary inspection with the same
+findings, less the closed ones. Its spreadsheet ends with a row for each closed finding, and its
+report adds *Since the last inspection*. That gives the last inspection's date, its repair length as
+one figure as it stood when the follow-up began, today's repair length, and the count of each
+status. It lists the Worse, the Not revisited and the Closed, and gives each but the Closed its
+priority after any raise. A held one reads "Held, could be Emergency", or "Held, at worst Routine"
+if nothing would raise it, or "Held, by itself Watch" if it has no possible place.
+
+### Keeping work
+
+- Each change is stored at once, where it outlasts a browser that's killed. If the browser won't
+  store it, the page says so until a later save works, and *Save to a file* still has everything.
+- Text that's still in a form isn't stored, so the page asks before a reload, a closed tab or the
+  File menu would lose it.
+- Tabs share one inspection, and a change in one ends the Undo history of the others. A form asks
+  before it replaces a finding, survey or landmark that has changed since it was opened. A tab that
+  was asleep takes no answer about a finding that has changed meanwhile, until it has shown the
+  change.
+- A file or a stored inspection is refused if it lacks its list of findings or any of its five
+  distances, if two findings or two landmarks share a number, or if a length, station or distance is
+  out of range. It's refused too if it has carried findings without being a follow-up, or a Not
+  revisited finding that has changed. A file is also refused if it has a name that the page doesn't
+  write, such as a misspelled "note", since what that holds would be lost.
+- If what was stored can't be read, the page says so, and offers that text as a download, exactly as
+  it was stored. The offer stays through changes and reloads until it's discarded, which asks first.
+  Each different text has its own offer, including any that an earlier version set aside. The offers
+  aren't printed.
+
+## What's proved, and what's only tested
+
+The proofs cover the code that works out a report and changes an inspection, whatever the inspection
+is. They say nothing of a call that panics. The brief's three rules are among them: **no foot is
+counted twice, a station that occurs in two places is never placed by a guess, and a stretch is
+never milder than its worst finding.** The table goes through the rules above by subject.
+
+| Subject | Proved | Only tested |
+|-|-|-|
+| Where a finding is | A finding is placed just where its position says, and is held only if it has no such place. A label names the right reach. Recording or deleting a finding leaves the others alone. Saving a landmark moves no finding that's measured from another, and none that's in use is removed. | Spelling a station and its letter, and editing the survey. |
+| The form | It gives the condition, side, position and length that were entered. It takes every finding that has a place, and every "Not sure yet" that fits somewhere, and nothing else. | Reading the typed numbers, keeping the note, and the preview. |
+| Priorities | Each condition's own priority, and the kinds and level of each rule, are as in the tables. Every pair that lines up is found and raised, and nothing else is. Findings that are directly opposite go above Watch, however the distances are set. | Each condition's kind, the first distances, which of two equally grave rules names a pair, and the sliders. |
+| Stretches and lengths | Every finding is in the report once: in a stretch, held, or closed. Stretches share no ground, part no findings that belong together, and are no larger than they have to be. Their lengths, the totals, the overlap, the order *worst first* and the count that are Urgent or worse are exact. | The counts of pairs and of raised findings, and which cards give the feet at each priority. |
+| Held findings | The worst case is as defined, and a finding is given one just when it has a possible place. | That clarifying among those places never makes it worse than was said, the position that's shown, and the Draft stamp. |
+| The map | On each side, no finding goes without a pin while a milder one has one. | That every finding in sight is drawn, and is handed its own priority. |
+| Following up | What's carried and remembered, last time's date and repair length, each status and the counts are right, and no carried finding drops out or is deleted. The list of a status has just its findings, with the right priorities. The answers work just when and as the rules say, and none moves a finding. Saving the form never closes one. | Disabling the buttons, giving no answer while the form has a mistake, *Next downstream*, the findings that the form names, and that the whole report matches an ordinary inspection's. |
+| The spreadsheet | Each stretch, held finding and closed finding has a row, with its priority, ends and lengths, if it has them, under the right headings. Each column of lengths adds up to the report's total. | The stretches' numbers, their lists of findings and pairs, the remarks, the order of the columns, and writing the file. |
+| Keeping work | An unreadable text is discarded only after a question has been answered yes. | All the rest, including Undo, and that every saved file opens again, even an older version's. |
+
+Unique numbers, ranges and the two conditions on carried findings are checked as the page runs.
+
+What a screen draws, its words, and what each button is tied to are only tested. The screens are
+read back and compared with figures that were worked out by hand, such as those of the example
+above. They're also compared with a slow model of these rules, in rules/model.tests, for 12 invented
+inspections and 6 follow-ups. The report's values, the spreadsheet and crowded maps are compared
+with it on many more.
+
+Touch is tested with Chromium's emulation, and not on a real phone. The rule for the tap that stops
+a coasting page is tested, but noticing that the page is coasting has only been tried by hand. So
+have killing the browser, and zooming the map with Ctrl and the wheel. How a printout breaks into
+pages isn't tested.
 
 ## Limits
 
-These are limits of the page as a whole:
-
+- Stet's pages are experimental, and this one has only been tried in Chromium.
 - Stations have to rise going downstream, so a levee whose stations fall can't be entered.
 - Undo goes back 200 steps at most, and a reload ends it. The question that's asked before an
   inspection is replaced mentions only leaving the page.
@@ -285,8 +247,9 @@ These are limits of the page as a whole:
   Placing that one across from it could still raise it.
 - If a save fails and another tab then saves, the first tab's changes go on failing to save, with a
   warning.
+- A phone may discard a tab without asking, and lose what was typed in a form.
 
-These are known bugs:
+These bugs are known:
 
 - *New inspection of this levee* throws away a correction to the survey that another tab saves while
   its question is open.
@@ -295,7 +258,7 @@ These are known bugs:
 - The warning about a bad date runs the field's name into the date, as in "DateJun 15, 2026: Enter
   the year in full."
 
-These are open questions for the owner:
+These questions are open for the owner:
 
 - Nothing on a placed finding says that a held one could raise it. In the sample, #4 reads Urgent,
   but is Emergency if #5 is in Reach B. Should one name the other?
@@ -314,14 +277,17 @@ These are open questions for the owner:
 
 ## The code
 
-| In site/src | |
+| Folder in site/src | What it has |
 |-|-|
-| rules | Stations, placing, lining up, grouping, the report, following up, and reading saved text. It has no vars or views. |
-| state | The saved inspection, those that can't be read, Undo, and the questions that are asked before work is lost. |
-| form, map, report, setup | The finding form, the strip map, the engineer's report, and the levee's settings. |
+| rules | The rules as plain functions, with no vars or views. Start at report.stet. standing.stet says where each finding stands, and answering.stet says what each answer button does. |
+| state | The stored inspection, those that can't be read, Undo, and the questions that are asked before work is lost. |
+| form, map, report, setup | The finding form, the map, the engineer's report, and the levee's settings. |
 | views | The Inspect screen, its table, the File menu, and what the screens share. |
 
-It uses Stet's look, data_table, gestures, undo, uploads, icons, tabs, dialogs, toasts, tooltips,
-menus and shortcuts. It leaves out extra/zoomable, which scales a picture both ways, since the map
-has to stretch along the levee alone while its labels keep their size. It leaves out the combobox
-too, since a levee has few enough landmarks for a plain select.
+A file's tests are beside it. Tests of the page share helpers.tests, and rules/examples.tests builds
+findings for any test.
+
+The page uses Stet's look, data_table, gestures, undo, uploads, icons, tabs, dialogs, toasts,
+tooltips, menus and shortcuts. It leaves out extra/zoomable, which scales a picture both ways, since
+the map has to stretch along the levee alone while its labels keep their size. It leaves out the
+combobox too, since a levee has few enough landmarks for a plain select.
